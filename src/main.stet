@@ -1,0 +1,39 @@
+// fewest-dishes [FILE]
+//
+// Reads a kitchen file, or standard input if there's none, and checks its lines.
+import cli
+import io
+import system
+import ./syntax
+
+// Finds the fewest dishes that give every diner a main and a side.
+data Options { file: cli.File? }
+
+Options is cli.Cli { file as "FILE" }
+
+const bad_input: u8 = 2
+const output_lost: u8 = 3
+
+fn read_input(file: cli.File?) -> List<u8> {
+  reader = io.reader_or_stdin(file?.path())
+  reader.read_all()
+}
+
+// Prints the message on standard error, with any control characters escaped, and returns the code.
+fn report_error(exit_code: u8, message: Str) -> u8 {
+  io.report(exit_code, "fewest-dishes: {system.unquoted_line(message)}")
+}
+
+fn main() -> u8 {
+  options = cli.read<Options>("fewest-dishes") catch e { return cli.report(e) }
+  input = read_input(options.file) catch e { return report_error(bad_input, "{e}") }
+  lines = syntax.parse(input) catch e {
+    return report_error(bad_input, "line {e.line}: {e.message}")
+  }
+
+  io.with_stdout(add => add("{lines.size.with_noun("statement")}\n")) catch e {
+    return report_error(output_lost, "the output is incomplete: {e.text()}")
+  }
+
+  0
+}

@@ -1,0 +1,34 @@
+// These tests run the real main on a simulated machine.
+import server/scenarios { CommandResult, run_command, start_command }
+
+const small_kitchen =
+  "plain: rice, kale\nmain pilaf: rice\nside greens: kale\nhousehold Lind\ndiner Ada\n"
+
+fn with_tool(scene: fn()) {
+  scenarios.run(main, autostart: false, files: [("in", small_kitchen)], scene)
+}
+
+test "it reads a file or standard input" with scenarios {
+  with_tool(() => {
+    expect run_command("in").exit_code == 0
+    expect run_command("", input: small_kitchen) == run_command("in")
+    expect run_command("--help").stdout.contains("usage")
+  })
+}
+
+test "bad input ends it with 2, and prints no plan" with scenarios {
+  with_tool(() => {
+    expect run_command("x")
+      == CommandResult { exit_code: 2, stderr: "fewest-dishes: \"x\": no such file or folder\n" }
+    expect run_command("", input: "\ndiner")
+      == CommandResult { exit_code: 2, stderr: "fewest-dishes: line 2: a name is missing\n" }
+  })
+}
+
+test "a reader that goes away ends the tool with 141" with scenarios {
+  with_tool(() => {
+    process = start_command("in")
+    process.close_output()
+    expect process.wait_for_exit(1m) == 141
+  })
+}
