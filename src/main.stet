@@ -1,9 +1,10 @@
 // fewest-dishes [FILE]
 //
-// Reads a kitchen file, or standard input if there's none, and checks its lines.
+// Reads a kitchen file, or standard input if there's none, and checks it.
 import cli
 import io
 import system
+import ./loading
 import ./syntax
 
 // Finds the fewest dishes that give every diner a main and a side.
@@ -27,11 +28,14 @@ fn report_error(exit_code: u8, message: Str) -> u8 {
 fn main() -> u8 {
   options = cli.read<Options>("fewest-dishes") catch e { return cli.report(e) }
   input = read_input(options.file) catch e { return report_error(bad_input, "{e}") }
-  lines = syntax.parse(input) catch e {
-    return report_error(bad_input, "line {e.line}: {e.message}")
+  kitchen = loading.load(input) catch e {
+    return match e {
+      syntax.Mistake(mistake) => report_error(bad_input, "line {mistake.line}: {mistake.message}")
+      loading.NoDiners(_) => report_error(bad_input, "there are no diners to feed")
+    }
   }
 
-  io.with_stdout(add => add("{lines.size.with_noun("statement")}\n")) catch e {
+  io.with_stdout(add => add("{kitchen.diners.size.with_noun("diner")}\n")) catch e {
     return report_error(output_lost, "the output is incomplete: {e.text()}")
   }
 

@@ -22,6 +22,8 @@ test "bad input ends it with 2, and prints no plan" with scenarios {
       == CommandResult { exit_code: 2, stderr: "fewest-dishes: \"x\": no such file or folder\n" }
     expect run_command("", input: "\ndiner")
       == CommandResult { exit_code: 2, stderr: "fewest-dishes: line 2: a name is missing\n" }
+    expect run_command("", input: "")
+      == CommandResult { exit_code: 2, stderr: "fewest-dishes: there are no diners to feed\n" }
   })
 }
 

@@ -1,0 +1,64 @@
+import ./helpers { id_of }
+
+const one_diner = "\nhousehold Lind\ndiner Ada"
+
+fn complaint(text: Str) -> Text {
+  _ = load(text) catch Mistake(e) { return "{e.line}: {e.message}" }
+  "accepted"
+}
+
+test "a food can be used above its declaration, in any case" {
+  loaded = load("""
+    household Lind
+    diner Ada: allergic to CRÈME; dislikes Gravy
+    main pie: gravy or crème, flour
+    sauce gravy: cre\u{300}me
+    plain: crème
+    """)
+  cream = id_of(loaded, "crème")
+  gravy = id_of(loaded, "gravy")
+  expect loaded.foods[gravy].slots == [Slot { options: [cream], is_optional: false }]
+  expect loaded.foods[id_of(loaded, "pie")].slots[0].options[0] == gravy
+  expect loaded.diners
+    == [Diner { name: "Ada", household: 0, allergies: [cream], dislikes: [gravy] }]
+}
+
+test "a food with no declaration, or an empty one, is undeclared" {
+  loaded = load("ingredient cube\ningredient jam: fruit\nmain pie: jam, Fruit, lard" + one_diner)
+  expect loaded.foods.filter(food => food.kind == :undeclared).map(food => food.name).sorted()
+    == ["cube", "fruit", "lard"]
+}
+
+test "a course's recipes keep the file's order" {
+  loaded = load("main a: c\nside b: c\nmain c: d" + one_diner)
+  expect loaded.recipes(:main).map(id => loaded.foods[id].name) == ["a", "c"]
+}
+
+test "a restriction has to name a declared food" {
+  advice = "isn't declared. Check its spelling, or add it to a 'plain:' line"
+  foods = "plain: peanut\nmain satay: peanuts"
+  expect complaint("{foods}{one_diner}: allergic to peanuts") == "4: 'peanuts' {advice}"
+  expect complaint("{foods}{one_diner}: dislikes penut") == "4: 'penut' {advice}"
+}
+
+test "foods that contradict each other are refused" {
+  expect complaint("plain: egg\ningredient Egg: milk") == "2: 'Egg' is already declared on line 1"
+  expect complaint("sauce a: x or b\nsauce b: a") == "1: a food contains itself: a > b > a"
+  expect complaint("side rice: rice") == "1: a food contains itself: rice > rice"
+  expect complaint("ingredient jar: pesto\nsauce pesto: nuts or seeds")
+    == "1: 'pesto' is a recipe, so it can't be in a bought ingredient"
+}
+
+test "every diner can be told apart on a label" {
+  expect complaint("diner Ada") == "1: put a household line above the first diner"
+  expect complaint("household A\nhousehold a") == "2: there's already a household called 'a'"
+  expect complaint("{one_diner}\ndiner ada") == "4: this household already has a diner called 'ada'"
+  expect complaint("{one_diner}\nhousehold Okafor\ndiner Ada") == "accepted"
+}
+
+test "there are from 1 to 64 diners" {
+  full = "household Lind\n" + List.filled_by(64, n => "diner {n}\n").join("")
+  expect load(full).diners.size == 64
+  expect complaint("{full}diner Ada") == "66: there can be at most 64 diners"
+  expect load("plain: egg") fails NoDiners {}
+}
