@@ -1,0 +1,43 @@
+// Folds restrictions and ingredients into masks. Every mask is a set of diners, so it's one word
+// however many foods the kitchen has.
+import ./groups { Group }
+import ./kitchen { Kitchen, Slot }
+
+// Returns, for each food, the diners who refuse that food itself, whatever goes into it.
+pub fn refusers(kitchen: Kitchen) -> List<Group> {
+  var masks = List<Group>.filled(kitchen.foods.size, 0), allergic: Group = 0
+  for at, diner in kitchen.diners {
+    for food in diner.allergies { masks[food] |= groups.only(at) }
+    for food in diner.dislikes { masks[food] |= groups.only(at) }
+    if not diner.allergies.is_empty() { allergic |= groups.only(at) }
+  }
+
+  for id, food in kitchen.foods {
+    if food.kind == :undeclared { masks[id] |= allergic }
+  }
+
+  masks
+}
+
+// Returns, for each food, the diners who could share one variation of it with all of `party`.
+// That's nobody if no variation suits `party`. For an empty party, it's everyone whom some
+// variation suits.
+pub fn sharers(kitchen: Kitchen, refusers: [Group], party: Group) -> List<Group> {
+  everyone = groups.first(kitchen.diners.size)
+  var masks = List<Group>()
+  for id, food in kitchen.foods {
+    var mask: Group = if refusers[id] & party == 0 { everyone & ~refusers[id] } else { 0 }
+    for slot in food.slots { mask &= slot_sharers(slot, masks) }
+    masks.push(mask)
+  }
+
+  masks
+}
+
+// Returns the diners for whom a slot can be filled, or left out.
+pub inline fn slot_sharers(slot: Slot, sharers: [Group]) -> Group {
+  if slot.is_optional { return u64.max_value() }
+  var mask: Group = 0
+  for option in slot.options { mask |= sharers[option] }
+  mask
+}

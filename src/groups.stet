@@ -1,0 +1,37 @@
+// A set of diners in one word. Bit n stands for the kitchen's nth diner.
+pub type Group = u64
+
+pub inline fn only(diner: Int) -> Group {
+  require 0 <= diner < 64
+
+  u64(1) << diner
+}
+
+pub inline fn has(group: Group, diner: Int) -> Bool { group & only(diner) != 0 }
+
+pub inline fn has_all(group: Group, others: Group) -> Bool { others & ~group == 0 }
+
+// Returns the group of diners 0 to count - 1.
+pub fn first(count: Size) -> Group {
+  require count <= 64
+
+  if count == 64 { u64.max_value() } else { only(count) - 1 }
+}
+
+pub inline fn each_member(group: Group, visit: fn(Int)) {
+  var left = group
+  while left != 0 {
+    visit(left.trailing_zeros())
+    left &= left - 1  // This clears the lowest bit that's set.
+  }
+}
+
+pub fn members(group: Group) -> List<Int> {
+  var diners = List<Int>()
+  each_member(group, diner => diners.push(diner))
+  diners
+}
+
+expect first(0) == 0 and first(3) == 0b111 and first(64).count_ones() == 64
+expect members(only(0) | only(5) | only(63)) == [0, 5, 63]
+expect has_all(0b111, 0b101) and not has_all(0b101, 0b111)
