@@ -14,7 +14,7 @@ pub type Kind =
   | dish(Course)
 
 // One place in a food, with what may fill it, in order of preference.
-pub data Slot { options: List<FoodId>, is_optional: Bool }
+pub data Slot { options: List<FoodId>, is_optional: Bool } where options.size > 0
 
 // `line` is where the food is declared, or else where it's first named.
 pub data Food { name: Text, kind: Kind, line: Int, slots: List<Slot> }
