@@ -1,7 +1,7 @@
 // Folds restrictions and ingredients into masks. Every mask is a set of diners, so it's one word
 // however many foods the kitchen has.
 import ./groups { Group }
-import ./kitchen { Kitchen, Slot }
+import ./kitchen { FoodId, Kitchen, Slot }
 
 // Returns, for each food, the diners who refuse that food itself, whatever goes into it.
 pub fn refusers(kitchen: Kitchen) -> List<Group> {
@@ -40,4 +40,24 @@ pub inline fn slot_sharers(slot: Slot, sharers: [Group]) -> Group {
   var mask: Group = 0
   for option in slot.options { mask |= sharers[option] }
   mask
+}
+
+// Returns the diners who could share a variation of one of the recipes with all of `party`.
+pub fn sharers_of_any(
+  kitchen: Kitchen,
+  refusers: [Group],
+  recipes: [FoodId],
+  party: Group,
+) -> Group {
+  masks = sharers(kitchen, refusers, party)
+  var mask: Group = 0
+  for recipe in recipes { mask |= masks[recipe] }
+  mask
+}
+
+// Returns the members of each household.
+pub fn households(kitchen: Kitchen) -> List<Group> {
+  var masks = List<Group>.filled(kitchen.households.size, 0)
+  for at, diner in kitchen.diners { masks[diner.household] |= groups.only(at) }
+  masks
 }

@@ -112,3 +112,20 @@ pub fn Sample.suited(self, name: Str) -> List<u64> {
     suited
   })
 }
+
+// Returns the diners whom each variation of each of a course's recipes suits.
+pub fn Sample.offers(self, course: Str) -> List<u64> {
+  @foods.filter(food => food.keyword == course).flat_map(food => @suited(food.name))
+}
+
+// Returns how few of the offers hold everyone who's in any, by trying every combination.
+pub fn fewest(offers: [u64]) -> Int {
+  var everyone: u64 = 0, reached = Set<u64>.of([0]), count = 0
+  for offer in offers { everyone |= offer }
+  while not reached.has(everyone) {
+    reached = Set.of(reached.keys().flat_map(fed => offers.map(offer => fed | offer)))
+    count += 1
+  }
+
+  count
+}

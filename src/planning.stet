@@ -1,0 +1,36 @@
+// Decides what to cook for each course, and who gets it.
+import ./dishes { Dish }
+import ./folding
+import ./groups { Group }
+import ./kitchen { Kitchen }
+import ./parties
+import ./syntax { Course }
+
+// `is_fewest` is false if a menu with fewer dishes wasn't ruled out.
+pub data Menu { course: Course, dishes: List<Dish>, unfed: Group, is_fewest: Bool }
+
+// A main is never a side, so the smallest plan is the smallest menu for each course.
+pub fn plan(kitchen: Kitchen) -> List<Menu> { Course.all.map(course => menu_for(kitchen, course)) }
+
+fn menu_for(kitchen: Kitchen, course: Course) -> Menu {
+  refusers = folding.refusers(kitchen)
+  recipes = kitchen.recipes(course)
+  division = parties.divide(kitchen, refusers, recipes)
+
+  var served = List<Dish>(), unfed = groups.first(kitchen.diners.size)
+  for party in parties.separate(division.groups, folding.households(kitchen)) {
+    dish =
+      dishes.cook_for(kitchen, refusers, recipes, party) else panic("every party can share a dish")
+    unfed &= ~party
+
+    // A division that isn't the smallest may have two parties that come to the same dish.
+    if served.find_where(other => other.parts == dish.parts) is some(at) {
+      served[at].diners |= party
+    } else {
+      served.push(dish)
+    }
+  }
+
+  served.sort_by(dish => (-dish.diners.count_ones(), kitchen.foods[dish.recipe].line))
+  Menu { course, dishes: served, unfed, is_fewest: division.is_fewest }
+}
