@@ -45,3 +45,24 @@ fn parts_of(kitchen: Kitchen, sharers: [Group], recipe: FoodId) -> List<Part> {
 
   parts
 }
+
+// A dish has one portion for each of its diners, and a container for each of their households.
+pub data Container { household: Size, diners: Group }
+
+pub fn Dish.containers(self, households: [Group]) -> List<Container> {
+  var containers = List<Container>()
+  for household, members in households {
+    if members & @diners != 0 {
+      containers.push(Container { household, diners: members & @diners })
+    }
+  }
+
+  containers
+}
+
+// Returns the diners who refuse something that's in the dish.
+pub fn Dish.refusers(self, refusers: [Group]) -> Group {
+  var mask: Group = 0
+  for part in @parts { mask |= refusers[part.food] }
+  mask
+}

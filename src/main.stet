@@ -1,10 +1,13 @@
 // fewest-dishes [FILE]
 //
-// Reads a kitchen file, or standard input if there's none, and checks it.
+// Reads a kitchen file, or standard input if there's none, and prints what to cook and how to label
+// it.
 import cli
 import io
 import system
 import ./loading
+import ./planning
+import ./report
 import ./syntax
 
 // Finds the fewest dishes that give every diner a main and a side.
@@ -12,6 +15,7 @@ data Options { file: cli.File? }
 
 Options is cli.Cli { file as "FILE" }
 
+const someone_unfed: u8 = 1
 const bad_input: u8 = 2
 const output_lost: u8 = 3
 
@@ -35,9 +39,10 @@ fn main() -> u8 {
     }
   }
 
-  io.with_stdout(add => add("{kitchen.diners.size.with_noun("diner")}\n")) catch e {
+  menus = planning.plan(kitchen)
+  io.with_stdout(add => add(report.write(kitchen, menus))) catch e {
     return report_error(output_lost, "the output is incomplete: {e.text()}")
   }
 
-  0
+  if menus.all(menu => menu.unfed == 0) { 0 } else { someone_unfed }
 }

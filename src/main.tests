@@ -16,6 +16,14 @@ test "it reads a file or standard input" with scenarios {
   })
 }
 
+test "it prints a plan and ends with 1 if someone can't be fed" with scenarios {
+  with_tool(() => {
+    run = run_command("", input: "{small_kitchen}diner Ben: dislikes kale")
+    expect run.exit_code == 1 and run.stderr == ""
+    expect run.stdout.contains("No side for 1 diner") and run.stdout.contains("For: Ada, Ben\n")
+  })
+}
+
 test "bad input ends it with 2, and prints no plan" with scenarios {
   with_tool(() => {
     expect run_command("x")

@@ -4,9 +4,9 @@ import unicode
 // A mistake in a kitchen file. Lines count from 1.
 pub data Mistake { line: Int, message: Text }
 
-pub table Course | plural: Str {
-  main           | "mains"
-  side           | "sides"
+pub table Course | plural: Str | letter: Str {
+  main           | "mains"     | "M"
+  side           | "sides"     | "S"
 }
 
 // One place in a recipe, such as `butter or olive oil or nothing`.
