@@ -1,6 +1,8 @@
-// Writes a plan out for the chef: a summary, what to cook, and a label for each container.
+// Writes a plan out for the chef: a summary, any problems, what to cook, and a label for each
+// container.
 import unicode
 import ./dishes { Container, Dish }
+import ./explaining
 import ./folding
 import ./groups { Group }
 import ./kitchen { FoodId, Kitchen, Slot }
@@ -20,6 +22,8 @@ pub fn write(kitchen: Kitchen, menus: [Menu]) -> Text {
   }
 
   summary(kitchen, menus)
+    + section("CANNOT FEED", menus.flat_map(menu => explaining.unfed(kitchen, menu)))
+    + section("CHECK", explaining.warnings(kitchen))
     + section("COOK", pots.map(pot => instructions(kitchen, pot)))
     + section("LABELS", labels(kitchen, households, pots))
 }
@@ -31,7 +35,7 @@ fn section(heading: Str, paragraphs: [Text]) -> Text {
 fn summary(kitchen: Kitchen, menus: [Menu]) -> Text {
   counts = menus.map(menu => menu.dishes.size.with_noun(menu.course.name)).join(" and ")
   var text = "{counts} for {kitchen.diners.size.with_noun("diner")}.\n"
-  if menus.all(menu => menu.is_fewest) { text.add("No plan feeds them with fewer dishes.\n") }
+  if menus.all(menu => menu.is_fewest) { text.add("No plan feeds as many with fewer dishes.\n") }
   for menu in menus {
     if not menu.is_fewest {
       text.add("The search stopped early, so fewer {menu.course.plural} may be enough.\n")

@@ -21,7 +21,12 @@ test "two variations of one recipe are told apart in the kitchen and on the labe
     """)
     == """
       2 mains and 1 side for 3 diners.
-      No plan feeds them with fewer dishes.
+      No plan feeds as many with fewer dishes.
+
+      CHECK
+
+      These have no declared contents, so nobody with an allergy gets them:
+        seasoning
 
       COOK
 
@@ -134,11 +139,13 @@ test "what's printed is safe to cook, and its portions and labels match the dine
   }
 
   expect label_count == all_labels.size
+  excuses = paragraphs(report, "CANNOT FEED").map(lines => lines[0])
   for course in ["main", "side"] {
     offers = sample.offers(course)
     for at, diner in sample.diners {
-      expect servings.count(serving => serving.0 == diner.name and serving.1 == course)
-        == Int(offers.any(offer => groups.has(offer, at)))
+      can_eat = offers.any(offer => groups.has(offer, at))
+      expect servings.count(served => served.0 == diner.name and served.1 == course) == Int(can_eat)
+      expect excuses.has("{diner.name} ({diner.household}) has no {course}.") != can_eat
     }
   }
 }

@@ -1,0 +1,69 @@
+import ./helpers { kitchen_of }
+import ./model { Sample }
+
+const awkward = """
+  plain: milk, nuts, seeds, pasta, rice, fish, shellfish
+  ingredient parmesan: milk
+  ingredient pecorino: milk
+  sauce pesto: nuts or seeds, parmesan or pecorino
+  main bowl: pasta, pesto
+  main risotto: rice, stock cube or fish, milk or nothing
+  main congee: rice
+  household Lind
+  diner Ada: allergic to milk, nuts, shellfish; dislikes fish, congee
+  diner Ben
+  """
+
+test "it names what stands in the way of each recipe, and not what could be swapped" {
+  loaded = kitchen_of(awkward)
+  menus = planning.plan(loaded)
+  expect unfed(loaded, menus[0]).join("") == """
+    Ada (Lind) has no main.
+      bowl: pesto > parmesan > milk (allergy)
+      risotto: stock cube (contents not declared); fish (dislike)
+      congee: congee (dislike)
+
+    """
+  expect unfed(loaded, menus[1]) == [
+    "Ada (Lind) has no side.\n  No sides are listed.\n",
+    "Ben (Lind) has no side.\n  No sides are listed.\n",
+  ]
+}
+
+test "it warns of undeclared contents, and of an allergen that's in nothing" {
+  expect warnings(kitchen_of(awkward)) == [
+    "These have no declared contents, so nobody with an allergy gets them:\n  stock cube\n",
+    "Someone is allergic to these, but nothing is listed as containing them:\n  shellfish\n",
+  ]
+}
+
+test "each obstacle is real, and every variation has one of them" (seed: u64) {
+  sample = Sample(seed)
+  loaded = kitchen_of(sample.file())
+  for menu in planning.plan(loaded) {
+    recipes = sample.foods.filter(food => food.keyword == menu.course.name)
+    paragraphs = unfed(loaded, menu)
+    expect paragraphs.size == menu.unfed.count_ones()
+    for nth, at in groups.members(menu.unfed) {
+      diner = sample.diners[at]
+      lines = paragraphs[nth].lines()
+      expect lines[0].starts_with("{diner.name} ") and lines.size == 1 + recipes.size
+      for row, recipe in recipes {
+        reasons = lines[row + 1].strip_prefix("  {recipe.name}: ") else panic("not in order")
+        var culprits = List<Text>()
+        for reason in reasons.split_text("; ") {
+          var food = copy recipe.name
+          for inner in reason.cut('(').0.trim().split_text(" > ") {
+            expect sample.slots(food).any(slot => slot.has(inner))
+            food = inner
+          }
+
+          expect not sample.suits(diner, [food])
+          culprits.push(food)
+        }
+
+        expect sample.variations(recipe.name).all(foods => culprits.any(food => foods.has(food)))
+      }
+    }
+  }
+}
