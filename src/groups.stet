@@ -32,6 +32,16 @@ pub fn members(group: Group) -> List<Int> {
   diners
 }
 
+// Returns the position of a group that has all of `diners`.
+pub simd fn find_superset(candidates: [Group], diners: Group) -> Int? {
+  for at, group in candidates {
+    if has_all(group, diners) { return at }
+  }
+
+  none
+}
+
 expect first(0) == 0 and first(3) == 0b111 and first(64).count_ones() == 64
 expect members(only(0) | only(5) | only(63)) == [0, 5, 63]
 expect has_all(0b111, 0b101) and not has_all(0b101, 0b111)
+expect find_superset([0b011, 0b110], 0b100) == 1 and find_superset([0b011], 0b101) is none

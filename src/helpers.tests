@@ -7,3 +7,14 @@ pub fn kitchen_of(text: Str) -> Kitchen { loading.load(text) }
 pub fn id_of(kitchen: Kitchen, name: Str) -> FoodId {
   kitchen.foods.find_where(food => food.name == name) else panic("no such food")
 }
+
+// A kitchen whose one main has two choices for each pair of diners, and so 2^pairs variations.
+pub fn quarreling_pairs(pairs: Size) -> Kitchen {
+  choices = List.filled_by(pairs, n => "a{n} or b{n}")
+  var text = "main stew: {choices.join(", ")}\nhousehold Lind\n"
+  for n in 0..pairs {
+    text.add("plain: a{n}, b{n}\ndiner A{n}: dislikes a{n}\ndiner B{n}: dislikes b{n}\n")
+  }
+
+  kitchen_of(text)
+}
