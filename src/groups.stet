@@ -18,6 +18,12 @@ pub fn first(count: Size) -> Group {
   if count == 64 { u64.max_value() } else { only(count) - 1 }
 }
 
+pub fn union(all: [Group]) -> Group {
+  var everyone: Group = 0
+  for group in all { everyone |= group }
+  everyone
+}
+
 pub inline fn each_member(group: Group, visit: fn(Int)) {
   var left = group
   while left != 0 {

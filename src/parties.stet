@@ -1,17 +1,26 @@
 // Divides the diners into as few parties as it can, where each party can share one dish.
+import ./budget { Budget }
+import ./cover { Cover }
 import ./folding
 import ./groups { Group }
 import ./kitchen { FoodId, Kitchen }
+import ./variations
 
-// `groups` may overlap. Together they hold everyone whom any variation suits.
-pub data Division { groups: List<Group>, is_fewest: Bool }
-
-pub fn divide(kitchen: Kitchen, refusers: [Group], recipes: [FoodId]) -> Division {
+// The groups may overlap. Together they hold everyone whom any variation suits. `work` is the
+// budget for the whole search.
+pub fn divide(kitchen: Kitchen, refusers: [Group], recipes: [FoodId], work: Size) -> Cover {
   feedable = folding.sharers_of_any(kitchen, refusers, recipes, 0)
   first = first_fit(kitchen, refusers, recipes, feedable)
 
   // If one dish could feed everyone, the first party would have taken them all.
-  Division { groups: first, is_fewest: first.size <= 2 }
+  if first.size <= 2 { return Cover { groups: first, is_fewest: true } }
+
+  listed = variations.list(kitchen, refusers, recipes, Budget { left: work / 3 })
+  found = cover.smallest(listed.groups + first, first, Budget { left: work - work / 3 })
+  Cover {
+    groups: found.groups,
+    is_fewest: found.groups.size == 2 or (found.is_fewest and listed.is_complete),
+  }
 }
 
 // Fills one party at a time, with each diner who still fits. It never has to list the variations.
@@ -39,8 +48,8 @@ fn first_fit(
 // Keeps each diner in just one of the groups that they're in. A household goes into as few as a
 // greedy choice finds, since each is another container.
 pub fn separate(overlapping: [Group], households: [Group]) -> List<Group> {
-  var parties = List<Group>.filled(overlapping.size, 0), seated: Group = 0
-  for group in overlapping { seated |= group }
+  var parties = List<Group>.filled(overlapping.size, 0)
+  seated = groups.union(overlapping)
   for household in households {
     var left = household & seated
     while left != 0 {

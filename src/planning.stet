@@ -9,13 +9,18 @@ import ./syntax { Course }
 // `is_fewest` is false if a menu with fewer dishes wasn't ruled out.
 pub data Menu { course: Course, dishes: List<Dish>, unfed: Group, is_fewest: Bool }
 
-// A main is never a side, so the smallest plan is the smallest menu for each course.
-pub fn plan(kitchen: Kitchen) -> List<Menu> { Course.all.map(course => menu_for(kitchen, course)) }
+// The search's budget for each course, which lasts a second or two.
+pub const usual_work = 2_000_000_000
 
-fn menu_for(kitchen: Kitchen, course: Course) -> Menu {
+// A main is never a side, so the smallest plan is the smallest menu for each course.
+pub fn plan(kitchen: Kitchen, work: Size = usual_work) -> List<Menu> {
+  Course.all.map(course => menu_for(kitchen, course, work))
+}
+
+fn menu_for(kitchen: Kitchen, course: Course, work: Size) -> Menu {
   refusers = folding.refusers(kitchen)
   recipes = kitchen.recipes(course)
-  division = parties.divide(kitchen, refusers, recipes)
+  division = parties.divide(kitchen, refusers, recipes, work)
 
   var served = List<Dish>(), unfed = groups.first(kitchen.diners.size)
   for party in parties.separate(division.groups, folding.households(kitchen)) {

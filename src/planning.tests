@@ -27,7 +27,41 @@ test "everyone who can be fed gets one dish of each course that suits them" (see
   loaded = kitchen_of(sample.file())
   menus = plan(loaded)
   expect menus.map(menu => menu.course) == [:main, :side]
-  for menu in menus { check_menu(sample, loaded, menu) }
+  for menu in menus {
+    check_menu(sample, loaded, menu)
+    expect menu.is_fewest
+  }
+}
+
+test "a search that runs out of work still feeds everyone safely" (seed: u64, work: u16) {
+  sample = Sample(seed)
+  loaded = kitchen_of(sample.file())
+  for menu in plan(loaded, work / 8) { check_menu(sample, loaded, menu) }
+}
+
+// Taken in order, Ada and Ben would share, and the other two would each need a dish.
+const misleading = """
+  plain: egg, milk, nut
+  main omelet: egg
+  main custard: milk
+  main roast: nut
+  household Lind
+  diner Ada: dislikes nut
+  diner Ben: dislikes milk
+  diner Cy: dislikes egg, nut
+  diner Di: dislikes egg, milk
+  """
+
+test "it improves on filling the parties in order, or says that it may not have" {
+  searched = plan(kitchen_of(misleading))[0]
+  expect searched.dishes.map(dish => dish.diners) == [0b0101, 0b1010] and searched.is_fewest
+  hurried = plan(kitchen_of(misleading), work: 0)[0]
+  expect hurried.dishes.size == 3 and not hurried.is_fewest
+}
+
+test "a recipe with four billion variations is made two ways" {
+  menu = plan(helpers.quarreling_pairs(32))[0]
+  expect menu.dishes.size == 2 and menu.is_fewest and menu.unfed == 0
 }
 
 test "the 64th diner counts like any other" {

@@ -1,0 +1,49 @@
+import random
+import ./model
+
+const ample = Budget { left: 1_000_000_000 }
+
+// Starts from the worst cover, which has a group for each diner.
+fn search_from_scratch(candidates: [Group], budget: Budget) -> Cover {
+  alone = groups.members(groups.union(candidates)).map(diner => groups.only(diner))
+  smallest(candidates, alone, budget)
+}
+
+fn is_cover(found: Cover, candidates: [Group]) -> Bool {
+  groups.union(found.groups) == groups.union(candidates)
+    and found.groups.all(group => candidates.any(other => groups.has_all(other, group)))
+}
+
+// Up to 30 groups of up to 10 diners, who are spread over the whole word.
+fn random_candidates(seed: u64) -> List<Group> {
+  var rng = random.new(seed)
+  size = 2 + rng.below(4)
+  List.filled_by(rng.below(31), _ => {
+    groups.union(List.filled_by(size, _ => groups.only(7 * rng.below(10))))
+  })
+}
+
+test "it finds as few groups as trying every combination does" (seed: u64) {
+  candidates = random_candidates(seed)
+  found = search_from_scratch(candidates, ample)
+  expect is_cover(found, candidates) and found.is_fewest
+  expect found.groups.size == model.fewest(candidates)
+}
+
+test "stopped at any point, it has a cover and claims no more than it knows" (
+  seed: u64,
+  units: u16,
+) {
+  candidates = random_candidates(seed)
+  found = search_from_scratch(candidates, Budget { left: units })
+  expect is_cover(found, candidates)
+  if found.is_fewest { expect found.groups.size == model.fewest(candidates) }
+}
+
+test "the widest group isn't always in the smallest cover" {
+  halves: List<Group> = [0b0000000_1111111, 0b1111111_0000000]
+  decoys: List<Group> = [0b1111000_1111000, 0b0000110_0000110, 0b0000001_0000001]
+  expect smallest(decoys + halves, decoys, ample).groups.sorted() == halves
+  expect smallest(decoys + halves, decoys, Budget { left: 0 })
+    == Cover { groups: decoys, is_fewest: false }
+}
