@@ -40,6 +40,20 @@ test "stopped at any point, it has a cover and claims no more than it knows" (
   if found.is_fewest { expect found.groups.size == model.fewest(candidates) }
 }
 
+// No group has more than four diners, so nothing beats the 16 that were planted.
+test "it finds a perfect split of 64 diners among decoys" {
+  var rng = random.new(each(1, 2, 3)), order = List.filled_by(64, diner => groups.only(diner))
+  var candidates = List.filled_by(80, _ => {
+    rng.shuffle(edit order)
+    groups.union(order[..4])
+  })
+
+  rng.shuffle(edit order)
+  for four in order.chunks(4) { candidates.push(groups.union(four)) }
+  found = search_from_scratch(candidates, ample)
+  expect is_cover(found, candidates) and found.is_fewest and found.groups.size == 16
+}
+
 test "the widest group isn't always in the smallest cover" {
   halves: List<Group> = [0b0000000_1111111, 0b1111111_0000000]
   decoys: List<Group> = [0b1111000_1111000, 0b0000110_0000110, 0b0000001_0000001]
