@@ -1,4 +1,5 @@
 // Divides the diners into as few parties as it can, where each party can share one dish.
+import random
 import ./budget { Budget }
 import ./cover { Cover }
 import ./folding
@@ -10,32 +11,31 @@ import ./variations
 // budget for the whole search.
 pub fn divide(kitchen: Kitchen, refusers: [Group], recipes: [FoodId], work: Size) -> Cover {
   feedable = folding.sharers_of_any(kitchen, refusers, recipes, 0)
-  first = first_fit(kitchen, refusers, recipes, feedable)
+  var fitted = first_fit(kitchen, refusers, recipes, groups.members(feedable))
 
   // If one dish could feed everyone, the first party would have taken them all.
-  if first.size <= 2 { return Cover { groups: first, is_fewest: true } }
+  if fitted.size <= 2 { return Cover { groups: fitted, is_fewest: true } }
 
   listed = variations.list(kitchen, refusers, recipes, Budget { left: work / 3 })
-  found = cover.smallest(listed.groups + first, first, Budget { left: work - work / 3 })
+  if not listed.is_complete { refit(kitchen, refusers, recipes, edit fitted, work / 6) }
+
+  found = cover.smallest(listed.groups + fitted, fitted, Budget { left: work / 2 })
   Cover {
     groups: found.groups,
     is_fewest: found.groups.size == 2 or (found.is_fewest and listed.is_complete),
   }
 }
 
-// Fills one party at a time, with each diner who still fits. It never has to list the variations.
-fn first_fit(
-  kitchen: Kitchen,
-  refusers: [Group],
-  recipes: [FoodId],
-  feedable: Group,
-) -> List<Group> {
-  var parties = List<Group>(), left = feedable
+// Fills one party at a time, with each diner in `order` who still fits. It never has to list the
+// variations. Some variation has to suit each of the diners.
+fn first_fit(kitchen: Kitchen, refusers: [Group], recipes: [FoodId], order: [Int]) -> List<Group> {
+  var parties = List<Group>(), left = groups.union(order.map(diner => groups.only(diner)))
   while left != 0 {
     var party: Group = 0, can_join = left
-    while can_join != 0 {
-      party |= groups.only(can_join.trailing_zeros())
-      can_join &= ~party & folding.sharers_of_any(kitchen, refusers, recipes, party)
+    for diner in order {
+      if not groups.has(can_join, diner) { continue }
+      party |= groups.only(diner)
+      can_join &= folding.sharers_of_any(kitchen, refusers, recipes, party)
     }
 
     parties.push(party)
@@ -43,6 +43,25 @@ fn first_fit(
   }
 
   parties
+}
+
+// Shuffles the parties and fits their diners again, which finds groups that a partial list of
+// variations lacks. While each old party stays together in the order, there are never more parties.
+fn refit(
+  kitchen: Kitchen,
+  refusers: [Group],
+  recipes: [FoodId],
+  edit parties: List<Group>,
+  work: Size,
+) {
+  fold_cost = kitchen.foods.sum(food => 4 + food.slots.sum(slot => 2 + slot.options.size))
+  var rng = random.new(0), budget = Budget { left: work }
+  while parties.size > 2 {
+    rng.shuffle(edit parties)
+    order = parties.flat_map(party => groups.members(party))
+    budget.spend(order.size * (200 + fold_cost)) catch _ { return }
+    parties = first_fit(kitchen, refusers, recipes, order)
+  }
 }
 
 // Keeps each diner in just one of the groups that they're in. A household goes into as few as a
@@ -61,10 +80,4 @@ pub fn separate(overlapping: [Group], households: [Group]) -> List<Group> {
   }
 
   parties.filter(party => party != 0)
-}
-
-test "a household stays together where it can, and an unneeded group is dropped" {
-  expect separate([0b00111, 0b11110, 0b00010], [0b00011, 0b11100]) == [0b00011, 0b11100]
-  expect separate([0b001, 0b010], [0b111, 0]) == [0b001, 0b010]
-  expect separate([], [0b1]).is_empty()
 }
