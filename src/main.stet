@@ -1,4 +1,4 @@
-// fewest-dishes [FILE]
+// fewest-dishes [--effort N] [FILE]
 //
 // Reads a kitchen file, or standard input if there's none, and prints what to cook and how to label
 // it.
@@ -11,9 +11,15 @@ import ./report
 import ./syntax
 
 // Finds the fewest dishes that give every diner a main and a side.
-data Options { file: cli.File? }
+data Options {
+  file: cli.File?,
+  effort: Effort = 1,  // search up to N times as long before settling for the best plan so far
+}
 
-Options is cli.Cli { file as "FILE" }
+// The top of the range is weeks of searching.
+type Effort = Int where 1 <= it <= 1_000_000
+
+Options is cli.Cli { file as "FILE", effort as "--effort N" }
 
 const someone_unfed: u8 = 1
 const bad_input: u8 = 2
@@ -39,7 +45,7 @@ fn main() -> u8 {
     }
   }
 
-  menus = planning.plan(kitchen)
+  menus = planning.plan(kitchen, options.effort * planning.usual_work)
   io.with_stdout(add => add(report.write(kitchen, menus))) catch e {
     return report_error(output_lost, "the output is incomplete: {e.text()}")
   }

@@ -35,6 +35,13 @@ test "bad input ends it with 2, and prints no plan" with scenarios {
   })
 }
 
+test "the effort is a positive number, and doesn't change a plan that's settled" with scenarios {
+  with_tool(() => {
+    expect run_command("--effort 1000000 in") == run_command("in")
+    expect run_command("--effort 0 in").exit_code == 2
+  })
+}
+
 test "a reader that goes away ends the tool with 141" with scenarios {
   with_tool(() => {
     process = start_command("in")

@@ -30,8 +30,15 @@ pub fn list(
   found
 }
 
-// `by_food` has the masks of each food that the pass has reached.
-type Pass { quota: Int, budget: Budget, by_food: List<List<Group>> = [], is_complete: Bool = true }
+// `by_food` has the masks of each food that the pass has reached. Masks are thinned out a batch at
+// a time, so that a large budget doesn't need as much memory.
+type Pass {
+  quota: Int,
+  budget: Budget,
+  by_food: List<List<Group>> = [],
+  is_complete: Bool = true,
+  batch_size: Size = 1 << 18,
+}
 
 fn Pass.run(edit self, kitchen: Kitchen, refusers: [Group], recipes: [FoodId]) -> Variations {
   suited = folding.sharers(kitchen, refusers, 0)
@@ -69,10 +76,15 @@ fn Pass.fill(edit self, edit masks: List<Group>, slot: Slot) {
   if masks.all(mask => groups.find_superset(fillings, mask) is not none) { return }
 
   @budget.spend(sorting_cost * fillings.size * masks.size)
-  var narrowed = List<Group>()
+  var narrowed = List<Group>(), limit = @batch_size
   for mask in masks {
     for filling in fillings {
       if mask & filling != 0 { narrowed.push(mask & filling) }
+    }
+
+    if narrowed.size > limit {
+      @keep_widest(edit narrowed)
+      limit = 2 * narrowed.size + @batch_size
     }
   }
 
