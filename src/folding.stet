@@ -2,13 +2,50 @@
 // however many foods the kitchen has.
 import ./groups { Group }
 import ./kitchen { FoodId, Kitchen, Slot }
+import ./safety { refuses }
+
+pub spec fn are_refusers(kitchen: Kitchen, masks: [Group]) -> Bool {
+  masks.size == kitchen.foods.size and every id, food in kitchen.foods {
+    every at, diner in kitchen.diners { has_bit(masks[id], at) == refuses(diner, id, food) }
+  }
+}
+
+// True if a food only has sharers when nobody in the party refuses it, and each slot that it needs
+// has an option with sharers.
+pub spec fn are_sound(kitchen: Kitchen, refusers: [Group], party: Group, sharers: [Group]) -> Bool {
+  sharers.size <= kitchen.foods.size
+    and sharers.size <= refusers.size
+    and every id, mask in sharers {
+      if mask != 0 {
+        refusers[id] & party == 0
+          and every slot in kitchen.foods[id].slots { can_fill(slot, sharers[..id]) }
+      }
+    }
+}
+
+pub spec fn can_fill(slot: Slot, sharers: [Group]) -> Bool {
+  slot.is_optional or any option in slot.options { option < sharers.size and sharers[option] != 0 }
+}
 
 // Returns, for each food, the diners who refuse that food itself, whatever goes into it.
 pub fn refusers(kitchen: Kitchen) -> List<Group> {
+  claim are_refusers(kitchen, result)
+
   var masks = List<Group>.filled(kitchen.foods.size, 0), allergic: Group = 0
   for at, diner in kitchen.diners {
-    for food in diner.allergies { masks[food] |= groups.only(at) }
-    for food in diner.dislikes { masks[food] |= groups.only(at) }
+    invariant masks.size == kitchen.foods.size
+    invariant every nth, other in kitchen.diners {
+      has_bit(allergic, nth) == (nth < at and other.allergies.size > 0)
+    }
+
+    invariant every id, mask in masks {
+      every nth, other in kitchen.diners {
+        has_bit(mask, nth) == (nth < at and (other.allergies.has(id) or other.dislikes.has(id)))
+      }
+    }
+
+    add_refuser(edit masks, diner.allergies, at)
+    add_refuser(edit masks, diner.dislikes, at)
     if not diner.allergies.is_empty() { allergic |= groups.only(at) }
   }
 
@@ -19,10 +56,24 @@ pub fn refusers(kitchen: Kitchen) -> List<Group> {
   masks
 }
 
+fn add_refuser(edit masks: List<Group>, foods: [FoodId], diner: Int) {
+  require 0 <= diner < 64
+  claim masks.size == old masks.size
+  claim every id, mask in masks {
+    every nth in 0..64 {
+      has_bit(mask, nth) == (has_bit((old masks)[id], nth) or (nth == diner and foods.has(id)))
+    }
+  }
+
+  for food in foods { masks[food] |= groups.only(diner) }
+}
+
 // Returns, for each food, the diners who could share one variation of it with all of `party`.
 // That's nobody if no variation suits `party`. For an empty party, it's everyone whom some
 // variation suits.
 pub fn sharers(kitchen: Kitchen, refusers: [Group], party: Group) -> List<Group> {
+  claim result.size == kitchen.foods.size and are_sound(kitchen, refusers, party, result)
+
   everyone = groups.first(kitchen.diners.size)
   var masks = List<Group>()
   for id, food in kitchen.foods {
@@ -36,6 +87,8 @@ pub fn sharers(kitchen: Kitchen, refusers: [Group], party: Group) -> List<Group>
 
 // Returns the diners for whom a slot can be filled, or left out.
 pub inline fn slot_sharers(slot: Slot, sharers: [Group]) -> Group {
+  claim if result != 0 { can_fill(slot, sharers) }
+
   if slot.is_optional { return u64.max_value() }
   var mask: Group = 0
   for option in slot.options { mask |= sharers[option] }

@@ -4,26 +4,44 @@ import ./folding
 import ./groups { Group }
 import ./kitchen { Kitchen }
 import ./parties
+import ./safety { is_safe, is_whole }
 import ./syntax { Course }
 
 // `is_fewest` is false if a menu with fewer dishes wasn't ruled out.
 pub data Menu { course: Course, dishes: List<Dish>, unfed: Group, is_fewest: Bool }
+
+// True if the dish is an allowed variation of one of the course's recipes, with nothing in it, at
+// any depth, that one of its diners refuses.
+spec fn is_fit(kitchen: Kitchen, course: Course, dish: Dish) -> Bool {
+  is_whole(kitchen, dish.recipe, dish.parts)
+    and is_safe(kitchen, dish)
+    and kitchen.foods[dish.recipe].kind == :dish(course)
+}
 
 // The search's budget for each course, which lasts a second or two.
 pub const usual_work = 2_000_000_000
 
 // A main is never a side, so the smallest plan is the smallest menu for each course.
 pub fn plan(kitchen: Kitchen, work: Size = usual_work) -> List<Menu> {
+  claim result.size == 2 and result[0].course == :main and result[1].course == :side
+  claim every menu in result {
+    every dish in menu.dishes { is_fit(kitchen, menu.course, dish) }
+  }
+
   Course.all.map(course => menu_for(kitchen, course, work))
 }
 
 fn menu_for(kitchen: Kitchen, course: Course, work: Size) -> Menu {
+  claim result.course == course and every dish in result.dishes { is_fit(kitchen, course, dish) }
+
   refusers = folding.refusers(kitchen)
   recipes = kitchen.recipes(course)
   division = parties.divide(kitchen, refusers, recipes, work)
 
   var served = List<Dish>(), unfed = groups.first(kitchen.diners.size)
   for party in parties.separate(division.groups, folding.households(kitchen)) {
+    invariant every other in served { is_fit(kitchen, course, other) }
+
     dish =
       dishes.cook_for(kitchen, refusers, recipes, party) else panic("every party can share a dish")
     unfed &= ~party

@@ -1,0 +1,47 @@
+// The spec's rules about who may be served what, in its own terms and with no folding. Only claims
+// use them.
+import ./dishes { Dish, Part }
+import ./kitchen { Diner, Food, FoodId, Kitchen, Slot }
+
+// True if the diner excludes this very food, or has an allergy and can't know what's in it.
+pub spec fn refuses(diner: Diner, id: FoodId, food: Food) -> Bool {
+  diner.allergies.has(id)
+    or diner.dislikes.has(id)
+    or (food.kind == :undeclared and diner.allergies.size > 0)
+}
+
+// True if none of the dish's diners refuses any of its parts.
+pub spec fn is_safe(kitchen: Kitchen, dish: Dish) -> Bool {
+  every part in dish.parts {
+    part.food < kitchen.foods.size and every at, diner in kitchen.diners {
+      if has_bit(dish.diners, at) { not refuses(diner, part.food, kitchen.foods[part.food]) }
+    }
+  }
+}
+
+// True if the parts make an allowed variation of the recipe, and hide nothing: whatever goes into a
+// part is a part too, so `is_safe` reaches every depth.
+pub spec fn is_whole(kitchen: Kitchen, recipe: FoodId, parts: [Part]) -> Bool {
+  has_part(parts, recipe)
+    and (every part in parts { is_allowed(kitchen, part) })
+    and every part in parts {
+      every pick in part.picks {
+        if pick is some(food) { has_part(parts, food) }
+      }
+    }
+}
+
+pub spec fn has_part(parts: [Part], food: FoodId) -> Bool {
+  any part in parts { part.food == food }
+}
+
+// True if each of the part's slots has one of its options, or is optional and left out.
+pub spec fn is_allowed(kitchen: Kitchen, part: Part) -> Bool {
+  part.food < kitchen.foods.size
+    and part.picks.size == kitchen.foods[part.food].slots.size
+    and every at, slot in kitchen.foods[part.food].slots { may_fill(slot, part.picks[at]) }
+}
+
+pub spec fn may_fill(slot: Slot, pick: FoodId?) -> Bool {
+  if pick is some(food) { slot.options.has(food) } else { slot.is_optional }
+}
