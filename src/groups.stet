@@ -14,6 +14,7 @@ pub inline fn has_all(group: Group, others: Group) -> Bool { others & ~group == 
 // Returns the group of diners 0 to count - 1.
 pub fn first(count: Size) -> Group {
   require count <= 64
+  claim every diner in 0..64 { has_bit(result, diner) == (diner < count) }
 
   if count == 64 { u64.max_value() } else { only(count) - 1 }
 }

@@ -18,6 +18,14 @@ spec fn is_fit(kitchen: Kitchen, course: Course, dish: Dish) -> Bool {
     and kitchen.foods[dish.recipe].kind == :dish(course)
 }
 
+// True if each diner has one portion or is named as unfed, and no portion is for anyone else.
+spec fn portions_match(kitchen: Kitchen, served: [Dish], unfed: Group) -> Bool {
+  every diner in 0..64 {
+    served.count(dish => has_bit(dish.diners, diner)) + Int(has_bit(unfed, diner))
+      == Int(diner < kitchen.diners.size)
+  }
+}
+
 // The search's budget for each course, which lasts a second or two.
 pub const usual_work = 2_000_000_000
 
@@ -28,11 +36,14 @@ pub fn plan(kitchen: Kitchen, work: Size = usual_work) -> List<Menu> {
     every dish in menu.dishes { is_fit(kitchen, menu.course, dish) }
   }
 
+  claim every menu in result { portions_match(kitchen, menu.dishes, menu.unfed) }
+
   Course.all.map(course => menu_for(kitchen, course, work))
 }
 
 fn menu_for(kitchen: Kitchen, course: Course, work: Size) -> Menu {
   claim result.course == course and every dish in result.dishes { is_fit(kitchen, course, dish) }
+  claim portions_match(kitchen, result.dishes, result.unfed)
 
   refusers = folding.refusers(kitchen)
   recipes = kitchen.recipes(course)
@@ -41,19 +52,24 @@ fn menu_for(kitchen: Kitchen, course: Course, work: Size) -> Menu {
   var served = List<Dish>(), unfed = groups.first(kitchen.diners.size)
   for party in parties.separate(division.groups, folding.households(kitchen)) {
     invariant every other in served { is_fit(kitchen, course, other) }
+    invariant portions_match(kitchen, served, unfed)
 
     dish =
       dishes.cook_for(kitchen, refusers, recipes, party) else panic("every party can share a dish")
+    if not groups.has_all(unfed, party) { panic("no diner is in two parties") }
     unfed &= ~party
-
-    // A division that isn't the smallest may have two parties that come to the same dish.
-    if served.find_where(other => other.parts == dish.parts) is some(at) {
-      served[at].diners |= party
-    } else {
-      served.push(dish)
-    }
+    serve(edit served, dish)
   }
 
   served.sort_by(dish => (-dish.diners.count_ones(), kitchen.foods[dish.recipe].line))
   Menu { course, dishes: served, unfed, is_fewest: division.is_fewest }
+}
+
+// A division that isn't the smallest may have two parties that come to the same dish.
+fn serve(edit served: List<Dish>, dish: Dish) {
+  if served.find_where(other => other.parts == dish.parts) is some(at) {
+    served[at].diners |= dish.diners
+  } else {
+    served.push(dish)
+  }
 }

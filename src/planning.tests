@@ -74,3 +74,14 @@ test "the 64th diner counts like any other" {
   expect menus[0].dishes.map(dish => dish.diners) == [groups.first(63), groups.only(63)]
   expect menus[1].dishes.is_empty() and menus[1].unfed == groups.first(64)
 }
+
+test "two parties that come to the same dish share one pot" {
+  loaded = kitchen_of(misleading)
+  var served = List<Dish>()
+  for party in [0b0001, 0b1000, 0b0010] {
+    dish = dishes.cook_for(loaded, folding.refusers(loaded), loaded.recipes(:main), u64(party))
+    serve(edit served, dish else panic("everyone can eat something"))
+  }
+
+  expect served.map(dish => dish.diners) == [0b0011, 0b1000]
+}
