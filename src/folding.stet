@@ -2,7 +2,7 @@
 // however many foods the kitchen has.
 import ./groups { Group }
 import ./kitchen { FoodId, Kitchen, Slot }
-import ./safety { refuses }
+import ./safety { can_eat, refuses }
 
 pub spec fn are_refusers(kitchen: Kitchen, masks: [Group]) -> Bool {
   masks.size == kitchen.foods.size and every id, food in kitchen.foods {
@@ -25,6 +25,20 @@ pub spec fn are_sound(kitchen: Kitchen, refusers: [Group], party: Group, sharers
 
 pub spec fn can_fill(slot: Slot, sharers: [Group]) -> Bool {
   slot.is_optional or any option in slot.options { option < sharers.size and sharers[option] != 0 }
+}
+
+spec fn can_fill_for(diner: Int, slot: Slot, sharers: [Group]) -> Bool {
+  slot.is_optional
+    or any option in slot.options { option < sharers.size and has_bit(sharers[option], diner) }
+}
+
+// True if each food's mask has every diner who can eat it.
+spec fn miss_nobody(kitchen: Kitchen, masks: [Group]) -> Bool {
+  every id, mask in masks {
+    every at, diner in kitchen.diners {
+      if can_eat(kitchen, diner, id) { has_bit(mask, at) }
+    }
+  }
 }
 
 // Returns, for each food, the diners who refuse that food itself, whatever goes into it.
@@ -73,21 +87,42 @@ fn add_refuser(edit masks: List<Group>, foods: [FoodId], diner: Int) {
 // variation suits.
 pub fn sharers(kitchen: Kitchen, refusers: [Group], party: Group) -> List<Group> {
   claim result.size == kitchen.foods.size and are_sound(kitchen, refusers, party, result)
+  claim if party == 0 and are_refusers(kitchen, refusers) { miss_nobody(kitchen, result) }
 
   everyone = groups.first(kitchen.diners.size)
   var masks = List<Group>()
   for id, food in kitchen.foods {
-    var mask: Group = if refusers[id] & party == 0 { everyone & ~refusers[id] } else { 0 }
-    for slot in food.slots { mask &= slot_sharers(slot, masks) }
-    masks.push(mask)
+    invariant masks.size == id and are_sound(kitchen, refusers, party, masks)
+    invariant if party == 0 and are_refusers(kitchen, refusers) { miss_nobody(kitchen, masks) }
+
+    willing: Group = if refusers[id] & party == 0 { everyone & ~refusers[id] } else { 0 }
+    masks.push(narrowed(willing, food.slots, masks))
   }
 
   masks
 }
 
+// Returns those of the diners for whom all of the slots can be filled, or left out.
+inline fn narrowed(diners: Group, slots: [Slot], sharers: [Group]) -> Group {
+  claim if result != 0 {
+    diners != 0 and every slot in slots { can_fill(slot, sharers) }
+  }
+
+  claim every diner in 0..64 {
+    if has_bit(diners, diner) and every slot in slots { can_fill_for(diner, slot, sharers) } {
+      has_bit(result, diner)
+    }
+  }
+
+  var mask = diners
+  for slot in slots { mask &= slot_sharers(slot, sharers) }
+  mask
+}
+
 // Returns the diners for whom a slot can be filled, or left out.
 pub inline fn slot_sharers(slot: Slot, sharers: [Group]) -> Group {
   claim if result != 0 { can_fill(slot, sharers) }
+  claim every diner in 0..64 { has_bit(result, diner) == can_fill_for(diner, slot, sharers) }
 
   if slot.is_optional { return u64.max_value() }
   var mask: Group = 0
@@ -102,6 +137,14 @@ pub fn sharers_of_any(
   recipes: [FoodId],
   party: Group,
 ) -> Group {
+  claim if party == 0 and are_refusers(kitchen, refusers) {
+    every at, diner in kitchen.diners {
+      every recipe in recipes {
+        if can_eat(kitchen, diner, recipe) { has_bit(result, at) }
+      }
+    }
+  }
+
   masks = sharers(kitchen, refusers, party)
   var mask: Group = 0
   for recipe in recipes { mask |= masks[recipe] }

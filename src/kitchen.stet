@@ -37,6 +37,9 @@ pub fn Food.is_recipe(self) -> Bool { @kind is :sauce | :dish(_) }
 // Returns the recipes for a course, in the order of the file.
 pub fn Kitchen.recipes(self, course: Course) -> List<FoodId> {
   claim every id in result { id < @foods.size and @foods[id].kind == :dish(course) }
+  claim every id, food in @foods {
+    if food.kind == :dish(course) { result.has(id) }
+  }
 
   var recipes = List<FoodId>()
   for id, food in @foods {

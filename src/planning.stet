@@ -4,7 +4,7 @@ import ./folding
 import ./groups { Group }
 import ./kitchen { Kitchen }
 import ./parties
-import ./safety { is_safe, is_whole }
+import ./safety { can_eat, is_safe, is_whole }
 import ./syntax { Course }
 
 // `is_fewest` is false if a menu with fewer dishes wasn't ruled out.
@@ -26,6 +26,15 @@ spec fn portions_match(kitchen: Kitchen, served: [Dish], unfed: Group) -> Bool {
   }
 }
 
+// True if no variation of any of the course's recipes suits any of these diners.
+spec fn cannot_be_fed(kitchen: Kitchen, course: Course, unfed: Group) -> Bool {
+  every at, diner in kitchen.diners {
+    every id, food in kitchen.foods {
+      if has_bit(unfed, at) and food.kind == :dish(course) { not can_eat(kitchen, diner, id) }
+    }
+  }
+}
+
 // The search's budget for each course, which lasts a second or two.
 pub const usual_work = 2_000_000_000
 
@@ -37,6 +46,7 @@ pub fn plan(kitchen: Kitchen, work: Size = usual_work) -> List<Menu> {
   }
 
   claim every menu in result { portions_match(kitchen, menu.dishes, menu.unfed) }
+  claim every menu in result { cannot_be_fed(kitchen, menu.course, menu.unfed) }
 
   Course.all.map(course => menu_for(kitchen, course, work))
 }
@@ -44,6 +54,7 @@ pub fn plan(kitchen: Kitchen, work: Size = usual_work) -> List<Menu> {
 fn menu_for(kitchen: Kitchen, course: Course, work: Size) -> Menu {
   claim result.course == course and every dish in result.dishes { is_fit(kitchen, course, dish) }
   claim portions_match(kitchen, result.dishes, result.unfed)
+  claim cannot_be_fed(kitchen, course, result.unfed)
 
   refusers = folding.refusers(kitchen)
   recipes = kitchen.recipes(course)
@@ -59,6 +70,10 @@ fn menu_for(kitchen: Kitchen, course: Course, work: Size) -> Menu {
     if not groups.has_all(unfed, party) { panic("no diner is in two parties") }
     unfed &= ~party
     serve(edit served, dish)
+  }
+
+  if unfed & folding.sharers_of_any(kitchen, refusers, recipes, 0) != 0 {
+    panic("the search covers everyone who can be fed")
   }
 
   served.sort_by(dish => (-dish.diners.count_ones(), kitchen.foods[dish.recipe].line))

@@ -45,3 +45,15 @@ pub spec fn is_allowed(kitchen: Kitchen, part: Part) -> Bool {
 pub spec fn may_fill(slot: Slot, pick: FoodId?) -> Bool {
   if pick is some(food) { slot.options.has(food) } else { slot.is_optional }
 }
+
+// True if there's some way to make the food that has nothing in it that the diner refuses.
+pub spec fn can_eat(kitchen: Kitchen, diner: Diner, id: FoodId) -> Bool {
+  decreases id
+
+  id < kitchen.foods.size
+    and not refuses(diner, id, kitchen.foods[id])
+    and every slot in kitchen.foods[id].slots {
+      slot.is_optional
+        or any option in slot.options { option < id and can_eat(kitchen, diner, option) }
+    }
+}
