@@ -47,7 +47,6 @@ pub fn refusers(kitchen: Kitchen) -> List<Group> {
 
   var masks = List<Group>.filled(kitchen.foods.size, 0), allergic: Group = 0
   for at, diner in kitchen.diners {
-    invariant masks.size == kitchen.foods.size
     invariant every nth, other in kitchen.diners {
       has_bit(allergic, nth) == (nth < at and other.allergies.size > 0)
     }
