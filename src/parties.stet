@@ -16,10 +16,10 @@ pub fn divide(kitchen: Kitchen, refusers: [Group], recipes: [FoodId], work: Size
   // If one dish could feed everyone, the first party would have taken them all.
   if fitted.size <= 2 { return Cover { groups: fitted, is_fewest: true } }
 
-  listed = variations.list(kitchen, refusers, recipes, Budget { left: work / 3 })
-  if not listed.is_complete { refit(kitchen, refusers, recipes, edit fitted, work / 6) }
+  listed = variations.list(kitchen, refusers, recipes, Budget { left: work / 2 })
+  if not listed.is_complete { refit(kitchen, refusers, recipes, edit fitted, work / 8) }
 
-  found = cover.smallest(listed.groups + fitted, fitted, Budget { left: work / 2 })
+  found = cover.smallest(listed.groups + fitted, fitted, Budget { left: 3 * work / 8 })
   Cover {
     groups: found.groups,
     is_fewest: found.groups.size == 2 or (found.is_fewest and listed.is_complete),

@@ -35,8 +35,8 @@ spec fn cannot_be_fed(kitchen: Kitchen, course: Course, unfed: Group) -> Bool {
   }
 }
 
-// The search's budget for each course, which lasts a second or two.
-pub const usual_work = 2_000_000_000
+// The search's budget for each course, which lasts about three seconds.
+pub const usual_work = 3_000_000_000
 
 // A main is never a side, so the smallest plan is the smallest menu for each course.
 pub fn plan(kitchen: Kitchen, work: Size = usual_work) -> List<Menu> {

@@ -4,6 +4,7 @@
 // more. So the variations are multiplied out a slot at a time, and the rest are dropped as it goes.
 import ./budget { Budget }
 import ./folding
+import ./group_index { GroupIndex }
 import ./groups { Group }
 import ./kitchen { FoodId, Kitchen, Slot }
 
@@ -98,25 +99,23 @@ const sorting_cost = 25
 // within the quota.
 fn Pass.keep_widest(edit self, edit masks: List<Group>) {
   masks.sort_by_int(mask => 64 - mask.count_ones())
-  var kept = List<Group>(), counts = [0; 64], wanting = u64.max_value()
+  var kept = GroupIndex(), counts = [0; 64], wanting = u64.max_value()
   for mask in masks {
     is_wanted = mask & wanting != 0
     if not is_wanted and not @is_complete { continue }
-    wider = groups.find_superset(kept, mask)
-    @budget.spend(10 + (wider else kept.size) / 4)
-    if wider is not none { continue }
+    if kept.has_superset(mask, edit @budget) { continue }
     if not is_wanted {
       @is_complete = false
       continue
     }
 
     @budget.spend(mask.count_ones())
-    kept.push(mask)
+    kept.add(mask)
     groups.each_member(mask & wanting, diner => {
       counts[diner] += 1
       if counts[diner] == @quota { wanting &= ~groups.only(diner) }
     })
   }
 
-  masks = kept
+  masks = kept.all
 }
