@@ -12,3 +12,17 @@
 4. Nobody is left out silently, or when some allowed variation would suit them.
 5. When the plan says that no plan has fewer dishes, that's true.
 6. A misspelled allergy or dislike is never ignored.
+
+## Other rules that a user would notice
+- Each diner gets one portion of each course. Each household gets one container of each dish that it's served.
+- An exclusion covers the food and whatever contains it, but not what it's made of. Someone who's allergic to butter may be served milk.
+- A dislike is as strict as an allergy, except that it doesn't rule out undeclared contents.
+- `ingredient NAME` with no list declares the name, so that a diner can exclude it, but not its contents.
+- A dish has a substitute only where one of its diners needs it, and then the first that suits them all. A sauce is made one way throughout a dish.
+- Where several recipes suit a dish's diners, it's the first in the file that needs no change, or else the first in the file.
+- Once the dishes are chosen, a household gets the one that suits most of its members, and then likewise for the rest. That keeps containers few, though not always fewest.
+- A label says "NOT for" the members of its household who can't have what's in it.
+- The plan warns of each undeclared ingredient that's used, and of each allergen that nothing is listed as containing.
+- Names match whatever their case and spacing. They can't have `,`, `:`, `;` or `#` in them, and a food's can't have the word "or" or be "nothing".
+- A file is refused if it has no diners, a food that's declared twice or contains itself, a recipe inside a bought ingredient, a recipe whose every ingredient is optional, two households with one name, or two diners with one name in a household. Only the first mistake is reported.
+- The same file and effort always give the same plan.

@@ -4,6 +4,8 @@ import server/scenarios { CommandResult, run_command, start_command }
 const small_kitchen =
   "plain: rice, kale\nmain pilaf: rice\nside greens: kale\nhousehold Lind\ndiner Ada\n"
 
+const friday: [u8] = embed "../examples/friday.txt"
+
 fn with_tool(scene: fn()) {
   scenarios.run(main, autostart: false, files: [("in", small_kitchen)], scene)
 }
@@ -47,5 +49,13 @@ test "a reader that goes away ends the tool with 141" with scenarios {
     process = start_command("in")
     process.close_output()
     expect process.wait_for_exit(1m) == 141
+  })
+}
+
+test "the example that README.md runs" with scenarios {
+  with_tool(() => {
+    run = run_command("", input: friday)
+    expect run.exit_code == 1 and run.stdout.starts_with("2 mains and 1 side for 5 diners.\n")
+    expect run.stdout.contains("caesar salad: caesar dressing > mayonnaise > egg (allergy)\n")
   })
 }
