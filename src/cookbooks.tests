@@ -1,0 +1,143 @@
+// Random kitchen files that are too large for the model, to compare with the plain version on.
+import random { Rng }
+
+// Returns a file like a real one. It has up to 64 diners, who usually need several dishes.
+pub fn cookbook(seed: u64, most_recipes: Int = 40) -> Text {
+  var rng = random.new(seed)
+  plain = List.filled_by(40, n => food_name(n))
+  var names = copy plain, text = "plain: {plain.join(", ")}\n"
+  for n in 40..50 {
+    contents = List.filled_by(rng.below(3), _ => pick(edit rng, names))
+    text.add("ingredient {food_name(n)}: {contents.join(", ")}\n")
+    names.push(food_name(n))
+  }
+
+  declared = copy names
+  names.push("mystery")
+  for (keyword, count) in [("sauce", 6), ("main", most_recipes), ("side", most_recipes)] {
+    for n in 0..=rng.below(count) {
+      text.add("{keyword} {keyword} no. {n}: {random_slots(edit rng, names)}\n")
+      if keyword == "sauce" or rng.below(30) == 0 { names.push("{keyword} no. {n}") }
+    }
+  }
+
+  most_dislikes = 2 + rng.below(8)
+  for n in 0..min(8 + rng.below(80), 64) {
+    if n % 4 == 0 { text.add("household Home {n / 4}\n") }
+    dislikes = List.filled_by(1 + rng.below(most_dislikes), _ => pick(edit rng, declared))
+    allergy = if rng.below(3) == 0 { "allergic to {pick(edit rng, plain[..5])}; " } else { "" }
+    text.add("diner Guest {n}: {allergy}dislikes {dislikes.join(", ")}\n")
+  }
+
+  text
+}
+
+// The long names differ only in the middle, and some names have words that are nearly "or".
+fn food_name(n: Int) -> Text {
+  match n % 8 {
+    0 => "f{n}"
+    1 => "orzo {n} ore"
+    2 => "crème {n}"
+    3 => "extra virgin {n} cold pressed oil"
+    4 => "Flor {n}"
+    5 => "nothing {n} fancy"
+    else => "food {n}{"x".repeat(n % 11)}"
+  }
+}
+
+fn pick(edit rng: Rng, names: [Text]) -> Text { names[rng.below(names.size)] }
+
+fn random_slots(edit rng: Rng, names: [Text]) -> Text {
+  slots = List.filled_by(2 + rng.below(5), at => {
+    var options = List.filled_by(1 + rng.below(3), _ => pick(edit rng, names))
+    if at > 0 and rng.below(8) == 0 { options.push("nothing") }
+    options.join(" or ")
+  })
+
+  slots.join(", ")
+}
+
+const respellings: List<(Text, Text)> = [
+  (", ", ","),
+  (", ", " , "),
+  (" or ", " OR "),
+  (" or ", "\tor  "),
+  (" ", "\u{a0}"),
+  ("food", "FOOD"),
+  ("è", "e\u{300}"),
+  ("ss", "ß"),
+  ("main m", " Main M"),
+  ("diner", "Diner"),
+  ("\n", "\r\n"),
+  ("\n", " \n\n# A note: this, or that\n"),
+]
+
+// Returns a file that means the same, with some lines spelled otherwise and the foods out of order.
+pub fn untidied(file: Str, seed: u64) -> Text {
+  var rng = random.new(seed)
+  var lines = file.lines().map(line => {
+    (from, to) = respellings[rng.below(respellings.size)]
+    if rng.below(2) == 0 { "{line}\n".replace(from, to) } else { "{line}\n" }
+  })
+
+  guests = lines.find_where(line => line.starts_with("household")) else 0
+  if rng.below(2) == 0 { rng.shuffle(edit lines[..guests]) }
+  text = lines.join("")
+  if rng.below(2) == 0 { "\u{feff}{text.trim()}" } else { text }
+}
+
+const slips: List<Text> = [
+  "",
+  ",",
+  ", ",
+  ":",
+  ";",
+  "#",
+  " ",
+  "\n",
+  "\r",
+  "\t",
+  "\u{0}",
+  "\u{7f}",
+  "\u{202e}",
+  "é",
+  " or",
+  " or ",
+  " or or ",
+  "or ",
+  " or nothing",
+  ", nothing",
+  "nothing or ",
+  ", sauce no. 0",
+  ", main no. 0",
+  "\nplain: F0\n",
+  "\nmain nothing: f0\n",
+  "\nside a or b: f0\n",
+  "\nmain : f0\n",
+  "\nside x: f0 or nothing\n",
+  "\nside x: nothing\n",
+  "\nmain MAIN no. 0: f0\n",
+  "\nhousehold home 0\n",
+  "\ndiner guest 1\n",
+  "\ndiner Al: dislikes Mystery\n",
+  "\ningredient Mystery: Sauce no. 0\n",
+  "\nsauce mystery: sauce no. 0\n",
+  "\nplain: MYSTERY\n",
+]
+
+// Returns the file with a few slips in it, most of which are mistakes.
+pub fn damaged(file: Str, seed: u64) -> List<u8> {
+  var rng = random.new(seed), bytes = copy file.bytes
+  for _ in 0..=rng.below(3) {
+    var at = rng.below(bytes.size)
+    if rng.below(2) == 0 {
+      at += bytes[at..].find_or_end(if rng.below(2) == 0 { ',' } else { '\n' })
+    }
+
+    removed = if rng.below(4) == 0 { rng.below(4) } else { 0 }
+    slip = if rng.below(40) == 0 { concat([[0xff]]) } else { copy pick(edit rng, slips).bytes }
+    bytes.replace_range(at, min(at + removed, bytes.size), slip)
+  }
+
+  bytes
+}

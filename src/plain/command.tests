@@ -1,0 +1,19 @@
+// This folder is the program as it was before it was tuned, less its claims. It defines which of
+// the equally small plans is printed, and the tests compare the real program with it. To change
+// what's printed, change both.
+import ./loading
+import ./planning
+import ./report
+import ./syntax
+
+// Returns the plan that's printed for a file, or the mistake that's reported.
+pub fn output(file: [u8], work: Size = planning.usual_work) -> Text {
+  kitchen = loading.load(file) catch e {
+    return match e {
+      syntax.Mistake(mistake) => "line {mistake.line}: {mistake.message}"
+      loading.NoDiners(_) => "no diners"
+    }
+  }
+
+  report.write(kitchen, planning.plan(kitchen, work))
+}

@@ -1,0 +1,48 @@
+// A set of diners in one word. Bit n stands for the kitchen's nth diner.
+pub type Group = u64
+
+pub inline fn only(diner: Int) -> Group {
+  require 0 <= diner < 64
+
+  u64(1) << diner
+}
+
+pub inline fn has(group: Group, diner: Int) -> Bool { group & only(diner) != 0 }
+
+pub inline fn has_all(group: Group, others: Group) -> Bool { others & ~group == 0 }
+
+// Returns the group of diners 0 to count - 1.
+pub fn first(count: Size) -> Group {
+  require count <= 64
+
+  if count == 64 { u64.max_value() } else { only(count) - 1 }
+}
+
+pub fn union(all: [Group]) -> Group {
+  var everyone: Group = 0
+  for group in all { everyone |= group }
+  everyone
+}
+
+pub inline fn each_member(group: Group, visit: fn(Int)) {
+  var left = group
+  while left != 0 {
+    visit(left.trailing_zeros())
+    left &= left - 1  // This clears the lowest bit that's set.
+  }
+}
+
+pub fn members(group: Group) -> List<Int> {
+  var diners = List<Int>()
+  each_member(group, diner => diners.push(diner))
+  diners
+}
+
+// Returns the position of a group that has all of `diners`.
+pub simd fn find_superset(candidates: [Group], diners: Group) -> Int? {
+  for at, group in candidates {
+    if has_all(group, diners) { return at }
+  }
+
+  none
+}

@@ -1,0 +1,152 @@
+// Reads the lines of a kitchen file, one at a time. Names aren't looked up here.
+import unicode
+
+// A mistake in a kitchen file. Lines count from 1.
+pub data Mistake { line: Int, message: Text }
+
+pub table Course | plural: Str | letter: Str {
+  main           | "mains"     | "M"
+  side           | "sides"     | "S"
+}
+
+// One place in a recipe, such as `butter or olive oil or nothing`.
+pub data Choice { names: List<Text>, is_optional: Bool }
+
+pub type Statement =
+  | plain(names: List<Text>)
+  | ingredient(name: Text, contents: List<Text>)
+  | recipe(name: Text, course: Course?, choices: List<Choice>)  // A sauce has no course.
+  | household(name: Text)
+  | diner(name: Text, allergies: List<Text>, dislikes: List<Text>)
+
+pub data Line { number: Int, statement: Statement }
+
+// What's wrong with a line, before its number is known.
+type BadLine { message: Text }
+
+pub fn parse(bytes: [u8]) -> List<Line> {
+  var lines = List<Line>(), number = 0
+  for line in (bytes.strip_prefix("\u{feff}") else bytes).split('\n') {
+    number += 1
+    statement = parse_line(line) catch e { fail Mistake { line: number, message: e.message } }
+    if statement is some(found) { lines.push(Line { number, statement: found }) }
+  }
+
+  lines
+}
+
+// Returns none for a blank line or a comment.
+fn parse_line(bytes: [u8]) -> Statement? {
+  line = unicode.trim(bytes.utf8() else fail BadLine { message: "the line isn't UTF-8" })
+
+  // Comments are tested too, since an editor may show what follows a lone CR as a line of its own.
+  for character in line.chars {
+    if character != '\t' and character.is_unsafe_to_print() {
+      fail BadLine { message: "the line has a control character" }
+    }
+  }
+
+  if line.is_empty() or line.starts_with("#") { return none }
+
+  (head, after_colon) = line.cut(':')
+  body = after_colon else ""
+  words = unicode.words(head).list()
+  [keyword, ..] = words else fail unknown_keyword()
+  match keyword.lower_ascii() {
+    "plain" if words.size == 1 => :plain(parse_foods(body))
+    "plain" => fail BadLine { message: "write plain foods after a colon, as in 'plain: rice, egg'" }
+    "ingredient" => {
+      contents = if unicode.trim(body).is_empty() { List<Text>() } else { parse_foods(body) }
+      :ingredient(food_name(words[1..]), contents)
+    }
+    "sauce" => :recipe(food_name(words[1..]), none, parse_choices(body))
+    "main" => :recipe(food_name(words[1..]), :main, parse_choices(body))
+    "side" => :recipe(food_name(words[1..]), :side, parse_choices(body))
+    "household" if unicode.trim(body).is_empty() => :household(name_of(words[1..]))
+    "household" => fail BadLine { message: "put each diner on a line below the household" }
+    "diner" => parse_diner(name_of(words[1..]), body)
+    else => fail unknown_keyword()
+  }
+}
+
+fn unknown_keyword() -> BadLine {
+  BadLine { message: "a line starts with plain, ingredient, sauce, main, side, household or diner" }
+}
+
+fn parse_diner(name: Str, body: Str) -> Statement {
+  var allergies = List<Text>(), dislikes = List<Text>()
+  for clause in body.split(';') {
+    words = unicode.words(clause).list()
+    if words.is_empty() { continue }
+    if words.size >= 2 and is_word(words[0], "allergic") and is_word(words[1], "to") {
+      allergies.append(parse_foods(words[2..].join(" ")))
+    } else if is_word(words[0], "dislikes") {
+      dislikes.append(parse_foods(words[1..].join(" ")))
+    } else {
+      fail BadLine { message: "write restrictions as in 'allergic to milk, egg; dislikes olives'" }
+    }
+  }
+
+  :diner(name, allergies, dislikes)
+}
+
+fn parse_choices(body: Str) -> List<Choice> {
+  if unicode.trim(body).is_empty() {
+    fail BadLine { message: "list the recipe's ingredients after a colon" }
+  }
+
+  choices = body.split(',').map(text => parse_choice(text))
+  if choices.all(choice => choice.is_optional) {
+    fail BadLine { message: "a recipe needs an ingredient that can't be left out" }
+  }
+
+  choices
+}
+
+fn parse_choice(text: Str) -> Choice {
+  words = unicode.words(text).list()
+  size = words.size
+  is_optional = size > 2 and is_word(words[size - 2], "or") and is_word(words[size - 1], "nothing")
+  var names = List<Text>(), start = 0
+  end = if is_optional { size - 2 } else { size }
+  for at in 0..=end {
+    if at < end and not is_word(words[at], "or") { continue }
+    names.push(food_name(words[start..at]))
+    start = at + 1
+  }
+
+  Choice { names, is_optional }
+}
+
+fn parse_foods(list: Str) -> List<Text> {
+  list.split(',').map(text => food_name(unicode.words(text).list()))
+}
+
+// A label's "peanut or sunflower oil" isn't the chef's choice to make, so only a recipe has `or`.
+fn food_name(words: [Str]) -> Text {
+  if words.any(word => is_word(word, "or")) {
+    fail BadLine { message: "'or' is only for a recipe's substitutes, so list each food by itself" }
+  }
+
+  name = name_of(words)
+  if is_word(name, "nothing") {
+    fail BadLine { message: "'nothing' can only end a list of substitutes, as in 'egg or nothing'" }
+  }
+
+  name
+}
+
+// Punctuation in a name is most likely a list or a comment that would otherwise be misread.
+fn name_of(words: [Str]) -> Text {
+  name = words.join(" ")
+  if name.is_empty() { fail BadLine { message: "a name is missing" } }
+  if name.find_in(punctuation) is some(at) {
+    fail BadLine { message: "the name '{name}' can't have '{Char(name[at])}' in it" }
+  }
+
+  name
+}
+
+const punctuation = ascii_set(",:;#")
+
+fn is_word(word: Str, keyword: Str) -> Bool { word.equals_no_case_ascii(keyword) }

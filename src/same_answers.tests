@@ -1,0 +1,47 @@
+// Compares all that the program prints with what the plain version does.
+import ./cookbooks { cookbook, damaged, untidied }
+import ./loading
+import ./model { Sample }
+import ./plain/command as plain
+import ./planning
+import ./report
+import ./syntax
+
+const friday: [u8] = embed "../examples/friday.txt"
+
+fn output(file: [u8], work: Size = planning.usual_work) -> Text {
+  kitchen = loading.load(file) catch e {
+    return match e {
+      syntax.Mistake(mistake) => "line {mistake.line}: {mistake.message}"
+      loading.NoDiners(_) => "no diners"
+    }
+  }
+
+  report.write(kitchen, planning.plan(kitchen, work))
+}
+
+test "the example gets the plain version's plan" { expect output(friday) == plain.output(friday) }
+
+test "a small kitchen gets the plain version's plan" (seed: u64) {
+  file = Sample(seed).file()
+  expect output(file) == plain.output(file)
+}
+
+test "a cookbook gets the plain version's plan" (seed: u64) {
+  set_time_limit(120s)
+  file = cookbook(seed)
+  expect output(file) == plain.output(file)
+}
+
+test "an untidy file gets the plain version's plan" (seed: u64) {
+  set_time_limit(120s)
+  file = untidied(cookbook(seed, most_recipes: 15), seed)
+  expect output(file) == plain.output(file)
+}
+
+test "a damaged file gets the plain version's complaint, or its plan" (seed: u64) {
+  set_time_limit(120s)
+  tidy = cookbook(seed, most_recipes: 6)
+  file = damaged(if seed % 4 == 0 { untidied(tidy, seed) } else { tidy }, seed)
+  expect output(file) == plain.output(file)
+}
