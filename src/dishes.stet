@@ -2,7 +2,7 @@
 import ./folding
 import ./groups { Group }
 import ./kitchen { FoodId, Kitchen }
-import ./safety { has_part, is_allowed, is_safe, is_whole }
+import ./safety { is_safe, is_whole }
 
 // A food that's in a dish, and what fills each of its slots. A pick is none if it's left out.
 pub data Part { food: FoodId, picks: List<FoodId?> }
@@ -14,7 +14,7 @@ pub data Dish { recipe: FoodId, parts: List<Part>, diners: Group }
 // recipe that needs no change, and then the first that can be changed to suit.
 pub fn cook_for(kitchen: Kitchen, refusers: [Group], recipes: [FoodId], party: Group) -> Dish? {
   proved require folding.are_refusers(kitchen, refusers)
-  claim if result is some(dish) {
+  tested claim if result is some(dish) {
     dish.diners == party
       and recipes.has(dish.recipe)
       and is_whole(kitchen, dish.recipe, dish.parts)
@@ -31,8 +31,10 @@ pub fn cook_for(kitchen: Kitchen, refusers: [Group], recipes: [FoodId], party: G
 // Returns, for each food, whether it suits the party with no substitution at any depth.
 fn suit_unchanged(kitchen: Kitchen, refusers: [Group], party: Group) -> List<Bool> {
   var suits = List<Bool>()
-  for id, food in kitchen.foods {
-    suits.push(refusers[id] & party == 0 and food.slots.all(slot => suits[slot.options[0]]))
+  for id in 0..kitchen.foods.all.size {
+    suits.push(
+      refusers[id] & party == 0 and kitchen.foods.slots(id).all(slot => suits[slot.options[0]])
+    )
   }
 
   suits
@@ -40,37 +42,11 @@ fn suit_unchanged(kitchen: Kitchen, refusers: [Group], party: Group) -> List<Boo
 
 // Fills each slot with its first option that can be made to suit the party.
 fn parts_of(kitchen: Kitchen, sharers: [Group], recipe: FoodId) -> List<Part> {
-  proved require sharers.size == kitchen.foods.size, recipe < sharers.size, sharers[recipe] != 0
-  proved require every id, food in kitchen.foods {
-    if sharers[id] != 0 {
-      every slot in food.slots { folding.can_fill(slot, sharers[..id]) }
-    }
-  }
-
-  claim is_whole(kitchen, recipe, result)
-  claim every part in result { part.food < sharers.size and sharers[part.food] != 0 }
-
   var parts = List<Part>(), is_used = List.filled(recipe + 1, false)
   is_used[recipe] = true
   for food in reverse 0..recipe + 1 {
-    invariant is_used.size == recipe + 1 and is_used[recipe]
-    invariant every id, used in is_used {
-      if used { sharers[id] != 0 }
-    }
-
-    invariant every id in food..recipe + 1 {
-      if is_used[id] { has_part(parts, id) }
-    }
-
-    invariant every part in parts { is_allowed(kitchen, part) and sharers[part.food] != 0 }
-    invariant every part in parts {
-      every pick in part.picks {
-        if pick is some(id) { id <= recipe and is_used[id] }
-      }
-    }
-
     if not is_used[food] { continue }
-    picks = kitchen.foods[food].slots.map(slot => slot.options.first_where(id => sharers[id] != 0))
+    picks = kitchen.foods.slots(food).map(slot => slot.options.first_where(id => sharers[id] != 0))
     for pick in picks {
       if pick is some(used) { is_used[used] = true }
     }

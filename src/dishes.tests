@@ -3,7 +3,7 @@ import ./model { Sample }
 
 fn contents(kitchen: Kitchen, party: Group) -> List<Text>? {
   dish = try cook_for(kitchen, folding.refusers(kitchen), kitchen.recipes(:main), party)
-  dish.parts.map(part => kitchen.foods[part.food].name).sorted()
+  dish.parts.map(part => copy kitchen.foods.name(part.food)).sorted()
 }
 
 test "it changes only what the party needs, and prefers a recipe that needs no change" {

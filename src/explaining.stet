@@ -15,7 +15,7 @@ pub fn unfed(kitchen: Kitchen, menu: Menu) -> List<Text> {
     if recipes.is_empty() { text.add("  No {menu.course.plural} are listed.\n") }
     for recipe in recipes {
       reasons = obstacles(kitchen, suited, at, recipe)
-      text.add("  {kitchen.foods[recipe].name}: {reasons.join("; ")}\n")
+      text.add("  {kitchen.foods.name(recipe)}: {reasons.join("; ")}\n")
     }
 
     text
@@ -33,8 +33,8 @@ fn obstacles(kitchen: Kitchen, suited: [Group], diner: Int, recipe: FoodId) -> L
       continue
     }
 
-    for slot in kitchen.foods[food].slots {
-      if groups.has(folding.slot_sharers(slot, suited), diner) { continue }
+    for slot in kitchen.foods.slots(food) {
+      if slot.is_optional or slot.options.any(id => groups.has(suited[id], diner)) { continue }
       for option in slot.options {
         if parents.has(option) { continue }
         parents[option] = food
@@ -49,7 +49,7 @@ fn obstacles(kitchen: Kitchen, suited: [Group], diner: Int, recipe: FoodId) -> L
 fn objection(kitchen: Kitchen, diner: Diner, food: FoodId) -> Text? {
   if diner.allergies.has(food) { return "allergy" }
   if diner.dislikes.has(food) { return "dislike" }
-  if kitchen.foods[food].kind == :undeclared and not diner.allergies.is_empty() {
+  if kitchen.foods.all[food].kind == :undeclared and not diner.allergies.is_empty() {
     return "contents not declared"
   }
 
@@ -60,30 +60,26 @@ fn objection(kitchen: Kitchen, diner: Diner, food: FoodId) -> Text? {
 fn path_to(kitchen: Kitchen, parents: Map<FoodId, FoodId>, food: FoodId) -> Text {
   var names = List<Str>(), at = food
   while parents.get(at) is some(parent) {
-    names.push(kitchen.foods[at].name)
+    names.push(kitchen.foods.name(at))
     at = parent
   }
 
-  if names.is_empty() { kitchen.foods[food].name } else { names.reversed().join(" > ") }
+  if names.is_empty() { kitchen.foods.name(food) } else { names.reversed().join(" > ") }
 }
 
 // Returns paragraphs on what's allowed, but may be a slip that leaves somebody unprotected.
 pub fn warnings(kitchen: Kitchen) -> List<Text> {
-  var is_used = kitchen.foods.map(food => food.kind is :dish(_))
-  for food in kitchen.foods {
-    for slot in food.slots {
-      for option in slot.options { is_used[option] = true }
-    }
-  }
+  var is_used = kitchen.foods.all.map(food => food.kind is :dish(_))
+  for option in kitchen.foods.options { is_used[option.food()] = true }
 
   var undeclared = List<Text>(), unused = Set<Text>()
-  for id, food in kitchen.foods {
-    if is_used[id] and food.kind == :undeclared { undeclared.push(food.name) }
+  for id, food in kitchen.foods.all {
+    if is_used[id] and food.kind == :undeclared { undeclared.push(kitchen.foods.name(id)) }
   }
 
   for diner in kitchen.diners {
     for id in diner.allergies {
-      if not is_used[id] { unused.add(kitchen.foods[id].name) }
+      if not is_used[id] { unused.add(kitchen.foods.name(id)) }
     }
   }
 

@@ -36,7 +36,7 @@ test "the masks agree with a list of every variation" (seed: u64) {
   sample = Sample(seed)
   loaded = kitchen_of(sample.file())
   refused = refusers(loaded)
-  suited = loaded.foods.map(food => sample.suited(food.name))
+  suited = helpers.names_of(loaded).map(name => sample.suited(name))
   for party in 0..=groups.first(min(sample.diners.size, 4)) {
     for id, mask in sharers(loaded, refused, party) {
       var expected: Group = 0

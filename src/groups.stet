@@ -11,6 +11,9 @@ pub inline fn has(group: Group, diner: Int) -> Bool { group & only(diner) != 0 }
 
 pub inline fn has_all(group: Group, others: Group) -> Bool { others & ~group == 0 }
 
+// Returns all 64 diners or none, without a branch.
+pub inline fn all_if(condition: Bool) -> Group { u64(0) -% u64(Int(condition)) }
+
 // Returns the group of diners 0 to count - 1.
 pub fn first(count: Size) -> Group {
   require count <= 64

@@ -4,8 +4,12 @@ import ./loading
 
 pub fn kitchen_of(text: Str) -> Kitchen { loading.load(text) }
 
+pub fn names_of(kitchen: Kitchen) -> List<Text> {
+  List.filled_by(kitchen.foods.all.size, id => copy kitchen.foods.name(id))
+}
+
 pub fn id_of(kitchen: Kitchen, name: Str) -> FoodId {
-  kitchen.foods.find_where(food => food.name == name) else panic("no such food")
+  names_of(kitchen).find_where(other => other == name) else panic("no such food")
 }
 
 // A kitchen whose one main has two choices for each pair of diners, and so 2^pairs variations.

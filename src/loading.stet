@@ -1,7 +1,7 @@
 // Turns a kitchen file into a Kitchen, by looking up its names and putting its foods in order.
 import graph { Graph }
 import unicode
-import ./kitchen { Diner, Food, FoodId, Kind, Kitchen, Slot, max_diners }
+import ./kitchen { Diner, FoodId, Foods, Kind, Kitchen, Option, Slot, max_diners, nothing }
 import ./syntax { Choice, Line, Mistake }
 
 pub type NoDiners {}
@@ -17,8 +17,10 @@ pub fn load(bytes: [u8]) -> Kitchen {
   for line in lines { guests.add(line, pantry) }
   if guests.diners.is_empty() { fail NoDiners {} }
 
-  Kitchen { foods: pantry.foods, households: guests.households, diners: guests.diners }
+  Kitchen { foods: pantry.packed(), households: guests.households, diners: guests.diners }
 }
+
+type Food { name: Text, kind: Kind, line: Int, slots: List<Slot> }
 
 // `declared` and `only_named` map a name's key to its food. The second has the foods that appear in
 // others but have no declaration of their own.
@@ -74,7 +76,7 @@ fn Pantry.content_slot(edit self, name: Str, line: Int) -> Slot {
   id = @find_or_add(name, line)
 
   // Otherwise a plan could count on a substitution inside a jar that's already been filled.
-  if @foods[id].is_recipe() {
+  if @foods[id].kind.is_recipe() {
     fail Mistake { line, message: "'{name}' is a recipe, so it can't be in a bought ingredient" }
   }
 
@@ -113,12 +115,33 @@ fn Pantry.sort(edit self) {
   for _, edit id in @only_named { id = new_ids[id] }
 }
 
+// Every id goes up by one, since the first is `nothing`.
+fn Pantry.packed(self) -> Foods {
+  var foods = Foods(), options = List<Option>()
+  for food in @foods {
+    options.clear()
+    for slot in food.slots {
+      for at, id in slot.options {
+        options.push(Option(id + 1, not slot.is_optional and at == slot.options.size - 1))
+      }
+
+      if slot.is_optional { options.push(Option(nothing, true)) }
+    }
+
+    foods.add(food.name, food.kind, food.line, options)
+  }
+
+  foods
+}
+
 // A misspelled restriction would protect nobody, so it has to name a declared food.
 fn Pantry.restrictions(self, names: [Text], line: Int) -> List<FoodId> {
-  names.map(name => @find(name) else fail Mistake {
-    line,
-    message: "'{name}' isn't declared. Check its spelling, or add it to a 'plain:' line",
-  })
+  names.map(
+    name => 1 + (@find(name) else fail Mistake {
+      line,
+      message: "'{name}' isn't declared. Check its spelling, or add it to a 'plain:' line",
+    })
+  )
 }
 
 type Guests {

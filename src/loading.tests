@@ -17,21 +17,22 @@ test "a food can be used above its declaration, in any case" {
     """)
   cream = id_of(loaded, "crème")
   gravy = id_of(loaded, "gravy")
-  expect loaded.foods[gravy].slots == [Slot { options: [cream], is_optional: false }]
-  expect loaded.foods[id_of(loaded, "pie")].slots[0].options[0] == gravy
+  expect loaded.foods.slots(gravy) == [Slot { options: [cream], is_optional: false }]
+  expect loaded.foods.slots(id_of(loaded, "pie"))[0].options[0] == gravy
   expect loaded.diners
     == [Diner { name: "Ada", household: 0, allergies: [cream], dislikes: [gravy] }]
 }
 
 test "a food with no declaration, or an empty one, is undeclared" {
   loaded = load("ingredient cube\ningredient jam: fruit\nmain pie: jam, Fruit, lard" + one_diner)
-  expect loaded.foods.filter(food => food.kind == :undeclared).map(food => food.name).sorted()
-    == ["cube", "fruit", "lard"]
+  undeclared = helpers.names_of(loaded)
+    .filter(name => loaded.foods.all[id_of(loaded, name)].kind == :undeclared)
+  expect undeclared.sorted() == ["cube", "fruit", "lard"]
 }
 
 test "a course's recipes keep the file's order" {
   loaded = load("main a: c\nside b: c\nmain c: d" + one_diner)
-  expect loaded.recipes(:main).map(id => loaded.foods[id].name) == ["a", "c"]
+  expect loaded.recipes(:main).map(id => copy loaded.foods.name(id)) == ["a", "c"]
 }
 
 test "a restriction has to name a declared food" {

@@ -4,7 +4,7 @@ import ./budget { Budget }
 import ./cover { Cover }
 import ./folding
 import ./groups { Group }
-import ./kitchen { FoodId, Kitchen }
+import ./kitchen { FoodId, Kitchen, nothing }
 import ./variations
 
 // The groups may overlap. Together they hold everyone whom any variation suits. `work` is the
@@ -54,14 +54,21 @@ fn refit(
   edit parties: List<Group>,
   work: Size,
 ) {
-  fold_cost = kitchen.foods.sum(food => 4 + food.slots.sum(slot => 2 + slot.options.size))
+  cost = fold_cost(kitchen)
   var rng = random.new(0), budget = Budget { left: work }
   while parties.size > 2 {
     rng.shuffle(edit parties)
     order = parties.flat_map(party => groups.members(party))
-    budget.spend(order.size * (200 + fold_cost)) catch _ { return }
+    budget.spend(order.size * (200 + cost)) catch _ { return }
     parties = first_fit(kitchen, refusers, recipes, order)
   }
+}
+
+// What the budget is charged for a pass over the foods.
+fn fold_cost(kitchen: Kitchen) -> Int {
+  4 * (kitchen.foods.all.size - 1) + kitchen.foods.options.sum(option => {
+    2 * Int(option.is_last()) + Int(option.food() != nothing)
+  })
 }
 
 // Keeps each diner in just one of the groups that they're in. A household goes into as few as a

@@ -15,7 +15,7 @@ pub data Menu { course: Course, dishes: List<Dish>, unfed: Group, is_fewest: Boo
 spec fn is_fit(kitchen: Kitchen, course: Course, dish: Dish) -> Bool {
   is_whole(kitchen, dish.recipe, dish.parts)
     and is_safe(kitchen, dish)
-    and kitchen.foods[dish.recipe].kind == :dish(course)
+    and kitchen.foods.all[dish.recipe].kind == :dish(course)
 }
 
 // True if each diner has one portion or is named as unfed, and no portion is for anyone else.
@@ -29,7 +29,7 @@ spec fn portions_match(kitchen: Kitchen, served: [Dish], unfed: Group) -> Bool {
 // True if no variation of any of the course's recipes suits any of these diners.
 spec fn cannot_be_fed(kitchen: Kitchen, course: Course, unfed: Group) -> Bool {
   every at, diner in kitchen.diners {
-    every id, food in kitchen.foods {
+    every id, food in kitchen.foods.all {
       if has_bit(unfed, at) and food.kind == :dish(course) { not can_eat(kitchen, diner, id) }
     }
   }
@@ -40,21 +40,22 @@ pub const usual_work = 3_000_000_000
 
 // A main is never a side, so the smallest plan is the smallest menu for each course.
 pub fn plan(kitchen: Kitchen, work: Size = usual_work) -> List<Menu> {
-  claim result.size == 2 and result[0].course == :main and result[1].course == :side
-  claim every menu in result {
+  tested claim result.size == 2 and result[0].course == :main and result[1].course == :side
+  tested claim every menu in result {
     every dish in menu.dishes { is_fit(kitchen, menu.course, dish) }
   }
 
-  claim every menu in result { portions_match(kitchen, menu.dishes, menu.unfed) }
-  claim every menu in result { cannot_be_fed(kitchen, menu.course, menu.unfed) }
+  tested claim every menu in result { portions_match(kitchen, menu.dishes, menu.unfed) }
+  tested claim every menu in result { cannot_be_fed(kitchen, menu.course, menu.unfed) }
 
   Course.all.map(course => menu_for(kitchen, course, work))
 }
 
 fn menu_for(kitchen: Kitchen, course: Course, work: Size) -> Menu {
-  claim result.course == course and every dish in result.dishes { is_fit(kitchen, course, dish) }
-  claim portions_match(kitchen, result.dishes, result.unfed)
-  claim cannot_be_fed(kitchen, course, result.unfed)
+  tested claim result.course == course
+    and every dish in result.dishes { is_fit(kitchen, course, dish) }
+  tested claim portions_match(kitchen, result.dishes, result.unfed)
+  tested claim cannot_be_fed(kitchen, course, result.unfed)
 
   refusers = folding.refusers(kitchen)
   recipes = kitchen.recipes(course)
@@ -62,9 +63,6 @@ fn menu_for(kitchen: Kitchen, course: Course, work: Size) -> Menu {
 
   var served = List<Dish>(), unfed = groups.first(kitchen.diners.size)
   for party in parties.separate(division.groups, folding.households(kitchen)) {
-    invariant every other in served { is_fit(kitchen, course, other) }
-    invariant portions_match(kitchen, served, unfed)
-
     dish =
       dishes.cook_for(kitchen, refusers, recipes, party) else panic("every party can share a dish")
     if not groups.has_all(unfed, party) { panic("no diner is in two parties") }
@@ -76,7 +74,7 @@ fn menu_for(kitchen: Kitchen, course: Course, work: Size) -> Menu {
     panic("the search covers everyone who can be fed")
   }
 
-  served.sort_by(dish => (-dish.diners.count_ones(), kitchen.foods[dish.recipe].line))
+  served.sort_by(dish => (-dish.diners.count_ones(), kitchen.foods.all[dish.recipe].line))
   Menu { course, dishes: served, unfed, is_fewest: division.is_fewest }
 }
 

@@ -8,14 +8,14 @@ fn check_menu(sample: Sample, kitchen: Kitchen, menu: Menu) {
     own = menu.dishes.filter(dish => groups.has(dish.diners, at))
     expect own.size == Int(can_eat) and groups.has(menu.unfed, at) != can_eat
     for dish in own {
-      contents = dish.parts.map(part => kitchen.foods[part.food].name).sorted()
+      contents = dish.parts.map(part => copy kitchen.foods.name(part.food)).sorted()
       expect sample.suits(diner, contents)
-      expect sample.variations(kitchen.foods[dish.recipe].name).has(contents)
+      expect sample.variations(kitchen.foods.name(dish.recipe)).has(contents)
     }
   }
 
   for dish in menu.dishes {
-    expect kitchen.foods[dish.recipe].kind == :dish(menu.course)
+    expect kitchen.foods.all[dish.recipe].kind == :dish(menu.course)
     expect dish.diners != 0 and groups.has_all(groups.first(sample.diners.size), dish.diners)
   }
 

@@ -16,7 +16,7 @@ pub fn write(kitchen: Kitchen, menus: [Menu]) -> Text {
   var pots = List<Pot>()
   for menu in menus {
     for at, dish in menu.dishes {
-      title = "{menu.course.letter}{at + 1} {kitchen.foods[dish.recipe].name}"
+      title = "{menu.course.letter}{at + 1} {kitchen.foods.name(dish.recipe)}"
       pots.push(Pot { title, dish, containers: dish.containers(households) })
     }
   }
@@ -54,22 +54,21 @@ fn instructions(kitchen: Kitchen, pot: Pot) -> Text {
     pot.containers.map(box => "{kitchen.households[box.household]} {box.diners.count_ones()}")
   var text = "{pot.title}: {portions(pot.dish.diners)} ({shares.join(", ")})\n"
   for part in pot.dish.parts {
-    food = kitchen.foods[part.food]
-    if not food.is_recipe() { continue }
-    fillings =
-      List.filled_by(food.slots.size, at => filling(kitchen, food.slots[at], part.picks[at]))
-    text.add("  {food.name}: {fillings.join(", ")}\n")
+    if not kitchen.foods.all[part.food].kind.is_recipe() { continue }
+    slots = kitchen.foods.slots(part.food)
+    fillings = List.filled_by(slots.size, at => filling(kitchen, slots[at], part.picks[at]))
+    text.add("  {kitchen.foods.name(part.food)}: {fillings.join(", ")}\n")
   }
 
   text
 }
 
 fn filling(kitchen: Kitchen, slot: Slot, pick: FoodId?) -> Text {
-  usual = kitchen.foods[slot.options[0]].name
+  usual = kitchen.foods.name(slot.options[0])
   match pick {
     none => "NO {usual}"
     some(id) if id == slot.options[0] => usual
-    some(id) => "{kitchen.foods[id].name} INSTEAD OF {usual}"
+    some(id) => "{kitchen.foods.name(id)} INSTEAD OF {usual}"
   }
 }
 
@@ -96,10 +95,9 @@ fn labels(kitchen: Kitchen, households: [Group], pots: [Pot]) -> List<Text> {
 fn changes(kitchen: Kitchen, dish: Dish) -> Text {
   var text = ""
   for part in dish.parts {
-    food = kitchen.foods[part.food]
-    for at, slot in food.slots {
+    for at, slot in kitchen.foods.slots(part.food) {
       if part.picks[at] == slot.options[0] { continue }
-      place = if part.food == dish.recipe { "" } else { " in {food.name}" }
+      place = if part.food == dish.recipe { "" } else { " in {kitchen.foods.name(part.food)}" }
       text.add("  Changed: {filling(kitchen, slot, part.picks[at])}{place}\n")
     }
   }
@@ -110,10 +108,10 @@ fn changes(kitchen: Kitchen, dish: Dish) -> Text {
 fn contents(kitchen: Kitchen, dish: Dish) -> Text {
   var listed = List<Text>()
   for part in dish.parts {
-    food = kitchen.foods[part.food]
-    match food.kind {
-      :plain | :bought => listed.push(food.name)
-      :undeclared => listed.push("{food.name} (contents not declared)")
+    name = kitchen.foods.name(part.food)
+    match kitchen.foods.all[part.food].kind {
+      :plain | :bought => listed.push(name)
+      :undeclared => listed.push("{name} (contents not declared)")
       :sauce | :dish(_) => {}
     }
   }

@@ -13,8 +13,8 @@ pub spec fn refuses(diner: Diner, id: FoodId, food: Food) -> Bool {
 // True if none of the dish's diners refuses any of its parts.
 pub spec fn is_safe(kitchen: Kitchen, dish: Dish) -> Bool {
   every part in dish.parts {
-    part.food < kitchen.foods.size and every at, diner in kitchen.diners {
-      if has_bit(dish.diners, at) { not refuses(diner, part.food, kitchen.foods[part.food]) }
+    part.food < kitchen.foods.all.size and every at, diner in kitchen.diners {
+      if has_bit(dish.diners, at) { not refuses(diner, part.food, kitchen.foods.all[part.food]) }
     }
   }
 }
@@ -37,9 +37,9 @@ pub spec fn has_part(parts: [Part], food: FoodId) -> Bool {
 
 // True if each of the part's slots has one of its options, or is optional and left out.
 pub spec fn is_allowed(kitchen: Kitchen, part: Part) -> Bool {
-  part.food < kitchen.foods.size
-    and part.picks.size == kitchen.foods[part.food].slots.size
-    and every at, slot in kitchen.foods[part.food].slots { may_fill(slot, part.picks[at]) }
+  part.food < kitchen.foods.all.size
+    and part.picks.size == kitchen.foods.slots(part.food).size
+    and every at, slot in kitchen.foods.slots(part.food) { may_fill(slot, part.picks[at]) }
 }
 
 pub spec fn may_fill(slot: Slot, pick: FoodId?) -> Bool {
@@ -50,9 +50,9 @@ pub spec fn may_fill(slot: Slot, pick: FoodId?) -> Bool {
 pub spec fn can_eat(kitchen: Kitchen, diner: Diner, id: FoodId) -> Bool {
   decreases id
 
-  id < kitchen.foods.size
-    and not refuses(diner, id, kitchen.foods[id])
-    and every slot in kitchen.foods[id].slots {
+  id < kitchen.foods.all.size
+    and not refuses(diner, id, kitchen.foods.all[id])
+    and every slot in kitchen.foods.slots(id) {
       slot.is_optional
         or any option in slot.options { option < id and can_eat(kitchen, diner, option) }
     }

@@ -46,7 +46,7 @@ fn Pass.run(edit self, kitchen: Kitchen, refusers: [Group], recipes: [FoodId]) -
   for id, is_needed in needed_foods(kitchen, recipes) {
     // Starting without the diners whom no variation suits makes more of the masks coincide.
     var masks: List<Group> = if is_needed and suited[id] != 0 { [suited[id]] } else { [] }
-    for slot in kitchen.foods[id].slots { @fill(edit masks, slot) }
+    for slot in kitchen.foods.slots(id) { @fill(edit masks, slot) }
     @by_food.push(masks)
   }
 
@@ -56,11 +56,11 @@ fn Pass.run(edit self, kitchen: Kitchen, refusers: [Group], recipes: [FoodId]) -
 }
 
 fn needed_foods(kitchen: Kitchen, recipes: [FoodId]) -> List<Bool> {
-  var is_needed = List.filled(kitchen.foods.size, false)
+  var is_needed = List.filled(kitchen.foods.all.size, false)
   for recipe in recipes { is_needed[recipe] = true }
-  for id, food in reverse kitchen.foods {
+  for id in reverse 0..kitchen.foods.all.size {
     if not is_needed[id] { continue }
-    for slot in food.slots {
+    for slot in kitchen.foods.slots(id) {
       if slot.is_optional { continue }
       for option in slot.options { is_needed[option] = true }
     }
