@@ -1,8 +1,9 @@
 // Chooses a recipe and its substitutions for a party of diners who are to share one dish.
-import ./folding
+import ./folding { Folded, Recipes }
 import ./groups { Group }
 import ./kitchen { FoodId, Kitchen }
 import ./safety { is_safe, is_whole }
+import ./tailor { Tailor }
 
 // A food that's in a dish, and what fills each of its slots. A pick is none if it's left out.
 pub data Part { food: FoodId, picks: List<FoodId?> }
@@ -12,46 +13,49 @@ pub data Dish { recipe: FoodId, parts: List<Part>, diners: Group }
 
 // Returns none if no variation of any of the recipes suits the whole party. It prefers the first
 // recipe that needs no change, and then the first that can be changed to suit.
-pub fn cook_for(kitchen: Kitchen, refusers: [Group], recipes: [FoodId], party: Group) -> Dish? {
-  proved require folding.are_refusers(kitchen, refusers)
+pub fn cook_for(kitchen: Kitchen, folded: Folded, recipes: Recipes, party: Group) -> Dish? {
+  proved require folding.are_refusers(kitchen, folded.refusers)
   tested claim if result is some(dish) {
     dish.diners == party
-      and recipes.has(dish.recipe)
+      and recipes.ids.has(dish.recipe)
       and is_whole(kitchen, dish.recipe, dish.parts)
       and is_safe(kitchen, dish)
   }
 
-  sharers = folding.sharers(kitchen, refusers, party)
-  suits_unchanged = suit_unchanged(kitchen, refusers, party)
-  possible = recipes.filter(recipe => sharers[recipe] != 0)
-  recipe = try (possible.first_where(id => suits_unchanged[id]) else possible.first())
-  Dish { recipe, parts: parts_of(kitchen, sharers, recipe), diners: party }
+  var tailor = Tailor(kitchen, folded)
+  first = try tailor.find(kitchen, folded, recipes, party)
+  recipe = first_unchanged(kitchen, folded, recipes, party, first.at) else recipes.ids[first.at]
+  Dish { recipe, parts: parts_of(kitchen, tailor, recipe, party), diners: party }
 }
 
-// Returns, for each food, whether it suits the party with no substitution at any depth.
-fn suit_unchanged(kitchen: Kitchen, refusers: [Group], party: Group) -> List<Bool> {
-  var suits = List<Bool>()
-  for id in 0..kitchen.foods.all.size {
-    suits.push(
-      refusers[id] & party == 0 and kitchen.foods.slots(id).all(slot => suits[slot.options[0]])
-    )
+fn first_unchanged(
+  kitchen: Kitchen,
+  folded: Folded,
+  recipes: Recipes,
+  party: Group,
+  from: Size,
+) -> FoodId? {
+  var at = from
+  loop {
+    at += try groups.find_superset(recipes.suited[at..], party)
+    id = recipes.ids[at]
+    if groups.has_all(folded.suited_unchanged(kitchen, id), party) { return id }
+    at += 1
   }
-
-  suits
 }
 
 // Fills each slot with its first option that can be made to suit the party.
-fn parts_of(kitchen: Kitchen, sharers: [Group], recipe: FoodId) -> List<Part> {
-  var parts = List<Part>(), is_used = List.filled(recipe + 1, false)
-  is_used[recipe] = true
-  for food in reverse 0..recipe + 1 {
-    if not is_used[food] { continue }
-    picks = kitchen.foods.slots(food).map(slot => slot.options.first_where(id => sharers[id] != 0))
+fn parts_of(kitchen: Kitchen, tailor: Tailor, recipe: FoodId, party: Group) -> List<Part> {
+  var parts = List<Part>(), is_used = List.filled(recipe + 1, false), next: FoodId? = recipe
+  while next is some(food) {
+    picks =
+      kitchen.foods.slots(food).map(slot => slot.options.first_where(id => tailor.suits(id, party)))
     for pick in picks {
       if pick is some(used) { is_used[used] = true }
     }
 
     parts.push(Part { food, picks })
+    next = is_used[..food].find_last_where(used => used)
   }
 
   parts

@@ -2,7 +2,8 @@ import ./helpers { kitchen_of }
 import ./model { Sample }
 
 fn contents(kitchen: Kitchen, party: Group) -> List<Text>? {
-  dish = try cook_for(kitchen, folding.refusers(kitchen), kitchen.recipes(:main), party)
+  folded = folding.fold(kitchen)
+  dish = try cook_for(kitchen, folded, folded.recipes(kitchen, :main), party)
   dish.parts.map(part => copy kitchen.foods.name(part.food)).sorted()
 }
 

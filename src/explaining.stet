@@ -7,7 +7,8 @@ import ./planning { Menu }
 
 // Returns a paragraph for each diner who goes without the course, with a line for each recipe.
 pub fn unfed(kitchen: Kitchen, menu: Menu) -> List<Text> {
-  suited = folding.sharers(kitchen, folding.refusers(kitchen), 0)
+  if menu.unfed == 0 { return [] }
+  suited = folding.fold(kitchen).suited
   recipes = kitchen.recipes(menu.course)
   groups.members(menu.unfed).map(at => {
     diner = kitchen.diners[at]

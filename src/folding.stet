@@ -1,21 +1,20 @@
 // Folds restrictions and ingredients into masks. Every mask is a set of diners, so it's one word
 // however many foods the kitchen has.
 import ./groups { Group }
-import ./kitchen { FoodId, Kitchen, Option }
-import ./safety { can_eat, refuses }
+import ./kitchen { FoodId, Kitchen }
+import ./safety { refuses }
+import ./syntax { Course }
+
+// Each list is indexed by a food's id. `suited` is whom some variation suits, and `unchanged` is
+// whom the food suits with no substitution at any depth. Those two only cover the inner foods.
+pub data Folded { refusers: List<Group>, suited: List<Group>, unchanged: List<Group> }
+
+// A course's recipes in the order of the file, and whom some variation of each suits.
+pub data Recipes { ids: List<FoodId>, suited: List<Group> }
 
 pub spec fn are_refusers(kitchen: Kitchen, masks: [Group]) -> Bool {
   masks.size == kitchen.foods.all.size and every id, food in kitchen.foods.all {
     every at, diner in kitchen.diners { has_bit(masks[id], at) == refuses(diner, id, food) }
-  }
-}
-
-// True if each food's mask has every diner who can eat it.
-spec fn miss_nobody(kitchen: Kitchen, masks: [Group]) -> Bool {
-  every id, mask in masks {
-    every at, diner in kitchen.diners {
-      if can_eat(kitchen, diner, id) { has_bit(mask, at) }
-    }
   }
 }
 
@@ -49,28 +48,28 @@ fn add_refuser(edit masks: List<Group>, foods: [FoodId], diner: Int) {
   for food in foods { masks[food] |= groups.only(diner) }
 }
 
-// Returns, for each food, the diners who could share one variation of it with all of `party`.
-// That's nobody if no variation suits `party`. For an empty party, it's everyone whom some
-// variation suits.
-pub fn sharers(kitchen: Kitchen, refusers: [Group], party: Group) -> List<Group> {
-  tested claim if party == 0 and are_refusers(kitchen, refusers) { miss_nobody(kitchen, result) }
-
-  everyone = groups.first(kitchen.diners.size)
-  var masks = List<Group>()
-  for id in 0..kitchen.foods.all.size {
-    willing: Group = if refusers[id] & party == 0 { everyone & ~refusers[id] } else { 0 }
-    masks.push(narrowed(willing, kitchen.foods.options_of(id), masks))
+pub fn fold(kitchen: Kitchen) -> Folded {
+  nobody = List<Group>.filled((kitchen.inner.last() else 0) + 1, 0)
+  var folded = Folded { refusers: refusers(kitchen), suited: nobody, unchanged: nobody }
+  for id in kitchen.inner {
+    folded.suited[id] = folded.suited_by(kitchen, id)
+    folded.unchanged[id] = folded.suited_unchanged(kitchen, id)
   }
 
-  masks
+  folded
 }
 
-// Returns those of the diners for whom all of the slots can be filled, or left out. Where a slot
-// ends is hard to predict, so there's no branch on it.
-inline fn narrowed(diners: Group, options: [Option], sharers: [Group]) -> Group {
-  var mask = diners, slot: Group = 0
-  for option in options {
-    slot |= sharers[option.food()]
+pub fn Folded.recipes(self, kitchen: Kitchen, course: Course) -> Recipes {
+  ids = kitchen.recipes(course)
+  Recipes { suited: ids.map(id => @suited_by(kitchen, id)), ids }
+}
+
+// Returns the diners whom some variation of the food suits. Where a slot ends is hard to predict,
+// so there's no branch on it.
+pub inline fn Folded.suited_by(self, kitchen: Kitchen, food: FoodId) -> Group {
+  var mask = groups.first(kitchen.diners.size) & ~@refusers[food], slot: Group = 0
+  for option in kitchen.foods.options_of(food) {
+    slot |= @suited[option.food()]
     unfinished = groups.all_if(not option.is_last())
     mask &= slot | unfinished
     slot &= unfinished
@@ -79,24 +78,14 @@ inline fn narrowed(diners: Group, options: [Option], sharers: [Group]) -> Group 
   mask
 }
 
-// Returns the diners who could share a variation of one of the recipes with all of `party`.
-pub fn sharers_of_any(
-  kitchen: Kitchen,
-  refusers: [Group],
-  recipes: [FoodId],
-  party: Group,
-) -> Group {
-  tested claim if party == 0 and are_refusers(kitchen, refusers) {
-    every at, diner in kitchen.diners {
-      every recipe in recipes {
-        if can_eat(kitchen, diner, recipe) { has_bit(result, at) }
-      }
-    }
+// Returns the diners whom the food suits with no substitution at any depth.
+pub fn Folded.suited_unchanged(self, kitchen: Kitchen, food: FoodId) -> Group {
+  var mask = groups.first(kitchen.diners.size) & ~@refusers[food], is_substitute = false
+  for option in kitchen.foods.options_of(food) {
+    mask &= @unchanged[option.food()] | groups.all_if(is_substitute)
+    is_substitute = not option.is_last()
   }
 
-  masks = sharers(kitchen, refusers, party)
-  var mask: Group = 0
-  for recipe in recipes { mask |= masks[recipe] }
   mask
 }
 

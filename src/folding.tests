@@ -1,5 +1,6 @@
 import ./helpers { id_of, kitchen_of }
 import ./model { Sample }
+import ./tailor { Tailor }
 
 const nested = """
   plain: milk, basil, nut, seed
@@ -13,9 +14,16 @@ const nested = """
   diner Cy: dislikes seed
   """
 
+// Returns who can share a variation of the food with the party. For no party, that's anyone it
+// suits.
 fn sharers_of(name: Str, party: Group) -> Group {
   loaded = kitchen_of(nested)
-  sharers(loaded, refusers(loaded), party)[id_of(loaded, name)]
+  folded = fold(loaded)
+  id = id_of(loaded, name)
+  suited = folded.suited_by(loaded, id)
+  if party == 0 { return suited }
+  var tailor = Tailor(loaded, folded)
+  tailor.find(loaded, folded, Recipes { ids: [id], suited: [suited] }, party)?.suits else 0
 }
 
 test "an allergen is seen through sauces and bought ingredients" {
@@ -35,16 +43,16 @@ test "two diners who need different substitutes can't share" {
 test "the masks agree with a list of every variation" (seed: u64) {
   sample = Sample(seed)
   loaded = kitchen_of(sample.file())
-  refused = refusers(loaded)
-  suited = helpers.names_of(loaded).map(name => sample.suited(name))
-  for party in 0..=groups.first(min(sample.diners.size, 4)) {
-    for id, mask in sharers(loaded, refused, party) {
-      var expected: Group = 0
-      for group in suited[id] {
-        if group & party == party { expected |= group }
-      }
-
-      expect mask == expected
+  folded = fold(loaded)
+  var tailor = Tailor(loaded, folded)
+  for id, name in helpers.names_of(loaded) {
+    offers = sample.suited(name)
+    alone = Recipes { ids: [id], suited: [folded.suited_by(loaded, id)] }
+    expect alone.suited[0] == groups.union(offers)
+    expect folded.suited_unchanged(loaded, id) == offers[0]
+    for party in 1..=groups.first(min(sample.diners.size, 4)) {
+      expect (tailor.find(loaded, folded, alone, party) is not none)
+        == offers.any(offer => offer & party == party)
     }
   }
 }

@@ -80,8 +80,9 @@ pub fn Foods.slots(self, id: FoodId) -> List<Slot> {
 pub data Diner { name: Text, household: Size, allergies: List<FoodId>, dislikes: List<FoodId> }
 
 // Each food comes after all that can go into it, so one pass over the list sees through any depth
-// of nesting.
-pub data Kitchen { foods: Foods, households: List<Text>, diners: List<Diner> }
+// of nesting. `inner` lists, in that order, every food but the mains and sides that are in no
+// other.
+pub data Kitchen { foods: Foods, inner: List<FoodId>, households: List<Text>, diners: List<Diner> }
   where diners.size <= max_diners
 
 // Returns the recipes for a course, in the order of the file.

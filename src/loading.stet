@@ -17,7 +17,11 @@ pub fn load(bytes: [u8]) -> Kitchen {
   for line in lines { guests.add(line, pantry) }
   if guests.diners.is_empty() { fail NoDiners {} }
 
-  Kitchen { foods: pantry.packed(), households: guests.households, diners: guests.diners }
+  foods = pantry.packed()
+  var is_inner = foods.all.map(food => food.kind is not :dish(_))
+  for option in foods.options { is_inner[option.food()] = true }
+  inner = List.filled_by(is_inner.size, id => FoodId(id)).filter(id => is_inner[id])
+  Kitchen { foods, inner, households: guests.households, diners: guests.diners }
 }
 
 type Food { name: Text, kind: Kind, line: Int, slots: List<Slot> }

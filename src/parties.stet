@@ -2,22 +2,23 @@
 import random
 import ./budget { Budget }
 import ./cover { Cover }
-import ./folding
+import ./folding { Folded, Recipes }
 import ./groups { Group }
-import ./kitchen { FoodId, Kitchen, nothing }
+import ./kitchen { Kitchen, nothing }
+import ./tailor { Fit, Tailor }
 import ./variations
 
 // The groups may overlap. Together they hold everyone whom any variation suits. `work` is the
 // budget for the whole search.
-pub fn divide(kitchen: Kitchen, refusers: [Group], recipes: [FoodId], work: Size) -> Cover {
-  feedable = folding.sharers_of_any(kitchen, refusers, recipes, 0)
-  var fitted = first_fit(kitchen, refusers, recipes, groups.members(feedable))
+pub fn divide(kitchen: Kitchen, folded: Folded, recipes: Recipes, work: Size) -> Cover {
+  feedable = groups.union(recipes.suited)
+  var fitted = first_fit(kitchen, folded, recipes, groups.members(feedable))
 
   // If one dish could feed everyone, the first party would have taken them all.
   if fitted.size <= 2 { return Cover { groups: fitted, is_fewest: true } }
 
-  listed = variations.list(kitchen, refusers, recipes, Budget { left: work / 2 })
-  if not listed.is_complete { refit(kitchen, refusers, recipes, edit fitted, work / 8) }
+  listed = variations.list(kitchen, folded, recipes.ids, Budget { left: work / 2 })
+  if not listed.is_complete { refit(kitchen, folded, recipes, edit fitted, work / 8) }
 
   found = cover.smallest(listed.groups + fitted, fitted, Budget { left: 3 * work / 8 })
   Cover {
@@ -28,14 +29,20 @@ pub fn divide(kitchen: Kitchen, refusers: [Group], recipes: [FoodId], work: Size
 
 // Fills one party at a time, with each diner in `order` who still fits. It never has to list the
 // variations. Some variation has to suit each of the diners.
-fn first_fit(kitchen: Kitchen, refusers: [Group], recipes: [FoodId], order: [Int]) -> List<Group> {
+fn first_fit(kitchen: Kitchen, folded: Folded, recipes: Recipes, order: [Int]) -> List<Group> {
   var parties = List<Group>(), left = groups.union(order.map(diner => groups.only(diner)))
+  var tailor = Tailor(kitchen, folded)
   while left != 0 {
-    var party: Group = 0, can_join = left
+    // The recipes before the one that fits the party can't fit it with another diner either.
+    var party: Group = 0, fit = Fit { at: 0, suits: 0 }
     for diner in order {
-      if not groups.has(can_join, diner) { continue }
-      party |= groups.only(diner)
-      can_join &= folding.sharers_of_any(kitchen, refusers, recipes, party)
+      if not groups.has(left, diner) { continue }
+      larger = party | groups.only(diner)
+      if not groups.has(fit.suits, diner) {
+        fit = tailor.find(kitchen, folded, recipes, larger, from: fit.at) else continue
+      }
+
+      party = larger
     }
 
     parties.push(party)
@@ -49,8 +56,8 @@ fn first_fit(kitchen: Kitchen, refusers: [Group], recipes: [FoodId], order: [Int
 // variations lacks. While each old party stays together in the order, there are never more parties.
 fn refit(
   kitchen: Kitchen,
-  refusers: [Group],
-  recipes: [FoodId],
+  folded: Folded,
+  recipes: Recipes,
   edit parties: List<Group>,
   work: Size,
 ) {
@@ -60,7 +67,7 @@ fn refit(
     rng.shuffle(edit parties)
     order = parties.flat_map(party => groups.members(party))
     budget.spend(order.size * (200 + cost)) catch _ { return }
-    parties = first_fit(kitchen, refusers, recipes, order)
+    parties = first_fit(kitchen, folded, recipes, order)
   }
 }
 

@@ -21,12 +21,12 @@ fn crown(pairs: Size) -> Kitchen {
 
 test "fitting the diners again in other orders can save parties" {
   loaded = crown(4)
-  refusers = folding.refusers(loaded)
-  recipes = loaded.recipes(:main)
-  var fitted = first_fit(loaded, refusers, recipes, groups.members(0xff))
+  folded = folding.fold(loaded)
+  recipes = folded.recipes(loaded, :main)
+  var fitted = first_fit(loaded, folded, recipes, groups.members(0xff))
   expect fitted == [0x03, 0x0c, 0x30, 0xc0]
 
   fitted = [0x03, 0x0c, 0x50, 0xa0]
-  refit(loaded, refusers, recipes, edit fitted, 100_000)
+  refit(loaded, folded, recipes, edit fitted, 100_000)
   expect fitted.sorted() == [0x55, 0xaa]
 }

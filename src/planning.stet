@@ -1,6 +1,6 @@
 // Decides what to cook for each course, and who gets it.
 import ./dishes { Dish }
-import ./folding
+import ./folding { Folded }
 import ./groups { Group }
 import ./kitchen { Kitchen }
 import ./parties
@@ -48,29 +48,30 @@ pub fn plan(kitchen: Kitchen, work: Size = usual_work) -> List<Menu> {
   tested claim every menu in result { portions_match(kitchen, menu.dishes, menu.unfed) }
   tested claim every menu in result { cannot_be_fed(kitchen, menu.course, menu.unfed) }
 
-  Course.all.map(course => menu_for(kitchen, course, work))
+  folded = folding.fold(kitchen)
+  Course.all.map(course => menu_for(kitchen, folded, course, work))
 }
 
-fn menu_for(kitchen: Kitchen, course: Course, work: Size) -> Menu {
+fn menu_for(kitchen: Kitchen, folded: Folded, course: Course, work: Size) -> Menu {
+  proved require folded == folding.fold(kitchen)
   tested claim result.course == course
     and every dish in result.dishes { is_fit(kitchen, course, dish) }
   tested claim portions_match(kitchen, result.dishes, result.unfed)
   tested claim cannot_be_fed(kitchen, course, result.unfed)
 
-  refusers = folding.refusers(kitchen)
-  recipes = kitchen.recipes(course)
-  division = parties.divide(kitchen, refusers, recipes, work)
+  recipes = folded.recipes(kitchen, course)
+  division = parties.divide(kitchen, folded, recipes, work)
 
   var served = List<Dish>(), unfed = groups.first(kitchen.diners.size)
   for party in parties.separate(division.groups, folding.households(kitchen)) {
     dish =
-      dishes.cook_for(kitchen, refusers, recipes, party) else panic("every party can share a dish")
+      dishes.cook_for(kitchen, folded, recipes, party) else panic("every party can share a dish")
     if not groups.has_all(unfed, party) { panic("no diner is in two parties") }
     unfed &= ~party
     serve(edit served, dish)
   }
 
-  if unfed & folding.sharers_of_any(kitchen, refusers, recipes, 0) != 0 {
+  if unfed & groups.union(recipes.suited) != 0 {
     panic("the search covers everyone who can be fed")
   }
 

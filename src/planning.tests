@@ -77,9 +77,10 @@ test "the 64th diner counts like any other" {
 
 test "two parties that come to the same dish share one pot" {
   loaded = kitchen_of(misleading)
+  folded = folding.fold(loaded)
   var served = List<Dish>()
   for party in [0b0001, 0b1000, 0b0010] {
-    dish = dishes.cook_for(loaded, folding.refusers(loaded), loaded.recipes(:main), u64(party))
+    dish = dishes.cook_for(loaded, folded, folded.recipes(loaded, :main), u64(party))
     serve(edit served, dish else panic("everyone can eat something"))
   }
 

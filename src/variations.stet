@@ -3,7 +3,7 @@
 // Only the mask matters to the search, and only if no other variation feeds the same diners and
 // more. So the variations are multiplied out a slot at a time, and the rest are dropped as it goes.
 import ./budget { Budget }
-import ./folding
+import ./folding { Folded }
 import ./group_index { GroupIndex }
 import ./groups { Group }
 import ./kitchen { FoodId, Kitchen, Slot }
@@ -16,14 +16,14 @@ pub data Variations { groups: List<Group>, is_complete: Bool }
 // them for each diner, and the quota grows until nothing is left out or the budget is spent.
 pub fn list(
   kitchen: Kitchen,
-  refusers: [Group],
+  folded: Folded,
   recipes: [FoodId],
   take budget: Budget,
 ) -> Variations {
   var found = Variations { groups: [], is_complete: false }, quota = 4
   while not found.is_complete {
     var pass = Pass { quota, budget }
-    found = pass.run(kitchen, refusers, recipes) catch _ { break }
+    found = pass.run(kitchen, folded, recipes) catch _ { break }
     budget = pass.budget
     quota *= 6
   }
@@ -41,12 +41,16 @@ type Pass {
   batch_size: Size = 1 << 18,
 }
 
-fn Pass.run(edit self, kitchen: Kitchen, refusers: [Group], recipes: [FoodId]) -> Variations {
-  suited = folding.sharers(kitchen, refusers, 0)
+fn Pass.run(edit self, kitchen: Kitchen, folded: Folded, recipes: [FoodId]) -> Variations {
   for id, is_needed in needed_foods(kitchen, recipes) {
     // Starting without the diners whom no variation suits makes more of the masks coincide.
-    var masks: List<Group> = if is_needed and suited[id] != 0 { [suited[id]] } else { [] }
-    for slot in kitchen.foods.slots(id) { @fill(edit masks, slot) }
+    suited: Group = if is_needed { folded.suited_by(kitchen, id) } else { 0 }
+    var masks = List<Group>()
+    if suited != 0 {
+      masks.push(suited)
+      for slot in kitchen.foods.slots(id) { @fill(edit masks, slot) }
+    }
+
     @by_food.push(masks)
   }
 

@@ -2,7 +2,7 @@ import ./helpers { kitchen_of, quarreling_pairs }
 import ./model { Sample }
 
 fn mains_of(kitchen: Kitchen, units: Int) -> Variations {
-  list(kitchen, folding.refusers(kitchen), kitchen.recipes(:main), Budget { left: units })
+  list(kitchen, folding.fold(kitchen), kitchen.recipes(:main), Budget { left: units })
 }
 
 test "it finds exactly the masks that no other variation improves on" (seed: u64) {
@@ -22,7 +22,7 @@ test "a pass that drops a mask says so" (seed: u64, is_tight: Bool, has_batches:
   offers = sample.offers("main")
   var pass = Pass { quota: if is_tight { 1 } else { 99 }, budget: Budget { left: 1_000_000_000 } }
   if has_batches { pass.batch_size = 1 }
-  found = pass.run(loaded, folding.refusers(loaded), loaded.recipes(:main))
+  found = pass.run(loaded, folding.fold(loaded), loaded.recipes(:main))
   expect found.groups.all(group => offers.any(offer => offer & group == group))
   if found.is_complete {
     expect offers.all(offer => offer == 0 or found.groups.any(group => offer & group == offer))
