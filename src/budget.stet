@@ -3,7 +3,7 @@
 // A unit is about a nanosecond.
 pub data Budget { left: Int }
 
-pub type Spent {}
+pub data Spent {}
 
 pub inline fn Budget.spend(edit self, units: Int) {
   if units > @left { fail Spent {} }

@@ -15,7 +15,7 @@ pub inline fn has_all(group: Group, others: Group) -> Bool { others & ~group == 
 pub inline fn all_if(condition: Bool) -> Group { u64(0) -% u64(Int(condition)) }
 
 // Returns the group of diners 0 to count - 1.
-pub fn first(count: Size) -> Group {
+pub inline fn first(count: Size) -> Group {
   require count <= 64
   claim every diner in 0..64 { has_bit(result, diner) == (diner < count) }
 

@@ -7,6 +7,7 @@ import ./groups { Group }
 import ./kitchen { Kitchen, nothing }
 import ./tailor { Fit, Tailor }
 import ./variations
+import ./widest { Pantry }
 
 // The groups may overlap. Together they hold everyone whom any variation suits. `work` is the
 // budget for the whole search.
@@ -17,14 +18,29 @@ pub fn divide(kitchen: Kitchen, folded: Folded, recipes: Recipes, work: Size) ->
   // If one dish could feed everyone, the first party would have taken them all.
   if fitted.size <= 2 { return Cover { groups: fitted, is_fewest: true } }
 
-  listed = variations.list(kitchen, folded, recipes.ids, Budget { left: work / 2 })
-  if not listed.is_complete { refit(kitchen, folded, recipes, edit fitted, work / 8) }
-
-  found = cover.smallest(listed.groups + fitted, fitted, Budget { left: 3 * work / 8 })
-  Cover {
-    groups: found.groups,
-    is_fewest: found.groups.size == 2 or (found.is_fewest and listed.is_complete),
+  // Listing in one pass nearly always works, and it gets a small part of the time to find out.
+  brief = Budget { left: work / 16 }
+  quick: Cover? = search(
+    widest.list(kitchen, Pantry(kitchen, folded, brief), recipes, brief),
+    fitted,
+    work,
+  ) catch _ {
+    none
   }
+
+  if quick is some(found) and found.is_fewest { return found }
+
+  listed = variations.list(kitchen, folded, recipes.ids, Budget { left: work / 2 })
+  if listed.is_complete { return quick else search(listed.groups, fitted, work) }
+
+  refit(kitchen, folded, recipes, edit fitted, work / 8)
+  found = search(listed.groups, fitted, work)
+  Cover { groups: found.groups, is_fewest: found.groups.size == 2 }
+}
+
+fn search(listed: [Group], fitted: [Group], work: Size) -> Cover {
+  found = cover.smallest(listed + fitted, fitted, Budget { left: 3 * work / 8 })
+  Cover { groups: found.groups, is_fewest: found.groups.size == 2 or found.is_fewest }
 }
 
 // Fills one party at a time, with each diner in `order` who still fits. It never has to list the

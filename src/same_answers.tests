@@ -3,6 +3,8 @@ import ./cookbooks { cookbook, damaged, untidied }
 import ./loading
 import ./model { Sample }
 import ./plain/command as plain
+import ./plain/loading as plain_loading
+import ./plain/planning as plain_planning
 import ./planning
 import ./report
 import ./syntax
@@ -44,4 +46,16 @@ test "a damaged file gets the plain version's complaint, or its plan" (seed: u64
   tidy = cookbook(seed, most_recipes: 6)
   file = damaged(if seed % 4 == 0 { untidied(tidy, seed) } else { tidy }, seed)
   expect output(file) == plain.output(file)
+}
+
+// The budget counts work, so a quicker search can get further on it.
+test "short of work, it does at least as well as the plain version" (seed: u64, scale: u8) {
+  set_time_limit(120s)
+  file = cookbook(seed, most_recipes: 15)
+  work = 1 << (8 + scale % 16)
+  before = plain_planning.plan(plain_loading.load(file), work)
+  for at, menu in planning.plan(loading.load(file), work) {
+    expect menu.dishes.size <= before[at].dishes.size and menu.unfed == before[at].unfed
+    expect menu.is_fewest or not before[at].is_fewest
+  }
 }

@@ -1,0 +1,199 @@
+// Lists, in one pass, whom each variation of a course's recipes can feed, leaving out any group
+// that another contains. It gives the same list in the same order as `variations.list` does with no
+// limit on its budget, or else it fails.
+//
+// Most variations can't be in that list, and most of those are seen early: a partly made recipe is
+// dropped as soon as a wider group from any other recipe, a seed, contains its diners.
+import ./antichain
+import ./budget { Budget, Spent }
+import ./folding { Folded, Recipes }
+import ./groups { Group }
+import ./kitchen { FoodId, Kitchen, Option }
+import ./sieve { Row, Sieve }
+
+// The widest groups of each inner food, widest first. A food's start at `starts[id]`, and end where
+// the next food's start. `best` has the first of them.
+pub type Pantry { masks: List<Group>, starts: List<Size>, best: List<Group> }
+
+pub fn Pantry.new(kitchen: Kitchen, folded: Folded, take budget: Budget) -> Pantry {
+  var pantry = Pantry { masks: [], starts: [0], best: [] }, mixer = Mixer { budget }
+  seeds = Seeds([])
+  for id in kitchen.inner {
+    pantry.starts.grow_to(id + 1, pantry.masks.size)
+    pantry.best.grow_to(id, 0)
+    count = mixer.mix(pantry, seeds, kitchen.foods.options_of(id), folded.suited[id])
+    pantry.masks.extend(mixer.masks[..count])
+    pantry.starts.push(pantry.masks.size)
+    pantry.best.push(mixer.masks[..count].first() else 0)
+  }
+
+  pantry
+}
+
+inline fn Pantry.masks_of(self, food: FoodId) -> [Group] {
+  @masks[@starts[food]..@starts[food + 1]]
+}
+
+pub fn list(
+  kitchen: Kitchen,
+  pantry: Pantry,
+  recipes: Recipes,
+  take budget: Budget,
+) -> List<Group> {
+  seeds = Seeds(greedy_groups(kitchen, pantry, recipes))
+  var mixer = Mixer { budget }, found = List<Group>()
+  for at, id in recipes.ids {
+    count = mixer.mix(pantry, seeds, kitchen.foods.options_of(id), recipes.suited[at])
+    found.extend(mixer.masks[..count])
+  }
+
+  var sorted = List<Group>.filled(found.size + 8, 0)
+  antichain.sort_widest_first(found, edit sorted[..found.size])
+  sorted.truncate(antichain.drop_contained(edit sorted, found.size, edit mixer.budget))
+  sorted
+}
+
+// Makes each of the most promising recipes one way, with the option in each slot that loses fewest.
+simd fn greedy_groups(kitchen: Kitchen, pantry: Pantry, recipes: Recipes) -> List<Group> {
+  var counts = [0; 65], narrowest = 65, promising = 0
+  for suited in recipes.suited { counts[suited.count_ones()] += 1 }
+  while narrowest > 1 and promising < min(sieve.capacity, recipes.ids.size / 2) {
+    narrowest -= 1
+    promising += counts[narrowest]
+  }
+
+  var found = List<Group>()
+  for at, suited in recipes.suited {
+    if suited.count_ones() < narrowest { continue }
+    var mask = suited, slot: Group = 0
+    for option in kitchen.foods.options_of(recipes.ids[at]) {
+      offered = mask & pantry.best[option.food()]
+      slot ^= (slot ^ offered) & groups.all_if(offered.count_ones() > slot.count_ones())
+      unfinished = groups.all_if(not option.is_last())
+      mask &= slot | unfinished
+      slot &= unfinished
+    }
+
+    found.push(mask)
+  }
+
+  found
+}
+
+// Wide groups that some variation suits. `wider[n]` says which have more than n diners. A group
+// that only equals a seed is kept, since its place in the list depends on where it's found.
+type Seeds { all: Sieve, wider: [Row; 65] }
+
+fn Seeds.new(found: [Group]) -> Seeds {
+  var sorted = List<Group>.filled(found.size, 0)
+  antichain.sort_widest_first(found, edit sorted)
+  sorted.truncate(sieve.capacity)
+
+  var seeds = Seeds { all: Sieve(), wider: [[0; 8]; 65] }
+  seeds.all.load(sorted)
+  for width in 0..65 {
+    seeds.wider[width] = sieve.first(sorted.partition_point(seed => seed.count_ones() > width))
+  }
+
+  seeds
+}
+
+// Moves the groups that no wider seed contains to the front, and returns how many there are.
+simd fn Seeds.sift(self, edit listed: [Group]) -> Int {
+  var kept = 0
+  for at in 0..listed.size {
+    group = listed[at]
+    listed[kept] = group
+    kept += Int(not @all.has_superset(group, @wider[group.count_ones()]))
+  }
+
+  kept
+}
+
+// Space for multiplying out one food's slots. The lists only grow, and counts say what's in use.
+type Mixer {
+  budget: Budget,
+  masks: List<Group> = List.filled(256, 0),
+  fillings: List<Group> = List.filled(256, 0),
+  products: List<Group> = List.filled(256, 0),
+}
+
+// A larger product is left to `variations.list`, which keeps its memory small.
+const max_products = 1 << 18
+
+// Leaves a food's widest groups at the front of `masks`, and returns how many there are.
+simd fn Mixer.mix(
+  edit self,
+  pantry: Pantry,
+  seeds: Seeds,
+  options: [Option],
+  suited: Group,
+) -> Int {
+  @masks[0] = suited
+  if suited == 0 or seeds.sift(edit @masks[..1]) == 0 { return 0 }
+
+  var count = 1, start = 0, loses_nobody = false
+  for at, option in options {
+    loses_nobody |= groups.has_all(pantry.best[option.food()], suited)
+    if not option.is_last() { continue }
+    if not loses_nobody {
+      count = @multiply(seeds, count, @gather(pantry, seeds, options[start..at + 1], suited))
+      if count == 0 { break }
+    }
+
+    start = at + 1
+    loses_nobody = false
+  }
+
+  count
+}
+
+// Leaves the ways to fill a slot at the front of `fillings`, and returns how many there are.
+inline fn Mixer.gather(
+  edit self,
+  pantry: Pantry,
+  seeds: Seeds,
+  slot: [Option],
+  suited: Group,
+) -> Int {
+  var count = 0
+  for option in slot {
+    masks = pantry.masks_of(option.food())
+    @fillings.grow_to(count + masks.size + 8, 0)
+    for mask in masks {
+      @fillings[count] = mask & suited
+      count += 1
+    }
+  }
+
+  if count <= 3 { return count }
+  @budget.spend(5 * count)
+  antichain.drop_contained(edit @fillings, seeds.sift(edit @fillings[..count]), edit @budget)
+}
+
+// Replaces each mask with what's left of it after each filling, and returns the new count.
+inline fn Mixer.multiply(edit self, seeds: Seeds, count: Int, filling_count: Int) -> Int {
+  most = count * filling_count
+  if most > max_products { fail Spent {} }
+  @budget.spend(30 + 8 * most)
+  @products.grow_to(most + 1, 0)
+
+  fillings = @fillings[..filling_count]
+  var made = 0
+  for mask in @masks[..count] {
+    var is_whole = false
+    for at, filling in fillings {
+      @products[made + at] = mask & filling
+      is_whole |= mask & filling == mask
+    }
+
+    // If one filling loses nobody, the others add nothing.
+    @products[made] |= mask & groups.all_if(is_whole)
+    made += filling_count - (filling_count - 1) * Int(is_whole)
+  }
+
+  made = seeds.sift(edit @products[..made])
+  @masks.grow_to(made + 8, 0)
+  antichain.sort_widest_first(@products[..made], edit @masks[..made])
+  antichain.drop_contained(edit @masks, made, edit @budget)
+}
