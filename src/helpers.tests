@@ -1,8 +1,14 @@
 // Helpers that the tests of several modules share.
 import ./kitchen { FoodId, Kitchen }
-import ./loading
+import ./loading { Loader }
 
-pub fn kitchen_of(text: Str) -> Kitchen { loading.load(text) }
+pub fn load(file: [u8]) -> Kitchen {
+  var loader = Loader()
+  loader.add(file)
+  loader.finish()
+}
+
+pub fn kitchen_of(text: Str) -> Kitchen { load(text) }
 
 pub fn names_of(kitchen: Kitchen) -> List<Text> {
   List.filled_by(kitchen.foods.all.size, id => copy kitchen.foods.name(id))

@@ -95,11 +95,14 @@ pub fn Kitchen.recipes(self, course: Course) -> List<FoodId> {
     if food.kind == :dish(course) { result.has(id) }
   }
 
-  var recipes = List<FoodId>()
+  var recipes = List<FoodId>(), last_line = 0, is_sorted = true
   for id, food in @foods.all {
-    if food.kind == :dish(course) { recipes.push(id) }
+    if food.kind != :dish(course) { continue }
+    recipes.push(id)
+    is_sorted &= last_line <= food.line
+    last_line = food.line
   }
 
-  recipes.sort_by_int(id => @foods.all[id].line)
+  if not is_sorted { recipes.sort_by_int(id => @foods.all[id].line) }
   recipes
 }

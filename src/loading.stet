@@ -1,151 +1,70 @@
-// Turns a kitchen file into a Kitchen, by looking up its names and putting its foods in order.
-import graph { Graph }
+// Turns a kitchen file into a Kitchen, a piece of the file at a time.
 import unicode
-import ./kitchen { Diner, FoodId, Foods, Kind, Kitchen, Option, Slot, max_diners, nothing }
-import ./syntax { Choice, Line, Mistake }
+import ./kitchen { Diner, FoodId, Kitchen, max_diners }
+import ./names
+import ./pantry { Pantry }
+import ./syntax { Mistake, Statement }
 
 pub type NoDiners {}
 
-pub fn load(bytes: [u8]) -> Kitchen {
-  lines = syntax.parse(bytes)
-  var pantry = Pantry {}
-  for line in lines { pantry.declare_foods(line) }
-  for line in lines { pantry.fill_slots(line) }
-  pantry.sort()
-
-  var guests = Guests {}
-  for line in lines { guests.add(line, pantry) }
-  if guests.diners.is_empty() { fail NoDiners {} }
-
-  foods = pantry.packed()
-  var is_inner = foods.all.map(food => food.kind is not :dish(_))
-  for option in foods.options { is_inner[option.food()] = true }
-  inner = List.filled_by(is_inner.size, id => FoodId(id)).filter(id => is_inner[id])
-  Kitchen { foods, inner, households: guests.households, diners: guests.diners }
+// `guest_lines` has the households and diners, which wait until all the foods are known.
+// `unreadable` is the first other line that couldn't be read. What follows it is ignored.
+pub type Loader {
+  pantry: Pantry,
+  line_count: Int = 0,
+  guest_lines: List<GuestLine> = [],
+  unreadable: Mistake? = none,
 }
 
-type Food { name: Text, kind: Kind, line: Int, slots: List<Slot> }
+type GuestLine { number: Int, text: Text }
 
-// `declared` and `only_named` map a name's key to its food. The second has the foods that appear in
-// others but have no declaration of their own.
-type Pantry {
-  foods: List<Food> = [],
-  declared: Map<Text, FoodId> = Map(),
-  only_named: Map<Text, FoodId> = Map(),
-}
+pub fn Loader.new() -> Loader { Loader { pantry: Pantry() } }
 
-fn Pantry.declare_foods(edit self, line: Line) {
-  match line.statement {
-    :plain(names) => for name in names { @declare(name, :plain, line.number) }
-    :ingredient(name, []) => @declare(name, :undeclared, line.number)
-    :ingredient(name, _) => @declare(name, :bought, line.number)
-    :recipe(name, some(course), _) => @declare(name, :dish(course), line.number)
-    :recipe(name, none, _) => @declare(name, :sauce, line.number)
-    :household(_) | :diner(_, _, _) => {}
+// Takes whole lines. Only the file's last may lack a line ending.
+pub fn Loader.add(edit self, lines: [u8]) {
+  var rest = if @line_count == 0 { lines.strip_prefix("\u{feff}") else lines } else { lines }
+  while not rest.is_empty() and @unreadable is none {
+    (line, after) = rest.cut('\n')
+    @line_count += 1
+    @add_line(line, @line_count) catch e {
+      @unreadable = Mistake { line: @line_count, message: e.message }
+    }
+
+    rest = after else break
   }
 }
 
-fn Pantry.declare(edit self, name: Str, kind: Kind, line: Int) {
-  if @find(name) is some(id) {
-    fail Mistake { line, message: "'{name}' is already declared on line {@foods[id].line}" }
-  }
-
-  @declared[unicode.name_key(name)] = @foods.size
-  @foods.push(Food { name, kind, line, slots: [] })
-}
-
-fn Pantry.find(self, name: Str) -> FoodId? { @declared.get(unicode.name_key(name)) }
-
-fn Pantry.find_or_add(edit self, name: Str, line: Int) -> FoodId {
-  key = unicode.name_key(name)
-  if (@declared.get(key) else @only_named.get(key)) is some(id) { return id }
-  id = @foods.size
-  @only_named[key] = id
-  @foods.push(Food { name, kind: :undeclared, line, slots: [] })
-  id
-}
-
-fn Pantry.fill_slots(edit self, line: Line) {
-  (name, slots) = match line.statement {
-    :ingredient(name, contents) => (name, contents.map(part => @content_slot(part, line.number)))
-    :recipe(name, _, choices) => (name, choices.map(choice => @recipe_slot(choice, line.number)))
-    :plain(_) | :household(_) | :diner(_, _, _) => return
-  }
-
-  id = @find(name) else panic("every food is declared before any is filled")
-  @foods[id].slots = slots
-}
-
-fn Pantry.content_slot(edit self, name: Str, line: Int) -> Slot {
-  id = @find_or_add(name, line)
-
-  // Otherwise a plan could count on a substitution inside a jar that's already been filled.
-  if @foods[id].kind.is_recipe() {
-    fail Mistake { line, message: "'{name}' is a recipe, so it can't be in a bought ingredient" }
-  }
-
-  Slot { options: [id], is_optional: false }
-}
-
-fn Pantry.recipe_slot(edit self, choice: Choice, line: Int) -> Slot {
-  Slot {
-    options: choice.names.map(name => @find_or_add(name, line)),
-    is_optional: choice.is_optional,
+fn Loader.add_line(edit self, line: [u8], number: Int) {
+  text = syntax.tidied(line)
+  if text.bytes.starts_with_no_case_ascii("diner")
+      or text.bytes.starts_with_no_case_ascii("household") {
+    @guest_lines.push(GuestLine { number, text })
+  } else if syntax.parse(text) is some(statement) {
+    @pantry.add(statement, number)
   }
 }
 
-// Moves each food after all that can go into it.
-fn Pantry.sort(edit self) {
-  uses = Graph.of(@foods, (edit edges, food) => {
-    for slot in food.slots { edges.add_all(slot.options) }
+// A file's mistakes are looked for in this order: lines that can't be read, foods, and diners.
+pub fn Loader.finish(take self) -> Kitchen {
+  Loader { pantry: collected, guest_lines, unreadable, .. } = take self
+  statements = guest_lines.map(line => syntax.parse(line.text) catch e {
+    fail Mistake { line: line.number, message: e.message }
   })
 
-  order = uses.reverse_toposort() catch cycle {
-    first = @foods[cycle.nodes[0]]
-    path = cycle.nodes.map(id => @foods[id].name).join(" > ")
-    fail Mistake { line: first.line, message: "a food contains itself: {path} > {first.name}" }
+  if unreadable is some(mistake) { fail mistake }
+  var pantry = collected, guests = Guests {}
+  pantry.settle()
+  for at, line in guest_lines {
+    if statements[at] is some(statement) { guests.add(statement, line.number, pantry) }
   }
 
-  var new_ids = List<FoodId>.filled(order.size, 0)
-  for new_id, old_id in order { new_ids[old_id] = new_id }
-  @foods = order.map(old_id => @foods[old_id])
-  for edit food in @foods {
-    for edit slot in food.slots {
-      for edit option in slot.options { option = new_ids[option] }
-    }
+  if guests.diners.is_empty() { fail NoDiners {} }
+  Kitchen {
+    inner: pantry.inner(),
+    foods: pantry.into_foods(),
+    households: guests.households,
+    diners: guests.diners,
   }
-
-  for _, edit id in @declared { id = new_ids[id] }
-  for _, edit id in @only_named { id = new_ids[id] }
-}
-
-// Every id goes up by one, since the first is `nothing`.
-fn Pantry.packed(self) -> Foods {
-  var foods = Foods(), options = List<Option>()
-  for food in @foods {
-    options.clear()
-    for slot in food.slots {
-      for at, id in slot.options {
-        options.push(Option(id + 1, not slot.is_optional and at == slot.options.size - 1))
-      }
-
-      if slot.is_optional { options.push(Option(nothing, true)) }
-    }
-
-    foods.add(food.name, food.kind, food.line, options)
-  }
-
-  foods
-}
-
-// A misspelled restriction would protect nobody, so it has to name a declared food.
-fn Pantry.restrictions(self, names: [Text], line: Int) -> List<FoodId> {
-  names.map(
-    name => 1 + (@find(name) else fail Mistake {
-      line,
-      message: "'{name}' isn't declared. Check its spelling, or add it to a 'plain:' line",
-    })
-  )
 }
 
 type Guests {
@@ -154,20 +73,20 @@ type Guests {
   diners: List<Diner> = [],
 }
 
-fn Guests.add(edit self, line: Line, pantry: Pantry) {
-  match line.statement {
+fn Guests.add(edit self, statement: Statement, line: Int, pantry: Pantry) {
+  match statement {
     :household(name) => {
       if not @household_keys.add(unicode.name_key(name)) {
-        fail Mistake { line: line.number, message: "there's already a household called '{name}'" }
+        fail Mistake { line, message: "there's already a household called '{name}'" }
       }
 
       @households.push(name)
     }
     :diner(name, allergies, dislikes) => @diners.push(Diner {
       name,
-      household: @household_for(name, line.number),
-      allergies: pantry.restrictions(allergies, line.number),
-      dislikes: pantry.restrictions(dislikes, line.number),
+      household: @household_for(name, line),
+      allergies: restrictions(allergies, line, pantry),
+      dislikes: restrictions(dislikes, line, pantry),
     })
     :plain(_) | :ingredient(_, _) | :recipe(_, _, _) => {}
   }
@@ -177,8 +96,7 @@ fn Guests.add(edit self, line: Line, pantry: Pantry) {
 fn Guests.household_for(self, name: Str, line: Int) -> Size {
   household = Size.of(@households.size - 1)
     else fail Mistake { line, message: "put a household line above the first diner" }
-  key = unicode.name_key(name)
-  if @diners.any(other => other.household == household and unicode.name_key(other.name) == key) {
+  if @diners.any(other => other.household == household and names.are_same(other.name, name)) {
     fail Mistake { line, message: "this household already has a diner called '{name}'" }
   }
 
@@ -187,4 +105,12 @@ fn Guests.household_for(self, name: Str, line: Int) -> Size {
   }
 
   household
+}
+
+// A misspelled restriction would protect nobody, so it has to name a declared food.
+fn restrictions(listed: [Str], line: Int, pantry: Pantry) -> List<FoodId> {
+  listed.map(name => pantry.find_declared(name) else fail Mistake {
+    line,
+    message: "'{name}' isn't declared. Check its spelling, or add it to a 'plain:' line",
+  })
 }

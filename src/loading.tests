@@ -1,4 +1,5 @@
-import ./helpers { id_of }
+import ./helpers { id_of, load }
+import ./kitchen { Slot }
 
 const one_diner = "\nhousehold Lind\ndiner Ada"
 

@@ -5,7 +5,8 @@
 import cli
 import io
 import system
-import ./loading
+import ./kitchen { Kitchen }
+import ./loading { Loader }
 import ./planning
 import ./report
 import ./syntax
@@ -25,9 +26,20 @@ const someone_unfed: u8 = 1
 const bad_input: u8 = 2
 const output_lost: u8 = 3
 
-fn read_input(file: cli.File?) -> List<u8> {
-  reader = io.reader_or_stdin(file?.path())
-  reader.read_all()
+// The file is read a piece at a time, and only what the loader makes of it is kept.
+const piece_size = 1 << 16
+
+fn read_kitchen(file: cli.File?) -> Kitchen {
+  var reader = io.reader_or_stdin(file?.path()), loader = Loader(), wanted = piece_size
+  while reader.fill(wanted) >= wanted {
+    whole_lines = (reader.buffered().find_last('\n') else -1) + 1
+    loader.add(reader.buffered()[..whole_lines])
+    reader.skip(whole_lines)
+    wanted = max(piece_size, 2 * reader.buffered().size)
+  }
+
+  loader.add(reader.buffered())
+  loader.finish()
 }
 
 // Prints the message on standard error, with any control characters escaped, and returns the code.
@@ -37,9 +49,9 @@ fn report_error(exit_code: u8, message: Str) -> u8 {
 
 fn main() -> u8 {
   options = cli.read<Options>("fewest-dishes") catch e { return cli.report(e) }
-  input = read_input(options.file) catch e { return report_error(bad_input, "{e}") }
-  kitchen = loading.load(input) catch e {
+  kitchen = read_kitchen(options.file) catch e {
     return match e {
+      io.Error(error) => report_error(bad_input, "{error}")
       syntax.Mistake(mistake) => report_error(bad_input, "line {mistake.line}: {mistake.message}")
       loading.NoDiners(_) => report_error(bad_input, "there are no diners to feed")
     }

@@ -59,3 +59,12 @@ test "the example that README.md runs" with scenarios {
     expect run.stdout.contains("caesar salad: caesar dressing > mayonnaise > egg (allergy)\n")
   })
 }
+
+test "lines may straddle the pieces that the file is read in, or be longer" with scenarios {
+  with_tool(() => {
+    padding = "# {"x".repeat(each(1000, 2 * piece_size))}\n"
+    file = small_kitchen.replace("\n", "\n{padding.repeat(piece_size / 3 / padding.size + 1)}")
+    expect run_command("", input: file) == run_command("in")
+    expect run_command("", input: "{file}egg").stderr.contains("line {file.count("\n") + 1}: ")
+  })
+}

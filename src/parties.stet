@@ -7,7 +7,7 @@ import ./groups { Group }
 import ./kitchen { Kitchen, nothing }
 import ./tailor { Fit, Tailor }
 import ./variations
-import ./widest { Pantry }
+import ./widest { Stock }
 
 // The groups may overlap. Together they hold everyone whom any variation suits. `work` is the
 // budget for the whole search.
@@ -21,7 +21,7 @@ pub fn divide(kitchen: Kitchen, folded: Folded, recipes: Recipes, work: Size) ->
   // Listing in one pass nearly always works, and it gets a small part of the time to find out.
   brief = Budget { left: work / 16 }
   quick: Cover? = search(
-    widest.list(kitchen, Pantry(kitchen, folded, brief), recipes, brief),
+    widest.list(kitchen, Stock(kitchen, folded, brief), recipes, brief),
     fitted,
     work,
   ) catch _ {

@@ -1,5 +1,6 @@
 // Compares all that the program prints with what the plain version does.
 import ./cookbooks { cookbook, damaged, untidied }
+import ./helpers
 import ./loading
 import ./model { Sample }
 import ./plain/command as plain
@@ -12,7 +13,7 @@ import ./syntax
 const friday: [u8] = embed "../examples/friday.txt"
 
 fn output(file: [u8], work: Size = planning.usual_work) -> Text {
-  kitchen = loading.load(file) catch e {
+  kitchen = helpers.load(file) catch e {
     return match e {
       syntax.Mistake(mistake) => "line {mistake.line}: {mistake.message}"
       loading.NoDiners(_) => "no diners"
@@ -54,7 +55,7 @@ test "short of work, it does at least as well as the plain version" (seed: u64, 
   file = cookbook(seed, most_recipes: 15)
   work = 1 << (8 + scale % 16)
   before = plain_planning.plan(plain_loading.load(file), work)
-  for at, menu in planning.plan(loading.load(file), work) {
+  for at, menu in planning.plan(helpers.load(file), work) {
     expect menu.dishes.size <= before[at].dishes.size and menu.unfed == before[at].unfed
     expect menu.is_fewest or not before[at].is_fewest
   }

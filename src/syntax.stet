@@ -10,63 +10,73 @@ pub table Course | plural: Str | letter: Str {
 }
 
 // One place in a recipe, such as `butter or olive oil or nothing`.
-pub data Choice { names: List<Text>, is_optional: Bool }
+pub data Choice { names: List<Str>, is_optional: Bool }
 
 pub type Statement =
-  | plain(names: List<Text>)
-  | ingredient(name: Text, contents: List<Text>)
-  | recipe(name: Text, course: Course?, choices: List<Choice>)  // A sauce has no course.
-  | household(name: Text)
-  | diner(name: Text, allergies: List<Text>, dislikes: List<Text>)
-
-pub data Line { number: Int, statement: Statement }
+  | plain(names: List<Str>)
+  | ingredient(name: Str, contents: List<Str>)
+  | recipe(name: Str, course: Course?, choices: List<Choice>)  // A sauce has no course.
+  | household(name: Str)
+  | diner(name: Str, allergies: List<Str>, dislikes: List<Str>)
 
 // What's wrong with a line, before its number is known.
-type BadLine { message: Text }
+pub data BadLine { message: Text }
 
-pub fn parse(bytes: [u8]) -> List<Line> {
-  var lines = List<Line>(), number = 0
-  for line in (bytes.strip_prefix("\u{feff}") else bytes).split('\n') {
-    number += 1
-    statement = parse_line(line) catch e { fail Mistake { line: number, message: e.message } }
-    if statement is some(found) { lines.push(Line { number, statement: found }) }
-  }
-
-  lines
-}
-
-// Returns none for a blank line or a comment.
-fn parse_line(bytes: [u8]) -> Statement? {
-  line = unicode.trim(bytes.utf8() else fail BadLine { message: "the line isn't UTF-8" })
+// Returns the line with one space between its words and none at its ends, as `parse` needs it.
+pub fn tidied(bytes: [u8]) -> Text {
+  line = bytes.utf8() else fail BadLine { message: "the line isn't UTF-8" }
+  if is_tidy_ascii(bytes) { return line }
 
   // Comments are tested too, since an editor may show what follows a lone CR as a line of its own.
-  for character in line.chars {
+  trimmed = unicode.trim(line)
+  if is_tidy_ascii(trimmed) { return trimmed }
+  for character in trimmed.chars {
     if character != '\t' and character.is_unsafe_to_print() {
       fail BadLine { message: "the line has a control character" }
     }
   }
 
+  unicode.words(trimmed).join(" ")
+}
+
+simd fn is_tidy_ascii(line: [u8]) -> Bool {
+  [first, ..] = line else return true
+  var faults = u8(Int(first <= ' ' or first > '~' or line.ends_with(" ")))
+  for at in 1..line.size {
+    lowest: u8 = if line[at - 1] == ' ' { '!' } else { ' ' }
+    faults |= if (line[at] < lowest) | (line[at] > '~') { 1 } else { 0 }
+  }
+
+  faults == 0
+}
+
+// Returns none for a blank line or a comment.
+pub fn parse(line: Str) -> Statement? {
   if line.is_empty() or line.starts_with("#") { return none }
 
   (head, after_colon) = line.cut(':')
-  body = after_colon else ""
-  words = unicode.words(head).list()
-  [keyword, ..] = words else fail unknown_keyword()
+  body = (after_colon else "").trim()
+  (keyword, name) = first_word(head.trim())
   match keyword.lower_ascii() {
-    "plain" if words.size == 1 => :plain(parse_foods(body))
+    "plain" if name.is_empty() => :plain(parse_foods(body))
     "plain" => fail BadLine { message: "write plain foods after a colon, as in 'plain: rice, egg'" }
     "ingredient" => {
-      contents = if unicode.trim(body).is_empty() { List<Text>() } else { parse_foods(body) }
-      :ingredient(food_name(words[1..]), contents)
+      contents = if body.is_empty() { List<Str>() } else { parse_foods(body) }
+      :ingredient(food_name(name), contents)
     }
-    "sauce" => :recipe(food_name(words[1..]), none, parse_choices(body))
-    "main" => :recipe(food_name(words[1..]), :main, parse_choices(body))
-    "side" => :recipe(food_name(words[1..]), :side, parse_choices(body))
-    "household" if unicode.trim(body).is_empty() => :household(name_of(words[1..]))
+    "sauce" => :recipe(food_name(name), none, parse_choices(body))
+    "main" => :recipe(food_name(name), :main, parse_choices(body))
+    "side" => :recipe(food_name(name), :side, parse_choices(body))
+    "household" if body.is_empty() => :household(name_of(name))
     "household" => fail BadLine { message: "put each diner on a line below the household" }
-    "diner" => parse_diner(name_of(words[1..]), body)
+    "diner" => parse_diner(name_of(name), body)
     else => fail unknown_keyword()
   }
+}
+
+fn first_word(text: Str) -> (Str, Str) {
+  (word, rest) = text.cut(' ')
+  (word, rest else "")
 }
 
 fn unknown_keyword() -> BadLine {
@@ -74,14 +84,15 @@ fn unknown_keyword() -> BadLine {
 }
 
 fn parse_diner(name: Str, body: Str) -> Statement {
-  var allergies = List<Text>(), dislikes = List<Text>()
+  var allergies = List<Str>(), dislikes = List<Str>()
   for clause in body.split(';') {
-    words = unicode.words(clause).list()
-    if words.is_empty() { continue }
-    if words.size >= 2 and is_word(words[0], "allergic") and is_word(words[1], "to") {
-      allergies.append(parse_foods(words[2..].join(" ")))
-    } else if is_word(words[0], "dislikes") {
-      dislikes.append(parse_foods(words[1..].join(" ")))
+    (first, after_first) = first_word(clause.trim())
+    (second, after_second) = first_word(after_first)
+    if first.is_empty() { continue }
+    if is_word(first, "allergic") and is_word(second, "to") {
+      allergies.append(parse_foods(after_second))
+    } else if is_word(first, "dislikes") {
+      dislikes.append(parse_foods(after_first))
     } else {
       fail BadLine { message: "write restrictions as in 'allergic to milk, egg; dislikes olives'" }
     }
@@ -91,11 +102,11 @@ fn parse_diner(name: Str, body: Str) -> Statement {
 }
 
 fn parse_choices(body: Str) -> List<Choice> {
-  if unicode.trim(body).is_empty() {
+  if body.is_empty() {
     fail BadLine { message: "list the recipe's ingredients after a colon" }
   }
 
-  choices = body.split(',').map(text => parse_choice(text))
+  choices = body.split(',').map(text => parse_choice(text.trim()))
   if choices.all(choice => choice.is_optional) {
     fail BadLine { message: "a recipe needs an ingredient that can't be left out" }
   }
@@ -104,41 +115,46 @@ fn parse_choices(body: Str) -> List<Choice> {
 }
 
 fn parse_choice(text: Str) -> Choice {
-  words = unicode.words(text).list()
-  size = words.size
-  is_optional = size > 2 and is_word(words[size - 2], "or") and is_word(words[size - 1], "nothing")
-  var names = List<Text>(), start = 0
-  end = if is_optional { size - 2 } else { size }
-  for at in 0..=end {
-    if at < end and not is_word(words[at], "or") { continue }
-    names.push(food_name(words[start..at]))
-    start = at + 1
+  ending = " or nothing"
+  is_optional = text.bytes.ends_with_no_case_ascii(ending)
+  var names = List<Str>(), rest = if is_optional { text[..text.size - ending.size] } else { text }
+  while find_or(rest) is some(at) {
+    names.push(food_name(rest[..at].trim()))
+    rest = rest[at + 2..].trim()
   }
 
+  names.push(food_name(rest))
   Choice { names, is_optional }
 }
 
-fn parse_foods(list: Str) -> List<Text> {
-  list.split(',').map(text => food_name(unicode.words(text).list()))
+// Returns where the word "or" first starts.
+fn find_or(text: Str) -> Size? {
+  var at = 0
+  for word in text.split(' ') {
+    if is_word(word, "or") { return at }
+    at += word.size + 1
+  }
+
+  none
 }
 
+fn parse_foods(list: Str) -> List<Str> { list.split(',').map(text => food_name(text.trim())) }
+
 // A label's "peanut or sunflower oil" isn't the chef's choice to make, so only a recipe has `or`.
-fn food_name(words: [Str]) -> Text {
-  if words.any(word => is_word(word, "or")) {
+fn food_name(name: Str) -> Str {
+  if find_or(name) is not none {
     fail BadLine { message: "'or' is only for a recipe's substitutes, so list each food by itself" }
   }
 
-  name = name_of(words)
   if is_word(name, "nothing") {
     fail BadLine { message: "'nothing' can only end a list of substitutes, as in 'egg or nothing'" }
   }
 
-  name
+  name_of(name)
 }
 
 // Punctuation in a name is most likely a list or a comment that would otherwise be misread.
-fn name_of(words: [Str]) -> Text {
-  name = words.join(" ")
+fn name_of(name: Str) -> Str {
   if name.is_empty() { fail BadLine { message: "a name is missing" } }
   if name.find_in(punctuation) is some(at) {
     fail BadLine { message: "the name '{name}' can't have '{Char(name[at])}' in it" }

@@ -1,12 +1,15 @@
-fn statement(line: Str) -> Statement { parse(line)[0].statement }
+import ./helpers { kitchen_of }
+
+fn statement(line: Str) -> Statement { parse(line) else panic("the line is blank") }
 
 fn complaint(text: [u8]) -> Text {
-  _ = parse(text) catch e { return "{e.line}: {e.message}" }
+  _ = helpers.load(text) catch Mistake(e) { return "{e.line}: {e.message}" }
   "accepted"
 }
 
 test "foods" {
-  expect statement("plain: rice,  pine\tnuts") == :plain(["rice", "pine nuts"])
+  line = tidied("plain: rice,  pine\tnuts")
+  expect statement(line) == :plain(["rice", "pine nuts"])
   expect statement("ingredient butter: milk, salt") == :ingredient("butter", ["milk", "salt"])
   expect statement("ingredient stock cube") == :ingredient("stock cube", [])
   expect statement("ingredient stock cube: ") == :ingredient("stock cube", [])
@@ -25,14 +28,16 @@ test "a recipe has substitutes, and ingredients that may be left out" {
 
 test "households and diners" {
   expect statement("household De Luca:") == :household("De Luca")
-  expect statement("  diner Ada") == :diner("Ada", [], [])
+  line = tidied("  diner Ada")
+  expect statement(line) == :diner("Ada", [], [])
   expect statement("diner Ada: dislikes kale; allergic to milk, egg; allergic to soy")
     == :diner("Ada", ["milk", "egg", "soy"], ["kale"])
 }
 
 test "comments, blank lines, CR LF and a byte order mark are skipped" {
-  expect parse("\u{feff}# Friday\r\n\r\ndiner Ada\r\n")
-    == [Line { number: 3, statement: :diner("Ada", [], []) }]
+  file = "\u{feff}# Friday\r\n\r\n"
+  expect complaint("{file}diner Ada\r\n") == "3: put a household line above the first diner"
+  expect kitchen_of("{file}household Lind\r\ndiner Ada\r\n").diners[0].name == "Ada"
 }
 
 test "a line that could be misread is refused" {

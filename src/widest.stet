@@ -13,37 +13,30 @@ import ./sieve { Row, Sieve }
 
 // The widest groups of each inner food, widest first. A food's start at `starts[id]`, and end where
 // the next food's start. `best` has the first of them.
-pub type Pantry { masks: List<Group>, starts: List<Size>, best: List<Group> }
+pub type Stock { masks: List<Group>, starts: List<Size>, best: List<Group> }
 
-pub fn Pantry.new(kitchen: Kitchen, folded: Folded, take budget: Budget) -> Pantry {
-  var pantry = Pantry { masks: [], starts: [0], best: [] }, mixer = Mixer { budget }
+pub fn Stock.new(kitchen: Kitchen, folded: Folded, take budget: Budget) -> Stock {
+  var stock = Stock { masks: [], starts: [0], best: [] }, mixer = Mixer { budget }
   seeds = Seeds([])
   for id in kitchen.inner {
-    pantry.starts.grow_to(id + 1, pantry.masks.size)
-    pantry.best.grow_to(id, 0)
-    count = mixer.mix(pantry, seeds, kitchen.foods.options_of(id), folded.suited[id])
-    pantry.masks.extend(mixer.masks[..count])
-    pantry.starts.push(pantry.masks.size)
-    pantry.best.push(mixer.masks[..count].first() else 0)
+    stock.starts.grow_to(id + 1, stock.masks.size)
+    stock.best.grow_to(id, 0)
+    count = mixer.mix(stock, seeds, kitchen.foods.options_of(id), folded.suited[id])
+    stock.masks.extend(mixer.masks[..count])
+    stock.starts.push(stock.masks.size)
+    stock.best.push(mixer.masks[..count].first() else 0)
   }
 
-  pantry
+  stock
 }
 
-inline fn Pantry.masks_of(self, food: FoodId) -> [Group] {
-  @masks[@starts[food]..@starts[food + 1]]
-}
+inline fn Stock.masks_of(self, food: FoodId) -> [Group] { @masks[@starts[food]..@starts[food + 1]] }
 
-pub fn list(
-  kitchen: Kitchen,
-  pantry: Pantry,
-  recipes: Recipes,
-  take budget: Budget,
-) -> List<Group> {
-  seeds = Seeds(greedy_groups(kitchen, pantry, recipes))
+pub fn list(kitchen: Kitchen, stock: Stock, recipes: Recipes, take budget: Budget) -> List<Group> {
+  seeds = Seeds(greedy_groups(kitchen, stock, recipes))
   var mixer = Mixer { budget }, found = List<Group>()
   for at, id in recipes.ids {
-    count = mixer.mix(pantry, seeds, kitchen.foods.options_of(id), recipes.suited[at])
+    count = mixer.mix(stock, seeds, kitchen.foods.options_of(id), recipes.suited[at])
     found.extend(mixer.masks[..count])
   }
 
@@ -54,7 +47,7 @@ pub fn list(
 }
 
 // Makes each of the most promising recipes one way, with the option in each slot that loses fewest.
-simd fn greedy_groups(kitchen: Kitchen, pantry: Pantry, recipes: Recipes) -> List<Group> {
+simd fn greedy_groups(kitchen: Kitchen, stock: Stock, recipes: Recipes) -> List<Group> {
   var counts = [0; 65], narrowest = 65, promising = 0
   for suited in recipes.suited { counts[suited.count_ones()] += 1 }
   while narrowest > 1 and promising < min(sieve.capacity, recipes.ids.size / 2) {
@@ -67,7 +60,7 @@ simd fn greedy_groups(kitchen: Kitchen, pantry: Pantry, recipes: Recipes) -> Lis
     if suited.count_ones() < narrowest { continue }
     var mask = suited, slot: Group = 0
     for option in kitchen.foods.options_of(recipes.ids[at]) {
-      offered = mask & pantry.best[option.food()]
+      offered = mask & stock.best[option.food()]
       slot ^= (slot ^ offered) & groups.all_if(offered.count_ones() > slot.count_ones())
       unfinished = groups.all_if(not option.is_last())
       mask &= slot | unfinished
@@ -122,22 +115,16 @@ type Mixer {
 const max_products = 1 << 18
 
 // Leaves a food's widest groups at the front of `masks`, and returns how many there are.
-simd fn Mixer.mix(
-  edit self,
-  pantry: Pantry,
-  seeds: Seeds,
-  options: [Option],
-  suited: Group,
-) -> Int {
+simd fn Mixer.mix(edit self, stock: Stock, seeds: Seeds, options: [Option], suited: Group) -> Int {
   @masks[0] = suited
   if suited == 0 or seeds.sift(edit @masks[..1]) == 0 { return 0 }
 
   var count = 1, start = 0, loses_nobody = false
   for at, option in options {
-    loses_nobody |= groups.has_all(pantry.best[option.food()], suited)
+    loses_nobody |= groups.has_all(stock.best[option.food()], suited)
     if not option.is_last() { continue }
     if not loses_nobody {
-      count = @multiply(seeds, count, @gather(pantry, seeds, options[start..at + 1], suited))
+      count = @multiply(seeds, count, @gather(stock, seeds, options[start..at + 1], suited))
       if count == 0 { break }
     }
 
@@ -151,14 +138,14 @@ simd fn Mixer.mix(
 // Leaves the ways to fill a slot at the front of `fillings`, and returns how many there are.
 inline fn Mixer.gather(
   edit self,
-  pantry: Pantry,
+  stock: Stock,
   seeds: Seeds,
   slot: [Option],
   suited: Group,
 ) -> Int {
   var count = 0
   for option in slot {
-    masks = pantry.masks_of(option.food())
+    masks = stock.masks_of(option.food())
     @fillings.grow_to(count + masks.size + 8, 0)
     for mask in masks {
       @fillings[count] = mask & suited

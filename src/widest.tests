@@ -7,7 +7,7 @@ const ample = Budget { left: 1_000_000_000 }
 
 fn mains_of(kitchen: Kitchen, budget: Budget) -> List<Group> {
   folded = folding.fold(kitchen)
-  list(kitchen, Pantry(kitchen, folded, budget), folded.recipes(kitchen, :main), budget)
+  list(kitchen, Stock(kitchen, folded, budget), folded.recipes(kitchen, :main), budget)
 }
 
 fn check_against_passes(kitchen: Kitchen) {
