@@ -3,6 +3,7 @@ import unicode
 import ./kitchen { Diner, FoodId, Kitchen, max_diners }
 import ./names
 import ./pantry { Pantry }
+import ./scanning { Scanner }
 import ./syntax { Mistake, Statement }
 
 pub type NoDiners {}
@@ -23,9 +24,16 @@ pub fn Loader.new() -> Loader { Loader { pantry: Pantry() } }
 // Takes whole lines. Only the file's last may lack a line ending.
 pub fn Loader.add(edit self, lines: [u8]) {
   var rest = if @line_count == 0 { lines.strip_prefix("\u{feff}") else lines } else { lines }
+  var scanner = Scanner()
   while not rest.is_empty() and @unreadable is none {
-    (line, after) = rest.cut('\n')
     @line_count += 1
+    if scanner.scan(rest, @pantry.spellings) is some(recipe) {
+      @pantry.declare(recipe.name, recipe.kind, @line_count, scanner.options_of(recipe))
+      rest = rest[recipe.size..]
+      continue
+    }
+
+    (line, after) = rest.cut('\n')
     @add_line(line, @line_count) catch e {
       @unreadable = Mistake { line: @line_count, message: e.message }
     }

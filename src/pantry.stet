@@ -2,6 +2,7 @@
 import graph { Graph }
 import ./kitchen { FoodId, Foods, Kind, Option, nothing }
 import ./names { Index }
+import ./spellings { Spellings }
 import ./syntax { Choice, Mistake, Statement }
 
 // A food that's named before it's declared gets a stand-in, with no declared contents. `stand_ins`
@@ -12,6 +13,7 @@ import ./syntax { Choice, Mistake, Statement }
 pub type Pantry {
   foods: Foods,
   index: Index,
+  pub readonly spellings: Spellings,
   stand_ins: Map<FoodId, FoodId> = Map(),
   nested_dishes: Set<FoodId> = Set(),
   contents: List<Content> = [],
@@ -21,7 +23,9 @@ pub type Pantry {
 // Something in a bought ingredient that is a recipe, or may turn out to be one.
 type Content { food: FoodId, name: Text, line: Int }
 
-pub fn Pantry.new() -> Pantry { Pantry { foods: Foods(), index: Index() } }
+pub fn Pantry.new() -> Pantry {
+  Pantry { foods: Foods(), index: Index(), spellings: Spellings() }
+}
 
 pub fn Pantry.add(edit self, statement: Statement, line: Int) {
   match statement {
@@ -36,10 +40,13 @@ pub fn Pantry.add(edit self, statement: Statement, line: Int) {
   }
 }
 
-fn Pantry.declare(edit self, name: Str, kind: Kind, line: Int, options: [Option]) {
+pub fn Pantry.declare(edit self, name: Str, kind: Kind, line: Int, options: [Option]) {
   id = @foods.all.size
   @foods.add(name, kind, line, options)
   if @index.put(@foods, id, names.hash(name)) is some(earlier) { @redeclare(earlier, id) }
+
+  // Few dishes go into others, so a dish's spelling waits until it's used.
+  if kind is not :dish(_) { @spellings.add(name, id) }
 }
 
 fn Pantry.redeclare(edit self, earlier: FoodId, id: FoodId) {
@@ -77,6 +84,7 @@ fn Pantry.content(edit self, name: Str, line: Int) -> FoodId {
 fn Pantry.find_or_add(edit self, name: Str, line: Int) -> FoodId {
   if @index.find(@foods, name, names.hash(name)) is some(id) {
     if @foods.all[id].kind is :dish(_) { @nested_dishes.add(id) }
+    @spellings.add(name, id)
     return id
   }
 

@@ -153,6 +153,11 @@ fn food_name(name: Str) -> Str {
   name_of(name)
 }
 
+// Returns true if the text is a food's name exactly as it stands.
+pub fn is_food_name(text: Str) -> Bool {
+  (food_name(text) == tidied(text)) catch _ { false }
+}
+
 // Punctuation in a name is most likely a list or a comment that would otherwise be misread.
 fn name_of(name: Str) -> Str {
   if name.is_empty() { fail BadLine { message: "a name is missing" } }
