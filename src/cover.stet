@@ -1,7 +1,8 @@
 // A branch-and-bound search for the fewest groups that hold everyone.
 import ./budget { Budget }
 import ./groups { Group }
-import ./prices { Prices }
+import ./pairs
+import ./prices { Prices, Values }
 
 // `is_fewest` is false if a cover with fewer groups wasn't ruled out.
 pub data Cover { groups: List<Group>, is_fewest: Bool }
@@ -70,7 +71,9 @@ fn Search.explore(
 
   // Somebody has to feed the diner with the fewest choices, so each of those is tried in turn.
   @budget.spend(useful.size * left.count_ones())
-  branches = line_up_branches(edit useful, rarest_diner(useful, left), prices)
+  diner = rarest_diner(useful, left)
+  if room == 2 { return best_pair(useful, left, diner, prices) }
+  branches = line_up_branches(edit useful, diner, prices)
   var tried = List<Group>()
   for branch in branches {
     // No cover has a branch that has failed, or a part of one, so later branches do without it.
@@ -84,36 +87,55 @@ fn Search.explore(
   none
 }
 
+// Returns what trying the branches in turn would: the first that leaves one group's worth of
+// diners.
+fn best_pair(useful: [Group], left: Group, diner: Int, prices: Prices) -> List<Group>? {
+  possible = pairs.with_partners(useful, left, diner)
+  if possible.is_empty() { return none }
+
+  values = prices.values()
+  soonest = try possible.map(group => turn_of(group, values)).min()
+  tied = Set.of(possible.filter(group => turn_of(group, values) == soonest))
+  branch = if tied.size == 1 {
+    tied.keys()[0]
+  } else {
+    try useful.first_where(group => tied.has(group))
+  }
+
+  [left & ~branch, branch]
+}
+
+// Branches are tried most valuable first.
+inline fn turn_of(branch: Group, values: Values) -> Int {
+  -64 * values.of(branch) - branch.count_ones()
+}
+
 // Trims the candidates to those who are left, and drops any that would leave more diners than the
 // rest of the room could hold.
 simd fn wide_enough(candidates: [Group], left: Group, room: Int) -> List<Group> {
-  var widest = 0
-  for group in candidates { widest = max(widest, (group & left).count_ones()) }
-  needed = max(left.count_ones() - (room - 1) * widest, 1)
-
-  var kept = List<Group>()
-  for group in candidates {
-    if (group & left).count_ones() >= needed { kept.push(group & left) }
+  needed = max(left.count_ones() - (room - 1) * groups.widest_within(candidates, left), 1)
+  var kept = candidates.map(group => group & left), count = 0
+  for at in 0..kept.size {
+    group = kept[at]
+    kept[count] = group
+    count += Int(group.count_ones() >= needed)
   }
 
+  kept.truncate(count)
   kept
 }
 
 fn rarest_diner(candidates: [Group], left: Group) -> Int {
-  var counts = [0; 64]
-  for group in candidates {
-    groups.each_member(group, diner => { counts[diner] += 1 })
-  }
-
+  counts = groups.tally(candidates)
   groups.members(left).min_by(diner => counts[diner]) else panic("somebody is left")
 }
 
 // Returns the candidates that have the diner, most valuable first. They're also moved to the end of
 // `candidates`, in the order that popping gives them.
 fn line_up_branches(edit candidates: List<Group>, diner: Int, prices: Prices) -> List<Group> {
-  var branches = candidates.filter(group => groups.has(group, diner))
+  var branches = groups.select(candidates, group => groups.has(group, diner))
   values = prices.values()
-  branches.sort_by_int(group => -64 * values.of(group) - group.count_ones())
+  branches.sort_by_int(group => turn_of(group, values))
   candidates.retain(group => not groups.has(group, diner))
   for branch in reverse branches { candidates.push(branch) }
   branches

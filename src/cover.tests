@@ -1,5 +1,7 @@
 import random
 import ./model
+import ./plain/budget as plain_budget
+import ./plain/cover as plain
 
 const ample = Budget { left: 1_000_000_000 }
 
@@ -60,4 +62,18 @@ test "the widest group isn't always in the smallest cover" {
   expect smallest(decoys + halves, decoys, ample).groups.sorted() == halves
   expect smallest(decoys + halves, decoys, Budget { left: 0 })
     == Cover { groups: decoys, is_fewest: false }
+}
+
+// Every width comes up, so the prices differ, and there are enough groups for ties and duplicates.
+test "it picks the same cover as the plain search" (seed: u64) {
+  set_time_limit(120s)
+  var rng = random.new(seed)
+  (diner_count, draws) = (8 + rng.below(20), 4 + rng.below(20))
+  candidates = List.filled_by(rng.below(200), _ => {
+    groups.union(List.filled_by(draws, _ => groups.only(63 - 2 * rng.below(diner_count))))
+  })
+
+  alone = groups.members(groups.union(candidates)).map(diner => groups.only(diner))
+  expect smallest(candidates, alone, ample).groups
+    == plain.smallest(candidates, alone, plain_budget.Budget { left: ample.left }).groups
 }

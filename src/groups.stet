@@ -1,3 +1,6 @@
+// Sets of diners, and quick loops over lists of them.
+import masks
+
 // A set of diners in one word. Bit n stands for the kitchen's nth diner.
 pub type Group = u64
 
@@ -44,11 +47,85 @@ pub fn members(group: Group) -> List<Int> {
 
 // Returns the position of a group that has all of `diners`.
 pub simd fn find_superset(candidates: [Group], diners: Group) -> Int? {
-  for at, group in candidates {
-    if has_all(group, diners) { return at }
+  var at = 0
+  while at + 32 <= candidates.size {
+    var least = [u64.max_value(); 8]
+    for row in 0..4 {
+      for lane in 0..8 {
+        least[lane] = min(least[lane], diners & ~candidates[at + 8 * row + lane])
+      }
+    }
+
+    if masks.bitmask_x16(lane => least[lane & 7] == 0) != 0 { break }
+    at += 32
+  }
+
+  for later in at..candidates.size {
+    if has_all(candidates[later], diners) { return later }
   }
 
   none
+}
+
+// Returns the most of `diners` that any one group has.
+pub simd fn widest_within(candidates: [Group], diners: Group) -> Int {
+  var widest = 0
+  for group in candidates { widest = max(widest, (group & diners).count_ones()) }
+  widest
+}
+
+// The same as `filter`, but the tests are made 64 at a time, so that they needn't be predictable.
+pub inline fn select(candidates: [Group], is_wanted: fn(Group) -> Bool) -> List<Group> {
+  var kept = List<Group>(), at = 0
+  while at + 64 <= candidates.size {
+    block = candidates[at..at + 64]
+    wanted = masks.bitmask_x64(lane => is_wanted(block[lane]))
+    kept.reserve(64)
+    each_member(wanted, lane => kept.push(block[lane]))
+    at += 64
+  }
+
+  for group in candidates[at..] {
+    if is_wanted(group) { kept.push(group) }
+  }
+
+  kept
+}
+
+// Returns how many of the groups each diner is in.
+pub simd fn tally(all: [Group]) -> [Int; 64] {
+  var counts = [0; 64]
+  for batch in all[..all.size / 8 * 8].chunks(8 * 255) {
+    // Byte b of a lane of `sums[bit]` counts diner 8 * b + bit, and can't pass 255.
+    var sums = [[u64(0); 8]; 8]
+    for row in 0..batch.size / 8 {
+      for bit in 0..8 {
+        for lane in 0..8 {
+          sums[bit][lane] =
+            sums[bit][lane] +% ((batch[8 * row + lane] >> bit) & 0x0101_0101_0101_0101)
+        }
+      }
+    }
+
+    for bit in 0..8 {
+      var even: u64 = 0, odd: u64 = 0
+      for lane in 0..8 {
+        even = even +% (sums[bit][lane] & 0x00ff_00ff_00ff_00ff)
+        odd = odd +% ((sums[bit][lane] >> 8) & 0x00ff_00ff_00ff_00ff)
+      }
+
+      for pair in 0..4 {
+        counts[16 * pair + bit] += Int((even >> (16 * pair)) & 0xffff)
+        counts[16 * pair + 8 + bit] += Int((odd >> (16 * pair)) & 0xffff)
+      }
+    }
+  }
+
+  for group in all[all.size / 8 * 8..] {
+    each_member(group, diner => { counts[diner] += 1 })
+  }
+
+  counts
 }
 
 expect first(0) == 0 and first(3) == 0b111 and first(64).count_ones() == 64

@@ -38,8 +38,9 @@ pub fn divide(kitchen: Kitchen, folded: Folded, recipes: Recipes, work: Size) ->
   Cover { groups: found.groups, is_fewest: found.groups.size == 2 }
 }
 
-fn search(listed: [Group], fitted: [Group], work: Size) -> Cover {
-  found = cover.smallest(listed + fitted, fitted, Budget { left: 3 * work / 8 })
+fn search(take listed: List<Group>, fitted: [Group], work: Size) -> Cover {
+  listed.extend(fitted)
+  found = cover.smallest(listed, fitted, Budget { left: 3 * work / 8 })
   Cover { groups: found.groups, is_fewest: found.groups.size == 2 or found.is_fewest }
 }
 

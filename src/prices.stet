@@ -20,12 +20,16 @@ type Price = Int where 0 <= it <= one
 pub type Prices { by_diner: [Price; 64] }
 
 // Starts each diner at their share of the widest group that they're in.
-pub fn Prices.new(candidates: [Group]) -> Prices {
-  var by_diner: [Price; 64] = [one; 64]
+pub simd fn Prices.new(candidates: [Group]) -> Prices {
+  var by_width: [Group; 65] = [0; 65], by_diner: [Price; 64] = [one; 64]
   for group in candidates {
-    groups.each_member(group, diner => {
-      by_diner[diner] = min(by_diner[diner], one / group.count_ones())
-    })
+    if not groups.has_all(by_width[group.count_ones()], group) {
+      by_width[group.count_ones()] |= group
+    }
+  }
+
+  for width in 1..65 {
+    groups.each_member(by_width[width], diner => { by_diner[diner] = one / width })
   }
 
   Prices { by_diner }
