@@ -40,9 +40,13 @@ const few = 256
 // Moves the groups that no earlier one contains to the front, and returns how many there are. After
 // its first `count` items, `listed` needs 8 that may be overwritten.
 pub inline fn drop_contained(edit listed: [Group], count: Int, edit budget: Budget) -> Int {
-  if count > few { return drop_among_many(edit listed[..count], edit budget) }
-  budget.spend(10 + count * count / 32)
-  drop_among_few(edit listed, count)
+  if count <= few {
+    budget.spend(10 + count * count / 32)
+    return drop_among_few(edit listed, count)
+  }
+
+  budget.spend(count * (10 + count / 512))
+  drop_among_many(edit listed[..count])
 }
 
 simd fn drop_among_few(edit listed: [Group], count: Int) -> Int {
@@ -79,31 +83,80 @@ simd fn drop_among_few(edit listed: [Group], count: Int) -> Int {
   kept
 }
 
-simd fn drop_among_many(edit listed: [Group], edit budget: Budget) -> Int {
-  var block = Sieve(), kept = 0, start = 0, end = listed.size
-  while start < end {
-    budget.spend(500 + 4 * (end - start))
-    rest = min(start + sieve.capacity, end)
-    block.load(listed[start..rest])
-    for at in start..rest {
-      group = listed[at]
-      listed[kept] = group
-      kept += Int(group != 0 and not block.has_superset(group, sieve.first(at - start)))
-    }
+// Only a group that has a diner can contain another that does. So the groups are split into classes
+// by the first rare diner that they have, and a class is only compared with that diner's groups.
+fn drop_among_many(edit listed: [Group]) -> Int {
+  rare = rarest_diners(listed, if listed.size < 3000 { 0 } else { min(4 + listed.size / 4000, 16) })
+  classes = groups.members(rare) + [no_diner]
+  found = classes.map(class => uncontained_in_class(listed, rare, class))
 
-    end = rest + sift(block, edit listed[rest..end])
-    start = rest
+  var class_at = [0; 65], next = [0; 65], kept = 0
+  for at, class in classes { class_at[class] = at }
+  for at in 0..listed.size {
+    group = listed[at]
+    class = (group & rare).trailing_zeros()
+    is_kept = Int(found[class_at[class]].get(next[class]) == group)
+    listed[kept] = group
+    kept += is_kept
+    next[class] += is_kept
   }
 
   kept
 }
 
-simd fn sift(block: Sieve, edit listed: [Group]) -> Int {
+// The class of the groups that have no rare diner.
+const no_diner = 64
+
+fn rarest_diners(listed: [Group], count: Int) -> Group {
+  if count == 0 { return 0 }
+  counts = groups.tally(listed)
+  diners = groups.members(groups.union(listed)).sorted_by(diner => counts[diner])
+  groups.union(diners.first_items(count).map(diner => groups.only(diner)))
+}
+
+// A group that may still be kept, and its position among those that it's compared with.
+type Contender { group: Group, at: Size }
+
+simd fn uncontained_in_class(listed: [Group], rare: Group, class: Int) -> List<Group> {
+  if class == no_diner { return uncontained(listed, rare) }
+  diner = groups.only(class)
+  uncontained(groups.select(listed, group => group & diner != 0), rare & (diner - 1))
+}
+
+// Returns the groups that aren't empty, have none of `excluded`, and are in no earlier one.
+simd fn uncontained(listed: [Group], excluded: Group) -> List<Group> {
+  var contenders = List<Contender>(), kept = List<Group>(), block = Sieve(), next = 0
+  groups.each_where(
+    listed,
+    group => (group & excluded == 0) & (group != 0),
+    at => { contenders.push(Contender { group: listed[at], at }) },
+  )
+
+  for start in 0..listed.size by sieve.capacity {
+    if next == contenders.size { break }
+    end = min(start + sieve.capacity, listed.size)
+    block.load(listed[start..end])
+    while contenders.get(next) is some(inside) and inside.at < end {
+      if not block.has_superset(inside.group, sieve.first(inside.at - start)) {
+        kept.push(inside.group)
+      }
+
+      next += 1
+    }
+
+    left = sift(block, edit contenders[next..])
+    contenders.truncate(next + left)
+  }
+
+  kept
+}
+
+simd fn sift(block: Sieve, edit contenders: [Contender]) -> Int {
   var kept = 0
-  for at in 0..listed.size {
-    group = listed[at]
-    listed[kept] = group
-    kept += Int(not block.has_superset(group, sieve.all))
+  for at in 0..contenders.size {
+    contender = contenders[at]
+    contenders[kept] = contender
+    kept += Int(not block.has_superset(contender.group, sieve.all))
   }
 
   kept

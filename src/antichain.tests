@@ -10,7 +10,7 @@ fn random_groups(count: Size, diner_count: Int) -> List<Group> {
   })
 }
 
-const counts = [0, 1, 2, 7, 8, 9, 31, 32, 33, 256, 257, 511, 512, 513, 1300]
+const counts = [0, 1, 2, 7, 8, 9, 31, 32, 33, 256, 257, 511, 512, 513, 1300, 3100]
 
 test "it sorts as a stable sort does" {
   unsorted = random_groups(each(counts), 64) + each([], [u64.max_value()])
@@ -20,6 +20,7 @@ test "it sorts as a stable sort does" {
 }
 
 test "it keeps the groups that aren't empty or inside an earlier one" {
+  set_time_limit(120s)
   given = random_groups(each(counts), each(12, 64))
   var expected = List<Group>()
   for at, group in given {

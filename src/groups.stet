@@ -74,21 +74,25 @@ pub simd fn widest_within(candidates: [Group], diners: Group) -> Int {
   widest
 }
 
-// The same as `filter`, but the tests are made 64 at a time, so that they needn't be predictable.
-pub inline fn select(candidates: [Group], is_wanted: fn(Group) -> Bool) -> List<Group> {
-  var kept = List<Group>(), at = 0
+// Visits the position of each wanted group. The tests are made 64 at a time, so they needn't be
+// predictable.
+pub inline fn each_where(candidates: [Group], is_wanted: fn(Group) -> Bool, visit: fn(Size)) {
+  var at = 0
   while at + 64 <= candidates.size {
     block = candidates[at..at + 64]
-    wanted = masks.bitmask_x64(lane => is_wanted(block[lane]))
-    kept.reserve(64)
-    each_member(wanted, lane => kept.push(block[lane]))
+    each_member(masks.bitmask_x64(lane => is_wanted(block[lane])), lane => visit(at + lane))
     at += 64
   }
 
-  for group in candidates[at..] {
-    if is_wanted(group) { kept.push(group) }
+  for later in at..candidates.size {
+    if is_wanted(candidates[later]) { visit(later) }
   }
+}
 
+// A quicker `filter`.
+pub inline fn select(candidates: [Group], is_wanted: fn(Group) -> Bool) -> List<Group> {
+  var kept = List<Group>()
+  each_where(candidates, is_wanted, at => kept.push(candidates[at]))
   kept
 }
 

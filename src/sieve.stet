@@ -8,10 +8,10 @@ pub type Row = [u64; 8]
 
 // The diners are taken four at a time. For each of the 16 subsets of each four, a row says which
 // groups have that subset. So a group's supersets are the AND of 16 rows, which fit in the fastest
-// cache.
-pub type Sieve { rows: [Row; 256] }
+// cache. They're on the heap, where no row straddles two cache lines.
+pub type Sieve { words: List<u64> } where words.size == 256 * 8
 
-pub fn Sieve.new() -> Sieve { Sieve { rows: [[0; 8]; 256] } }
+pub fn Sieve.new() -> Sieve { Sieve { words: List.filled(256 * 8, 0) } }
 
 // Replaces the sieve's groups.
 pub simd fn Sieve.load(edit self, block: [Group]) {
@@ -43,7 +43,11 @@ pub simd fn Sieve.load(edit self, block: [Group]) {
       }
     }
 
-    for subset in 0..16 { @rows[16 * four + subset] = subsets[subset] }
+    for subset in 0..16 {
+      for lane in 0..8 {
+        @words[128 * four + 8 * subset + lane] = subsets[subset][lane]
+      }
+    }
   }
 }
 
@@ -66,11 +70,11 @@ inline fn swap_corners(edit square: [Row; 64], size: Int, low_bits: u64) {
 pub inline fn first(count: Int) -> Row {
   require 0 <= count <= capacity
 
-  fewer = groups.first(count / 8)
+  fewer = groups.first(count >> 3)
   more = (fewer <<% 1) | 1
   var row: Row = [0; 8]
   for lane in 0..8 {
-    row[lane] = if lane < count % 8 { more } else { fewer }
+    row[lane] = if lane < count & 7 { more } else { fewer }
   }
 
   row
@@ -82,11 +86,14 @@ pub const all: Row = [u64.max_value(); 8]
 pub inline fn Sieve.has_superset(self, diners: Group, among: Row) -> Bool {
   var possible = among
   for four in 0..16 {
-    at = 16 * four + Int((diners >> (4 * four)) & 15)
-    for lane in 0..8 { possible[lane] &= @rows[at][lane] }
+    at = 128 * four + Int(diners.rotate_right((4 * four + 61) % 64) & 0b1111_000)
+    for lane in 0..8 { possible[lane] &= @words[at + lane] }
   }
 
-  var found: u64 = 0
-  for lane in 0..8 { found |= possible[lane] }
+  var found: u8 = 0
+  for lane in 0..8 {
+    found |= if possible[lane] != 0 { u8(1) << lane } else { 0 }
+  }
+
   found != 0
 }

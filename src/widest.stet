@@ -10,6 +10,7 @@ import ./folding { Folded, Recipes }
 import ./groups { Group }
 import ./kitchen { FoodId, Kitchen, Option }
 import ./sieve { Row, Sieve }
+import ./tailor { Fit }
 
 // The widest groups of each inner food, widest first. A food's start at `starts[id]`, and end where
 // the next food's start. `best` has the first of them.
@@ -33,21 +34,38 @@ pub fn Stock.new(kitchen: Kitchen, folded: Folded, take budget: Budget) -> Stock
 inline fn Stock.masks_of(self, food: FoodId) -> [Group] { @masks[@starts[food]..@starts[food + 1]] }
 
 pub fn list(kitchen: Kitchen, stock: Stock, recipes: Recipes, take budget: Budget) -> List<Group> {
-  seeds = Seeds(greedy_groups(kitchen, stock, recipes))
-  var mixer = Mixer { budget }, found = List<Group>()
-  for at, id in recipes.ids {
-    count = mixer.mix(stock, seeds, kitchen.foods.options_of(id), recipes.suited[at])
-    found.extend(mixer.masks[..count])
+  var mixer = Mixer { budget }
+  seeds = find_seeds(kitchen, stock, recipes, edit mixer)
+  var found = List<Group>()
+  for at in 0..recipes.ids.size {
+    mixer.add_recipe(kitchen, stock, recipes, seeds, at, edit found)
   }
 
+  widest_of(found, edit mixer.budget)
+}
+
+fn widest_of(found: [Group], edit budget: Budget) -> List<Group> {
   var sorted = List<Group>.filled(found.size + 8, 0)
   antichain.sort_widest_first(found, edit sorted[..found.size])
-  sorted.truncate(antichain.drop_contained(edit sorted, found.size, edit mixer.budget))
+  sorted.truncate(antichain.drop_contained(edit sorted, found.size, edit budget))
   sorted
 }
 
+// The widest groups of all come from a few recipes, and those do well when they're made greedily.
+fn find_seeds(kitchen: Kitchen, stock: Stock, recipes: Recipes, edit mixer: Mixer) -> Seeds {
+  var trials = greedy_trials(kitchen, stock, recipes)
+  trials.sort_by_int(trial => 64 - trial.suits.count_ones())
+  var found = trials.map(trial => trial.suits), seeds = Seeds(found)
+  for trial in trials.first_items(min(32, recipes.ids.size / 12)) {
+    mixer.add_recipe(kitchen, stock, recipes, seeds, trial.at, edit found)
+  }
+
+  seeds.load(widest_of(found, edit mixer.budget))
+  seeds
+}
+
 // Makes each of the most promising recipes one way, with the option in each slot that loses fewest.
-simd fn greedy_groups(kitchen: Kitchen, stock: Stock, recipes: Recipes) -> List<Group> {
+simd fn greedy_trials(kitchen: Kitchen, stock: Stock, recipes: Recipes) -> List<Fit> {
   var counts = [0; 65], narrowest = 65, promising = 0
   for suited in recipes.suited { counts[suited.count_ones()] += 1 }
   while narrowest > 1 and promising < min(sieve.capacity, recipes.ids.size / 2) {
@@ -55,7 +73,7 @@ simd fn greedy_groups(kitchen: Kitchen, stock: Stock, recipes: Recipes) -> List<
     promising += counts[narrowest]
   }
 
-  var found = List<Group>()
+  var found = List<Fit>()
   for at, suited in recipes.suited {
     if suited.count_ones() < narrowest { continue }
     var mask = suited, slot: Group = 0
@@ -67,7 +85,7 @@ simd fn greedy_groups(kitchen: Kitchen, stock: Stock, recipes: Recipes) -> List<
       slot &= unfinished
     }
 
-    found.push(mask)
+    found.push(Fit { at, suits: mask })
   }
 
   found
@@ -77,18 +95,18 @@ simd fn greedy_groups(kitchen: Kitchen, stock: Stock, recipes: Recipes) -> List<
 // that only equals a seed is kept, since its place in the list depends on where it's found.
 type Seeds { all: Sieve, wider: [Row; 65] }
 
-fn Seeds.new(found: [Group]) -> Seeds {
-  var sorted = List<Group>.filled(found.size, 0)
-  antichain.sort_widest_first(found, edit sorted)
-  sorted.truncate(sieve.capacity)
-
+fn Seeds.new(widest_first: [Group]) -> Seeds {
   var seeds = Seeds { all: Sieve(), wider: [[0; 8]; 65] }
-  seeds.all.load(sorted)
-  for width in 0..65 {
-    seeds.wider[width] = sieve.first(sorted.partition_point(seed => seed.count_ones() > width))
-  }
-
+  if not widest_first.is_empty() { seeds.load(widest_first) }
   seeds
+}
+
+fn Seeds.load(edit self, widest_first: [Group]) {
+  chosen = widest_first.first_items(sieve.capacity)
+  @all.load(chosen)
+  for width in 0..65 {
+    @wider[width] = sieve.first(chosen.partition_point(seed => seed.count_ones() > width))
+  }
 }
 
 // Moves the groups that no wider seed contains to the front, and returns how many there are.
@@ -113,6 +131,19 @@ type Mixer {
 
 // A larger product is left to `variations.list`, which keeps its memory small.
 const max_products = 1 << 18
+
+inline fn Mixer.add_recipe(
+  edit self,
+  kitchen: Kitchen,
+  stock: Stock,
+  recipes: Recipes,
+  seeds: Seeds,
+  at: Size,
+  edit found: List<Group>,
+) {
+  count = @mix(stock, seeds, kitchen.foods.options_of(recipes.ids[at]), recipes.suited[at])
+  found.extend(@masks[..count])
+}
 
 // Leaves a food's widest groups at the front of `masks`, and returns how many there are.
 simd fn Mixer.mix(edit self, stock: Stock, seeds: Seeds, options: [Option], suited: Group) -> Int {
