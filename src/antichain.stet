@@ -2,6 +2,7 @@
 // since that decides between plans that are equally small.
 import ./budget { Budget }
 import ./groups { Group }
+import ./jobs
 import ./sieve { Sieve }
 
 // Copies the groups into `sorted`, widest first.
@@ -87,8 +88,8 @@ simd fn drop_among_few(edit listed: [Group], count: Int) -> Int {
 // by the first rare diner that they have, and a class is only compared with that diner's groups.
 fn drop_among_many(edit listed: [Group]) -> Int {
   rare = rarest_diners(listed, if listed.size < 3000 { 0 } else { min(4 + listed.size / 4000, 16) })
-  classes = groups.members(rare) + [no_diner]
-  found = classes.map(class => uncontained_in_class(listed, rare, class))
+  classes = [no_diner] + groups.members(rare)
+  found = jobs.run(classes.size, rare != 0, at => uncontained_in_class(listed, rare, classes[at]))
 
   var class_at = [0; 65], next = [0; 65], kept = 0
   for at, class in classes { class_at[class] = at }

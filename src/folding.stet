@@ -61,7 +61,12 @@ pub fn fold(kitchen: Kitchen) -> Folded {
 
 pub fn Folded.recipes(self, kitchen: Kitchen, course: Course) -> Recipes {
   ids = kitchen.recipes(course)
-  Recipes { suited: ids.map(id => @suited_by(kitchen, id)), ids }
+  var suited = List<Group>.filled(ids.size, 0)
+  suited.parallel_chunks(1024, (start, edit chunk) => {
+    for at, edit mask in chunk { mask = @suited_by(kitchen, ids[start + at]) }
+  })
+
+  Recipes { ids, suited }
 }
 
 // Returns the diners whom some variation of the food suits. Where a slot ends is hard to predict,

@@ -85,6 +85,9 @@ pub data Diner { name: Text, household: Size, allergies: List<FoodId>, dislikes:
 pub data Kitchen { foods: Foods, inner: List<FoodId>, households: List<Text>, diners: List<Diner> }
   where diners.size <= max_diners
 
+// True if planning is likely to take long enough to pay for starting threads.
+pub fn Kitchen.is_large(self) -> Bool { @foods.options.size > 8000 }
+
 // Returns the recipes for a course, in the order of the file.
 pub fn Kitchen.recipes(self, course: Course) -> List<FoodId> {
   tested claim every id in result {

@@ -2,6 +2,7 @@
 import ./dishes { Dish }
 import ./folding { Folded }
 import ./groups { Group }
+import ./jobs
 import ./kitchen { Kitchen }
 import ./parties
 import ./safety { can_eat, is_safe, is_whole }
@@ -49,7 +50,7 @@ pub fn plan(kitchen: Kitchen, work: Size = usual_work) -> List<Menu> {
   tested claim every menu in result { cannot_be_fed(kitchen, menu.course, menu.unfed) }
 
   folded = folding.fold(kitchen)
-  Course.all.map(course => menu_for(kitchen, folded, course, work))
+  jobs.run(2, kitchen.is_large(), at => menu_for(kitchen, folded, Course.all[at], work))
 }
 
 fn menu_for(kitchen: Kitchen, folded: Folded, course: Course, work: Size) -> Menu {

@@ -8,6 +8,7 @@ import ./antichain
 import ./budget { Budget, Spent }
 import ./folding { Folded, Recipes }
 import ./groups { Group }
+import ./jobs
 import ./kitchen { FoodId, Kitchen, Option }
 import ./sieve { Row, Sieve }
 import ./tailor { Fit }
@@ -33,16 +34,24 @@ pub fn Stock.new(kitchen: Kitchen, folded: Folded, take budget: Budget) -> Stock
 
 inline fn Stock.masks_of(self, food: FoodId) -> [Group] { @masks[@starts[food]..@starts[food + 1]] }
 
-pub fn list(kitchen: Kitchen, stock: Stock, recipes: Recipes, take budget: Budget) -> List<Group> {
+pub fn list(kitchen: Kitchen, stock: Stock, recipes: Recipes, budget: Budget) -> List<Group> {
   var mixer = Mixer { budget }
   seeds = find_seeds(kitchen, stock, recipes, edit mixer)
-  var found = List<Group>()
-  for at in 0..recipes.ids.size {
-    mixer.add_recipe(kitchen, stock, recipes, seeds, at, edit found)
-  }
+  count = recipes.ids.size
+  shares = jobs.run(share_count, kitchen.is_large(), share => {
+    var own = Mixer { budget }, found = List<Group>()
+    for at in share * count / share_count..(share + 1) * count / share_count {
+      own.add_recipe(kitchen, stock, recipes, seeds, at, edit found)
+    }
 
-  widest_of(found, edit mixer.budget)
+    found
+  })
+
+  widest_of(shares.flatten(), edit mixer.budget)
 }
+
+// The recipes are split into this many jobs, whatever the machine, and each has its own budget.
+const share_count = 8
 
 fn widest_of(found: [Group], edit budget: Budget) -> List<Group> {
   var sorted = List<Group>.filled(found.size + 8, 0)
