@@ -71,7 +71,9 @@ fn path_to(kitchen: Kitchen, parents: Map<FoodId, FoodId>, food: FoodId) -> Text
 // Returns paragraphs on what's allowed, but may be a slip that leaves somebody unprotected.
 pub fn warnings(kitchen: Kitchen) -> List<Text> {
   var is_used = kitchen.foods.all.map(food => food.kind is :dish(_))
-  for option in kitchen.foods.options { is_used[option.food()] = true }
+  for page in kitchen.foods.pages {
+    for option in page.options { is_used[option.food()] = true }
+  }
 
   var undeclared = List<Text>(), unused = Set<Text>()
   for id, food in kitchen.foods.all {

@@ -2,9 +2,16 @@
 import ./kitchen { FoodId, Kitchen }
 import ./loading { Loader }
 
+// Half of the files are cut in two, and have their recipes scanned in shares however few they are.
 pub fn load(file: [u8]) -> Kitchen {
   var loader = Loader()
-  loader.add(file)
+  if file.size % 2 == 0 {
+    loader.add(file)
+  } else {
+    middle = (file[..file.size / 2].find_last('\n') else -1) + 1
+    for piece in [file[..middle], file[middle..]] { loader.add(piece, worth_sharing: 0) }
+  }
+
   loader.finish()
 }
 

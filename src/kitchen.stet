@@ -33,35 +33,54 @@ pub inline fn Option.is_last(self) -> Bool { @bits & 1 != 0 }
 // One place in a food, with what may fill it, in order of preference.
 pub data Slot { options: List<FoodId>, is_optional: Bool } where options.size > 0
 
-// `line` is where the food is declared, or else where it's first named. Its name and its options
-// start where those of the food before it end.
-pub data Food { kind: Kind, line: Int, name_end: Size, options_end: Size }
+// The names and options of many foods, end to end. A large cookbook has 200,000 options, and pages
+// let the cores fill them in side by side, with no list that's copied as it grows.
+pub data Page { names: Text = "", options: List<Option> = [] }
 
-// A large cookbook has 200,000 options, so all the foods share one list of them.
-pub data Foods { all: List<Food>, names: Text, options: List<Option> }
+pub data Span { start: u32, end: u32 }
 
-pub fn Foods.new() -> Foods {
-  Foods {
-    all: [Food { kind: :plain, line: 0, name_end: 0, options_end: 0 }],
-    names: "",
-    options: [],
-  }
-}
-
-pub fn Foods.add(edit self, name: Str, kind: Kind, line: Int, options: [Option]) {
+// Returns where the name and the options went.
+pub inline fn Page.add(edit self, name: Str, options: [Option]) -> (Span, Span) {
+  name_span = Span { start: u32(@names.size), end: u32(@names.size + name.size) }
+  options_span = Span { start: u32(@options.size), end: u32(@options.size + options.size) }
   @names.add(name)
   @options.extend(options)
-  @all.push(Food { kind, line, name_end: @names.size, options_end: @options.size })
+  (name_span, options_span)
+}
+
+// `line` is where the food is declared, or else where it's first named.
+pub data Food { kind: Kind, line: Int, page: u32, name: Span, options: Span }
+
+// `open_page` is the page that `add` writes to.
+pub data Foods { all: List<Food>, pages: List<Page>, open_page: Size }
+
+pub fn Foods.new() -> Foods {
+  var foods = Foods { all: [], pages: [Page {}], open_page: 0 }
+  foods.add("nothing", :plain, 0, [])
+  foods
+}
+
+const page_size = 4000
+
+pub fn Foods.add(edit self, name: Str, kind: Kind, line: Int, options: [Option]) {
+  if @pages[@open_page].options.size + @pages[@open_page].names.size > page_size {
+    @open_page = @pages.size
+    @pages.push(Page {})
+  }
+
+  spans = @pages[@open_page].add(name, options)
+  @all.push(Food { kind, line, page: u32(@open_page), name: spans.0, options: spans.1 })
 }
 
 pub fn Foods.name(self, id: FoodId) -> Str {
-  if id == nothing { "nothing" } else { @names[@all[id - 1].name_end..@all[id].name_end] }
+  food = @all[id]
+  @pages[food.page].names[food.name.start..food.name.end]
 }
 
 // Returns the options of all the food's slots, one slot after another.
 pub inline fn Foods.options_of(self, id: FoodId) -> [Option] {
-  start = if id == nothing { 0 } else { @all[id - 1].options_end }
-  @options[start..@all[id].options_end]
+  food = @all[id]
+  @pages[food.page].options[food.options.start..food.options.end]
 }
 
 // Unpacks a food's options, for code that looks at only a few foods.
@@ -86,7 +105,7 @@ pub data Kitchen { foods: Foods, inner: List<FoodId>, households: List<Text>, di
   where diners.size <= max_diners
 
 // True if planning is likely to take long enough to pay for starting threads.
-pub fn Kitchen.is_large(self) -> Bool { @foods.options.size > 8000 }
+pub fn Kitchen.is_large(self) -> Bool { @foods.pages.sum(page => page.options.size) > 8000 }
 
 // Returns the recipes for a course, in the order of the file.
 pub fn Kitchen.recipes(self, course: Course) -> List<FoodId> {

@@ -1,6 +1,7 @@
 // Turns a kitchen file into a Kitchen, a piece of the file at a time.
 import unicode
-import ./kitchen { Diner, FoodId, Kitchen, max_diners }
+import ./batches { Share }
+import ./kitchen { Diner, Food, FoodId, Kitchen, Page, max_diners }
 import ./names
 import ./pantry { Pantry }
 import ./scanning { Scanner }
@@ -15,34 +16,70 @@ pub type Loader {
   line_count: Int = 0,
   guest_lines: List<GuestLine> = [],
   unreadable: Mistake? = none,
+  shares: List<Share> = [],
 }
 
 type GuestLine { number: Int, text: Text }
 
-pub fn Loader.new() -> Loader { Loader { pantry: Pantry() } }
+// `file_size` is a hint, and may be 0 if it isn't known.
+pub fn Loader.new(file_size: Size = 0) -> Loader {
+  var pantry = Pantry()
+  pantry.reserve(min(file_size / 128, 1 << 15))
+  Loader { pantry }
+}
 
-// Takes whole lines. Only the file's last may lack a line ending.
-pub fn Loader.add(edit self, lines: [u8]) {
+// Takes whole lines. Only the file's last may lack a line ending. Once the dishes have begun, it
+// shares them among the cores if there are at least `worth_sharing` bytes.
+pub fn Loader.add(edit self, lines: [u8], worth_sharing: Size = 50_000) {
   var rest = if @line_count == 0 { lines.strip_prefix("\u{feff}") else lines } else { lines }
   var scanner = Scanner()
   while not rest.is_empty() and @unreadable is none {
-    @line_count += 1
     if scanner.scan(rest, @pantry.spellings) is some(recipe) {
+      if recipe.kind != :sauce and rest.size >= worth_sharing { return @add_shared(rest) }
+      @line_count += 1
       @pantry.declare(recipe.name, recipe.kind, @line_count, scanner.options_of(recipe))
       rest = rest[recipe.size..]
-      continue
+    } else {
+      (line, after) = rest.cut('\n')
+      @add_line(line)
+      rest = after else break
     }
-
-    (line, after) = rest.cut('\n')
-    @add_line(line, @line_count) catch e {
-      @unreadable = Mistake { line: @line_count, message: e.message }
-    }
-
-    rest = after else break
   }
 }
 
-fn Loader.add_line(edit self, line: [u8], number: Int) {
+const share_count = 4
+
+fn Loader.add_shared(edit self, text: [u8]) {
+  var shares = @shares.take()
+  shares.grow_to(share_count, Share {})
+  batches.scan(text, @pantry.spellings, edit shares)
+  for edit share in shares {
+    page = @pantry.add_page(replace(edit share.page, Page {}))
+    for line in share.lines {
+      match line {
+        :recipe(kind, name, name_hash, options) => {
+          @line_count += 1
+          @pantry.declare_in_page(Food { kind, line: @line_count, page, name, options }, name_hash)
+        }
+        :other(start, end) => {
+          @add_line(text[start..end])
+          if @unreadable is not none { return }
+        }
+      }
+    }
+  }
+
+  @shares = shares
+}
+
+fn Loader.add_line(edit self, line: [u8]) {
+  @line_count += 1
+  @parse_line(line, @line_count) catch e {
+    @unreadable = Mistake { line: @line_count, message: e.message }
+  }
+}
+
+fn Loader.parse_line(edit self, line: [u8], number: Int) {
   text = syntax.tidied(line)
   if text.bytes.starts_with_no_case_ascii("diner")
       or text.bytes.starts_with_no_case_ascii("household") {

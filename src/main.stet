@@ -27,10 +27,11 @@ const bad_input: u8 = 2
 const output_lost: u8 = 3
 
 // The file is read a piece at a time, and only what the loader makes of it is kept.
-const piece_size = 1 << 16
+const piece_size = 1 << 17
 
 fn read_kitchen(file: cli.File?) -> Kitchen {
-  var reader = io.reader_or_stdin(file?.path()), loader = Loader(), wanted = piece_size
+  var reader = io.reader_or_stdin(file?.path()), wanted = piece_size
+  var loader = Loader(file_size: reader.size() else 0)
   while reader.fill(wanted) >= wanted {
     whole_lines = (reader.buffered().find_last('\n') else -1) + 1
     loader.add(reader.buffered()[..whole_lines])

@@ -39,14 +39,14 @@ pub type Index { entries: List<Entry>, count: Size }
 pub fn Index.new() -> Index { Index { entries: List.filled(1024, free), count: 0 } }
 
 pub fn Index.find(self, foods: Foods, name: Str, name_hash: u32) -> FoodId? {
-  food = @entries[@place_of(foods, name, name_hash)].food
+  food = @entries[@place_of(name_hash, other => are_same(foods.name(other), name))].food
   if food == 0 { none } else { food }
 }
 
 // Files a food under its name, and returns the one that it replaces.
 pub inline fn Index.put(edit self, foods: Foods, id: FoodId, name_hash: u32) -> FoodId? {
   if 4 * @count >= 3 * @entries.size { @grow() }
-  at = @place_of(foods, foods.name(id), name_hash)
+  at = @place_of(name_hash, other => are_same(foods.name(other), foods.name(id)))
   replaced = replace(edit @entries[at], Entry { hash: name_hash, food: u32(id) }).food
   if replaced != 0 { return replaced }
   @count += 1
@@ -54,13 +54,11 @@ pub inline fn Index.put(edit self, foods: Foods, id: FoodId, name_hash: u32) -> 
 }
 
 // Returns the place that has the name, or else where it belongs.
-inline fn Index.place_of(self, foods: Foods, name: Str, name_hash: u32) -> Size {
+inline fn Index.place_of(self, name_hash: u32, has_name: fn(FoodId) -> Bool) -> Size {
   var at = @start_of(name_hash)
   loop {
     entry = @entries[at]
-    if entry.food == 0 or (entry.hash == name_hash and are_same(foods.name(entry.food), name)) {
-      return at
-    }
+    if entry.food == 0 or (entry.hash == name_hash and has_name(entry.food)) { return at }
 
     at = (at + 1) & (@entries.size - 1)
   }

@@ -1,6 +1,6 @@
 // Collects a file's foods as its lines are read, and looks up the names in them.
 import graph { Graph }
-import ./kitchen { FoodId, Foods, Kind, Option, nothing }
+import ./kitchen { Food, FoodId, Foods, Kind, Option, Page, nothing }
 import ./names { Index }
 import ./spellings { Spellings }
 import ./syntax { Choice, Mistake, Statement }
@@ -27,6 +27,8 @@ pub fn Pantry.new() -> Pantry {
   Pantry { foods: Foods(), index: Index(), spellings: Spellings() }
 }
 
+pub fn Pantry.reserve(edit self, food_count: Size) { @foods.all.reserve_exact(food_count) }
+
 pub fn Pantry.add(edit self, statement: Statement, line: Int) {
   match statement {
     :plain(listed) => for name in listed { @declare(name, :plain, line, []) }
@@ -41,12 +43,28 @@ pub fn Pantry.add(edit self, statement: Statement, line: Int) {
 }
 
 pub fn Pantry.declare(edit self, name: Str, kind: Kind, line: Int, options: [Option]) {
-  id = @foods.all.size
   @foods.add(name, kind, line, options)
-  if @index.put(@foods, id, names.hash(name)) is some(earlier) { @redeclare(earlier, id) }
+  @file_last(kind, names.hash(name))
+}
+
+// Returns the page's number, for `declare_in_page`.
+pub fn Pantry.add_page(edit self, take page: Page) -> u32 {
+  @foods.pages.push(page)
+  u32(@foods.pages.size - 1)
+}
+
+pub inline fn Pantry.declare_in_page(edit self, food: Food, name_hash: u32) {
+  @foods.all.push(food)
+  @file_last(food.kind, name_hash)
+}
+
+// Makes the food that was just added known by its name.
+inline fn Pantry.file_last(edit self, kind: Kind, name_hash: u32) {
+  id = @foods.all.size - 1
+  if @index.put(@foods, id, name_hash) is some(earlier) { @redeclare(earlier, id) }
 
   // Few dishes go into others, so a dish's spelling waits until it's used.
-  if kind is not :dish(_) { @spellings.add(name, id) }
+  if kind is not :dish(_) { @spellings.add(@foods.name(id), id) }
 }
 
 fn Pantry.redeclare(edit self, earlier: FoodId, id: FoodId) {

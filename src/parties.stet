@@ -90,9 +90,12 @@ fn refit(
 
 // What the budget is charged for a pass over the foods.
 fn fold_cost(kitchen: Kitchen) -> Int {
-  4 * (kitchen.foods.all.size - 1) + kitchen.foods.options.sum(option => {
-    2 * Int(option.is_last()) + Int(option.food() != nothing)
-  })
+  var cost = 4 * (kitchen.foods.all.size - 1)
+  for page in kitchen.foods.pages {
+    cost += page.options.sum(option => 2 * Int(option.is_last()) + Int(option.food() != nothing))
+  }
+
+  cost
 }
 
 // Keeps each diner in just one of the groups that they're in. A household goes into as few as a
