@@ -28,21 +28,23 @@ fn line_start(text: [u8], at: Size) -> Size {
 }
 
 fn Share.scan(edit self, text: [u8], start: Size, end: Size, spellings: Spellings) {
+  // Neighboring shares have a cache line in common, so the lists are moved out while they grow.
+  var lines = @lines.take(), draft = replace(edit @draft, Page {})
   var scanner = Scanner(), at = start
-  @lines.clear()
-  @draft.names.clear()
-  @draft.options.clear()
+  lines.clear()
+  draft.names.clear()
+  draft.options.clear()
   while at < end {
     if scanner.scan(text[at..], spellings) is some(recipe) {
-      (name, options) = @draft.add(recipe.name, scanner.options_of(recipe))
-      @lines.push(:recipe(recipe.kind, name, names.hash(recipe.name), options))
+      (name, options) = draft.add(recipe.name, scanner.options_of(recipe))
+      lines.push(:recipe(recipe.kind, name, names.hash(recipe.name), options))
       at += recipe.size
     } else {
       line_end = at + text[at..].find_or_end('\n')
-      @lines.push(:other(at, line_end))
+      lines.push(:other(at, line_end))
       at = line_end + 1
     }
   }
 
-  @page = copy @draft
+  self = Share { lines, page: copy draft, draft }
 }

@@ -2,7 +2,7 @@
 import unicode
 import ./folding
 import ./groups { Group }
-import ./kitchen { Diner, FoodId, Kitchen }
+import ./kitchen { Diner, FoodId, Kitchen, Option }
 import ./planning { Menu }
 
 // Returns a paragraph for each diner who goes without the course, with a line for each recipe.
@@ -70,30 +70,49 @@ fn path_to(kitchen: Kitchen, parents: Map<FoodId, FoodId>, food: FoodId) -> Text
 
 // Returns paragraphs on what's allowed, but may be a slip that leaves somebody unprotected.
 pub fn warnings(kitchen: Kitchen) -> List<Text> {
-  var is_used = kitchen.foods.all.map(food => food.kind is :dish(_))
-  for page in kitchen.foods.pages {
-    for option in page.options { is_used[option.food()] = true }
-  }
+  var undeclared = kitchen.inner.filter(id => kitchen.foods.all[id].kind == :undeclared)
+  var allergens = Set.of(kitchen.diners.flat_map(diner => diner.allergies)).keys()
+  allergens.retain(id => kitchen.foods.all[id].kind is not :dish(_))
+  is_unused = find_unused(kitchen, undeclared + allergens)
+  undeclared.retain(id => not is_unused[id])
+  allergens.retain(id => is_unused[id])
 
-  var undeclared = List<Text>(), unused = Set<Text>()
-  for id, food in kitchen.foods.all {
-    if is_used[id] and food.kind == :undeclared { undeclared.push(kitchen.foods.name(id)) }
-  }
-
-  for diner in kitchen.diners {
-    for id in diner.allergies {
-      if not is_used[id] { unused.add(kitchen.foods.name(id)) }
-    }
-  }
-
-  warning("These have no declared contents, so nobody with an allergy gets them:", undeclared)
+  warning(
+    kitchen,
+    "These have no declared contents, so nobody with an allergy gets them:",
+    undeclared,
+  )
     + warning(
+      kitchen,
       "Someone is allergic to these, but nothing is listed as containing them:",
-      unused.keys(),
+      allergens,
     )
 }
 
-fn warning(heading: Str, names: [Text]) -> List<Text> {
-  if names.is_empty() { return [] }
+// Says, by id, which of these inner foods are in no other. Most are found early in the file.
+fn find_unused(kitchen: Kitchen, foods: [FoodId]) -> List<Bool> {
+  var is_unused = List.filled((kitchen.inner.last() else 0) + 1, false), left = copy foods
+  for id in foods { is_unused[id] = true }
+  for page in kitchen.foods.pages {
+    if left.size > 8 {
+      for option in page.options { is_unused[option.food()] = false }
+    } else {
+      for id in left { is_unused[id] &= not has_option(page.options, id) }
+    }
+
+    left.retain(id => is_unused[id])
+  }
+
+  is_unused
+}
+
+simd fn has_option(options: [Option], food: FoodId) -> Bool {
+  (a, b) = (Option(food, false), Option(food, true))
+  options.count(option => (option == a) | (option == b)) > 0
+}
+
+fn warning(kitchen: Kitchen, heading: Str, foods: [FoodId]) -> List<Text> {
+  if foods.is_empty() { return [] }
+  names = foods.map(id => copy kitchen.foods.name(id))
   ["{heading}\n  {names.sorted_by(name => unicode.name_key(name)).join(", ")}\n"]
 }

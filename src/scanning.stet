@@ -1,7 +1,9 @@
 // Reads the usual kind of recipe line, 64 bytes at a time: it's spaced in the ordinary way, and all
 // its ingredients have been seen before. Any other line, and so any mistake, is left to `syntax`.
+import hint
 import masks
-import ./kitchen { Kind, Option }
+import ./groups
+import ./kitchen { Kind, Option, nothing }
 import ./spellings { Spellings }
 import ./syntax
 
@@ -36,7 +38,8 @@ pub simd fn Scanner.scan(edit self, text: [u8], spellings: Spellings) -> Recipe?
 
   line_end = Int(@ends[count - 1])
   @ends[count - 1] -= u32(Int(text[line_end - 1] == '\r'))
-  if not @look_up(text, colon + 1, count, spellings) { return none }
+  if not look_up(text, colon + 1, @ends[..count], spellings, edit @found[..count]) { return none }
+  if not @uses_nothing_rightly(count) { return none }
   Recipe { kind, name, option_count: count, size: line_end + 1 }
 }
 
@@ -81,6 +84,7 @@ inline fn Scanner.find_ends(edit self, text: [u8], from: Size) -> Size? {
   var count = 0, at = from
   while at <= text.size - margin and count <= max_options and at <= 1 << 30 {
     block = text[at..][..margin]
+    text.prefetch(at + 512)  // Another core may have read the file.
     newlines = bits_where(block, byte => byte == '\n')
     ors = bits_where(block, byte => byte == ' ')
       & bits_where(block[1..], byte => byte == 'o')
@@ -109,26 +113,41 @@ inline fn Scanner.find_ends(edit self, text: [u8], from: Size) -> Size? {
   none
 }
 
-// Returns false if a name isn't known, or `nothing` is misused.
-inline fn Scanner.look_up(
-  edit self,
+// Returns false if a name isn't known.
+simd fn look_up(
   text: [u8],
   from: Size,
-  count: Size,
+  ends: [u32],
   spellings: Spellings,
+  edit found: [Option],
 ) -> Bool {
-  var start = from, previous_last: u32 = 1, misplaced: u32 = 0, required: u32 = 0
-  for nth, end in @ends[..count] {
-    start += Int(text[start] == ' ')
-    food = spellings.find(text[start..], Int(end) - start) else return false
+  require found.size == ends.size
+
+  hint.no_inline()
+
+  var start = from
+  for nth, end in ends {
+    food = spellings.find(text, start + Int(text[start] == ' '), end) else return false
     is_last = text[end] != ' '
-    last = u32(Int(is_last))
-    @found[nth] = Option(food, is_last)
-    misplaced |= u32(Int(food == 0)) & (previous_last | ~last)
-    required |= food & (0 -% last)
-    previous_last = last
-    start = Int(end) + 3 - 2 * Int(last)
+    found[nth] = Option(food, is_last)
+    start = Int(end) + 3 - 2 * Int(is_last)
   }
 
-  misplaced == 0 and required != 0
+  true
+}
+
+// `nothing` can only end a slot that has another option, and some slot has to be without it.
+inline fn Scanner.uses_nothing_rightly(self, count: Size) -> Bool {
+  var faults: u32 = 0, required: u32 = 0, after_last: u32 = 1
+  for start in 0..count by 16 {
+    row = @found[start..][..16]
+    in_line = u32(groups.first(min(count - start, 16)))
+    lasts = u32(masks.bitmask_x16(lane => row[lane].is_last())) & in_line
+    nothings = u32(masks.bitmask_x16(lane => row[lane].food() == nothing)) & in_line
+    faults |= nothings & (~lasts | (lasts << 1) | after_last)
+    required |= lasts & ~nothings
+    after_last = lasts >> 15
+  }
+
+  faults == 0 and required != 0
 }

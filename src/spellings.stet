@@ -4,19 +4,21 @@ import hint
 import ./kitchen { FoodId, nothing }
 import ./names
 
-// A name of up to 16 bytes is held in `low` and `high`, padded with zeros. For a longer one, `low`
-// is where it starts in `long_names`.
-type Entry { low: u64, high: u64, size: Size, food: u32 }
+// A name of up to 16 bytes is held in `low` and `high`. Its bytes are XORed with commas, which no
+// name has, so they can't be taken for the zeros after them. For a longer name, `low` is 0, and
+// `high` is its position in `long_names`, plus one.
+type Entry { low: u64, high: u64, food: u32 }
 
 const short = 16
+const commas: u64 = 0x2c2c_2c2c_2c2c_2c2c
 
 // `places` is a sparse hash table of positions in `entries`, whose first stands for a free place.
-pub type Spellings { places: List<u32>, entries: List<Entry>, long_names: List<u8> }
+pub type Spellings { places: List<u32>, entries: List<Entry>, long_names: List<List<u8>> }
 
 pub fn Spellings.new() -> Spellings {
   var spellings = Spellings {
     places: List.filled(4096, 0),
-    entries: [Entry { low: 0, high: 0, size: 0, food: 0 }],
+    entries: [Entry { low: 0, high: 0, food: 0 }],
     long_names: [],
   }
 
@@ -28,13 +30,13 @@ pub fn Spellings.new() -> Spellings {
 pub fn Spellings.add(edit self, name: [u8], food: FoodId) {
   if name.size > short {
     if @find_long(name) is not none { return }
-    @entries.push(Entry { low: u64(@long_names.size), high: 0, size: name.size, food: u32(food) })
-    @long_names.extend(name)
+    @long_names.push(name)
+    @entries.push(Entry { low: 0, high: u64(@long_names.size), food: u32(food) })
   } else {
     low = name.first_items(8).load_le64_padded()
-    high = name[min(8, name.size)..].load_le64_padded()
-    if @find_short(low, high, name.size) is not none { return }
-    @entries.push(Entry { low, high, size: name.size, food: u32(food) })
+    (key_low, key_high) = key_of(low, name[min(8, name.size)..].load_le64_padded(), name.size)
+    if @find_short(key_low, key_high) is not none { return }
+    @entries.push(Entry { low: key_low, high: key_high, food: u32(food) })
   }
 
   if 8 * @entries.size > @places.size {
@@ -47,8 +49,8 @@ pub fn Spellings.add(edit self, name: [u8], food: FoodId) {
 
 fn Spellings.place(edit self, nth: Size) {
   entry = @entries[nth]
-  var at = if entry.size > short {
-    Int(names.hash_no_case(@long_name(entry)) >> 8)
+  var at = if entry.low == 0 {
+    Int(names.hash_no_case(@long_names[Int(entry.high) - 1]) >> 8)
   } else {
     hash_short(entry.low, entry.high)
   }
@@ -64,27 +66,33 @@ fn low_bytes(count: Int) -> u64 {
   if count >= 8 { u64.max_value() } else { (u64(1) << (8 * max(count, 0))) - 1 }
 }
 
-// Looks up the first `size` bytes of `text`, which has at least 16.
-pub inline fn Spellings.find(self, text: [u8], size: Int) -> u32? {
-  if not (1 <= size <= short) {
+inline fn key_of(low: u64, high: u64, size: Int) -> (u64, u64) {
+  ((low ^ commas) & used_bits[size][0], (high ^ commas) & used_bits[size][1])
+}
+
+// Looks up the bytes from `start` to `end`, which have no comma. It reads 16 from `start`.
+pub inline fn Spellings.find(self, text: [u8], start: Int, end: Int) -> u32? {
+  if not (1 <= end - start <= short) {
     hint.cold_path()
-    return if size > 0 { @find_long(text[..size]) } else { none }
+    return if end > start { @find_long(text[start..end]) } else { none }
   }
 
-  @find_short(text.load_le64(0) & used_bits[size][0], text.load_le64(8) & used_bits[size][1], size)
+  high = text.load_le64(start + 8)
+  key = key_of(text.load_le64(start), high, end - start)
+  @find_short(key.0, key.1)
 }
 
 inline fn hash_short(low: u64, high: u64) -> Int {
-  (a, b) = (low ^ 0x9e37_79b9_7f4a_7c15, high ^ 0xd6e8_feb8_6659_fd93)
-  Int(((a *% b) ^ a.mul_high(b)) >> 24)
+  Int((((low ^ high.rotate_left(21)) *% 0x9e37_79b9_7f4a_7c15).swap_bytes()) & 0xffff_ffff)
 }
 
-inline fn Spellings.find_short(self, low: u64, high: u64, size: Size) -> u32? {
+inline fn Spellings.find_short(self, low: u64, high: u64) -> u32? {
   var at = hash_short(low, high)
   loop {
-    entry = @entries[@places[at & (@places.size - 1)]]
-    if entry.low == low and entry.high == high and entry.size == size { return entry.food }
-    if entry.size == 0 { return none }
+    nth = @places[at & (@places.size - 1)]
+    entry = @entries[nth]
+    if entry.low == low and entry.high == high { return entry.food }
+    if nth == 0 { return none }
     at += 1
   }
 }
@@ -94,10 +102,8 @@ fn Spellings.find_long(self, name: [u8]) -> u32? {
   var at = Int(names.hash_no_case(name) >> 8)
   loop {
     entry = @entries[@places[at & (@places.size - 1)]]
-    if entry.size == name.size and @long_name(entry) == name { return entry.food }
-    if entry.size == 0 { return none }
+    if entry.low == 0 and entry.high == 0 { return none }
+    if entry.low == 0 and @long_names[Int(entry.high) - 1] == name { return entry.food }
     at += 1
   }
 }
-
-fn Spellings.long_name(self, entry: Entry) -> [u8] { @long_names[Int(entry.low)..][..entry.size] }

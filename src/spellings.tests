@@ -1,5 +1,5 @@
 fn find_in(spellings: Spellings, name: Str) -> u32? {
-  spellings.find("{name}, and more that follows it", name.size)
+  spellings.find("{name}, and more that follows it", 0, name.size)
 }
 
 test "it finds names of every length as it grows, and only their exact bytes" {
