@@ -1,8 +1,8 @@
 // Sorts groups by width, and drops those that others contain. Both keep equals in their order,
 // since that decides between plans that are equally small.
+import parallel
 import ./budget { Budget }
 import ./groups { Group }
-import ./jobs
 import ./sieve { Sieve }
 
 // Copies the groups into `sorted`, widest first.
@@ -10,12 +10,36 @@ pub simd fn sort_widest_first(unsorted: [Group], edit sorted: [Group]) {
   require sorted.size == unsorted.size
 
   if unsorted.size <= 32 { return sort_few(unsorted, edit sorted) }
-  var starts = [0; 65], start = 0
-  for group in unsorted { starts[group.count_ones()] += 1 }
-  for width in reverse 0..65 { start += replace(edit starts[width], start) }
+  var starts = [0; 65]
+  count_widths(unsorted, edit starts)
+  to_starts(edit starts)
+  place_by_width(unsorted, edit starts, edit sorted)
+}
+
+// Sorts the lists' groups as if they were one list, and leaves room for `drop_contained` after
+// them.
+pub simd fn merge_widest_first(lists: [List<Group>]) -> List<Group> {
+  var starts = [0; 65], sorted = List<Group>.filled(lists.sum(list => list.size) + spare, 0)
+  for list in lists { count_widths(list, edit starts) }
+  to_starts(edit starts)
+  for list in lists { place_by_width(list, edit starts, edit sorted) }
+  sorted
+}
+
+inline fn count_widths(unsorted: [Group], edit counts: [Int; 65]) {
+  for group in unsorted { counts[group.count_ones()] += 1 }
+}
+
+inline fn to_starts(edit counts: [Int; 65]) {
+  var start = 0
+  for width in reverse 0..65 { start += replace(edit counts[width], start) }
+}
+
+inline fn place_by_width(unsorted: [Group], edit starts: [Int; 65], edit sorted: [Group]) {
   for group in unsorted {
-    sorted[starts[group.count_ones()]] = group
-    starts[group.count_ones()] += 1
+    at = starts[group.count_ones()]
+    starts[group.count_ones()] = at + 1
+    sorted[at] = group
   }
 }
 
@@ -35,11 +59,14 @@ inline fn sort_few(unsorted: [Group], edit sorted: [Group]) {
   for at, group in unsorted { sorted[Int(places[at])] = group }
 }
 
+// How many items `drop_contained` may overwrite after those that it's given.
+pub const spare = 8
+
 // With this few groups, comparing every pair is quicker than loading a sieve.
 const few = 256
 
-// Moves the groups that no earlier one contains to the front, and returns how many there are. After
-// its first `count` items, `listed` needs 8 that may be overwritten.
+// Of the first `count` groups, moves those that no earlier one contains to the front, and returns
+// how many there are.
 pub inline fn drop_contained(edit listed: [Group], count: Int, edit budget: Budget) -> Int {
   if count <= few {
     budget.spend(10 + count * count / 32)
@@ -51,9 +78,9 @@ pub inline fn drop_contained(edit listed: [Group], count: Int, edit budget: Budg
 }
 
 simd fn drop_among_few(edit listed: [Group], count: Int) -> Int {
-  require 0 <= count <= listed.size - 8
+  require 0 <= count <= listed.size - spare
 
-  listed[count..count + 8].fill(0)
+  listed[count..count + spare].fill(0)
   var kept = 0
   for start in 0..count by 8 {
     // A lane's `least` becomes 0 if one of the earlier groups leaves none of its diners out.
@@ -87,9 +114,15 @@ simd fn drop_among_few(edit listed: [Group], count: Int) -> Int {
 // Only a group that has a diner can contain another that does. So the groups are split into classes
 // by the first rare diner that they have, and a class is only compared with that diner's groups.
 fn drop_among_many(edit listed: [Group]) -> Int {
-  rare = rarest_diners(listed, if listed.size < 3000 { 0 } else { min(4 + listed.size / 4000, 16) })
+  if listed.size < 3000 {
+    kept = uncontained(listed, 0)
+    listed[..kept.size].copy_from(kept)
+    return kept.size
+  }
+
+  rare = rarest_diners(listed, min(9 + listed.size / 4000, 20))
   classes = [no_diner] + groups.members(rare)
-  found = jobs.run(classes.size, rare != 0, at => uncontained_in_class(listed, rare, classes[at]))
+  found = parallel.map(classes, class => uncontained_in_class(listed, rare, class))
 
   var class_at = [0; 65], next = [0; 65], kept = 0
   for at, class in classes { class_at[class] = at }
@@ -109,7 +142,6 @@ fn drop_among_many(edit listed: [Group]) -> Int {
 const no_diner = 64
 
 fn rarest_diners(listed: [Group], count: Int) -> Group {
-  if count == 0 { return 0 }
   counts = groups.tally(listed)
   diners = groups.members(groups.union(listed)).sorted_by(diner => counts[diner])
   groups.union(diners.first_items(count).map(diner => groups.only(diner)))
@@ -127,6 +159,9 @@ simd fn uncontained_in_class(listed: [Group], rare: Group, class: Int) -> List<G
 // Returns the groups that aren't empty, have none of `excluded`, and are in no earlier one.
 simd fn uncontained(listed: [Group], excluded: Group) -> List<Group> {
   var contenders = List<Contender>(), kept = List<Group>(), block = Sieve(), next = 0
+  most = listed.count(group => group & excluded == 0)
+  contenders.reserve_exact(most)
+  kept.reserve_exact(most)
   groups.each_where(
     listed,
     group => (group & excluded == 0) & (group != 0),

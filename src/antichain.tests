@@ -16,6 +16,10 @@ test "it sorts as a stable sort does" {
   unsorted = random_groups(each(counts), 64) + each([], [u64.max_value()])
   var sorted = List<Group>.filled(unsorted.size, 0)
   sort_widest_first(unsorted, edit sorted)
+  expect merge_widest_first([
+    unsorted[..unsorted.size / 3],
+    unsorted[unsorted.size / 3..],
+  ])[..sorted.size] == sorted
   expect sorted == unsorted.sorted_by(group => -group.count_ones())
 }
 

@@ -37,7 +37,9 @@ const branch_rounds = 12
 const room_for_prices = 4
 
 fn Search.start(edit self, candidates: [Group], everyone: Group, room: Int) -> List<Group>? {
-  var useful = wide_enough(candidates, everyone, room), prices = Prices(useful)
+  var useful = copy candidates
+  keep_wide_enough(edit useful, everyone, room)
+  var prices = Prices(useful)
   if room >= room_for_prices {
     prices.prune(edit useful, everyone, room, first_rounds, edit @budget)
   }
@@ -45,11 +47,11 @@ fn Search.start(edit self, candidates: [Group], everyone: Group, room: Int) -> L
   @explore(useful, everyone, room, prices)
 }
 
-// Returns at most `room` parts of candidates that hold everyone who's left, or none if there are no
-// such parts.
+// Returns at most `room` parts of useful groups that hold everyone who's left, or none if there are
+// no such parts.
 fn Search.explore(
   edit self,
-  candidates: [Group],
+  take useful: List<Group>,
   left: Group,
   room: Int,
   inherited: Prices,
@@ -57,12 +59,13 @@ fn Search.explore(
   require room >= 1
 
   if left == 0 { return [] }
-  @budget.spend(10 + candidates.size / 4)
-  if groups.find_superset(candidates, left) is not none { return [left] }
+  @budget.spend(10 + useful.size / 4)
+  if groups.find_superset(useful, left) is not none { return [left] }
   if room == 1 { return none }
 
-  @budget.spend(100 + 3 * candidates.size)
-  var useful = wide_enough(candidates, left, room), prices = inherited
+  @budget.spend(100 + 3 * useful.size)
+  keep_wide_enough(edit useful, left, room)
+  var prices = inherited
   if room >= room_for_prices {
     prices.prune(edit useful, left, room, branch_rounds, edit @budget)
   }
@@ -80,7 +83,10 @@ fn Search.explore(
     _ = useful.pop()
     @budget.spend(10 + tried.size / 4)
     if groups.find_superset(tried, branch) is not none { continue }
-    if @explore(useful, left & ~branch, room - 1, prices) is some(rest) { return rest + [branch] }
+    if @explore(copy useful, left & ~branch, room - 1, prices) is some(rest) {
+      return rest + [branch]
+    }
+
     tried.push(branch)
   }
 
@@ -112,17 +118,20 @@ inline fn turn_of(branch: Group, values: Values) -> Int {
 
 // Trims the candidates to those who are left, and drops any that would leave more diners than the
 // rest of the room could hold.
-simd fn wide_enough(candidates: [Group], left: Group, room: Int) -> List<Group> {
+simd fn keep_wide_enough(edit candidates: List<Group>, left: Group, room: Int) {
   needed = max(left.count_ones() - (room - 1) * groups.widest_within(candidates, left), 1)
-  var kept = candidates.map(group => group & left), count = 0
-  for at in 0..kept.size {
-    group = kept[at]
-    kept[count] = group
+  candidates.truncate(trim(edit candidates, left, needed))
+}
+
+inline fn trim(edit candidates: [Group], left: Group, needed: Int) -> Size {
+  var count = 0
+  for at in 0..candidates.size {
+    group = candidates[at] & left
+    candidates[count] = group
     count += Int(group.count_ones() >= needed)
   }
 
-  kept.truncate(count)
-  kept
+  count
 }
 
 fn rarest_diner(candidates: [Group], left: Group) -> Int {

@@ -92,6 +92,7 @@ pub inline fn each_where(candidates: [Group], is_wanted: fn(Group) -> Bool, visi
 // A quicker `filter`.
 pub inline fn select(candidates: [Group], is_wanted: fn(Group) -> Bool) -> List<Group> {
   var kept = List<Group>()
+  kept.reserve_exact(candidates.count(is_wanted))
   each_where(candidates, is_wanted, at => kept.push(candidates[at]))
   kept
 }

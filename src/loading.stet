@@ -47,7 +47,7 @@ pub fn Loader.add(edit self, lines: [u8], worth_sharing: Size = 50_000) {
   }
 }
 
-const share_count = 4
+const share_count = 8
 
 fn Loader.add_shared(edit self, text: [u8]) {
   var shares = @shares.take()

@@ -5,7 +5,7 @@ import ./sieve { Sieve }
 
 // Returns each group with the diner that makes up `left` along with one other. The groups have to
 // be trimmed to `left`.
-pub fn with_partners(useful: [Group], left: Group, diner: Int) -> List<Group> {
+pub simd fn with_partners(useful: [Group], left: Group, diner: Int) -> List<Group> {
   var needs = groups.select(useful, group => groups.has(group, diner)), sorted = copy needs
   for edit group in needs { group = left & ~group }
   antichain.sort_widest_first(needs, edit sorted)
@@ -14,7 +14,11 @@ pub fn with_partners(useful: [Group], left: Group, diner: Int) -> List<Group> {
   half = left.count_ones() / 2
   large = sorted.partition_point(need => need.count_ones() > half)
   var is_met = List.filled(sorted.size, false)
-  mark_contained(sorted[..large], wider_than(useful, half), edit is_met[..large])
+  mark_contained(
+    sorted[..large],
+    groups.select(useful, group => group.count_ones() > half),
+    edit is_met[..large],
+  )
   mark_contained(sorted[large..], useful, edit is_met[large..])
 
   var found = List<Group>()
@@ -23,10 +27,6 @@ pub fn with_partners(useful: [Group], left: Group, diner: Int) -> List<Group> {
   }
 
   found
-}
-
-simd fn wider_than(useful: [Group], width: Int) -> List<Group> {
-  groups.select(useful, group => group.count_ones() > width)
 }
 
 // With fewer needs than this, looking through a block for each is quicker than loading a sieve.

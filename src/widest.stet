@@ -47,16 +47,15 @@ pub fn list(kitchen: Kitchen, stock: Stock, recipes: Recipes, budget: Budget) ->
     found
   })
 
-  widest_of(shares.flatten(), edit mixer.budget)
+  widest_of(shares, edit mixer.budget)
 }
 
 // The recipes are split into this many jobs, whatever the machine, and each has its own budget.
-const share_count = 8
+const share_count = 16
 
-fn widest_of(found: [Group], edit budget: Budget) -> List<Group> {
-  var sorted = List<Group>.filled(found.size + 8, 0)
-  antichain.sort_widest_first(found, edit sorted[..found.size])
-  sorted.truncate(antichain.drop_contained(edit sorted, found.size, edit budget))
+fn widest_of(take lists: List<List<Group>>, edit budget: Budget) -> List<Group> {
+  var sorted = antichain.merge_widest_first(lists.take())
+  sorted.truncate(antichain.drop_contained(edit sorted, sorted.size - antichain.spare, edit budget))
   sorted
 }
 
@@ -69,7 +68,7 @@ fn find_seeds(kitchen: Kitchen, stock: Stock, recipes: Recipes, edit mixer: Mixe
     mixer.add_recipe(kitchen, stock, recipes, seeds, trial.at, edit found)
   }
 
-  seeds.load(widest_of(found, edit mixer.budget))
+  seeds.load(widest_of([found], edit mixer.budget))
   seeds
 }
 
@@ -186,7 +185,7 @@ inline fn Mixer.gather(
   var count = 0
   for option in slot {
     masks = stock.masks_of(option.food())
-    @fillings.grow_to(count + masks.size + 8, 0)
+    @fillings.grow_to(count + masks.size + antichain.spare, 0)
     for mask in masks {
       @fillings[count] = mask & suited
       count += 1
@@ -220,7 +219,7 @@ inline fn Mixer.multiply(edit self, seeds: Seeds, count: Int, filling_count: Int
   }
 
   made = seeds.sift(edit @products[..made])
-  @masks.grow_to(made + 8, 0)
+  @masks.grow_to(made + antichain.spare, 0)
   antichain.sort_widest_first(@products[..made], edit @masks[..made])
   antichain.drop_contained(edit @masks, made, edit @budget)
 }
