@@ -47,21 +47,8 @@ pub fn members(group: Group) -> List<Int> {
 
 // Returns the position of a group that has all of `diners`.
 pub simd fn find_superset(candidates: [Group], diners: Group) -> Int? {
-  var at = 0
-  while at + 32 <= candidates.size {
-    var least = [u64.max_value(); 8]
-    for row in 0..4 {
-      for lane in 0..8 {
-        least[lane] = min(least[lane], diners & ~candidates[at + 8 * row + lane])
-      }
-    }
-
-    if masks.bitmask_x16(lane => least[lane & 7] == 0) != 0 { break }
-    at += 32
-  }
-
-  for later in at..candidates.size {
-    if has_all(candidates[later], diners) { return later }
+  for at, group in candidates {
+    if has_all(group, diners) { return at }
   }
 
   none

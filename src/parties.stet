@@ -50,16 +50,24 @@ fn first_fit(kitchen: Kitchen, folded: Folded, recipes: Recipes, order: [Int]) -
   var parties = List<Group>(), left = groups.union(order.map(diner => groups.only(diner)))
   var tailor = Tailor(kitchen, folded)
   while left != 0 {
-    // The recipes before the one that fits the party can't fit it with another diner either.
-    var party: Group = 0, fit = Fit { at: 0, suits: 0 }
+    // At first nearly anyone fits, and it's enough to find one variation that has them. Once
+    // someone doesn't, it's quicker to rule out all such diners together. The recipes before the
+    // last one that was found can't fit a larger party.
+    var party: Group = 0, can_join = left, fit = Fit { at: 0, suits: 0 }, is_tight = false
     for diner in order {
-      if not groups.has(left, diner) { continue }
+      if not groups.has(can_join, diner) { continue }
       larger = party | groups.only(diner)
-      if not groups.has(fit.suits, diner) {
-        fit = tailor.find(kitchen, folded, recipes, larger, from: fit.at) else continue
+      if is_tight or groups.has(fit.suits, diner) {
+        party = larger
+      } else if tailor.find(kitchen, folded, recipes, larger, from: fit.at) is some(found) {
+        (party, fit) = (larger, found)
+      } else {
+        is_tight = true
       }
 
-      party = larger
+      if is_tight {
+        can_join &= tailor.sharers(kitchen, folded, recipes, party, from: fit.at)
+      }
     }
 
     parties.push(party)

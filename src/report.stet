@@ -21,15 +21,19 @@ pub fn write(kitchen: Kitchen, menus: [Menu]) -> Text {
     }
   }
 
-  summary(kitchen, menus)
-    + section("CANNOT FEED", menus.flat_map(menu => explaining.unfed(kitchen, menu)))
-    + section("CHECK", explaining.warnings(kitchen))
-    + section("COOK", pots.map(pot => instructions(kitchen, pot)))
-    + section("LABELS", labels(kitchen, households, pots))
+  var text = summary(kitchen, menus)
+  add_section(edit text, "CANNOT FEED", menus.flat_map(menu => explaining.unfed(kitchen, menu)))
+  add_section(edit text, "CHECK", explaining.warnings(kitchen))
+  add_section(edit text, "COOK", pots.map(pot => instructions(kitchen, pot)))
+  add_section(edit text, "LABELS", labels(kitchen, households, pots))
+  text
 }
 
-fn section(heading: Str, paragraphs: [Text]) -> Text {
-  if paragraphs.is_empty() { "" } else { "\n{heading}\n\n{paragraphs.join("\n")}" }
+fn add_section(edit text: Text, heading: Str, paragraphs: [Text]) {
+  if paragraphs.is_empty() { return }
+  text.reserve(paragraphs.sum(paragraph => paragraph.size + 1))
+  text.add("\n{heading}\n")
+  for paragraph in paragraphs { text.add("\n{paragraph}") }
 }
 
 fn summary(kitchen: Kitchen, menus: [Menu]) -> Text {
