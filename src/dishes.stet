@@ -1,8 +1,8 @@
 // Chooses a recipe and its substitutions for a party of diners who are to share one dish.
 import ./folding { Folded, Recipes }
 import ./groups { Group }
-import ./kitchen { FoodId, Kitchen }
-import ./safety { is_safe, is_whole }
+import ./kitchen { FoodId, Kitchen, Slot }
+import ./safety { has_part, is_allowed, is_safe, is_whole, may_fill }
 import ./tailor { Tailor }
 
 // A food that's in a dish, and what fills each of its slots. A pick is none if it's left out.
@@ -15,7 +15,7 @@ pub data Dish { recipe: FoodId, parts: List<Part>, diners: Group }
 // recipe that needs no change, and then the first that can be changed to suit.
 pub fn cook_for(kitchen: Kitchen, folded: Folded, recipes: Recipes, party: Group) -> Dish? {
   proved require folding.are_refusers(kitchen, folded.refusers)
-  tested claim if result is some(dish) {
+  claim if result is some(dish) {
     dish.diners == party
       and recipes.ids.has(dish.recipe)
       and is_whole(kitchen, dish.recipe, dish.parts)
@@ -25,7 +25,7 @@ pub fn cook_for(kitchen: Kitchen, folded: Folded, recipes: Recipes, party: Group
   var tailor = Tailor(kitchen, folded)
   first = try tailor.find(kitchen, folded, recipes, party)
   recipe = first_unchanged(kitchen, folded, recipes, party, first.at) else recipes.ids[first.at]
-  Dish { recipe, parts: parts_of(kitchen, tailor, recipe, party), diners: party }
+  Dish { recipe, parts: parts_of(kitchen, folded.refusers, tailor, recipe, party), diners: party }
 }
 
 fn first_unchanged(
@@ -35,6 +35,8 @@ fn first_unchanged(
   party: Group,
   from: Size,
 ) -> FoodId? {
+  claim if result is some(id) { recipes.ids.has(id) }
+
   var at = from
   loop {
     at += try groups.find_superset(recipes.suited[at..], party)
@@ -44,21 +46,73 @@ fn first_unchanged(
   }
 }
 
-// Fills each slot with its first option that can be made to suit the party.
-fn parts_of(kitchen: Kitchen, tailor: Tailor, recipe: FoodId, party: Group) -> List<Part> {
-  var parts = List<Part>(), is_used = List.filled(recipe + 1, false), next: FoodId? = recipe
-  while next is some(food) {
-    picks =
-      kitchen.foods.slots(food).map(slot => slot.options.first_where(id => tailor.suits(id, party)))
-    for pick in picks {
+// Fills each slot with its first option that can be made to suit the party. The tailor's masks
+// aren't trusted: each part is checked against the diners' own restrictions.
+fn parts_of(
+  kitchen: Kitchen,
+  refusers: [Group],
+  tailor: Tailor,
+  recipe: FoodId,
+  party: Group,
+) -> List<Part> {
+  claim is_whole(kitchen, recipe, result)
+  claim every part in result {
+    part.food < refusers.size and refusers[part.food] & party == 0
+  }
+
+  var parts = List<Part>(), is_used = List.filled(recipe + 1, false)
+  is_used[recipe] = true
+  for food in reverse 0..recipe + 1 {
+    invariant is_used.size == recipe + 1 and is_used[recipe]
+    invariant every id in food..recipe + 1 {
+      if is_used[id] { has_part(parts, id) }
+    }
+
+    invariant every part in parts { is_allowed(kitchen, part) }
+    invariant every part in parts {
+      part.food < refusers.size and refusers[part.food] & party == 0
+    }
+
+    invariant every part in parts {
+      every pick in part.picks {
+        if pick is some(id) { id <= recipe and is_used[id] }
+      }
+    }
+
+    if not is_used[food] { continue }
+    if refusers[food] & party != 0 { panic("nobody in the party refuses a part") }
+    part = fill(kitchen, tailor, food, party)
+    for pick in part.picks {
       if pick is some(used) { is_used[used] = true }
     }
 
-    parts.push(Part { food, picks })
-    next = is_used[..food].find_last_where(used => used)
+    parts.push(part)
   }
 
   parts
+}
+
+fn fill(kitchen: Kitchen, tailor: Tailor, food: FoodId, party: Group) -> Part {
+  claim result.food == food and is_allowed(kitchen, result)
+  claim every pick in result.picks {
+    if pick is some(id) { id < food }
+  }
+
+  if food >= kitchen.foods.all.size { panic("the food is in the kitchen") }
+  Part { food, picks: kitchen.foods.slots(food).map(slot => pick_for(slot, tailor, food, party)) }
+}
+
+fn pick_for(slot: Slot, tailor: Tailor, food: FoodId, party: Group) -> FoodId? {
+  claim may_fill(slot, result)
+  claim if result is some(id) { id < food }
+
+  pick = slot.options.first_where(id => tailor.suits(id, party))
+  match pick {
+    some(id) => if id >= food { panic("a food comes after all that can go into it") }
+    none => if not slot.is_optional { panic("every slot that's needed can be filled") }
+  }
+
+  pick
 }
 
 // A dish has one portion for each of its diners, and a container for each of their households.

@@ -20,10 +20,20 @@ pub spec fn are_refusers(kitchen: Kitchen, masks: [Group]) -> Bool {
 
 // Returns, for each food, the diners who refuse that food itself, whatever goes into it.
 pub fn refusers(kitchen: Kitchen) -> List<Group> {
-  tested claim are_refusers(kitchen, result)
+  claim are_refusers(kitchen, result)
 
   var masks = List<Group>.filled(kitchen.foods.all.size, 0), allergic: Group = 0
   for at, diner in kitchen.diners {
+    invariant every nth, other in kitchen.diners {
+      has_bit(allergic, nth) == (nth < at and other.allergies.size > 0)
+    }
+
+    invariant every id, mask in masks {
+      every nth, other in kitchen.diners {
+        has_bit(mask, nth) == (nth < at and (other.allergies.has(id) or other.dislikes.has(id)))
+      }
+    }
+
     add_refuser(edit masks, diner.allergies, at)
     add_refuser(edit masks, diner.dislikes, at)
     if not diner.allergies.is_empty() { allergic |= groups.only(at) }
@@ -38,8 +48,8 @@ pub fn refusers(kitchen: Kitchen) -> List<Group> {
 
 fn add_refuser(edit masks: List<Group>, foods: [FoodId], diner: Int) {
   require 0 <= diner < 64
-  tested claim masks.size == old masks.size
-  tested claim every id, mask in masks {
+  claim masks.size == old masks.size
+  claim every id, mask in masks {
     every nth in 0..64 {
       has_bit(mask, nth) == (has_bit((old masks)[id], nth) or (nth == diner and foods.has(id)))
     }
@@ -49,6 +59,8 @@ fn add_refuser(edit masks: List<Group>, foods: [FoodId], diner: Int) {
 }
 
 pub fn fold(kitchen: Kitchen) -> Folded {
+  claim are_refusers(kitchen, result.refusers)
+
   nobody = List<Group>.filled((kitchen.inner.last() else 0) + 1, 0)
   var folded = Folded { refusers: refusers(kitchen), suited: nobody, unchanged: nobody }
   for id in kitchen.inner {
@@ -60,6 +72,10 @@ pub fn fold(kitchen: Kitchen) -> Folded {
 }
 
 pub fn Folded.recipes(self, kitchen: Kitchen, course: Course) -> Recipes {
+  claim every id in result.ids {
+    id < kitchen.foods.all.size and kitchen.foods.all[id].kind == :dish(course)
+  }
+
   ids = kitchen.recipes(course)
   var suited = List<Group>.filled(ids.size, 0)
   suited.parallel_chunks(1024, (start, edit chunk) => {

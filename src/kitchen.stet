@@ -104,16 +104,31 @@ pub data Diner { name: Text, household: Size, allergies: List<FoodId>, dislikes:
 pub data Kitchen { foods: Foods, inner: List<FoodId>, households: List<Text>, diners: List<Diner> }
   where diners.size <= max_diners
 
+// True of every kitchen that's loaded from a file. The folds rely on it.
+pub spec fn is_in_order(kitchen: Kitchen) -> Bool {
+  kitchen.inner.is_sorted()
+    and kitchen.foods.all.size > 0
+    and kitchen.foods.all[nothing].kind == :plain
+    and (every diner in kitchen.diners {
+      not diner.allergies.has(nothing) and not diner.dislikes.has(nothing)
+    })
+    and every id in 0..kitchen.foods.all.size {
+      every option in kitchen.foods.options_of(id) {
+        option.food() < id and kitchen.inner.has(option.food())
+      }
+    }
+}
+
 // True if planning is likely to take long enough to pay for starting threads.
 pub fn Kitchen.is_large(self) -> Bool { @foods.pages.sum(page => page.options.size) > 8000 }
 
 // Returns the recipes for a course, in the order of the file.
 pub fn Kitchen.recipes(self, course: Course) -> List<FoodId> {
-  tested claim every id in result {
+  claim every id in result {
     id < @foods.all.size and @foods.all[id].kind == :dish(course)
   }
 
-  tested claim every id, food in @foods.all {
+  claim every id, food in @foods.all {
     if food.kind == :dish(course) { result.has(id) }
   }
 

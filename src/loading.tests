@@ -1,5 +1,6 @@
+import ./cookbooks { cookbook, untidied }
 import ./helpers { id_of, load }
-import ./kitchen { Slot }
+import ./kitchen { Slot, is_in_order }
 
 const one_diner = "\nhousehold Lind\ndiner Ada"
 
@@ -63,4 +64,8 @@ test "there are from 1 to 64 diners" {
   expect load(full).diners.size == 64
   expect complaint("{full}diner Ada") == "66: there can be at most 64 diners"
   expect load("plain: egg") fails NoDiners {}
+}
+
+test "each food comes after all that can go into it, however the file is ordered" (seed: u64) {
+  claim is_in_order(load(untidied(cookbook(seed, most_recipes: 10), seed)))
 }

@@ -3,7 +3,7 @@ import ./dishes { Dish }
 import ./folding { Folded }
 import ./groups { Group }
 import ./jobs
-import ./kitchen { Kitchen }
+import ./kitchen { Kitchen, is_in_order }
 import ./parties
 import ./safety { can_eat, is_safe, is_whole }
 import ./syntax { Course }
@@ -41,30 +41,33 @@ pub const usual_work = 3_000_000_000
 
 // A main is never a side, so the smallest plan is the smallest menu for each course.
 pub fn plan(kitchen: Kitchen, work: Size = usual_work) -> List<Menu> {
-  tested claim result.size == 2 and result[0].course == :main and result[1].course == :side
-  tested claim every menu in result {
+  claim result.size == 2 and result[0].course == :main and result[1].course == :side
+  claim every menu in result {
     every dish in menu.dishes { is_fit(kitchen, menu.course, dish) }
   }
 
-  tested claim every menu in result { portions_match(kitchen, menu.dishes, menu.unfed) }
-  tested claim every menu in result { cannot_be_fed(kitchen, menu.course, menu.unfed) }
+  claim every menu in result { portions_match(kitchen, menu.dishes, menu.unfed) }
+  tested claim if is_in_order(kitchen) {
+    every menu in result { cannot_be_fed(kitchen, menu.course, menu.unfed) }
+  }
 
   folded = folding.fold(kitchen)
   jobs.run(2, kitchen.is_large(), at => menu_for(kitchen, folded, Course.all[at], work))
 }
 
 fn menu_for(kitchen: Kitchen, folded: Folded, course: Course, work: Size) -> Menu {
-  proved require folded == folding.fold(kitchen)
-  tested claim result.course == course
-    and every dish in result.dishes { is_fit(kitchen, course, dish) }
-  tested claim portions_match(kitchen, result.dishes, result.unfed)
-  tested claim cannot_be_fed(kitchen, course, result.unfed)
+  proved require folding.are_refusers(kitchen, folded.refusers)
+  claim result.course == course and every dish in result.dishes { is_fit(kitchen, course, dish) }
+  claim portions_match(kitchen, result.dishes, result.unfed)
 
   recipes = folded.recipes(kitchen, course)
   division = parties.divide(kitchen, folded, recipes, work)
 
   var served = List<Dish>(), unfed = groups.first(kitchen.diners.size)
   for party in parties.separate(division.groups, folding.households(kitchen)) {
+    invariant every other in served { is_fit(kitchen, course, other) }
+    invariant portions_match(kitchen, served, unfed)
+
     dish =
       dishes.cook_for(kitchen, folded, recipes, party) else panic("every party can share a dish")
     if not groups.has_all(unfed, party) { panic("no diner is in two parties") }
