@@ -2,7 +2,7 @@
 import random { Rng }
 
 // Returns a file like a real one. It has up to 64 diners, who usually need several dishes.
-pub fn cookbook(seed: u64, most_recipes: Int = 40) -> Text {
+pub fn cookbook(seed: u64, most_recipes: Int = 40, least_slots: Int = 3) -> Text {
   var rng = random.new(seed)
   plain = List.filled_by(40, n => food_name(n))
   var names = copy plain, text = "plain: {plain.join(", ")}\n"
@@ -16,15 +16,16 @@ pub fn cookbook(seed: u64, most_recipes: Int = 40) -> Text {
   names.push("mystery")
   for (keyword, count) in [("sauce", 6), ("main", most_recipes), ("side", most_recipes)] {
     for n in 0..=rng.below(count) {
-      text.add("{keyword} {keyword} no. {n}: {random_slots(edit rng, names)}\n")
+      slot_count = rng.below(4) + if keyword == "sauce" { 2 } else { least_slots }
+      text.add("{keyword} {keyword} no. {n}: {random_slots(edit rng, names, slot_count)}\n")
       if keyword == "sauce" or rng.below(30) == 0 { names.push("{keyword} no. {n}") }
     }
   }
 
-  most_dislikes = 2 + rng.below(8)
+  spread = 2 + rng.below(8)
   for n in 0..min(8 + rng.below(80), 64) {
     if n % 4 == 0 { text.add("household Home {n / 4}\n") }
-    dislikes = List.filled_by(1 + rng.below(most_dislikes), _ => pick(edit rng, declared))
+    dislikes = List.filled_by(2 + rng.below(spread), _ => pick(edit rng, declared))
     allergy = if rng.below(3) == 0 { "allergic to {pick(edit rng, plain[..5])}; " } else { "" }
     text.add("diner Guest {n}: {allergy}dislikes {dislikes.join(", ")}\n")
   }
@@ -47,8 +48,8 @@ fn food_name(n: Int) -> Text {
 
 fn pick(edit rng: Rng, names: [Text]) -> Text { names[rng.below(names.size)] }
 
-fn random_slots(edit rng: Rng, names: [Text]) -> Text {
-  slots = List.filled_by(2 + rng.below(5), at => {
+fn random_slots(edit rng: Rng, names: [Text], count: Int) -> Text {
+  slots = List.filled_by(count, at => {
     var options = List.filled_by(1 + rng.below(3), _ => pick(edit rng, names))
     if at > 0 and rng.below(8) == 0 { options.push("nothing") }
     options.join(" or ")

@@ -12,7 +12,7 @@ import ./syntax
 
 const friday: [u8] = embed "../examples/friday.txt"
 
-fn output(file: [u8], work: Size = planning.usual_work) -> Text {
+fn output(file: [u8]) -> Text {
   kitchen = helpers.load(file) catch e {
     return match e {
       syntax.Mistake(mistake) => "line {mistake.line}: {mistake.message}"
@@ -20,7 +20,7 @@ fn output(file: [u8], work: Size = planning.usual_work) -> Text {
     }
   }
 
-  report.write(kitchen, planning.plan(kitchen, work))
+  report.write(kitchen, planning.plan(kitchen))
 }
 
 test "the example gets the plain version's plan" { expect output(friday) == plain.output(friday) }
@@ -34,6 +34,13 @@ test "a cookbook gets the plain version's plan" (seed: u64) {
   set_time_limit(120s)
   file = cookbook(seed)
   expect output(file) == plain.output(file)
+}
+
+// At the usual effort, the plain version runs out of work on the first of these.
+test "a cookbook that's large enough for the threads gets the plain version's plan" {
+  set_time_limit(120s)
+  file = cookbook(each(5, 7), most_recipes: 500, least_slots: 9)
+  expect helpers.load(file).is_large() and output(file) == plain.output(file)
 }
 
 test "an untidy file gets the plain version's plan" (seed: u64) {

@@ -1,6 +1,5 @@
 // Reads the usual kind of recipe line, 64 bytes at a time: it's spaced in the ordinary way, and all
 // its ingredients have been seen before. Any other line, and so any mistake, is left to `syntax`.
-import hint
 import masks
 import ./groups
 import ./kitchen { Kind, Option, nothing }
@@ -84,7 +83,7 @@ inline fn Scanner.find_ends(edit self, text: [u8], from: Size) -> Size? {
   var count = 0, at = from
   while at <= text.size - margin and count <= max_options and at <= 1 << 30 {
     block = text[at..][..margin]
-    text.prefetch(at + 512)  // Another core may have read the file.
+    text.prefetch(at + 512)  // The bytes may be in another core's cache.
     newlines = bits_where(block, byte => byte == '\n')
     ors = bits_where(block, byte => byte == ' ')
       & bits_where(block[1..], byte => byte == 'o')
@@ -122,8 +121,6 @@ simd fn look_up(
   edit found: [Option],
 ) -> Bool {
   require found.size == ends.size
-
-  hint.no_inline()
 
   var start = from
   for nth, end in ends {

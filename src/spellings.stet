@@ -1,6 +1,5 @@
 // A cache from the exact bytes of a name to its food. Only names that the parser has accepted go
 // in, so finding one here shows that it's a valid name too.
-import hint
 import ./kitchen { FoodId, nothing }
 import ./names
 
@@ -73,7 +72,6 @@ inline fn key_of(low: u64, high: u64, size: Int) -> (u64, u64) {
 // Looks up the bytes from `start` to `end`, which have no comma. It reads 16 from `start`.
 pub inline fn Spellings.find(self, text: [u8], start: Int, end: Int) -> u32? {
   if not (1 <= end - start <= short) {
-    hint.cold_path()
     return if end > start { @find_long(text[start..end]) } else { none }
   }
 
@@ -98,7 +96,6 @@ inline fn Spellings.find_short(self, low: u64, high: u64) -> u32? {
 }
 
 fn Spellings.find_long(self, name: [u8]) -> u32? {
-  hint.no_inline()
   var at = Int(names.hash_no_case(name) >> 8)
   loop {
     entry = @entries[@places[at & (@places.size - 1)]]

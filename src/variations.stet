@@ -1,4 +1,5 @@
-// Works out whom each variation of a course's recipes can feed.
+// Works out whom each variation of a course's recipes can feed, or as many as a budget allows. It's
+// for the kitchens that `widest` gives up on.
 //
 // Only the mask matters to the search, and only if no other variation feeds the same diners and
 // more. So the variations are multiplied out a slot at a time, and the rest are dropped as it goes.

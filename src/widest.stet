@@ -13,8 +13,8 @@ import ./kitchen { FoodId, Kitchen, Option }
 import ./sieve { Row, Sieve }
 import ./tailor { Fit }
 
-// The widest groups of each inner food, widest first. A food's start at `starts[id]`, and end where
-// the next food's start. `best` has the first of them.
+// The widest groups of each inner food, widest first. They're in `masks`, from `starts[id]` up to
+// `starts[id + 1]`. `best` has the first of them.
 pub type Stock { masks: List<Group>, starts: List<Size>, best: List<Group> }
 
 pub fn Stock.new(kitchen: Kitchen, folded: Folded, take budget: Budget) -> Stock {
@@ -39,9 +39,10 @@ pub fn list(kitchen: Kitchen, stock: Stock, recipes: Recipes, budget: Budget) ->
   seeds = find_seeds(kitchen, stock, recipes, edit mixer)
   count = recipes.ids.size
   shares = jobs.run(share_count, kitchen.is_large(), share => {
-    var own = Mixer { budget }, found = List<Group>()
+    var own = Mixer { budget: Budget { left: budget.left / 4 } }, found = List<Group>()
     for at in share * count / share_count..(share + 1) * count / share_count {
       own.add_recipe(kitchen, stock, recipes, seeds, at, edit found)
+      if found.size > max_groups { fail Spent {} }
     }
 
     found
@@ -50,7 +51,8 @@ pub fn list(kitchen: Kitchen, stock: Stock, recipes: Recipes, budget: Budget) ->
   widest_of(shares, edit mixer.budget)
 }
 
-// The recipes are split into this many jobs, whatever the machine, and each has its own budget.
+// The recipes are split into this many jobs, whatever the machine, and each has a budget of its
+// own.
 const share_count = 16
 
 fn widest_of(take lists: List<List<Group>>, edit budget: Budget) -> List<Group> {
@@ -137,8 +139,8 @@ type Mixer {
   products: List<Group> = List.filled(256, 0),
 }
 
-// A larger product is left to `variations.list`, which keeps its memory small.
-const max_products = 1 << 18
+// A longer list is left to `variations.list`, which keeps its memory small.
+const max_groups = 1 << 18
 
 inline fn Mixer.add_recipe(
   edit self,
@@ -200,7 +202,7 @@ inline fn Mixer.gather(
 // Replaces each mask with what's left of it after each filling, and returns the new count.
 inline fn Mixer.multiply(edit self, seeds: Seeds, count: Int, filling_count: Int) -> Int {
   most = count * filling_count
-  if most > max_products { fail Spent {} }
+  if most > max_groups { fail Spent {} }
   @budget.spend(30 + 8 * most)
   @products.grow_to(most + 1, 0)
 

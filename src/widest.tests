@@ -22,8 +22,11 @@ test "it lists what the passes do, in their order" (seed: u64) {
 }
 
 test "it does so for more groups than a sieve holds" {
+  set_time_limit(120s)
   check_against_passes(quarreling_pairs(10))
-  check_against_passes(kitchen_of(cookbook(3, most_recipes: 1500)))
+  large = kitchen_of(cookbook(5, most_recipes: 500, least_slots: 9))
+  check_against_passes(large)
+  expect mains_of(large, ample).size > 5000
 }
 
 test "it gives up on billions of variations" {

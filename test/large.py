@@ -10,7 +10,7 @@ DINERS = range(64)
 FOODS = [f"f{n}" for n in range(120)]
 
 
-def check(name, recipes, allergies, summary=None, is_fewest=None, options=()):
+def check(name, recipes, allergies, summary=None, is_fewest=None, options=(), environment={}):
     """`recipes` maps (keyword, name) to slots, and each slot is a list of options."""
     lines = ["plain: " + ", ".join(FOODS)]
     for (keyword, recipe), slots in recipes.items():
@@ -23,7 +23,12 @@ def check(name, recipes, allergies, summary=None, is_fewest=None, options=()):
     start = time.monotonic()
     command = [os.environ["PROGRAM"], *options]
     run = subprocess.run(
-        command, input="\n".join(lines), capture_output=True, text=True, timeout=40
+        command,
+        input="\n".join(lines),
+        env=os.environ | environment,
+        capture_output=True,
+        text=True,
+        timeout=40,
     )
     seconds = time.monotonic() - start
     assert run.returncode == 0, (name, run.returncode, run.stderr, run.stdout[:300])
@@ -45,6 +50,7 @@ def check(name, recipes, allergies, summary=None, is_fewest=None, options=()):
     assert summary is None or headline == f"{summary} for 64 diners.", (name, headline)
     assert is_fewest is None or ("No plan feeds as many" in run.stdout) == is_fewest, name
     print(f"{name}: {headline} {seconds:.1f} s")
+    return run.stdout
 
 
 def cookbook(rng, each):
@@ -62,10 +68,10 @@ rng = random.Random(1)
 own_allergy = [[FOODS[diner]] for diner in DINERS]
 rice = {("side", "rice"): [["f119"]]}
 
-# At this size the usual effort finds the best plan, but it takes more to rule out a smaller one.
 huge, picky = cookbook(rng, 5000), [rng.sample(FOODS, 10) for _ in DINERS]
-check("10,000 recipes", huge, picky, "3 mains and 3 sides")
-check("with more effort", huge, picky, "3 mains and 3 sides", True, options=["--effort", "2"])
+plan = check("10,000 recipes", huge, picky, "3 mains and 3 sides", True)
+assert check("with more effort", huge, picky, options=["--effort", "2"]) == plan
+assert check("on one core", huge, picky, environment={"STET_CORES": "1"}) == plan
 check("1,000 recipes", cookbook(rng, 500), picky, is_fewest=True)
 
 # No recipe suits more than four diners, and 16 of them split the diners exactly.

@@ -6,8 +6,9 @@ import ./planning
 import ./report
 import ./syntax
 
-// Returns the plan that's printed for a file, or the mistake that's reported.
-pub fn output(file: [u8], work: Size = planning.usual_work) -> Text {
+// Returns the plan that's printed for a file, or the mistake that's reported. The effort is high
+// enough for the search to finish, since one that's cut short may end on another plan.
+pub fn output(file: [u8]) -> Text {
   kitchen = loading.load(file) catch e {
     return match e {
       syntax.Mistake(mistake) => "line {mistake.line}: {mistake.message}"
@@ -15,5 +16,5 @@ pub fn output(file: [u8], work: Size = planning.usual_work) -> Text {
     }
   }
 
-  report.write(kitchen, planning.plan(kitchen, work))
+  report.write(kitchen, planning.plan(kitchen, 100 * planning.usual_work))
 }
