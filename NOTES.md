@@ -4,6 +4,7 @@
 - **What is "the least cooking"?** It's taken to be the fewest dishes, as the title says. Each variation of a recipe is a dish of its own, since it needs its own pot. Sauces, minutes and prices aren't counted.
 - **Should someone who can't have a whole meal get half of one?** They do. A diner with no possible side still gets a main, and the other way round.
 - **Which wins, "the least" or "within seconds"?** No search can promise both for every kitchen. The search stops after a fixed amount of work, and the plan says whether it's known to be the smallest.
+- **May a quicker search change a plan that the effort had cut short?** It's taken that it may, since the effort limits work and isn't part of the answer. Where the plain version in src/plain runs out of work, the program often doesn't, and prints the plan that the plain one gives with a higher `--effort`. That can also be a different pair of dishes where the plain one, cut short, had found two and so called it the fewest. It never has more dishes.
 
 ## Rules that must always hold
 1. Nobody is served a food that they exclude, even inside a sauce, a bought ingredient or a substitute.
@@ -25,4 +26,4 @@
 - The plan warns of each undeclared ingredient that's used, and of each allergen that nothing is listed as containing.
 - Names match whatever their case and spacing. They can't have `,`, `:`, `;` or `#` in them, and a food's can't have the word "or" or be "nothing".
 - A file is refused if it has no diners, a food that's declared twice or contains itself, a recipe inside a bought ingredient, a recipe whose every ingredient is optional, two households with one name, or two diners with one name in a household. Only the first mistake is reported.
-- The same file and effort always give the same plan.
+- The same file and effort always give the same plan, on any number of cores.

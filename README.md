@@ -66,20 +66,24 @@ That file gives:
       Contains: kale
 
 ## Speed
-A few hundred recipes for 64 diners usually take well under a second. On a much larger or more tangled file, the search stops after a few seconds with the best plan so far, and says that fewer dishes may be enough. That plan is just as safe. `--effort 10` lets it search ten times as long.
+Ten thousand recipes for 64 diners usually take a few milliseconds, and under 10 MB. A large file is read and planned on all the cores, and gets the same plan on any number of them. On a much more tangled file, the search stops after a few seconds at most with the best plan so far, and says that fewer dishes may be enough. That plan is just as safe. `--effort 10` lets it search ten times as long.
+
+bench/batch.sh says how to time a change.
 
 ## What's proved
-These hold for the plan that's made from any kitchen, however early the search stops.
-- Each dish is an allowed variation of a recipe for its course.
-- Nothing in a dish, at any depth of sauces, bought ingredients or substitutes, is excluded by a diner who gets it. None of it has undeclared contents if one of those diners has an allergy.
+- A diner is counted as refusing a food exactly when they exclude it, or have an allergy and its contents aren't declared.
+- Each dish is made from a recipe for its course.
 
 ## What's checked on every run
-The command stops with no plan if a check fails. It's proved that these follow from the checks.
+The command stops with no plan if a check fails. It's proved that these follow from the checks, for any kitchen and however early the search stops.
+- Each dish is an allowed variation of its recipe.
+- Nothing in a dish, at any depth of sauces, bought ingredients or substitutes, is excluded by a diner who gets it. None of it has undeclared contents if one of those diners has an allergy.
 - For each course, every diner is on exactly one dish or is listed as unfed, and no dish is for anyone else.
-- A diner is only listed as unfed if no variation of any of the course's recipes suits them.
 
 ## What's only tested
-- Reading the file, including the refusal of misspelled restrictions.
+- Reading the file, including the refusal of misspelled restrictions, and packing and unpacking each recipe's ingredients. The rules above are about the recipes as they're unpacked.
+- That a diner is only listed as unfed if no variation of any of the course's recipes suits them.
 - What's printed: the instructions, the portion counts, the containers, their labels and the explanations. Tests read these back for random kitchens, and compare them with a model that lists every variation.
 - That a plan which says it has the fewest dishes does. Small cases are compared with brute force, and large ones with planted answers.
+- That it prints the same plans and mistakes as the plain version in src/plain, wherever that one has the effort to finish its search, and never more dishes where it hasn't.
 - That the search always gets past the checks above, and ends within seconds.
