@@ -77,8 +77,19 @@ pub fn Foods.name(self, id: FoodId) -> Str {
   @pages[food.page].names[food.name.start..food.name.end]
 }
 
+// The options that are stored for a food, or none if there's no such food.
+pub spec fn Foods.stored(self, id: Int) -> [Option] {
+  opaque
+  food = @all.get(id) else return []
+  page = @pages.get(food.page) else return []
+  if not (food.options.start <= food.options.end <= page.options.size) { return [] }
+  page.options[food.options.start..food.options.end]
+}
+
 // Returns the options of all the food's slots, one slot after another.
 pub inline fn Foods.options_of(self, id: FoodId) -> [Option] {
+  claim id < @all.size and result == @stored(id)
+
   food = @all[id]
   @pages[food.page].options[food.options.start..food.options.end]
 }
@@ -101,22 +112,111 @@ pub data Diner { name: Text, household: Size, allergies: List<FoodId>, dislikes:
 // Each food comes after all that can go into it, so one pass over the list sees through any depth
 // of nesting. `inner` lists, in that order, every food but the mains and sides that are in no
 // other.
-pub data Kitchen { foods: Foods, inner: List<FoodId>, households: List<Text>, diners: List<Diner> }
-  where diners.size <= max_diners
+pub type Kitchen {
+  pub readonly foods: Foods,
+  pub readonly inner: List<FoodId>,
+  pub readonly households: List<Text>,
+  pub readonly diners: List<Diner>,
+} where diners.size <= max_diners
+  claim @foods.all.size > 0 and @foods.all[nothing].kind == :plain
+  claim is_rising(@inner) and every id in @inner { id < @foods.all.size }
+  claim every id in 0..@foods.all.size { is_in_order(@foods, @inner, id) }
+  claim every diner in @diners {
+    diner.household < @households.size
+      and not diner.allergies.has(nothing)
+      and not diner.dislikes.has(nothing)
+  }
 
-// True of every kitchen that's loaded from a file. The folds rely on it.
-pub spec fn is_in_order(kitchen: Kitchen) -> Bool {
-  kitchen.inner.is_sorted()
-    and kitchen.foods.all.size > 0
-    and kitchen.foods.all[nothing].kind == :plain
-    and (every diner in kitchen.diners {
-      not diner.allergies.has(nothing) and not diner.dislikes.has(nothing)
-    })
-    and every id in 0..kitchen.foods.all.size {
-      every option in kitchen.foods.options_of(id) {
-        option.food() < id and kitchen.inner.has(option.food())
-      }
-    }
+pub spec fn is_rising(ids: [FoodId]) -> Bool {
+  every later in 0..ids.size {
+    every earlier in 0..later { ids[earlier] < ids[later] }
+  }
+}
+
+// True if all that can go into the food is an earlier, inner food, and its last slot is ended.
+// Unless it's a recipe, it also has no substitutes, and no recipe in it.
+pub spec fn is_in_order(foods: Foods, inner: [FoodId], id: Int) -> Bool {
+  options = foods.stored(id)
+  (every option in options { option.food() < id and inner.has(option.food()) })
+    and (options.size == 0 or options[options.size - 1].is_last())
+    and (foods.is_recipe(id)
+      or every option in options { option.is_last() and not foods.is_recipe(option.food()) })
+}
+
+pub spec fn Foods.is_recipe(self, id: Int) -> Bool {
+  0 <= id < @all.size and @all[id].kind.is_recipe()
+}
+
+// The only way to make a kitchen. It panics if the loader has broken one of the rules above.
+pub fn Kitchen.new(
+  take foods: Foods,
+  take inner: List<FoodId>,
+  take households: List<Text>,
+  take diners: List<Diner>,
+) -> Kitchen {
+  require foods.all.size > 0 and foods.all[nothing].kind == :plain
+  require every at in 1..inner.size { inner[at - 1] < inner[at] }
+  require every id in inner { id < foods.all.size }
+  require every diner in diners {
+    diner.household < households.size
+      and not diner.allergies.has(nothing)
+      and not diner.dislikes.has(nothing)
+  }
+
+  claim result.foods == foods and result.households == households and result.diners == diners
+
+  if not are_in_order(foods, inner) { panic("each food comes after all that can go into it") }
+  Kitchen { foods, inner, households, diners }
+}
+
+fn are_in_order(foods: Foods, inner: [FoodId]) -> Bool {
+  claim if result {
+    every id in 0..foods.all.size { is_in_order(foods, inner, id) }
+  }
+
+  var is_inner = List.filled(foods.all.size, false)
+  for id in inner { is_inner[id] = true }
+
+  // Most pages use only foods from before the first dish, which settles all their recipes at once.
+  first_outer = is_inner.find_where(is_in => not is_in) else is_inner.size
+  latest = foods.pages.map(page => latest_food(page.options))
+  prove every id, is_in in is_inner {
+    if is_in { inner.has(id) }
+  }
+
+  prove every id in 0..first_outer { is_inner[id] and inner.has(id) }
+  for id, food in foods.all {
+    invariant every earlier in 0..id { is_in_order(foods, inner, earlier) }
+
+    options = foods.options_of(id)
+    prove every option in options { option.food() <= latest[food.page] }
+    is_ready = latest[food.page] < min(id, first_outer)
+      or options.all(option => option.food() < id and is_inner[option.food()])
+    if not is_ready or not is_well_formed(foods, food.kind, options) { return false }
+    prove every option in options { option.food() < id and inner.has(option.food()) }
+    prove is_in_order(foods, inner, id)
+  }
+
+  true
+}
+
+inline fn is_well_formed(foods: Foods, kind: Kind, options: [Option]) -> Bool {
+  claim if result {
+    (options.size == 0 or options[options.size - 1].is_last())
+      and (kind.is_recipe()
+        or every option in options { option.is_last() and not foods.is_recipe(option.food()) })
+  }
+
+  if kind.is_recipe() { return options.last()?.is_last() else true }
+  options.all(option => option.is_last() and not foods.all[option.food()].kind.is_recipe())
+}
+
+simd fn latest_food(options: [Option]) -> FoodId {
+  claim every option in options { option.food() <= result }
+
+  var bits: u32 = 0
+  for option in options { bits = max(bits, option.bits) }
+  Option { bits }.food()
 }
 
 // True if planning is likely to take long enough to pay for starting threads.

@@ -104,12 +104,8 @@ pub fn Loader.finish(take self) -> Kitchen {
   }
 
   if guests.diners.is_empty() { fail NoDiners {} }
-  Kitchen {
-    inner: pantry.inner(),
-    foods: pantry.into_foods(),
-    households: guests.households,
-    diners: guests.diners,
-  }
+  inner = pantry.inner()
+  Kitchen(pantry.into_foods(), inner, guests.households, guests.diners)
 }
 
 type Guests {

@@ -1,6 +1,6 @@
 import ./cookbooks { cookbook, untidied }
 import ./helpers { id_of, load }
-import ./kitchen { Slot, is_in_order }
+import ./kitchen { Slot }
 
 const one_diner = "\nhousehold Lind\ndiner Ada"
 
@@ -67,5 +67,9 @@ test "there are from 1 to 64 diners" {
 }
 
 test "each food comes after all that can go into it, however the file is ordered" (seed: u64) {
-  claim is_in_order(load(untidied(cookbook(seed, most_recipes: 10), seed)))
+  loaded = load(untidied(cookbook(seed, most_recipes: 10), seed))
+  for id in 0..loaded.foods.all.size {
+    expect loaded.foods.options_of(id)
+      .all(option => option.food() < id and loaded.inner.has(option.food()))
+  }
 }

@@ -3,7 +3,7 @@ import ./dishes { Dish }
 import ./folding { Folded }
 import ./groups { Group }
 import ./jobs
-import ./kitchen { Kitchen, is_in_order }
+import ./kitchen { Kitchen }
 import ./parties
 import ./safety { can_eat, is_safe, is_whole }
 import ./syntax { Course }
@@ -47,9 +47,7 @@ pub fn plan(kitchen: Kitchen, work: Size = usual_work) -> List<Menu> {
   }
 
   claim every menu in result { portions_match(kitchen, menu.dishes, menu.unfed) }
-  tested claim if is_in_order(kitchen) {
-    every menu in result { cannot_be_fed(kitchen, menu.course, menu.unfed) }
-  }
+  tested claim every menu in result { cannot_be_fed(kitchen, menu.course, menu.unfed) }
 
   folded = folding.fold(kitchen)
   jobs.run(2, kitchen.is_large(), at => menu_for(kitchen, folded, Course.all[at], work))
