@@ -2,7 +2,7 @@
 import ./folding { Folded, Recipes }
 import ./groups { Group }
 import ./kitchen { FoodId, Kitchen, Slot }
-import ./safety { has_part, is_allowed, is_safe, is_whole, may_fill }
+import ./safety { has_part, is_allowed, is_safe, is_whole }
 import ./tailor { Tailor }
 
 // A food that's in a dish, and what fills each of its slots. A pick is none if it's left out.
@@ -103,7 +103,7 @@ fn fill(kitchen: Kitchen, tailor: Tailor, food: FoodId, party: Group) -> Part {
 }
 
 fn pick_for(slot: Slot, tailor: Tailor, food: FoodId, party: Group) -> FoodId? {
-  claim may_fill(slot, result)
+  claim if result is some(id) { slot.options.has(id) } else { slot.is_optional }
   claim if result is some(id) { id < food }
 
   pick = slot.options.first_where(id => tailor.suits(id, party))

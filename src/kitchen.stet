@@ -1,4 +1,5 @@
 // Everything that the chef has listed, with each name replaced by a position in a list.
+import ./packing { ended_slots, open_slot, slots_in }
 import ./syntax { Course }
 
 pub const max_diners = 64
@@ -94,10 +95,26 @@ pub inline fn Foods.options_of(self, id: FoodId) -> [Option] {
   @pages[food.page].options[food.options.start..food.options.end]
 }
 
+// A food's slots, as the claims see them.
+pub spec fn Foods.choices(self, id: Int) -> [[FoodId]] { slots_in(@stored(id)) }
+
+// True if the slot offers just these foods, in this order.
+pub spec fn Slot.offers(self, foods: [FoodId]) -> Bool {
+  @options == foods.filter(food => food != nothing) and @is_optional == (foods.last() == nothing)
+}
+
 // Unpacks a food's options, for code that looks at only a few foods.
 pub fn Foods.slots(self, id: FoodId) -> List<Slot> {
+  claim id < @all.size and result.size == @choices(id).size
+  claim every at, slot in result { slot.offers(@choices(id)[at]) }
+
   var slots = List<Slot>(), options = List<FoodId>()
-  for option in @options_of(id) {
+  for at, option in @options_of(id) {
+    spec ended = ended_slots(@stored(id), at)
+
+    invariant options == open_slot(@stored(id), at).filter(food => food != nothing)
+    invariant slots.size == ended.size and every nth, slot in slots { slot.offers(ended[nth]) }
+
     is_optional = option.food() == nothing
     if not is_optional { options.push(option.food()) }
     if option.is_last() { slots.push(Slot { options: options.take(), is_optional }) }

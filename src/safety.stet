@@ -1,7 +1,7 @@
 // The spec's rules about who may be served what, in its own terms and with no folding. Only claims
 // use them.
 import ./dishes { Dish, Part }
-import ./kitchen { Diner, Food, FoodId, Kitchen, Slot }
+import ./kitchen { Diner, Food, FoodId, Kitchen, nothing }
 
 // True if the diner excludes this very food, or has an allergy and can't know what's in it.
 pub spec fn refuses(diner: Diner, id: FoodId, food: Food) -> Bool {
@@ -38,12 +38,12 @@ pub spec fn has_part(parts: [Part], food: FoodId) -> Bool {
 // True if each of the part's slots has one of its options, or is optional and left out.
 pub spec fn is_allowed(kitchen: Kitchen, part: Part) -> Bool {
   part.food < kitchen.foods.all.size
-    and part.picks.size == kitchen.foods.slots(part.food).size
-    and every at, slot in kitchen.foods.slots(part.food) { may_fill(slot, part.picks[at]) }
+    and part.picks.size == kitchen.foods.choices(part.food).size
+    and every at, slot in kitchen.foods.choices(part.food) { may_fill(slot, part.picks[at]) }
 }
 
-pub spec fn may_fill(slot: Slot, pick: FoodId?) -> Bool {
-  if pick is some(food) { slot.options.has(food) } else { slot.is_optional }
+pub spec fn may_fill(slot: [FoodId], pick: FoodId?) -> Bool {
+  if pick is some(food) { food != nothing and slot.has(food) } else { slot.last() == nothing }
 }
 
 // True if there's some way to make the food that has nothing in it that the diner refuses.
@@ -52,8 +52,9 @@ pub spec fn can_eat(kitchen: Kitchen, diner: Diner, id: FoodId) -> Bool {
 
   id < kitchen.foods.all.size
     and not refuses(diner, id, kitchen.foods.all[id])
-    and every slot in kitchen.foods.slots(id) {
-      slot.is_optional
-        or any option in slot.options { option < id and can_eat(kitchen, diner, option) }
+    and every slot in kitchen.foods.choices(id) {
+      any option in slot {
+        option == nothing or (option < id and can_eat(kitchen, diner, option))
+      }
     }
 }
