@@ -1,8 +1,9 @@
 // Folds restrictions and ingredients into masks. Every mask is a set of diners, so it's one word
 // however many foods the kitchen has.
 import ./groups { Group }
-import ./kitchen { FoodId, Kitchen }
-import ./safety { refuses }
+import ./kitchen { FoodId, Kitchen, is_in_order, nothing }
+import ./packing { ended_slots, open_slot }
+import ./safety { can_eat, refuses }
 import ./syntax { Course }
 
 // Each list is indexed by a food's id. `suited` is whom some variation suits, and `unchanged` is
@@ -15,6 +16,27 @@ pub data Recipes { ids: List<FoodId>, suited: List<Group> }
 pub spec fn are_refusers(kitchen: Kitchen, masks: [Group]) -> Bool {
   masks.size == kitchen.foods.all.size and every id, food in kitchen.foods.all {
     every at, diner in kitchen.diners { has_bit(masks[id], at) == refuses(diner, id, food) }
+  }
+}
+
+// True if the mask has exactly the diners whom some variation of the food suits.
+pub spec fn are_eaters(kitchen: Kitchen, id: FoodId, mask: Group) -> Bool {
+  every at in 0..64 {
+    has_bit(mask, at) == (at < kitchen.diners.size and can_eat(kitchen, kitchen.diners[at], id))
+  }
+}
+
+pub spec fn is_folded(kitchen: Kitchen, folded: Folded) -> Bool {
+  are_refusers(kitchen, folded.refusers) and every id in kitchen.inner { folded.knows(kitchen, id) }
+}
+
+spec fn Folded.knows(self, kitchen: Kitchen, id: FoodId) -> Bool {
+  id < @suited.size and are_eaters(kitchen, id, @suited[id])
+}
+
+pub spec fn Recipes.are_right(self, kitchen: Kitchen) -> Bool {
+  @suited.size == @ids.size and every at, id in @ids {
+    id < kitchen.foods.all.size and are_eaters(kitchen, id, @suited[at])
   }
 }
 
@@ -59,11 +81,19 @@ fn add_refuser(edit masks: List<Group>, foods: [FoodId], diner: Int) {
 }
 
 pub fn fold(kitchen: Kitchen) -> Folded {
-  claim are_refusers(kitchen, result.refusers)
+  claim is_folded(kitchen, result)
 
   nobody = List<Group>.filled((kitchen.inner.last() else 0) + 1, 0)
   var folded = Folded { refusers: refusers(kitchen), suited: nobody, unchanged: nobody }
-  for id in kitchen.inner {
+  for at, id in kitchen.inner {
+    invariant are_refusers(kitchen, folded.refusers)
+    invariant every nth in 0..at { folded.knows(kitchen, kitchen.inner[nth]) }
+
+    prove is_in_order(kitchen.foods, kitchen.inner, id)
+    prove every other in kitchen.inner {
+      if other < id { folded.knows(kitchen, other) }
+    }
+
     folded.suited[id] = folded.suited_by(kitchen, id)
     folded.unchanged[id] = folded.suited_unchanged(kitchen, id)
   }
@@ -72,6 +102,12 @@ pub fn fold(kitchen: Kitchen) -> Folded {
 }
 
 pub fn Folded.recipes(self, kitchen: Kitchen, course: Course) -> Recipes {
+  proved require is_folded(kitchen, self)
+  claim result.are_right(kitchen)
+  claim every id, food in kitchen.foods.all {
+    if food.kind == :dish(course) { result.ids.has(id) }
+  }
+
   claim every id in result.ids {
     id < kitchen.foods.all.size and kitchen.foods.all[id].kind == :dish(course)
   }
@@ -88,15 +124,39 @@ pub fn Folded.recipes(self, kitchen: Kitchen, course: Course) -> Recipes {
 // Returns the diners whom some variation of the food suits. Where a slot ends is hard to predict,
 // so there's no branch on it.
 pub inline fn Folded.suited_by(self, kitchen: Kitchen, food: FoodId) -> Group {
+  proved require are_refusers(kitchen, @refusers)
+  proved require every option in kitchen.foods.stored(food) { @knows(kitchen, option.food()) }
+  claim are_eaters(kitchen, food, result)
+
+  spec options = kitchen.foods.stored(food)
   var mask = groups.first(kitchen.diners.size) & ~@refusers[food], slot: Group = 0
-  for option in kitchen.foods.options_of(food) {
+  spec willing = mask
+  for at, option in kitchen.foods.options_of(food) {
+    invariant every diner in 0..64 {
+      has_bit(slot, diner) == is_offered(@suited, open_slot(options, at), diner)
+    }
+
+    invariant every diner in 0..64 {
+      has_bit(mask, diner)
+        == (has_bit(willing, diner)
+          and every foods in ended_slots(options, at) { is_offered(@suited, foods, diner) })
+    }
+
     slot |= @suited[option.food()]
     unfinished = groups.all_if(not option.is_last())
     mask &= slot | unfinished
     slot &= unfinished
   }
 
+  proof packing.slots_have_options(options, options.size)
+  prove is_in_order(kitchen.foods, kitchen.inner, food)
+  proof safety.anyone_can_eat_nothing(kitchen)
   mask
+}
+
+// True if one of the foods' masks has the diner.
+spec fn is_offered(masks: [Group], foods: [FoodId], diner: Int) -> Bool {
+  any id in foods { id < masks.size and has_bit(masks[id], diner) }
 }
 
 // Returns the diners whom the food suits with no substitution at any depth.

@@ -26,6 +26,10 @@ pub inline fn first(count: Size) -> Group {
 }
 
 pub fn union(all: [Group]) -> Group {
+  claim every diner in 0..64 {
+    has_bit(result, diner) == any group in all { has_bit(group, diner) }
+  }
+
   var everyone: Group = 0
   for group in all { everyone |= group }
   everyone

@@ -12,6 +12,8 @@ import ./widest { Stock }
 // The groups may overlap. Together they hold everyone whom any variation suits. `work` is the
 // budget for the whole search.
 pub fn divide(kitchen: Kitchen, folded: Folded, recipes: Recipes, work: Size) -> Cover {
+  proved require folding.is_folded(kitchen, folded)
+
   feedable = groups.union(recipes.suited)
   var fitted = first_fit(kitchen, folded, recipes, groups.members(feedable))
 

@@ -47,16 +47,17 @@ pub fn plan(kitchen: Kitchen, work: Size = usual_work) -> List<Menu> {
   }
 
   claim every menu in result { portions_match(kitchen, menu.dishes, menu.unfed) }
-  tested claim every menu in result { cannot_be_fed(kitchen, menu.course, menu.unfed) }
+  claim every menu in result { cannot_be_fed(kitchen, menu.course, menu.unfed) }
 
   folded = folding.fold(kitchen)
   jobs.run(2, kitchen.is_large(), at => menu_for(kitchen, folded, Course.all[at], work))
 }
 
 fn menu_for(kitchen: Kitchen, folded: Folded, course: Course, work: Size) -> Menu {
-  proved require folding.are_refusers(kitchen, folded.refusers)
+  proved require folding.is_folded(kitchen, folded)
   claim result.course == course and every dish in result.dishes { is_fit(kitchen, course, dish) }
   claim portions_match(kitchen, result.dishes, result.unfed)
+  claim cannot_be_fed(kitchen, course, result.unfed)
 
   recipes = folded.recipes(kitchen, course)
   division = parties.divide(kitchen, folded, recipes, work)

@@ -1,7 +1,7 @@
 // The spec's rules about who may be served what, in its own terms and with no folding. Only claims
 // use them.
 import ./dishes { Dish, Part }
-import ./kitchen { Diner, Food, FoodId, Kitchen, nothing }
+import ./kitchen { Diner, Food, FoodId, Kitchen, is_in_order, nothing }
 
 // True if the diner excludes this very food, or has an allergy and can't know what's in it.
 pub spec fn refuses(diner: Diner, id: FoodId, food: Food) -> Bool {
@@ -57,4 +57,11 @@ pub spec fn can_eat(kitchen: Kitchen, diner: Diner, id: FoodId) -> Bool {
         option == nothing or (option < id and can_eat(kitchen, diner, option))
       }
     }
+}
+
+pub proof fn anyone_can_eat_nothing(kitchen: Kitchen) {
+  claim every diner in kitchen.diners { can_eat(kitchen, diner, nothing) }
+
+  prove is_in_order(kitchen.foods, kitchen.inner, nothing)
+  prove kitchen.foods.stored(nothing).size == 0
 }

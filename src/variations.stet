@@ -21,6 +21,8 @@ pub fn list(
   recipes: [FoodId],
   take budget: Budget,
 ) -> Variations {
+  proved require folding.is_folded(kitchen, folded)
+
   var found = Variations { groups: [], is_complete: false }, quota = 4
   while not found.is_complete {
     var pass = Pass { quota, budget }
@@ -43,6 +45,8 @@ type Pass {
 }
 
 fn Pass.run(edit self, kitchen: Kitchen, folded: Folded, recipes: [FoodId]) -> Variations {
+  proved require folding.is_folded(kitchen, folded)
+
   for id, is_needed in needed_foods(kitchen, recipes) {
     // Starting without the diners whom no variation suits makes more of the masks coincide.
     suited: Group = if is_needed { folded.suited_by(kitchen, id) } else { 0 }
