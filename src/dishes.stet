@@ -14,7 +14,7 @@ pub data Dish { recipe: FoodId, parts: List<Part>, diners: Group }
 // Returns none if no variation of any of the recipes suits the whole party. It prefers the first
 // recipe that needs no change, and then the first that can be changed to suit.
 pub fn cook_for(kitchen: Kitchen, folded: Folded, recipes: Recipes, party: Group) -> Dish? {
-  proved require folding.are_refusers(kitchen, folded.refusers)
+  proved require folding.is_folded(kitchen, folded)
   claim if result is some(dish) {
     dish.diners == party
       and recipes.ids.has(dish.recipe)
@@ -35,6 +35,7 @@ fn first_unchanged(
   party: Group,
   from: Size,
 ) -> FoodId? {
+  proved require folding.is_folded(kitchen, folded)
   claim if result is some(id) { recipes.ids.has(id) }
 
   var at = from

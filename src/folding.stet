@@ -1,9 +1,10 @@
 // Folds restrictions and ingredients into masks. Every mask is a set of diners, so it's one word
 // however many foods the kitchen has.
 import ./groups { Group }
-import ./kitchen { FoodId, Kitchen, is_in_order, nothing }
+import ./kitchen { FoodId, Kitchen, Option, is_in_order, nothing }
 import ./packing { ended_slots, open_slot }
-import ./safety { can_eat, refuses }
+import ./safety { can_eat, can_share, refuses }
+import ./sharing { can_fill, can_fill_all }
 import ./syntax { Course }
 
 // Each list is indexed by a food's id. `suited` is whom some variation suits, and `unchanged` is
@@ -30,8 +31,24 @@ pub spec fn is_folded(kitchen: Kitchen, folded: Folded) -> Bool {
   are_refusers(kitchen, folded.refusers) and every id in kitchen.inner { folded.knows(kitchen, id) }
 }
 
-spec fn Folded.knows(self, kitchen: Kitchen, id: FoodId) -> Bool {
-  id < @suited.size and are_eaters(kitchen, id, @suited[id])
+pub spec fn Folded.knows(self, kitchen: Kitchen, id: FoodId) -> Bool {
+  id < @suited.size
+    and are_eaters(kitchen, id, @suited[id])
+    and id < @unchanged.size
+    and can_share(kitchen, @unchanged[id], id)
+    and (kitchen.foods.is_recipe(id) or has_eaters(kitchen, id, @unchanged[id]))
+}
+
+spec fn Folded.is_ready_for(self, kitchen: Kitchen, food: FoodId) -> Bool {
+  are_refusers(kitchen, @refusers) and every id in kitchen.inner {
+    if id < food { @knows(kitchen, id) }
+  }
+}
+
+pub spec fn has_eaters(kitchen: Kitchen, id: FoodId, mask: Group) -> Bool {
+  every at, diner in kitchen.diners {
+    if can_eat(kitchen, diner, id) { has_bit(mask, at) }
+  }
 }
 
 pub spec fn Recipes.are_right(self, kitchen: Kitchen) -> Bool {
@@ -89,11 +106,7 @@ pub fn fold(kitchen: Kitchen) -> Folded {
     invariant are_refusers(kitchen, folded.refusers)
     invariant every nth in 0..at { folded.knows(kitchen, kitchen.inner[nth]) }
 
-    prove is_in_order(kitchen.foods, kitchen.inner, id)
-    prove every other in kitchen.inner {
-      if other < id { folded.knows(kitchen, other) }
-    }
-
+    prove folded.is_ready_for(kitchen, id)
     folded.suited[id] = folded.suited_by(kitchen, id)
     folded.unchanged[id] = folded.suited_unchanged(kitchen, id)
   }
@@ -124,8 +137,7 @@ pub fn Folded.recipes(self, kitchen: Kitchen, course: Course) -> Recipes {
 // Returns the diners whom some variation of the food suits. Where a slot ends is hard to predict,
 // so there's no branch on it.
 pub inline fn Folded.suited_by(self, kitchen: Kitchen, food: FoodId) -> Group {
-  proved require are_refusers(kitchen, @refusers)
-  proved require every option in kitchen.foods.stored(food) { @knows(kitchen, option.food()) }
+  proved require @is_ready_for(kitchen, food)
   claim are_eaters(kitchen, food, result)
 
   spec options = kitchen.foods.stored(food)
@@ -143,14 +155,16 @@ pub inline fn Folded.suited_by(self, kitchen: Kitchen, food: FoodId) -> Group {
     }
 
     slot |= @suited[option.food()]
+    prove every diner in 0..64 {
+      has_bit(slot, diner) == is_offered(@suited, open_slot(options, at) + [option.food()], diner)
+    }
+
     unfinished = groups.all_if(not option.is_last())
     mask &= slot | unfinished
     slot &= unfinished
   }
 
-  proof packing.slots_have_options(options, options.size)
-  prove is_in_order(kitchen.foods, kitchen.inner, food)
-  proof safety.anyone_can_eat_nothing(kitchen)
+  proof offers_find_eaters(kitchen, self, food, willing, mask)
   mask
 }
 
@@ -159,11 +173,85 @@ spec fn is_offered(masks: [Group], foods: [FoodId], diner: Int) -> Bool {
   any id in foods { id < masks.size and has_bit(masks[id], diner) }
 }
 
+proof fn offers_find_eaters(
+  kitchen: Kitchen,
+  folded: Folded,
+  food: FoodId,
+  willing: Group,
+  mask: Group,
+) {
+  require food < kitchen.foods.all.size, folded.is_ready_for(kitchen, food)
+  require willing == groups.first(kitchen.diners.size) & ~folded.refusers[food]
+  require every diner in 0..64 {
+    has_bit(mask, diner)
+      == (has_bit(willing, diner)
+        and every foods in kitchen.foods.choices(food) { is_offered(folded.suited, foods, diner) })
+  }
+
+  claim are_eaters(kitchen, food, mask)
+
+  sharing.options_come_first(kitchen, food)
+  prove every at, diner in kitchen.diners {
+    has_bit(mask, at) == can_eat(kitchen, diner, food)
+  } by {
+    sharing.eats_by_slots(kitchen, at, food)
+    prove has_bit(willing, at) != refuses(diner, food, kitchen.foods.all[food])
+    prove every foods in kitchen.foods.choices(food) {
+      every id in foods {
+        id < folded.suited.size and has_bit(folded.suited[id], at) == can_eat(kitchen, diner, id)
+      }
+    }
+  }
+}
+
 // Returns the diners whom the food suits with no substitution at any depth.
 pub fn Folded.suited_unchanged(self, kitchen: Kitchen, food: FoodId) -> Group {
-  var mask = groups.first(kitchen.diners.size) & ~@refusers[food], is_substitute = false
-  for option in kitchen.foods.options_of(food) {
-    mask &= @unchanged[option.food()] | groups.all_if(is_substitute)
+  proved require @is_ready_for(kitchen, food)
+  claim can_share(kitchen, result, food)
+  claim kitchen.foods.is_recipe(food) or has_eaters(kitchen, food, result)
+
+  willing = groups.first(kitchen.diners.size) & ~@refusers[food]
+  mask = narrowed_by_first_options(willing, kitchen.foods.options_of(food), @unchanged)
+  proof {
+    groups.has_each(willing, mask)
+    sharing.shares_by_masks(kitchen, @unchanged, mask, food)
+    if not kitchen.foods.is_recipe(food) {
+      prove is_in_order(kitchen.foods, kitchen.inner, food)
+      prove every option in kitchen.foods.stored(food) {
+        @knows(kitchen, option.food())
+          and has_eaters(kitchen, option.food(), @unchanged[option.food()])
+      }
+
+      prove every at, diner in kitchen.diners {
+        if can_eat(kitchen, diner, food) { has_bit(mask, at) }
+      } by {
+        sharing.eats_all_contents(kitchen, at, food)
+        prove has_bit(willing, at)
+      }
+    }
+  }
+
+  mask
+}
+
+inline fn narrowed_by_first_options(diners: Group, options: [Option], masks: [Group]) -> Group {
+  claim groups.has_all(diners, result) and can_fill_all(masks, packing.slots_in(options), result)
+  claim every diner in 0..64 {
+    if has_bit(diners, diner) and every option in options {
+      option.food() < masks.size and has_bit(masks[option.food()], diner)
+    } {
+      has_bit(result, diner)
+    }
+  }
+
+  var mask = diners, is_substitute = false
+  for at, option in options {
+    invariant can_fill_all(masks, ended_slots(options, at), mask)
+    invariant if is_substitute { can_fill(masks, open_slot(options, at), mask) }
+
+    mask &= masks[option.food()] | groups.all_if(is_substitute)
+    prove can_fill_all(masks, ended_slots(options, at), mask)
+    prove can_fill(masks, open_slot(options, at) + [option.food()], mask)
     is_substitute = not option.is_last()
   }
 

@@ -14,6 +14,12 @@ pub inline fn has(group: Group, diner: Int) -> Bool { group & only(diner) != 0 }
 
 pub inline fn has_all(group: Group, others: Group) -> Bool { others & ~group == 0 }
 
+pub proof fn has_each(group: Group, others: Group) {
+  claim has_all(group, others) == every diner in 0..64 {
+    if has_bit(others, diner) { has_bit(group, diner) }
+  }
+}
+
 // Returns all 64 diners or none, without a branch.
 pub inline fn all_if(condition: Bool) -> Group { u64(0) -% u64(Int(condition)) }
 
@@ -51,6 +57,12 @@ pub fn members(group: Group) -> List<Int> {
 
 // Returns the position of a group that has all of `diners`.
 pub simd fn find_superset(candidates: [Group], diners: Group) -> Int? {
+  claim if result is some(at) {
+    0 <= at < candidates.size and has_all(candidates[at], diners)
+  }
+
+  claim every at in 0..(result else candidates.size) { not has_all(candidates[at], diners) }
+
   for at, group in candidates {
     if has_all(group, diners) { return at }
   }

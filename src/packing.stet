@@ -47,3 +47,11 @@ pub proof fn slots_have_options(options: [Option], count: Int) {
 
   if 0 < count <= options.size { slots_have_options(options, count - 1) }
 }
+
+pub proof fn each_is_a_slot(options: [Option], count: Int) {
+  require 0 <= count <= options.size, every option in options { option.is_last() }
+  claim ended_slots(options, count).size == count
+  claim every at in 0..count { ended_slots(options, count)[at] == [options[at].food()] }
+
+  if count > 0 { each_is_a_slot(options, count - 1) }
+}

@@ -1,7 +1,8 @@
 // The spec's rules about who may be served what, in its own terms and with no folding. Only claims
 // use them.
 import ./dishes { Dish, Part }
-import ./kitchen { Diner, Food, FoodId, Kitchen, is_in_order, nothing }
+import ./groups { Group }
+import ./kitchen { Diner, Food, FoodId, Kitchen, nothing }
 
 // True if the diner excludes this very food, or has an allergy and can't know what's in it.
 pub spec fn refuses(diner: Diner, id: FoodId, food: Food) -> Bool {
@@ -59,9 +60,28 @@ pub spec fn can_eat(kitchen: Kitchen, diner: Diner, id: FoodId) -> Bool {
     }
 }
 
-pub proof fn anyone_can_eat_nothing(kitchen: Kitchen) {
-  claim every diner in kitchen.diners { can_eat(kitchen, diner, nothing) }
+// True if everyone in the party is a diner, and none of them refuses this very food.
+pub spec fn accepts(kitchen: Kitchen, party: Group, id: FoodId) -> Bool {
+  id < kitchen.foods.all.size and every at in 0..64 {
+    if has_bit(party, at) {
+      at < kitchen.diners.size and not refuses(kitchen.diners[at], id, kitchen.foods.all[id])
+    }
+  }
+}
 
-  prove is_in_order(kitchen.foods, kitchen.inner, nothing)
-  prove kitchen.foods.stored(nothing).size == 0
+// True if there's one way to make the food that suits the whole party.
+pub spec fn can_share(kitchen: Kitchen, party: Group, id: FoodId) -> Bool {
+  opaque
+
+  decreases id
+
+  accepts(kitchen, party, id) and every slot in kitchen.foods.choices(id) {
+    any option in slot {
+      option == nothing or (option < id and can_share(kitchen, party, option))
+    }
+  }
+}
+
+pub spec fn can_share_any(kitchen: Kitchen, party: Group, recipes: [FoodId]) -> Bool {
+  any id in recipes { can_share(kitchen, party, id) }
 }
