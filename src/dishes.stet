@@ -1,8 +1,9 @@
 // Chooses a recipe and its substitutions for a party of diners who are to share one dish.
 import ./folding { Folded, Recipes }
 import ./groups { Group }
-import ./kitchen { FoodId, Kitchen, Slot }
-import ./safety { has_part, is_allowed, is_safe, is_whole }
+import ./kitchen { FoodId, Kitchen }
+import ./safety { can_share, can_share_any, has_part, is_allowed, is_safe, is_whole }
+import ./sharing
 import ./tailor { Tailor }
 
 // A food that's in a dish, and what fills each of its slots. A pick is none if it's left out.
@@ -14,7 +15,8 @@ pub data Dish { recipe: FoodId, parts: List<Part>, diners: Group }
 // Returns none if no variation of any of the recipes suits the whole party. It prefers the first
 // recipe that needs no change, and then the first that can be changed to suit.
 pub fn cook_for(kitchen: Kitchen, folded: Folded, recipes: Recipes, party: Group) -> Dish? {
-  proved require folding.is_folded(kitchen, folded)
+  proved require folding.is_folded(kitchen, folded), recipes.are_right(kitchen)
+  claim (result is not none) == can_share_any(kitchen, party, recipes.ids)
   claim if result is some(dish) {
     dish.diners == party
       and recipes.ids.has(dish.recipe)
@@ -25,7 +27,13 @@ pub fn cook_for(kitchen: Kitchen, folded: Folded, recipes: Recipes, party: Group
   var tailor = Tailor(kitchen, folded)
   first = try tailor.find(kitchen, folded, recipes, party)
   recipe = first_unchanged(kitchen, folded, recipes, party, first.at) else recipes.ids[first.at]
-  Dish { recipe, parts: parts_of(kitchen, folded.refusers, tailor, recipe, party), diners: party }
+  proof sharing.fewer_can_share(kitchen, first.suits, party, recipes.ids[first.at])
+  parts = parts_of(kitchen, tailor, recipe, party)
+  prove every part in parts { safety.accepts(kitchen, party, part.food) } by {
+    sharing.shares_by_slots(kitchen, party, part.food)
+  }
+
+  Dish { recipe, parts, diners: party }
 }
 
 fn first_unchanged(
@@ -36,30 +44,24 @@ fn first_unchanged(
   from: Size,
 ) -> FoodId? {
   proved require folding.is_folded(kitchen, folded)
-  claim if result is some(id) { recipes.ids.has(id) }
+  claim if result is some(id) { recipes.ids.has(id) and can_share(kitchen, party, id) }
 
   var at = from
   loop {
     at += try groups.find_superset(recipes.suited[at..], party)
     id = recipes.ids[at]
-    if groups.has_all(folded.suited_unchanged(kitchen, id), party) { return id }
+    unchanged = folded.suited_unchanged(kitchen, id)
+    proof sharing.fewer_can_share(kitchen, unchanged, party, id)
+    if groups.has_all(unchanged, party) { return id }
     at += 1
   }
 }
 
-// Fills each slot with its first option that can be made to suit the party. The tailor's masks
-// aren't trusted: each part is checked against the diners' own restrictions.
-fn parts_of(
-  kitchen: Kitchen,
-  refusers: [Group],
-  tailor: Tailor,
-  recipe: FoodId,
-  party: Group,
-) -> List<Part> {
+// Fills each slot with its first option that can be made to suit the party.
+fn parts_of(kitchen: Kitchen, tailor: Tailor, recipe: FoodId, party: Group) -> List<Part> {
+  proved require tailor.is_fitted(kitchen, party), can_share(kitchen, party, recipe)
   claim is_whole(kitchen, recipe, result)
-  claim every part in result {
-    part.food < refusers.size and refusers[part.food] & party == 0
-  }
+  claim every part in result { can_share(kitchen, party, part.food) }
 
   var parts = List<Part>(), is_used = List.filled(recipe + 1, false)
   is_used[recipe] = true
@@ -70,8 +72,9 @@ fn parts_of(
     }
 
     invariant every part in parts { is_allowed(kitchen, part) }
-    invariant every part in parts {
-      part.food < refusers.size and refusers[part.food] & party == 0
+    invariant every part in parts { can_share(kitchen, party, part.food) }
+    invariant every id, used in is_used {
+      if used { can_share(kitchen, party, id) }
     }
 
     invariant every part in parts {
@@ -81,7 +84,6 @@ fn parts_of(
     }
 
     if not is_used[food] { continue }
-    if refusers[food] & party != 0 { panic("nobody in the party refuses a part") }
     part = fill(kitchen, tailor, food, party)
     for pick in part.picks {
       if pick is some(used) { is_used[used] = true }
@@ -94,26 +96,16 @@ fn parts_of(
 }
 
 fn fill(kitchen: Kitchen, tailor: Tailor, food: FoodId, party: Group) -> Part {
+  proved require tailor.is_fitted(kitchen, party), can_share(kitchen, party, food)
   claim result.food == food and is_allowed(kitchen, result)
   claim every pick in result.picks {
-    if pick is some(id) { id < food }
+    if pick is some(id) { id < food and can_share(kitchen, party, id) }
   }
 
-  if food >= kitchen.foods.all.size { panic("the food is in the kitchen") }
-  Part { food, picks: kitchen.foods.slots(food).map(slot => pick_for(slot, tailor, food, party)) }
-}
-
-fn pick_for(slot: Slot, tailor: Tailor, food: FoodId, party: Group) -> FoodId? {
-  claim if result is some(id) { slot.options.has(id) } else { slot.is_optional }
-  claim if result is some(id) { id < food }
-
-  pick = slot.options.first_where(id => tailor.suits(id, party))
-  match pick {
-    some(id) => if id >= food { panic("a food comes after all that can go into it") }
-    none => if not slot.is_optional { panic("every slot that's needed can be filled") }
-  }
-
-  pick
+  proof sharing.options_come_first(kitchen, food)
+  proof sharing.shares_by_slots(kitchen, party, food)
+  slots = kitchen.foods.slots(food)
+  Part { food, picks: slots.map(slot => slot.options.first_where(id => tailor.suits(id, party))) }
 }
 
 // A dish has one portion for each of its diners, and a container for each of their households.

@@ -14,6 +14,15 @@ pub inline fn has(group: Group, diner: Int) -> Bool { group & only(diner) != 0 }
 
 pub inline fn has_all(group: Group, others: Group) -> Bool { others & ~group == 0 }
 
+pub spec fn joined(party: Group, diner: Int) -> Group {
+  if 0 <= diner < 64 { party | only(diner) } else { party }
+}
+
+pub proof fn has_joined(group: Group, party: Group, diner: Int) {
+  require 0 <= diner < 64
+  claim has_all(group, joined(party, diner)) == (has_all(group, party) and has_bit(group, diner))
+}
+
 pub proof fn has_each(group: Group, others: Group) {
   claim has_all(group, others) == every diner in 0..64 {
     if has_bit(others, diner) { has_bit(group, diner) }

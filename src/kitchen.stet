@@ -100,7 +100,7 @@ pub spec fn Foods.choices(self, id: Int) -> [[FoodId]] { slots_in(@stored(id)) }
 
 // True if the slot offers just these foods, in this order.
 pub spec fn Slot.offers(self, foods: [FoodId]) -> Bool {
-  @options == foods.filter(food => food != nothing) and @is_optional == (foods.last() == nothing)
+  @options == foods.filter(food => food != nothing) and @is_optional == foods.has(nothing)
 }
 
 // Unpacks a food's options, for code that looks at only a few foods.
@@ -108,16 +108,18 @@ pub fn Foods.slots(self, id: FoodId) -> List<Slot> {
   claim id < @all.size and result.size == @choices(id).size
   claim every at, slot in result { slot.offers(@choices(id)[at]) }
 
-  var slots = List<Slot>(), options = List<FoodId>()
+  var slots = List<Slot>(), options = List<FoodId>(), is_optional = false
   for at, option in @options_of(id) {
     spec ended = ended_slots(@stored(id), at)
 
     invariant options == open_slot(@stored(id), at).filter(food => food != nothing)
+    invariant is_optional == open_slot(@stored(id), at).has(nothing)
     invariant slots.size == ended.size and every nth, slot in slots { slot.offers(ended[nth]) }
 
-    is_optional = option.food() == nothing
-    if not is_optional { options.push(option.food()) }
-    if option.is_last() { slots.push(Slot { options: options.take(), is_optional }) }
+    if option.food() == nothing { is_optional = true } else { options.push(option.food()) }
+    if option.is_last() {
+      slots.push(Slot { options: options.take(), is_optional: replace(edit is_optional, false) })
+    }
   }
 
   slots

@@ -12,7 +12,7 @@ import ./widest { Stock }
 // The groups may overlap. Together they hold everyone whom any variation suits. `work` is the
 // budget for the whole search.
 pub fn divide(kitchen: Kitchen, folded: Folded, recipes: Recipes, work: Size) -> Cover {
-  proved require folding.is_folded(kitchen, folded)
+  proved require folding.is_folded(kitchen, folded), recipes.are_right(kitchen)
 
   feedable = groups.union(recipes.suited)
   var fitted = first_fit(kitchen, folded, recipes, groups.members(feedable))
@@ -49,14 +49,20 @@ fn search(take listed: List<Group>, fitted: [Group], work: Size) -> Cover {
 // Fills one party at a time, with each diner in `order` who still fits. It never has to list the
 // variations. Some variation has to suit each of the diners.
 fn first_fit(kitchen: Kitchen, folded: Folded, recipes: Recipes, order: [Int]) -> List<Group> {
+  proved require folding.is_folded(kitchen, folded), recipes.are_right(kitchen)
+
   var parties = List<Group>(), left = groups.union(order.map(diner => groups.only(diner)))
   var tailor = Tailor(kitchen, folded)
   while left != 0 {
+    invariant tailor.is_for(kitchen)
+
     // At first nearly anyone fits, and it's enough to find one variation that has them. Once
     // someone doesn't, it's quicker to rule out all such diners together. The recipes before the
     // last one that was found can't fit a larger party.
     var party: Group = 0, can_join = left, fit = Fit { at: 0, suits: 0 }, is_tight = false
     for diner in order {
+      invariant tailor.is_for(kitchen)
+
       if not groups.has(can_join, diner) { continue }
       larger = party | groups.only(diner)
       if is_tight or groups.has(fit.suits, diner) {
@@ -88,6 +94,8 @@ fn refit(
   edit parties: List<Group>,
   work: Size,
 ) {
+  proved require folding.is_folded(kitchen, folded), recipes.are_right(kitchen)
+
   cost = fold_cost(kitchen)
   var rng = random.new(0), budget = Budget { left: work }
   while parties.size > 2 {

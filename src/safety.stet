@@ -44,7 +44,7 @@ pub spec fn is_allowed(kitchen: Kitchen, part: Part) -> Bool {
 }
 
 pub spec fn may_fill(slot: [FoodId], pick: FoodId?) -> Bool {
-  if pick is some(food) { food != nothing and slot.has(food) } else { slot.last() == nothing }
+  if pick is some(food) { food != nothing and slot.has(food) } else { slot.has(nothing) }
 }
 
 // True if there's some way to make the food that has nothing in it that the diner refuses.
