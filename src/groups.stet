@@ -14,6 +14,11 @@ pub inline fn has(group: Group, diner: Int) -> Bool { group & only(diner) != 0 }
 
 pub inline fn has_all(group: Group, others: Group) -> Bool { others & ~group == 0 }
 
+// True if one of the candidates has the whole group.
+pub spec fn is_inside(candidates: [Group], group: Group) -> Bool {
+  any candidate in candidates { has_all(candidate, group) }
+}
+
 pub spec fn joined(party: Group, diner: Int) -> Group {
   if 0 <= diner < 64 { party | only(diner) } else { party }
 }
