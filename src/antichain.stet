@@ -5,39 +5,123 @@ import ./budget { Budget }
 import ./groups { Group }
 import ./sieve { Sieve }
 
+part proofs/sorting
+
+pub spec fn have_same_groups(a: [Group], b: [Group]) -> Bool {
+  (every group in a { b.has(group) }) and every group in b { a.has(group) }
+}
+
+pub spec fn is_widest_first(listed: [Group]) -> Bool {
+  every later in 0..listed.size {
+    every earlier in 0..later { listed[earlier].count_ones() >= listed[later].count_ones() }
+  }
+}
+
 // Copies the groups into `sorted`, widest first.
 pub simd fn sort_widest_first(unsorted: [Group], edit sorted: [Group]) {
   require sorted.size == unsorted.size
+  claim have_same_groups(unsorted, sorted) and is_widest_first(sorted)
 
-  if unsorted.size <= 32 { return sort_few(unsorted, edit sorted) }
-  var starts = [0; 65]
-  count_widths(unsorted, edit starts)
-  to_starts(edit starts)
-  place_by_width(unsorted, edit starts, edit sorted)
+  if unsorted.size <= 32 {
+    sort_few(unsorted, edit sorted)
+  } else {
+    var starts = [0; 65]
+    count_widths(unsorted, edit starts, proof_only([]))
+    to_starts(edit starts, proof_only(unsorted))
+    place_by_width(unsorted, edit starts, edit sorted, proof_only([]), proof_only(unsorted))
+  }
+
+  proof placed_is_sorted(unsorted, sorted)
 }
 
 // Sorts the lists' groups as if they were one list, and leaves room for `drop_contained` after
 // them.
 pub simd fn merge_widest_first(lists: [List<Group>]) -> List<Group> {
+  claim result.size >= spare
+  claim every group in result[..result.size - spare] {
+    any list in lists { list.has(group) }
+  }
+
+  claim every list in lists {
+    every group in list { result[..result.size - spare].has(group) }
+  }
+
+  spec whole = end_to_end(lists, lists.size)
   var starts = [0; 65], sorted = List<Group>.filled(lists.sum(list => list.size) + spare, 0)
-  for list in lists { count_widths(list, edit starts) }
-  to_starts(edit starts)
-  for list in lists { place_by_width(list, edit starts, edit sorted) }
+  proof end_to_end_has_all(lists, lists.size)
+  for at, list in lists {
+    invariant are_counted(starts, end_to_end(lists, at))
+
+    count_widths(list, edit starts, proof_only(end_to_end(lists, at)))
+  }
+
+  to_starts(edit starts, proof_only(whole))
+  for at, list in lists {
+    invariant sorted.size == whole.size + spare
+    invariant is_placing(whole, end_to_end(lists, at), starts, sorted)
+
+    proof end_to_end_grows(lists, at + 1, lists.size)
+    place_by_width(
+      list,
+      edit starts,
+      edit sorted,
+      proof_only(end_to_end(lists, at)),
+      proof_only(whole),
+    )
+  }
+
+  proof placed_is_sorted(whole, sorted)
   sorted
 }
 
-inline fn count_widths(unsorted: [Group], edit counts: [Int; 65]) {
-  for group in unsorted { counts[group.count_ones()] += 1 }
+// `earlier` is the groups that have been counted already.
+inline fn count_widths(unsorted: [Group], edit counts: [Int; 65], earlier: ProofOnly<List<Group>>) {
+  proved require are_counted(counts, earlier)
+  claim are_counted(counts, earlier + unsorted)
+
+  for at, group in unsorted {
+    invariant are_counted(counts, earlier + unsorted[..at])
+
+    counts[group.count_ones()] += 1
+  }
 }
 
-inline fn to_starts(edit counts: [Int; 65]) {
+inline fn to_starts(edit counts: [Int; 65], whole: ProofOnly<List<Group>>) {
+  proved require are_counted(counts, whole)
+  claim every width in 0..65 { counts[width] == wider_than(whole, width) }
+
   var start = 0
-  for width in reverse 0..65 { start += replace(edit counts[width], start) }
+  for width in reverse 0..65 {
+    invariant start == wider_than(whole, width - 1)
+    invariant every other in 0..65 {
+      counts[other]
+        == if other < width { as_wide_as(whole, other) } else { wider_than(whole, other) }
+    }
+
+    proof one_width_less(whole, width)
+    start += replace(edit counts[width], start)
+  }
 }
 
-inline fn place_by_width(unsorted: [Group], edit starts: [Int; 65], edit sorted: [Group]) {
-  for group in unsorted {
+inline fn place_by_width(
+  unsorted: [Group],
+  edit starts: [Int; 65],
+  edit sorted: [Group],
+  earlier: ProofOnly<List<Group>>,
+  whole: ProofOnly<List<Group>>,
+) {
+  proved require (earlier + unsorted).is_prefix_of(whole),
+    is_placing(whole, earlier, starts, sorted)
+  claim is_placing(whole, earlier + unsorted, starts, sorted)
+
+  prove earlier == whole[..earlier.size]
+    and earlier + unsorted == whole[..earlier.size + unsorted.size]
+  for nth, group in unsorted {
+    invariant is_placing(whole, whole[..earlier.size + nth], starts, sorted)
+
     at = starts[group.count_ones()]
+    prove group == whole[earlier.size + nth]
+    proof next_place(whole, earlier.size + nth)
     starts[group.count_ones()] = at + 1
     sorted[at] = group
   }
@@ -46,17 +130,43 @@ inline fn place_by_width(unsorted: [Group], edit starts: [Int; 65], edit sorted:
 // A group's place is the number of groups that go before it, and all are counted side by side.
 inline fn sort_few(unsorted: [Group], edit sorted: [Group]) {
   require unsorted.size <= 32
+  claim are_placed(unsorted, unsorted.size, sorted)
+
+  places = places_of_few(unsorted)
+  for at, group in unsorted {
+    invariant are_placed(unsorted, at, sorted)
+
+    proof next_place(unsorted, at)
+    sorted[Int(places[at])] = group
+  }
+}
+
+inline fn places_of_few(unsorted: [Group]) -> [i16; 32] {
+  require unsorted.size <= 32
+  claim every at in 0..unsorted.size { result[at] == place_of(unsorted, at) }
 
   var keys = [i16(0); 32], places = [i16(0); 32]
   for at, group in unsorted { keys[at] = i16(32 * group.count_ones() - at) }
+  prove every at, group in unsorted { keys[at] == 32 * width_of(group) - at }
   for at in 0..unsorted.size {
+    invariant every lane in 0..unsorted.size { places[lane] == ahead_of(unsorted, lane, at) }
+
     key = keys[at]
+    spec before = places
     for lane in 0..32 {
+      invariant every other in 0..32 {
+        places[other] == before[other] +% if other < lane and key > keys[other] { 1 } else { 0 }
+      }
+
       places[lane] = places[lane] +% if key > keys[lane] { 1 } else { 0 }
     }
   }
 
-  for at, group in unsorted { sorted[Int(places[at])] = group }
+  prove every at in 0..unsorted.size { places[at] == place_of(unsorted, at) } by {
+    all_ahead(unsorted, at)
+  }
+
+  places
 }
 
 // How many items `drop_contained` may overwrite after those that it's given.
