@@ -268,16 +268,14 @@ simd fn uncontained_in_class(listed: [Group], rare: Group, class: Int) -> List<G
 
 // Returns the groups that aren't empty, have none of `excluded`, and are in no earlier one.
 simd fn uncontained(listed: [Group], excluded: Group) -> List<Group> {
-  var contenders = List<Contender>(), kept = List<Group>(), block = Sieve(), next = 0
-  most = listed.count(group => group & excluded == 0)
-  contenders.reserve_exact(most)
-  kept.reserve_exact(most)
-  groups.each_where(
+  var contenders = groups.collect_where(
     listed,
     group => (group & excluded == 0) & (group != 0),
-    at => { contenders.push(Contender { group: listed[at], at }) },
+    at => Contender { group: listed[at], at },
   )
 
+  var kept = List<Group>(), block = Sieve(), next = 0
+  kept.reserve_exact(contenders.size)
   for start in 0..listed.size by sieve.capacity {
     if next == contenders.size { break }
     end = min(start + sieve.capacity, listed.size)

@@ -142,10 +142,11 @@ fn rarest_diner(candidates: [Group], left: Group) -> Int {
 // Returns the candidates that have the diner, most valuable first. They're also moved to the end of
 // `candidates`, in the order that popping gives them.
 fn line_up_branches(edit candidates: List<Group>, diner: Int, prices: Prices) -> List<Group> {
-  var branches = groups.select(candidates, group => groups.has(group, diner))
+  alone = groups.only(diner)
+  var branches = groups.select(candidates, group => group & alone != 0)
   values = prices.values()
   branches.sort_by_int(group => turn_of(group, values))
-  candidates.retain(group => not groups.has(group, diner))
+  candidates.retain(group => group & alone == 0)
   for branch in reverse branches { candidates.push(branch) }
   branches
 }

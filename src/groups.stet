@@ -64,9 +64,52 @@ pub inline fn each_member(group: Group, visit: fn(Int)) {
 }
 
 pub fn members(group: Group) -> List<Int> {
+  claim result == members_below(group, 64)
+
   var diners = List<Int>()
-  each_member(group, diner => diners.push(diner))
+  collect_members(group, diner => diner, edit diners)
   diners
+}
+
+pub spec fn members_below(group: Group, end: Size) -> [Size] {
+  claim every diner in result { 0 <= diner < end and has_bit(group, diner) }
+  claim every diner in 0..end {
+    if has_bit(group, diner) { result.has(diner) }
+  }
+
+  claim every later in 0..result.size {
+    every earlier in 0..later { result[earlier] < result[later] }
+  }
+
+  if end <= 0 { return [] }
+  members_below(group, end - 1) + if has_bit(group, end - 1) { [end - 1] } else { [] }
+}
+
+// Pushes something for each member in turn.
+inline fn collect_members<T>(group: Group, make: fn(Int) -> T, edit found: List<T>) {
+  claim identical(found, old found + members_below(group, 64).map(diner => make(diner)))
+
+  spec before = found
+  spec var done = 0
+  var left = group
+  while left != 0 {
+    invariant 0 <= done <= 64 and left == group & ~first(done)
+    invariant identical(found, before + members_below(group, done).map(diner => make(diner)))
+
+    proof skips_to_next(group, done, left.trailing_zeros())
+    prove members_below(group, left.trailing_zeros() + 1)
+      == members_below(group, done) + [left.trailing_zeros()]
+    spec done = left.trailing_zeros() + 1
+    found.push(make(left.trailing_zeros()))
+    left &= left - 1
+  }
+
+  proof skips_to_next(group, done, 64)
+}
+
+proof fn skips_to_next(group: Group, from: Size, to: Size) {
+  require from <= to, every diner in from..to { not has_bit(group, diner) }
+  claim members_below(group, to) == members_below(group, from)
 }
 
 // Returns the position of a group that has all of `diners`.
@@ -91,27 +134,102 @@ pub simd fn widest_within(candidates: [Group], diners: Group) -> Int {
   widest
 }
 
-// Visits the position of each wanted group. The tests are made 64 at a time, so they needn't be
-// predictable.
-pub inline fn each_where(candidates: [Group], is_wanted: fn(Group) -> Bool, visit: fn(Size)) {
-  var at = 0
+// The positions, before `end`, of the wanted groups.
+pub spec fn positions_where(
+  candidates: [Group],
+  is_wanted: fn(Group) -> Bool,
+  end: Size,
+) -> [Size] {
+  claim every at in result {
+    0 <= at < min(end, candidates.size) and is_wanted(candidates[at])
+  }
+
+  claim every at in 0..min(end, candidates.size) {
+    if is_wanted(candidates[at]) { result.has(at) }
+  }
+
+  claim every later in 0..result.size {
+    every earlier in 0..later { result[earlier] < result[later] }
+  }
+
+  if end <= 0 { return [] }
+  is_last_wanted = end <= candidates.size and is_wanted(candidates[end - 1])
+  positions_where(candidates, is_wanted, end - 1) + if is_last_wanted { [end - 1] } else { [] }
+}
+
+// Returns what `make` gives for the position of each wanted group. The tests are made 64 at a time,
+// so they needn't be predictable.
+pub inline fn collect_where<T>(
+  candidates: [Group],
+  is_wanted: fn(Group) -> Bool,
+  make: fn(Size) -> T,
+) -> List<T> {
+  claim identical(
+    result,
+    positions_where(candidates, is_wanted, candidates.size).map(at => make(at)),
+  )
+
+  var found = List<T>(), at = 0
+  found.reserve_exact(candidates.count(is_wanted))
   while at + 64 <= candidates.size {
+    invariant identical(found, positions_where(candidates, is_wanted, at).map(done => make(done)))
+
     block = candidates[at..at + 64]
-    each_member(masks.bitmask_x64(lane => is_wanted(block[lane])), lane => visit(at + lane))
+    wanted = masks.bitmask_x64(lane => is_wanted(block[lane]))
+    proof positions_in_block(candidates, is_wanted, at, wanted, 64)
+    collect_members(wanted, lane => make(at + lane), edit found)
     at += 64
   }
 
   for later in at..candidates.size {
-    if is_wanted(candidates[later]) { visit(later) }
+    invariant identical(
+      found,
+      positions_where(candidates, is_wanted, later).map(done => make(done)),
+    )
+
+    if is_wanted(candidates[later]) { found.push(make(later)) }
+  }
+
+  found
+}
+
+proof fn positions_in_block(
+  candidates: [Group],
+  is_wanted: fn(Group) -> Bool,
+  at: Int,
+  wanted: Group,
+  count: Int,
+) {
+  require 0 <= at, 0 <= count, at + count <= candidates.size
+  require every lane in 0..count { has_bit(wanted, lane) == is_wanted(candidates[at + lane]) }
+  claim positions_where(candidates, is_wanted, at + count)
+    == positions_where(candidates, is_wanted, at)
+      + members_below(wanted, count).map(lane => at + lane)
+
+  if count > 0 {
+    positions_in_block(candidates, is_wanted, at, wanted, count - 1)
   }
 }
 
 // A quicker `filter`.
 pub inline fn select(candidates: [Group], is_wanted: fn(Group) -> Bool) -> List<Group> {
-  var kept = List<Group>()
-  kept.reserve_exact(candidates.count(is_wanted))
-  each_where(candidates, is_wanted, at => kept.push(candidates[at]))
-  kept
+  claim result == candidates.filter(is_wanted)
+
+  proof positions_give_filter(candidates, is_wanted, candidates.size)
+  collect_where(candidates, is_wanted, at => candidates[at])
+}
+
+proof fn positions_give_filter(candidates: [Group], is_wanted: fn(Group) -> Bool, end: Int) {
+  require 0 <= end <= candidates.size
+  claim positions_where(candidates, is_wanted, end).map(at => candidates[at])
+    == candidates[..end].filter(is_wanted)
+
+  if end == 0 { return }
+  positions_give_filter(candidates, is_wanted, end - 1)
+  prove candidates[..end] == candidates[..end - 1] + [candidates[end - 1]]
+  prove candidates[..end].filter(is_wanted)
+    == candidates[..end - 1].filter(is_wanted) + [candidates[end - 1]].filter(is_wanted)
+  cases is_wanted(candidates[end - 1])
 }
 
 // Returns how many of the groups each diner is in.

@@ -6,7 +6,8 @@ import ./sieve { Sieve }
 // Returns each group with the diner that makes up `left` along with one other. The groups have to
 // be trimmed to `left`.
 pub simd fn with_partners(useful: [Group], left: Group, diner: Int) -> List<Group> {
-  var needs = groups.select(useful, group => groups.has(group, diner)), sorted = copy needs
+  alone = groups.only(diner)
+  var needs = groups.select(useful, group => group & alone != 0), sorted = copy needs
   for edit group in needs { group = left & ~group }
   antichain.sort_widest_first(needs, edit sorted)
 
