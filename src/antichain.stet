@@ -2,10 +2,10 @@
 // since that decides between plans that are equally small.
 import parallel
 import ./budget { Budget }
-import ./groups { Group }
+import ./groups { Group, has_all, is_inside, is_thinned }
 import ./sieve { Sieve }
 
-part proofs/sorting
+part proofs/dropping, proofs/sorting
 
 pub spec fn have_same_groups(a: [Group], b: [Group]) -> Bool {
   (every group in a { b.has(group) }) and every group in b { a.has(group) }
@@ -178,6 +178,10 @@ const few = 256
 // Of the first `count` groups, moves those that no earlier one contains to the front, and returns
 // how many there are.
 pub inline fn drop_contained(edit listed: [Group], count: Int, edit budget: Budget) -> Int {
+  claim if succeeds {
+    0 <= result <= count <= listed.size and is_thinned((old listed)[..count], listed[..result])
+  }
+
   if count <= few {
     budget.spend(10 + count * count / 32)
     return drop_among_few(edit listed, count)
@@ -189,41 +193,87 @@ pub inline fn drop_contained(edit listed: [Group], count: Int, edit budget: Budg
 
 simd fn drop_among_few(edit listed: [Group], count: Int) -> Int {
   require 0 <= count <= listed.size - spare
+  claim 0 <= result <= count and is_thinned((old listed)[..count], listed[..result])
 
   listed[count..count + spare].fill(0)
-  var kept = 0
-  for start in 0..count by 8 {
-    // A lane's `least` becomes 0 if one of the earlier groups leaves none of its diners out.
-    var row = [u64(0); 8]
-    for lane in 0..8 { row[lane] = listed[start + lane] }
-    var least = copy row
-    for earlier in listed[..kept] {
-      for lane in 0..8 { least[lane] = min(least[lane], row[lane] & ~earlier) }
-    }
+  spec padded = listed
+  var kept = 0, start = 0
+  while start < count {
+    invariant start < count + spare and is_compacted(padded, count, listed, start, kept)
 
-    for earlier in 0..7 {
-      others = ~listed[start + earlier]
-      for lane in 0..8 {
-        least[lane] = if lane > earlier {
-          min(least[lane], row[lane] & others)
-        } else {
-          least[lane]
-        }
-      }
+    least = fewest_left_out(listed, kept, start)
+    prove every lane in 0..8 { (least[lane] != 0) == is_first(padded, start + lane) } by {
+      kept_stand_for_earlier(padded, count, listed, start, kept, lane)
     }
 
     for lane in 0..8 {
+      invariant is_compacted(padded, count, listed, start + lane, kept)
+
+      spec before = listed
       listed[kept] = listed[start + lane]
+      proof one_more_compacted(padded, count, before, listed, start + lane, kept)
       kept += Int(least[lane] != 0)
+    }
+
+    start += 8
+  }
+
+  proof firsts_are_thinned(padded[..start])
+  prove every group in padded[..start] { group == 0 or padded[..count].has(group) }
+  prove is_thinned(padded[..count], listed[..kept])
+  kept
+}
+
+// For each of 8 groups, returns 0 if a kept or an earlier one leaves none of its diners out.
+inline fn fewest_left_out(listed: [Group], kept: Int, start: Int) -> [u64; 8] {
+  require 0 <= kept <= listed.size, 0 <= start <= listed.size - 8
+  claim every lane in 0..8 {
+    (result[lane] == 0) == is_dropped(listed, start + lane, kept, start, start + lane)
+  }
+
+  var row = [u64(0); 8]
+  for lane in 0..8 { row[lane] = listed[start + lane] }
+  var least = copy row
+  for at, earlier in listed[..kept] {
+    invariant every lane in 0..8 {
+      (least[lane] == 0) == is_dropped(listed, start + lane, at, start, start)
+    }
+
+    spec before = least
+    for lane in 0..8 { least[lane] = min(least[lane], row[lane] & ~earlier) }
+    prove every lane in 0..8 {
+      (least[lane] == 0) == (before[lane] == 0 or has_all(earlier, listed[start + lane]))
     }
   }
 
-  kept
+  for earlier in 0..7 {
+    invariant every lane in 0..8 {
+      (least[lane] == 0)
+        == is_dropped(listed, start + lane, kept, start, start + min(lane, earlier))
+    }
+
+    spec before = least
+    others = ~listed[start + earlier]
+    for lane in 0..8 {
+      least[lane] = if lane > earlier { min(least[lane], row[lane] & others) } else { least[lane] }
+    }
+
+    prove every lane in 0..8 {
+      (least[lane] == 0)
+        == (before[lane] == 0
+          or (lane > earlier and has_all(listed[start + earlier], listed[start + lane])))
+    }
+  }
+
+  least
 }
 
 // Only a group that has a diner can contain another that does. So the groups are split into classes
 // by the first rare diner that they have, and a class is only compared with that diner's groups.
 fn drop_among_many(edit listed: [Group]) -> Int {
+  claim 0 <= result <= listed.size and is_thinned(old listed, listed[..result])
+
+  proof firsts_are_thinned(listed)
   if listed.size < 3000 {
     kept = uncontained(listed, 0)
     listed[..kept.size].copy_from(kept)
@@ -234,13 +284,56 @@ fn drop_among_many(edit listed: [Group]) -> Int {
   classes = [no_diner] + groups.members(rare)
   found = parallel.map(classes, class => uncontained_in_class(listed, rare, class))
 
-  var class_at = [0; 65], next = [0; 65], kept = 0
-  for at, class in classes { class_at[class] = at }
+  var class_at = [0; 65]
+  for at, class in classes {
+    invariant every done in classes[..at] {
+      0 <= done < 65 and 0 <= class_at[done] < at and classes[class_at[done]] == done
+    }
+
+    class_at[class] = at
+  }
+
+  prove every class in 0..65 {
+    if is_class(rare, class) { classes.has(class) }
+  }
+
+  interleave(edit listed, rare, found, class_at)
+}
+
+// Moves the groups that were found to the front, in the order that they have in the list.
+inline fn interleave(
+  edit listed: [Group],
+  rare: Group,
+  found: [List<Group>],
+  class_at: [Int; 65],
+) -> Int {
+  proved require every class in 0..65 {
+    if is_class(rare, class) {
+      0 <= class_at[class] < found.size
+        and found[class_at[class]] == firsts_in_class(listed, rare, class)
+    }
+  }
+
+  claim 0 <= result <= listed.size and listed[..result] == firsts(old listed, 0, 0)
+
+  spec whole = listed
+  var next = [0; 65], kept = 0
   for at in 0..listed.size {
+    invariant is_compacted(whole, whole.size, listed, at, kept)
+    invariant every class in 0..65 {
+      if is_class(rare, class) {
+        next[class] == firsts_in_class(whole[..at], rare, class).size
+      }
+    }
+
     group = listed[at]
     class = (group & rare).trailing_zeros()
+    proof next_in_class(whole, at, rare, class)
     is_kept = Int(found[class_at[class]].get(next[class]) == group)
+    prove is_kept == Int(is_first(whole, at))
+    spec before = listed
     listed[kept] = group
+    proof one_more_compacted(whole, whole.size, before, listed, at, kept)
     kept += is_kept
     next[class] += is_kept
   }
@@ -261,47 +354,77 @@ fn rarest_diners(listed: [Group], count: Int) -> Group {
 type Contender { group: Group, at: Size }
 
 simd fn uncontained_in_class(listed: [Group], rare: Group, class: Int) -> List<Group> {
+  claim result == firsts_in_class(listed, rare, class)
+
   if class == no_diner { return uncontained(listed, rare) }
   diner = groups.only(class)
+  proof others_contain_none(listed, diner, rare & (diner - 1))
   uncontained(groups.select(listed, group => group & diner != 0), rare & (diner - 1))
 }
 
 // Returns the groups that aren't empty, have none of `excluded`, and are in no earlier one.
 simd fn uncontained(listed: [Group], excluded: Group) -> List<Group> {
+  claim result == firsts(listed, 0, excluded)
+
   var contenders = groups.collect_where(
     listed,
     group => (group & excluded == 0) & (group != 0),
     at => Contender { group: listed[at], at },
   )
 
-  var kept = List<Group>(), block = Sieve(), next = 0
+  var kept = List<Group>(), block = Sieve(), next = 0, start = 0
   kept.reserve_exact(contenders.size)
-  for start in 0..listed.size by sieve.capacity {
-    if next == contenders.size { break }
+  while next < contenders.size {
+    invariant 0 <= start <= listed.size and kept == firsts(listed[..start], 0, excluded)
+    invariant 0 <= next <= contenders.size
+      and are_contenders(listed, excluded, start, start, contenders[next..])
+
     end = min(start + sieve.capacity, listed.size)
     block.load(listed[start..end])
+    spec var done = start
     while contenders.get(next) is some(inside) and inside.at < end {
-      if not block.has_superset(inside.group, sieve.first(inside.at - start)) {
-        kept.push(inside.group)
-      }
+      invariant start <= done <= end and kept == firsts(listed[..done], 0, excluded)
+      invariant 0 <= next <= contenders.size
+        and are_contenders(listed, excluded, start, done, contenders[next..])
 
+      proof next_contender(listed, excluded, start, done, contenders[next..])
+      is_contained = block.has_superset(inside.group, sieve.first(inside.at - start))
+      prove is_contained == is_inside(listed[start..inside.at], inside.group)
+      if not is_contained { kept.push(inside.group) }
+      spec done = inside.at + 1
       next += 1
     }
 
+    proof no_contenders_before(listed, excluded, start, done, end, contenders[next..])
+    spec waiting = contenders[next..]
     left = sift(block, edit contenders[next..])
     contenders.truncate(next + left)
+    proof sifted_are_contenders(listed, excluded, start, end, waiting, contenders[next..])
+    start = end
   }
 
+  proof no_contenders_before(listed, excluded, start, start, listed.size, contenders[next..])
   kept
 }
 
 simd fn sift(block: Sieve, edit contenders: [Contender]) -> Int {
+  proved require are_rising(contenders)
+  claim 0 <= result <= contenders.size
+    and are_sifted(old contenders, contenders[..result], block.held)
+
+  spec whole = contenders
   var kept = 0
   for at in 0..contenders.size {
+    invariant 0 <= kept <= at
+      and every later in at..whole.size { contenders[later] == whole[later] }
+    invariant contenders[..kept]
+      == whole[..at].filter(other => not is_inside(block.held, other.group))
+
     contender = contenders[at]
     contenders[kept] = contender
     kept += Int(not block.has_superset(contender.group, sieve.all))
   }
 
+  prove are_sifted(whole, whole.filter(other => not is_inside(block.held, other.group)), block.held)
   kept
 }

@@ -19,6 +19,12 @@ pub spec fn is_inside(candidates: [Group], group: Group) -> Bool {
   any candidate in candidates { has_all(candidate, group) }
 }
 
+// True if `after` has only groups from `before`, and still has each of those inside one.
+pub spec fn is_thinned(before: [Group], after: [Group]) -> Bool {
+  (every group in after { before.has(group) })
+    and every group in before { group == 0 or is_inside(after, group) }
+}
+
 pub spec fn joined(party: Group, diner: Int) -> Group {
   if 0 <= diner < 64 { party | only(diner) } else { party }
 }
