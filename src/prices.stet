@@ -5,7 +5,10 @@
 // whatever each candidate is worth above one. That holds for any prices that aren't negative, so
 // tuning them only affects speed. They're integers, so that rounding can't cut off a real cover.
 import ./budget { Budget }
+import ./covering { can_cover, is_hopeless }
 import ./groups { Group }
+
+part proofs/prices
 
 // The value that stands for one group.
 const one = 1 << 16
@@ -45,12 +48,21 @@ pub fn Prices.prune(
   rounds: Int,
   edit budget: Budget,
 ) {
+  claim every group in candidates { (old candidates).has(group) }
+  claim if can_cover(old candidates, left, room) { can_cover(candidates, left, room) }
+
+  spec given = candidates
   var trial = self, best = Int.min_value(), stalls = 0, halvings = 0
   for _ in 0..rounds {
+    invariant every group in candidates { given.has(group) }
+    invariant if can_cover(given, left, room) { can_cover(candidates, left, room) }
+
     budget.spend(700 + 7 * candidates.size)
     values = trial.values()
     var bound = values.of(left), uses = [0; 64]
-    for group in candidates {
+    for at, group in candidates {
+      invariant bound == value_of(trial, left) - excess_of(trial, candidates[..at])
+
       excess = values.of(group) - one
       if excess <= 0 { continue }
       bound -= excess
@@ -58,13 +70,17 @@ pub fn Prices.prune(
     }
 
     slack = room * one - bound
+    proof bounds_every_cover(trial, candidates, left, room)
     if slack < 0 {
       candidates.clear()
       return
     }
 
     // Using a group that's worth less than one raises the bound by the difference.
+    spec before = candidates
     if slack < one { candidates.retain(group => one - values.of(group) <= slack) }
+    proof cheap_groups_are_hopeless(trial, before, left, room, slack)
+    proof covering.drop_hopeless(before, candidates, left, room)
     if bound > best {
       best = bound
       self = trial
@@ -94,22 +110,61 @@ fn Prices.adjust(edit self, left: Group, uses: [Int; 64], gain: Int) {
 }
 
 // The value of each pattern of each of a group's 8 bytes, so that a group takes 8 lookups.
-pub type Values { by_byte: [[i32; 256]; 8] }
+pub type Values { by_byte: [[i32; 256]; 8], prices: ProofOnly<Prices> }
+  claim every byte, row in @by_byte { has_values(row, @prices, byte, 8) }
 
 pub simd fn Prices.values(self) -> Values {
+  claim result.prices == self
+
   var by_byte = [[i32(0); 256]; 8]
-  for byte, edit row in by_byte {
-    for bit in 0..8 {
-      price = i32(@by_diner[8 * byte + bit])
-      for lower in 0..1 << bit { row[(1 << bit) + lower] = row[lower] + price }
+  for byte in 0..8 {
+    invariant every other, row in by_byte {
+      has_values(row, self, other, if other < byte { 8 } else { 0 })
     }
+
+    @fill_row(edit by_byte[byte], byte)
   }
 
-  Values { by_byte }
+  Values { by_byte, prices: proof_only(self) }
+}
+
+inline fn Prices.fill_row(self, edit row: [i32; 256], byte: Int) {
+  require 0 <= byte < 8
+  proved require has_values(row, self, byte, 0)
+  claim has_values(row, self, byte, 8)
+
+  for bit in 0..8 {
+    invariant has_values(row, self, byte, bit)
+
+    price = i32(@by_diner[8 * byte + bit])
+    spec before = row
+    for lower in 0..1 << bit {
+      invariant every at in 0..1 << bit { row[at] == before[at] }
+      invariant every at in 1 << bit..(1 << bit) + lower {
+        row[at] == before[at - (1 << bit)] + price
+      }
+
+      row[(1 << bit) + lower] = row[lower] + price
+    }
+
+    prove every pattern in 0..2 << bit {
+      row[pattern] == weight(self, 8 * byte, u64(pattern), bit + 1)
+    } by {
+      one_more_bit(self, 8 * byte, pattern, bit)
+    }
+  }
 }
 
 pub inline fn Values.of(self, group: Group) -> Int {
+  claim result == value_of(@prices, group)
+
   var value = 0
-  for byte in 0..8 { value += @by_byte[byte][(group >> (8 * byte)) & 0xff] }
+  for byte in 0..8 {
+    invariant value == weight(@prices, 0, group, 8 * byte)
+
+    proof weighs_by_bytes(@prices, group, byte, 8)
+    value += @by_byte[byte][(group >> (8 * byte)) & 0xff]
+  }
+
   value
 }
