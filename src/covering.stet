@@ -144,3 +144,40 @@ pub proof fn one_group(candidates: [Group], left: Group) {
 
   if left != 0 { first_group(candidates, left, 1) }
 }
+
+// True if no candidate has more than `widest` of the diners.
+pub spec fn are_within(candidates: [Group], diners: Group, widest: Int) -> Bool {
+  widest >= 0 and every group in candidates { (group & diners).count_ones() <= widest }
+}
+
+proof fn room_holds_everyone(
+  candidates: [Group],
+  diners: Group,
+  widest: Int,
+  left: Group,
+  room: Int,
+) {
+  require are_within(candidates, diners, widest), has_all(diners, left)
+  decreases max(room, 0)
+  claim if can_cover(candidates, left, room) { left.count_ones() <= room * widest }
+
+  if left == 0 or not can_cover(candidates, left, room) { return }
+  first_group(candidates, left, room)
+  if candidates.first_where(other => can_cover(candidates, left & ~other, room - 1))
+      is some(group) {
+    room_holds_everyone(candidates, diners, widest, left & ~group, room - 1)
+    groups.parts_are_narrower(left, group)
+    groups.parts_are_narrower(group & diners, left & group)
+  }
+}
+
+pub proof fn narrow_groups_are_hopeless(candidates: [Group], left: Group, room: Int, widest: Int) {
+  require are_within(candidates, left, widest)
+  claim every group in candidates {
+    (group & left).count_ones() >= left.count_ones() - (room - 1) * widest
+      or is_hopeless(candidates, left, room, group)
+  } by {
+    room_holds_everyone(candidates, left, widest, left & ~group, room - 1)
+    groups.parts_are_narrower(left, group)
+  }
+}

@@ -25,6 +25,20 @@ pub spec fn is_thinned(before: [Group], after: [Group]) -> Bool {
     and every group in before { group == 0 or is_inside(after, group) }
 }
 
+// True if each of the diners is in one of the groups.
+pub spec fn are_seated(all: [Group], diners: Group) -> Bool {
+  every diner in 0..64 {
+    if has_bit(diners, diner) {
+      any group in all { has_bit(group, diner) }
+    }
+  }
+}
+
+pub proof fn parts_are_narrower(group: Group, part: Group) {
+  claim if has_all(group, part) { part.count_ones() <= group.count_ones() }
+  claim group.count_ones() == (group & part).count_ones() + (group & ~part).count_ones()
+}
+
 pub spec fn joined(party: Group, diner: Int) -> Group {
   if 0 <= diner < 64 { party | only(diner) } else { party }
 }
@@ -135,6 +149,8 @@ pub simd fn find_superset(candidates: [Group], diners: Group) -> Int? {
 
 // Returns the most of `diners` that any one group has.
 pub simd fn widest_within(candidates: [Group], diners: Group) -> Int {
+  claim result >= 0 and every group in candidates { (group & diners).count_ones() <= result }
+
   var widest = 0
   for group in candidates { widest = max(widest, (group & diners).count_ones()) }
   widest

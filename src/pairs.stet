@@ -1,33 +1,68 @@
 // The last two levels of the search, for all of a node's branches at once.
 import ./antichain
-import ./groups { Group }
+import ./groups { Group, has_all, is_inside }
 import ./sieve { Sieve }
 
 // Returns each group with the diner that makes up `left` along with one other. The groups have to
 // be trimmed to `left`.
 pub simd fn with_partners(useful: [Group], left: Group, diner: Int) -> List<Group> {
+  proved require every group in useful { has_all(left, group) }
+  claim every group in result { useful.has(group) and is_inside(useful, left & ~group) }
+  claim every group in useful {
+    if has_bit(group, diner) and is_inside(useful, left & ~group) { result.has(group) }
+  }
+
   alone = groups.only(diner)
   var needs = groups.select(useful, group => group & alone != 0), sorted = copy needs
+  spec branches = needs
   for edit group in needs { group = left & ~group }
-  antichain.sort_widest_first(needs, edit sorted)
+  prove every at, group in branches {
+    useful.has(group) and needs[at] == left & ~group and left & ~needs[at] == group
+  }
 
-  // Most branches need more than half of the diners, and few groups have that many.
-  half = left.count_ones() / 2
-  large = sorted.partition_point(need => need.count_ones() > half)
-  var is_met = List.filled(sorted.size, false)
-  mark_contained(
-    sorted[..large],
-    groups.select(useful, group => group.count_ones() > half),
-    edit is_met[..large],
-  )
-  mark_contained(sorted[large..], useful, edit is_met[large..])
+  antichain.sort_widest_first(needs, edit sorted)
+  prove every need in sorted { useful.has(left & ~need) }
+  prove every group in useful {
+    if has_bit(group, diner) { sorted.has(left & ~group) }
+  }
+
+  is_met = are_met(sorted, useful, left.count_ones() / 2)
 
   var found = List<Group>()
   for at, need in sorted {
+    invariant every group in found { useful.has(group) and is_inside(useful, left & ~group) }
+    invariant every done in 0..at {
+      if is_met[done] { found.has(left & ~sorted[done]) }
+    }
+
     if is_met[at] { found.push(left & ~need) }
   }
 
+  prove every group in useful { left & ~(left & ~group) == group }
   found
+}
+
+// Most branches need more than half of the diners, and few groups have that many.
+inline fn are_met(needs: [Group], useful: [Group], half: Int) -> List<Bool> {
+  proved require antichain.is_widest_first(needs)
+  claim result.size == needs.size
+    and every at, need in needs { result[at] == is_inside(useful, need) }
+
+  large = needs.partition_point(need => need.count_ones() > half)
+  wide = groups.select(useful, group => group.count_ones() > half)
+  prove every at in 0..large { is_inside(wide, needs[at]) == is_inside(useful, needs[at]) } by {
+    prove needs[at].count_ones() > half
+    prove every group in useful {
+      if has_all(group, needs[at]) { wide.has(group) }
+    } by {
+      groups.parts_are_narrower(group, needs[at])
+    }
+  }
+
+  var is_met = List.filled(needs.size, false)
+  mark_contained(needs[..large], wide, edit is_met[..large])
+  mark_contained(needs[large..], useful, edit is_met[large..])
+  is_met
 }
 
 // With fewer needs than this, looking through a block for each is quicker than loading a sieve.
@@ -35,22 +70,49 @@ const worth_a_sieve = 24
 
 // Marks each need that one of the candidates contains. The needs are sorted widest first.
 simd fn mark_contained(needs: [Group], candidates: [Group], edit is_met: [Bool]) {
-  if needs.is_empty() { return }
-  var loaded: Sieve? = none
-  for block in candidates.chunks(sieve.capacity) {
-    widest = groups.widest_within(block, u64.max_value())
-    first = needs.partition_point(need => need.count_ones() > widest)
-    if needs.size - first < worth_a_sieve {
-      for at in first..needs.size {
-        is_met[at] |= groups.find_superset(block, needs[at]) is not none
-      }
+  proved require antichain.is_widest_first(needs), is_met.size == needs.size
+  claim every at, need in needs {
+    is_met[at] == ((old is_met)[at] or is_inside(candidates, need))
+  }
 
-      continue
+  if needs.is_empty() { return }
+  spec given = is_met
+  var loaded: Sieve? = none
+  var start = 0
+  while start < candidates.size {
+    invariant 0 <= start <= candidates.size
+    invariant every at, need in needs {
+      is_met[at] == (given[at] or is_inside(candidates[..start], need))
     }
 
-    if loaded is none { loaded = Sieve() }
-    edit table = loaded else panic("it was just made")
-    table.load(block)
-    for at in first..needs.size { is_met[at] |= table.has_superset(needs[at], sieve.all) }
+    end = min(start + sieve.capacity, candidates.size)
+    mark_in_block(needs, candidates[start..end], edit loaded, edit is_met)
+    start = end
   }
+}
+
+inline fn mark_in_block(needs: [Group], block: [Group], edit loaded: Sieve?, edit is_met: [Bool]) {
+  proved require antichain.is_widest_first(needs), is_met.size == needs.size
+  claim every at, need in needs { is_met[at] == ((old is_met)[at] or is_inside(block, need)) }
+
+  widest = groups.widest_within(block, u64.max_value())
+  first = needs.partition_point(need => need.count_ones() > widest)
+  prove every at in 0..first {
+    every group in block { not has_all(group, needs[at]) }
+  } by {
+    groups.parts_are_narrower(group, needs[at])
+  }
+
+  if needs.size - first < worth_a_sieve {
+    for at in first..needs.size {
+      is_met[at] |= groups.find_superset(block, needs[at]) is not none
+    }
+
+    return
+  }
+
+  if loaded is none { loaded = Sieve() }
+  edit table = loaded else panic("it was just made")
+  table.load(block)
+  for at in first..needs.size { is_met[at] |= table.has_superset(needs[at], sieve.all) }
 }
