@@ -78,6 +78,8 @@ pub fn union(all: [Group]) -> Group {
 pub inline fn each_member(group: Group, visit: fn(Int)) {
   var left = group
   while left != 0 {
+    invariant has_all(group, left)
+
     visit(left.trailing_zeros())
     left &= left - 1  // This clears the lowest bit that's set.
   }

@@ -64,6 +64,17 @@ pub proof fn shares_by_slots(kitchen: Kitchen, party: Group, id: FoodId) {
   prove if accepts(kitchen, party, id) { can_share(kitchen, party, nothing) }
 }
 
+pub proof fn anyone_can_share_nothing(kitchen: Kitchen, party: Group) {
+  require every at in 0..64 {
+    if has_bit(party, at) { at < kitchen.diners.size }
+  }
+
+  claim can_share(kitchen, party, nothing)
+
+  nothing_is_empty(kitchen)
+  shares_by_slots(kitchen, party, nothing)
+}
+
 pub proof fn fewer_can_share(kitchen: Kitchen, party: Group, fewer: Group, id: FoodId) {
   decreases id
   claim if can_share(kitchen, party, id) and has_all(party, fewer) { can_share(kitchen, fewer, id) }
