@@ -55,3 +55,10 @@ pub proof fn each_is_a_slot(options: [Option], count: Int) {
 
   if count > 0 { each_is_a_slot(options, count - 1) }
 }
+
+pub proof fn slots_only_grow(options: [Option], fewer: Int, count: Int) {
+  require 0 <= fewer <= count <= options.size
+  claim ended_slots(options, fewer).is_prefix_of(ended_slots(options, count))
+
+  if count > fewer { slots_only_grow(options, fewer, count - 1) }
+}

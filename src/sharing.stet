@@ -14,6 +14,12 @@ pub spec fn can_fill_all(masks: [Group], slots: [[FoodId]], group: Group) -> Boo
   every slot in slots { can_fill(masks, slot, group) }
 }
 
+pub proof fn fewer_can_fill(masks: [Group], slots: [[FoodId]], group: Group, fewer: Group) {
+  claim if can_fill_all(masks, slots, group) and has_all(group, fewer) {
+    can_fill_all(masks, slots, fewer)
+  }
+}
+
 pub proof fn options_come_first(kitchen: Kitchen, id: FoodId) {
   claim every option in kitchen.foods.stored(id) {
     option.food() < id and kitchen.inner.has(option.food())

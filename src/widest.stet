@@ -6,49 +6,118 @@
 // dropped as soon as a wider group from any other recipe, a seed, contains its diners.
 import ./antichain
 import ./budget { Budget, Spent }
-import ./folding { Folded, Recipes }
-import ./groups { Group }
+import ./folding { Folded, Recipes, are_eaters, is_folded }
+import ./groups { Group, has_all, is_inside, is_thinned }
 import ./jobs
 import ./kitchen { FoodId, Kitchen, Option }
+import ./listing { are_parties, are_products, is_unbeaten, lists_food, lists_slot, lists_slots }
+import ./packing { ended_slots, open_slot }
+import ./safety { can_share, can_share_any }
+import ./sharing { can_fill, can_fill_all }
 import ./sieve { Row, Sieve }
 import ./tailor { Fit }
+
+part proofs/widest
 
 // The widest groups of each inner food, widest first. They're in `masks`, from `starts[id]` up to
 // `starts[id + 1]`. `best` has the first of them.
 pub type Stock { masks: List<Group>, starts: List<Size>, best: List<Group> }
 
+// True if the stock is right for each inner food before `end`.
+pub spec fn Stock.is_ready_for(self, kitchen: Kitchen, end: Int) -> Bool {
+  every id in kitchen.inner {
+    if id < end { @has(kitchen, id) }
+  }
+}
+
 pub fn Stock.new(kitchen: Kitchen, folded: Folded, take budget: Budget) -> Stock {
+  proved require is_folded(kitchen, folded)
+  claim if succeeds { result.is_ready_for(kitchen, kitchen.foods.all.size) }
+
   var stock = Stock { masks: [], starts: [0], best: [] }, mixer = Mixer { budget }
   seeds = Seeds([])
-  for id in kitchen.inner {
-    stock.starts.grow_to(id + 1, stock.masks.size)
-    stock.best.grow_to(id, 0)
-    count = mixer.mix(stock, seeds, kitchen.foods.options_of(id), folded.suited[id])
-    stock.masks.extend(mixer.masks[..count])
-    stock.starts.push(stock.masks.size)
-    stock.best.push(mixer.masks[..count].first() else 0)
+  for at, id in kitchen.inner {
+    invariant stock.ends_at(if at == 0 { 0 } else { kitchen.inner[at - 1] + 1 })
+    invariant every done in 0..at { stock.has(kitchen, kitchen.inner[done]) }
+
+    prove folded.knows(kitchen, id) and stock.is_ready_for(kitchen, id)
+    count = mixer.mix(kitchen, stock, seeds, id, folded.suited[id])
+    spec before = stock
+    stock.add(id, mixer.masks[..count])
+    proof one_more_food(kitchen, before, stock, id, mixer.masks[..count])
   }
 
   stock
 }
 
-inline fn Stock.masks_of(self, food: FoodId) -> [Group] { @masks[@starts[food]..@starts[food + 1]] }
+fn Stock.add(edit self, id: FoodId, masks: [Group]) {
+  proved require @best.size <= id, @ends_at(@best.size)
+  claim @ends_at(id + 1) and @extends(old self, id, masks)
+
+  @starts.grow_to(id + 1, @masks.size)
+  @best.grow_to(id, 0)
+  @masks.extend(masks)
+  @starts.push(@masks.size)
+  @best.push(masks.first() else 0)
+}
+
+inline fn Stock.masks_of(self, food: FoodId) -> [Group] {
+  claim result == @stored(food)
+
+  @masks[@starts[food]..@starts[food + 1]]
+}
 
 pub fn list(kitchen: Kitchen, stock: Stock, recipes: Recipes, budget: Budget) -> List<Group> {
+  proved require stock.is_ready_for(kitchen, kitchen.foods.all.size), recipes.are_right(kitchen)
+  claim if succeeds {
+    are_parties(kitchen, recipes.ids, result)
+      and listing.miss_no_party(kitchen, recipes.ids, result)
+  }
+
   var mixer = Mixer { budget }
   seeds = find_seeds(kitchen, stock, recipes, edit mixer)
-  count = recipes.ids.size
   shares = jobs.run(share_count, kitchen.is_large(), share => {
-    var own = Mixer { budget: Budget { left: budget.left / 4 } }, found = List<Group>()
-    for at in share * count / share_count..(share + 1) * count / share_count {
-      own.add_recipe(kitchen, stock, recipes, seeds, at, edit found)
-      if found.size > max_groups { fail Spent {} }
-    }
-
-    found
+    list_share(kitchen, stock, recipes, seeds, share, Budget { left: budget.left / 4 })
   })
 
-  widest_of(shares, edit mixer.budget)
+  spec lists = shares
+  found = widest_of(shares, edit mixer.budget)
+  proof shares_miss_no_party(kitchen, recipes.ids, seeds.all.held, lists, found)
+  found
+}
+
+fn list_share(
+  kitchen: Kitchen,
+  stock: Stock,
+  recipes: Recipes,
+  seeds: Seeds,
+  share: Int,
+  take budget: Budget,
+) -> List<Group> {
+  require 0 <= share < share_count
+  proved require stock.is_ready_for(kitchen, kitchen.foods.all.size), recipes.are_right(kitchen)
+  claim if succeeds {
+    lists_share(kitchen, recipes.ids, seeds.all.held, share, result)
+  }
+
+  var mixer = Mixer { budget }, found = List<Group>()
+  start = share * recipes.ids.size / share_count
+  for at in start..(share + 1) * recipes.ids.size / share_count {
+    invariant are_parties(kitchen, recipes.ids, found)
+    invariant every done in start..at {
+      has_unbeaten(kitchen, recipes.ids[done], seeds.all.held, found)
+    }
+
+    spec before = found
+    mixer.add_recipe(kitchen, stock, recipes, seeds, at, edit found)
+    prove every party: Group {
+      if is_inside(before, party) { is_inside(found, party) }
+    }
+
+    if found.size > max_groups { fail Spent {} }
+  }
+
+  found
 }
 
 // The recipes are split into this many jobs, whatever the machine, and each has a budget of its
@@ -56,6 +125,8 @@ pub fn list(kitchen: Kitchen, stock: Stock, recipes: Recipes, budget: Budget) ->
 const share_count = 16
 
 fn widest_of(take lists: List<List<Group>>, edit budget: Budget) -> List<Group> {
+  claim if succeeds { is_merged(lists, result) }
+
   var sorted = antichain.merge_widest_first(lists.take())
   sorted.truncate(antichain.drop_contained(edit sorted, sorted.size - antichain.spare, edit budget))
   sorted
@@ -63,10 +134,15 @@ fn widest_of(take lists: List<List<Group>>, edit budget: Budget) -> List<Group> 
 
 // The widest groups of all come from a few recipes, and those do well when they're made greedily.
 fn find_seeds(kitchen: Kitchen, stock: Stock, recipes: Recipes, edit mixer: Mixer) -> Seeds {
+  proved require stock.is_ready_for(kitchen, kitchen.foods.all.size), recipes.are_right(kitchen)
+  claim if succeeds { are_parties(kitchen, recipes.ids, result.all.held) }
+
   var trials = greedy_trials(kitchen, stock, recipes)
   trials.sort_by_int(trial => 64 - trial.suits.count_ones())
   var found = trials.map(trial => trial.suits), seeds = Seeds(found)
   for trial in trials.first_items(min(32, recipes.ids.size / 12)) {
+    invariant are_parties(kitchen, recipes.ids, found)
+
     mixer.add_recipe(kitchen, stock, recipes, seeds, trial.at, edit found)
   }
 
@@ -76,6 +152,11 @@ fn find_seeds(kitchen: Kitchen, stock: Stock, recipes: Recipes, edit mixer: Mixe
 
 // Makes each of the most promising recipes one way, with the option in each slot that loses fewest.
 simd fn greedy_trials(kitchen: Kitchen, stock: Stock, recipes: Recipes) -> List<Fit> {
+  proved require stock.is_ready_for(kitchen, kitchen.foods.all.size), recipes.are_right(kitchen)
+  claim every trial in result {
+    trial.suits == 0 or can_share_any(kitchen, trial.suits, recipes.ids)
+  }
+
   var counts = [0; 65], narrowest = 65, promising = 0
   for suited in recipes.suited { counts[suited.count_ones()] += 1 }
   while narrowest > 1 and promising < min(sieve.capacity, recipes.ids.size / 2) {
@@ -85,49 +166,100 @@ simd fn greedy_trials(kitchen: Kitchen, stock: Stock, recipes: Recipes) -> List<
 
   var found = List<Fit>()
   for at, suited in recipes.suited {
-    if suited.count_ones() < narrowest { continue }
-    var mask = suited, slot: Group = 0
-    for option in kitchen.foods.options_of(recipes.ids[at]) {
-      offered = mask & stock.best[option.food()]
-      slot ^= (slot ^ offered) & groups.all_if(offered.count_ones() > slot.count_ones())
-      unfinished = groups.all_if(not option.is_last())
-      mask &= slot | unfinished
-      slot &= unfinished
+    invariant every trial in found {
+      trial.suits == 0 or can_share_any(kitchen, trial.suits, recipes.ids)
     }
 
-    found.push(Fit { at, suits: mask })
+    if suited.count_ones() < narrowest { continue }
+    suits = made_greedily(kitchen.foods.options_of(recipes.ids[at]), stock.best, suited)
+    proof if suits != 0 {
+      sharing.eaters_accept(kitchen, suits, recipes.ids[at], suited)
+      sharing.shares_by_masks(kitchen, stock.best, suits, recipes.ids[at])
+    }
+
+    found.push(Fit { at, suits })
   }
 
   found
 }
 
+inline fn made_greedily(options: [Option], best: [Group], suited: Group) -> Group {
+  claim has_all(suited, result)
+    and (result == 0 or can_fill_all(best, packing.slots_in(options), result))
+
+  var mask = suited, slot: Group = 0
+  for at, option in options {
+    invariant has_all(suited, mask)
+    invariant mask == 0 or can_fill_all(best, ended_slots(options, at), mask)
+    invariant slot == 0 or can_fill(best, open_slot(options, at), slot)
+
+    offered = mask & best[option.food()]
+    spec was_mask = mask
+    slot = wider_of(slot, offered)
+    prove slot == 0 or can_fill(best, open_slot(options, at) + [option.food()], slot)
+    unfinished = groups.all_if(not option.is_last())
+    mask &= slot | unfinished
+    proof sharing.fewer_can_fill(best, ended_slots(options, at), was_mask, mask)
+    proof sharing.fewer_can_fill(best, [open_slot(options, at) + [option.food()]], slot, mask)
+    slot &= unfinished
+  }
+
+  mask
+}
+
+// Returns the first if they're as wide, and has no branch.
+inline fn wider_of(a: Group, b: Group) -> Group {
+  claim result == a or result == b by { cases b.count_ones() > a.count_ones() }
+
+  a ^ ((a ^ b) & groups.all_if(b.count_ones() > a.count_ones()))
+}
+
 // Wide groups that some variation suits. `wider[n]` says which have more than n diners. A group
 // that only equals a seed is kept, since its place in the list depends on where it's found.
 type Seeds { all: Sieve, wider: [Row; 65] }
+  claim every width in 0..65 { are_wider(@all.held, @wider[width], width) }
 
 fn Seeds.new(widest_first: [Group]) -> Seeds {
+  claim every seed in result.all.held { widest_first.has(seed) }
+
   var seeds = Seeds { all: Sieve(), wider: [[0; 8]; 65] }
   if not widest_first.is_empty() { seeds.load(widest_first) }
   seeds
 }
 
 fn Seeds.load(edit self, widest_first: [Group]) {
+  claim every seed in @all.held { widest_first.has(seed) }
+
   chosen = widest_first.first_items(sieve.capacity)
   @all.load(chosen)
-  for width in 0..65 {
-    @wider[width] = sieve.first(chosen.partition_point(seed => seed.count_ones() > width))
+  var count = 0
+  for width in reverse 0..65 {
+    invariant 0 <= count <= chosen.size
+      and every nth in 0..count { chosen[nth].count_ones() > width }
+    invariant every done in width..65 { are_wider(chosen, @wider[done], done) }
+
+    count += chosen[count..].find_where(seed => seed.count_ones() <= width)
+      else (chosen.size - count)
+    @wider[width] = sieve.first(count)
   }
 }
 
 // Moves the groups that no wider seed contains to the front, and returns how many there are.
 simd fn Seeds.sift(self, edit listed: [Group]) -> Int {
+  claim 0 <= result <= listed.size and keeps_unbeaten(@all.held, old listed, listed[..result])
+
+  spec given = listed
   var kept = 0
   for at in 0..listed.size {
+    invariant 0 <= kept <= at and every later in at..given.size { listed[later] == given[later] }
+    invariant listed[..kept] == given[..at].filter(other => not is_beaten(@all.held, @wider, other))
+
     group = listed[at]
     listed[kept] = group
     kept += Int(not @all.has_superset(group, @wider[group.count_ones()]))
   }
 
+  proof sifting_keeps_unbeaten(self, given, listed[..kept])
   kept
 }
 
@@ -151,28 +283,100 @@ inline fn Mixer.add_recipe(
   at: Size,
   edit found: List<Group>,
 ) {
-  count = @mix(stock, seeds, kitchen.foods.options_of(recipes.ids[at]), recipes.suited[at])
+  proved require stock.is_ready_for(kitchen, kitchen.foods.all.size), recipes.are_right(kitchen)
+  proved require are_parties(kitchen, recipes.ids, found)
+  claim are_parties(kitchen, recipes.ids, found) and (old found).is_prefix_of(found)
+  claim if succeeds {
+    has_unbeaten(kitchen, recipes.ids[at], seeds.all.held, found)
+  }
+
+  count = @mix(kitchen, stock, seeds, recipes.ids[at], recipes.suited[at])
   found.extend(@masks[..count])
 }
 
 // Leaves a food's widest groups at the front of `masks`, and returns how many there are.
-simd fn Mixer.mix(edit self, stock: Stock, seeds: Seeds, options: [Option], suited: Group) -> Int {
-  @masks[0] = suited
-  if suited == 0 or seeds.sift(edit @masks[..1]) == 0 { return 0 }
+simd fn Mixer.mix(
+  edit self,
+  kitchen: Kitchen,
+  stock: Stock,
+  seeds: Seeds,
+  id: FoodId,
+  suited: Group,
+) -> Int {
+  spec held = seeds.all.held
+  proved require stock.is_ready_for(kitchen, id), are_eaters(kitchen, id, suited)
+  claim if succeeds {
+    0 <= result <= @masks.size and lists_food(kitchen, id, held, @masks[..result])
+  }
 
+  options = kitchen.foods.options_of(id)
+  @masks[0] = suited
+  if suited == 0 or seeds.sift(edit @masks[..1]) == 0 {
+    proof listing.slots_make_the_food(kitchen, id, [], suited, held, [])
+    return 0
+  }
+
+  proof sharing.options_come_first(kitchen, id)
   var count = 1, start = 0, loses_nobody = false
   for at, option in options {
+    invariant 0 <= start <= at and open_slot(options, at) == foods_of(options[start..at])
+    invariant not loses_nobody or can_share_any(kitchen, suited, open_slot(options, at))
+    invariant 0 <= count <= @masks.size
+      and lists_slots(kitchen, ended_slots(options, at), suited, held, @masks[..count])
+
+    spec slots = ended_slots(options, at)
+    spec slot = open_slot(options, at) + [option.food()]
+    spec masks = @masks[..count]
+    prove slot == foods_of(options[start..at + 1]) and stock.has(kitchen, option.food())
+    proof sharing.fewer_can_share(kitchen, stock.best[option.food()], suited, option.food())
     loses_nobody |= groups.has_all(stock.best[option.food()], suited)
+    prove not loses_nobody or can_share_any(kitchen, suited, slot)
     if not option.is_last() { continue }
     if not loses_nobody {
-      count = @multiply(seeds, count, @gather(stock, seeds, options[start..at + 1], suited))
-      if count == 0 { break }
+      filling_count = @gather(stock, seeds, options[start..at + 1], suited)
+      spec fillings = @fillings[..filling_count]
+      proof gathered_list_the_slot(kitchen, stock, options[start..at + 1], suited, held, fillings)
+      count = @multiply(seeds, count, filling_count)
+      proof listing.products_fill_a_slot(
+        kitchen,
+        slots,
+        slot,
+        suited,
+        held,
+        masks,
+        fillings,
+        @masks[..count],
+      )
+      if count == 0 {
+        proof packing.slots_only_grow(options, at + 1, options.size)
+        proof listing.slots_make_the_food(
+          kitchen,
+          id,
+          slots + [slot],
+          suited,
+          held,
+          @masks[..count],
+        )
+        return 0
+      }
+    }
+
+    proof if loses_nobody {
+      listing.slot_loses_nobody(kitchen, slots, slot, suited, held, masks)
     }
 
     start = at + 1
     loses_nobody = false
   }
 
+  proof listing.slots_make_the_food(
+    kitchen,
+    id,
+    kitchen.foods.choices(id),
+    suited,
+    held,
+    @masks[..count],
+  )
   count
 }
 
@@ -184,44 +388,109 @@ inline fn Mixer.gather(
   slot: [Option],
   suited: Group,
 ) -> Int {
+  claim @masks == old @masks
+  claim if succeeds {
+    0 <= result <= @fillings.size
+      and are_gathered(stock, slot, suited, seeds.all.held, @fillings[..result])
+  }
+
+  count = copy_fillings(stock, slot, suited, edit @fillings)
+  spec all = @fillings[..count]
+  proof copies_are_gathered(stock, slot, suited, seeds.all.held, all, all)
+  if count <= 3 { return count }
+  @budget.spend(5 * count)
+  sifted_count = seeds.sift(edit @fillings[..count])
+  spec sifted = @fillings[..sifted_count]
+  kept = antichain.drop_contained(edit @fillings, sifted_count, edit @budget)
+  proof thinning_keeps_unbeaten(seeds.all.held, all, sifted, @fillings[..kept])
+  proof copies_are_gathered(stock, slot, suited, seeds.all.held, all, @fillings[..kept])
+  kept
+}
+
+inline fn copy_fillings(
+  stock: Stock,
+  slot: [Option],
+  suited: Group,
+  edit fillings: List<Group>,
+) -> Int {
+  claim 0 <= result <= fillings.size
+    and fillings[..result] == copies(stock, slot, suited, slot.size)
+
   var count = 0
-  for option in slot {
+  for nth, option in slot {
+    invariant 0 <= count <= fillings.size and fillings[..count] == copies(stock, slot, suited, nth)
+
     masks = stock.masks_of(option.food())
-    @fillings.grow_to(count + masks.size + antichain.spare, 0)
-    for mask in masks {
-      @fillings[count] = mask & suited
+    fillings.grow_to(count + masks.size + antichain.spare, 0)
+    for at, mask in masks {
+      invariant 0 <= count <= fillings.size
+      invariant fillings[..count]
+        == copies(stock, slot, suited, nth) + masks[..at].map(other => other & suited)
+
+      fillings[count] = mask & suited
       count += 1
     }
   }
 
-  if count <= 3 { return count }
-  @budget.spend(5 * count)
-  antichain.drop_contained(edit @fillings, seeds.sift(edit @fillings[..count]), edit @budget)
+  count
 }
 
 // Replaces each mask with what's left of it after each filling, and returns the new count.
 inline fn Mixer.multiply(edit self, seeds: Seeds, count: Int, filling_count: Int) -> Int {
+  claim if succeeds {
+    0 <= result <= @masks.size
+      and are_products(
+        (old @masks)[..count],
+        (old @fillings)[..filling_count],
+        seeds.all.held,
+        @masks[..result],
+      )
+  }
+
   most = count * filling_count
   if most > max_groups { fail Spent {} }
   @budget.spend(30 + 8 * most)
   @products.grow_to(most + 1, 0)
 
-  fillings = @fillings[..filling_count]
+  var made = write_products(@masks[..count], @fillings[..filling_count], edit @products)
+  spec products = @products[..made]
+  made = seeds.sift(edit @products[..made])
+  @masks.grow_to(made + antichain.spare, 0)
+  antichain.sort_widest_first(@products[..made], edit @masks[..made])
+  spec sorted = @masks[..made]
+  kept = antichain.drop_contained(edit @masks, made, edit @budget)
+  proof sorting_is_thinning(@products[..made], sorted)
+  proof thinning_keeps_unbeaten(seeds.all.held, products, @products[..made], sorted)
+  proof thinning_keeps_unbeaten(seeds.all.held, products, sorted, @masks[..kept])
+  kept
+}
+
+inline fn write_products(masks: [Group], fillings: [Group], edit products: [Group]) -> Int {
+  claim 0 <= result <= products.size and are_products(masks, fillings, [], products[..result])
+
   var made = 0
-  for mask in @masks[..count] {
+  for nth, mask in masks {
+    invariant 0 <= made <= products.size
+      and are_products(masks[..nth], fillings, [], products[..made])
+
+    spec before = products[..made]
     var is_whole = false
     for at, filling in fillings {
-      @products[made + at] = mask & filling
+      invariant made + at <= products.size and products[..made] == before
+      invariant every done in 0..at { products[made + done] == mask & fillings[done] }
+      invariant is_whole == is_inside(fillings[..at], mask)
+
+      products[made + at] = mask & filling
       is_whole |= mask & filling == mask
     }
 
     // If one filling loses nobody, the others add nothing.
-    @products[made] |= mask & groups.all_if(is_whole)
-    made += filling_count - (filling_count - 1) * Int(is_whole)
+    products[made] |= mask & groups.all_if(is_whole)
+    made += fillings.size - (fillings.size - 1) * Int(is_whole)
+    prove products[..made] == before + products_of(mask, fillings) by { cases is_whole }
+    proof one_more_mask(masks[..nth], mask, fillings, before)
+    prove masks[..nth + 1] == masks[..nth] + [mask]
   }
 
-  made = seeds.sift(edit @products[..made])
-  @masks.grow_to(made + antichain.spare, 0)
-  antichain.sort_widest_first(@products[..made], edit @masks[..made])
-  antichain.drop_contained(edit @masks, made, edit @budget)
+  made
 }
