@@ -181,3 +181,20 @@ pub proof fn narrow_groups_are_hopeless(candidates: [Group], left: Group, room: 
     groups.parts_are_narrower(left, group)
   }
 }
+
+pub proof fn parts_give_a_cover(candidates: [Group], parts: [Group], left: Group, room: Int) {
+  require groups.are_seated(parts, left),
+    every part in parts { part == 0 or is_inside(candidates, part) }
+  decreases parts.size
+  claim if parts.size <= room { can_cover(candidates, left, room) }
+
+  if left == 0 { return }
+  prove has_bit(left, left.trailing_zeros()) and parts.size > 0
+  if candidates.first_where(other => has_all(other, parts[0])) is some(group) {
+    groups.has_each(group, parts[0])
+    parts_give_a_cover(candidates, parts[1..], left & ~group, room - 1)
+    add_group(candidates, left, room, group)
+  } else {
+    parts_give_a_cover(candidates, parts[1..], left, room)
+  }
+}

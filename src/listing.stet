@@ -1,6 +1,8 @@
-// What the two listers of variations promise. Only claims use this.
-import ./folding { are_eaters }
-import ./groups { Group, has_all, is_inside, is_thinned }
+// What lists of parties promise, from those of one slot up to a whole course's. Only claims use
+// this.
+import ./covering { can_cover }
+import ./folding { Recipes, are_eaters }
+import ./groups { Group, are_seated, has_all, is_inside, is_thinned }
 import ./kitchen { FoodId, Kitchen }
 import ./safety { can_share, can_share_any }
 import ./sharing
@@ -14,6 +16,67 @@ pub spec fn are_parties(kitchen: Kitchen, recipes: [FoodId], listed: [Group]) ->
 pub spec fn miss_no_party(kitchen: Kitchen, recipes: [FoodId], listed: [Group]) -> Bool {
   every party: Group {
     if party != 0 and can_share_any(kitchen, party, recipes) { is_inside(listed, party) }
+  }
+}
+
+// True if fewer than `count` parties can't seat all of the diners.
+pub spec fn takes_at_least(kitchen: Kitchen, recipes: [FoodId], diners: Group, count: Int) -> Bool {
+  every rival: List<Group> {
+    if are_parties(kitchen, recipes, rival) and are_seated(rival, diners) { rival.size >= count }
+  }
+}
+
+pub proof fn nobody_takes_none(kitchen: Kitchen, recipes: [FoodId]) {
+  claim not takes_at_least(kitchen, recipes, 0, 1)
+
+  prove are_parties(kitchen, recipes, List<Group>()) and are_seated(List<Group>(), 0)
+}
+
+pub proof fn takes_two(kitchen: Kitchen, recipes: [FoodId], diners: Group) {
+  claim if diners != 0 { takes_at_least(kitchen, recipes, diners, 1) }
+  claim if diners != 0 and not can_share_any(kitchen, diners, recipes) {
+    takes_at_least(kitchen, recipes, diners, 2)
+  }
+
+  if diners == 0 { return }
+  prove has_bit(diners, diners.trailing_zeros())
+  prove every rival: List<Group> {
+    if rival.size == 1 and are_parties(kitchen, recipes, rival) and are_seated(rival, diners) {
+      can_share_any(kitchen, diners, recipes)
+    }
+  } by {
+    groups.has_each(rival[0], diners)
+    sharing.fewer_can_share_any(kitchen, rival[0], diners, recipes)
+  }
+}
+
+pub proof fn takes_a_cover(
+  kitchen: Kitchen,
+  recipes: [FoodId],
+  listed: [Group],
+  diners: Group,
+  count: Int,
+) {
+  require miss_no_party(kitchen, recipes, listed), not can_cover(listed, diners, count - 1)
+  claim takes_at_least(kitchen, recipes, diners, count)
+
+  prove every rival: List<Group> {
+    if are_parties(kitchen, recipes, rival) and are_seated(rival, diners) { rival.size >= count }
+  } by {
+    covering.parts_give_a_cover(listed, rival, diners, count - 1)
+  }
+}
+
+pub proof fn parties_are_feedable(kitchen: Kitchen, recipes: Recipes, parties: [Group]) {
+  require recipes.are_right(kitchen), are_parties(kitchen, recipes.ids, parties)
+  claim every party in parties { are_seated(recipes.suited, party) }
+
+  prove every party in parties {
+    every at, id in recipes.ids {
+      if can_share(kitchen, party, id) { has_all(recipes.suited[at], party) }
+    }
+  } by {
+    sharing.sharers_are_eaters(kitchen, party, id, recipes.suited[at])
   }
 }
 

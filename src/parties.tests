@@ -23,7 +23,7 @@ test "fitting the diners again in other orders can save parties" {
   loaded = crown(4)
   folded = folding.fold(loaded)
   recipes = folded.recipes(loaded, :main)
-  var fitted = first_fit(loaded, folded, recipes, groups.members(0xff))
+  var fitted = first_fit(loaded, folded, recipes, 0xff, groups.members(0xff))
   expect fitted == [0x03, 0x0c, 0x30, 0xc0]
 
   fitted = [0x03, 0x0c, 0x50, 0xa0]

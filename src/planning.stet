@@ -1,11 +1,13 @@
 // Decides what to cook for each course, and who gets it.
 import ./dishes { Dish }
-import ./folding { Folded }
+import ./folding { Folded, Recipes }
 import ./groups { Group }
 import ./jobs
 import ./kitchen { Kitchen }
+import ./listing
 import ./parties
 import ./safety { can_eat, is_safe, is_whole }
+import ./sharing
 import ./syntax { Course }
 
 // `is_fewest` is false if a menu with fewer dishes wasn't ruled out.
@@ -36,6 +38,20 @@ spec fn cannot_be_fed(kitchen: Kitchen, course: Course, unfed: Group) -> Bool {
   }
 }
 
+// True if any fit dishes that feed all whom the menu does are at least as many as it has.
+spec fn has_fewest_dishes(kitchen: Kitchen, menu: Menu) -> Bool {
+  every rival: List<Dish> {
+    if feeds_the_rest(kitchen, menu.course, rival, menu.unfed) { rival.size >= menu.dishes.size }
+  }
+}
+
+spec fn feeds_the_rest(kitchen: Kitchen, course: Course, served: [Dish], unfed: Group) -> Bool {
+  (every dish in served { is_fit(kitchen, course, dish) })
+    and every diner in 0..kitchen.diners.size {
+      has_bit(unfed, diner) or any dish in served { has_bit(dish.diners, diner) }
+    }
+}
+
 // The search's budget for each course, which lasts about three seconds.
 pub const usual_work = 3_000_000_000
 
@@ -48,6 +64,9 @@ pub fn plan(kitchen: Kitchen, work: Size = usual_work) -> List<Menu> {
 
   claim every menu in result { portions_match(kitchen, menu.dishes, menu.unfed) }
   claim every menu in result { cannot_be_fed(kitchen, menu.course, menu.unfed) }
+  claim every menu in result {
+    if menu.is_fewest { has_fewest_dishes(kitchen, menu) }
+  }
 
   folded = folding.fold(kitchen)
   jobs.run(2, kitchen.is_large(), at => menu_for(kitchen, folded, Course.all[at], work))
@@ -58,12 +77,14 @@ fn menu_for(kitchen: Kitchen, folded: Folded, course: Course, work: Size) -> Men
   claim result.course == course and every dish in result.dishes { is_fit(kitchen, course, dish) }
   claim portions_match(kitchen, result.dishes, result.unfed)
   claim cannot_be_fed(kitchen, course, result.unfed)
+  claim if result.is_fewest { has_fewest_dishes(kitchen, result) }
 
   recipes = folded.recipes(kitchen, course)
   division = parties.divide(kitchen, folded, recipes, work)
 
   var served = List<Dish>(), unfed = groups.first(kitchen.diners.size)
-  for party in parties.separate(division.groups, folding.households(kitchen)) {
+  for nth, party in parties.separate(division.groups, folding.households(kitchen)) {
+    invariant served.size <= nth
     invariant every other in served { is_fit(kitchen, course, other) }
     invariant portions_match(kitchen, served, unfed)
 
@@ -79,7 +100,33 @@ fn menu_for(kitchen: Kitchen, folded: Folded, course: Course, work: Size) -> Men
   }
 
   served.sort_by(dish => (-dish.diners.count_ones(), kitchen.foods.all[dish.recipe].line))
-  Menu { course, dishes: served, unfed, is_fewest: division.is_fewest }
+  menu = Menu { course, dishes: served, unfed, is_fewest: division.is_fewest }
+  proof if menu.is_fewest { dishes_are_parties(kitchen, recipes, menu) }
+  menu
+}
+
+proof fn dishes_are_parties(kitchen: Kitchen, recipes: Recipes, menu: Menu) {
+  require recipes.are_right(kitchen), parties.is_least(kitchen, recipes, menu.dishes.size)
+  require menu.unfed & groups.union(recipes.suited) == 0
+  require every id, food in kitchen.foods.all {
+    if food.kind == :dish(menu.course) { recipes.ids.has(id) }
+  }
+
+  claim has_fewest_dishes(kitchen, menu)
+
+  prove every rival: List<Dish> {
+    if feeds_the_rest(kitchen, menu.course, rival, menu.unfed) { rival.size >= menu.dishes.size }
+  } by {
+    seated = rival.map(dish => dish.diners & groups.first(kitchen.diners.size))
+    prove every at, dish in rival {
+      safety.can_share(kitchen, seated[at], dish.recipe) and recipes.ids.has(dish.recipe)
+    } by {
+      sharing.dish_is_shared(kitchen, dish, dish.recipe)
+    }
+
+    prove listing.are_parties(kitchen, recipes.ids, seated)
+    prove groups.are_seated(seated, groups.union(recipes.suited))
+  }
 }
 
 // A division that isn't the smallest may have two parties that come to the same dish.

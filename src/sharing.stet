@@ -1,4 +1,5 @@
 // Lemmas about who can eat and share a food, for the proofs about masks.
+import ./dishes { Dish }
 import ./folding { are_eaters }
 import ./groups { Group, has_all }
 import ./kitchen { FoodId, Kitchen, is_in_order, nothing }
@@ -189,4 +190,23 @@ pub proof fn eats_all_contents(kitchen: Kitchen, at: Size, id: FoodId) {
   packing.each_is_a_slot(options, options.size)
   eats_by_slots(kitchen, at, id)
   prove every nth, option in options { kitchen.foods.choices(id)[nth] == [option.food()] }
+}
+
+// So `can_share` leaves out no dish that could really be served.
+pub proof fn dish_is_shared(kitchen: Kitchen, dish: Dish, id: FoodId) {
+  require safety.is_whole(kitchen, dish.recipe, dish.parts), safety.is_safe(kitchen, dish)
+  require safety.has_part(dish.parts, id)
+  decreases id
+
+  party = dish.diners & groups.first(kitchen.diners.size)
+  claim can_share(kitchen, party, id)
+
+  options_come_first(kitchen, id)
+  shares_by_slots(kitchen, party, id)
+  anyone_can_share_nothing(kitchen, party)
+  prove every other in 0..id {
+    if safety.has_part(dish.parts, other) { can_share(kitchen, party, other) }
+  } by {
+    dish_is_shared(kitchen, dish, other)
+  }
 }
