@@ -258,8 +258,18 @@ inline fn narrowed_by_first_options(diners: Group, options: [Option], masks: [Gr
   mask
 }
 
+pub spec fn are_households(kitchen: Kitchen, masks: [Group]) -> Bool {
+  masks.size == kitchen.households.size and every household, mask in masks {
+    every at in 0..64 {
+      has_bit(mask, at) == (kitchen.diners.get(at)?.household == household)
+    }
+  }
+}
+
 // Returns the members of each household.
 pub fn households(kitchen: Kitchen) -> List<Group> {
+  claim are_households(kitchen, result)
+
   var masks = List<Group>.filled(kitchen.households.size, 0)
   for at, diner in kitchen.diners { masks[diner.household] |= groups.only(at) }
   masks

@@ -34,6 +34,13 @@ pub spec fn are_seated(all: [Group], diners: Group) -> Bool {
   }
 }
 
+// True if no diner is in two of the groups.
+pub spec fn are_apart(all: [Group]) -> Bool {
+  every later in 0..all.size {
+    every earlier in 0..later { all[earlier] & all[later] == 0 }
+  }
+}
+
 pub proof fn parts_are_narrower(group: Group, part: Group) {
   claim if has_all(group, part) { part.count_ones() <= group.count_ones() }
   claim group.count_ones() == (group & part).count_ones() + (group & ~part).count_ones()

@@ -3,7 +3,7 @@ import random
 import ./budget { Budget }
 import ./cover { Cover }
 import ./folding { Folded, Recipes }
-import ./groups { Group, are_seated, has_all, is_inside }
+import ./groups { Group, are_apart, are_seated, has_all, is_inside }
 import ./kitchen { Kitchen, nothing }
 import ./listing { are_parties, miss_no_party, takes_at_least }
 import ./safety { can_share, can_share_any }
@@ -240,19 +240,83 @@ fn fold_cost(kitchen: Kitchen) -> Int {
 // Keeps each diner in just one of the groups that they're in. A household goes into as few as a
 // greedy choice finds, since each is another container.
 pub fn separate(overlapping: [Group], households: [Group]) -> List<Group> {
-  claim result.size <= overlapping.size
+  proved require are_apart(households)
+  claim result.size <= overlapping.size and are_apart(result)
+  claim every party in result { party != 0 and is_inside(overlapping, party) }
+  claim are_seated(result, groups.union(households) & groups.union(overlapping))
 
   var parties = List<Group>.filled(overlapping.size, 0)
   seated = groups.union(overlapping)
-  for household in households {
-    var left = household & seated
-    while left != 0 {
-      best = overlapping.find_min_by(group => (left & ~group).count_ones())
-        else panic("someone is left, so there's a group")
-      parties[best] |= left & overlapping[best]
-      left &= ~overlapping[best]
+  spec var placed: Group = 0
+  for at, household in households {
+    invariant is_split(overlapping, parties, placed)
+    invariant every diner in 0..64 {
+      has_bit(placed, diner)
+        == (has_bit(seated, diner) and any done in 0..at { has_bit(households[done], diner) })
+    }
+
+    proof groups.has_each(~placed, household)
+    place(household & seated, overlapping, edit parties, proof_only(placed))
+    spec placed |= household & seated
+  }
+
+  prove every diner in 0..64 {
+    if has_bit(groups.union(households), diner) and has_bit(seated, diner) {
+      has_bit(placed, diner)
     }
   }
 
   parties.filter(party => party != 0)
+}
+
+// True if the parties are parts of the groups, and have each diner who's been placed just once.
+spec fn is_split(overlapping: [Group], parties: [Group], placed: Group) -> Bool {
+  parties.size == overlapping.size
+    and are_apart(parties)
+    and are_seated(parties, placed)
+    and every at, party in parties { has_all(overlapping[at] & placed, party) }
+}
+
+fn place(members: Group, overlapping: [Group], edit parties: [Group], placed: ProofOnly<Group>) {
+  proved require is_split(overlapping, parties, placed), members & placed == 0
+  claim is_split(overlapping, parties, placed | members)
+
+  var left = members
+  while left != 0 {
+    invariant has_all(members, left) and is_split(overlapping, parties, placed | (members & ~left))
+
+    best = overlapping.find_min_by(group => (left & ~group).count_ones())
+      else panic("someone is left, so there's a group")
+    spec before = parties
+    parties[best] |= left & overlapping[best]
+    proof more_are_placed(
+      overlapping,
+      before,
+      parties,
+      placed | (members & ~left),
+      best,
+      left & overlapping[best],
+    )
+    prove placed | (members & ~left) | (left & overlapping[best])
+      == placed | (members & ~(left & ~overlapping[best]))
+    left &= ~overlapping[best]
+  }
+}
+
+proof fn more_are_placed(
+  overlapping: [Group],
+  before: [Group],
+  after: [Group],
+  placed: Group,
+  at: Size,
+  more: Group,
+) {
+  require is_split(overlapping, before, placed),
+    at < overlapping.size,
+    has_all(overlapping[at] & ~placed, more)
+  require after == before.with_item_at(at, before[at] | more)
+  claim is_split(overlapping, after, placed | more)
+
+  prove every party in before { party & more == 0 }
+  prove are_apart(after)
 }

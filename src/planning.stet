@@ -10,6 +10,8 @@ import ./safety { can_eat, is_safe, is_whole }
 import ./sharing
 import ./syntax { Course }
 
+part proofs/planning
+
 // `is_fewest` is false if a menu with fewer dishes wasn't ruled out.
 pub data Menu { course: Course, dishes: List<Dish>, unfed: Group, is_fewest: Bool }
 
@@ -62,6 +64,10 @@ pub fn plan(kitchen: Kitchen, work: Size = usual_work) -> List<Menu> {
     every dish in menu.dishes { is_fit(kitchen, menu.course, dish) }
   }
 
+  claim every menu in result {
+    every dish in menu.dishes { dish.diners != 0 }
+  }
+
   claim every menu in result { portions_match(kitchen, menu.dishes, menu.unfed) }
   claim every menu in result { cannot_be_fed(kitchen, menu.course, menu.unfed) }
   claim every menu in result {
@@ -75,58 +81,49 @@ pub fn plan(kitchen: Kitchen, work: Size = usual_work) -> List<Menu> {
 fn menu_for(kitchen: Kitchen, folded: Folded, course: Course, work: Size) -> Menu {
   proved require folding.is_folded(kitchen, folded)
   claim result.course == course and every dish in result.dishes { is_fit(kitchen, course, dish) }
+  claim every dish in result.dishes { dish.diners != 0 }
   claim portions_match(kitchen, result.dishes, result.unfed)
   claim cannot_be_fed(kitchen, course, result.unfed)
   claim if result.is_fewest { has_fewest_dishes(kitchen, result) }
 
   recipes = folded.recipes(kitchen, course)
   division = parties.divide(kitchen, folded, recipes, work)
+  households = folding.households(kitchen)
+  proof households_are_apart(kitchen, households)
+  seated = parties.separate(division.groups, households)
+  proof parts_divide_too(kitchen, recipes, households, division.groups, seated)
 
   var served = List<Dish>(), unfed = groups.first(kitchen.diners.size)
-  for nth, party in parties.separate(division.groups, folding.households(kitchen)) {
+  for nth, party in seated {
     invariant served.size <= nth
-    invariant every other in served { is_fit(kitchen, course, other) }
+    invariant every other in served { is_fit(kitchen, course, other) and other.diners != 0 }
     invariant portions_match(kitchen, served, unfed)
+    invariant every diner in 0..64 {
+      has_bit(unfed, diner)
+        == (diner < kitchen.diners.size
+          and every done in 0..nth { not has_bit(seated[done], diner) })
+    }
 
-    dish =
-      dishes.cook_for(kitchen, folded, recipes, party) else panic("every party can share a dish")
-    if not groups.has_all(unfed, party) { panic("no diner is in two parties") }
+    prove every diner in 0..64 {
+      if has_bit(party, diner) { has_bit(unfed, diner) }
+    }
+
+    cooked = dishes.cook_for(kitchen, folded, recipes, party)
+
+    // So no slip in the masks can stop the plan here.
+    prove cooked is not none
+
+    serve(edit served, cooked else panic("every party can share a dish"))
     unfed &= ~party
-    serve(edit served, dish)
   }
 
-  if unfed & groups.union(recipes.suited) != 0 {
-    panic("the search covers everyone who can be fed")
-  }
-
+  proof groups.has_each(~unfed, groups.union(recipes.suited))
+  prove unfed & groups.union(recipes.suited) == 0
+  proof unsuited_cannot_be_fed(kitchen, course, recipes, unfed)
   served.sort_by(dish => (-dish.diners.count_ones(), kitchen.foods.all[dish.recipe].line))
   menu = Menu { course, dishes: served, unfed, is_fewest: division.is_fewest }
   proof if menu.is_fewest { dishes_are_parties(kitchen, recipes, menu) }
   menu
-}
-
-proof fn dishes_are_parties(kitchen: Kitchen, recipes: Recipes, menu: Menu) {
-  require recipes.are_right(kitchen), parties.is_least(kitchen, recipes, menu.dishes.size)
-  require menu.unfed & groups.union(recipes.suited) == 0
-  require every id, food in kitchen.foods.all {
-    if food.kind == :dish(menu.course) { recipes.ids.has(id) }
-  }
-
-  claim has_fewest_dishes(kitchen, menu)
-
-  prove every rival: List<Dish> {
-    if feeds_the_rest(kitchen, menu.course, rival, menu.unfed) { rival.size >= menu.dishes.size }
-  } by {
-    seated = rival.map(dish => dish.diners & groups.first(kitchen.diners.size))
-    prove every at, dish in rival {
-      safety.can_share(kitchen, seated[at], dish.recipe) and recipes.ids.has(dish.recipe)
-    } by {
-      sharing.dish_is_shared(kitchen, dish, dish.recipe)
-    }
-
-    prove listing.are_parties(kitchen, recipes.ids, seated)
-    prove groups.are_seated(seated, groups.union(recipes.suited))
-  }
 }
 
 // A division that isn't the smallest may have two parties that come to the same dish.

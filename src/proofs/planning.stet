@@ -1,0 +1,82 @@
+// How facts about parties become facts about dishes.
+part of planning
+
+proof fn households_are_apart(kitchen: Kitchen, households: [Group]) {
+  require folding.are_households(kitchen, households)
+  claim groups.are_apart(households)
+
+  prove every later in 0..households.size {
+    every earlier in 0..later { households[earlier] & households[later] == 0 }
+  } by {
+    groups.has_each(~households[earlier], households[later])
+  }
+}
+
+proof fn parts_divide_too(
+  kitchen: Kitchen,
+  recipes: Recipes,
+  households: [Group],
+  overlapping: [Group],
+  seated: [Group],
+) {
+  require recipes.are_right(kitchen), folding.are_households(kitchen, households)
+  require parties.is_division(kitchen, recipes, overlapping)
+  require every party in seated { party != 0 and groups.is_inside(overlapping, party) }
+  require groups.are_seated(seated, groups.union(households) & groups.union(overlapping))
+  claim parties.is_division(kitchen, recipes, seated)
+  claim every party in seated { groups.has_all(groups.first(kitchen.diners.size), party) }
+
+  prove every party in seated {
+    every group in overlapping {
+      if groups.has_all(group, party) { safety.can_share_any(kitchen, party, recipes.ids) }
+    }
+  } by {
+    sharing.fewer_can_share_any(kitchen, group, party, recipes.ids)
+  }
+
+  listing.parties_are_feedable(kitchen, recipes, seated)
+  prove every party in seated { groups.has_all(groups.first(kitchen.diners.size), party) } by {
+    groups.has_each(groups.first(kitchen.diners.size), party)
+  }
+
+  prove every at, diner in kitchen.diners {
+    has_bit(households[diner.household], at) and has_bit(groups.union(households), at)
+  }
+}
+
+proof fn unsuited_cannot_be_fed(kitchen: Kitchen, course: Course, recipes: Recipes, unfed: Group) {
+  require recipes.are_right(kitchen), unfed & groups.union(recipes.suited) == 0
+  require every id, food in kitchen.foods.all {
+    if food.kind == :dish(course) { recipes.ids.has(id) }
+  }
+
+  claim cannot_be_fed(kitchen, course, unfed)
+
+  prove every diner in 0..64 {
+    if has_bit(unfed, diner) { not has_bit(groups.union(recipes.suited), diner) }
+  }
+}
+
+proof fn dishes_are_parties(kitchen: Kitchen, recipes: Recipes, menu: Menu) {
+  require recipes.are_right(kitchen), parties.is_least(kitchen, recipes, menu.dishes.size)
+  require menu.unfed & groups.union(recipes.suited) == 0
+  require every id, food in kitchen.foods.all {
+    if food.kind == :dish(menu.course) { recipes.ids.has(id) }
+  }
+
+  claim has_fewest_dishes(kitchen, menu)
+
+  prove every rival: List<Dish> {
+    if feeds_the_rest(kitchen, menu.course, rival, menu.unfed) { rival.size >= menu.dishes.size }
+  } by {
+    seated = rival.map(dish => dish.diners & groups.first(kitchen.diners.size))
+    prove every at, dish in rival {
+      safety.can_share(kitchen, seated[at], dish.recipe) and recipes.ids.has(dish.recipe)
+    } by {
+      sharing.dish_is_shared(kitchen, dish, dish.recipe)
+    }
+
+    prove listing.are_parties(kitchen, recipes.ids, seated)
+    prove groups.are_seated(seated, groups.union(recipes.suited))
+  }
+}
