@@ -112,6 +112,13 @@ fn fill(kitchen: Kitchen, tailor: Tailor, food: FoodId, party: Group) -> Part {
 pub data Container { household: Size, diners: Group }
 
 pub fn Dish.containers(self, households: [Group]) -> List<Container> {
+  claim every box in result {
+    box.household < households.size and box.diners == households[box.household] & @diners
+  }
+
+  claim result.map(box => Int(box.household))
+    == range_list(0, households.size).filter(at => households[at] & @diners != 0)
+
   var containers = List<Container>()
   for household, members in households {
     if members & @diners != 0 {
@@ -124,6 +131,12 @@ pub fn Dish.containers(self, households: [Group]) -> List<Container> {
 
 // Returns the diners who refuse something that's in the dish.
 pub fn Dish.refusers(self, refusers: [Group]) -> Group {
+  claim every diner in 0..64 {
+    has_bit(result, diner) == any part in @parts {
+      part.food < refusers.size and has_bit(refusers[part.food], diner)
+    }
+  }
+
   var mask: Group = 0
   for part in @parts { mask |= refusers[part.food] }
   mask

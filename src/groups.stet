@@ -114,6 +114,18 @@ pub spec fn members_below(group: Group, end: Size) -> [Size] {
   members_below(group, end - 1) + if has_bit(group, end - 1) { [end - 1] } else { [] }
 }
 
+pub proof fn members_are_bits(group: Group, end: Size) {
+  require end <= 64
+  claim members_below(group, end) == range_list(0, end).filter(diner => has_bit(group, diner))
+  claim members_below(group, end).size == (group & first(end)).count_ones()
+
+  if end == 0 { return }
+  members_are_bits(group, end - 1)
+  parts_are_narrower(group & first(end), first(end - 1))
+  prove group & first(end) & first(end - 1) == group & first(end - 1)
+  prove (group & first(end) & ~first(end - 1)).count_ones() == Int(has_bit(group, end - 1))
+}
+
 // Pushes something for each member in turn.
 inline fn collect_members<T>(group: Group, make: fn(Int) -> T, edit found: List<T>) {
   claim identical(found, old found + members_below(group, 64).map(diner => make(diner)))

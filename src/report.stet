@@ -7,9 +7,30 @@ import ./folding
 import ./groups { Group }
 import ./kitchen { FoodId, Kitchen, Slot }
 import ./planning { Menu }
+import ./wording
+
+part proofs/report
 
 // A dish with a title such as "M2 pesto pasta". The code tells two variations of a recipe apart.
 type Pot { title: Text, dish: Dish, containers: List<Container> }
+
+// True if there's one container for each household with someone who gets the dish, and it's for
+// just those members.
+spec fn Pot.is_packed(self, kitchen: Kitchen) -> Bool {
+  @containers.map(box => Int(box.household)) == wording.households_served(kitchen, @dish)
+    and every box in @containers {
+      has_members(box.diners, wording.eaters(kitchen, @dish, box.household))
+    }
+}
+
+fn Pot.new(kitchen: Kitchen, households: [Group], take title: Text, dish: Dish) -> Pot {
+  proved require folding.are_households(kitchen, households)
+  claim result.title == title and result.dish == dish and result.is_packed(kitchen)
+
+  proof masks_have_eaters(kitchen, households, dish)
+  proof masks_find_households(kitchen, households, dish, households.size)
+  Pot { title, dish, containers: dish.containers(households) }
+}
 
 pub fn write(kitchen: Kitchen, menus: [Menu]) -> Text {
   households = folding.households(kitchen)
@@ -17,7 +38,7 @@ pub fn write(kitchen: Kitchen, menus: [Menu]) -> Text {
   for menu in menus {
     for at, dish in menu.dishes {
       title = "{menu.course.letter}{at + 1} {kitchen.foods.name(dish.recipe)}"
-      pots.push(Pot { title, dish, containers: dish.containers(households) })
+      pots.push(Pot(kitchen, households, title, dish))
     }
   }
 
@@ -53,10 +74,24 @@ fn summary(kitchen: Kitchen, menus: [Menu]) -> Text {
   text
 }
 
-fn instructions(kitchen: Kitchen, pot: Pot) -> Text {
+fn amount(kitchen: Kitchen, pot: Pot) -> Text {
+  claim if pot.is_packed(kitchen) { result == wording.amount(kitchen, pot.title, pot.dish) }
+
   shares =
     pot.containers.map(box => "{kitchen.households[box.household]} {box.diners.count_ones()}")
-  var text = "{pot.title}: {portions(pot.dish.diners)} ({shares.join(", ")})\n"
+  proof groups.members_are_bits(pot.dish.diners, 64)
+  prove if pot.is_packed(kitchen) {
+    shares == wording.households_served(kitchen, pot.dish)
+      .map(household => wording.share(kitchen, pot.dish, household))
+  }
+
+  prove pot.dish.diners.count_ones() == range_list(0, 64).count(at => has_bit(pot.dish.diners, at))
+  proof unfold wording.amount(kitchen, pot.title, pot.dish)
+  "{pot.title}: {portions(pot.dish.diners)} ({shares.join(", ")})\n"
+}
+
+fn instructions(kitchen: Kitchen, pot: Pot) -> Text {
+  var text = amount(kitchen, pot)
   for part in pot.dish.parts {
     if not kitchen.foods.all[part.food].kind.is_recipe() { continue }
     slots = kitchen.foods.slots(part.food)
@@ -84,16 +119,26 @@ fn labels(kitchen: Kitchen, households: [Group], pots: [Pot]) -> List<Text> {
     refused_by = pot.dish.refusers(refusers)
     description = changes(kitchen, pot.dish) + contents(kitchen, pot.dish)
     for box in pot.containers {
-      var text = "{kitchen.households[box.household]}: {pot.title}, {portions(box.diners)}\n"
-      text.add("  For: {names(kitchen, box.diners)}\n")
-      at_risk = refused_by & households[box.household]
-      if at_risk != 0 { text.add("  NOT for: {names(kitchen, at_risk)}\n") }
+      text = address(kitchen, pot, box, refused_by & households[box.household])
       found.push((box.household, text + description))
     }
   }
 
   found.sort_by_int(label => label.0)
   found.map(label => label.1)
+}
+
+fn address(kitchen: Kitchen, pot: Pot, box: Container, at_risk: Group) -> Text {
+  claim if has_members(box.diners, wording.eaters(kitchen, pot.dish, box.household))
+      and has_members(at_risk, wording.at_risk(kitchen, pot.dish, box.household)) {
+    result == wording.address(kitchen, pot.title, pot.dish, box.household)
+  }
+
+  proof unfold wording.address(kitchen, pot.title, pot.dish, box.household)
+  var text = "{kitchen.households[box.household]}: {pot.title}, {portions(box.diners)}\n"
+  text.add("  For: {names(kitchen, box.diners)}\n")
+  if at_risk != 0 { text.add("  NOT for: {names(kitchen, at_risk)}\n") }
+  text
 }
 
 fn changes(kitchen: Kitchen, dish: Dish) -> Text {
@@ -124,8 +169,16 @@ fn contents(kitchen: Kitchen, dish: Dish) -> Text {
   "  Contains: {listed.join(", ")}\n"
 }
 
-fn portions(diners: Group) -> Text { diners.count_ones().with_noun("portion") }
+fn portions(diners: Group) -> Text {
+  claim result == wording.counted(diners.count_ones(), "portion")
+
+  diners.count_ones().with_noun("portion")
+}
 
 fn names(kitchen: Kitchen, diners: Group) -> Text {
-  groups.members(diners).map(at => kitchen.diners[at].name).join(", ")
+  claim result == wording.names(kitchen, groups.members_below(diners, 64))
+
+  listed = groups.members(diners).map(at => kitchen.diners[at].name)
+  prove listed == groups.members_below(diners, 64).map(at => wording.diner_name(kitchen, at))
+  listed.join(", ")
 }
