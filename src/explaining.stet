@@ -4,23 +4,30 @@ import ./folding
 import ./groups { Group }
 import ./kitchen { Diner, FoodId, Kitchen, Option }
 import ./planning { Menu }
+import ./wording
 
 // Returns a paragraph for each diner who goes without the course, with a line for each recipe.
 pub fn unfed(kitchen: Kitchen, menu: Menu) -> List<Text> {
+  claim wording.name_the_unfed(kitchen, menu, result)
+
   if menu.unfed == 0 { return [] }
   suited = folding.fold(kitchen).suited
   recipes = kitchen.recipes(menu.course)
-  groups.members(menu.unfed).map(at => {
-    diner = kitchen.diners[at]
-    var text = "{diner.name} ({kitchen.households[diner.household]}) has no {menu.course.name}.\n"
-    if recipes.is_empty() { text.add("  No {menu.course.plural} are listed.\n") }
-    for recipe in recipes {
-      reasons = obstacles(kitchen, suited, at, recipe)
-      text.add("  {kitchen.foods.name(recipe)}: {reasons.join("; ")}\n")
-    }
+  groups.members(menu.unfed).map(at => excuse(kitchen, menu, suited, recipes, at))
+}
 
-    text
-  })
+fn excuse(kitchen: Kitchen, menu: Menu, suited: [Group], recipes: [FoodId], at: Int) -> Text {
+  claim wording.going_without(kitchen, menu, at).is_prefix_of(result)
+
+  diner = kitchen.diners[at]
+  var text = "{diner.name} ({kitchen.households[diner.household]}) has no {menu.course.name}.\n"
+  if recipes.is_empty() { text.add("  No {menu.course.plural} are listed.\n") }
+  for recipe in recipes {
+    reasons = obstacles(kitchen, suited, at, recipe)
+    text.add("  {kitchen.foods.name(recipe)}: {reasons.join("; ")}\n")
+  }
+
+  text
 }
 
 // Returns each food that the diner refuses and no substitution avoids, with the shortest way that

@@ -73,7 +73,17 @@ pub fn Foods.add(edit self, name: Str, kind: Kind, line: Int, options: [Option])
   @all.push(Food { kind, line, page: u32(@open_page), name: spans.0, options: spans.1 })
 }
 
+pub spec fn Foods.stored_name(self, id: Int) -> [u8] {
+  opaque
+  food = @all.get(id) else return []
+  page = @pages.get(food.page) else return []
+  if not (food.name.start <= food.name.end <= page.names.size) { return [] }
+  page.names.bytes[food.name.start..food.name.end]
+}
+
 pub fn Foods.name(self, id: FoodId) -> Str {
+  claim id < @all.size and result == @stored_name(id)
+
   food = @all[id]
   @pages[food.page].names[food.name.start..food.name.end]
 }

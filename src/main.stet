@@ -10,6 +10,7 @@ import ./loading { Loader }
 import ./planning
 import ./report
 import ./syntax
+import ./wording
 
 // Finds the fewest dishes that give every diner a main and a side.
 data Options {
@@ -49,6 +50,16 @@ fn report_error(exit_code: u8, message: Str) -> u8 {
 }
 
 fn main() -> u8 {
+  // All that's printed is the report of the one plan, for the kitchen that was read.
+  claim planning.plan.calls.size <= 1
+  claim before planning.plan(planned, _) { last read_kitchen returned loaded and loaded == planned }
+  claim every planning.plan(planned, _) returned menus {
+    result == output_lost
+      or (io.printed() is some(text)
+        and wording.is_report(planned, menus, text)
+        and result == if menus.any(menu => menu.unfed != 0) { 1 } else { 0 })
+  }
+
   options = cli.read<Options>("fewest-dishes") catch e { return cli.report(e) }
   kitchen = read_kitchen(options.file) catch e {
     return match e {

@@ -1,13 +1,13 @@
 // Writes a plan out for the chef: a summary, any problems, what to cook, and a label for each
 // container.
 import unicode
-import ./dishes { Container, Dish }
+import ./dishes { Container, Dish, Part }
 import ./explaining
 import ./folding
 import ./groups { Group }
-import ./kitchen { FoodId, Kitchen, Slot }
+import ./kitchen { Kitchen, Slot }
 import ./planning { Menu }
-import ./wording
+import ./wording { Label, Paragraphs, Serving }
 
 part proofs/report
 
@@ -33,24 +33,52 @@ fn Pot.new(kitchen: Kitchen, households: [Group], take title: Text, dish: Dish) 
 }
 
 pub fn write(kitchen: Kitchen, menus: [Menu]) -> Text {
+  claim wording.is_report(kitchen, menus, result)
+
   households = folding.households(kitchen)
+  pots = pots_for(kitchen, households, menus)
+  excuses = menus.flat_map(menu => explaining.unfed(kitchen, menu))
+  warnings = explaining.warnings(kitchen)
+  cooking = pots.map(pot => instructions(kitchen, pot))
+  labels = labels_for(kitchen, households, pots)
+
+  var text = summary(kitchen, menus)
+  add_section(edit text, "CANNOT FEED", excuses)
+  add_section(edit text, "CHECK", warnings)
+  add_section(edit text, "COOK", cooking)
+  add_section(edit text, "LABELS", labels.map(label => label.text))
+  prove cooking == wording.servings(kitchen, menus)
+    .map(serving => wording.instructions(kitchen, serving.title, serving.dish))
+  prove wording.is_report_with(kitchen, menus, Paragraphs { excuses, warnings, labels }, text)
+  text
+}
+
+fn pots_for(kitchen: Kitchen, households: [Group], menus: [Menu]) -> List<Pot> {
+  proved require folding.are_households(kitchen, households)
+  claim servings_in(result) == wording.servings(kitchen, menus)
+    and every pot in result { pot.is_packed(kitchen) }
+
   var pots = List<Pot>()
-  for menu in menus {
+  for nth, menu in menus {
+    invariant servings_in(pots) == wording.servings(kitchen, menus[..nth])
+      and every pot in pots { pot.is_packed(kitchen) }
+
+    spec earlier = servings_in(pots)
     for at, dish in menu.dishes {
+      invariant servings_in(pots) == earlier + wording.servings_of(kitchen, menu, at)
+        and every pot in pots { pot.is_packed(kitchen) }
+
       title = "{menu.course.letter}{at + 1} {kitchen.foods.name(dish.recipe)}"
       pots.push(Pot(kitchen, households, title, dish))
     }
   }
 
-  var text = summary(kitchen, menus)
-  add_section(edit text, "CANNOT FEED", menus.flat_map(menu => explaining.unfed(kitchen, menu)))
-  add_section(edit text, "CHECK", explaining.warnings(kitchen))
-  add_section(edit text, "COOK", pots.map(pot => instructions(kitchen, pot)))
-  add_section(edit text, "LABELS", labels(kitchen, households, pots))
-  text
+  pots
 }
 
 fn add_section(edit text: Text, heading: Str, paragraphs: [Text]) {
+  claim text == old text + wording.section(heading, paragraphs)
+
   if paragraphs.is_empty() { return }
   text.reserve(paragraphs.sum(paragraph => paragraph.size + 1))
   text.add("\n{heading}\n")
@@ -58,17 +86,32 @@ fn add_section(edit text: Text, heading: Str, paragraphs: [Text]) {
 }
 
 fn summary(kitchen: Kitchen, menus: [Menu]) -> Text {
-  counts = menus.map(menu => menu.dishes.size.with_noun(menu.course.name)).join(" and ")
-  var text = "{counts} for {kitchen.diners.size.with_noun("diner")}.\n"
-  if menus.all(menu => menu.is_fewest) { text.add("No plan feeds as many with fewer dishes.\n") }
-  for menu in menus {
-    if not menu.is_fewest {
-      text.add("The search stopped early, so fewer {menu.course.plural} may be enough.\n")
-    }
+  claim result == wording.summary(kitchen, menus)
 
-    if menu.unfed != 0 {
-      text.add("No {menu.course.name} for {menu.unfed.count_ones().with_noun("diner")}.\n")
-    }
+  counts = menus.map(menu => menu.dishes.size.with_noun(menu.course.name))
+  prove counts == menus.map(menu => wording.counted(menu.dishes.size, menu.course.name))
+  var text = "{counts.join(" and ")} for {kitchen.diners.size.with_noun("diner")}.\n"
+  if menus.all(menu => menu.is_fewest) { text.add("No plan feeds as many with fewer dishes.\n") }
+  spec headline = text
+  for at, menu in menus {
+    invariant text == headline + menus[..at].flat_map(done => wording.caveats(done))
+
+    text.add(caveats(menu))
+  }
+
+  text
+}
+
+fn caveats(menu: Menu) -> Text {
+  claim result == wording.caveats(menu)
+
+  var text = ""
+  if not menu.is_fewest {
+    text.add("The search stopped early, so fewer {menu.course.plural} may be enough.\n")
+  }
+
+  if menu.unfed != 0 {
+    text.add("No {menu.course.name} for {menu.unfed.count_ones().with_noun("diner")}.\n")
   }
 
   text
@@ -91,20 +134,37 @@ fn amount(kitchen: Kitchen, pot: Pot) -> Text {
 }
 
 fn instructions(kitchen: Kitchen, pot: Pot) -> Text {
+  claim if pot.is_packed(kitchen) { result == wording.instructions(kitchen, pot.title, pot.dish) }
+
   var text = amount(kitchen, pot)
-  for part in pot.dish.parts {
-    if not kitchen.foods.all[part.food].kind.is_recipe() { continue }
-    slots = kitchen.foods.slots(part.food)
-    fillings = List.filled_by(slots.size, at => filling(kitchen, slots[at], part.picks[at]))
-    text.add("  {kitchen.foods.name(part.food)}: {fillings.join(", ")}\n")
+  spec headline = text
+  for at, part in pot.dish.parts {
+    invariant text
+      == headline + pot.dish.parts[..at].flat_map(done => wording.method(kitchen, done))
+
+    text.add(method(kitchen, part))
   }
 
   text
 }
 
-fn filling(kitchen: Kitchen, slot: Slot, pick: FoodId?) -> Text {
+fn method(kitchen: Kitchen, part: Part) -> Text {
+  claim result == wording.method(kitchen, part)
+
+  if not kitchen.foods.all[part.food].kind.is_recipe() { return "" }
+  slots = kitchen.foods.slots(part.food)
+  fillings = List.filled_by(slots.size, at => filling(kitchen, part, at, slots[at]))
+  prove fillings == range_list(0, slots.size).map(at => wording.filling(kitchen, part, at))
+  "  {kitchen.foods.name(part.food)}: {fillings.join(", ")}\n"
+}
+
+fn filling(kitchen: Kitchen, part: Part, at: Int, slot: Slot) -> Text {
+  claim if slot.options[0] == wording.usual_food(kitchen, part, at) {
+    result == wording.filling(kitchen, part, at)
+  }
+
   usual = kitchen.foods.name(slot.options[0])
-  match pick {
+  match part.picks[at] {
     none => "NO {usual}"
     some(id) if id == slot.options[0] => usual
     some(id) => "{kitchen.foods.name(id)} INSTEAD OF {usual}"
@@ -112,20 +172,50 @@ fn filling(kitchen: Kitchen, slot: Slot, pick: FoodId?) -> Text {
 }
 
 // The labels are in order of household, as the bags are packed.
-fn labels(kitchen: Kitchen, households: [Group], pots: [Pot]) -> List<Text> {
+fn labels_for(kitchen: Kitchen, households: [Group], pots: [Pot]) -> List<Label> {
+  proved require folding.are_households(kitchen, households),
+    every pot in pots { pot.is_packed(kitchen) }
+  claim wording.are_labels(kitchen, servings_in(pots), result)
+
   refusers = folding.refusers(kitchen)
-  var found = List<(Size, Text)>()
-  for pot in pots {
-    refused_by = pot.dish.refusers(refusers)
-    description = changes(kitchen, pot.dish) + contents(kitchen, pot.dish)
-    for box in pot.containers {
-      text = address(kitchen, pot, box, refused_by & households[box.household])
-      found.push((box.household, text + description))
-    }
+  var labels = List<Label>()
+  for at, pot in pots {
+    invariant wording.are_labels(kitchen, servings_in(pots[..at]), labels)
+
+    more = pot.labels(kitchen, households, refusers, at)
+    proof one_more_serving(kitchen, servings_in(pots[..at]), pot.serving(), labels, more)
+    prove servings_in(pots[..at + 1]) == servings_in(pots[..at]) + [pot.serving()]
+    labels.append(more)
   }
 
-  found.sort_by_int(label => label.0)
-  found.map(label => label.1)
+  labels.sort_by_int(label => label.household)
+  labels
+}
+
+fn Pot.labels(
+  self,
+  kitchen: Kitchen,
+  households: [Group],
+  refusers: [Group],
+  serving: Size,
+) -> List<Label> {
+  proved require folding.are_households(kitchen, households),
+    folding.are_refusers(kitchen, refusers),
+    @is_packed(kitchen)
+  claim are_labels_of(kitchen, @serving(), serving, result)
+
+  refused_by = @dish.refusers(refusers)
+  proof masks_have_those_at_risk(kitchen, households, @dish, refused_by)
+  listed = contents(kitchen, @dish)
+  described = description(kitchen, @dish, listed)
+  labels = @containers.map(box => Label {
+    serving,
+    household: box.household,
+    text: address(kitchen, self, box, refused_by & households[box.household]) + described,
+  })
+
+  prove labels.map(label => Int(label.household)) == @containers.map(box => Int(box.household))
+  labels
 }
 
 fn address(kitchen: Kitchen, pot: Pot, box: Container, at_risk: Group) -> Text {
@@ -141,22 +231,44 @@ fn address(kitchen: Kitchen, pot: Pot, box: Container, at_risk: Group) -> Text {
   text
 }
 
-fn changes(kitchen: Kitchen, dish: Dish) -> Text {
+fn description(kitchen: Kitchen, dish: Dish, listed: [Text]) -> Text {
+  claim result == wording.description(kitchen, dish, listed)
+
   var text = ""
-  for part in dish.parts {
-    for at, slot in kitchen.foods.slots(part.food) {
-      if part.picks[at] == slot.options[0] { continue }
-      place = if part.food == dish.recipe { "" } else { " in {kitchen.foods.name(part.food)}" }
-      text.add("  Changed: {filling(kitchen, slot, part.picks[at])}{place}\n")
-    }
+  for part in dish.parts { text.add(changes(kitchen, dish, part)) }
+  text + "  Contains: {listed.join(", ")}\n"
+}
+
+fn changes(kitchen: Kitchen, dish: Dish, part: Part) -> Text {
+  claim result == wording.changes(kitchen, dish, part, kitchen.foods.choices(part.food).size)
+
+  var text = ""
+  for at, slot in kitchen.foods.slots(part.food) {
+    invariant text == wording.changes(kitchen, dish, part, at)
+
+    prove slot.options[0] == wording.usual_food(kitchen, part, at)
+    if part.picks[at] == slot.options[0] { continue }
+    place = if part.food == dish.recipe { "" } else { " in {kitchen.foods.name(part.food)}" }
+    text.add("  Changed: {filling(kitchen, part, at, slot)}{place}\n")
   }
 
   text
 }
 
-fn contents(kitchen: Kitchen, dish: Dish) -> Text {
+fn contents(kitchen: Kitchen, dish: Dish) -> List<Text> {
+  claim wording.are_contents(kitchen, dish, result)
+
   var listed = List<Text>()
-  for part in dish.parts {
+  for at, part in dish.parts {
+    invariant every done in dish.parts[..at] {
+      kitchen.foods.is_recipe(done.food)
+        or any entry in listed { entry == wording.content(kitchen, done.food) }
+    }
+
+    invariant every entry in listed {
+      any other in dish.parts { entry == wording.content(kitchen, other.food) }
+    }
+
     name = kitchen.foods.name(part.food)
     match kitchen.foods.all[part.food].kind {
       :plain | :bought => listed.push(name)
@@ -166,7 +278,7 @@ fn contents(kitchen: Kitchen, dish: Dish) -> Text {
   }
 
   listed.sort_by(name => unicode.name_key(name))
-  "  Contains: {listed.join(", ")}\n"
+  listed
 }
 
 fn portions(diners: Group) -> Text {

@@ -1,8 +1,112 @@
 // What the printed plan has to say, in terms of diners and slots, with no masks to fold. Only
 // claims use this.
-import ./dishes { Dish }
-import ./kitchen { Kitchen }
+import ./dishes { Dish, Part }
+import ./kitchen { FoodId, Kitchen, nothing }
+import ./planning { Menu }
 import ./safety { refuses }
+
+// `serving` is a position among all the menus' dishes.
+pub data Label { serving: Size, household: Size, text: Text }
+
+pub spec data Serving { title: List<u8>, dish: Dish }
+
+// The paragraphs whose words or order aren't fixed here.
+pub spec data Paragraphs { excuses: List<Text>, warnings: List<Text>, labels: List<Label> }
+
+pub spec fn is_report(kitchen: Kitchen, menus: [Menu], text: [u8]) -> Bool {
+  any paragraphs: Paragraphs { is_report_with(kitchen, menus, paragraphs, text) }
+}
+
+pub spec fn is_report_with(
+  kitchen: Kitchen,
+  menus: [Menu],
+  paragraphs: Paragraphs,
+  text: [u8],
+) -> Bool {
+  served = servings(kitchen, menus)
+  are_labels(kitchen, served, paragraphs.labels)
+    and (every menu in menus { name_the_unfed(kitchen, menu, paragraphs.excuses) })
+    and text
+      == summary(kitchen, menus)
+        + section("CANNOT FEED", paragraphs.excuses)
+        + section("CHECK", paragraphs.warnings)
+        + section("COOK", served.map(serving => instructions(kitchen, serving.title, serving.dish)))
+        + section("LABELS", paragraphs.labels.map(label => label.text))
+}
+
+pub spec fn section(heading: [u8], paragraphs: [[u8]]) -> [u8] {
+  if paragraphs.size == 0 { return "" }
+  "\n" + heading + "\n" + paragraphs.flat_map(paragraph => "\n" + paragraph)
+}
+
+pub spec fn servings(kitchen: Kitchen, menus: [Menu]) -> [Serving] {
+  menus.flat_map(menu => servings_of(kitchen, menu, menu.dishes.size))
+}
+
+pub spec fn servings_of(kitchen: Kitchen, menu: Menu, count: Int) -> [Serving] {
+  dish = menu.dishes.get(count - 1) else return []
+  title = menu.course.letter + signed_decimal(count) + " " + kitchen.foods.stored_name(dish.recipe)
+  servings_of(kitchen, menu, count - 1) + [Serving { title, dish }]
+}
+
+pub spec fn summary(kitchen: Kitchen, menus: [Menu]) -> [u8] {
+  menus.map(menu => counted(menu.dishes.size, menu.course.name)).join(" and ")
+    + " for "
+    + counted(kitchen.diners.size, "diner")
+    + ".\n"
+    + (if menus.all(menu => menu.is_fewest) {
+      "No plan feeds as many with fewer dishes.\n"
+    } else {
+      ""
+    })
+    + menus.flat_map(menu => caveats(menu))
+}
+
+pub spec fn caveats(menu: Menu) -> [u8] {
+  stopped = "The search stopped early, so fewer " + menu.course.plural + " may be enough.\n"
+  unfed = "No " + menu.course.name + " for " + counted(menu.unfed.count_ones(), "diner") + ".\n"
+  (if menu.is_fewest { "" } else { stopped }) + if menu.unfed == 0 { "" } else { unfed }
+}
+
+// True if each diner who goes without the course has a paragraph that says so.
+pub spec fn name_the_unfed(kitchen: Kitchen, menu: Menu, excuses: [Text]) -> Bool {
+  every at in 0..kitchen.diners.size {
+    if has_bit(menu.unfed, at) {
+      any excuse in excuses { going_without(kitchen, menu, at).is_prefix_of(excuse) }
+    }
+  }
+}
+
+pub spec fn going_without(kitchen: Kitchen, menu: Menu, at: Int) -> [u8] {
+  diner = kitchen.diners.get(at) else return ""
+  diner.name
+    + " ("
+    + household_name(kitchen, diner.household)
+    + ") has no "
+    + menu.course.name
+    + ".\n"
+}
+
+// True if there's one label for each dish and each household that gets it, and no other.
+pub spec fn are_labels(kitchen: Kitchen, served: [Serving], labels: [Label]) -> Bool {
+  (every label in labels {
+    label.serving < served.size and is_label(kitchen, served[label.serving], label)
+  })
+    and every at, serving in served {
+      every household in households_served(kitchen, serving.dish) {
+        labels.count(label => label.serving == at and label.household == household) == 1
+      }
+    }
+}
+
+pub spec fn is_label(kitchen: Kitchen, serving: Serving, label: Label) -> Bool {
+  households_served(kitchen, serving.dish).has(label.household) and any listed: List<Text> {
+    are_contents(kitchen, serving.dish, listed)
+      and label.text
+        == address(kitchen, serving.title, serving.dish, label.household)
+          + description(kitchen, serving.dish, listed)
+  }
+}
 
 // The members of a household who get the dish, in the order of the file.
 pub spec fn eaters(kitchen: Kitchen, dish: Dish, household: Int) -> [Int] {
@@ -74,4 +178,62 @@ pub spec fn amount(kitchen: Kitchen, title: [u8], dish: Dish) -> [u8] {
   total = range_list(0, 64).count(at => has_bit(dish.diners, at))
   shares = households_served(kitchen, dish).map(household => share(kitchen, dish, household))
   title + ": " + counted(total, "portion") + " (" + shares.join(", ") + ")\n"
+}
+
+pub spec fn instructions(kitchen: Kitchen, title: [u8], dish: Dish) -> [u8] {
+  amount(kitchen, title, dish) + dish.parts.flat_map(part => method(kitchen, part))
+}
+
+// The line that says what goes into a recipe, in each of its slots.
+pub spec fn method(kitchen: Kitchen, part: Part) -> [u8] {
+  if not kitchen.foods.is_recipe(part.food) { return "" }
+  fillings =
+    range_list(0, kitchen.foods.choices(part.food).size).map(at => filling(kitchen, part, at))
+  "  " + kitchen.foods.stored_name(part.food) + ": " + fillings.join(", ") + "\n"
+}
+
+pub spec fn usual_food(kitchen: Kitchen, part: Part, at: Int) -> FoodId {
+  slot = kitchen.foods.choices(part.food).get(at) else return nothing
+  slot.filter(food => food != nothing).first() else nothing
+}
+
+pub spec fn filling(kitchen: Kitchen, part: Part, at: Int) -> [u8] {
+  usual = usual_food(kitchen, part, at)
+  usual_name = kitchen.foods.stored_name(usual)
+  some(some(id)) = part.picks.get(at) else return "NO " + usual_name
+  if id == usual { usual_name } else { kitchen.foods.stored_name(id) + " INSTEAD OF " + usual_name }
+}
+
+pub spec fn description(kitchen: Kitchen, dish: Dish, contents: [Text]) -> [u8] {
+  dish.parts.flat_map(part => changes(kitchen, dish, part, kitchen.foods.choices(part.food).size))
+    + "  Contains: "
+    + contents.join(", ")
+    + "\n"
+}
+
+// A line for each of a part's first `count` slots that doesn't have its usual food.
+pub spec fn changes(kitchen: Kitchen, dish: Dish, part: Part, count: Int) -> [u8] {
+  if count <= 0 { return "" }
+  earlier = changes(kitchen, dish, part, count - 1)
+  if part.picks.get(count - 1) is some(some(id)) and id == usual_food(kitchen, part, count - 1) {
+    return earlier
+  }
+
+  place = if part.food == dish.recipe { "" } else { " in " + kitchen.foods.stored_name(part.food) }
+  earlier + "  Changed: " + filling(kitchen, part, count - 1) + place + "\n"
+}
+
+// True if the list names everything in the dish, at any depth, but the recipes themselves.
+pub spec fn are_contents(kitchen: Kitchen, dish: Dish, listed: [Text]) -> Bool {
+  (every part in dish.parts {
+    kitchen.foods.is_recipe(part.food) or any name in listed { name == content(kitchen, part.food) }
+  })
+    and every name in listed {
+      any part in dish.parts { name == content(kitchen, part.food) }
+    }
+}
+
+pub spec fn content(kitchen: Kitchen, id: FoodId) -> [u8] {
+  is_undeclared = kitchen.foods.all.get(id) is some(food) and food.kind == :undeclared
+  kitchen.foods.stored_name(id) + if is_undeclared { " (contents not declared)" } else { "" }
 }
