@@ -1,4 +1,5 @@
 // Everything that the chef has listed, with each name replaced by a position in a list.
+import ./names
 import ./packing { ended_slots, open_slot, slots_in }
 import ./syntax { Course }
 
@@ -80,6 +81,8 @@ pub spec fn Foods.stored_name(self, id: Int) -> [u8] {
   if not (food.name.start <= food.name.end <= page.names.size) { return [] }
   page.names.bytes[food.name.start..food.name.end]
 }
+
+pub spec fn Foods.key(self, id: Int) -> [u8] { names.key(@stored_name(id)) }
 
 pub fn Foods.name(self, id: FoodId) -> Str {
   claim id < @all.size and result == @stored_name(id)

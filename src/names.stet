@@ -2,26 +2,67 @@
 import unicode
 import ./kitchen { FoodId, Foods }
 
-pub fn are_same(a: Str, b: Str) -> Bool {
-  a.equals_no_case_ascii(b)
-    or (not (a.is_ascii() and b.is_ascii()) and unicode.name_key(a) == unicode.name_key(b))
+part proofs/names
+
+// Two names are the same if they have the same key.
+pub spec fn key(name: [u8]) -> [u8] {
+  opaque
+  if name.size > 1 << 48 or not is_utf8(name) { return name }
+  if name.is_ascii() { name.lower_ascii() } else { unicode_key(name) else "" }
 }
 
-// Names that are the same have the same hash.
+// It's optional so that a claim can call it without showing that it returns.
+fn unicode_key(name: Str) -> Text? { unicode.name_key(name) }
+
+fn key_of(name: Str) -> Text {
+  claim result == key(name)
+
+  if name.is_ascii() {
+    name.lower_ascii()
+  } else {
+    unicode_key(name) else panic("every name has a key")
+  }
+}
+
+pub fn are_same(a: Str, b: Str) -> Bool {
+  claim result == (key(a) == key(b))
+
+  if a.is_ascii() and b.is_ascii() {
+    a.equals_no_case_ascii(b)
+  } else {
+    a == b or key_of(a) == key_of(b)
+  }
+}
+
 pub fn hash(name: Str) -> u32 {
-  if name.is_ascii() { hash_no_case(name) } else { hash_no_case(unicode.name_key(name)) }
+  claim result == hash_of(key(name))
+
+  if not name.is_ascii() { return hash_no_case(key_of(name)) }
+  proof case_is_ignored(name, key(name))
+  hash_no_case(name)
 }
 
 // Ignores the bit that tells an ASCII capital from its small letter.
 pub inline fn hash_no_case(bytes: [u8]) -> u32 {
+  claim result == hash_of(bytes)
+
   var state = u64(bytes.size), at = 0
   while at + 8 < bytes.size {
+    invariant hash_from(bytes, at, state) == hash_of(bytes)
+
     state = mixed(state, bytes.load_le64(at))
     at += 8
   }
 
-  last = if bytes.size >= 8 { bytes.load_le64(bytes.size - 8) } else { bytes.load_le64_padded() }
-  u32(mixed(state, last) >> 32)
+  u32(mixed(state, last_word(bytes)) >> 32)
+}
+
+inline fn last_word(bytes: [u8]) -> u64 {
+  claim every nth in 0..8 {
+    u8.wrap(result >> (8 * nth)) == (bytes.get(max(bytes.size - 8, 0) + nth) else 0)
+  }
+
+  if bytes.size >= 8 { bytes.load_le64(bytes.size - 8) } else { bytes.load_le64_padded() }
 }
 
 inline fn mixed(state: u64, word: u64) -> u64 {
@@ -35,45 +76,122 @@ const free = Entry { hash: 0, food: 0 }
 
 // A hash table with linear probing. The names themselves stay in a `Foods`.
 pub type Index { entries: List<Entry>, count: Size }
+  claim is_table(@entries)
 
-pub fn Index.new() -> Index { Index { entries: List.filled(1024, free), count: 0 } }
+pub spec fn Index.has(self, id: Int) -> Bool {
+  id != 0 and any entry in @entries { entry.food == id }
+}
+
+// True if each food is filed under its name's hash, and no two of them have the same name.
+pub spec fn Index.is_of(self, foods: Foods) -> Bool {
+  (every entry in @entries {
+    entry.food == 0
+      or (entry.food < foods.all.size and entry.hash == hash_of(foods.key(entry.food)))
+  })
+    and every at, entry in @entries {
+      every other_at, other in @entries {
+        if entry.food != 0 and other.food != 0 and foods.key(entry.food) == foods.key(other.food) {
+          at == other_at
+        }
+      }
+    }
+}
+
+pub fn Index.new() -> Index {
+  claim every foods: Foods { result.is_of(foods) }
+
+  Index { entries: List.filled(1024, free), count: 0 }
+}
 
 pub fn Index.find(self, foods: Foods, name: Str, name_hash: u32) -> FoodId? {
-  food = @entries[@place_of(name_hash, other => are_same(foods.name(other), name))].food
+  claim if result is some(id) {
+    @has(id) and id < foods.all.size and foods.key(id) == key(name)
+  }
+
+  food = @entries[place_of(@entries, name_hash, foods, name)].food
   if food == 0 { none } else { food }
 }
 
 // Files a food under its name, and returns the one that it replaces.
 pub inline fn Index.put(edit self, foods: Foods, id: FoodId, name_hash: u32) -> FoodId? {
+  require id != 0
+  spec is_ready = (old self).is_of(foods) and name_hash == hash_of(foods.key(id))
+  claim if result is some(replaced) {
+    (old self).has(replaced) and foods.key(replaced) == foods.key(id)
+  }
+
+  claim if is_ready { @is_of(foods) and @has(id) }
+  claim every other: FoodId {
+    if (old self).has(other) and result != other { @has(other) }
+  }
+
+  spec given = self
   if 4 * @count >= 3 * @entries.size { @grow() }
-  at = @place_of(name_hash, other => are_same(foods.name(other), foods.name(id)))
-  replaced = replace(edit @entries[at], Entry { hash: name_hash, food: u32(id) }).food
+  proof moving_keeps_names(given, self, foods)
+  at = place_of(@entries, name_hash, foods, foods.name(id))
+  spec before = self
+  entry = Entry { hash: name_hash, food: u32(id) }
+  replaced = @entries[at].food
+  proof filling_keeps_table(@entries, at, entry)
+  @entries[at] = entry
+  proof if is_ready { filing_keeps_names(before, self, foods, at, entry) }
   if replaced != 0 { return replaced }
   @count += 1
   none
 }
 
 // Returns the place that has the name, or else where it belongs.
-inline fn Index.place_of(self, name_hash: u32, has_name: fn(FoodId) -> Bool) -> Size {
-  var at = @start_of(name_hash)
-  loop {
-    entry = @entries[at]
-    if entry.food == 0 or (entry.hash == name_hash and has_name(entry.food)) { return at }
+inline fn place_of(entries: [Entry], name_hash: u32, foods: Foods, name: Str) -> Size {
+  claim result < entries.size and is_reached(entries, name_hash, result)
+  claim has_passed_none(entries, name_hash, foods, key(name), result)
+  claim entries[result].food == 0
+    or (entries[result].food < foods.all.size and foods.key(entries[result].food) == key(name))
 
-    at = (at + 1) & (@entries.size - 1)
+  var at = start_of(name_hash, entries.size)
+  loop {
+    invariant is_reached(entries, name_hash, at)
+    invariant has_passed_none(entries, name_hash, foods, key(name), at)
+
+    entry = entries[at]
+    if entry.food == 0 or (entry.hash == name_hash and are_same(foods.name(entry.food), name)) {
+      return at
+    }
+
+    at = after(at, entries.size)
   }
 }
 
 // The hash's top bits are its best.
-inline fn Index.start_of(self, name_hash: u32) -> Size {
-  Int((u64(name_hash) << 32).mul_high(u64(@entries.size)))
+inline fn start_of(name_hash: u32, size: Size) -> Size {
+  claim result == home(name_hash, size)
+
+  Int((u64(name_hash) << 32).mul_high(u64(size)))
+}
+
+inline fn after(at: Size, size: Size) -> Size {
+  if at + 1 == size { 0 } else { at + 1 }
 }
 
 fn Index.grow(edit self) {
-  for entry in replace(edit @entries, List.filled(4 * @entries.size, free)) {
+  claim are_moved(old @entries, @entries)
+
+  var larger = List.filled(4 * @entries.size, free)
+  for nth, entry in @entries {
+    invariant is_table(larger) and are_moved(@entries[..nth], larger)
+
     if entry.food == 0 { continue }
-    var at = @start_of(entry.hash)
-    while @entries[at].food != 0 { at = (at + 1) & (@entries.size - 1) }
-    @entries[at] = entry
+    var at = start_of(entry.hash, larger.size)
+    while larger[at].food != 0 {
+      invariant is_reached(larger, entry.hash, at)
+
+      at = after(at, larger.size)
+    }
+
+    proof filling_keeps_table(larger, at, entry)
+    proof one_more_moved(@entries[..nth], larger, at, entry)
+    prove @entries[..nth + 1] == @entries[..nth] + [entry]
+    larger[at] = entry
   }
+
+  @entries = larger
 }
