@@ -1,5 +1,7 @@
 // Reads the lines of a kitchen file, one at a time. Names aren't looked up here.
 import unicode
+import ./grammar { Entry, Guest, Word }
+import ./names as food_names
 
 // A mistake in a kitchen file. Lines count from 1.
 pub data Mistake { line: Int, message: Text }
@@ -18,6 +20,39 @@ pub type Statement =
   | recipe(name: Str, course: Course?, choices: List<Choice>)  // A sauce has no course.
   | household(name: Str)
   | diner(name: Str, allergies: List<Str>, dislikes: List<Str>)
+
+pub spec fn Choice.words(self) -> [Word] {
+  grammar.slot_of(if @is_optional { @names + ["nothing"] } else { @names })
+}
+
+pub spec fn Statement.entries(self) -> [Entry] {
+  match self {
+    :plain(listed) => listed.map(food => Entry { kind: :plain, name: food, words: [] })
+    :ingredient(name, contents) => [grammar.ingredient(name, contents)]
+    :recipe(name, course, choices) => [
+      Entry {
+        kind: if course is some(served) { :dish(served) } else { :sauce },
+        name,
+        words: choices.flat_map(choice => choice.words()),
+      },
+    ]
+    :household(_) | :diner(_, _, _) => []
+  }
+}
+
+pub spec fn Statement.guest(self) -> Guest? {
+  :diner(name, allergies, dislikes) = self else return none
+  Guest { name, allergies: grammar.keys(allergies), dislikes: grammar.keys(dislikes) }
+}
+
+// True if the statement has just what the line says.
+pub spec fn is_read_as(line: [u8], parsed: Statement?) -> Bool {
+  grammar.is_understood(line) and match parsed {
+    some(statement) => grammar.entries_in(line) == statement.entries()
+      and grammar.guest_in(line) == statement.guest()
+    none => grammar.entries_in(line).size == 0 and grammar.guest_in(line) is none
+  }
+}
 
 // What's wrong with a line, before its number is known.
 pub data BadLine { message: Text }
@@ -52,22 +87,30 @@ simd fn is_tidy_ascii(line: [u8]) -> Bool {
 
 // Returns none for a blank line or a comment.
 pub fn parse(line: Str) -> Statement? {
+  claim if succeeds { is_read_as(line, result) }
+
+  proof {
+    unfold grammar.entries_in(line)
+    unfold grammar.guest_in(line)
+    unfold grammar.is_understood(line)
+  }
+
   if line.is_empty() or line.starts_with("#") { return none }
 
   (head, after_colon) = line.cut(':')
-  body = (after_colon else "").trim()
+  body = after_colon else ""
   (keyword, name) = first_word(head.trim())
   match keyword.lower_ascii() {
     "plain" if name.is_empty() => :plain(parse_foods(body))
     "plain" => fail BadLine { message: "write plain foods after a colon, as in 'plain: rice, egg'" }
     "ingredient" => {
-      contents = if body.is_empty() { List<Str>() } else { parse_foods(body) }
+      contents = if body.trim().is_empty() { List<Str>() } else { parse_foods(body) }
       :ingredient(food_name(name), contents)
     }
     "sauce" => :recipe(food_name(name), none, parse_choices(body))
     "main" => :recipe(food_name(name), :main, parse_choices(body))
     "side" => :recipe(food_name(name), :side, parse_choices(body))
-    "household" if body.is_empty() => :household(name_of(name))
+    "household" if body.trim().is_empty() => :household(name_of(name))
     "household" => fail BadLine { message: "put each diner on a line below the household" }
     "diner" => parse_diner(name_of(name), body)
     else => fail unknown_keyword()
@@ -84,8 +127,18 @@ fn unknown_keyword() -> BadLine {
 }
 
 fn parse_diner(name: Str, body: Str) -> Statement {
+  spec clauses = body.parts(';')
+  claim if succeeds {
+    result.guest() == grammar.guest_of(name, clauses)
+      and every clause in clauses { grammar.is_clause(clause.trim()) }
+  }
+
   var allergies = List<Str>(), dislikes = List<Str>()
-  for clause in body.split(';') {
+  for at, clause in body.split(';').list() {
+    invariant allergies == clauses[..at].flat_map(done => grammar.allergies_in(done.trim()))
+    invariant dislikes == clauses[..at].flat_map(done => grammar.dislikes_in(done.trim()))
+    invariant every done in 0..at { grammar.is_clause(clauses[done].trim()) }
+
     (first, after_first) = first_word(clause.trim())
     (second, after_second) = first_word(after_first)
     if first.is_empty() { continue }
@@ -102,46 +155,93 @@ fn parse_diner(name: Str, body: Str) -> Statement {
 }
 
 fn parse_choices(body: Str) -> List<Choice> {
-  if body.is_empty() {
+  claim if succeeds {
+    result.flat_map(choice => choice.words()) == grammar.words_in(body)
+  }
+
+  if body.trim().is_empty() {
     fail BadLine { message: "list the recipe's ingredients after a colon" }
   }
 
-  choices = body.split(',').map(text => parse_choice(text.trim()))
+  choices = body.split(',').map(text => parse_choice(text))
   if choices.all(choice => choice.is_optional) {
     fail BadLine { message: "a recipe needs an ingredient that can't be left out" }
   }
 
+  proof choices_have_the_words(choices, body.parts(','))
   choices
 }
 
-fn parse_choice(text: Str) -> Choice {
-  ending = " or nothing"
-  is_optional = text.bytes.ends_with_no_case_ascii(ending)
-  var names = List<Str>(), rest = if is_optional { text[..text.size - ending.size] } else { text }
-  while find_or(rest) is some(at) {
-    names.push(food_name(rest[..at].trim()))
-    rest = rest[at + 2..].trim()
+proof fn choices_have_the_words(choices: [Choice], slots: [[u8]]) {
+  require choices.size == slots.size
+  require every at, choice in choices {
+    choice.words() == grammar.slot_of(grammar.options_in(slots[at]))
   }
 
-  names.push(food_name(rest))
+  claim choices.flat_map(choice => choice.words())
+    == slots.flat_map(slot => grammar.slot_of(grammar.options_in(slot)))
+
+  if slots.size > 0 {
+    choices_have_the_words(choices[..slots.size - 1], slots[..slots.size - 1])
+  }
+}
+
+fn parse_choice(text: Str) -> Choice {
+  claim if succeeds { result.words() == grammar.slot_of(grammar.options_in(text)) }
+
+  var names = split_at_ors(text)
+  spec options = names
+  is_optional = names.size > 1 and is_word(names[names.size - 1], "nothing")
+  prove if is_optional {
+    food_names.key(options[options.size - 1]) == food_names.key("nothing")
+  }
+
+  if is_optional { _ = names.pop() }
+  for name in names { _ = food_name(name) }
   Choice { names, is_optional }
 }
 
+fn split_at_ors(text: Str) -> List<Str> {
+  claim result == grammar.options_in(text)
+
+  var names = List<Str>(), rest = text
+  while find_or(rest) is some(at) {
+    invariant names + grammar.options_in(rest) == grammar.options_in(text)
+
+    names.push(rest[..at].trim())
+    rest = rest[at + 2..]
+  }
+
+  names.push(rest.trim())
+  names
+}
+
 // Returns where the word "or" first starts.
-fn find_or(text: Str) -> Size? {
-  var at = 0
-  for word in text.split(' ') {
-    if is_word(word, "or") { return at }
-    at += word.size + 1
+fn find_or(text: [u8]) -> Size? {
+  claim result == grammar.first_or(text, 0)
+
+  for at in 0..text.size - 1 {
+    invariant every earlier in 0..at { not grammar.is_or_at(text, earlier) }
+
+    if (text[at] | 0x20 != 'o') | (text[at + 1] | 0x20 != 'r') { continue }
+    if (at == 0 or text[at - 1] == ' ') and (at + 2 == text.size or text[at + 2] == ' ') {
+      return at
+    }
   }
 
   none
 }
 
-fn parse_foods(list: Str) -> List<Str> { list.split(',').map(text => food_name(text.trim())) }
+fn parse_foods(list: Str) -> List<Str> {
+  claim if succeeds { result == grammar.listed_in(list) }
+
+  list.split(',').map(text => food_name(text.trim()))
+}
 
 // A label's "peanut or sunflower oil" isn't the chef's choice to make, so only a recipe has `or`.
 fn food_name(name: Str) -> Str {
+  claim if succeeds { result == name }
+
   if find_or(name) is not none {
     fail BadLine { message: "'or' is only for a recipe's substitutes, so list each food by itself" }
   }
