@@ -130,3 +130,12 @@ pub spec fn is_skipped(line: [u8]) -> Bool { line.size == 0 or line[0] == '#' }
 pub spec fn is_clause(text: [u8]) -> Bool {
   text.size == 0 or allergies_in(text).size > 0 or dislikes_in(text).size > 0
 }
+
+// True if the text would be read as one name, wherever it stood in a line.
+pub spec fn is_name(text: [u8]) -> Bool {
+  text.size > 0
+    and text[0] > ' '
+    and text[text.size - 1] > ' '
+    and (every byte in text { byte is not ',' | ':' | '\n' })
+    and first_or(text, 0) is none
+}

@@ -255,7 +255,19 @@ fn food_name(name: Str) -> Str {
 
 // Returns true if the text is a food's name exactly as it stands.
 pub fn is_food_name(text: Str) -> Bool {
-  (food_name(text) == tidied(text)) catch _ { false }
+  claim if result { grammar.is_name(text) }
+
+  is_one_name(text) and ((food_name(text) == tidied(text)) catch _ { false })
+}
+
+pub fn is_one_name(text: [u8]) -> Bool {
+  claim result == grammar.is_name(text)
+
+  text.size > 0
+    and text[0] > ' '
+    and text[text.size - 1] > ' '
+    and text.all(byte => byte is not ',' | ':' | '\n')
+    and find_or(text) is none
 }
 
 // Punctuation in a name is most likely a list or a comment that would otherwise be misread.
