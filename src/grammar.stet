@@ -139,3 +139,7 @@ pub spec fn is_name(text: [u8]) -> Bool {
     and (every byte in text { byte is not ',' | ':' | '\n' })
     and first_or(text, 0) is none
 }
+
+pub spec fn declares_just(line: [u8], entry: Entry) -> Bool {
+  is_understood(line) and entries_in(line) == [entry] and guest_in(line) is none
+}

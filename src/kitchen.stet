@@ -1,4 +1,5 @@
 // Everything that the chef has listed, with each name replaced by a position in a list.
+import ./grammar { Word }
 import ./names
 import ./packing { ended_slots, open_slot, slots_in }
 import ./syntax { Course }
@@ -25,6 +26,8 @@ pub fn Kind.is_recipe(self) -> Bool { self is :sauce | :dish(_) }
 pub type Option { bits: u32 }
 
 pub inline fn Option.new(food: FoodId, is_last: Bool) -> Option {
+  claim result.food() == food and result.is_last() == is_last
+
   Option { bits: u32(2 * food + Int(is_last)) }
 }
 
@@ -83,6 +86,15 @@ pub spec fn Foods.stored_name(self, id: Int) -> [u8] {
 }
 
 pub spec fn Foods.key(self, id: Int) -> [u8] { names.key(@stored_name(id)) }
+
+pub spec fn Foods.has_all(self, options: [Option]) -> Bool {
+  every option in options { option.food() < @all.size }
+}
+
+// The options as a line would name them.
+pub spec fn Foods.words(self, options: [Option]) -> [Word] {
+  options.map(option => Word { key: @key(option.food()), is_last: option.is_last() })
+}
 
 pub fn Foods.name(self, id: FoodId) -> Str {
   claim id < @all.size and result == @stored_name(id)
