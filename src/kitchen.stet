@@ -44,8 +44,22 @@ pub data Page { names: Text = "", options: List<Option> = [] }
 
 pub data Span { start: u32, end: u32 }
 
+// True if the spans are in the page, and have this name and these options.
+pub spec fn Page.has(self, spans: (Span, Span), name: [u8], options: [Option]) -> Bool {
+  spans.0.start <= spans.0.end <= @names.size
+    and @names.bytes[spans.0.start..spans.0.end] == name
+    and spans.1.start <= spans.1.end <= @options.size
+    and @options[spans.1.start..spans.1.end] == options
+}
+
+pub spec fn Page.extends(self, before: Page) -> Bool {
+  before.names.bytes.is_prefix_of(@names) and before.options.is_prefix_of(@options)
+}
+
 // Returns where the name and the options went.
 pub inline fn Page.add(edit self, name: Str, options: [Option]) -> (Span, Span) {
+  claim @extends(old self) and @has(result, name, options)
+
   name_span = Span { start: u32(@names.size), end: u32(@names.size + name.size) }
   options_span = Span { start: u32(@options.size), end: u32(@options.size + options.size) }
   @names.add(name)
