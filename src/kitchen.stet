@@ -1,5 +1,5 @@
 // Everything that the chef has listed, with each name replaced by a position in a list.
-import ./grammar { Word }
+import ./grammar { Entry, Word }
 import ./names
 import ./packing { ended_slots, open_slot, slots_in }
 import ./syntax { Course }
@@ -73,7 +73,55 @@ pub data Food { kind: Kind, line: Int, page: u32, name: Span, options: Span }
 // `open_page` is the page that `add` writes to.
 pub data Foods { all: List<Food>, pages: List<Page>, open_page: Size }
 
+// True if each food's spans are in its page.
+pub spec fn Foods.is_packed(self) -> Bool {
+  every id in 0..@all.size { @has(id, @stored_name(id), @stored(id)) }
+}
+
+pub spec fn Foods.has(self, id: Int, name: [u8], options: [Option]) -> Bool {
+  @all.get(id) is some(food)
+    and @pages.get(food.page) is some(page)
+    and page.has((food.name, food.options), name, options)
+}
+
+pub proof fn stores_what_it_has(foods: Foods, id: Int, name: [u8], options: [Option]) {
+  require foods.has(id, name, options)
+  claim foods.stored_name(id) == name and foods.stored(id) == options
+
+  unfold foods.stored_name(id)
+  unfold foods.stored(id)
+}
+
+// True if foods and pages have only been added to.
+pub spec fn Foods.extends(self, before: Foods) -> Bool {
+  before.all.is_prefix_of(@all)
+    and before.pages.size <= @pages.size
+    and every at, page in before.pages { @pages[at].extends(page) }
+}
+
+pub proof fn adding_changes_no_food(before: Foods, after: Foods) {
+  require before.is_packed(), after.extends(before)
+  claim every id in 0..before.all.size {
+    after.has(id, before.stored_name(id), before.stored(id))
+      and after.stored_name(id) == before.stored_name(id)
+      and after.stored(id) == before.stored(id)
+  } by {
+    stores_what_it_has(after, id, before.stored_name(id), before.stored(id))
+  }
+}
+
+// True if the food is just as a line declared it.
+pub spec fn Foods.records(self, id: Int, entry: Entry) -> Bool {
+  0 < id < @all.size
+    and @all[id].kind == entry.kind
+    and @stored_name(id) == entry.name
+    and @has_all(@stored(id))
+    and @words(@stored(id)) == entry.words
+}
+
 pub fn Foods.new() -> Foods {
+  claim result.is_packed() and result.all.size == 1 and result.stored_name(nothing) == "nothing"
+
   var foods = Foods { all: [], pages: [Page {}], open_page: 0 }
   foods.add("nothing", :plain, 0, [])
   foods
@@ -82,6 +130,9 @@ pub fn Foods.new() -> Foods {
 const page_size = 4000
 
 pub fn Foods.add(edit self, name: Str, kind: Kind, line: Int, options: [Option]) {
+  claim @extends(old self) and @all.size == old @all.size + 1
+  claim @all[@all.size - 1].kind == kind and @has(@all.size - 1, name, options)
+
   if @pages[@open_page].options.size + @pages[@open_page].names.size > page_size {
     @open_page = @pages.size
     @pages.push(Page {})

@@ -1,6 +1,6 @@
 // Turns a kitchen file into a Kitchen, a piece of the file at a time.
 import unicode
-import ./batches { Share }
+import ./batches { Line, Reading, Share }
 import ./kitchen { Diner, Food, FoodId, Kitchen, Page, max_diners }
 import ./names
 import ./pantry { Pantry }
@@ -18,6 +18,7 @@ pub type Loader {
   unreadable: Mistake? = none,
   shares: List<Share> = [],
 }
+  claim @pantry.is_valid()
 
 type GuestLine { number: Int, text: Text }
 
@@ -53,23 +54,58 @@ fn Loader.add_shared(edit self, text: [u8]) {
   var shares = @shares.take()
   shares.grow_to(share_count, Share {})
   batches.scan(text, @pantry.spellings, edit shares)
-  for edit share in shares {
-    page = @pantry.add_page(replace(edit share.page, Page {}))
-    for line in share.lines {
-      match line {
-        :recipe(kind, name, name_hash, options) => {
-          @line_count += 1
-          @pantry.declare_in_page(Food { kind, line: @line_count, page, name, options }, name_hash)
-        }
-        :other(start, end) => {
-          @add_line(text[start..end])
-          if @unreadable is not none { return }
-        }
-      }
-    }
+  spec scanned = shares
+  spec start = @pantry
+  for nth in 0..shares.size {
+    invariant @pantry.extends(start)
+      and every later in nth..scanned.size { identical(shares[later], scanned[later]) }
+
+    page = replace(edit shares[nth].page, Page {})
+    @add_share(text, shares[nth].lines, page, shares[nth].readings, proof_only(start))
+    if @unreadable is not none { return }
   }
 
   @shares = shares
+}
+
+// `start` is the pantry as it was when the share was scanned.
+fn Loader.add_share(
+  edit self,
+  text: [u8],
+  lines: [Line],
+  take page: Page,
+  readings: ProofOnly<List<Reading>>,
+  start: ProofOnly<Pantry>,
+) {
+  proved require batches.are_read(lines, readings, text, start.spellings, page),
+    start.is_valid(),
+    @pantry.extends(start)
+  claim @pantry.extends(start)
+
+  spec added = page
+  number = @pantry.add_page(page)
+  for at, line in lines {
+    invariant @pantry.extends(start)
+    invariant @pantry.foods.pages.get(number) is some(stored) and stored.extends(added)
+
+    spec found = readings[at]
+    prove line.has(found, text, start.spellings, added)
+    match line {
+      :recipe(kind, name, name_hash, options) => {
+        proof pantry.spellings_stay_right(start, @pantry)
+        proof unfold scanning.is_scanned(
+          found.text, start.spellings, kind, found.name, found.options,
+        )
+        @line_count += 1
+        food = Food { kind, line: @line_count, page: number, name, options }
+        @pantry.declare_in_page(food, name_hash, proof_only(found.name), proof_only(found.options))
+      }
+      :other(from, to) => {
+        @add_line(text[from..to])
+        if @unreadable is not none { return }
+      }
+    }
+  }
 }
 
 fn Loader.add_line(edit self, line: [u8]) {

@@ -99,6 +99,7 @@ pub spec fn Index.is_of(self, foods: Foods) -> Bool {
 
 pub fn Index.new() -> Index {
   claim every foods: Foods { result.is_of(foods) }
+  claim every id: FoodId { not result.has(id) }
 
   Index { entries: List.filled(1024, free), count: 0 }
 }
@@ -123,6 +124,10 @@ pub inline fn Index.put(edit self, foods: Foods, id: FoodId, name_hash: u32) -> 
   claim if is_ready { @is_of(foods) and @has(id) }
   claim every other: FoodId {
     if (old self).has(other) and result != other { @has(other) }
+  }
+
+  claim every other: FoodId {
+    if @has(other) { other == id or (old self).has(other) }
   }
 
   spec given = self

@@ -1,9 +1,12 @@
 // Collects a file's foods as its lines are read, and looks up the names in them.
 import graph { Graph }
+import ./grammar { Entry, Word }
 import ./kitchen { Food, FoodId, Foods, Kind, Option, Page, nothing }
-import ./names { Index }
+import ./names { Index, key }
 import ./spellings { Spellings }
 import ./syntax { Choice, Mistake, Statement }
+
+part proofs/pantry
 
 // A food that's named before it's declared gets a stand-in, with no declared contents. `stand_ins`
 // maps each to the food that was declared later, or to itself while there's none.
@@ -11,7 +14,7 @@ import ./syntax { Choice, Mistake, Statement }
 // `clash` is the first food that's declared twice. It's kept until the end of the file, since a
 // line that can't be read is reported first.
 pub type Pantry {
-  foods: Foods,
+  pub readonly foods: Foods,
   index: Index,
   pub readonly spellings: Spellings,
   stand_ins: Map<FoodId, FoodId> = Map(),
@@ -23,48 +26,156 @@ pub type Pantry {
 // Something in a bought ingredient that is a recipe, or may turn out to be one.
 type Content { food: FoodId, name: Text, line: Int }
 
+// True if a food that's no stand-in is just as the entry says.
+pub spec fn Pantry.declares(self, entry: Entry) -> Bool {
+  any id in 1..@foods.all.size { not @stand_ins.has(id) and @foods.records(id, entry) }
+}
+
+pub spec fn have_own_names(foods: Foods) -> Bool {
+  every later in 1..foods.all.size {
+    every earlier in 1..later { foods.key(earlier) != foods.key(later) }
+  }
+}
+
 pub fn Pantry.new() -> Pantry {
+  claim result.is_valid()
+    and result.foods.all.size == 1
+    and result.is_settled()
+    and result.stand_ins.is_empty()
+
   Pantry { foods: Foods(), index: Index(), spellings: Spellings() }
 }
 
-pub fn Pantry.reserve(edit self, food_count: Size) { @foods.all.reserve_exact(food_count) }
+pub fn Pantry.reserve(edit self, food_count: Size) {
+  claim identical(self, old self)
+
+  @foods.all.reserve_exact(food_count)
+}
 
 pub fn Pantry.add(edit self, statement: Statement, line: Int) {
+  proved require @is_valid()
+  claim @is_valid() and @extends(old self)
+  claim every entry in statement.entries() { @declares(entry) }
+  claim statement.guest() is none
+
   match statement {
-    :plain(listed) => for name in listed { @declare(name, :plain, line, []) }
+    :plain(listed) => @declare_plain(listed, line)
     :ingredient(name, []) => @declare(name, :undeclared, line, [])
-    :ingredient(name, contents) =>
-      @declare(name, :bought, line, contents.map(part => Option(@content(part, line), true)))
+    :ingredient(name, contents) => @declare(name, :bought, line, @contents_of(contents, line))
     :recipe(name, some(course), choices) =>
       @declare(name, :dish(course), line, @options_of(choices, line))
     :recipe(name, none, choices) => @declare(name, :sauce, line, @options_of(choices, line))
-    :household(_) | :diner(_, _, _) => {}
+    :household(_) | :diner(_, _, _) => panic("the guests wait until all the foods are known")
+  }
+}
+
+fn Pantry.declare_plain(edit self, listed: [Str], line: Int) {
+  proved require @is_valid()
+  claim @is_valid() and @extends(old self)
+  claim every name in listed { @declares(Entry { kind: :plain, name, words: [] }) }
+
+  for at, name in listed {
+    invariant @is_valid() and @extends(old self)
+    invariant every done in 0..at {
+      @declares(Entry { kind: :plain, name: listed[done], words: [] })
+    }
+
+    spec before = self
+    @declare(name, :plain, line, [])
+    proof adding_keeps_entries(before, self)
   }
 }
 
 pub fn Pantry.declare(edit self, name: Str, kind: Kind, line: Int, options: [Option]) {
+  proved require @is_valid()
+  claim @is_valid() and @extends(old self)
+  claim if (old @foods).has_all(options) {
+    @declares(Entry { kind, name, words: (old @foods).words(options) })
+  }
+
+  spec before = self
   @foods.add(name, kind, line, options)
+  proof one_more_food(before, self, name, options)
   @file_last(kind, names.hash(name))
+  proof last_is_declared(before, self, name, options)
 }
 
 // Returns the page's number, for `declare_in_page`.
 pub fn Pantry.add_page(edit self, take page: Page) -> u32 {
+  proved require @is_valid()
+  claim @is_valid() and @extends(old self)
+  claim @foods.pages.get(result) == page
+
+  spec before = self
   @foods.pages.push(page)
+  proof filing_stays_right(before, self)
   u32(@foods.pages.size - 1)
 }
 
-pub inline fn Pantry.declare_in_page(edit self, food: Food, name_hash: u32) {
+// `name` and `options` are what the food's spans have.
+pub inline fn Pantry.declare_in_page(
+  edit self,
+  food: Food,
+  name_hash: u32,
+  name: ProofOnly<List<u8>>,
+  options: ProofOnly<List<Option>>,
+) {
+  proved require @foods.pages.get(food.page) is some(page)
+    and page.has((food.name, food.options), name, options)
+  proved require name_hash == names.hash_of(key(name)), @foods.has_all(options)
+  proved require @is_valid()
+  claim @is_valid() and @extends(old self)
+  claim @declares(Entry { kind: food.kind, name, words: (old @foods).words(options) })
+
+  spec before = self
   @foods.all.push(food)
+  proof one_more_food(before, self, name, options)
   @file_last(food.kind, name_hash)
+  proof last_is_declared(before, self, name, options)
 }
 
 // Makes the food that was just added known by its name.
 inline fn Pantry.file_last(edit self, kind: Kind, name_hash: u32) {
+  proved require @has_filed(@foods.all.size - 1),
+    name_hash == names.hash_of(@foods.key(@foods.all.size - 1))
+  claim @is_valid() and @foods == old @foods
+  claim every id: FoodId { @stand_ins.has(id) == (old @stand_ins).has(id) }
+
+  spec before = self
   id = @foods.all.size - 1
-  if @index.put(@foods, id, name_hash) is some(earlier) { @redeclare(earlier, id) }
+  if @index.put(@foods, id, name_hash) is some(earlier) {
+    proof only_itself_resolves_to(before, earlier)
+    @redeclare(earlier, id)
+  }
 
   // Few dishes go into others, so a dish's spelling waits until it's used.
   if kind is not :dish(_) { @spellings.add(@foods.name(id), id) }
+}
+
+// Adds a food whose name no other has.
+fn Pantry.add_new(
+  edit self,
+  name: Str,
+  kind: Kind,
+  line: Int,
+  options: [Option],
+  is_stand_in: Bool,
+) -> FoodId {
+  proved require @is_valid()
+  claim @is_valid() and @extends(old self)
+  claim result == old @foods.all.size and @foods.all.size == result + 1
+  claim @foods.all[result].kind == kind
+    and @foods.stored_name(result) == name
+    and @foods.stored(result) == options
+  claim @stand_ins.has(result) == is_stand_in and (@is_settled() or not (old self).is_settled())
+
+  spec before = self
+  id = @foods.all.size
+  @foods.add(name, kind, line, options)
+  proof one_more_food(before, self, name, options)
+  if @index.put(@foods, id, names.hash(name)) is not none { panic("the name is new") }
+  if is_stand_in { @stand_ins[id] = id }
+  id
 }
 
 fn Pantry.redeclare(edit self, earlier: FoodId, id: FoodId) {
@@ -80,39 +191,105 @@ fn Pantry.redeclare(edit self, earlier: FoodId, id: FoodId) {
 }
 
 fn Pantry.options_of(edit self, choices: [Choice], line: Int) -> List<Option> {
-  var options = List<Option>()
-  for choice in choices {
-    for at, name in choice.names {
-      is_last = at == choice.names.size - 1 and not choice.is_optional
-      options.push(Option(@find_or_add(name, line), is_last))
-    }
+  proved require @is_valid()
+  claim @is_valid() and @extends(old self)
+  claim are_named(@foods, result, choices.flat_map(choice => choice.words()))
 
-    if choice.is_optional { options.push(Option(nothing, true)) }
+  var options = List<Option>()
+  for at, choice in choices {
+    invariant @is_valid() and @extends(old self)
+    invariant are_named(@foods, options, choices[..at].flat_map(done => done.words()))
+
+    @add_slot(choice, line, edit options)
   }
 
   options
 }
 
-fn Pantry.content(edit self, name: Str, line: Int) -> FoodId {
+fn Pantry.add_slot(edit self, choice: Choice, line: Int, edit options: List<Option>) {
+  proved require @foods.has_all(options)
+  proved require @is_valid()
+  claim @is_valid() and @extends(old self)
+  claim are_named(@foods, options, (old @foods).words(old options) + choice.words())
+
+  spec earlier = @foods.words(options)
+  for at, name in choice.names {
+    invariant @is_valid()
+      and @extends(old self)
+      and are_named(@foods, options, earlier + choice.words()[..at])
+
+    is_last = at == choice.names.size - 1 and not choice.is_optional
+    prove choice.words()[..at + 1] == choice.words()[..at] + [Word { key: key(name), is_last }]
+    _ = @add_option(name, is_last, line, edit options)
+  }
+
+  if choice.is_optional {
+    prove choice.words()
+      == choice.words()[..choice.names.size] + [Word { key: @foods.key(nothing), is_last: true }]
+    options.push(Option(nothing, true))
+  }
+}
+
+fn Pantry.contents_of(edit self, contents: [Str], line: Int) -> List<Option> {
+  proved require @is_valid()
+  claim @is_valid() and @extends(old self)
+  claim are_named(@foods, result, contents.map(food => Word { key: key(food), is_last: true }))
+
+  var options = List<Option>()
+  for at, name in contents {
+    invariant @is_valid() and @extends(old self)
+    invariant are_named(@foods, options, contents[..at].map(done => Word {
+      key: key(done),
+      is_last: true,
+    }))
+
+    food = @add_option(name, true, line, edit options)
+    if @foods.all[food].kind is not :plain | :bought {
+      @contents.push(Content { food, name, line })
+    }
+  }
+
+  options
+}
+
+fn Pantry.add_option(
+  edit self,
+  name: Str,
+  is_last: Bool,
+  line: Int,
+  edit options: List<Option>,
+) -> FoodId {
+  proved require @foods.has_all(options)
+  proved require @is_valid()
+  claim @is_valid() and @extends(old self)
+  claim are_named(
+    @foods,
+    options,
+    (old @foods).words(old options) + [Word { key: key(name), is_last }],
+  )
+
+  spec before = @foods
   food = @find_or_add(name, line)
-  if @foods.all[food].kind is not :plain | :bought { @contents.push(Content { food, name, line }) }
+  proof adding_keeps_words(before, @foods, options)
+  options.push(Option(food, is_last))
   food
 }
 
 fn Pantry.find_or_add(edit self, name: Str, line: Int) -> FoodId {
-  if @index.find(@foods, name, names.hash(name)) is some(id) {
-    if @foods.all[id].kind is :dish(_) { @nested_dishes.add(id) }
-    @spellings.add(name, id)
-    return id
-  }
+  proved require @is_valid()
+  claim @is_valid() and @extends(old self)
+  claim result < @foods.all.size and @foods.key(result) == key(name)
 
-  id = @foods.all.size
-  @declare(name, :undeclared, line, [])
-  @stand_ins[id] = id
+  id = @index.find(@foods, name, names.hash(name))
+    else @add_new(name, :undeclared, line, [], is_stand_in: true)
+  if @foods.all[id].kind is :dish(_) { @nested_dishes.add(id) }
+  @spellings.add(name, id)
   id
 }
 
 pub fn Pantry.find_declared(self, name: Str) -> FoodId? {
+  claim if result is some(id) { 0 < id < @foods.all.size and @foods.key(id) == key(name) }
+
   id = try @index.find(@foods, name, names.hash(name))
   if @foods.all[id].kind == :undeclared and @stand_ins.has(id) { none } else { id }
 }
@@ -122,6 +299,10 @@ fn Pantry.resolved(self, id: FoodId) -> FoodId { @stand_ins.get(id) else id }
 // Once every line is in, this fails if the foods contradict each other, and otherwise moves each
 // after all that can go into it.
 pub fn Pantry.settle(edit self) {
+  proved require @is_valid()
+  claim @is_valid()
+  claim if succeeds { have_own_names(@foods) and @has_entries_of(old self) }
+
   if @clash is some(mistake) { fail mistake }
 
   // Otherwise a plan could count on a substitution inside a jar that's already been filled.
@@ -135,14 +316,15 @@ pub fn Pantry.settle(edit self) {
 
   // Most files declare each food before they use it, and `sort` would leave those as they are.
   if @stand_ins.any((id, declared) => id != declared) { @sort() }
+  proof settled_names_differ(self)
 }
 
 fn Pantry.sort(edit self) {
-  var nodes = List.filled_by(@foods.all.size, id => FoodId(id)).filter(id => not @stand_ins.has(id))
-  for id, declared in @stand_ins {
-    if id == declared { nodes.push(id) }
-  }
+  proved require @is_valid(), @clash is none
+  claim @is_valid()
+  claim if succeeds { @is_settled() and @has_entries_of(old self) }
 
+  nodes = @lasting_foods()
   node_of = @positions_in(nodes)
   uses = Graph.of(nodes, (edit edges, id) => {
     for option in @foods.options_of(id) { edges.add(node_of[option.food()]) }
@@ -157,27 +339,66 @@ fn Pantry.sort(edit self) {
     }
   }
 
-  @renumber(order.map(node => nodes[node]))
+  sorted = order.map(node => nodes[node])
+  prove every at, id in nodes { order.has(u32(at)) and sorted.has(id) }
+  @renumber(sorted)
+}
+
+// Returns all the foods but replaced stand-ins.
+fn Pantry.lasting_foods(self) -> List<FoodId> {
+  claim @are_all_lasting(result)
+
+  var ids = List.filled_by(@foods.all.size, id => FoodId(id)).filter(id => not @stand_ins.has(id))
+  prove every id in 0..@foods.all.size { @stand_ins.has(id) or ids.has(id) }
+  for id, declared in @stand_ins {
+    if id == declared { ids.push(id) }
+  }
+
+  ids
 }
 
 // Returns each food's position in a list that has them all, apart from replaced stand-ins.
 fn Pantry.positions_in(self, ids: [FoodId]) -> List<FoodId> {
+  proved require @is_valid(), @are_all_lasting(ids)
+  claim @are_positions(ids, result)
+
   var positions = List<FoodId>.filled(@foods.all.size, 0)
-  for at, id in ids { positions[id] = at }
-  for id, declared in @stand_ins { positions[id] = positions[declared] }
-  positions
+  for at, id in ids {
+    invariant every done in ids[..at] { done < positions.size and ids.get(positions[done]) == done }
+
+    positions[id] = at
+  }
+
+  List.filled_by(positions.size, id => positions[@resolved(id)])
 }
 
 // `order` starts with `nothing`, which every list of foods has already.
 fn Pantry.renumber(edit self, order: [FoodId]) {
+  require order.first() == nothing
+  proved require @is_valid(), @clash is none, @are_all_lasting(order)
+  claim @is_valid() and @is_settled() and @has_entries_of(old self)
+
   new_ids = @positions_in(order)
   var sorted = Pantry()
-  for id in order[1..] {
+  for at in 1..order.size {
+    invariant sorted.is_valid() and sorted.is_settled() and sorted.foods.all.size == at
+    invariant every done in 1..at { is_copy(self, order[done], sorted, done, new_ids) }
+
+    id = order[at]
     options = @foods.options_of(id).map(option => Option(new_ids[option.food()], option.is_last()))
-    sorted.declare(@foods.name(id), @foods.all[id].kind, @foods.all[id].line, options)
-    if @stand_ins.has(id) { sorted.stand_ins[new_ids[id]] = new_ids[id] }
+    spec before = sorted
+    _ = sorted.add_new(
+      @foods.name(id),
+      @foods.all[id].kind,
+      @foods.all[id].line,
+      options,
+      @stand_ins.has(id),
+    )
+    proof kitchen.adding_changes_no_food(before.foods, sorted.foods)
+    prove is_copy(self, id, sorted, at, new_ids)
   }
 
+  proof copies_keep_entries(self, sorted, order, new_ids)
   for id in @nested_dishes { sorted.nested_dishes.add(new_ids[id]) }
   self = sorted
 }
