@@ -19,3 +19,18 @@ pub proof fn each_line_has_a_start(text: [u8], from: Int) {
   end = from + text[from..].find_or_end('\n')
   if end < text.size { each_line_has_a_start(text, end + 1) }
 }
+
+pub proof fn longer_first_part(start: [u8], rest: [u8], separator: u8) {
+  require not start.has(separator)
+
+  first = rest[..rest.find_or_end(separator)]
+  claim rest.parts(separator) == [first] + rest.parts(separator)[1..]
+  claim (start + rest).parts(separator) == [start + first] + rest.parts(separator)[1..]
+
+  if first.size == rest.size {
+    parts_one(start + rest, separator)
+  } else {
+    prove start + rest == start + first + [separator] + rest[first.size + 1..]
+    parts_join(start + first, separator, rest[first.size + 1..])
+  }
+}

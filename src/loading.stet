@@ -1,11 +1,17 @@
 // Turns a kitchen file into a Kitchen, a piece of the file at a time.
 import unicode
 import ./batches { Line, Reading, Share }
-import ./kitchen { Diner, Food, FoodId, Kitchen, Page, max_diners }
+import ./grammar
+import ./kitchen { Diner, Food, FoodId, Kind, Kitchen, Option, Page, max_diners }
+import ./lines as text_lines
 import ./names
 import ./pantry { Pantry }
+import ./reading { byte_order_mark, is_kitchen_of, is_tidied, without_mark }
 import ./scanning { Scanner }
+import ./spellings { Spellings }
 import ./syntax { Mistake, Statement }
+
+part proofs/loading
 
 pub type NoDiners {}
 
@@ -20,6 +26,18 @@ pub type Loader {
 }
   claim @pantry.is_valid()
 
+// True if the loader has taken in each of the text's lines, or is going to refuse the file.
+pub spec fn Loader.has_read(self, text: [u8]) -> Bool {
+  every line in text.parts('\n') { @has_line(line) or @has_line(without_mark(line)) }
+}
+
+// True if it has lost no line that it had.
+pub spec fn Loader.follows(self, before: Loader) -> Bool {
+  @pantry.extends(before.pantry)
+    and before.guest_lines.is_prefix_of(@guest_lines)
+    and (before.unreadable is none or @unreadable is not none)
+}
+
 type GuestLine { number: Int, text: Text }
 
 // `file_size` is a hint, and may be 0 if it isn't known.
@@ -32,37 +50,92 @@ pub fn Loader.new(file_size: Size = 0) -> Loader {
 // Takes whole lines. Only the file's last may lack a line ending. Once the dishes have begun, it
 // shares them among the cores if there are at least `worth_sharing` bytes.
 pub fn Loader.add(edit self, lines: [u8], worth_sharing: Size = 50_000) {
-  var rest = if @line_count == 0 { lines.strip_prefix("\u{feff}") else lines } else { lines }
-  var scanner = Scanner()
+  claim @follows(old self) and @has_read(lines)
+
+  text = if @line_count == 0 { lines.strip_prefix(byte_order_mark) else lines } else { lines }
+  @add_lines(text, worth_sharing)
+  proof if text != lines {
+    prove lines == byte_order_mark + text
+    text_lines.longer_first_part(byte_order_mark, text, '\n')
+    prove without_mark(lines.parts('\n')[0]) == text.parts('\n')[0]
+  }
+}
+
+fn Loader.add_lines(edit self, text: [u8], worth_sharing: Size) {
+  claim @follows(old self) and every line in text.parts('\n') { @has_line(line) }
+
+  var rest = text, scanner = Scanner()
   while not rest.is_empty() and @unreadable is none {
+    invariant @follows(old self)
+    invariant every other in text.parts('\n') { @has_line(other) or rest.parts('\n').has(other) }
+
+    spec before = self
     if scanner.scan(rest, @pantry.spellings) is some(recipe) {
-      if recipe.kind != :sauce and rest.size >= worth_sharing { return @add_shared(rest) }
-      @line_count += 1
-      @pantry.declare(recipe.name, recipe.kind, @line_count, scanner.options_of(recipe))
+      if recipe.kind != :sauce and rest.size >= worth_sharing {
+        @add_shared(rest)
+        proof lines_stay(before, self, text.parts('\n'))
+        return
+      }
+
+      @add_recipe(
+        recipe.name,
+        recipe.kind,
+        scanner.options_of(recipe),
+        proof_only(rest[..recipe.size - 1]),
+      )
+      prove rest.parts('\n') == [rest[..recipe.size - 1]] + rest[recipe.size..].parts('\n')
       rest = rest[recipe.size..]
     } else {
       (line, after) = rest.cut('\n')
       @add_line(line)
-      rest = after else break
+      rest = after else []
     }
+
+    proof lines_stay(before, self, text.parts('\n'))
   }
+}
+
+inline fn Loader.add_recipe(
+  edit self,
+  name: Str,
+  kind: Kind,
+  options: [Option],
+  line: ProofOnly<List<u8>>,
+) {
+  proved require scanning.is_scanned(line, @pantry.spellings, kind, name, options)
+  claim @follows(old self) and @has_line(line)
+
+  proof unfold scanning.is_scanned(line, @pantry.spellings, kind, name, options)
+  @line_count += 1
+  @pantry.declare(name, kind, @line_count, options)
 }
 
 const share_count = 8
 
 fn Loader.add_shared(edit self, text: [u8]) {
+  claim @follows(old self) and every line in text.parts('\n') { @has_line(line) }
+
   var shares = @shares.take()
   shares.grow_to(share_count, Share {})
   batches.scan(text, @pantry.spellings, edit shares)
   spec scanned = shares
-  spec start = @pantry
+  spec start = self
   for nth in 0..shares.size {
-    invariant @pantry.extends(start)
+    invariant @follows(start)
       and every later in nth..scanned.size { identical(shares[later], scanned[later]) }
+    invariant every done in 0..nth {
+      every found in scanned[done].readings { @has_line(found.text) }
+    }
 
+    spec before = self
     page = replace(edit shares[nth].page, Page {})
-    @add_share(text, shares[nth].lines, page, shares[nth].readings, proof_only(start))
+    @add_share(text, shares[nth].lines, page, shares[nth].readings, proof_only(start.pantry))
     if @unreadable is not none { return }
+    prove every done in 0..nth {
+      every found in scanned[done].readings { @has_line(found.text) }
+    } by {
+      line_stays(before, self, found.text)
+    }
   }
 
   @shares = shares
@@ -80,14 +153,15 @@ fn Loader.add_share(
   proved require batches.are_read(lines, readings, text, start.spellings, page),
     start.is_valid(),
     @pantry.extends(start)
-  claim @pantry.extends(start)
+  claim @follows(old self) and every found in readings { @has_line(found.text) }
 
   spec added = page
   number = @pantry.add_page(page)
   for at, line in lines {
-    invariant @pantry.extends(start)
+    invariant @follows(old self) and every done in 0..at { @has_line(readings[done].text) }
     invariant @pantry.foods.pages.get(number) is some(stored) and stored.extends(added)
 
+    spec before = self
     spec found = readings[at]
     prove line.has(found, text, start.spellings, added)
     match line {
@@ -105,10 +179,17 @@ fn Loader.add_share(
         if @unreadable is not none { return }
       }
     }
+
+    prove @has_line(found.text)
+    prove every done in 0..at { @has_line(readings[done].text) } by {
+      line_stays(before, self, readings[done].text)
+    }
   }
 }
 
 fn Loader.add_line(edit self, line: [u8]) {
+  claim @follows(old self) and @has_line(line)
+
   @line_count += 1
   @parse_line(line, @line_count) catch e {
     @unreadable = Mistake { line: @line_count, message: e.message }
@@ -116,17 +197,29 @@ fn Loader.add_line(edit self, line: [u8]) {
 }
 
 fn Loader.parse_line(edit self, line: [u8], number: Int) {
+  claim @follows(old self)
+  claim if succeeds { @has_line(line) }
+
   text = syntax.tidied(line)
+  spec tidied = text
+  prove is_tidied(line, text)
   if text.bytes.starts_with_no_case_ascii("diner")
       or text.bytes.starts_with_no_case_ascii("household") {
     @guest_lines.push(GuestLine { number, text })
   } else if syntax.parse(text) is some(statement) {
     @pantry.add(statement, number)
   }
+
+  prove @has_text(tidied)
 }
 
 // A file's mistakes are looked for in this order: lines that can't be read, foods, and diners.
 pub fn Loader.finish(take self) -> Kitchen {
+  claim every file: List<u8> {
+    if succeeds and @has_read(file) { is_kitchen_of(result, file) }
+  }
+
+  spec loader = self
   Loader { pantry: collected, guest_lines, unreadable, .. } = take self
   statements = guest_lines.map(line => syntax.parse(line.text) catch e {
     fail Mistake { line: line.number, message: e.message }
@@ -136,12 +229,17 @@ pub fn Loader.finish(take self) -> Kitchen {
   var pantry = collected, guests = Guests {}
   pantry.settle()
   for at, line in guest_lines {
+    invariant every done in 0..at { is_seated(pantry, guests.diners, guest_lines[done].text) }
+
     if statements[at] is some(statement) { guests.add(statement, line.number, pantry) }
   }
 
   if guests.diners.is_empty() { fail NoDiners {} }
   inner = pantry.inner()
-  Kitchen(pantry.into_foods(), inner, guests.households, guests.diners)
+  spec settled = pantry
+  loaded = Kitchen(pantry.into_foods(), inner, guests.households, guests.diners)
+  proof kitchen_has_the_lines(loader, settled, loaded)
+  loaded
 }
 
 type Guests {
@@ -151,6 +249,11 @@ type Guests {
 }
 
 fn Guests.add(edit self, statement: Statement, line: Int, pantry: Pantry) {
+  claim (old @diners).is_prefix_of(@diners) and statement.entries().size == 0
+  claim if succeeds and statement.guest() is some(guest) {
+    any diner in @diners { reading.is_guest(pantry.foods, diner, guest) }
+  }
+
   match statement {
     :household(name) => {
       if not @household_keys.add(unicode.name_key(name)) {
@@ -165,7 +268,7 @@ fn Guests.add(edit self, statement: Statement, line: Int, pantry: Pantry) {
       allergies: restrictions(allergies, line, pantry),
       dislikes: restrictions(dislikes, line, pantry),
     })
-    :plain(_) | :ingredient(_, _) | :recipe(_, _, _) => {}
+    :plain(_) | :ingredient(_, _) | :recipe(_, _, _) => panic("only the guests wait")
   }
 }
 
@@ -186,6 +289,10 @@ fn Guests.household_for(self, name: Str, line: Int) -> Size {
 
 // A misspelled restriction would protect nobody, so it has to name a declared food.
 fn restrictions(listed: [Str], line: Int, pantry: Pantry) -> List<FoodId> {
+  claim if succeeds {
+    reading.are_foods(pantry.foods, result, grammar.keys(listed))
+  }
+
   listed.map(name => pantry.find_declared(name) else fail Mistake {
     line,
     message: "'{name}' isn't declared. Check its spelling, or add it to a 'plain:' line",

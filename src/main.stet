@@ -8,6 +8,7 @@ import system
 import ./kitchen { Kitchen }
 import ./loading { Loader }
 import ./planning
+import ./reading
 import ./report
 import ./syntax
 import ./wording
@@ -31,16 +32,46 @@ const output_lost: u8 = 3
 const piece_size = 1 << 17
 
 fn read_kitchen(file: cli.File?) -> Kitchen {
+  claim never uses files except [files.read]
+
+  // The kitchen has all that the file says, if nothing changes the file meanwhile.
+  claim if succeeds {
+    any io.reader_or_stdin(_) returned opened {
+      every contents: List<u8> {
+        if io.holds(opened.name, contents) { reading.is_kitchen_of(result, contents) }
+      }
+    }
+  }
+
   var reader = io.reader_or_stdin(file?.path()), wanted = piece_size
   var loader = Loader(file_size: reader.size() else 0)
+  spec name = reader.name
+  spec var added = List<u8>()
   while reader.fill(wanted) >= wanted {
+    invariant reader.name == name and reader.end == system.no_limit
+    invariant loader.has_read(added) and loading.has_whole_lines(added)
+    invariant every contents: List<u8> {
+      if io.holds(name, contents) {
+        added.size == reader.position() and added.is_prefix_of(contents)
+      }
+    }
+
     whole_lines = (reader.buffered().find_last('\n') else -1) + 1
+    spec before = loader
     loader.add(reader.buffered()[..whole_lines])
+    proof loading.pieces_add_up(before, loader, added, reader.buffered()[..whole_lines])
+    spec added = added + reader.buffered()[..whole_lines]
     reader.skip(whole_lines)
     wanted = max(piece_size, 2 * reader.buffered().size)
   }
 
+  spec before = loader
   loader.add(reader.buffered())
+  proof loading.pieces_add_up(before, loader, added, reader.buffered())
+  prove every contents: List<u8> {
+    if io.holds(name, contents) { contents == added + reader.buffered() }
+  }
+
   loader.finish()
 }
 

@@ -4,6 +4,7 @@ import masks
 import ./grammar { Entry, Word, first_or, is_name, is_or_at, words_in }
 import ./groups
 import ./kitchen { Foods, Kind, Option, nothing }
+import ./lines
 import ./names
 import ./spellings { Spellings }
 import ./syntax

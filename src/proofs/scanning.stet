@@ -233,7 +233,7 @@ proof fn option_and_or(lead: [u8], name: [u8], rest: [u8]) {
   others = rest[..rest.find_or_end(',')]
   slot = padded + "or" + others
   prove lead + name + " or" + rest == padded + "or" + rest
-  longer_first_part(padded + "or", rest)
+  lines.longer_first_part(padded + "or", rest, ',')
   prove is_or_at(slot, padded.size)
   prove every at in 0..padded.size { not is_or_at(slot, at) } by { prove not is_or_at(padded, at) }
   prove first_or(slot, 0) == padded.size
@@ -242,21 +242,6 @@ proof fn option_and_or(lead: [u8], name: [u8], rest: [u8]) {
   prove grammar.options_in(slot) == [name] + grammar.options_in(others)
   prove grammar.slot_of(grammar.options_in(slot))
     == [Word { key: names.key(name), is_last: false }] + grammar.slot_of(grammar.options_in(others))
-}
-
-proof fn longer_first_part(start: [u8], rest: [u8]) {
-  require not start.has(',')
-
-  first = rest[..rest.find_or_end(',')]
-  claim rest.parts(',') == [first] + rest.parts(',')[1..]
-  claim (start + rest).parts(',') == [start + first] + rest.parts(',')[1..]
-
-  if first.size == rest.size {
-    parts_one(start + rest, ',')
-  } else {
-    prove start + rest == start + first + [','] + rest[first.size + 1..]
-    parts_join(start + first, ',', rest[first.size + 1..])
-  }
 }
 
 proof fn body_has_the_words(
