@@ -250,6 +250,16 @@ type Guests {
 
 fn Guests.add(edit self, statement: Statement, line: Int, pantry: Pantry) {
   claim (old @diners).is_prefix_of(@diners) and statement.entries().size == 0
+  claim if succeeds and statement is :household(name) {
+    @households == old @households + [name] and @diners == old @diners
+  }
+
+  claim if succeeds and statement is :diner(_, _, _) {
+    @households == old @households
+      and @diners.size == old @diners.size + 1
+      and @diners[@diners.size - 1].household == @households.size - 1
+  }
+
   claim if succeeds and statement.guest() is some(guest) {
     any diner in @diners { reading.is_guest(pantry.foods, diner, guest) }
   }

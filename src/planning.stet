@@ -40,6 +40,15 @@ spec fn cannot_be_fed(kitchen: Kitchen, course: Course, unfed: Group) -> Bool {
   }
 }
 
+// The same from the diner's side, without `can_eat`: no dish that could be served has them.
+spec fn no_dish_suits(kitchen: Kitchen, course: Course, unfed: Group) -> Bool {
+  every dish: Dish {
+    every at in 0..kitchen.diners.size {
+      if is_fit(kitchen, course, dish) and has_bit(unfed, at) { not has_bit(dish.diners, at) }
+    }
+  }
+}
+
 // True if any fit dishes that feed all whom the menu does are at least as many as it has.
 spec fn has_fewest_dishes(kitchen: Kitchen, menu: Menu) -> Bool {
   every rival: List<Dish> {
@@ -70,6 +79,7 @@ pub fn plan(kitchen: Kitchen, work: Size = usual_work) -> List<Menu> {
 
   claim every menu in result { portions_match(kitchen, menu.dishes, menu.unfed) }
   claim every menu in result { cannot_be_fed(kitchen, menu.course, menu.unfed) }
+  claim every menu in result { no_dish_suits(kitchen, menu.course, menu.unfed) }
   claim every menu in result {
     if menu.is_fewest { has_fewest_dishes(kitchen, menu) }
   }
@@ -84,6 +94,7 @@ fn menu_for(kitchen: Kitchen, folded: Folded, course: Course, work: Size) -> Men
   claim every dish in result.dishes { dish.diners != 0 }
   claim portions_match(kitchen, result.dishes, result.unfed)
   claim cannot_be_fed(kitchen, course, result.unfed)
+  claim no_dish_suits(kitchen, course, result.unfed)
   claim if result.is_fewest { has_fewest_dishes(kitchen, result) }
 
   recipes = folded.recipes(kitchen, course)

@@ -1,7 +1,9 @@
 // What a kitchen has to have from its file. Only claims use this.
+import ./dishes { Dish }
 import ./grammar { Guest }
-import ./kitchen { Diner, FoodId, Foods, Kitchen }
+import ./kitchen { Diner, FoodId, Foods, Kitchen, nothing }
 import ./pantry
+import ./safety
 import ./syntax
 
 // True if the kitchen has all that each line says. Since no two foods have one name, a restriction
@@ -52,4 +54,15 @@ pub spec fn is_guest(foods: Foods, diner: Diner, guest: Guest) -> Bool {
 pub spec fn are_foods(foods: Foods, ids: [FoodId], keys: [[u8]]) -> Bool {
   ids.size == keys.size
     and every at, id in ids { 0 < id < foods.all.size and foods.key(id) == keys[at] }
+}
+
+// So a safe dish has nothing in it, under any spelling, that its diner's line excludes.
+pub proof fn no_excluded_name_is_served(kitchen: Kitchen, dish: Dish, at: Size, guest: Guest) {
+  require pantry.have_own_names(kitchen.foods),
+    safety.is_safe(kitchen, dish),
+    has_bit(dish.diners, at)
+  require at < kitchen.diners.size, is_guest(kitchen.foods, kitchen.diners[at], guest)
+  claim every part in dish.parts {
+    part.food == nothing or not (guest.allergies + guest.dislikes).has(kitchen.foods.key(part.food))
+  }
 }

@@ -237,3 +237,19 @@ pub spec fn content(kitchen: Kitchen, id: FoodId) -> [u8] {
   is_undeclared = kitchen.foods.all.get(id) is some(food) and food.kind == :undeclared
   kitchen.foods.stored_name(id) + if is_undeclared { " (contents not declared)" } else { "" }
 }
+
+// Whoever gets a safe dish is named on their own household's label and no other, and isn't warned
+// off it.
+pub proof fn label_reaches_its_diner(kitchen: Kitchen, dish: Dish, at: Size) {
+  require safety.is_safe(kitchen, dish), at < kitchen.diners.size, has_bit(dish.diners, at)
+
+  home = kitchen.diners[at].household
+  claim households_served(kitchen, dish).has(home) and not at_risk(kitchen, dish, home).has(at)
+  claim every household: Size {
+    eaters(kitchen, dish, household).has(at) == (household == home)
+  }
+
+  prove eaters(kitchen, dish, home).has(at)
+  prove eaters(kitchen, dish, home).size > 0
+    and range_list(0, kitchen.households.size)[home] == home
+}

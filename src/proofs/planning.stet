@@ -51,9 +51,26 @@ proof fn unsuited_cannot_be_fed(kitchen: Kitchen, course: Course, recipes: Recip
   }
 
   claim cannot_be_fed(kitchen, course, unfed)
+  claim no_dish_suits(kitchen, course, unfed)
 
   prove every diner in 0..64 {
     if has_bit(unfed, diner) { not has_bit(groups.union(recipes.suited), diner) }
+  }
+
+  prove every dish: Dish {
+    every at, diner in kitchen.diners {
+      if is_fit(kitchen, course, dish) and has_bit(dish.diners, at) {
+        can_eat(kitchen, diner, dish.recipe)
+      }
+    }
+  } by {
+    sharing.dish_is_shared(kitchen, dish, dish.recipe)
+    sharing.sharer_can_eat(
+      kitchen,
+      dish.diners & groups.first(kitchen.diners.size),
+      at,
+      dish.recipe,
+    )
   }
 }
 
