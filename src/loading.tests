@@ -1,6 +1,7 @@
 import ./cookbooks { cookbook, untidied }
 import ./helpers { id_of, load }
 import ./kitchen { Slot }
+import ./model { Sample, SampleDiner }
 
 const one_diner = "\nhousehold Lind\ndiner Ada"
 
@@ -72,4 +73,53 @@ test "each food comes after all that can go into it, however the file is ordered
     expect loaded.foods.options_of(id)
       .all(option => option.food() < id and loaded.inner.has(option.food()))
   }
+}
+
+type Route = parser | scanner | shares
+
+// The scanner leaves an indented line to the parser, and needs some bytes after one that it takes.
+fn load_by(route: Route, file: Str) -> Kitchen {
+  text = if route == :parser { " " + file.replace("\n", "\n ") } else { file + " ".repeat(100) }
+  var loader = Loader()
+  cut = text.find_bytes("\nmain ") else -1
+  loader.add(text[..cut + 1])
+  loader.add(text[cut + 1..], worth_sharing: if route == :shares { 0 } else { text.size + 1 })
+  loader.finish()
+}
+
+fn named(loaded: Kitchen, ids: [FoodId]) -> List<Text> { ids.map(id => copy loaded.foods.name(id)) }
+
+// The claims say that nothing is lost. This also says that nothing is added, repeated or moved.
+test "by each route, the kitchen has just the file's foods, households and diners" (
+  seed: u64,
+  is_in_order: Bool,
+) {
+  var sample = Sample(seed)
+  if is_in_order {
+    keywords: List<Text> = ["plain", "ingredient", "sauce", "main", "side"]
+    sample.foods.sort_by(food => (keywords.find(food.keyword) else 0, food.name))
+  }
+
+  loaded = load_by(each(Route.all), sample.file())
+  declared = sample.foods.map(food => food.name)
+  used = sample.foods.flat_map(food => food.slots.flatten())
+  expect helpers.names_of(loaded).sorted() == Set.of(declared + used + ["nothing"]).keys().sorted()
+  for id, name in helpers.names_of(loaded) {
+    expect sample.slots(name) == loaded.foods.slots(id).map(slot => {
+      named(loaded, if slot.is_optional { slot.options + [kitchen.nothing] } else { slot.options })
+    })
+  }
+
+  expect loaded.households == Set.of(sample.diners.map(diner => diner.household)).keys()
+  expect sample.diners == loaded.diners.map(diner => SampleDiner {
+    household: loaded.households[diner.household],
+    name: diner.name,
+    allergies: named(loaded, diner.allergies),
+    dislikes: named(loaded, diner.dislikes),
+  })
+}
+
+test "two households can each have a diner with the very same line" {
+  file = "plain: egg\nmain pie: egg{one_diner}\nhousehold Okafor\ndiner Ada\n"
+  expect load_by(each(Route.all), file).diners.map(diner => diner.household) == [0, 1]
 }

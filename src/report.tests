@@ -74,6 +74,22 @@ test "two variations of one recipe are told apart in the kitchen and on the labe
       """
 }
 
+test "a search that stopped early doesn't say that its plan is the smallest" {
+  loaded = kitchen_of("""
+    plain: egg, milk, nut
+    main pie: egg or milk or nut
+    household Lind
+    diner Ada: dislikes egg, milk
+    diner Ben: dislikes milk, nut
+    diner Cy: dislikes egg, nut
+    """)
+  expect summary(loaded, planning.plan(loaded, work: 0)).lines() == [
+    "3 mains and 0 sides for 3 diners.",
+    "The search stopped early, so fewer mains may be enough.",
+    "No side for 3 diners.",
+  ]
+}
+
 // Returns a section's paragraphs, each as a list of lines.
 fn paragraphs(report: Str, heading: Str) -> List<List<Text>> {
   var found = List<List<Text>>(), is_inside = false

@@ -67,3 +67,12 @@ test "a line that could be misread is refused" {
 
   expect complaint([0xff]) == "1: the line isn't UTF-8"
 }
+
+const pieces: List<Text> = ["nut", "é", ",", "~", "!", " ", " ", "\t", "\u{a0}", "\u{3000}"]
+
+// The claims about a line start from what `tidied` returns.
+test "tidying keeps each word, and puts one space between them" (chosen: List<u8>) {
+  line = chosen.map(at => pieces[at % pieces.size]).join("")
+  spaced = line.replace("\t", " ").replace("\u{a0}", " ").replace("\u{3000}", " ")
+  expect tidied(line) == spaced.split(' ').filter(word => not word.is_empty()).join(" ")
+}

@@ -90,6 +90,11 @@ check("400 substitutions", {("main", "stew"): slots} | rice, own_allergy, is_few
 slots = [[FOODS[a], FOODS[b]] for a in DINERS for b in range(a)]
 check("nobody can share", {("main", "stew"): slots} | rice, own_allergy, "64 mains and 1 side", True)
 
+# Three diners can't share, and 19 pairs multiply that into more groups than one pass may hold.
+slots = [["f0", "f1"], ["f1", "f2"], ["f2", "f0"]] + [FOODS[n : n + 2] for n in range(4, 42, 2)]
+stew = {("main", "stew"): slots} | rice
+check("1,500,000 variations", stew, own_allergy, "3 mains and 1 side")
+
 # Each sauce uses the last one twice, so there are 2^100,000 paths to the allergens.
 sauces = {("sauce", f"s{n + 1}"): [[f"s{n}"], [f"s{n}"]] for n in range(100_000)}
 sauces["sauce", "s0"] = [["f0", "f1"], ["f1", "f2"], ["f2", "f0"]]
