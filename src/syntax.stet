@@ -220,13 +220,14 @@ fn split_at_ors(text: Str) -> List<Str> {
 fn find_or(text: [u8]) -> Size? {
   claim result == grammar.first_or(text, 0)
 
-  for at in 0..text.size - 1 {
+  var at = 0
+  while at < text.size {
+    invariant at == 0 or at > text.size or text[at - 1] == ' '
     invariant every earlier in 0..at { not grammar.is_or_at(text, earlier) }
 
-    if (text[at] | 0x20 != 'o') | (text[at + 1] | 0x20 != 'r') { continue }
-    if (at == 0 or text[at - 1] == ' ') and (at + 2 == text.size or text[at + 2] == ' ') {
-      return at
-    }
+    size = text[at..].find_or_end(' ')
+    if size == 2 and text[at] | 0x20 == 'o' and text[at + 1] | 0x20 == 'r' { return at }
+    at += size + 1
   }
 
   none
