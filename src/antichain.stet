@@ -50,16 +50,11 @@ pub simd fn merge_widest_first(lists: [List<Group>]) -> List<Group> {
   var starts = [0; 65], sorted = List<Group>.filled(lists.sum(list => list.size) + spare, 0)
   proof end_to_end_has_all(lists, lists.size)
   for at, list in lists {
-    invariant are_counted(starts, end_to_end(lists, at))
-
     count_widths(list, edit starts, proof_only(end_to_end(lists, at)))
   }
 
   to_starts(edit starts, proof_only(whole))
   for at, list in lists {
-    invariant sorted.size == whole.size + spare
-    invariant is_placing(whole, end_to_end(lists, at), starts, sorted)
-
     proof end_to_end_grows(lists, at + 1, lists.size)
     place_by_width(
       list,
@@ -93,12 +88,7 @@ inline fn to_starts(edit counts: [Int; 65], whole: ProofOnly<List<Group>>) {
   var start = 0
   for width in reverse 0..65 {
     invariant start == wider_than(whole, width - 1)
-    invariant every other in 0..65 {
-      counts[other]
-        == if other < width { as_wide_as(whole, other) } else { wider_than(whole, other) }
-    }
 
-    proof one_width_less(whole, width)
     start += replace(edit counts[width], start)
   }
 }
@@ -114,13 +104,10 @@ inline fn place_by_width(
     is_placing(whole, earlier, starts, sorted)
   claim is_placing(whole, earlier + unsorted, starts, sorted)
 
-  prove earlier == whole[..earlier.size]
-    and earlier + unsorted == whole[..earlier.size + unsorted.size]
   for nth, group in unsorted {
     invariant is_placing(whole, whole[..earlier.size + nth], starts, sorted)
 
     at = starts[group.count_ones()]
-    prove group == whole[earlier.size + nth]
     proof next_place(whole, earlier.size + nth)
     starts[group.count_ones()] = at + 1
     sorted[at] = group
@@ -134,8 +121,6 @@ inline fn sort_few(unsorted: [Group], edit sorted: [Group]) {
 
   places = places_of_few(unsorted)
   for at, group in unsorted {
-    invariant are_placed(unsorted, at, sorted)
-
     proof next_place(unsorted, at)
     sorted[Int(places[at])] = group
   }
@@ -147,17 +132,11 @@ inline fn places_of_few(unsorted: [Group]) -> [i16; 32] {
 
   var keys = [i16(0); 32], places = [i16(0); 32]
   for at, group in unsorted { keys[at] = i16(32 * group.count_ones() - at) }
-  prove every at, group in unsorted { keys[at] == 32 * width_of(group) - at }
   for at in 0..unsorted.size {
     invariant every lane in 0..unsorted.size { places[lane] == ahead_of(unsorted, lane, at) }
 
     key = keys[at]
-    spec before = places
     for lane in 0..32 {
-      invariant every other in 0..32 {
-        places[other] == before[other] +% if other < lane and key > keys[other] { 1 } else { 0 }
-      }
-
       places[lane] = places[lane] +% if key > keys[lane] { 1 } else { 0 }
     }
   }
@@ -209,9 +188,7 @@ simd fn drop_among_few(edit listed: [Group], count: Int) -> Int {
     for lane in 0..8 {
       invariant is_compacted(padded, count, listed, start + lane, kept)
 
-      spec before = listed
       listed[kept] = listed[start + lane]
-      proof one_more_compacted(padded, count, before, listed, start + lane, kept)
       kept += Int(least[lane] != 0)
     }
 
@@ -219,8 +196,6 @@ simd fn drop_among_few(edit listed: [Group], count: Int) -> Int {
   }
 
   proof firsts_are_thinned(padded[..start])
-  prove every group in padded[..start] { group == 0 or padded[..count].has(group) }
-  prove is_thinned(padded[..count], listed[..kept])
   kept
 }
 
@@ -252,16 +227,9 @@ inline fn fewest_left_out(listed: [Group], kept: Int, start: Int) -> [u64; 8] {
         == is_dropped(listed, start + lane, kept, start, start + min(lane, earlier))
     }
 
-    spec before = least
     others = ~listed[start + earlier]
     for lane in 0..8 {
       least[lane] = if lane > earlier { min(least[lane], row[lane] & others) } else { least[lane] }
-    }
-
-    prove every lane in 0..8 {
-      (least[lane] == 0)
-        == (before[lane] == 0
-          or (lane > earlier and has_all(listed[start + earlier], listed[start + lane])))
     }
   }
 
@@ -330,10 +298,7 @@ inline fn interleave(
     class = (group & rare).trailing_zeros()
     proof next_in_class(whole, at, rare, class)
     is_kept = Int(found[class_at[class]].get(next[class]) == group)
-    prove is_kept == Int(is_first(whole, at))
-    spec before = listed
     listed[kept] = group
-    proof one_more_compacted(whole, whole.size, before, listed, at, kept)
     kept += is_kept
     next[class] += is_kept
   }
@@ -417,14 +382,11 @@ simd fn sift(block: Sieve, edit contenders: [Contender]) -> Int {
   for at in 0..contenders.size {
     invariant 0 <= kept <= at
       and every later in at..whole.size { contenders[later] == whole[later] }
-    invariant contenders[..kept]
-      == whole[..at].filter(other => not is_inside(block.held, other.group))
 
     contender = contenders[at]
     contenders[kept] = contender
     kept += Int(not block.has_superset(contender.group, sieve.all))
   }
 
-  prove are_sifted(whole, whole.filter(other => not is_inside(block.held, other.group)), block.held)
   kept
 }

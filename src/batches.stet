@@ -105,14 +105,9 @@ fn Share.scan(edit self, text: [u8], start: Size, end: Size, spellings: Spelling
   draft.names.clear()
   draft.options.clear()
   while at < end {
-    invariant are_read(lines, readings, text, spellings, draft)
-      and has_lines(readings, text, start, at)
-
     spec line = line_at(text, at)
     if scanner.scan(text[at..], spellings) is some(recipe) {
-      prove line == text[at..][..recipe.size - 1]
       (name, options) = draft.add(recipe.name, scanner.options_of(recipe))
-      prove are_read(lines, readings, text, spellings, draft)
       lines.push(:recipe(recipe.kind, name, names.hash(recipe.name), options))
       spec readings =
         readings + [Reading { text: line, name: recipe.name, options: scanner.options_of(recipe) }]

@@ -20,13 +20,9 @@ pub fn smallest(candidates: [Group], take known: List<Group>, take budget: Budge
     not can_cover(candidates, groups.union(known), result.groups.size - 1)
   }
 
-  spec given = known
   everyone = groups.union(known)
   var best = known, search = Search { budget }
   while best.size > 1 {
-    invariant are_seated(best, everyone)
-    invariant every group in best { given.has(group) or candidates.has(group) }
-
     outcome = search.start(candidates, everyone, best.size - 1) catch _ {
       return Cover { groups: best, is_fewest: false }
     }
@@ -97,7 +93,6 @@ fn Search.explore(
   claim if succeeds { is_answer(useful, left, room, result) }
 
   spec given = useful
-  proof covering.one_group(useful, left)
   if left == 0 { return [] }
   @budget.spend(10 + useful.size / 4)
   if groups.find_superset(useful, left) is not none { return [left] }
@@ -137,18 +132,16 @@ fn Search.try_branches(
   diner = rarest_diner(useful, left)
   if room == 2 { return best_pair(useful, left, diner, prices) }
   branches = line_up_branches(edit useful, diner, prices)
-  spec lined_up = useful
   proof covering.easier_cover(given, useful, left, left, room, room)
   var tried = List<Group>()
-  for nth, branch in branches {
-    invariant useful == lined_up[..lined_up.size - nth]
-    invariant if can_cover(given, left, room) { can_cover(useful, left, room) }
+  for branch in branches {
+    // Only hopeless branches are dropped, so a cover is never lost.
     invariant every group in tried { is_hopeless(useful, left, room, group) }
+    invariant if can_cover(given, left, room) { can_cover(useful, left, room) }
 
     // No cover has a branch that has failed, or a part of one, so later branches do without it.
     spec before = useful
     _ = useful.pop()
-    prove before == useful + [branch]
     proof without_branch(before, useful, branch, tried, left, room)
     @budget.spend(10 + tried.size / 4)
     if groups.find_superset(tried, branch) is not none { continue }
@@ -203,12 +196,10 @@ simd fn keep_wide_enough(edit candidates: List<Group>, left: Group, room: Int) {
   needed = max(left.count_ones() - (room - 1) * widest, 1)
   candidates.truncate(trim(edit candidates, left, needed))
   proof covering.narrow_groups_are_hopeless(given, left, room, widest)
-  prove is_trimmed(given, candidates, left, needed)
   prove every group in given {
     covering.is_matched(candidates, left, group) or is_hopeless(given, left, room, group)
   } by {
     prove (group & left).count_ones() >= 1 or group & left == 0
-    cases (group & left).count_ones() < needed
   }
 
   proof covering.drop_hopeless(given, candidates, left, room)
@@ -229,7 +220,6 @@ inline fn trim(edit candidates: [Group], left: Group, needed: Int) -> Size {
   for at in 0..candidates.size {
     invariant 0 <= count <= at
       and every later in at..given.size { candidates[later] == given[later] }
-    invariant is_trimmed(given[..at], candidates[..count], left, needed)
 
     group = candidates[at] & left
     candidates[count] = group

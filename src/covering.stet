@@ -24,14 +24,6 @@ pub spec fn is_matched(candidates: [Group], left: Group, group: Group) -> Bool {
   group & left == 0 or is_inside(candidates, group & left)
 }
 
-pub proof fn first_group(candidates: [Group], left: Group, room: Int) {
-  require left != 0
-  claim can_cover(candidates, left, room)
-    == any group in candidates { can_cover(candidates, left & ~group, room - 1) }
-
-  unfold can_cover(candidates, left, room)
-}
-
 proof fn still_matched(candidates: [Group], left: Group, fed: Group, group: Group) {
   claim if is_matched(candidates, left, group) { is_matched(candidates, left & ~fed, group) }
 }
@@ -51,8 +43,6 @@ pub proof fn easier_cover(
   claim if can_cover(before, left, room) { can_cover(after, fewer, more) }
 
   if fewer == 0 or not can_cover(before, left, room) { return }
-  first_group(before, left, room)
-  first_group(after, fewer, more)
   if before.first_where(other => can_cover(before, left & ~other, room - 1)) is some(group) {
     if after.first_where(other => has_all(other, group & fewer)) is some(wider) {
       prove every other in before { is_matched(after, fewer & ~wider, other) } by {
@@ -69,8 +59,6 @@ pub proof fn easier_cover(
 pub proof fn add_group(candidates: [Group], left: Group, room: Int, group: Group) {
   require candidates.has(group)
   claim if can_cover(candidates, left & ~group, room - 1) { can_cover(candidates, left, room) }
-
-  if left != 0 { first_group(candidates, left, room) }
 }
 
 pub proof fn drop_hopeless(before: [Group], after: [Group], left: Group, room: Int) {
@@ -82,7 +70,6 @@ pub proof fn drop_hopeless(before: [Group], after: [Group], left: Group, room: I
   claim if can_cover(before, left, room) { can_cover(after, left, room) }
 
   if left == 0 or not can_cover(before, left, room) { return }
-  first_group(before, left, room)
   if before.first_where(other => can_cover(before, left & ~other, room - 1)) is some(group) {
     rest = left & ~group
     prove every other in before {
@@ -94,9 +81,6 @@ pub proof fn drop_hopeless(before: [Group], after: [Group], left: Group, room: I
     drop_hopeless(before, after, rest, room - 1)
     if after.first_where(other => has_all(other, group & left)) is some(wider) {
       easier_cover(after, after, rest, left & ~wider, room - 1, room - 1)
-      add_group(after, left, room, wider)
-    } else {
-      easier_cover(after, after, rest, left, room - 1, room)
     }
   }
 }
@@ -123,7 +107,6 @@ pub proof fn someone_has(candidates: [Group], left: Group, room: Int, diner: Int
   }
 
   if not can_cover(candidates, left, room) { return }
-  first_group(candidates, left, room)
   if candidates.first_where(other => can_cover(candidates, left & ~other, room - 1))
       is some(first) {
     if has_bit(first, diner) { return }
@@ -134,15 +117,8 @@ pub proof fn someone_has(candidates: [Group], left: Group, room: Int, diner: Int
       }
     } by {
       prove left & ~first & ~group == left & ~group & ~first
-      add_group(candidates, left & ~group, room - 1, first)
     }
   }
-}
-
-pub proof fn one_group(candidates: [Group], left: Group) {
-  claim can_cover(candidates, left, 1) == (left == 0 or is_inside(candidates, left))
-
-  if left != 0 { first_group(candidates, left, 1) }
 }
 
 // True if no candidate has more than `widest` of the diners.
@@ -162,7 +138,6 @@ proof fn room_holds_everyone(
   claim if can_cover(candidates, left, room) { left.count_ones() <= room * widest }
 
   if left == 0 or not can_cover(candidates, left, room) { return }
-  first_group(candidates, left, room)
   if candidates.first_where(other => can_cover(candidates, left & ~other, room - 1))
       is some(group) {
     room_holds_everyone(candidates, diners, widest, left & ~group, room - 1)
@@ -178,7 +153,6 @@ pub proof fn narrow_groups_are_hopeless(candidates: [Group], left: Group, room: 
       or is_hopeless(candidates, left, room, group)
   } by {
     room_holds_everyone(candidates, left, widest, left & ~group, room - 1)
-    groups.parts_are_narrower(left, group)
   }
 }
 
@@ -189,11 +163,8 @@ pub proof fn parts_give_a_cover(candidates: [Group], parts: [Group], left: Group
   claim if parts.size <= room { can_cover(candidates, left, room) }
 
   if left == 0 { return }
-  prove has_bit(left, left.trailing_zeros()) and parts.size > 0
   if candidates.first_where(other => has_all(other, parts[0])) is some(group) {
-    groups.has_each(group, parts[0])
     parts_give_a_cover(candidates, parts[1..], left & ~group, room - 1)
-    add_group(candidates, left, room, group)
   } else {
     parts_give_a_cover(candidates, parts[1..], left, room)
   }

@@ -29,9 +29,7 @@ pub fn cook_for(kitchen: Kitchen, folded: Folded, recipes: Recipes, party: Group
   recipe = first_unchanged(kitchen, folded, recipes, party, first.at) else recipes.ids[first.at]
   proof sharing.fewer_can_share(kitchen, first.suits, party, recipes.ids[first.at])
   parts = parts_of(kitchen, tailor, recipe, party)
-  prove every part in parts { safety.accepts(kitchen, party, part.food) } by {
-    sharing.shares_by_slots(kitchen, party, part.food)
-  }
+  prove every part in parts { safety.accepts(kitchen, party, part.food) }
 
   Dish { recipe, parts, diners: party }
 }

@@ -102,11 +102,7 @@ pub fn fold(kitchen: Kitchen) -> Folded {
 
   nobody = List<Group>.filled((kitchen.inner.last() else 0) + 1, 0)
   var folded = Folded { refusers: refusers(kitchen), suited: nobody, unchanged: nobody }
-  for at, id in kitchen.inner {
-    invariant are_refusers(kitchen, folded.refusers)
-    invariant every nth in 0..at { folded.knows(kitchen, kitchen.inner[nth]) }
-
-    prove folded.is_ready_for(kitchen, id)
+  for id in kitchen.inner {
     folded.suited[id] = folded.suited_by(kitchen, id)
     folded.unchanged[id] = folded.suited_unchanged(kitchen, id)
   }
@@ -213,20 +209,14 @@ pub fn Folded.suited_unchanged(self, kitchen: Kitchen, food: FoodId) -> Group {
   willing = groups.first(kitchen.diners.size) & ~@refusers[food]
   mask = narrowed_by_first_options(willing, kitchen.foods.options_of(food), @unchanged)
   proof {
-    groups.has_each(willing, mask)
     sharing.shares_by_masks(kitchen, @unchanged, mask, food)
     if not kitchen.foods.is_recipe(food) {
       prove is_in_order(kitchen.foods, kitchen.inner, food)
-      prove every option in kitchen.foods.stored(food) {
-        @knows(kitchen, option.food())
-          and has_eaters(kitchen, option.food(), @unchanged[option.food()])
-      }
 
       prove every at, diner in kitchen.diners {
         if can_eat(kitchen, diner, food) { has_bit(mask, at) }
       } by {
         sharing.eats_all_contents(kitchen, at, food)
-        prove has_bit(willing, at)
       }
     }
   }
@@ -251,7 +241,6 @@ inline fn narrowed_by_first_options(diners: Group, options: [Option], masks: [Gr
 
     mask &= masks[option.food()] | groups.all_if(is_substitute)
     prove can_fill_all(masks, ended_slots(options, at), mask)
-    prove can_fill(masks, open_slot(options, at) + [option.food()], mask)
     is_substitute = not option.is_last()
   }
 

@@ -46,12 +46,7 @@ fn sideways(block: [Group]) -> Block {
   for at, group in block {
     invariant Block { rows }.is_of(block)
 
-    groups.each_member(group, diner => {
-      invariant Block { rows }.is_of(block)
-
-      prove has_bit(block[64 * (at / 64) + at % 64], diner)
-      rows[diner][at / 64] |= u64(1) << (at % 64)
-    })
+    groups.each_member(group, diner => { rows[diner][at / 64] |= u64(1) << (at % 64) })
   }
 
   Block { rows }
@@ -78,13 +73,11 @@ inline fn Block.has_superset(self, diners: Group, held: ProofOnly<List<Group>>) 
 
   var possible = [u64.max_value(); row_words], left = diners
   while left != 0 {
-    invariant has_all(diners, left)
     invariant all_have(held, possible, diners & ~left) and any word in possible { word != 0 }
 
     // Testing for an early exit costs as much as a row does, so it's only done every few rows.
     for _ in 0..4 {
       invariant has_all(diners, left)
-      invariant all_have(held, possible, diners & ~left)
 
       if left == 0 { break }
       diner = left.trailing_zeros()
@@ -98,12 +91,6 @@ inline fn Block.has_superset(self, diners: Group, held: ProofOnly<List<Group>>) 
     var any_left: u64 = 0
     for word in 0..row_words { any_left |= possible[word] }
     if any_left == 0 { return false }
-  }
-
-  prove every word in 0..row_words {
-    if possible[word] != 0 { is_inside(held, diners) }
-  } by {
-    prove has_bit(possible[word], possible[word].trailing_zeros())
   }
 
   true
@@ -128,9 +115,4 @@ proof fn one_more_row(
   require 0 <= diner < 64, block.is_of(held), all_have(held, before, diners)
   require every word in 0..row_words { after[word] == before[word] & block.rows[diner][word] }
   claim all_have(held, after, groups.joined(diners, diner))
-
-  prove every group in held {
-    has_all(group, groups.joined(diners, diner))
-      == (has_all(group, diners) and has_bit(group, diner))
-  }
 }

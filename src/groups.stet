@@ -269,10 +269,6 @@ proof fn positions_give_filter(candidates: [Group], is_wanted: fn(Group) -> Bool
 
   if end == 0 { return }
   positions_give_filter(candidates, is_wanted, end - 1)
-  prove candidates[..end] == candidates[..end - 1] + [candidates[end - 1]]
-  prove candidates[..end].filter(is_wanted)
-    == candidates[..end - 1].filter(is_wanted) + [candidates[end - 1]].filter(is_wanted)
-  cases is_wanted(candidates[end - 1])
 }
 
 // Returns how many of the groups each diner is in.

@@ -87,9 +87,6 @@ pub spec fn Foods.has(self, id: Int, name: [u8], options: [Option]) -> Bool {
 pub proof fn stores_what_it_has(foods: Foods, id: Int, name: [u8], options: [Option]) {
   require foods.has(id, name, options)
   claim foods.stored_name(id) == name and foods.stored(id) == options
-
-  unfold foods.stored_name(id)
-  unfold foods.stored(id)
 }
 
 // True if foods and pages have only been added to.
@@ -105,8 +102,6 @@ pub proof fn adding_changes_no_food(before: Foods, after: Foods) {
     after.has(id, before.stored_name(id), before.stored(id))
       and after.stored_name(id) == before.stored_name(id)
       and after.stored(id) == before.stored(id)
-  } by {
-    stores_what_it_has(after, id, before.stored_name(id), before.stored(id))
   }
 }
 
@@ -293,17 +288,11 @@ fn are_in_order(foods: Foods, inner: [FoodId]) -> Bool {
     if is_in { inner.has(id) }
   }
 
-  prove every id in 0..first_outer { is_inner[id] and inner.has(id) }
   for id, food in foods.all {
-    invariant every earlier in 0..id { is_in_order(foods, inner, earlier) }
-
     options = foods.options_of(id)
-    prove every option in options { option.food() <= latest[food.page] }
     is_ready = latest[food.page] < min(id, first_outer)
       or options.all(option => option.food() < id and is_inner[option.food()])
     if not is_ready or not is_well_formed(foods, food.kind, options) { return false }
-    prove every option in options { option.food() < id and inner.has(option.food()) }
-    prove is_in_order(foods, inner, id)
   }
 
   true

@@ -26,11 +26,4 @@ pub proof fn longer_first_part(start: [u8], rest: [u8], separator: u8) {
   first = rest[..rest.find_or_end(separator)]
   claim rest.parts(separator) == [first] + rest.parts(separator)[1..]
   claim (start + rest).parts(separator) == [start + first] + rest.parts(separator)[1..]
-
-  if first.size == rest.size {
-    parts_one(start + rest, separator)
-  } else {
-    prove start + rest == start + first + [separator] + rest[first.size + 1..]
-    parts_join(start + first, separator, rest[first.size + 1..])
-  }
 }

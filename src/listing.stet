@@ -28,8 +28,6 @@ pub spec fn takes_at_least(kitchen: Kitchen, recipes: [FoodId], diners: Group, c
 
 pub proof fn nobody_takes_none(kitchen: Kitchen, recipes: [FoodId]) {
   claim not takes_at_least(kitchen, recipes, 0, 1)
-
-  prove are_parties(kitchen, recipes, List<Group>()) and are_seated(List<Group>(), 0)
 }
 
 pub proof fn takes_two(kitchen: Kitchen, recipes: [FoodId], diners: Group) {
@@ -39,13 +37,11 @@ pub proof fn takes_two(kitchen: Kitchen, recipes: [FoodId], diners: Group) {
   }
 
   if diners == 0 { return }
-  prove has_bit(diners, diners.trailing_zeros())
   prove every rival: List<Group> {
     if rival.size == 1 and are_parties(kitchen, recipes, rival) and are_seated(rival, diners) {
       can_share_any(kitchen, diners, recipes)
     }
   } by {
-    groups.has_each(rival[0], diners)
     sharing.fewer_can_share_any(kitchen, rival[0], diners, recipes)
   }
 }
@@ -177,34 +173,11 @@ pub proof fn products_fit(
   claim every group in products { fits_slots(kitchen, slots + [slot], suited, group) }
 
   prove every group in products {
-    every mask in masks {
-      if has_all(mask, group) { fits_slots(kitchen, slots, suited, group) }
-    }
-  } by {
-    fewer_fit_slots(kitchen, slots, suited, mask, group)
-  }
-
-  prove every group in products {
     every filling in fillings {
       if has_all(filling, group) { can_share_any(kitchen, group, slot) }
     }
   } by {
     sharing.fewer_can_share_any(kitchen, filling, group, slot)
-  }
-}
-
-proof fn fewer_fit_slots(
-  kitchen: Kitchen,
-  slots: [[FoodId]],
-  suited: Group,
-  party: Group,
-  fewer: Group,
-) {
-  require fits_slots(kitchen, slots, suited, party), has_all(party, fewer)
-  claim fits_slots(kitchen, slots, suited, fewer)
-
-  prove every slot in slots { can_share_any(kitchen, fewer, slot) } by {
-    sharing.fewer_can_share_any(kitchen, party, fewer, slot)
   }
 }
 
@@ -250,7 +223,6 @@ pub proof fn sharers_fit_slots(kitchen: Kitchen, id: FoodId, suited: Group) {
   } by {
     sharing.shares_by_slots(kitchen, party, id)
     sharing.sharers_are_eaters(kitchen, party, id, suited)
-    if has_all(suited, party) { sharing.eaters_accept(kitchen, party, id, suited) }
   }
 }
 

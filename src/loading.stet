@@ -54,11 +54,7 @@ pub fn Loader.add(edit self, lines: [u8], worth_sharing: Size = 50_000) {
 
   text = if @line_count == 0 { lines.strip_prefix(byte_order_mark) else lines } else { lines }
   @add_lines(text, worth_sharing)
-  proof if text != lines {
-    prove lines == byte_order_mark + text
-    text_lines.longer_first_part(byte_order_mark, text, '\n')
-    prove without_mark(lines.parts('\n')[0]) == text.parts('\n')[0]
-  }
+  proof if text != lines { text_lines.longer_first_part(byte_order_mark, text, '\n') }
 }
 
 fn Loader.add_lines(edit self, text: [u8], worth_sharing: Size) {
@@ -73,7 +69,6 @@ fn Loader.add_lines(edit self, text: [u8], worth_sharing: Size) {
     if scanner.scan(rest, @pantry.spellings) is some(recipe) {
       if recipe.kind != :sauce and rest.size >= worth_sharing {
         @add_shared(rest)
-        proof lines_stay(before, self, text.parts('\n'))
         return
       }
 
@@ -83,7 +78,6 @@ fn Loader.add_lines(edit self, text: [u8], worth_sharing: Size) {
         scanner.options_of(recipe),
         proof_only(rest[..recipe.size - 1]),
       )
-      prove rest.parts('\n') == [rest[..recipe.size - 1]] + rest[recipe.size..].parts('\n')
       rest = rest[recipe.size..]
     } else {
       (line, after) = rest.cut('\n')
@@ -105,7 +99,6 @@ inline fn Loader.add_recipe(
   proved require scanning.is_scanned(line, @pantry.spellings, kind, name, options)
   claim @follows(old self) and @has_line(line)
 
-  proof unfold scanning.is_scanned(line, @pantry.spellings, kind, name, options)
   @line_count += 1
   @pantry.declare(name, kind, @line_count, options)
 }
@@ -121,12 +114,6 @@ fn Loader.add_shared(edit self, text: [u8]) {
   spec scanned = shares
   spec start = self
   for nth in 0..shares.size {
-    invariant @follows(start)
-      and every later in nth..scanned.size { identical(shares[later], scanned[later]) }
-    invariant every done in 0..nth {
-      every found in scanned[done].readings { @has_line(found.text) }
-    }
-
     spec before = self
     page = replace(edit shares[nth].page, Page {})
     @add_share(text, shares[nth].lines, page, shares[nth].readings, proof_only(start.pantry))
@@ -158,7 +145,6 @@ fn Loader.add_share(
   spec added = page
   number = @pantry.add_page(page)
   for at, line in lines {
-    invariant @follows(old self) and every done in 0..at { @has_line(readings[done].text) }
     invariant @pantry.foods.pages.get(number) is some(stored) and stored.extends(added)
 
     spec before = self
@@ -201,7 +187,6 @@ fn Loader.parse_line(edit self, line: [u8], number: Int) {
   claim if succeeds { @has_line(line) }
 
   text = syntax.tidied(line)
-  spec tidied = text
   prove is_tidied(line, text)
   if text.bytes.starts_with_no_case_ascii("diner")
       or text.bytes.starts_with_no_case_ascii("household") {
@@ -209,8 +194,6 @@ fn Loader.parse_line(edit self, line: [u8], number: Int) {
   } else if syntax.parse(text) is some(statement) {
     @pantry.add(statement, number)
   }
-
-  prove @has_text(tidied)
 }
 
 // A file's mistakes are looked for in this order: lines that can't be read, foods, and diners.

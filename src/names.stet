@@ -134,12 +134,9 @@ pub inline fn Index.put(edit self, foods: Foods, id: FoodId, name_hash: u32) -> 
   if 4 * @count >= 3 * @entries.size { @grow() }
   proof moving_keeps_names(given, self, foods)
   at = place_of(@entries, name_hash, foods, foods.name(id))
-  spec before = self
   entry = Entry { hash: name_hash, food: u32(id) }
   replaced = @entries[at].food
-  proof filling_keeps_table(@entries, at, entry)
   @entries[at] = entry
-  proof if is_ready { filing_keeps_names(before, self, foods, at, entry) }
   if replaced != 0 { return replaced }
   @count += 1
   none
@@ -154,9 +151,6 @@ inline fn place_of(entries: [Entry], name_hash: u32, foods: Foods, name: Str) ->
 
   var at = start_of(name_hash, entries.size)
   loop {
-    invariant is_reached(entries, name_hash, at)
-    invariant has_passed_none(entries, name_hash, foods, key(name), at)
-
     entry = entries[at]
     if entry.food == 0 or (entry.hash == name_hash and are_same(foods.name(entry.food), name)) {
       return at
@@ -182,8 +176,6 @@ fn Index.grow(edit self) {
 
   var larger = List.filled(4 * @entries.size, free)
   for nth, entry in @entries {
-    invariant is_table(larger) and are_moved(@entries[..nth], larger)
-
     if entry.food == 0 { continue }
     var at = start_of(entry.hash, larger.size)
     while larger[at].food != 0 {
@@ -192,9 +184,7 @@ fn Index.grow(edit self) {
       at = after(at, larger.size)
     }
 
-    proof filling_keeps_table(larger, at, entry)
     proof one_more_moved(@entries[..nth], larger, at, entry)
-    prove @entries[..nth + 1] == @entries[..nth] + [entry]
     larger[at] = entry
   }
 

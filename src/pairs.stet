@@ -21,7 +21,6 @@ pub simd fn with_partners(useful: [Group], left: Group, diner: Int) -> List<Grou
   }
 
   antichain.sort_widest_first(needs, edit sorted)
-  prove every need in sorted { useful.has(left & ~need) }
   prove every group in useful {
     if has_bit(group, diner) { sorted.has(left & ~group) }
   }
@@ -30,7 +29,6 @@ pub simd fn with_partners(useful: [Group], left: Group, diner: Int) -> List<Grou
 
   var found = List<Group>()
   for at, need in sorted {
-    invariant every group in found { useful.has(group) and is_inside(useful, left & ~group) }
     invariant every done in 0..at {
       if is_met[done] { found.has(left & ~sorted[done]) }
     }
@@ -50,14 +48,7 @@ inline fn are_met(needs: [Group], useful: [Group], half: Int) -> List<Bool> {
 
   large = needs.partition_point(need => need.count_ones() > half)
   wide = groups.select(useful, group => group.count_ones() > half)
-  prove every at in 0..large { is_inside(wide, needs[at]) == is_inside(useful, needs[at]) } by {
-    prove needs[at].count_ones() > half
-    prove every group in useful {
-      if has_all(group, needs[at]) { wide.has(group) }
-    } by {
-      groups.parts_are_narrower(group, needs[at])
-    }
-  }
+  prove every at in 0..large { is_inside(wide, needs[at]) == is_inside(useful, needs[at]) }
 
   var is_met = List.filled(needs.size, false)
   mark_contained(needs[..large], wide, edit is_met[..large])
@@ -76,15 +67,9 @@ simd fn mark_contained(needs: [Group], candidates: [Group], edit is_met: [Bool])
   }
 
   if needs.is_empty() { return }
-  spec given = is_met
   var loaded: Sieve? = none
   var start = 0
   while start < candidates.size {
-    invariant 0 <= start <= candidates.size
-    invariant every at, need in needs {
-      is_met[at] == (given[at] or is_inside(candidates[..start], need))
-    }
-
     end = min(start + sieve.capacity, candidates.size)
     mark_in_block(needs, candidates[start..end], edit loaded, edit is_met)
     start = end
@@ -97,11 +82,6 @@ inline fn mark_in_block(needs: [Group], block: [Group], edit loaded: Sieve?, edi
 
   widest = groups.widest_within(block, u64.max_value())
   first = needs.partition_point(need => need.count_ones() > widest)
-  prove every at in 0..first {
-    every group in block { not has_all(group, needs[at]) }
-  } by {
-    groups.parts_are_narrower(group, needs[at])
-  }
 
   if needs.size - first < worth_a_sieve {
     for at in first..needs.size {

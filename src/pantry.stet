@@ -74,12 +74,7 @@ fn Pantry.declare_plain(edit self, listed: [Str], line: Int) {
   claim @is_valid() and @extends(old self)
   claim every name in listed { @declares(Entry { kind: :plain, name, words: [] }) }
 
-  for at, name in listed {
-    invariant @is_valid() and @extends(old self)
-    invariant every done in 0..at {
-      @declares(Entry { kind: :plain, name: listed[done], words: [] })
-    }
-
+  for name in listed {
     spec before = self
     @declare(name, :plain, line, [])
     proof adding_keeps_entries(before, self)
@@ -106,9 +101,7 @@ pub fn Pantry.add_page(edit self, take page: Page) -> u32 {
   claim @is_valid() and @extends(old self)
   claim @foods.pages.get(result) == page
 
-  spec before = self
   @foods.pages.push(page)
-  proof filing_stays_right(before, self)
   u32(@foods.pages.size - 1)
 }
 
@@ -196,9 +189,8 @@ fn Pantry.options_of(edit self, choices: [Choice], line: Int) -> List<Option> {
   claim are_named(@foods, result, choices.flat_map(choice => choice.words()))
 
   var options = List<Option>()
-  for at, choice in choices {
+  for choice in choices {
     invariant @is_valid() and @extends(old self)
-    invariant are_named(@foods, options, choices[..at].flat_map(done => done.words()))
 
     @add_slot(choice, line, edit options)
   }
@@ -223,11 +215,7 @@ fn Pantry.add_slot(edit self, choice: Choice, line: Int, edit options: List<Opti
     _ = @add_option(name, is_last, line, edit options)
   }
 
-  if choice.is_optional {
-    prove choice.words()
-      == choice.words()[..choice.names.size] + [Word { key: @foods.key(nothing), is_last: true }]
-    options.push(Option(nothing, true))
-  }
+  if choice.is_optional { options.push(Option(nothing, true)) }
 }
 
 fn Pantry.contents_of(edit self, contents: [Str], line: Int) -> List<Option> {
@@ -237,7 +225,6 @@ fn Pantry.contents_of(edit self, contents: [Str], line: Int) -> List<Option> {
 
   var options = List<Option>()
   for at, name in contents {
-    invariant @is_valid() and @extends(old self)
     invariant are_named(@foods, options, contents[..at].map(done => Word {
       key: key(done),
       is_last: true,
@@ -316,7 +303,6 @@ pub fn Pantry.settle(edit self) {
 
   // Most files declare each food before they use it, and `sort` would leave those as they are.
   if @stand_ins.any((id, declared) => id != declared) { @sort() }
-  proof settled_names_differ(self)
 }
 
 fn Pantry.sort(edit self) {
@@ -349,7 +335,6 @@ fn Pantry.lasting_foods(self) -> List<FoodId> {
   claim @are_all_lasting(result)
 
   var ids = List.filled_by(@foods.all.size, id => FoodId(id)).filter(id => not @stand_ins.has(id))
-  prove every id in 0..@foods.all.size { @stand_ins.has(id) or ids.has(id) }
   for id, declared in @stand_ins {
     if id == declared { ids.push(id) }
   }

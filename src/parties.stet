@@ -92,8 +92,6 @@ fn search(
   proof {
     feedable = groups.union(recipes.suited)
     listing.parties_are_feedable(kitchen, recipes, fitted)
-    groups.has_each(feedable, groups.union(fitted))
-    groups.has_each(groups.union(fitted), feedable)
     prove groups.union(fitted) == feedable
     listing.nobody_takes_none(kitchen, recipes.ids)
     if is_complete and found.is_fewest {
@@ -105,7 +103,7 @@ fn search(
 }
 
 // Fills one party at a time, with each diner in `order` who still fits. It never has to list the
-// variations. Some variation has to suit each of the diners.
+// variations. Some variation has to suit each of the diners, and `order` has to list them all.
 fn first_fit(
   kitchen: Kitchen,
   folded: Folded,
@@ -120,7 +118,6 @@ fn first_fit(
 
   var parties = List<Group>(), left = diners, tailor = Tailor(kitchen, folded)
   while left != 0 {
-    invariant tailor.is_for(kitchen)
     invariant are_parties(kitchen, recipes.ids, parties) and are_seated(parties, diners & ~left)
     invariant if parties.size == 0 { left == diners } else { diners != 0 }
     invariant if can_all_join(kitchen, recipes, diners, order) {
@@ -218,8 +215,6 @@ fn refit(
   feedable = groups.union(recipes.suited)
   var rng = random.new(0), budget = Budget { left: work }
   while parties.size > 2 {
-    invariant is_division(kitchen, recipes, parties)
-
     rng.shuffle(edit parties)
     order = parties.flat_map(party => groups.members(party))
     budget.spend(order.size * (200 + cost)) catch _ { return }
@@ -255,15 +250,8 @@ pub fn separate(overlapping: [Group], households: [Group]) -> List<Group> {
         == (has_bit(seated, diner) and any done in 0..at { has_bit(households[done], diner) })
     }
 
-    proof groups.has_each(~placed, household)
     place(household & seated, overlapping, edit parties, proof_only(placed))
     spec placed |= household & seated
-  }
-
-  prove every diner in 0..64 {
-    if has_bit(groups.union(households), diner) and has_bit(seated, diner) {
-      has_bit(placed, diner)
-    }
   }
 
   parties.filter(party => party != 0)
@@ -316,7 +304,4 @@ proof fn more_are_placed(
     has_all(overlapping[at] & ~placed, more)
   require after == before.with_item_at(at, before[at] | more)
   claim is_split(overlapping, after, placed | more)
-
-  prove every party in before { party & more == 0 }
-  prove are_apart(after)
 }

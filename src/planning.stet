@@ -100,12 +100,12 @@ fn menu_for(kitchen: Kitchen, folded: Folded, course: Course, work: Size) -> Men
   recipes = folded.recipes(kitchen, course)
   division = parties.divide(kitchen, folded, recipes, work)
   households = folding.households(kitchen)
-  proof households_are_apart(kitchen, households)
   seated = parties.separate(division.groups, households)
   proof parts_divide_too(kitchen, recipes, households, division.groups, seated)
 
   var served = List<Dish>(), unfed = groups.first(kitchen.diners.size)
   for nth, party in seated {
+    // A party adds at most one dish, so the fewest parties give the fewest dishes.
     invariant served.size <= nth
     invariant every other in served { is_fit(kitchen, course, other) and other.diners != 0 }
     invariant portions_match(kitchen, served, unfed)
@@ -128,7 +128,7 @@ fn menu_for(kitchen: Kitchen, folded: Folded, course: Course, work: Size) -> Men
     unfed &= ~party
   }
 
-  proof groups.has_each(~unfed, groups.union(recipes.suited))
+  // The parties had everyone whom some recipe suits.
   prove unfed & groups.union(recipes.suited) == 0
   proof unsuited_cannot_be_fed(kitchen, course, recipes, unfed)
   served.sort_by(dish => (-dish.diners.count_ones(), kitchen.foods.all[dish.recipe].line))

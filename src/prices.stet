@@ -51,16 +51,13 @@ pub fn Prices.prune(
   claim every group in candidates { (old candidates).has(group) }
   claim if can_cover(old candidates, left, room) { can_cover(candidates, left, room) }
 
-  spec given = candidates
   var trial = self, best = Int.min_value(), stalls = 0, halvings = 0
   for _ in 0..rounds {
-    invariant every group in candidates { given.has(group) }
-    invariant if can_cover(given, left, room) { can_cover(candidates, left, room) }
-
     budget.spend(700 + 7 * candidates.size)
     values = trial.values()
     var bound = values.of(left), uses = [0; 64]
     for at, group in candidates {
+      // This is the bound that the top of the file describes.
       invariant bound == value_of(trial, left) - excess_of(trial, candidates[..at])
 
       excess = values.of(group) - one
@@ -117,13 +114,7 @@ pub simd fn Prices.values(self) -> Values {
   claim result.prices == self
 
   var by_byte = [[i32(0); 256]; 8]
-  for byte in 0..8 {
-    invariant every other, row in by_byte {
-      has_values(row, self, other, if other < byte { 8 } else { 0 })
-    }
-
-    @fill_row(edit by_byte[byte], byte)
-  }
+  for byte in 0..8 { @fill_row(edit by_byte[byte], byte) }
 
   Values { by_byte, prices: proof_only(self) }
 }
@@ -137,15 +128,7 @@ inline fn Prices.fill_row(self, edit row: [i32; 256], byte: Int) {
     invariant has_values(row, self, byte, bit)
 
     price = i32(@by_diner[8 * byte + bit])
-    spec before = row
-    for lower in 0..1 << bit {
-      invariant every at in 0..1 << bit { row[at] == before[at] }
-      invariant every at in 1 << bit..(1 << bit) + lower {
-        row[at] == before[at - (1 << bit)] + price
-      }
-
-      row[(1 << bit) + lower] = row[lower] + price
-    }
+    for lower in 0..1 << bit { row[(1 << bit) + lower] = row[lower] + price }
 
     prove every pattern in 0..2 << bit {
       row[pattern] == weight(self, 8 * byte, u64(pattern), bit + 1)

@@ -59,10 +59,7 @@ fn pots_for(kitchen: Kitchen, households: [Group], menus: [Menu]) -> List<Pot> {
     and every pot in result { pot.is_packed(kitchen) }
 
   var pots = List<Pot>()
-  for nth, menu in menus {
-    invariant servings_in(pots) == wording.servings(kitchen, menus[..nth])
-      and every pot in pots { pot.is_packed(kitchen) }
-
+  for menu in menus {
     spec earlier = servings_in(pots)
     for at, dish in menu.dishes {
       invariant servings_in(pots) == earlier + wording.servings_of(kitchen, menu, at)
@@ -122,7 +119,6 @@ fn amount(kitchen: Kitchen, pot: Pot) -> Text {
 
   shares =
     pot.containers.map(box => "{kitchen.households[box.household]} {box.diners.count_ones()}")
-  proof groups.members_are_bits(pot.dish.diners, 64)
   prove if pot.is_packed(kitchen) {
     shares == wording.households_served(kitchen, pot.dish)
       .map(household => wording.share(kitchen, pot.dish, household))
@@ -180,11 +176,8 @@ fn labels_for(kitchen: Kitchen, households: [Group], pots: [Pot]) -> List<Label>
   refusers = folding.refusers(kitchen)
   var labels = List<Label>()
   for at, pot in pots {
-    invariant wording.are_labels(kitchen, servings_in(pots[..at]), labels)
-
     more = pot.labels(kitchen, households, refusers, at)
     proof one_more_serving(kitchen, servings_in(pots[..at]), pot.serving(), labels, more)
-    prove servings_in(pots[..at + 1]) == servings_in(pots[..at]) + [pot.serving()]
     labels.append(more)
   }
 
@@ -214,7 +207,6 @@ fn Pot.labels(
     text: address(kitchen, self, box, refused_by & households[box.household]) + described,
   })
 
-  prove labels.map(label => Int(label.household)) == @containers.map(box => Int(box.household))
   labels
 }
 
@@ -244,9 +236,6 @@ fn changes(kitchen: Kitchen, dish: Dish, part: Part) -> Text {
 
   var text = ""
   for at, slot in kitchen.foods.slots(part.food) {
-    invariant text == wording.changes(kitchen, dish, part, at)
-
-    prove slot.options[0] == wording.usual_food(kitchen, part, at)
     if part.picks[at] == slot.options[0] { continue }
     place = if part.food == dish.recipe { "" } else { " in {kitchen.foods.name(part.food)}" }
     text.add("  Changed: {filling(kitchen, part, at, slot)}{place}\n")

@@ -143,8 +143,6 @@ inline fn is_plain_name(text: [u8], size: Int) -> Bool {
       not has_bit(odd_bytes, at) and text[at] >= ' ' and text[at] != ','
     }
 
-    prove every at in 0..size + 1 { has_bit(breaks, at) == (at == size or text[at] == ' ') }
-    prove every at in 0..size + 1 { has_bit(word_starts, at) == (at == 0 or text[at - 1] == ' ') }
     prove not has_bit(faults, 0) and not has_bit(faults, size)
     prove every at in 0..size { not is_or_at(text[..size], at) } by {
       prove not has_bit(faults, at) and has_bit(word_starts, at)
@@ -164,7 +162,6 @@ inline fn Scanner.find_ends(edit self, text: [u8], from: Size) -> Size? {
 
   var count = 0, at = from
   while at <= text.size - margin and count <= max_options and at <= 1 << 30 {
-    invariant 0 <= count <= 256 and from <= at and are_ends(text, from, at, @ends[..count])
     invariant every done in from..at { text.get(done) != '\n' }
 
     block = text[at..][..margin]
@@ -184,12 +181,7 @@ inline fn Scanner.find_ends(edit self, text: [u8], from: Size) -> Size? {
     spec earlier = @ends[..count]
     count = write_positions(found, at, edit @ends, count)
     proof one_more_block(text, from, at, size, found, earlier, @ends[..count])
-    if newlines != 0 {
-      prove has_bit(newlines, size - 1)
-        and text[at + size - 1] == '\n'
-        and @ends[count - 1] == at + size - 1
-      return count
-    }
+    if newlines != 0 { return count }
 
     at += block_size
   }

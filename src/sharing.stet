@@ -30,16 +30,7 @@ pub proof fn options_come_first(kitchen: Kitchen, id: FoodId) {
     slot.size > 0 and every option in slot { option < id and kitchen.inner.has(option) }
   }
 
-  prove is_in_order(kitchen.foods, kitchen.inner, id)
-
   packing.slots_have_options(kitchen.foods.stored(id), kitchen.foods.stored(id).size)
-}
-
-proof fn nothing_is_empty(kitchen: Kitchen) {
-  claim kitchen.foods.choices(nothing).size == 0
-
-  options_come_first(kitchen, nothing)
-  prove kitchen.foods.stored(nothing).size == 0
 }
 
 // Anyone can eat `nothing`, so it needs no special case.
@@ -54,8 +45,6 @@ pub proof fn eats_by_slots(kitchen: Kitchen, at: Size, id: FoodId) {
       })
 
   options_come_first(kitchen, id)
-  nothing_is_empty(kitchen)
-  prove can_eat(kitchen, diner, nothing)
 }
 
 pub proof fn shares_by_slots(kitchen: Kitchen, party: Group, id: FoodId) {
@@ -65,21 +54,6 @@ pub proof fn shares_by_slots(kitchen: Kitchen, party: Group, id: FoodId) {
     })
 
   options_come_first(kitchen, id)
-  nothing_is_empty(kitchen)
-  unfold can_share(kitchen, party, id)
-  unfold can_share(kitchen, party, nothing)
-  prove if accepts(kitchen, party, id) { can_share(kitchen, party, nothing) }
-}
-
-pub proof fn anyone_can_share_nothing(kitchen: Kitchen, party: Group) {
-  require every at in 0..64 {
-    if has_bit(party, at) { at < kitchen.diners.size }
-  }
-
-  claim can_share(kitchen, party, nothing)
-
-  nothing_is_empty(kitchen)
-  shares_by_slots(kitchen, party, nothing)
 }
 
 pub proof fn fewer_can_share(kitchen: Kitchen, party: Group, fewer: Group, id: FoodId) {
@@ -87,10 +61,6 @@ pub proof fn fewer_can_share(kitchen: Kitchen, party: Group, fewer: Group, id: F
   claim if can_share(kitchen, party, id) and has_all(party, fewer) { can_share(kitchen, fewer, id) }
 
   if not (can_share(kitchen, party, id) and has_all(party, fewer)) { return }
-  options_come_first(kitchen, id)
-  shares_by_slots(kitchen, party, id)
-  shares_by_slots(kitchen, fewer, id)
-  groups.has_each(party, fewer)
   prove every option in 0..id {
     if can_share(kitchen, party, option) { can_share(kitchen, fewer, option) }
   } by {
@@ -116,7 +86,6 @@ pub proof fn empty_party_can_share(kitchen: Kitchen, id: FoodId) {
   claim can_share(kitchen, 0, id)
 
   options_come_first(kitchen, id)
-  shares_by_slots(kitchen, 0, id)
   prove every slot in kitchen.foods.choices(id) { can_share(kitchen, 0, slot[0]) } by {
     empty_party_can_share(kitchen, slot[0])
   }
@@ -127,9 +96,6 @@ pub proof fn sharer_can_eat(kitchen: Kitchen, party: Group, at: Size, id: FoodId
   decreases id
   claim at < kitchen.diners.size and can_eat(kitchen, kitchen.diners[at], id)
 
-  options_come_first(kitchen, id)
-  shares_by_slots(kitchen, party, id)
-  eats_by_slots(kitchen, at, id)
   prove every option in 0..id {
     if can_share(kitchen, party, option) { can_eat(kitchen, kitchen.diners[at], option) }
   } by {
@@ -147,15 +113,11 @@ pub proof fn sharers_are_eaters(kitchen: Kitchen, party: Group, id: FoodId, eate
   } by {
     sharer_can_eat(kitchen, party, at, id)
   }
-
-  groups.has_each(eaters, party)
 }
 
 pub proof fn eaters_accept(kitchen: Kitchen, party: Group, id: FoodId, eaters: Group) {
   require id < kitchen.foods.all.size, are_eaters(kitchen, id, eaters), has_all(eaters, party)
   claim accepts(kitchen, party, id)
-
-  groups.has_each(eaters, party)
 }
 
 // A party that accepts a food can share it, if each slot has an option that a wider group can.
@@ -170,7 +132,6 @@ pub proof fn shares_by_masks(kitchen: Kitchen, masks: [Group], party: Group, id:
   claim can_share(kitchen, party, id)
 
   options_come_first(kitchen, id)
-  shares_by_slots(kitchen, party, id)
   prove every other in kitchen.inner {
     if other < id and has_all(masks[other], party) { can_share(kitchen, party, other) }
   } by {
@@ -186,10 +147,7 @@ pub proof fn eats_all_contents(kitchen: Kitchen, at: Size, id: FoodId) {
   options = kitchen.foods.stored(id)
   claim every option in options { can_eat(kitchen, kitchen.diners[at], option.food()) }
 
-  prove is_in_order(kitchen.foods, kitchen.inner, id)
   packing.each_is_a_slot(options, options.size)
-  eats_by_slots(kitchen, at, id)
-  prove every nth, option in options { kitchen.foods.choices(id)[nth] == [option.food()] }
 }
 
 // So `can_share` leaves out no dish that could really be served.
@@ -202,8 +160,6 @@ pub proof fn dish_is_shared(kitchen: Kitchen, dish: Dish, id: FoodId) {
   claim can_share(kitchen, party, id)
 
   options_come_first(kitchen, id)
-  shares_by_slots(kitchen, party, id)
-  anyone_can_share_nothing(kitchen, party)
   prove every other in 0..id {
     if safety.has_part(dish.parts, other) { can_share(kitchen, party, other) }
   } by {

@@ -60,19 +60,10 @@ inline fn transpose(edit square: [Row; 64]) {
   swap_corners(edit square, 16, 0x0000_ffff_0000_ffff)
   spec after_16 = square
   swap_corners(edit square, 8, 0x00ff_00ff_00ff_00ff)
-  spec after_8 = square
   swap_corners(edit square, 4, 0x0f0f_0f0f_0f0f_0f0f)
-  spec after_4 = square
   swap_corners(edit square, 2, 0x3333_3333_3333_3333)
-  spec after_2 = square
   swap_corners(edit square, 1, 0x5555_5555_5555_5555)
-  proof {
-    swaps_add_up(start, after_32, after_16, 32, 16)
-    swaps_add_up(start, after_16, after_8, 48, 8)
-    swaps_add_up(start, after_8, after_4, 56, 4)
-    swaps_add_up(start, after_4, after_2, 60, 2)
-    swaps_add_up(start, after_2, square, 62, 1)
-  }
+  proof { swaps_add_up(start, after_32, after_16, 32, 16) }
 }
 
 inline fn swap_corners(edit square: [Row; 64], size: Int, low_bits: u64) {
@@ -124,8 +115,6 @@ inline fn write_rows(
   claim every four in 0..16 { has_rows(words, block, four) }
 
   for four in 0..16 {
-    invariant every done in 0..four { has_rows(words, block, done) }
-
     subsets = subset_rows(square, loaded, four, block)
     spec before = words
     for subset in 0..16 {
@@ -159,19 +148,12 @@ inline fn subset_rows(
 
   var subsets = [loaded; 16]
   for subset in 1..16 {
-    invariant every done in 0..subset {
-      every lane in 0..8 {
-        is_word_for(subsets[done][lane], block, lane, diners_of(four, done))
-      }
-    }
-
     var row = subsets[subset & (subset - 1)]
     proof one_more_diner(square, block, four, subset, row)
     for lane in 0..8 {
       row[lane] &= square[4 * four + subset.trailing_zeros()][lane]
     }
 
-    prove every lane in 0..8 { is_word_for(row[lane], block, lane, diners_of(four, subset)) }
     subsets[subset] = row
   }
 
@@ -211,8 +193,6 @@ pub inline fn Sieve.has_superset(self, diners: Group, among: Row) -> Bool {
 
   var possible = among
   for four in 0..16 {
-    invariant is_narrowed(possible, among, @held, diners, four)
-
     at = 128 * four + Int(diners.rotate_right((4 * four + 61) % 64) & 0b1111_000)
     spec before = possible
     for lane in 0..8 { possible[lane] &= @words[at + lane] }

@@ -47,7 +47,7 @@ proof fn keys_tell_names_apart(low: u64, high: u64, a: [u8], b: [u8]) {
   require is_key(low, high, a), is_key(low, high, b), not a.has(','), not b.has(',')
   claim a == b
 
-  prove every at in 0..short { key_byte(a, at) == key_byte(b, at) } by { cases at }
+  prove every at in 0..short { key_byte(a, at) == key_byte(b, at) }
   prove key_byte(a, a.size) == key_byte(b, a.size) and key_byte(a, b.size) == key_byte(b, b.size)
   prove a.size == b.size
     and every at in 0..a.size { key_byte(a, at) == key_byte(b, at) and a[at] == b[at] }
@@ -134,9 +134,7 @@ fn low_bytes(count: Int) -> u64 {
 
 inline fn key_of(low: u64, high: u64, size: Int) -> (u64, u64) {
   require 0 <= size <= short
-  claim result == ((low ^ commas) & low_bytes(size), (high ^ commas) & low_bytes(size - 8)) by {
-    cases size
-  }
+  claim result == ((low ^ commas) & low_bytes(size), (high ^ commas) & low_bytes(size - 8))
 
   ((low ^ commas) & used_bits[size][0], (high ^ commas) & used_bits[size][1])
 }
@@ -147,11 +145,8 @@ proof fn masked_byte(word: u64, size: Int, at: Int) {
     == if at < size { u8.wrap(word >> (8 * at)) ^ ',' } else { 0 }
 
   mask = low_bytes(size)
-  prove u8.wrap(mask >> (8 * at)) == if at < size { 0xff } else { 0 } by { cases size }
   prove u8.wrap(((word ^ commas) & mask) >> (8 * at))
-      == (u8.wrap(word >> (8 * at)) ^ ',') & u8.wrap(mask >> (8 * at)) by {
-    cases at
-  }
+    == (u8.wrap(word >> (8 * at)) ^ ',') & u8.wrap(mask >> (8 * at))
 }
 
 proof fn words_give_the_key(low: u64, high: u64, name: [u8], key_low: u64, key_high: u64) {

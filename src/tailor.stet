@@ -89,11 +89,7 @@ inline fn fit_sauces(
   claim are_variations(kitchen, masks) and are_fitted(kitchen, masks, party, kitchen.foods.all.size)
 
   for nth, id in sauces {
-    invariant are_variations(kitchen, masks)
-    invariant every done in 0..nth { is_fitted(kitchen, masks, party, sauces[done]) }
-
     proof earlier_foods_are_fitted(kitchen, sauces, masks, party, nth, id)
-    prove folded.knows(kitchen, id)
     proof sharing.sharers_are_eaters(kitchen, party, id, folded.suited[id])
     proof sharing.fewer_can_share(kitchen, masks[id], party, id)
     if groups.has_all(folded.suited[id], party) & (not groups.has_all(masks[id], party)) {
@@ -126,8 +122,6 @@ pub fn Tailor.sharers(
 
   var found: Group = 0, at = from
   loop {
-    invariant can_each_join(kitchen, recipes.ids, party, found)
-
     at += groups.find_superset(recipes.suited[at..], party) else return found
     found |= any_variation(kitchen, recipes.ids[at], @scratch, recipes.suited[at], party)
     at += 1
@@ -156,21 +150,13 @@ inline fn find_joiners(
   claim are_fixed(kitchen, masks) and have_joiners(kitchen, masks, party, kitchen.foods.all.size)
 
   for nth, id in sauces {
-    invariant are_fixed(kitchen, masks)
-    invariant every done in 0..nth { has_joiners(kitchen, masks, party, sauces[done]) }
-
     proof earlier_foods_have_joiners(kitchen, sauces, masks, party, nth, id)
-    prove folded.knows(kitchen, id)
     masks[id] = if groups.has_all(folded.suited[id], party) {
       any_variation(kitchen, id, masks, folded.suited[id], party)
     } else {
       0
     }
   }
-
-  proof earlier_foods_have_joiners(
-    kitchen, sauces, masks, party, sauces.size, kitchen.foods.all.size,
-  )
 }
 
 // Returns whom one variation suits that suits the party, or nobody if there's none.

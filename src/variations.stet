@@ -36,8 +36,6 @@ pub fn list(
 
   var found = Variations { groups: [], is_complete: false }, quota = 4
   while not found.is_complete {
-    invariant found.are_of(kitchen, recipes)
-
     var pass = Pass { quota, budget }
     found = pass.run(kitchen, folded, recipes) catch _ { break }
     budget = pass.budget
@@ -126,8 +124,6 @@ fn Pass.masks_of(
     } else {
       proof slot_is_skipped(kitchen, id, choices[..at], choices[at], suited, masks, @is_complete)
     }
-
-    prove choices[..at + 1] == choices[..at] + [choices[at]]
   }
 
   proof masks_are_done(kitchen, id, suited, masks, @is_complete)
@@ -144,7 +140,6 @@ fn needed_foods(kitchen: Kitchen, recipes: [FoodId]) -> List<Bool> {
   var is_needed = List.filled(kitchen.foods.all.size, false)
   for recipe in recipes { is_needed[recipe] = true }
   for id in reverse 0..kitchen.foods.all.size {
-    invariant every recipe in recipes { recipe < is_needed.size and is_needed[recipe] }
     invariant every done in id..is_needed.size {
       if is_needed[done] { has_needs(kitchen.foods.choices(done), is_needed) }
     }
@@ -159,10 +154,7 @@ fn add_needs(kitchen: Kitchen, id: FoodId, edit is_needed: [Bool]) {
   claim has_needs(kitchen.foods.choices(id), is_needed) and only_adds(old is_needed, is_needed, id)
 
   proof sharing.options_come_first(kitchen, id)
-  for at, slot in kitchen.foods.slots(id) {
-    invariant has_needs(kitchen.foods.choices(id)[..at], is_needed)
-      and only_adds(old is_needed, is_needed, id)
-
+  for slot in kitchen.foods.slots(id) {
     if slot.is_optional { continue }
     for option in slot.options { is_needed[option] = true }
   }
@@ -178,13 +170,9 @@ fn Pass.fill(edit self, edit masks: List<Group>, fillings: [Group]) {
   @budget.spend(sorting_cost * fillings.size * masks.size)
   var narrowed = List<Group>(), limit = @batch_size
   for at, mask in masks {
-    invariant old @is_complete or not @is_complete
-    invariant are_narrowed(masks[..at], fillings, narrowed, @is_complete)
-
     spec before = narrowed
     add_products(mask, fillings, edit narrowed)
     proof one_more_mask(masks[..at], mask, fillings, before, narrowed, @is_complete)
-    prove masks[..at + 1] == masks[..at] + [mask]
     if narrowed.size > limit {
       spec batch = narrowed
       @keep_widest(edit narrowed)
@@ -193,18 +181,14 @@ fn Pass.fill(edit self, edit masks: List<Group>, fillings: [Group]) {
     }
   }
 
-  spec last_batch = narrowed
   @keep_widest(edit narrowed)
-  proof still_narrowed(masks, fillings, last_batch, narrowed, @is_complete)
   masks = narrowed
 }
 
 inline fn add_products(mask: Group, fillings: [Group], edit products: List<Group>) {
   claim has_products(mask, fillings, old products, products)
 
-  for at, filling in fillings {
-    invariant has_products(mask, fillings[..at], old products, products)
-
+  for filling in fillings {
     if mask & filling != 0 { products.push(mask & filling) }
   }
 }
@@ -219,7 +203,6 @@ fn Pass.keep_widest(edit self, edit masks: List<Group>) {
   masks.sort_by_int(mask => 64 - mask.count_ones())
   var kept = GroupIndex(), counts = [0; 64], wanting = u64.max_value()
   for at, mask in masks {
-    invariant old @is_complete or not @is_complete
     invariant are_kept(masks[..at], kept.all, @is_complete)
 
     is_wanted = mask & wanting != 0

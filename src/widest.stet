@@ -36,11 +36,7 @@ pub fn Stock.new(kitchen: Kitchen, folded: Folded, take budget: Budget) -> Stock
 
   var stock = Stock { masks: [], starts: [0], best: [] }, mixer = Mixer { budget }
   seeds = Seeds([])
-  for at, id in kitchen.inner {
-    invariant stock.ends_at(if at == 0 { 0 } else { kitchen.inner[at - 1] + 1 })
-    invariant every done in 0..at { stock.has(kitchen, kitchen.inner[done]) }
-
-    prove folded.knows(kitchen, id) and stock.is_ready_for(kitchen, id)
+  for id in kitchen.inner {
     count = mixer.mix(kitchen, stock, seeds, id, folded.suited[id])
     spec before = stock
     stock.add(id, mixer.masks[..count])
@@ -103,16 +99,11 @@ fn list_share(
   var mixer = Mixer { budget }, found = List<Group>()
   start = share * recipes.ids.size / share_count
   for at in start..(share + 1) * recipes.ids.size / share_count {
-    invariant are_parties(kitchen, recipes.ids, found)
     invariant every done in start..at {
       has_unbeaten(kitchen, recipes.ids[done], seeds.all.held, found)
     }
 
-    spec before = found
     mixer.add_recipe(kitchen, stock, recipes, seeds, at, edit found)
-    prove every party: Group {
-      if is_inside(before, party) { is_inside(found, party) }
-    }
 
     if found.size > max_groups { fail Spent {} }
   }
@@ -141,8 +132,6 @@ fn find_seeds(kitchen: Kitchen, stock: Stock, recipes: Recipes, edit mixer: Mixe
   trials.sort_by_int(trial => 64 - trial.suits.count_ones())
   var found = trials.map(trial => trial.suits), seeds = Seeds(found)
   for trial in trials.first_items(min(32, recipes.ids.size / 12)) {
-    invariant are_parties(kitchen, recipes.ids, found)
-
     mixer.add_recipe(kitchen, stock, recipes, seeds, trial.at, edit found)
   }
 
@@ -166,10 +155,6 @@ simd fn greedy_trials(kitchen: Kitchen, stock: Stock, recipes: Recipes) -> List<
 
   var found = List<Fit>()
   for at, suited in recipes.suited {
-    invariant every trial in found {
-      trial.suits == 0 or can_share_any(kitchen, trial.suits, recipes.ids)
-    }
-
     if suited.count_ones() < narrowest { continue }
     suits = made_greedily(kitchen.foods.options_of(recipes.ids[at]), stock.best, suited)
     proof if suits != 0 {
@@ -252,7 +237,6 @@ simd fn Seeds.sift(self, edit listed: [Group]) -> Int {
   var kept = 0
   for at in 0..listed.size {
     invariant 0 <= kept <= at and every later in at..given.size { listed[later] == given[later] }
-    invariant listed[..kept] == given[..at].filter(other => not is_beaten(@all.held, @wider, other))
 
     group = listed[at]
     listed[kept] = group
@@ -316,10 +300,8 @@ simd fn Mixer.mix(
     return 0
   }
 
-  proof sharing.options_come_first(kitchen, id)
   var count = 1, start = 0, loses_nobody = false
   for at, option in options {
-    invariant 0 <= start <= at and open_slot(options, at) == foods_of(options[start..at])
     invariant not loses_nobody or can_share_any(kitchen, suited, open_slot(options, at))
     invariant 0 <= count <= @masks.size
       and lists_slots(kitchen, ended_slots(options, at), suited, held, @masks[..count])
@@ -330,7 +312,6 @@ simd fn Mixer.mix(
     prove slot == foods_of(options[start..at + 1]) and stock.has(kitchen, option.food())
     proof sharing.fewer_can_share(kitchen, stock.best[option.food()], suited, option.food())
     loses_nobody |= groups.has_all(stock.best[option.food()], suited)
-    prove not loses_nobody or can_share_any(kitchen, suited, slot)
     if not option.is_last() { continue }
     if not loses_nobody {
       filling_count = @gather(stock, seeds, options[start..at + 1], suited)
@@ -403,7 +384,6 @@ inline fn Mixer.gather(
   spec sifted = @fillings[..sifted_count]
   kept = antichain.drop_contained(edit @fillings, sifted_count, edit @budget)
   proof thinning_keeps_unbeaten(seeds.all.held, all, sifted, @fillings[..kept])
-  proof copies_are_gathered(stock, slot, suited, seeds.all.held, all, @fillings[..kept])
   kept
 }
 
@@ -423,7 +403,6 @@ inline fn copy_fillings(
     masks = stock.masks_of(option.food())
     fillings.grow_to(count + masks.size + antichain.spare, 0)
     for at, mask in masks {
-      invariant 0 <= count <= fillings.size
       invariant fillings[..count]
         == copies(stock, slot, suited, nth) + masks[..at].map(other => other & suited)
 
@@ -460,7 +439,6 @@ inline fn Mixer.multiply(edit self, seeds: Seeds, count: Int, filling_count: Int
   spec sorted = @masks[..made]
   kept = antichain.drop_contained(edit @masks, made, edit @budget)
   proof sorting_is_thinning(@products[..made], sorted)
-  proof thinning_keeps_unbeaten(seeds.all.held, products, @products[..made], sorted)
   proof thinning_keeps_unbeaten(seeds.all.held, products, sorted, @masks[..kept])
   kept
 }

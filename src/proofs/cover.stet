@@ -26,9 +26,6 @@ proof fn cover_reaches_everyone(useful: [Group], left: Group, room: Int, reached
   } by {
     covering.someone_has(useful, left, room, diner)
   }
-
-  groups.has_each(reached, left)
-  groups.has_each(left, reached)
 }
 
 proof fn without_branch(
@@ -78,9 +75,4 @@ proof fn pair_has_a_branch(useful: [Group], left: Group, diner: Int) {
   }
 
   covering.someone_has(useful, left, 2, diner)
-  prove every group in useful {
-    if can_cover(useful, left & ~group, 1) { is_inside(useful, left & ~group) }
-  } by {
-    covering.one_group(useful, left & ~group)
-  }
 }

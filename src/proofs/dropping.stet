@@ -12,14 +12,6 @@ spec fn firsts(listed: [Group], needed: Group, excluded: Group) -> [Group] {
   firsts(listed[..listed.size - 1], needed, excluded) + if is_kept { [last] } else { [] }
 }
 
-proof fn one_more_first(listed: [Group], at: Int, needed: Group, excluded: Group) {
-  require 0 <= at < listed.size
-
-  is_kept = is_first(listed, at) and has_all(listed[at], needed) and listed[at] & excluded == 0
-  claim firsts(listed[..at + 1], needed, excluded)
-    == firsts(listed[..at], needed, excluded) + if is_kept { [listed[at]] } else { [] }
-}
-
 proof fn firsts_are_thinned(listed: [Group]) {
   claim is_thinned(listed, firsts(listed, 0, 0)) and not firsts(listed, 0, 0).has(0)
 
@@ -35,21 +27,6 @@ spec fn is_compacted(whole: [Group], count: Int, listed: [Group], at: Int, kept:
     and (every later in count..min(count + spare, whole.size) { whole[later] == 0 })
     and (every later in at..whole.size { listed[later] == whole[later] })
     and listed[..kept] == firsts(whole[..at], 0, 0)
-}
-
-proof fn one_more_compacted(
-  whole: [Group],
-  count: Int,
-  before: [Group],
-  after: [Group],
-  at: Int,
-  kept: Int,
-) {
-  require is_compacted(whole, count, before, at, kept), at < min(count + spare, whole.size)
-  require after == before.with_item_at(kept, before[at])
-  claim is_compacted(whole, count, after, at + 1, kept + Int(is_first(whole, at)))
-
-  one_more_first(whole, at, 0, 0)
 }
 
 // True if the group at `at` is empty, or inside one that's before `kept` or in `from..to`.
@@ -96,12 +73,7 @@ proof fn others_contain_none(listed: [Group], diner: Group, excluded: Group) {
   (earlier, last) = (listed[..listed.size - 1], listed[listed.size - 1])
   others_contain_none(earlier, diner, excluded)
   chosen = earlier.filter(group => group & diner != 0)
-  prove listed.filter(group => group & diner != 0)
-    == chosen + if has_all(last, diner) { [last] } else { [] }
-  if has_all(last, diner) {
-    prove is_inside(chosen, last) == is_inside(earlier, last)
-    one_more_first(chosen + [last], chosen.size, 0, excluded)
-  }
+  if has_all(last, diner) { prove is_inside(chosen, last) == is_inside(earlier, last) }
 }
 
 proof fn later_firsts_are_new(listed: [Group], at: Int, end: Int, needed: Group, excluded: Group) {
@@ -116,7 +88,6 @@ proof fn later_firsts_are_new(listed: [Group], at: Int, end: Int, needed: Group,
 
   if end == at { return }
   later_firsts_are_new(listed, at, end - 1, needed, excluded)
-  one_more_first(listed, end - 1, needed, excluded)
 }
 
 proof fn one_class_each(group: Group, rare: Group, class: Int) {
@@ -139,11 +110,8 @@ proof fn next_in_class(listed: [Group], at: Int, rare: Group, class: Int) {
     }
   } by {
     one_class_each(listed[at], rare, other)
-    one_more_first(listed, at, needed_in(other), excluded_from(rare, other))
   }
 
-  one_class_each(listed[at], rare, class)
-  one_more_first(listed, at, needed_in(class), excluded_from(rare, class))
   later_firsts_are_new(
     listed,
     at + Int(is_first(listed, at)),
@@ -191,7 +159,6 @@ proof fn no_firsts_between(listed: [Group], excluded: Group, from: Int, to: Int)
 
   if to == from { return }
   no_firsts_between(listed, excluded, from, to - 1)
-  one_more_first(listed, to - 1, 0, excluded)
 }
 
 proof fn no_contenders_before(
@@ -206,8 +173,6 @@ proof fn no_contenders_before(
   require contenders.size == 0 or contenders[0].at >= end
   claim firsts(listed[..end], 0, excluded) == firsts(listed[..done], 0, excluded)
   claim are_contenders(listed, excluded, start, end, contenders)
-
-  prove every contender in contenders { contender.at >= end }
 
   no_firsts_between(listed, excluded, done, end)
 }
@@ -229,8 +194,6 @@ proof fn next_contender(
       + if is_inside(listed[start..next.at], next.group) { [] } else { [next.group] }
 
   no_contenders_before(listed, excluded, start, done, next.at, contenders)
-  one_more_first(listed, next.at, 0, excluded)
-  prove is_first(listed, next.at) != is_inside(listed[start..next.at], next.group)
 }
 
 spec fn are_sifted(before: [Contender], after: [Contender], block: [Group]) -> Bool {
@@ -252,8 +215,4 @@ proof fn sifted_are_contenders(
   require are_contenders(listed, excluded, start, end, before),
     are_sifted(before, after, listed[start..end])
   claim are_contenders(listed, excluded, end, end, after)
-
-  prove every contender in before {
-    if is_first(listed, contender.at) { not is_inside(listed[start..end], contender.group) }
-  }
 }

@@ -55,13 +55,10 @@ pub proof fn pieces_add_up(before: Loader, after: Loader, earlier: [u8], piece: 
   if earlier.size == 0 { return }
   lines = earlier[..earlier.size - 1]
   prove earlier == lines + ['\n'] + [] and earlier + piece == lines + ['\n'] + piece
-  parts_join(lines, '\n', [])
-  parts_join(lines, '\n', piece)
   prove every line in earlier.parts('\n') {
     after.has_line(line) or after.has_line(without_mark(line))
   } by {
     line_stays(before, after, line)
-    line_stays(before, after, without_mark(line))
   }
 }
 
@@ -76,7 +73,6 @@ proof fn kitchen_has_the_lines(loader: Loader, settled: Pantry, loaded: Kitchen)
       reading.has_line(loaded, line) or reading.has_line(loaded, without_mark(line))
     } by {
       kitchen_has_the_line(loader, settled, loaded, line)
-      kitchen_has_the_line(loader, settled, loaded, without_mark(line))
     }
   }
 }
@@ -88,7 +84,6 @@ proof fn kitchen_has_the_line(loader: Loader, settled: Pantry, loaded: Kitchen, 
   require every other in loader.guest_lines { is_seated(settled, loaded.diners, other.text) }
   claim if loader.has_line(line) { reading.has_line(loaded, line) }
 
-  prove if line.size == 0 or loader.has_text(line) { reading.has_all_that_is_said(loaded, line) }
   prove every text: Text {
     if loader.has_text(text) { reading.has_all_that_is_said(loaded, text) }
   }

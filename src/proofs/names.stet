@@ -93,11 +93,6 @@ spec fn is_table(entries: [Entry]) -> Bool {
   every at, entry in entries { entry.food == 0 or is_reached(entries, entry.hash, at) }
 }
 
-proof fn filling_keeps_table(entries: [Entry], at: Size, entry: Entry) {
-  require is_table(entries), at < entries.size, is_reached(entries, entry.hash, at), entry.food != 0
-  claim is_table(entries.with_item_at(at, entry))
-}
-
 // True if `after` has the same entries in use, and only has one twice if `before` does.
 spec fn are_moved(before: [Entry], after: [Entry]) -> Bool {
   (every entry in before { entry.food == 0 or after.has(entry) }) and every entry in after {
@@ -115,25 +110,10 @@ spec fn has_twice(entries: [Entry], entry: Entry) -> Bool {
 proof fn one_more_moved(before: [Entry], after: [Entry], at: Size, entry: Entry) {
   require are_moved(before, after), at < after.size, after[at].food == 0
   claim are_moved(before + [entry], after.with_item_at(at, entry))
-
-  prove (before + [entry])[before.size] == entry and after.with_item_at(at, entry)[at] == entry
 }
 
 proof fn moving_keeps_names(before: Index, after: Index, foods: Foods) {
   require are_moved(before.entries, after.entries)
   claim if before.is_of(foods) { after.is_of(foods) }
   claim every id: FoodId { after.has(id) == before.has(id) }
-}
-
-proof fn filing_keeps_names(before: Index, after: Index, foods: Foods, at: Size, entry: Entry) {
-  require before.is_of(foods),
-    at < before.entries.size,
-    after.entries == before.entries.with_item_at(at, entry)
-  require entry.food < foods.all.size,
-    entry.hash == hash_of(foods.key(entry.food)),
-    is_reached(before.entries, entry.hash, at)
-  require before.entries[at].food == 0
-    or foods.key(before.entries[at].food) == foods.key(entry.food)
-  require has_passed_none(before.entries, entry.hash, foods, foods.key(entry.food), at)
-  claim after.is_of(foods)
 }

@@ -46,8 +46,6 @@ spec fn are_named(foods: Foods, options: [Option], words: [Word]) -> Bool {
 proof fn adding_keeps_words(before: Foods, after: Foods, options: [Option]) {
   require before.is_packed(), after.extends(before), before.has_all(options)
   claim are_named(after, options, before.words(options))
-
-  kitchen.adding_changes_no_food(before, after)
 }
 
 pub proof fn adding_keeps_entries(before: Pantry, after: Pantry) {
@@ -59,8 +57,6 @@ pub proof fn adding_keeps_entries(before: Pantry, after: Pantry) {
     every id in 1..before.foods.all.size {
       if before.foods.records(id, entry) { after.foods.records(id, entry) }
     }
-  } by {
-    adding_keeps_words(before.foods, after.foods, before.foods.stored(id))
   }
 }
 
@@ -77,7 +73,6 @@ proof fn filing_stays_right(before: Pantry, after: Pantry) {
   claim after.has_filed(before.foods.all.size)
 
   kitchen.adding_changes_no_food(before.foods, after.foods)
-  prove every id in 0..before.foods.all.size { after.foods.key(id) == before.foods.key(id) }
 }
 
 proof fn one_more_food(before: Pantry, after: Pantry, name: [u8], options: [Option]) {
@@ -92,7 +87,6 @@ proof fn one_more_food(before: Pantry, after: Pantry, name: [u8], options: [Opti
     and after.foods.stored_name(id) == name
     and after.foods.stored(id) == options
 
-  kitchen.stores_what_it_has(after.foods, id, name, options)
   filing_stays_right(before, after)
 }
 
@@ -114,12 +108,6 @@ proof fn last_is_declared(before: Pantry, after: Pantry, name: [u8], options: [O
 
   if not before.foods.has_all(options) { return }
   kitchen.stores_what_it_has(after.foods, id, name, options)
-  adding_keeps_words(before.foods, after.foods, options)
-  prove after.foods.records(id, Entry {
-    kind: after.foods.all[id].kind,
-    name,
-    words: before.foods.words(options),
-  })
 }
 
 proof fn only_itself_resolves_to(pantry: Pantry, stand_in: FoodId) {
@@ -127,13 +115,6 @@ proof fn only_itself_resolves_to(pantry: Pantry, stand_in: FoodId) {
   claim if pantry.stand_ins.has(stand_in) {
     every id: FoodId { id == stand_in or pantry.resolved(id) != stand_in }
   }
-}
-
-proof fn settled_names_differ(pantry: Pantry) {
-  require pantry.is_valid(), pantry.is_settled()
-  claim have_own_names(pantry.foods)
-
-  prove every id in 1..pantry.foods.all.size { pantry.resolved(id) == id and pantry.index.has(id) }
 }
 
 spec fn Pantry.are_all_lasting(self, ids: [FoodId]) -> Bool {
@@ -171,8 +152,6 @@ proof fn copies_keep_entries(before: Pantry, after: Pantry, order: [FoodId], new
 
   prove every id, new_id in new_ids {
     new_id < order.size and after.foods.key(new_id) == before.foods.key(id)
-  } by {
-    prove order[new_id] == before.resolved(id)
   }
 
   prove every entry: Entry {
@@ -183,13 +162,10 @@ proof fn copies_keep_entries(before: Pantry, after: Pantry, order: [FoodId], new
     prove order[new_ids[id]] == id and is_copy(before, id, after, new_ids[id], new_ids)
     prove after.foods.words(after.foods.stored(new_ids[id]))
       == before.foods.words(before.foods.stored(id))
-    prove after.foods.records(new_ids[id], entry)
   }
 }
 
 pub proof fn spellings_stay_right(before: Pantry, after: Pantry) {
   require before.is_valid(), after.extends(before)
   claim before.spellings.are_of(after.foods)
-
-  kitchen.adding_changes_no_food(before.foods, after.foods)
 }

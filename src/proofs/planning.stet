@@ -1,17 +1,6 @@
 // How facts about parties become facts about dishes.
 part of planning
 
-proof fn households_are_apart(kitchen: Kitchen, households: [Group]) {
-  require folding.are_households(kitchen, households)
-  claim groups.are_apart(households)
-
-  prove every later in 0..households.size {
-    every earlier in 0..later { households[earlier] & households[later] == 0 }
-  } by {
-    groups.has_each(~households[earlier], households[later])
-  }
-}
-
 proof fn parts_divide_too(
   kitchen: Kitchen,
   recipes: Recipes,
@@ -34,7 +23,6 @@ proof fn parts_divide_too(
     sharing.fewer_can_share_any(kitchen, group, party, recipes.ids)
   }
 
-  listing.parties_are_feedable(kitchen, recipes, seated)
   prove every party in seated { groups.has_all(groups.first(kitchen.diners.size), party) } by {
     groups.has_each(groups.first(kitchen.diners.size), party)
   }
@@ -52,10 +40,6 @@ proof fn unsuited_cannot_be_fed(kitchen: Kitchen, course: Course, recipes: Recip
 
   claim cannot_be_fed(kitchen, course, unfed)
   claim no_dish_suits(kitchen, course, unfed)
-
-  prove every diner in 0..64 {
-    if has_bit(unfed, diner) { not has_bit(groups.union(recipes.suited), diner) }
-  }
 
   prove every dish: Dish {
     every at, diner in kitchen.diners {
@@ -92,8 +76,5 @@ proof fn dishes_are_parties(kitchen: Kitchen, recipes: Recipes, menu: Menu) {
     } by {
       sharing.dish_is_shared(kitchen, dish, dish.recipe)
     }
-
-    prove listing.are_parties(kitchen, recipes.ids, seated)
-    prove groups.are_seated(seated, groups.union(recipes.suited))
   }
 }

@@ -42,8 +42,6 @@ proof fn one_more_bit(prices: Prices, first: Int, pattern: Int, bit: Int) {
       weight(prices, first, u64(pattern - (1 << bit)), bit) + prices.by_diner[first + bit]
     }
 
-  prove has_bit(u64(pattern), bit) == (pattern >= 1 << bit)
-
   if pattern >= 1 << bit {
     same_bits_weigh_the_same(prices, first, u64(pattern), u64(pattern - (1 << bit)), bit)
   }
@@ -74,12 +72,9 @@ proof fn bounds_every_cover(prices: Prices, candidates: [Group], left: Group, ro
   parts_weigh_as_much(prices, left, candidates.last() else 0, 64)
   if candidates.last() is some(group) {
     others = candidates[..candidates.size - 1]
-    prove candidates == others + [group]
     covering.with_or_without(others, group, left, room)
     bounds_every_cover(prices, others, left, room)
     bounds_every_cover(prices, others, left & ~group, room - 1)
-  } else {
-    if left != 0 { covering.first_group(candidates, left, room) }
   }
 }
 
@@ -94,7 +89,6 @@ proof fn cheap_groups_are_hopeless(
   claim every group in candidates {
     one - value_of(prices, group) <= slack or is_hopeless(candidates, left, room, group)
   } by {
-    parts_weigh_as_much(prices, left, group, 64)
     bounds_every_cover(prices, candidates, left & ~group, room - 1)
   }
 }

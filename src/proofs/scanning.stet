@@ -98,13 +98,6 @@ proof fn one_more_block(
   }
 
   claim are_ends(text, from, at + size, after)
-
-  prove every nth, lane in groups.members_below(found, 64) { after[before.size + nth] == at + lane }
-  prove every place in at..at + size {
-    if is_end(text, place) {
-      has_bit(found, place - at) and any end in after { end == place }
-    }
-  }
 }
 
 // Where the text of the nth option starts.
@@ -179,10 +172,6 @@ proof fn gaps_have_no_commas(
   claim is_body(text, from, exact[last], ends, spellings, found)
 
   prove every nth in 0..ends.size {
-    every at in start_of_name(text, from, ends, nth)..ends[nth] { not is_end(text, at) }
-  }
-
-  prove every nth in 0..ends.size {
     not text[start_of_name(text, from, ends, nth)..ends[nth]].has(',')
   }
 }
@@ -194,15 +183,6 @@ proof fn padded_name(lead: [u8], name: [u8], trail: [u8]) {
 
   padded = lead + name + trail
   claim padded.trim() == name and not padded.has(',') and first_or(padded, 0) is none
-
-  prove padded[lead.size] == name[0] and padded[lead.size + name.size - 1] == name[name.size - 1]
-  prove padded.trim() == padded[lead.size..lead.size + name.size] by {
-    cases lead.size == 0, trail.size == 0
-  }
-
-  prove every at in 0..padded.size { not is_or_at(padded, at) } by {
-    prove not is_or_at(name, at - lead.size)
-  }
 }
 
 proof fn last_option(lead: [u8], name: [u8], trail: [u8]) {
@@ -210,8 +190,6 @@ proof fn last_option(lead: [u8], name: [u8], trail: [u8]) {
   claim words_in(lead + name + trail) == [Word { key: names.key(name), is_last: true }]
 
   padded_name(lead, name, trail)
-  parts_one(lead + name + trail, ',')
-  prove grammar.options_in(lead + name + trail) == [name]
 }
 
 proof fn option_and_comma(lead: [u8], name: [u8], rest: [u8]) {
@@ -220,7 +198,6 @@ proof fn option_and_comma(lead: [u8], name: [u8], rest: [u8]) {
     == [Word { key: names.key(name), is_last: true }] + words_in(rest)
 
   last_option(lead, name, "")
-  parts_join(lead + name, ',', rest)
 }
 
 proof fn option_and_or(lead: [u8], name: [u8], rest: [u8]) {
@@ -229,12 +206,9 @@ proof fn option_and_or(lead: [u8], name: [u8], rest: [u8]) {
     == [Word { key: names.key(name), is_last: false }] + words_in(rest)
 
   padded = lead + name + " "
-  padded_name(lead, name, " ")
   others = rest[..rest.find_or_end(',')]
   slot = padded + "or" + others
-  prove lead + name + " or" + rest == padded + "or" + rest
   lines.longer_first_part(padded + "or", rest, ',')
-  prove is_or_at(slot, padded.size)
   prove every at in 0..padded.size { not is_or_at(slot, at) } by { prove not is_or_at(padded, at) }
   prove first_or(slot, 0) == padded.size
     and slot[..padded.size] == padded
@@ -269,17 +243,14 @@ proof fn body_has_the_words(
   prove foods.words(found[nth..])
     == [Word { key: names.key(name), is_last: text[end] != ' ' }] + foods.words(found[nth + 1..])
   if nth == ends.size - 1 {
-    prove text[start..line_end] == lead + name + text[end..line_end]
     last_option(lead, name, text[end..line_end])
     return
   }
 
   body_has_the_words(text, from, line_end, ends, spellings, found, foods, nth + 1)
   if text[end] == ',' {
-    prove text[start..line_end] == lead + name + "," + text[end + 1..line_end]
     option_and_comma(lead, name, text[end + 1..line_end])
   } else {
-    prove text[start..line_end] == lead + name + " or" + text[end + 3..line_end]
     option_and_or(lead, name, text[end + 3..line_end])
   }
 }
@@ -300,10 +271,6 @@ proof fn head_is_read(line: [u8], kind: Kind, start: Int, colon: Int) {
   prove line.find(':') == colon and head.trim() == head and head.find(' ') == start - 1
   prove grammar.keyword_in(line) == line[..start - 1]
     and grammar.name_in(line) == line[start..colon]
-  prove grammar.recipe_kind(line[..start - 1]) == kind
-  unfold grammar.entries_in(line)
-  unfold grammar.guest_in(line)
-  unfold grammar.is_understood(line)
 }
 
 proof fn line_is_scanned(
@@ -323,9 +290,6 @@ proof fn line_is_scanned(
   require is_body(text, colon + 1, line_end, ends, spellings, found)
   claim is_scanned(text[..line_end], spellings, kind, text[start..colon], found)
 
-  prove text[..line_end][start..colon] == text[start..colon]
-    and text[..line_end][colon + 1..] == text[colon + 1..line_end]
-
   head_is_read(text[..line_end], kind, start, colon)
   prove every foods: Foods {
     if spellings.are_of(foods) {
@@ -334,6 +298,4 @@ proof fn line_is_scanned(
   } by {
     body_has_the_words(text, colon + 1, line_end, ends, spellings, found, foods, 0)
   }
-
-  unfold is_scanned(text[..line_end], spellings, kind, text[start..colon], found)
 }

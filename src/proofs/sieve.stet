@@ -87,14 +87,10 @@ spec fn pair_of(at: Int, size: Int) -> Int {
 
 proof fn rows_of_pair(pair: Int, top: Int, size: Int, low_bits: u64) {
   require is_corner(size, low_bits), 0 <= pair < 32, top == pair + (pair & -size)
-  claim 0 <= top and top + size < 64 and top & size == 0 and (top + size) & size != 0 by {
-    cases size
-  }
+  claim 0 <= top and top + size < 64 and top & size == 0 and (top + size) & size != 0
 
   claim every at in 0..64 {
     (pair_of(at, size) == pair) == (at == top or at == top + size)
-  } by {
-    cases size
   }
 }
 
@@ -115,9 +111,7 @@ proof fn bit_is_swapped(square: [Row; 64], at: Int, lane: Int, bit: Int, size: I
     == has_bit(square[blended(at, bit, size)][lane], blended(bit, at, size))
 
   prove blended(at, bit, size) == at - (at & size) + (bit & size) by { cases size }
-  prove blended(bit, at, size) == bit - (bit & size) + (at & size) by { cases size }
-
-  cases size
+  prove blended(bit, at, size) == bit - (bit & size) + (at & size)
 }
 
 proof fn words_are_swapped(before: [Row; 64], after: [Row; 64], size: Int, low_bits: u64) {
@@ -153,9 +147,7 @@ proof fn one_more_diner(square: [Row; 64], block: [Group], four: Int, subset: In
     is_word_for(fewer[lane] & square[diner][lane], block, lane, diners_of(four, subset))
   }
 
-  prove diners_of(four, subset) == groups.joined(diners_of(four, subset & (subset - 1)), diner) by {
-    cases subset
-  }
+  prove diners_of(four, subset) == groups.joined(diners_of(four, subset & (subset - 1)), diner)
 
   prove every group: Group {
     has_all(group, diners_of(four, subset))
@@ -194,13 +186,10 @@ proof fn four_more_diners(
   claim is_narrowed(after, among, sieve.held, diners, four + 1)
 
   subset = Int((diners >> (4 * four)) & 15)
-  prove at == 128 * four + 8 * subset by { cases four }
+  prove at == 128 * four + 8 * subset
   prove diners & groups.first(4 * (four + 1))
-      == (diners & groups.first(4 * four)) | diners_of(four, subset) by {
-    cases four
-  }
+    == (diners & groups.first(4 * four)) | diners_of(four, subset)
 
-  prove has_rows(sieve.words, sieve.held, four)
   prove every lane in 0..8 {
     is_word_for(
       sieve.words[128 * four + 8 * subset + lane],
@@ -218,19 +207,5 @@ proof fn narrowed_has_supersets(row: Row, among: Row, block: [Group], diners: Gr
 
   prove every nth, group in block {
     is_among(row, nth) == (is_among(among, nth) and has_all(group, diners))
-  } by {
-    prove group_at(block, nth / 8, nth % 8) == group
-  }
-
-  prove every lane in 0..8 {
-    if row[lane] != 0 {
-      any nth, group in block { is_among(among, nth) and has_all(group, diners) }
-    }
-  } by {
-    at = row[lane].trailing_zeros()
-    prove has_bit(row[lane], at)
-    prove 8 * at + lane < block.size
-      and is_among(among, 8 * at + lane)
-      and has_all(block[8 * at + lane], diners)
   }
 }

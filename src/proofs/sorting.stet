@@ -44,17 +44,12 @@ proof fn places_keep_order(listed: [Group], a: Int, b: Int) {
   claim 0 <= place_of(listed, a) < listed.size
   claim if goes_before(listed, a, b) { place_of(listed, a) < place_of(listed, b) }
 
-  unfold place_of(listed, a)
   unfold place_of(listed, b)
   width = width_of(listed[a])
   one_width_less(listed, width)
   prove as_wide_as(listed[..a], width) < as_wide_as(listed, width)
   prove if a < b {
     as_wide_as(listed[..a], width) < as_wide_as(listed[..b], width)
-  }
-
-  prove if width_of(listed[b]) < width {
-    wider_than(listed, width - 1) <= wider_than(listed, width_of(listed[b]))
   }
 }
 
@@ -129,7 +124,6 @@ proof fn all_ahead(listed: [Group], at: Int) {
   claim ahead_of(listed, at, listed.size) == place_of(listed, at)
 
   some_ahead(listed, at, listed.size)
-  unfold place_of(listed, at)
 }
 
 spec fn end_to_end(lists: [List<Group>], count: Int) -> [Group] {

@@ -57,8 +57,6 @@ proof fn folded_masks_are_a_start(kitchen: Kitchen, folded: Folded) {
   prove every id in kitchen.inner {
     if not kitchen.foods.is_recipe(id) { can_share(kitchen, folded.suited[id], id) }
   } by {
-    prove folded.knows(kitchen, id)
-    groups.has_each(folded.unchanged[id], folded.suited[id])
     sharing.fewer_can_share(kitchen, folded.unchanged[id], folded.suited[id], id)
   }
 }
@@ -114,7 +112,6 @@ proof fn earlier_foods_have_joiners(
     prove every diner in 0..64 {
       if has_bit(masks[id], diner) { can_share(kitchen, joined(party, diner), id) }
     } by {
-      groups.has_joined(masks[id], party, diner)
       sharing.fewer_can_share(kitchen, masks[id], joined(party, diner), id)
     }
   }
@@ -205,7 +202,6 @@ proof fn filled_is_variation(
     mask == 0 or can_fill_all(masks, kitchen.foods.choices(id), mask)
   claim can_share(kitchen, mask, id)
 
-  sharing.eaters_accept(kitchen, mask, id, suited)
   if mask == 0 {
     sharing.empty_party_can_share(kitchen, id)
   } else {
@@ -246,18 +242,14 @@ proof fn filled_are_joiners(
   claim are_joiners(kitchen, mask, party, id)
 
   sharing.options_come_first(kitchen, id)
-  groups.has_each(suited, mask)
   prove every diner in 0..64 {
     if has_bit(mask, diner) { can_share(kitchen, joined(party, diner), id) }
   } by {
     larger = joined(party, diner)
-    groups.has_joined(suited, party, diner)
     sharing.eaters_accept(kitchen, larger, id, suited)
     sharing.shares_by_slots(kitchen, larger, id)
     prove every other in kitchen.inner {
       if other < id and groups.has_all(masks[other], larger) { can_share(kitchen, larger, other) }
-    } by {
-      groups.has_joined(masks[other], party, diner)
     }
   }
 }

@@ -118,8 +118,6 @@ proof fn options_make_the_slot(
   claim every group in fillings { can_share_any(kitchen, group, foods) }
   claim not is_complete or lists_slot(kitchen, foods, suited, [], fillings)
 
-  prove slot.options == foods
-
   recipes_make_the_course(kitchen, slot.options, by_food, is_complete, fillings)
 }
 
@@ -160,9 +158,6 @@ proof fn slot_is_filled(
   claim are_masks_so_far(kitchen, slots + [slot], suited, products, is_complete)
 
   listing.products_fit(kitchen, slots, slot, suited, masks, fillings, products)
-  if is_complete {
-    listing.products_fill_a_slot(kitchen, slots, slot, suited, [], masks, fillings, products)
-  }
 }
 
 proof fn slot_is_skipped(
@@ -180,10 +175,6 @@ proof fn slot_is_skipped(
   claim are_masks_so_far(kitchen, slots + [slot], suited, masks, is_complete)
 
   if masks.size == 0 { return }
-  prove every mask in masks { can_share(kitchen, mask, nothing) } by {
-    groups.has_each(suited, mask)
-    sharing.anyone_can_share_nothing(kitchen, mask)
-  }
 }
 
 proof fn masks_are_done(

@@ -36,8 +36,6 @@ proof fn one_more_food(kitchen: Kitchen, before: Stock, after: Stock, id: FoodId
   claim after.has(kitchen, id)
   claim every other: FoodId {
     if before.has(kitchen, other) { after.has(kitchen, other) }
-  } by {
-    prove after.stored(other) == before.stored(other)
   }
 
   sharing.empty_party_can_share(kitchen, id)
@@ -67,23 +65,17 @@ proof fn sifting_keeps_unbeaten(seeds: Seeds, before: [Group], after: [Group]) {
 
   prove every group in before {
     after.has(group) or any seed in seeds.all.held { seed != group and has_all(seed, group) }
-  } by {
-    prove are_wider(seeds.all.held, seeds.wider[group.count_ones()], group.count_ones())
   }
 }
 
 proof fn thinning_keeps_unbeaten(seeds: [Group], start: [Group], before: [Group], after: [Group]) {
   require keeps_unbeaten(seeds, start, before), is_thinned(before, after)
   claim keeps_unbeaten(seeds, start, after)
-
-  listing.thinning_keeps_parties(before, after)
 }
 
 proof fn sorting_is_thinning(before: [Group], after: [Group]) {
   require antichain.have_same_groups(before, after)
   claim is_thinned(before, after)
-
-  prove every group in before { after.has(group) and has_all(group, group) }
 }
 
 spec fn foods_of(options: [Option]) -> [FoodId] { options.map(option => option.food()) }
@@ -137,9 +129,6 @@ proof fn copies_are_gathered(
   claim are_gathered(stock, slot, suited, seeds, kept)
 
   copies_have_each_mask(stock, slot, suited, slot.size)
-  prove every party: Group {
-    if has_all(suited, party) and is_in_stock(stock, slot, party) { is_inside(all, party) }
-  }
 }
 
 proof fn gathered_list_the_slot(
