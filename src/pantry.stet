@@ -266,6 +266,9 @@ fn Pantry.find_or_add(edit self, name: Str, line: Int) -> FoodId {
   proved require @is_valid()
   claim @is_valid() and @extends(old self)
   claim result < @foods.all.size and @foods.key(result) == key(name)
+  claim every id in old @foods.all.size..@foods.all.size {
+    @foods.all[id].kind == :undeclared and @stand_ins.has(id)
+  }
 
   id = @index.find(@foods, name, names.hash(name))
     else @add_new(name, :undeclared, line, [], is_stand_in: true)

@@ -72,14 +72,32 @@ pub fn list(kitchen: Kitchen, stock: Stock, recipes: Recipes, budget: Budget) ->
 
   var mixer = Mixer { budget }
   seeds = find_seeds(kitchen, stock, recipes, edit mixer)
-  shares = jobs.run(share_count, kitchen.is_large(), share => {
-    list_share(kitchen, stock, recipes, seeds, share, Budget { left: budget.left / 4 })
-  })
-
+  shares = list_shares(kitchen, stock, recipes, seeds, Budget { left: budget.left / 4 })
   spec lists = shares
   found = widest_of(shares, edit mixer.budget)
   proof shares_miss_no_party(kitchen, recipes.ids, seeds.all.held, lists, found)
   found
+}
+
+fn list_shares(
+  kitchen: Kitchen,
+  stock: Stock,
+  recipes: Recipes,
+  seeds: Seeds,
+  budget: Budget,
+) -> List<List<Group>> {
+  proved require stock.is_ready_for(kitchen, kitchen.foods.all.size), recipes.are_right(kitchen)
+  claim if succeeds {
+    result.size == share_count and every share, listed in result {
+      lists_share(kitchen, recipes.ids, seeds.all.held, share, listed)
+    }
+  }
+
+  jobs.run(
+    share_count,
+    kitchen.is_large(),
+    share => list_share(kitchen, stock, recipes, seeds, share, budget),
+  )
 }
 
 fn list_share(
@@ -104,7 +122,6 @@ fn list_share(
     }
 
     mixer.add_recipe(kitchen, stock, recipes, seeds, at, edit found)
-
     if found.size > max_groups { fail Spent {} }
   }
 

@@ -178,6 +178,7 @@ spec fn lists_share(
   share: Int,
   listed: [Group],
 ) -> Bool {
+  opaque
   are_parties(kitchen, recipes, listed) and every at, id in recipes {
     if is_in_share(recipes.size, share, at) { has_unbeaten(kitchen, id, seeds, listed) }
   }
