@@ -71,19 +71,41 @@ Ten thousand recipes for 64 diners usually take a few milliseconds, and under 10
 bench/batch.sh says how to time a change.
 
 ## What's proved
-- A diner is counted as refusing a food exactly when they exclude it, or have an allergy and its contents aren't declared.
-- Each dish is made from a recipe for its course.
+These hold whenever a plan is printed, however early the search stopped. They don't say that a good file gets a plan, which is only tested.
+
+**From the file to the kitchen** (`read_kitchen` in src/main.stet, with src/grammar.stet for what a line says)
+- Each food and recipe that a line declares is in the kitchen, with just the ingredients and substitutes that the line lists, in order. That's so whether the parser, the scanner or a shared batch read it, and after the foods are sorted.
+- For each diner's line, there's a diner of that name with just those allergies and dislikes.
+- No two foods have the same name, so a restriction is on the very food that the recipes use.
+- No line with an unknown keyword, or an unknown kind of restriction, is passed over.
+
+The proof starts from a line once its spaces are tidied, takes the Unicode library's word for which names match, and assumes that the file doesn't change while it's read. It says that nothing is lost, and not that nothing is added.
+
+**From the kitchen to the plan** (`plan` in src/planning.stet, with src/safety.stet for the rules)
+- Each dish is an allowed variation of a recipe for its course. None of the recipe's stored ingredients is overlooked.
+- Nothing in a dish, at any depth of sauces, bought ingredients or substitutes, is excluded by a diner who gets it. If one of them has an allergy, none of it is marked as having undeclared contents.
+- For each course, every diner is on exactly one dish or is listed as unfed. No dish is for anyone else, or for nobody.
+- A diner is only listed as unfed if no variation of any of the course's recipes suits them.
+- If the plan says that it has the fewest dishes, then no safe, allowed dishes feed the same diners with fewer. That covers every shortcut of the search, at any size of cookbook.
+- Whichever diners the search puts together, a dish is found for them.
+
+**From the plan to the page** (`main`, with src/wording.stet for the text)
+- Unless the output couldn't be written, it's the report of that plan. The exit code is then 1 if someone goes without a course, and 0 if not.
+- Each dish's portions, in all and by household, count the diners who get it. Its instructions give what the plan chose for each slot of each recipe in it.
+- There's one label for each dish and each household that gets it, and no other. It counts and names just the members who get the dish, and says "NOT for" just those who refuse something in it. It gives each change, and everything in the dish but the recipes themselves.
+- Each diner who goes without a course is named. "No plan feeds as many" is printed only if both courses are known to have the fewest dishes.
 
 ## What's checked on every run
-The command stops with no plan if a check fails. It's proved that these follow from the checks, for any kitchen and however early the search stops.
-- Each dish is an allowed variation of its recipe.
-- Nothing in a dish, at any depth of sauces, bought ingredients or substitutes, is excluded by a diner who gets it. None of it has undeclared contents if one of those diners has an allergy.
-- For each course, every diner is on exactly one dish or is listed as unfed, and no dish is for anyone else.
+The command stops with no plan if a check fails. The proofs rely on these:
+- `Kitchen.new` is the only way to make a kitchen. It checks that each food comes after all that can go into it, that those are all in `inner`, that each slot is ended, that nothing bought has a substitute or a recipe in it, and that each diner has a household and doesn't exclude "nothing". It's proved that a kitchen which passes has all that the folds need.
+- The loader checks that a name it takes to be new is new, that sorting leaves "nothing" first, and that no diner's line is handled as a food's, or the other way round.
 
 ## What's only tested
-- Reading the file, including the refusal of misspelled restrictions, and packing and unpacking each recipe's ingredients. The rules above are about the recipes as they're unpacked.
-- That a diner is only listed as unfed if no variation of any of the course's recipes suits them.
-- What's printed: the instructions, the portion counts, the containers, their labels and the explanations. Tests read these back for random kitchens, and compare them with a model that lists every variation.
-- That a plan which says it has the fewest dishes does. Small cases are compared with brute force, and large ones with planted answers.
+- Tidying a line's spaces.
+- That the kitchen has nothing that the file doesn't, and that each diner is in it once, in the household above their line.
+- That a food which no line declares reaches the kitchen marked as undeclared.
+- Refusing a file, with the right message. That includes a restriction on a food that's used but not declared.
+- The reasons under CANNOT FEED, the warnings under CHECK, and the order of the labels.
+- Which of several equally small plans is chosen, that a substitute is only used where it's needed, and that a dish lists each of its parts once and nothing else.
 - That it prints the same plans and mistakes as the plain version in src/plain, wherever that one has the effort to finish its search, and never more dishes where it hasn't.
-- That the search always gets past the checks above, and ends within seconds.
+- That a good file gets past the checks above without a panic, that the search ends within seconds, and that it usually finishes.
