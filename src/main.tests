@@ -37,6 +37,13 @@ test "bad input ends it with 2, and prints no plan" with scenarios {
   })
 }
 
+test "a diner whose colon was forgotten isn't served what they're allergic to" with scenarios {
+  with_tool(() => {
+    run = run_command("", input: "{small_kitchen}diner Ben allergic to kale")
+    expect run.exit_code == 2 and run.stdout == "" and run.stderr.contains("line 6: ")
+  })
+}
+
 test "the effort is a positive number, and doesn't change a plan that's settled" with scenarios {
   with_tool(() => {
     expect run_command("--effort 1000000 in") == run_command("in")
