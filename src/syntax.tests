@@ -68,6 +68,18 @@ test "a line that could be misread is refused" {
   expect complaint([0xff]) == "1: the line isn't UTF-8"
 }
 
+const marks: List<Text> = [": ", "; ", ", ", "", " ", ". ", " - ", " (", "\t", "：", " is ", "\n"]
+
+// The grammar can't judge this, since it says what a line means and not what the chef meant.
+test "however a restriction is punctuated, it's kept or the file is refused" {
+  restriction = each("allergic to egg", "Dislikes egg", "egg allergy", "ALLERGIES egg")
+  words = "{each(marks)}{restriction}{each("", ": dislikes kale", "; dislikes kale")}"
+  guests = each("household Lind\ndiner Ada{words}", "household Lind{words}\ndiner Ada")
+  loaded = kitchen_of("plain: egg, kale\n{guests}") catch Mistake(_) { return }
+  diner = loaded.diners[0]
+  expect (diner.allergies + diner.dislikes).has(helpers.id_of(loaded, "egg"))
+}
+
 const pieces: List<Text> = ["nut", "é", ",", "~", "!", " ", " ", "\t", "\u{a0}", "\u{3000}"]
 
 // The claims about a line start from what `tidied` returns.
