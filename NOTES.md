@@ -1,6 +1,7 @@
 # Notes
 
 ## Open questions about the spec
+- **Should a diner with no restrictions have to say so?** They don't: `diner Ben` is enough. So `diner Ada no nuts` is someone called "Ada no nuts" who eats anything, and only the usual words for a restriction are refused in a name. Requiring something like `diner Ben: eats anything` would close that, but would refuse today's files.
 - **What is "the least cooking"?** It's taken to be the fewest dishes, as the title says. Each variation of a recipe is a dish of its own, since it needs its own pot. Sauces, minutes and prices aren't counted.
 - **Should someone who can't have a whole meal get half of one?** They do. A diner with no possible side still gets a main, and the other way round.
 - **Which wins, "the least" or "within seconds"?** No search can promise both for every kitchen. The search stops after a fixed amount of work, and the plan says whether it's known to be the smallest.
@@ -12,7 +13,7 @@
 3. Portions match the diners exactly: everyone who can be fed gets one main and one side, in their own household's container, and nothing spare is cooked.
 4. Nobody is left out silently, or when some allowed variation would suit them.
 5. When the plan says that no plan has fewer dishes, that's true.
-6. A misspelled allergy or dislike is never ignored.
+6. An allergy or a dislike is never ignored for being misspelled, or for lacking its colon. One with both slips can be, as the first question says.
 
 ## Other rules that a user would notice
 - Each diner gets one portion of each course. Each household gets one container of each dish that it's served.
@@ -24,6 +25,6 @@
 - Once the dishes are chosen, a household gets the one that suits most of its members, and then likewise for the rest. That keeps containers few, though not always fewest.
 - A label says "NOT for" the members of its household who can't have what's in it.
 - The plan warns of each undeclared ingredient that's used, and of each allergen that nothing is listed as containing.
-- Names match whatever their case and spacing. They can't have `,`, `:`, `;` or `#` in them, and a food's can't have the word "or" or be "nothing".
+- Names match whatever their case and spacing. They can't have `,`, `:`, `;` or `#` in them, and a food's can't have the word "or" or be "nothing". A diner's or a household's can't contain "allergic", "allergy", "allergies" or "dislike", since that's a restriction with its colon forgotten.
 - A file is refused if it has no diners, a food that's declared twice or contains itself, a recipe inside a bought ingredient, a recipe whose every ingredient is optional, two households with one name, or two diners with one name in a household. Only the first mistake is reported.
 - The same file and effort always give the same plan, on any number of cores.

@@ -110,9 +110,9 @@ pub fn parse(line: Str) -> Statement? {
     "sauce" => :recipe(food_name(name), none, parse_choices(body))
     "main" => :recipe(food_name(name), :main, parse_choices(body))
     "side" => :recipe(food_name(name), :side, parse_choices(body))
-    "household" if body.trim().is_empty() => :household(name_of(name))
+    "household" if body.trim().is_empty() => :household(guest_name(name))
     "household" => fail BadLine { message: "put each diner on a line below the household" }
-    "diner" => parse_diner(name_of(name), body)
+    "diner" => parse_diner(guest_name(name), body)
     else => fail unknown_keyword()
   }
 }
@@ -270,6 +270,20 @@ pub fn is_one_name(text: [u8]) -> Bool {
     and text.all(byte => byte is not ',' | ':' | '\n')
     and find_or(text) is none
 }
+
+// With its colon forgotten, a restriction would be taken for part of the name, and protect nobody.
+fn guest_name(name: Str) -> Str {
+  lower = name.lower_ascii()
+  if restriction_words.any(word => lower.contains(word)) {
+    fail BadLine {
+      message: "restrictions go after a diner's name and a colon, as in 'diner Ada: dislikes egg'",
+    }
+  }
+
+  name_of(name)
+}
+
+const restriction_words: List<Text> = ["allergic", "allergy", "allergies", "dislike"]
 
 // Punctuation in a name is most likely a list or a comment that would otherwise be misread.
 fn name_of(name: Str) -> Str {

@@ -28,6 +28,7 @@ test "a recipe has substitutes, and ingredients that may be left out" {
 
 test "households and diners" {
   expect statement("household De Luca:") == :household("De Luca")
+  expect statement("household Vallerga") == :household("Vallerga")
   line = tidied("  diner Ada")
   expect statement(line) == :diner("Ada", [], [])
   expect statement("diner Ada: dislikes kale; allergic to milk, egg; allergic to soy")
@@ -56,6 +57,7 @@ test "a line that could be misread is refused" {
     ("ingredient salt: nothing", "can only end a list"),
     ("household Lind: Ada", "on a line below"),
     ("diner Ada, Ben", "can't have ','"),
+    ("diner Ada allergic to milk, egg", "and a colon"),
     ("diner Ada: milk", "write restrictions as in"),
     ("diner Ada: allergic to", "a name is missing"),
     ("diner Ada: allergic to red #40, milk", "can't have '#'"),

@@ -62,9 +62,9 @@ fn parse_line(bytes: [u8]) -> Statement? {
     "sauce" => :recipe(food_name(words[1..]), none, parse_choices(body))
     "main" => :recipe(food_name(words[1..]), :main, parse_choices(body))
     "side" => :recipe(food_name(words[1..]), :side, parse_choices(body))
-    "household" if unicode.trim(body).is_empty() => :household(name_of(words[1..]))
+    "household" if unicode.trim(body).is_empty() => :household(guest_name(words[1..]))
     "household" => fail BadLine { message: "put each diner on a line below the household" }
-    "diner" => parse_diner(name_of(words[1..]), body)
+    "diner" => parse_diner(guest_name(words[1..]), body)
     else => fail unknown_keyword()
   }
 }
@@ -134,6 +134,17 @@ fn food_name(words: [Str]) -> Text {
   }
 
   name
+}
+
+fn guest_name(words: [Str]) -> Text {
+  lower = words.join(" ").lower_ascii()
+  if ["allergic", "allergy", "allergies", "dislike"].any(word => lower.contains(word)) {
+    fail BadLine {
+      message: "restrictions go after a diner's name and a colon, as in 'diner Ada: dislikes egg'",
+    }
+  }
+
+  name_of(words)
 }
 
 // Punctuation in a name is most likely a list or a comment that would otherwise be misread.
