@@ -44,6 +44,13 @@ test "a diner whose colon was forgotten isn't served what they're allergic to" w
   })
 }
 
+test "a name that was pasted with an invisible character is still the same food" with scenarios {
+  with_tool(() => {
+    file = "plain: rice, olives\nmain pilaf: rice, olives\u{200b} or nothing\nhousehold Lind\n"
+    expect run_command("", input: "{file}diner Ada: dislikes olives").stdout.contains("NO olives")
+  })
+}
+
 test "the effort is a positive number, and doesn't change a plan that's settled" with scenarios {
   with_tool(() => {
     expect run_command("--effort 1000000 in") == run_command("in")
