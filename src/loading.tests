@@ -1,3 +1,4 @@
+import sim
 import ./cookbooks { cookbook, untidied }
 import ./helpers { id_of, load }
 import ./kitchen { Slot }
@@ -58,6 +59,24 @@ test "every diner can be told apart on a label" {
   expect complaint("household A\nhousehold a") == "2: there's already a household called 'a'"
   expect complaint("{one_diner}\ndiner ada") == "4: this household already has a diner called 'ada'"
   expect complaint("{one_diner}\nhousehold Okafor\ndiner Ada") == "accepted"
+}
+
+test "names that look the same are the same, wherever they stand" (seed: u64) {
+  // A soft hyphen, a zero-width space, two joiners, a variation selector and a byte order mark.
+  hidden = sim.one_of(["\u{ad}", "\u{200b}", "\u{200d}", "\u{2060}", "\u{fe0f}", "\u{feff}"])
+  name = sim.one_of(["pine nuts", "crème fraîche"])
+  start = name.first_bytes(Int(seed % 16))
+  twin = "{start}{hidden}{if start.ends_with(" ") { " " } else { "" }}{name[start.size..]}"
+
+  for (used, excluded) in [(copy name, twin), (twin, copy name)] {
+    file = "plain: {name}\nmain pie: {used}{one_diner}: allergic to {excluded}\n"
+    loaded = load_by(sim.one_of(Route.all), file)
+    expect loaded.foods.slots(id_of(loaded, "pie"))[0].options == loaded.diners[0].allergies
+  }
+
+  expect complaint("plain: {name}, {twin}").contains("already declared")
+  expect complaint("household {name}\nhousehold {twin}").contains("already a household")
+  expect complaint("{one_diner}\ndiner {name}\ndiner {twin}").contains("already has a diner")
 }
 
 test "there are from 1 to 64 diners" {
