@@ -79,7 +79,7 @@ These hold whenever a plan is printed, however early the search stopped. They do
 - No two foods have the same name, so a restriction is on the very food that the recipes use.
 - No line with an unknown keyword, or an unknown kind of restriction, is passed over.
 
-The proof starts from a line once its spaces are tidied, takes the Unicode library's word for which names match, and assumes that the file doesn't change while it's read. It says that nothing is lost, and not that nothing is added.
+The proof starts from a line once its spaces are tidied, takes on trust which names match outside ASCII, and assumes that the file doesn't change while it's read. It says that nothing is lost, and not that nothing is added.
 
 **From the kitchen to the plan** (`plan` in src/planning.stet, with src/safety.stet for the rules)
 - Each dish is an allowed variation of a recipe for its course. None of the recipe's stored ingredients is overlooked.
@@ -101,7 +101,7 @@ The command stops with no plan if a check fails. The proofs rely on these:
 - The loader checks that a name it takes to be new is new, that sorting leaves "nothing" first, and that no diner's line is handled as a food's, or the other way round.
 
 ## What's only tested
-- Tidying a line's spaces.
+- Tidying a line's spaces, and which names match outside ASCII.
 - That the kitchen has nothing that the file doesn't, and that each diner is in it once, in the household above their line.
 - That a food which no line declares reaches the kitchen marked as undeclared.
 - Refusing a file, with the right message. That includes a restriction on a food that's used but not declared.

@@ -1,5 +1,4 @@
 // Turns a kitchen file into a Kitchen, a piece of the file at a time.
-import unicode
 import ./batches { Line, Reading, Share }
 import ./grammar
 import ./kitchen { Diner, Food, FoodId, Kind, Kitchen, Option, Page, max_diners }
@@ -249,7 +248,7 @@ fn Guests.add(edit self, statement: Statement, line: Int, pantry: Pantry) {
 
   match statement {
     :household(name) => {
-      if not @household_keys.add(unicode.name_key(name)) {
+      if not @household_keys.add(names.key_of(name)) {
         fail Mistake { line, message: "there's already a household called '{name}'" }
       }
 

@@ -1,4 +1,5 @@
-// Finds foods by name. Names match whatever their case, and however their accents were typed.
+// Finds foods by name. Names match whatever their case, however their accents were typed, and
+// whatever invisible characters were pasted in with them.
 import unicode
 import ./kitchen { FoodId, Foods }
 
@@ -12,9 +13,13 @@ pub spec fn key(name: [u8]) -> [u8] {
 }
 
 // It's optional so that a claim can call it without showing that it returns.
-fn unicode_key(name: Str) -> Text? { unicode.name_key(name) }
+fn unicode_key(name: Str) -> Text? {
+  if not name.chars.any(unicode.is_default_ignorable) { return unicode.name_key(name) }
+  visible = unicode.split_where(name, unicode.is_default_ignorable).join("")
+  unicode.name_key(unicode.words(visible).join(" "))
+}
 
-fn key_of(name: Str) -> Text {
+pub fn key_of(name: Str) -> Text {
   claim result == key(name)
 
   if name.is_ascii() {

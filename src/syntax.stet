@@ -273,8 +273,8 @@ pub fn is_one_name(text: [u8]) -> Bool {
 
 // With its colon forgotten, a restriction would be taken for part of the name, and protect nobody.
 fn guest_name(name: Str) -> Str {
-  lower = name.lower_ascii()
-  if restriction_words.any(word => lower.contains(word)) {
+  key = food_names.key_of(name)
+  if restriction_words.any(word => key.contains(word)) {
     fail BadLine {
       message: "restrictions go after a diner's name and a colon, as in 'diner Ada: dislikes egg'",
     }

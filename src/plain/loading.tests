@@ -1,8 +1,7 @@
 // Turns a kitchen file into a Kitchen, by looking up its names and putting its foods in order.
 import graph { Graph }
-import unicode
 import ./kitchen { Diner, Food, FoodId, Kind, Kitchen, Slot, max_diners }
-import ./syntax { Choice, Line, Mistake }
+import ./syntax { Choice, Line, Mistake, key_of }
 
 pub type NoDiners {}
 
@@ -44,14 +43,14 @@ fn Pantry.declare(edit self, name: Str, kind: Kind, line: Int) {
     fail Mistake { line, message: "'{name}' is already declared on line {@foods[id].line}" }
   }
 
-  @declared[unicode.name_key(name)] = @foods.size
+  @declared[key_of(name)] = @foods.size
   @foods.push(Food { name, kind, line, slots: [] })
 }
 
-fn Pantry.find(self, name: Str) -> FoodId? { @declared.get(unicode.name_key(name)) }
+fn Pantry.find(self, name: Str) -> FoodId? { @declared.get(key_of(name)) }
 
 fn Pantry.find_or_add(edit self, name: Str, line: Int) -> FoodId {
-  key = unicode.name_key(name)
+  key = key_of(name)
   if (@declared.get(key) else @only_named.get(key)) is some(id) { return id }
   id = @foods.size
   @only_named[key] = id
@@ -130,7 +129,7 @@ type Guests {
 fn Guests.add(edit self, line: Line, pantry: Pantry) {
   match line.statement {
     :household(name) => {
-      if not @household_keys.add(unicode.name_key(name)) {
+      if not @household_keys.add(key_of(name)) {
         fail Mistake { line: line.number, message: "there's already a household called '{name}'" }
       }
 
@@ -150,8 +149,8 @@ fn Guests.add(edit self, line: Line, pantry: Pantry) {
 fn Guests.household_for(self, name: Str, line: Int) -> Size {
   household = Size.of(@households.size - 1)
     else fail Mistake { line, message: "put a household line above the first diner" }
-  key = unicode.name_key(name)
-  if @diners.any(other => other.household == household and unicode.name_key(other.name) == key) {
+  key = key_of(name)
+  if @diners.any(other => other.household == household and key_of(other.name) == key) {
     fail Mistake { line, message: "this household already has a diner called '{name}'" }
   }
 

@@ -137,8 +137,8 @@ fn food_name(words: [Str]) -> Text {
 }
 
 fn guest_name(words: [Str]) -> Text {
-  lower = words.join(" ").lower_ascii()
-  if ["allergic", "allergy", "allergies", "dislike"].any(word => lower.contains(word)) {
+  key = key_of(words.join(" "))
+  if ["allergic", "allergy", "allergies", "dislike"].any(word => key.contains(word)) {
     fail BadLine {
       message: "restrictions go after a diner's name and a colon, as in 'diner Ada: dislikes egg'",
     }
@@ -161,3 +161,13 @@ fn name_of(words: [Str]) -> Text {
 const punctuation = ascii_set(",:;#")
 
 fn is_word(word: Str, keyword: Str) -> Bool { word.equals_no_case_ascii(keyword) }
+
+// Two names are the same if they have the same key.
+pub fn key_of(name: Str) -> Text {
+  var visible = ""
+  for character in name.chars {
+    if not unicode.is_default_ignorable(character) { visible.push_char(character) }
+  }
+
+  unicode.name_key(unicode.words(visible).join(" "))
+}
