@@ -30,3 +30,26 @@ test "fitting the diners again in other orders can save parties" {
   refit(loaded, folded, recipes, edit fitted, 100_000)
   expect fitted.sorted() == [0x55, 0xaa]
 }
+
+// Each of 100 mains suits a random quarter of the diners.
+fn tangled() -> Kitchen {
+  var rng = random.new(0), foods = List.filled_by(64, n => "f{n}")
+  var text = "plain: {foods.join(", ")}\nhousehold Lind\n"
+  for food in foods { text.add("diner {food}: dislikes {food}\n") }
+  for n in 0..100 {
+    rng.shuffle(edit foods)
+    choices = foods[45..51].chunks(2).map(pair => pair.join(" or "))
+    text.add("main m{n}: {(foods[..45] + choices).join(", ")}\n")
+  }
+
+  kitchen_of(text)
+}
+
+test "a search that's cut short keeps the best plan that it has seen" {
+  (loaded, work) = (tangled(), 1 << each(19..23))
+  folded = folding.fold(loaded)
+  recipes = folded.recipes(loaded, :main)
+  fitted = first_fit(loaded, folded, recipes, groups.first(64), groups.members(groups.first(64)))
+  quick = search_quickly(loaded, folded, recipes, fitted, work) else panic("there's work enough")
+  expect divide(loaded, folded, recipes, work).groups.size <= quick.groups.size
+}
