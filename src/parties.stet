@@ -29,6 +29,9 @@ pub fn divide(kitchen: Kitchen, folded: Folded, recipes: Recipes, work: Size) ->
   claim is_division(kitchen, recipes, result.groups)
   claim if result.is_fewest { is_least(kitchen, recipes, result.groups.size) }
 
+  // Even if it's cut short, it ends with the best that any search found.
+  claim every cover.smallest returned seen { result.groups.size <= seen.groups.size }
+
   feedable = groups.union(recipes.suited)
   var fitted = first_fit(kitchen, folded, recipes, feedable, groups.members(feedable))
 
