@@ -49,6 +49,7 @@ pub fn divide(kitchen: Kitchen, folded: Folded, recipes: Recipes, work: Size) ->
 
   refit(kitchen, folded, recipes, edit fitted, work / 8)
   found = search(kitchen, recipes, listed.groups, fitted, work)
+  if quick is some(earlier) and earlier.groups.size < found.groups.size { return earlier }
   Cover { groups: found.groups, is_fewest: found.groups.size == 2 }
 }
 
