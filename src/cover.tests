@@ -77,3 +77,15 @@ test "it picks the same cover as the plain search" (seed: u64) {
   expect smallest(candidates, alone, ample).groups
     == plain.smallest(candidates, alone, plain_budget.Budget { left: ample.left }).groups
 }
+
+// The budget is enough for some passes over the groups, but not for a billion pairs of them.
+test "looking for the last two groups counts against the budget" {
+  var rng = random.new(0), order = List.filled_by(64, diner => groups.only(diner))
+  candidates = List.filled_by(50_000, _ => {
+    rng.shuffle(edit order)
+    groups.union(order[..32])
+  })
+
+  known: List<Group> = [0xff, 0xff00, ~0xffff]
+  expect not smallest(candidates, known, Budget { left: 100 * candidates.size }).is_fewest
+}
