@@ -1,0 +1,52 @@
+#!/usr/bin/env python3
+# Checks that small but tangled kitchens, of many shapes, each get a plan in a few seconds. It takes
+# a minute or two, and the limit assumes a fairly recent machine.
+#
+#     PROGRAM=tmp/main slow/limits.py
+import os
+import random
+import subprocess
+import sys
+import tempfile
+
+MOST_SECONDS = 6
+FOODS = [f"f{n}" for n in range(64)]
+failures = []
+
+
+def check(name, lines):
+    """The lines declare the sauces and mains. Each diner is allergic to one of the foods."""
+    lines = [f"plain: rice, {', '.join(FOODS)}", *lines, "side pilaf: rice", "household Lind"]
+    lines += [f"diner {food}: allergic to {food}" for food in FOODS]
+    with tempfile.TemporaryFile() as file:
+        file.write("\n".join(lines).encode())
+        file.seek(0)
+        run = subprocess.Popen([os.environ["PROGRAM"]], stdin=file, stdout=subprocess.DEVNULL)
+        _, status, usage = os.wait4(run.pid, 0)
+
+    seconds = usage.ru_utime + usage.ru_stime
+    outcome = f"{name}: {seconds:.1f} s"
+    print(outcome, flush=True)
+    if os.waitstatus_to_exitcode(status) != 0 or seconds > MOST_SECONDS:
+        failures.append(outcome)
+
+
+def variations(rng, fixed, pairs):
+    """Returns slots that rule out `fixed` diners, and one of each of `pairs` pairs."""
+    foods = rng.sample(FOODS, fixed + 2 * pairs)
+    choices = [" or ".join(foods[at : at + 2]) for at in range(fixed, len(foods), 2)]
+    return ", ".join(foods[:fixed] + choices)
+
+
+rng = random.Random(0)
+
+# These make sure that everyone can be fed.
+own_mains = [f"main own {own}: {', '.join(food for food in FOODS if food != own)}" for own in FOODS]
+
+for pairs in [8, 12, 14, 16]:
+    for fixed in [12, 16, 20, 22, 24, 28, 32]:
+        for total in [1 << 17, 1 << 18]:
+            mains = [f"main m{n}: {variations(rng, fixed, pairs)}" for n in range(total >> pairs)]
+            check(f"{len(mains)} mains of {fixed} foods and {pairs} choices", mains + own_mains)
+
+sys.exit("\n".join(["Over the limits:", *failures]) if failures else 0)
