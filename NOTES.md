@@ -5,7 +5,7 @@
 - **What is "the least cooking"?** It's taken to be the fewest dishes, as the title says. Each variation of a recipe is a dish of its own, since it needs its own pot. Sauces, minutes and prices aren't counted.
 - **Should someone who can't have a whole meal get half of one?** They do. A diner with no possible side still gets a main, and the other way round.
 - **Which wins, "the least" or "within seconds"?** No search can promise both for every kitchen. The search stops after a fixed amount of work, and the plan says whether it's known to be the smallest.
-- **May a quicker search change a plan that the effort had cut short?** It's taken that it may, since the effort limits work and isn't part of the answer. Where the plain version in src/plain runs out of work, the program often doesn't, and prints the plan that the plain one gives with a higher `--effort`. That can also be a different pair of dishes where the plain one, cut short, had found two and so called it the fewest. It never has more dishes.
+- **May a quicker search change a plan that the effort had cut short?** It's taken that it may, since the effort limits work and isn't part of the answer. Where the plain version in src/plain runs out of work, the program often doesn't, and prints the plan that the plain one gives with a higher `--effort`. That can also be a different pair of dishes where the plain one, cut short, had found two and so called it the fewest. The two count their work differently, so that it never has more dishes is an aim and not a rule.
 
 ## Rules that must always hold
 1. Nobody is served a food that they exclude, even inside a sauce, a bought ingredient or a substitute.

@@ -130,7 +130,7 @@ fn Search.try_branches(
   // Somebody has to feed the diner with the fewest choices, so each of those is tried in turn.
   @budget.spend(useful.size * left.count_ones())
   diner = rarest_diner(useful, left)
-  if room == 2 { return best_pair(useful, left, diner, prices) }
+  if room == 2 { return @best_pair(useful, left, diner, prices) }
   branches = line_up_branches(edit useful, diner, prices)
   proof covering.easier_cover(given, useful, left, left, room, room)
   var tried = List<Group>()
@@ -159,12 +159,18 @@ fn Search.try_branches(
 
 // Returns what trying the branches in turn would: the first that leaves one group's worth of
 // diners.
-fn best_pair(useful: [Group], left: Group, diner: Int, prices: Prices) -> List<Group>? {
+fn Search.best_pair(
+  edit self,
+  useful: [Group],
+  left: Group,
+  diner: Int,
+  prices: Prices,
+) -> List<Group>? {
   proved require has_bit(left, diner), every group in useful { has_all(left, group) }
-  claim is_answer(useful, left, 2, result)
+  claim if succeeds { is_answer(useful, left, 2, result) }
 
   proof pair_has_a_branch(useful, left, diner)
-  possible = pairs.with_partners(useful, left, diner)
+  possible = pairs.with_partners(useful, left, diner, edit @budget)
   if possible.is_empty() { return none }
 
   branch = first_in_turn(possible, useful, prices.values())

@@ -13,5 +13,6 @@ test "it finds the branches that trying every pair does" {
     groups.has(group, 63) and useful.any(other => group | other == left)
   })
 
-  expect with_partners(useful, left, 63).sorted() == expected.sorted()
+  var budget = Budget { left: 1_000_000 }
+  expect with_partners(useful, left, 63, edit budget).sorted() == expected.sorted()
 }
