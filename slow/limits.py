@@ -1,6 +1,6 @@
 #!/usr/bin/env python3
-# Checks that small but tangled kitchens, of many shapes, each get a plan in a few seconds. It takes
-# a minute or two, and the limit assumes a fairly recent machine.
+# Checks that small but tangled kitchens, of many shapes, each get a plan in a few seconds and
+# modest memory. It takes a minute or two, and the limits assume a fairly recent machine.
 #
 #     PROGRAM=tmp/main slow/limits.py
 import os
@@ -10,6 +10,7 @@ import sys
 import tempfile
 
 MOST_SECONDS = 6
+MOST_MEGABYTES = 250
 FOODS = [f"f{n}" for n in range(64)]
 failures = []
 
@@ -25,9 +26,11 @@ def check(name, lines):
         _, status, usage = os.wait4(run.pid, 0)
 
     seconds = usage.ru_utime + usage.ru_stime
-    outcome = f"{name}: {seconds:.1f} s"
+    megabytes = usage.ru_maxrss // 1024
+    outcome = f"{name}: {seconds:.1f} s, {megabytes} MB"
     print(outcome, flush=True)
-    if os.waitstatus_to_exitcode(status) != 0 or seconds > MOST_SECONDS:
+    exit_code = os.waitstatus_to_exitcode(status)
+    if exit_code != 0 or seconds > MOST_SECONDS or megabytes > MOST_MEGABYTES:
         failures.append(outcome)
 
 
@@ -48,5 +51,10 @@ for pairs in [8, 12, 14, 16]:
         for total in [1 << 17, 1 << 18]:
             mains = [f"main m{n}: {variations(rng, fixed, pairs)}" for n in range(total >> pairs)]
             check(f"{len(mains)} mains of {fixed} foods and {pairs} choices", mains + own_mains)
+
+# The sauce has 65,536 variations, and three diners can't share a main.
+sauce = f"sauce gravy: {variations(rng, 0, 16)}"
+quarrel = "f0 or f1, f1 or f2, f2 or f0"
+check("a repeated substitute", [sauce, f"main stew: {quarrel}, {' or '.join(['gravy'] * 3000)}"])
 
 sys.exit("\n".join(["Over the limits:", *failures]) if failures else 0)
