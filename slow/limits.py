@@ -55,6 +55,17 @@ for pairs in [8, 12, 14, 16]:
 # The sauce has 65,536 variations, and three diners can't share a main.
 sauce = f"sauce gravy: {variations(rng, 0, 16)}"
 quarrel = "f0 or f1, f1 or f2, f2 or f0"
-check("a repeated substitute", [sauce, f"main stew: {quarrel}, {' or '.join(['gravy'] * 3000)}"])
+for count in [30, 300, 3000]:
+    repeats = " or ".join(["gravy"] * count)
+    wrappers = [f"sauce s{n}: gravy" for n in range(count)]
+    any_wrapper = " or ".join(f"s{n}" for n in range(count))
+    for place, lines in {
+        "substitutes": [f"main stew: {quarrel}, {repeats}"],
+        "substitutes in a sauce": [f"sauce s: {repeats}", f"main stew: {quarrel}, s"],
+        "slots": [f"main stew: {quarrel}" + ", gravy" * count],
+        "sauces": [*wrappers, f"main stew: {quarrel}, {any_wrapper}"],
+        "mains": [f"main m{n}: {quarrel}, gravy" for n in range(count)],
+    }.items():
+        check(f"one sauce in {count} {place}", [sauce, *lines])
 
 sys.exit("\n".join(["Over the limits:", *failures]) if failures else 0)
