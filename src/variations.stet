@@ -100,7 +100,8 @@ fn Pass.masks_of(
 
     spec before = masks
     if not slot.is_optional and not masks.is_empty() {
-      fillings = slot.options.flat_map(option => by_food[option])
+      // An option counts once, so there are no more fillings than the budget has paid to make.
+      fillings = Set.of(slot.options).keys().flat_map(option => by_food[option])
       @fill(edit masks, fillings)
       proof options_make_the_slot(
         kitchen,

@@ -410,14 +410,16 @@ inline fn copy_fillings(
   suited: Group,
   edit fillings: List<Group>,
 ) -> Int {
-  claim 0 <= result <= fillings.size
-    and fillings[..result] == copies(stock, slot, suited, slot.size)
+  claim if succeeds {
+    0 <= result <= fillings.size and fillings[..result] == copies(stock, slot, suited, slot.size)
+  }
 
   var count = 0
   for nth, option in slot {
     invariant 0 <= count <= fillings.size and fillings[..count] == copies(stock, slot, suited, nth)
 
     masks = stock.masks_of(option.food())
+    if count + masks.size > max_groups { fail Spent {} }
     fillings.grow_to(count + masks.size + antichain.spare, 0)
     for at, mask in masks {
       invariant fillings[..count]

@@ -114,11 +114,11 @@ proof fn options_make_the_slot(
   fillings: [Group],
 ) {
   require slot.offers(foods), not slot.is_optional, is_stocked(kitchen, foods, by_food, is_complete)
-  require fillings == slot.options.flat_map(option => by_food[option])
+  require fillings == Set.of(slot.options).keys().flat_map(option => by_food[option])
   claim every group in fillings { can_share_any(kitchen, group, foods) }
   claim not is_complete or lists_slot(kitchen, foods, suited, [], fillings)
 
-  recipes_make_the_course(kitchen, slot.options, by_food, is_complete, fillings)
+  recipes_make_the_course(kitchen, Set.of(slot.options).keys(), by_food, is_complete, fillings)
 }
 
 proof fn recipes_make_the_course(
