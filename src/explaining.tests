@@ -30,6 +30,18 @@ test "it names what stands in the way of each recipe, and not what could be swap
   ]
 }
 
+test "an explanation that would fill a book is cut short, and says so" {
+  sauces = List.filled_by(300, n => "sauce s{n + 1}: s{n}, spice {n}\n").join("")
+  mains = List.filled_by(3, n => "main m{n}: s300\n").join("")
+  loaded = kitchen_of("plain: egg\n{sauces}{mains}household Lind\ndiner Ada: allergic to egg")
+  text = unfed(loaded, planning.plan(loaded)[0])[0]
+  expect text.size < 110_000
+  expect text.starts_with(
+    "Ada (Lind) has no main.\n  m0: s300 > spice 299 (contents not declared);"
+  )
+  expect text.ends_with("(contents not declared); and more\n  And so on, for 2 more mains.\n")
+}
+
 test "it warns of undeclared contents, and of an allergen that's in nothing" {
   expect warnings(kitchen_of(awkward)) == [
     "These have no declared contents, so nobody with an allergy gets them:\n  stock cube\n",
