@@ -15,7 +15,7 @@ FOODS = [f"f{n}" for n in range(64)]
 failures = []
 
 
-def check(name, lines):
+def check(name, lines, expected_code=0):
     """The lines declare the sauces and mains. Each diner is allergic to one of the foods."""
     lines = [f"plain: rice, {', '.join(FOODS)}", *lines, "side pilaf: rice", "household Lind"]
     lines += [f"diner {food}: allergic to {food}" for food in FOODS]
@@ -30,7 +30,7 @@ def check(name, lines):
     outcome = f"{name}: {seconds:.1f} s, {megabytes} MB"
     print(outcome, flush=True)
     exit_code = os.waitstatus_to_exitcode(status)
-    if exit_code != 0 or seconds > MOST_SECONDS or megabytes > MOST_MEGABYTES:
+    if exit_code != expected_code or seconds > MOST_SECONDS or megabytes > MOST_MEGABYTES:
         failures.append(outcome)
 
 
@@ -67,5 +67,19 @@ for count in [30, 300, 3000]:
         "mains": [f"main m{n}: {quarrel}, gravy" for n in range(count)],
     }.items():
         check(f"one sauce in {count} {place}", [sauce, *lines])
+
+# Nobody can have a main, since nothing says what's in the spices.
+for size, main_count in [(1000, 1), (100, 100), (500, 1000), (10, 10_000)]:
+    chain = [f"sauce s{n}: s{n + 1}" for n in range(size)] + ["sauce top: s0"]
+    spices = ", ".join(f"spice {n}" for n in range(1 + 1000 // main_count))
+    every_sauce = "sauce top: " + ", ".join(f"s{n}" for n in range(size))
+    for shape, sauces in {
+        "one deep reason": chain,
+        "many deep reasons": chain + [f"sauce s{size}: {spices}"],
+        "many reasons": [f"sauce s{n}: spice {n}" for n in range(size)] + [every_sauce],
+        "many ways to one reason": [f"sauce s{n}: spice" for n in range(size)] + [every_sauce],
+    }.items():
+        mains = [f"main m{n}: top" for n in range(main_count)]
+        check(f"{shape}, in {size} sauces and {main_count} mains", sauces + mains, expected_code=1)
 
 sys.exit("\n".join(["Over the limits:", *failures]) if failures else 0)
