@@ -24,6 +24,7 @@
 - Where several recipes suit a dish's diners, it's the first in the file that needs no change, or else the first in the file.
 - Once the dishes are chosen, a household gets the one that suits most of its members, and then likewise for the rest. That keeps containers few, though not always fewest.
 - A label says "NOT for" the members of its household who can't have what's in it.
+- An unfed diner's reasons are given for each recipe of the course, up to about 100 KB. Then the paragraph says how many recipes are left.
 - The plan warns of each undeclared ingredient that's used, and of each allergen that nothing is listed as containing.
 - Names match whatever their case, their spacing and any invisible characters, such as a soft hyphen. They can't have `,`, `:`, `;` or `#` in them, and a food's can't have the word "or" or be "nothing". A diner's or a household's can't contain "allergic", "allergy", "allergies" or "dislike", since that's a restriction with its colon forgotten.
 - A file is refused if it has no diners, a food that's declared twice or contains itself, a recipe inside a bought ingredient, a recipe whose every ingredient is optional, two households with one name, or two diners with one name in a household. Only the first mistake is reported.

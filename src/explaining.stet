@@ -6,6 +6,10 @@ import ./kitchen { Diner, FoodId, Kitchen, Option }
 import ./planning { Menu }
 import ./wording
 
+// Every recipe may repeat every obstacle of a sauce, so the reasons can be far larger than the
+// file. A paragraph stops after about 30 pages. Each option that's looked at counts as a byte too.
+const paragraph_room = 100_000
+
 // Returns a paragraph for each diner who goes without the course, with a line for each recipe.
 pub fn unfed(kitchen: Kitchen, menu: Menu) -> List<Text> {
   claim wording.name_the_unfed(kitchen, menu, result)
@@ -22,8 +26,15 @@ fn excuse(kitchen: Kitchen, menu: Menu, suited: [Group], recipes: [FoodId], at: 
   diner = kitchen.diners[at]
   var text = "{diner.name} ({kitchen.households[diner.household]}) has no {menu.course.name}.\n"
   if recipes.is_empty() { text.add("  No {menu.course.plural} are listed.\n") }
-  for recipe in recipes {
-    reasons = obstacles(kitchen, suited, at, recipe)
+  var room = paragraph_room
+  for nth, recipe in recipes {
+    if room <= 0 {
+      text.add("  And so on, for {(recipes.size - nth).with_noun("more {menu.course.name}")}.\n")
+      break
+    }
+
+    reasons = obstacles(kitchen, suited, at, recipe, edit room)
+    room -= kitchen.foods.name(recipe).size
     text.add("  {kitchen.foods.name(recipe)}: {reasons.join("; ")}\n")
   }
 
@@ -32,15 +43,26 @@ fn excuse(kitchen: Kitchen, menu: Menu, suited: [Group], recipes: [FoodId], at: 
 
 // Returns each food that the diner refuses and no substitution avoids, with the shortest way that
 // it gets into the recipe. A refused food that could be swapped or left out isn't an obstacle.
-fn obstacles(kitchen: Kitchen, suited: [Group], diner: Int, recipe: FoodId) -> List<Text> {
+// The first is given even if there's no room.
+fn obstacles(
+  kitchen: Kitchen,
+  suited: [Group],
+  diner: Int,
+  recipe: FoodId,
+  edit room: Int,
+) -> List<Text> {
   var found = List<Text>(), queue = Deque<FoodId>(), parents = Map<FoodId, FoodId>()
   queue.push_back(recipe)
   while queue.pop_front() is some(food) {
     if objection(kitchen, kitchen.diners[diner], food) is some(reason) {
-      found.push("{path_to(kitchen, parents, food)} ({reason})")
+      if room <= 0 and not found.is_empty() { return found + ["and more"] }
+      obstacle = "{path_to(kitchen, parents, food)} ({reason})"
+      room -= obstacle.size
+      found.push(obstacle)
       continue
     }
 
+    room -= kitchen.foods.options_of(food).size
     for slot in kitchen.foods.slots(food) {
       if slot.is_optional or slot.options.any(id => groups.has(suited[id], diner)) { continue }
       for option in slot.options {
