@@ -59,6 +59,20 @@ test "it improves on filling the parties in order, or says that it may not have"
   expect hurried.dishes.size == 3 and not hurried.is_fewest
 }
 
+test "a household isn't split when one of the dishes suits all of it" {
+  loaded = kitchen_of("""
+    plain: egg, nut
+    main omelet: egg
+    main roast: nut
+    household Lind
+    diner Ada: dislikes nut
+    household Okafor
+    diner Ben
+    diner Cy: allergic to egg
+    """)
+  expect plan(loaded)[0].dishes.map(dish => dish.diners) == [0b110, 0b001]
+}
+
 test "a recipe with four billion variations is made two ways" {
   menu = plan(helpers.quarreling_pairs(32))[0]
   expect menu.dishes.size == 2 and menu.is_fewest and menu.unfed == 0
