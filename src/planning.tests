@@ -20,6 +20,26 @@ fn check_menu(sample: Sample, kitchen: Kitchen, menu: Menu) {
   }
 
   if menu.is_fewest { expect menu.dishes.size == model.fewest(offers) }
+  for household in Set.of(sample.diners.map(diner => diner.household)) {
+    check_containers(sample, kitchen, menu, household)
+  }
+}
+
+// The household has the dish that suits most of its members, and then likewise for the rest.
+fn check_containers(sample: Sample, kitchen: Kitchen, menu: Menu, household: Str) {
+  fed = menu.dishes.flat_map(dish => groups.members(dish.diners))
+  var left = fed.filter(at => sample.diners[at].household == household)
+  while not left.is_empty() {
+    largest = menu.dishes.max_by(dish => left.count(at => groups.has(dish.diners, at)))
+      else panic("they're fed")
+    portions = left.count(at => groups.has(largest.diners, at))
+    for dish in menu.dishes {
+      contents = dish.parts.map(part => copy kitchen.foods.name(part.food))
+      expect left.count(at => sample.suits(sample.diners[at], contents)) <= portions
+    }
+
+    left.retain(at => not groups.has(largest.diners, at))
+  }
 }
 
 test "everyone who can be fed gets one dish of each course that suits them" (seed: u64) {
