@@ -106,6 +106,6 @@ The command stops with no plan if a check fails. The proofs rely on these:
 - That a food which no line declares reaches the kitchen marked as undeclared.
 - Refusing a file, with the right message. That includes a restriction on a food that's used but not declared.
 - The reasons under CANNOT FEED, the warnings under CHECK, and the order of the labels.
-- Which of several equally small plans is chosen, that a substitute is only used where it's needed, and that a dish lists each of its parts once and nothing else.
+- Which of several equally small plans is chosen, that a household gets the dish that suits most of it, that a substitute is only used where it's needed, and that a dish lists each of its parts once and nothing else.
 - That it prints the same plans and mistakes as the plain version in src/plain, wherever that one has the effort to finish its search, and no more dishes where it hasn't. The plain one never cuts its reasons short.
 - That a good file gets past the checks above without a panic, that the search ends within seconds, and that it usually finishes.

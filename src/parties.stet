@@ -237,8 +237,9 @@ fn fold_cost(kitchen: Kitchen) -> Int {
 }
 
 // Keeps each diner in just one of the groups that they're in. A household goes into as few as a
-// greedy choice finds, since each is another container.
-pub fn separate(overlapping: [Group], households: [Group]) -> List<Group> {
+// greedy choice finds, since each is another container. `current` has a part of each group, and in
+// a tie the diners stay where that has them.
+pub fn separate(overlapping: [Group], current: [Group], households: [Group]) -> List<Group> {
   proved require are_apart(households)
   claim result.size <= overlapping.size and are_apart(result)
   claim every party in result { party != 0 and is_inside(overlapping, party) }
@@ -254,7 +255,7 @@ pub fn separate(overlapping: [Group], households: [Group]) -> List<Group> {
         == (has_bit(seated, diner) and any done in 0..at { has_bit(households[done], diner) })
     }
 
-    place(household & seated, overlapping, edit parties, proof_only(placed))
+    place(household & seated, overlapping, current, edit parties, proof_only(placed))
     spec placed |= household & seated
   }
 
@@ -269,7 +270,13 @@ spec fn is_split(overlapping: [Group], parties: [Group], placed: Group) -> Bool 
     and every at, party in parties { has_all(overlapping[at] & placed, party) }
 }
 
-fn place(members: Group, overlapping: [Group], edit parties: [Group], placed: ProofOnly<Group>) {
+fn place(
+  members: Group,
+  overlapping: [Group],
+  current: [Group],
+  edit parties: [Group],
+  placed: ProofOnly<Group>,
+) {
   proved require is_split(overlapping, parties, placed), members & placed == 0
   claim is_split(overlapping, parties, placed | members)
 
@@ -277,8 +284,11 @@ fn place(members: Group, overlapping: [Group], edit parties: [Group], placed: Pr
   while left != 0 {
     invariant has_all(members, left) and is_split(overlapping, parties, placed | (members & ~left))
 
-    best = overlapping.find_min_by(group => (left & ~group).count_ones())
-      else panic("someone is left, so there's a group")
+    left_out = List.filled_by(overlapping.size, at => {
+      ((left & ~overlapping[at]).count_ones(), (left & ~current[at]).count_ones())
+    })
+
+    best = left_out.find_min_by(counts => counts) else panic("someone is left, so there's a group")
     spec before = parties
     parties[best] |= left & overlapping[best]
     proof more_are_placed(

@@ -1,9 +1,13 @@
 import ./helpers { kitchen_of }
 
 test "a household stays together where it can, and an unneeded group is dropped" {
-  expect separate([0b00111, 0b11110, 0b00010], [0b00011, 0b11100]) == [0b00011, 0b11100]
-  expect separate([0b001, 0b010], [0b111, 0]) == [0b001, 0b010]
-  expect separate([], [0b1]).is_empty()
+  expect separate([0b00111, 0b11110, 0b00010], [0, 0, 0], [0b00011, 0b11100]) == [0b00011, 0b11100]
+  expect separate([0b001, 0b010], [0, 0], [0b111, 0]) == [0b001, 0b010]
+  expect separate([], [], [0b1]).is_empty()
+}
+
+test "a household doesn't move for nothing" {
+  expect separate([0b111, 0b110], [0b001, 0b110], [0b001, 0b110]) == [0b001, 0b110]
 }
 
 // Each A can share with any A, and with just one B. Taken in order, they pair off.

@@ -99,12 +99,11 @@ fn menu_for(kitchen: Kitchen, folded: Folded, course: Course, work: Size) -> Men
 
   recipes = folded.recipes(kitchen, course)
   division = parties.divide(kitchen, folded, recipes, work)
-  households = folding.households(kitchen)
-  seated = parties.separate(division.groups, households)
-  proof parts_divide_too(kitchen, recipes, households, division.groups, seated)
+  cooked = cook_for_households(kitchen, folded, recipes, division.groups)
+  spec seated = cooked.map(dish => dish.diners)
 
   var served = List<Dish>(), unfed = groups.first(kitchen.diners.size)
-  for nth, party in seated {
+  for nth, dish in cooked {
     // A party adds at most one dish, so the fewest parties give the fewest dishes.
     invariant served.size <= nth
     invariant every other in served { is_fit(kitchen, course, other) and other.diners != 0 }
@@ -115,17 +114,13 @@ fn menu_for(kitchen: Kitchen, folded: Folded, course: Course, work: Size) -> Men
           and every done in 0..nth { not has_bit(seated[done], diner) })
     }
 
+    prove dish.diners == seated[nth]
     prove every diner in 0..64 {
-      if has_bit(party, diner) { has_bit(unfed, diner) }
+      if has_bit(dish.diners, diner) { has_bit(unfed, diner) }
     }
 
-    cooked = dishes.cook_for(kitchen, folded, recipes, party)
-
-    // So no slip in the masks can stop the plan here.
-    prove cooked is not none
-
-    serve(edit served, cooked else panic("every party can share a dish"))
-    unfed &= ~party
+    serve(edit served, dish)
+    unfed &= ~dish.diners
   }
 
   // The parties had everyone whom some recipe suits.
@@ -135,6 +130,65 @@ fn menu_for(kitchen: Kitchen, folded: Folded, course: Course, work: Size) -> Men
   menu = Menu { course, dishes: served, unfed, is_fewest: division.is_fewest }
   proof if menu.is_fewest { dishes_are_parties(kitchen, recipes, menu) }
   menu
+}
+
+// A dish may suit more diners than it was chosen for. So the households choose among the dishes,
+// and those are made again for their new diners, until nobody moves. That ends, since a household
+// only moves for a larger container.
+fn cook_for_households(
+  kitchen: Kitchen,
+  folded: Folded,
+  recipes: Recipes,
+  overlapping: [Group],
+) -> List<Dish> {
+  proved require folding.is_folded(kitchen, folded), recipes.are_right(kitchen)
+  proved require parties.is_division(kitchen, recipes, overlapping)
+  claim result.size <= overlapping.size
+    and is_seating(kitchen, recipes, result.map(dish => dish.diners))
+  claim every dish in result { is_variation(kitchen, recipes, dish) }
+
+  households = folding.households(kitchen)
+  var seated = parties.separate(overlapping, overlapping, households)
+  proof parts_divide_too(kitchen, recipes, households, overlapping, seated)
+  loop {
+    invariant seated.size <= overlapping.size and is_seating(kitchen, recipes, seated)
+
+    cooked = seated.map(party => dish_for(kitchen, folded, recipes, party))
+    suited = cooked.map(dish => suited_by(kitchen, folded, dish))
+    moved = parties.separate(suited, seated, households)
+    prove cooked.map(dish => dish.diners) == seated
+    if moved == seated { return cooked }
+
+    prove every at, party in seated { groups.has_all(suited[at], party) }
+    proof parts_divide_too(kitchen, recipes, households, suited, moved)
+    seated = moved
+  }
+}
+
+fn dish_for(kitchen: Kitchen, folded: Folded, recipes: Recipes, party: Group) -> Dish {
+  proved require folding.is_folded(kitchen, folded), recipes.are_right(kitchen)
+  proved require safety.can_share_any(kitchen, party, recipes.ids)
+  claim result.diners == party and is_variation(kitchen, recipes, result)
+
+  cooked = dishes.cook_for(kitchen, folded, recipes, party)
+
+  // So no slip in the masks can stop the plan here.
+  prove cooked is not none
+
+  cooked else panic("every party can share a dish")
+}
+
+// Returns everyone who could have the dish just as it's made.
+fn suited_by(kitchen: Kitchen, folded: Folded, dish: Dish) -> Group {
+  proved require folding.are_refusers(kitchen, folded.refusers)
+  proved require is_whole(kitchen, dish.recipe, dish.parts), is_safe(kitchen, dish)
+  claim safety.can_share(kitchen, result, dish.recipe)
+  claim groups.has_all(result, dish.diners & groups.first(kitchen.diners.size))
+
+  suited = groups.first(kitchen.diners.size) & ~dish.refusers(folded.refusers)
+  proof sharing.dish_is_shared(kitchen, Dish { ..dish, diners: suited }, dish.recipe)
+  proof groups.has_each(suited, dish.diners & groups.first(kitchen.diners.size))
+  suited
 }
 
 // A division that isn't the smallest may have two parties that come to the same dish.

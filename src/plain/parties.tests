@@ -65,14 +65,18 @@ fn refit(
 }
 
 // Keeps each diner in just one of the groups that they're in. A household goes into as few as a
-// greedy choice finds, since each is another container.
-pub fn separate(overlapping: [Group], households: [Group]) -> List<Group> {
+// greedy choice finds, since each is another container. In a tie, they stay where they are.
+pub fn separate(overlapping: [Group], current: [Group], households: [Group]) -> List<Group> {
   var parties = List<Group>.filled(overlapping.size, 0)
   seated = groups.union(overlapping)
   for household in households {
     var left = household & seated
     while left != 0 {
-      best = overlapping.find_min_by(group => (left & ~group).count_ones())
+      best = List
+          .filled_by(overlapping.size, at => at)
+          .min_by(
+            at => ((left & ~overlapping[at]).count_ones(), (left & ~current[at]).count_ones())
+          )
         else panic("someone is left, so there's a group")
       parties[best] |= left & overlapping[best]
       left &= ~overlapping[best]

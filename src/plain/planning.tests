@@ -2,7 +2,7 @@
 import ./dishes { Dish }
 import ./folding
 import ./groups { Group }
-import ./kitchen { Kitchen }
+import ./kitchen { FoodId, Kitchen }
 import ./parties
 import ./syntax { Course }
 
@@ -23,9 +23,8 @@ fn menu_for(kitchen: Kitchen, course: Course, work: Size) -> Menu {
   division = parties.divide(kitchen, refusers, recipes, work)
 
   var served = List<Dish>(), unfed = groups.first(kitchen.diners.size)
-  for party in parties.separate(division.groups, folding.households(kitchen)) {
-    dish =
-      dishes.cook_for(kitchen, refusers, recipes, party) else panic("every party can share a dish")
+  for dish in cook_for_households(kitchen, refusers, recipes, division.groups) {
+    party = dish.diners
     if not groups.has_all(unfed, party) { panic("no diner is in two parties") }
     unfed &= ~party
     serve(edit served, dish)
@@ -37,6 +36,26 @@ fn menu_for(kitchen: Kitchen, course: Course, work: Size) -> Menu {
 
   served.sort_by(dish => (-dish.diners.count_ones(), kitchen.foods[dish.recipe].line))
   Menu { course, dishes: served, unfed, is_fewest: division.is_fewest }
+}
+
+// The households choose among the dishes, and those are made again, until nobody moves.
+fn cook_for_households(
+  kitchen: Kitchen,
+  refusers: [Group],
+  recipes: [FoodId],
+  overlapping: [Group],
+) -> List<Dish> {
+  households = folding.households(kitchen)
+  var seated = parties.separate(overlapping, overlapping, households)
+  loop {
+    cooked = seated.map(party => {
+      dishes.cook_for(kitchen, refusers, recipes, party) else panic("every party can share a dish")
+    })
+
+    moved = parties.separate(cooked.map(dish => ~dish.refusers(refusers)), seated, households)
+    if moved == seated { return cooked }
+    seated = moved
+  }
 }
 
 // A division that isn't the smallest may have two parties that come to the same dish.

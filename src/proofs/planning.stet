@@ -1,6 +1,21 @@
 // How facts about parties become facts about dishes.
 part of planning
 
+// True if everyone who can be fed is in just one party, and each party can share a dish.
+spec fn is_seating(kitchen: Kitchen, recipes: Recipes, seated: [Group]) -> Bool {
+  parties.is_division(kitchen, recipes, seated)
+    and groups.are_apart(seated)
+    and every party in seated {
+      party != 0 and groups.has_all(groups.first(kitchen.diners.size), party)
+    }
+}
+
+spec fn is_variation(kitchen: Kitchen, recipes: Recipes, dish: Dish) -> Bool {
+  recipes.ids.has(dish.recipe)
+    and is_whole(kitchen, dish.recipe, dish.parts)
+    and is_safe(kitchen, dish)
+}
+
 proof fn parts_divide_too(
   kitchen: Kitchen,
   recipes: Recipes,
