@@ -90,7 +90,7 @@ The proof starts from a line once its spaces are tidied, takes on trust which na
 - Whichever diners the search puts together, a dish is found for them.
 
 **From the plan to the page** (`main`, with src/wording.stet for the text)
-- Unless the output couldn't be written, it's the report of that plan. The exit code is then 1 if someone goes without a course, and 0 if not.
+- Unless the output couldn't be written, it's the report of that plan. The exit code is then 1 if someone goes without a course, and 0 if not. It's 3 only if a write failed, and a file that's refused gives 2.
 - Each dish's portions, in all and by household, count the diners who get it. Its instructions give what the plan chose for each slot of each recipe in it.
 - There's one label for each dish and each household that gets it, and no other. It counts and names just the members who get the dish, and says "NOT for" just those who refuse something in it. It gives each change, and everything in the dish but the recipes themselves.
 - Each diner who goes without a course is named. "No plan feeds as many" is printed only if both courses are known to have the fewest dishes.

@@ -85,11 +85,16 @@ fn main() -> u8 {
   claim planning.plan.calls.size <= 1
   claim before planning.plan(planned, _) { last read_kitchen returned loaded and loaded == planned }
   claim every planning.plan(planned, _) returned menus {
-    result == output_lost
+    result == 3
       or (io.printed() is some(text)
         and wording.is_report(planned, menus, text)
         and result == if menus.any(menu => menu.unfed != 0) { 1 } else { 0 })
   }
+
+  // A file that's read is planned, one that's refused ends with 2, and only a failed write with 3.
+  claim after read_kitchen returned _ { planning.plan returned _ }
+  claim if read_kitchen failed _ { result == 2 }
+  claim if result == 3 { io.with_stdout failed _ }
 
   options = cli.read<Options>("fewest-dishes") catch e { return cli.report(e) }
   kitchen = read_kitchen(options.file) catch e {
