@@ -127,6 +127,11 @@ test "by each route, the kitchen has just the file's foods, households and diner
     expect sample.slots(name) == loaded.foods.slots(id).map(slot => {
       named(loaded, if slot.is_optional { slot.options + [kitchen.nothing] } else { slot.options })
     })
+
+    has_contents = sample.foods.any(
+      food => food.name == name and (food.keyword == "plain" or food.slots.size > 0)
+    )
+    expect (loaded.foods.all[id].kind != :undeclared) == (has_contents or name == "nothing")
   }
 
   expect loaded.households == Set.of(sample.diners.map(diner => diner.household)).keys()
