@@ -2,6 +2,8 @@
 
 ## Open questions about the spec
 - **Should a diner with no restrictions have to say so?** They don't: `diner Ben` is enough. So `diner Ada no nuts` is someone called "Ada no nuts" who eats anything, and only the usual words for a restriction are refused in a name. Requiring something like `diner Ben: eats anything` would close that, but would refuse today's files.
+- **Does an allergy to a product cover what it's made of?** It doesn't. An exclusion covers the food and whatever contains it. So someone who's listed as allergic to peanut butter may be served peanuts, with no warning. The plan could warn of that, or the file could be refused.
+- **Should a misspelled ingredient in a recipe be an error?** It isn't, since it may be a food with no declared contents. It's listed under CHECK and kept from anyone with an allergy, but a recipe's "olive" is served to someone who only dislikes "olives". Requiring an `ingredient NAME` line for each such food would close that.
 - **What is "the least cooking"?** It's taken to be the fewest dishes, as the title says. Each variation of a recipe is a dish of its own, since it needs its own pot. Sauces, minutes and prices aren't counted.
 - **Should someone who can't have a whole meal get half of one?** They do. A diner with no possible side still gets a main, and the other way round.
 - **Which wins, "the least" or "within seconds"?** No search can promise both for every kitchen. The search stops after a fixed amount of work, and the plan says whether it's known to be the smallest.
@@ -17,7 +19,6 @@
 
 ## Other rules that a user would notice
 - Each diner gets one portion of each course. Each household gets one container of each dish that it's served.
-- An exclusion covers the food and whatever contains it, but not what it's made of. Someone who's allergic to butter may be served milk.
 - A dislike is as strict as an allergy, except that it doesn't rule out undeclared contents.
 - `ingredient NAME` with no list declares the name, so that a diner can exclude it, but not its contents.
 - A dish has a substitute only where one of its diners needs it, and then the first that suits them all. A sauce is made one way throughout a dish.

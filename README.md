@@ -5,7 +5,7 @@ A command for a chef who cooks for several households in one session. She lists 
     stet build
     tmp/main examples/friday.txt
 
-With no file, it reads standard input. It exits with 0 if everyone is fed, 1 if someone goes without a course, 2 for a mistake in the file or the command, and 3 if the output couldn't be written.
+With no file, it reads standard input. It exits with 0 if everyone is fed, 1 if someone goes without a course, 2 for a mistake in the file or the command, and 3 if the output couldn't be written. A closed pipe ends it with 141, as it does other commands.
 
 ## The kitchen file
 
@@ -68,7 +68,7 @@ That file gives:
 ## Speed
 Ten thousand recipes for 64 diners usually take a few milliseconds, and under 10 MB. A large file is read and planned on all the cores, and gets the same plan on any number of them. On a much more tangled file, the search stops after a few seconds at most with the best plan so far, and says that fewer dishes may be enough. That plan is just as safe. `--effort 10` lets it search ten times as long.
 
-bench/batch.sh says how to time a change.
+bench/batch.sh says how to time a change, and slow/limits.py checks the time and memory that tangled files take.
 
 ## What's proved
 These hold whenever a plan is printed, however early the search stopped. They don't say that a good file gets a plan, which is only tested.
@@ -104,7 +104,7 @@ The command stops with no plan if a check fails. The proofs rely on these:
 - Tidying a line's spaces, and which names match outside ASCII.
 - That the kitchen has nothing that the file doesn't, and that each diner is in it once, in the household above their line.
 - That a food which no line declares reaches the kitchen marked as undeclared.
-- Refusing a file, with the right message. That includes a restriction on a food that's used but not declared.
+- Refusing a file, with the right message. That includes a restriction on a food that's used but not declared, and one whose colon was forgotten.
 - The reasons under CANNOT FEED, the warnings under CHECK, and the order of the labels.
 - Which of several equally small plans is chosen, that a household gets the dish that suits most of it, that a substitute is only used where it's needed, and that a dish lists each of its parts once and nothing else.
 - That it prints the same plans and mistakes as the plain version in src/plain, wherever that one has the effort to finish its search, and no more dishes where it hasn't. The plain one never cuts its reasons short.
