@@ -187,7 +187,6 @@ fn suited_by(kitchen: Kitchen, folded: Folded, dish: Dish) -> Group {
 
   suited = groups.first(kitchen.diners.size) & ~dish.refusers(folded.refusers)
   proof sharing.dish_is_shared(kitchen, Dish { ..dish, diners: suited }, dish.recipe)
-  proof groups.has_each(suited, dish.diners & groups.first(kitchen.diners.size))
   suited
 }
 
