@@ -77,7 +77,7 @@ These hold whenever a plan is printed, however early the search stopped. They do
 - Each food and recipe that a line declares is in the kitchen, with just the ingredients and substitutes that the line lists, in order. That's so whether the parser, the scanner or a shared batch read it, and after the foods are sorted.
 - For each diner's line, there's a diner of that name with just those allergies and dislikes.
 - No two foods have the same name, so a restriction is on the very food that the recipes use.
-- No line with an unknown keyword, or an unknown kind of restriction, is passed over.
+- No line with an unknown keyword, or an unknown kind of restriction after its colon, is passed over.
 
 The proof starts from a line once its spaces are tidied, takes on trust which names match outside ASCII, and assumes that the file doesn't change while it's read. It says that nothing is lost, and not that nothing is added.
 
