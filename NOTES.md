@@ -4,10 +4,6 @@
 - **Should a diner with no restrictions have to say so?** They don't: `diner Ben` is enough. So `diner Ada no nuts` is someone called "Ada no nuts" who eats anything, and only the usual words for a restriction are refused in a name. Requiring something like `diner Ben: eats anything` would close that, but would refuse today's files.
 - **Does an allergy to a product cover what it's made of?** It doesn't. An exclusion covers the food and whatever contains it. So someone who's listed as allergic to peanut butter may be served peanuts, with no warning. The plan could warn of that, or the file could be refused.
 - **Should a misspelled ingredient in a recipe be an error?** It isn't, since it may be a food with no declared contents. It's listed under CHECK and kept from anyone with an allergy, but a recipe's "olive" is served to someone who only dislikes "olives". Requiring an `ingredient NAME` line for each such food would close that.
-- **What is "the least cooking"?** It's taken to be the fewest dishes, as the title says. Each variation of a recipe is a dish of its own, since it needs its own pot. Sauces, minutes and prices aren't counted.
-- **Should someone who can't have a whole meal get half of one?** They do. A diner with no possible side still gets a main, and the other way round.
-- **Which wins, "the least" or "within seconds"?** No search can promise both for every kitchen. The search stops after a fixed amount of work, and the plan says whether it's known to be the smallest.
-- **May a quicker search change a plan that the effort had cut short?** It's taken that it may, since the effort limits work and isn't part of the answer. Where the plain version in src/plain runs out of work, the program often doesn't, and prints the plan that the plain one gives with a higher `--effort`. That can also be a different pair of dishes where the plain one, cut short, had found two and so called it the fewest. The two count their work differently, so that it never has more dishes is an aim and not a rule.
 
 ## Rules that must always hold
 1. Nobody is served a food that they exclude, even inside a sauce, a bought ingredient or a substitute.
@@ -18,6 +14,10 @@
 6. An allergy or a dislike is never ignored for being misspelled, or for lacking its colon. One with both slips can be, as the first question says.
 
 ## Other rules that a user would notice
+- The least cooking is the fewest dishes. Each variation of a recipe is a dish of its own, since it needs its own pot. Sauces, minutes and prices aren't counted.
+- Someone who can have only one course gets it.
+- The search stops after a fixed amount of work, and the plan then says so.
+- A quicker search may change a plan that was cut short, but prints the best that it found. That has no more dishes than the plan of the plain version in src/plain.
 - Each diner gets one portion of each course. Each household gets one container of each dish that it's served.
 - A dislike is as strict as an allergy, except that it doesn't rule out undeclared contents.
 - `ingredient NAME` with no list declares the name, so that a diner can exclude it, but not its contents.
