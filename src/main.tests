@@ -44,6 +44,23 @@ test "a diner whose colon was forgotten isn't served what they're allergic to" w
   })
 }
 
+const nut_pilaf = """
+  plain: nuts, rice, kale
+  main pilaf: rice, nuts or nothing
+  side greens: kale
+  household Okafor
+  """
+
+test "a restriction that reads as a name gets no plan" with scenarios {
+  with_tool(() => {
+    advice = "write a diner as in 'diner Ada: allergic to milk' or 'diner Ben: eats anything'"
+    for diner in ["Ada no nuts", "Ben alergic to nuts", "Ben", "Ben:", "Ben: ;"] {
+      expect run_command("", input: "{nut_pilaf}\ndiner Cy: dislikes nuts\ndiner {diner}\n")
+        == CommandResult { exit_code: 2, stderr: "fewest-dishes: line 6: {advice}\n" }
+    }
+  })
+}
+
 test "a name that was pasted with an invisible character is still the same food" with scenarios {
   with_tool(() => {
     file = "plain: rice, olives\nmain pilaf: rice, olives\u{200b} or nothing\nhousehold Lind\n"
