@@ -115,6 +115,16 @@ pub spec fn dislikes_in(clause: [u8]) -> [[u8]] {
   }
 }
 
+// True unless it's a diner's line that has no restriction, and doesn't say that they eat anything.
+pub spec fn gives_diet(line: [u8]) -> Bool {
+  opaque
+  guest = guest_in(line) else return true
+  guest.allergies.size + guest.dislikes.size > 0
+    or any clause in body_in(line).parts(';') { is_eats_anything(clause.trim()) }
+}
+
+pub spec fn is_eats_anything(clause: [u8]) -> Bool { clause.equals_no_case_ascii("eats anything") }
+
 // True if the line has no keyword or restriction that the functions above would pass over.
 pub spec fn is_understood(line: [u8]) -> Bool {
   opaque

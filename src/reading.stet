@@ -36,6 +36,7 @@ pub spec fn is_tidied(line: [u8], text: [u8]) -> Bool {
 
 pub spec fn has_all_that_is_said(kitchen: Kitchen, line: [u8]) -> Bool {
   grammar.is_understood(line)
+    and grammar.gives_diet(line)
     and (every entry in grammar.entries_in(line) {
       any id in 1..kitchen.foods.all.size { kitchen.foods.records(id, entry) }
     })
