@@ -1,7 +1,6 @@
 # Notes
 
 ## Open questions about the spec
-- **Should a diner with no restrictions have to say so?** They don't: `diner Ben` is enough. So `diner Ada no nuts` is someone called "Ada no nuts" who eats anything, and only the usual words for a restriction are refused in a name. Requiring something like `diner Ben: eats anything` would close that, but would refuse today's files.
 - **Does an allergy to a product cover what it's made of?** It doesn't. An exclusion covers the food and whatever contains it. So someone who's listed as allergic to peanut butter may be served peanuts, with no warning. The plan could warn of that, or the file could be refused.
 - **Should a misspelled ingredient in a recipe be an error?** It isn't, since it may be a food with no declared contents. It's listed under CHECK and kept from anyone with an allergy, but a recipe's "olive" is served to someone who only dislikes "olives". Requiring an `ingredient NAME` line for each such food would close that.
 
@@ -11,7 +10,8 @@
 3. Portions match the diners exactly: everyone who can be fed gets one main and one side, in their own household's container, and nothing spare is cooked.
 4. Nobody is left out silently, or when some allowed variation would suit them.
 5. When the plan says that no plan has fewer dishes, that's true.
-6. An allergy or a dislike is never ignored for being misspelled, or for lacking its colon. One with both slips can be, as the first question says.
+6. An allergy or a dislike is never ignored for being misspelled, or for lacking its colon. Whatever is before a colon is only a name, as README.md says.
+7. Nobody is taken to eat anything unless their line says so.
 
 ## Other rules that a user would notice
 - The least cooking is the fewest dishes. Each variation of a recipe is a dish of its own, since it needs its own pot. Sauces, minutes and prices aren't counted.
@@ -29,4 +29,5 @@
 - The plan warns of each undeclared ingredient that's used, and of each allergen that nothing is listed as containing.
 - Names match whatever their case, their spacing and any invisible characters, such as a soft hyphen. They can't have `,`, `:`, `;` or `#` in them, and a food's can't have the word "or" or be "nothing". A diner's or a household's can't contain "allergic", "allergy", "allergies" or "dislike", since that's a restriction with its colon forgotten.
 - A file is refused if it has no diners, a food that's declared twice or contains itself, a recipe inside a bought ingredient, a recipe whose every ingredient is optional, two households with one name, or two diners with one name in a household. Only the first mistake is reported.
+- A diner's line with no restriction and no `eats anything` is refused for that only if it has no other mistake, such as a repeated name. Stray semicolons are ignored, beside `eats anything` too.
 - The same file and effort always give the same plan, on any number of cores.

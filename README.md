@@ -21,7 +21,7 @@ With no file, it reads standard input. It exits with 0 if everyone is fed, 1 if 
 
     household Okafor
     diner Ada: allergic to tree nuts, milk; dislikes rice
-    diner Ben
+    diner Ben: eats anything
 
 | Line | Meaning |
 |-|-|
@@ -29,7 +29,10 @@ With no file, it reads standard input. It exits with 0 if everyone is fed, 1 if 
 | `ingredient NAME: A, B` | Something bought, and all that it contains. |
 | `sauce`, `main` or `side NAME: A, B or C, D or nothing` | A recipe. Substitutes follow `or`, in order of preference, and `or nothing` lets it be left out. A recipe can use other recipes, to any depth. |
 | `household NAME` | The household of the diners below it. |
-| `diner NAME: allergic to A, B; dislikes C` | A diner. Either list may be left out. |
+| `diner NAME: allergic to A, B; dislikes C` | A diner. One of the lists may be left out. |
+| `diner NAME: eats anything` | A diner with no restrictions. |
+
+A diner's line has to give a restriction or say `eats anything`, so `diner Ben` and `diner Ada no nuts` are refused. Whatever is before the colon is only a name: `diner Ada no nuts: dislikes kale` may be served nuts.
 
 A food that's used but not declared, like the stock cube here, has no declared contents, so nobody with an allergy gets it. An allergy or a dislike has to name a declared food, so that a misspelling is an error. The command only knows what the file says: `plain: pasta` would hide the wheat.
 
@@ -76,6 +79,7 @@ These hold whenever a plan is printed, however early the search stopped. They do
 **From the file to the kitchen** (`read_kitchen` in src/main.stet, with src/grammar.stet for what a line says)
 - Each food and recipe that a line declares is in the kitchen, with just the ingredients and substitutes that the line lists, in order. That's so whether the parser, the scanner or a shared batch read it, and after the foods are sorted.
 - For each diner's line, there's a diner of that name with just those allergies and dislikes.
+- Each diner's line has a restriction after its colon, or says `eats anything`.
 - No two foods have the same name, so a restriction is on the very food that the recipes use.
 - No line with an unknown keyword, or an unknown kind of restriction after its colon, is passed over.
 
@@ -104,7 +108,7 @@ The command stops with no plan if a check fails. The proofs rely on these:
 - Tidying a line's spaces, and which names match outside ASCII.
 - That the kitchen has nothing that the file doesn't, and that each diner is in it once, in the household above their line.
 - That a food which no line declares reaches the kitchen marked as undeclared.
-- Refusing a file, with the right message. That includes a restriction on a food that's used but not declared, and one whose colon was forgotten.
+- Refusing a file, with the right message. That includes a restriction on a food that's used but not declared, one of the usual words for a restriction in a name, and `eats anything` beside a restriction.
 - The reasons under CANNOT FEED, the warnings under CHECK, and the order of the labels.
 - Which of several equally small plans is chosen, that a household gets the dish that suits most of it, that a substitute is only used where it's needed, and that a dish lists each of its parts once and nothing else.
 - That it prints the same plans and mistakes as the plain version in src/plain, wherever that one has the effort to finish its search, and no more dishes where it hasn't. The plain one never cuts its reasons short.

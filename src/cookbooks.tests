@@ -120,6 +120,10 @@ const slips: List<Text> = [
   "\nmain MAIN no. 0: f0\n",
   "\nhousehold home 0\n",
   "\ndiner guest 1\n",
+  "\ndiner Al no f0\n",
+  "\ndiner Al: ;\n",
+  "\ndiner Al: Eats  anything\n",
+  "; eats anything",
   "\ndiner Al: dislikes Mystery\n",
   "\ningredient Mystery: Sauce no. 0\n",
   "\nsauce mystery: sauce no. 0\n",

@@ -11,7 +11,7 @@ const awkward = """
   main congee: rice
   household Lind
   diner Ada: allergic to milk, nuts, shellfish; dislikes fish, congee
-  diner Ben
+  diner Ben: eats anything
   """
 
 test "it names what stands in the way of each recipe, and not what could be swapped" {

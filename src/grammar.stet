@@ -138,7 +138,10 @@ pub spec fn is_understood(line: [u8]) -> Bool {
 pub spec fn is_skipped(line: [u8]) -> Bool { line.size == 0 or line[0] == '#' }
 
 pub spec fn is_clause(text: [u8]) -> Bool {
-  text.size == 0 or allergies_in(text).size > 0 or dislikes_in(text).size > 0
+  text.size == 0
+    or is_eats_anything(text)
+    or allergies_in(text).size > 0
+    or dislikes_in(text).size > 0
 }
 
 // True if the text would be read as one name, wherever it stood in a line.

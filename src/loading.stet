@@ -195,10 +195,29 @@ fn Loader.parse_line(edit self, line: [u8], number: Int) {
   }
 }
 
-// A file's mistakes are looked for in this order: lines that can't be read, foods, and diners.
 pub fn Loader.finish(take self) -> Kitchen {
   claim every file: List<u8> {
     if succeeds and @has_read(file) { is_kitchen_of(result, file) }
+  }
+
+  line =
+    @guest_lines.first_where(guest => syntax.lacks_diet(guest.text))?.number else return @assemble()
+
+  // Another mistake on that line, or above it, is reported instead.
+  _ = @assemble() catch Mistake(other) {
+    if other.line <= line { fail other }
+  }
+
+  fail Mistake {
+    line,
+    message: "write a diner as in 'diner Ada: allergic to milk' or 'diner Ben: eats anything'",
+  }
+}
+
+// Mistakes are looked for in this order: lines that can't be read, foods, and diners.
+fn Loader.assemble(take self) -> Kitchen {
+  claim every file: List<u8> {
+    if succeeds and @has_read(file) and @has_diets() { is_kitchen_of(result, file) }
   }
 
   spec loader = self
@@ -220,7 +239,7 @@ pub fn Loader.finish(take self) -> Kitchen {
   inner = pantry.inner()
   spec settled = pantry
   loaded = Kitchen(pantry.into_foods(), inner, guests.households, guests.diners)
-  proof kitchen_has_the_lines(loader, settled, loaded)
+  proof if loader.has_diets() { kitchen_has_the_lines(loader, settled, loaded) }
   loaded
 }
 

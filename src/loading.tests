@@ -4,7 +4,8 @@ import ./helpers { id_of, load }
 import ./kitchen { Slot }
 import ./model { Sample, SampleDiner }
 
-const one_diner = "\nhousehold Lind\ndiner Ada"
+const ada = "\nhousehold Lind\ndiner Ada"
+const one_diner = "{ada}: eats anything"
 
 fn complaint(text: Str) -> Text {
   _ = load(text) catch Mistake(e) { return "{e.line}: {e.message}" }
@@ -42,8 +43,8 @@ test "a course's recipes keep the file's order" {
 test "a restriction has to name a declared food" {
   advice = "isn't declared. Check its spelling, or add it to a 'plain:' line"
   foods = "plain: peanut\nmain satay: peanuts"
-  expect complaint("{foods}{one_diner}: allergic to peanuts") == "4: 'peanuts' {advice}"
-  expect complaint("{foods}{one_diner}: dislikes penut") == "4: 'penut' {advice}"
+  expect complaint("{foods}{ada}: allergic to peanuts") == "4: 'peanuts' {advice}"
+  expect complaint("{foods}{ada}: dislikes penut") == "4: 'penut' {advice}"
 }
 
 test "foods that contradict each other are refused" {
@@ -55,10 +56,18 @@ test "foods that contradict each other are refused" {
 }
 
 test "every diner can be told apart on a label" {
-  expect complaint("diner Ada") == "1: put a household line above the first diner"
+  diet = each("", ": eats anything")
+  expect complaint("diner Ada{diet}") == "1: put a household line above the first diner"
   expect complaint("household A\nhousehold a") == "2: there's already a household called 'a'"
-  expect complaint("{one_diner}\ndiner ada") == "4: this household already has a diner called 'ada'"
-  expect complaint("{one_diner}\nhousehold Okafor\ndiner Ada") == "accepted"
+  expect complaint("{one_diner}\ndiner ada{diet}")
+    == "4: this household already has a diner called 'ada'"
+  expect complaint("{one_diner}\nhousehold Okafor\ndiner Ada: eats anything") == "accepted"
+}
+
+test "a diner with no diet is reported in the order of the lines" {
+  other = each("egg", "plain: egg, egg", "diner Cy: dislikes egg", "diner Cy: egg", "diner Cy")
+  expect complaint("{one_diner}\n{other}\ndiner Ben") == complaint("{one_diner}\n{other}")
+  expect complaint("{one_diner}\ndiner Ben\n{other}").starts_with("4: write a diner as in")
 }
 
 test "names that look the same are the same, wherever they stand" (seed: u64) {
@@ -69,20 +78,22 @@ test "names that look the same are the same, wherever they stand" (seed: u64) {
   twin = "{start}{hidden}{if start.ends_with(" ") { " " } else { "" }}{name[start.size..]}"
 
   for (used, excluded) in [(copy name, twin), (twin, copy name)] {
-    file = "plain: {name}\nmain pie: {used}{one_diner}: allergic to {excluded}\n"
+    file = "plain: {name}\nmain pie: {used}{ada}: allergic to {excluded}\n"
     loaded = load_by(sim.one_of(Route.all), file)
     expect loaded.foods.slots(id_of(loaded, "pie"))[0].options == loaded.diners[0].allergies
   }
 
   expect complaint("plain: {name}, {twin}").contains("already declared")
   expect complaint("household {name}\nhousehold {twin}").contains("already a household")
-  expect complaint("{one_diner}\ndiner {name}\ndiner {twin}").contains("already has a diner")
+  expect complaint("{one_diner}\ndiner {name}: eats anything\ndiner {twin}: eats anything")
+    .contains("already has a diner")
 }
 
 test "there are from 1 to 64 diners" {
-  full = "household Lind\n" + List.filled_by(64, n => "diner {n}\n").join("")
+  full = "household Lind\n" + List.filled_by(64, n => "diner {n}: eats anything\n").join("")
   expect load(full).diners.size == 64
-  expect complaint("{full}diner Ada") == "66: there can be at most 64 diners"
+  expect complaint("{full}diner Ada{each("", ": eats anything")}")
+    == "66: there can be at most 64 diners"
   expect load("plain: egg") fails NoDiners {}
 }
 
@@ -144,6 +155,6 @@ test "by each route, the kitchen has just the file's foods, households and diner
 }
 
 test "two households can each have a diner with the very same line" {
-  file = "plain: egg\nmain pie: egg{one_diner}\nhousehold Okafor\ndiner Ada\n"
+  file = "plain: egg\nmain pie: egg{one_diner}\nhousehold Okafor\ndiner Ada: eats anything\n"
   expect load_by(each(Route.all), file).diners.map(diner => diner.household) == [0, 1]
 }

@@ -1,8 +1,7 @@
 // These tests run the real main on a simulated machine.
 import server/scenarios { CommandResult, run_command, start_command }
 
-const small_kitchen =
-  "plain: rice, kale\nmain pilaf: rice\nside greens: kale\nhousehold Lind\ndiner Ada\n"
+const small_kitchen = "plain: rice, kale\nmain pilaf: rice\nside greens: kale\nhousehold Lind\ndiner Ada: eats anything\n"
 
 const friday: [u8] = embed "../examples/friday.txt"
 
@@ -58,6 +57,37 @@ test "a restriction that reads as a name gets no plan" with scenarios {
       expect run_command("", input: "{nut_pilaf}\ndiner Cy: dislikes nuts\ndiner {diner}\n")
         == CommandResult { exit_code: 2, stderr: "fewest-dishes: line 6: {advice}\n" }
     }
+  })
+}
+
+test "a diner who eats anything is planned like any other" with scenarios {
+  with_tool(() => {
+    input = "{nut_pilaf}\ndiner Ada: allergic to nuts\ndiner Ben:  Eats   Anything\n"
+    stdout = """
+      1 main and 1 side for 2 diners.
+      No plan feeds as many with fewer dishes.
+
+      COOK
+
+      M1 pilaf: 2 portions (Okafor 2)
+        pilaf: rice, NO nuts
+
+      S1 greens: 2 portions (Okafor 2)
+        greens: kale
+
+      LABELS
+
+      Okafor: M1 pilaf, 2 portions
+        For: Ada, Ben
+        Changed: NO nuts
+        Contains: rice
+
+      Okafor: S1 greens, 2 portions
+        For: Ada, Ben
+        Contains: kale
+
+      """
+    expect run_command("", input: input) == CommandResult { exit_code: 0, stdout }
   })
 }
 

@@ -64,7 +64,8 @@ pub fn Sample.file(self) -> Text {
     household = diner.household
     clauses = diner.allergies.map(name => "allergic to {name}")
       + diner.dislikes.map(name => "dislikes {name}")
-    text.add("diner {diner.name}: {clauses.join("; ")}\n")
+    diet = if clauses.is_empty() { "eats anything" } else { clauses.join("; ") }
+    text.add("diner {diner.name}: {diet}\n")
   }
 
   text

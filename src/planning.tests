@@ -87,7 +87,7 @@ test "a household isn't split when one of the dishes suits all of it" {
     household Lind
     diner Ada: dislikes nut
     household Okafor
-    diner Ben
+    diner Ben: eats anything
     diner Cy: allergic to egg
     """)
   expect plan(loaded)[0].dishes.map(dish => dish.diners) == [0b110, 0b001]

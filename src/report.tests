@@ -17,7 +17,7 @@ test "two variations of one recipe are told apart in the kitchen and on the labe
     diner Ada: allergic to nuts, milk
     diner Ben: dislikes seeds
     household Okafor
-    diner Cy
+    diner Cy: eats anything
     """)
     == """
       2 mains and 1 side for 3 diners.

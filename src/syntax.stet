@@ -146,12 +146,25 @@ fn parse_diner(name: Str, body: Str) -> Statement {
       allergies.append(parse_foods(after_second))
     } else if is_word(first, "dislikes") {
       dislikes.append(parse_foods(after_first))
-    } else {
+    } else if not is_word(clause.trim(), "eats anything") or clause_count(body) > 1 {
       fail BadLine { message: "write restrictions as in 'allergic to milk, egg; dislikes olives'" }
     }
   }
 
   :diner(name, allergies, dislikes)
+}
+
+fn clause_count(body: Str) -> Size {
+  body.split(';').list().count(clause => not clause.trim().is_empty())
+}
+
+// Returns true for a diner's line with no restriction and no "eats anything". Whatever is before a
+// colon is only a name, so "diner Ada no nuts" would protect nobody.
+pub fn lacks_diet(line: Str) -> Bool {
+  claim if grammar.is_understood(line) and not result { grammar.gives_diet(line) }
+
+  (head, body) = line.cut(':')
+  first_word(head.trim()).0.lower_ascii() == "diner" and clause_count(body else "") == 0
 }
 
 fn parse_choices(body: Str) -> List<Choice> {

@@ -29,7 +29,7 @@ test "a recipe has substitutes, and ingredients that may be left out" {
 test "households and diners" {
   expect statement("household De Luca:") == :household("De Luca")
   expect statement("household Vallerga") == :household("Vallerga")
-  line = tidied("  diner Ada")
+  line = tidied(each("  diner Ada: eats anything", "Diner Ada :EATS \t Anything ;"))
   expect statement(line) == :diner("Ada", [], [])
   expect statement("diner Ada: dislikes kale; allergic to milk, egg; allergic to soy")
     == :diner("Ada", ["milk", "egg", "soy"], ["kale"])
@@ -38,7 +38,7 @@ test "households and diners" {
 test "comments, blank lines, CR LF and a byte order mark are skipped" {
   file = "\u{feff}# Friday\r\n\r\n"
   expect complaint("{file}diner Ada\r\n") == "3: put a household line above the first diner"
-  expect kitchen_of("{file}household Lind\r\ndiner Ada\r\n").diners[0].name == "Ada"
+  expect kitchen_of("{file}household Lind\r\ndiner Ada: eats anything\r\n").diners[0].name == "Ada"
 }
 
 test "a line that could be misread is refused" {
@@ -59,6 +59,11 @@ test "a line that could be misread is refused" {
     ("diner Ada, Ben", "can't have ','"),
     ("diner Ada allergic to milk, egg", "and a colon"),
     ("diner Ada: milk", "write restrictions as in"),
+    ("diner Ada: eats anything but nuts", "write restrictions as in"),
+    ("diner Ada: eats anything; dislikes nuts", "write restrictions as in"),
+    ("diner Ada: allergic to nuts; eats anything", "write restrictions as in"),
+    ("diner Ada: eats anything; eats anything", "write restrictions as in"),
+    ("diner Ada allergic to milk: eats anything", "and a colon"),
     ("diner Ada: allergic to", "a name is missing"),
     ("diner Ada: allergic to red #40, milk", "can't have '#'"),
     ("# note\rdiner Ada", "control character"),
@@ -75,8 +80,10 @@ const marks: List<Text> = [": ", "; ", ", ", "", " ", ". ", " - ", " (", "\t", "
 // The grammar can't judge this, since it says what a line means and not what the chef meant.
 test "however a restriction is punctuated, it's kept or the file is refused" {
   restriction = each("allergic to egg", "Dislikes egg", "egg allergy", "ALLERGIES egg")
-  words = "{each(marks)}{restriction}{each("", ": dislikes kale", "; dislikes kale")}"
-  guests = each("household Lind\ndiner Ada{words}", "household Lind{words}\ndiner Ada")
+  ending = each("", ": dislikes kale", "; dislikes kale", ": eats anything")
+  words = "{each(marks)}{restriction}{ending}"
+  guests =
+    each("household Lind\ndiner Ada{words}", "household Lind{words}\ndiner Ada: eats anything")
   loaded = kitchen_of("plain: egg, kale\n{guests}") catch Mistake(_) { return }
   diner = loaded.diners[0]
   expect (diner.allergies + diner.dislikes).has(helpers.id_of(loaded, "egg"))

@@ -29,7 +29,7 @@ expect_exit 0 "$PROGRAM" --help
 expect_text out usage
 
 if [ -w /dev/full ]; then
-  printf 'household Lind\ndiner Ada\n' > in
+  printf 'household Lind\ndiner Ada: eats anything\n' > in
   expect_exit 3 sh -c '"$PROGRAM" in > /dev/full'
   expect_text err 'the output is incomplete'
 fi

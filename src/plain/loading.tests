@@ -6,6 +6,18 @@ import ./syntax { Choice, Line, Mistake, key_of }
 pub type NoDiners {}
 
 pub fn load(bytes: [u8]) -> Kitchen {
+  line = syntax.first_without_diet(bytes) else return assemble(bytes)
+  _ = assemble(bytes) catch Mistake(other) {
+    if other.line <= line { fail other }
+  }
+
+  fail Mistake {
+    line,
+    message: "write a diner as in 'diner Ada: allergic to milk' or 'diner Ben: eats anything'",
+  }
+}
+
+fn assemble(bytes: [u8]) -> Kitchen {
   lines = syntax.parse(bytes)
   var pantry = Pantry {}
   for line in lines { pantry.declare_foods(line) }

@@ -73,11 +73,27 @@ fn unknown_keyword() -> BadLine {
   BadLine { message: "a line starts with plain, ingredient, sauce, main, side, household or diner" }
 }
 
+// Returns the number of the first diner's line that says nothing after a colon.
+pub fn first_without_diet(bytes: [u8]) -> Int? {
+  for at, line in bytes.utf8_lossy().trim_prefix("\u{feff}").lines() {
+    (head, body) = line.cut(':')
+    keyword = unicode.words(head).first() else continue
+    if is_word(keyword, "diner") and clauses_in(body else "").is_empty() { return at + 1 }
+  }
+
+  none
+}
+
+fn clauses_in(body: Str) -> List<Text> {
+  body.split(';').map(text => unicode.words(text).join(" ")).filter(text => not text.is_empty())
+}
+
 fn parse_diner(name: Str, body: Str) -> Statement {
+  clauses = clauses_in(body)
+  if clauses is [only] and is_word(only, "eats anything") { return :diner(name, [], []) }
   var allergies = List<Text>(), dislikes = List<Text>()
-  for clause in body.split(';') {
+  for clause in clauses {
     words = unicode.words(clause).list()
-    if words.is_empty() { continue }
     if words.size >= 2 and is_word(words[0], "allergic") and is_word(words[1], "to") {
       allergies.append(parse_foods(words[2..].join(" ")))
     } else if is_word(words[0], "dislikes") {
