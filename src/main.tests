@@ -129,3 +129,170 @@ test "lines may straddle the pieces that the file is read in, or be longer" with
     expect run_command("", input: "{file}egg").stderr.contains("line {file.count("\n") + 1}: ")
   })
 }
+
+fn expect_plan(file: Str, exit_code: u8, stdout: Str) {
+  with_tool(() => {
+    expect run_command("", input: file) == CommandResult { exit_code, stdout }
+  })
+}
+
+test "the chef is told when a diner gets what their allergen is made of" with scenarios {
+  file = """
+    plain: peanuts, salt, rice, kale
+    ingredient peanut butter: peanuts, salt
+    main satay: rice, peanut butter or peanuts
+    side greens: kale, salt
+    household Okafor
+    diner Ada: allergic to peanut butter
+    """
+  stdout = """
+    1 main and 1 side for 1 diner.
+    No plan feeds as many with fewer dishes.
+
+    CHECK
+
+    An allergy doesn't cover what the food is made of, so ask these diners:
+      Ada (Okafor): allergic to peanut butter; gets peanuts, salt
+
+    COOK
+
+    M1 satay: 1 portion (Okafor 1)
+      satay: rice, peanuts INSTEAD OF peanut butter
+
+    S1 greens: 1 portion (Okafor 1)
+      greens: kale, salt
+
+    LABELS
+
+    Okafor: M1 satay, 1 portion
+      For: Ada
+      Changed: peanuts INSTEAD OF peanut butter
+      Contains: peanuts, rice
+
+    Okafor: S1 greens, 1 portion
+      For: Ada
+      Contains: kale, salt
+
+    """
+  expect_plan(file, 0, stdout)
+}
+
+test "she's told of just the allergies and foods that matter, and of no dislike" with scenarios {
+  file = """
+    plain: milk, tree nuts, basil, seeds, rice, kale, shrimp
+    ingredient pine nuts: tree nuts
+    ingredient walnuts: tree nuts
+    ingredient butter: milk
+    ingredient stock cube
+    sauce pesto: basil, pine nuts or seeds
+    main pilaf: rice, walnuts, seeds, butter or nothing, stock cube or nothing
+    side greens: kale, seeds, pesto or nothing
+    household Okafor
+    diner Zed: allergic to pesto, butter
+    diner Ada: allergic to butter, shrimp
+    household Lind
+    diner Dag: dislikes pine nuts
+    diner Eva: allergic to pine nuts, pesto
+    """
+  stdout = """
+    1 main and 1 side for 4 diners.
+    No plan feeds as many with fewer dishes.
+
+    CHECK
+
+    These have no declared contents, so nobody with an allergy gets them:
+      stock cube
+
+    Someone is allergic to these, but nothing is listed as containing them:
+      shrimp
+
+    An allergy doesn't cover what the food is made of, so ask these diners:
+      Zed (Okafor): allergic to pesto; gets seeds, tree nuts
+      Eva (Lind): allergic to pesto, pine nuts; gets seeds, tree nuts
+
+    COOK
+
+    M1 pilaf: 4 portions (Okafor 2, Lind 2)
+      pilaf: rice, walnuts, seeds, NO butter, NO stock cube
+
+    S1 greens: 4 portions (Okafor 2, Lind 2)
+      greens: kale, seeds, NO pesto
+
+    LABELS
+
+    Okafor: M1 pilaf, 2 portions
+      For: Zed, Ada
+      Changed: NO butter
+      Changed: NO stock cube
+      Contains: rice, seeds, tree nuts, walnuts
+
+    Okafor: S1 greens, 2 portions
+      For: Zed, Ada
+      Changed: NO pesto
+      Contains: kale, seeds
+
+    Lind: M1 pilaf, 2 portions
+      For: Dag, Eva
+      Changed: NO butter
+      Changed: NO stock cube
+      Contains: rice, seeds, tree nuts, walnuts
+
+    Lind: S1 greens, 2 portions
+      For: Dag, Eva
+      Changed: NO pesto
+      Contains: kale, seeds
+
+    """
+  expect_plan(file, 0, stdout)
+}
+
+test "she's told of a diner's own dishes and their sauces, even with half a meal" with scenarios {
+  file = """
+    plain: egg, oil, fish, rice, lettuce
+    sauce mayonnaise: egg, oil
+    sauce caesar dressing: mayonnaise, fish
+    main kedgeree: rice, fish
+    side salad: lettuce, caesar dressing or mayonnaise
+    household Lind
+    diner Dag: eats anything
+    diner Eva: allergic to caesar dressing; dislikes rice
+    """
+  stdout = """
+    1 main and 1 side for 2 diners.
+    No plan feeds as many with fewer dishes.
+    No main for 1 diner.
+
+    CANNOT FEED
+
+    Eva (Lind) has no main.
+      kedgeree: rice (dislike)
+
+    CHECK
+
+    An allergy doesn't cover what the food is made of, so ask these diners:
+      Eva (Lind): allergic to caesar dressing; gets egg, mayonnaise, oil
+
+    COOK
+
+    M1 kedgeree: 1 portion (Lind 1)
+      kedgeree: rice, fish
+
+    S1 salad: 2 portions (Lind 2)
+      salad: lettuce, mayonnaise INSTEAD OF caesar dressing
+      mayonnaise: egg, oil
+
+    LABELS
+
+    Lind: M1 kedgeree, 1 portion
+      For: Dag
+      NOT for: Eva
+      Contains: fish, rice
+
+    Lind: S1 salad, 2 portions
+      For: Dag, Eva
+      Changed: mayonnaise INSTEAD OF caesar dressing
+      Contains: egg, lettuce, oil
+
+    """
+  expect_plan(file, 1, stdout)
+}
