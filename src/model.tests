@@ -93,6 +93,11 @@ pub fn Sample.variations(self, name: Str) -> List<List<Text>> {
   ways
 }
 
+// Returns all that's in any variation of a food, but the food itself.
+pub fn Sample.made_of(self, name: Str) -> List<Text> {
+  @variations(name).flatten().filter(other => other != name)
+}
+
 pub fn Sample.suits(self, diner: SampleDiner, contents: [Text]) -> Bool {
   contents.all(name => {
     is_declared = plain_names.has(name) or not @slots(name).is_empty()

@@ -1,3 +1,4 @@
+import random
 import ./helpers { kitchen_of }
 import ./model { Sample }
 
@@ -165,3 +166,43 @@ test "what's printed is safe to cook, and its portions and labels match the dine
     }
   }
 }
+
+test "CHECK ends by naming just those who get what their allergies are made of" (seed: u64) {
+  // A sample has at most one allergy for a diner, and none to a dish.
+  var sample = Sample(seed), rng = random.new(seed)
+  for edit diner in sample.diners {
+    for _ in 0..rng.below(4) {
+      diner.allergies.push(sample.foods[rng.below(sample.foods.size)].name)
+    }
+  }
+
+  report = report_of(sample.file())
+  var expected = List<Text>()
+  for diner in sample.diners {
+    plate = plate_of(sample, report, diner.name)
+    allergies = diner.allergies.filter(name => sample.made_of(name).any(food => plate.has(food)))
+    foods = allergies.flat_map(name => sample.made_of(name)).filter(food => plate.has(food))
+    if foods.is_empty() { continue }
+    lists = "allergic to {in_order(allergies)}; gets {in_order(foods)}"
+    expected.push("{diner.name} ({diner.household}): {lists}")
+  }
+
+  last = paragraphs(report, "CHECK").last() else []
+  if expected.is_empty() {
+    expect not report.contains("ask these diners")
+  } else {
+    expect last.size > 0 and last[0].ends_with("ask these diners:") and last[1..] == expected
+  }
+}
+
+// Returns all that's in the containers that are labeled for the diner.
+fn plate_of(sample: Sample, report: Str, diner: Str) -> List<Text> {
+  labels = paragraphs(report, "LABELS").filter(label => listed(label, "For: ").has(diner))
+  paragraphs(report, "COOK").flat_map(lines => {
+    title = lines[0].cut(':').0
+    if not labels.any(label => label[0].contains(": {title}, ")) { return List<Text>() }
+    cook(sample, lines, title.cut(' ').1 else panic("a title has a code"))
+  })
+}
+
+fn in_order(foods: [Text]) -> Text { Set.of(foods).keys().sorted().join(", ") }

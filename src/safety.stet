@@ -3,6 +3,7 @@
 import ./dishes { Dish, Part }
 import ./groups { Group }
 import ./kitchen { Diner, Food, FoodId, Kitchen, nothing }
+import ./planning { Menu }
 
 // True if the diner excludes this very food, or has an allergy and can't know what's in it.
 pub spec fn refuses(diner: Diner, id: FoodId, food: Food) -> Bool {
@@ -84,4 +85,20 @@ pub spec fn can_share(kitchen: Kitchen, party: Group, id: FoodId) -> Bool {
 
 pub spec fn can_share_any(kitchen: Kitchen, party: Group, recipes: [FoodId]) -> Bool {
   any id in recipes { can_share(kitchen, party, id) }
+}
+
+// True if the whole's line lists the food, even as a substitute, or lists one that's made of it.
+pub spec fn is_made_of(kitchen: Kitchen, whole: FoodId, food: FoodId) -> Bool {
+  decreases whole
+
+  any option in kitchen.foods.stored(whole) {
+    option.food() == food or (option.food() < whole and is_made_of(kitchen, option.food(), food))
+  }
+}
+
+// True if the food is one of the diner's own dishes, or is in one as it's cooked.
+pub spec fn gets(menus: [Menu], diner: Int, food: FoodId) -> Bool {
+  any menu in menus {
+    any dish in menu.dishes { has_bit(dish.diners, diner) and has_part(dish.parts, food) }
+  }
 }

@@ -3,10 +3,13 @@
 import ./dishes { Dish, Part }
 import ./kitchen { FoodId, Kitchen, nothing }
 import ./planning { Menu }
-import ./safety { refuses }
+import ./safety { gets, is_made_of, refuses }
 
 // `serving` is a position among all the menus' dishes.
 pub data Label { serving: Size, household: Size, text: Text }
+
+// What a diner gets that their allergies are made of, and which allergies those are.
+pub data Exposure { allergies: List<FoodId>, foods: List<FoodId> }
 
 pub spec data Serving { title: List<u8>, dish: Dish }
 
@@ -26,6 +29,7 @@ pub spec fn is_report_with(
   served = servings(kitchen, menus)
   are_labels(kitchen, served, paragraphs.labels)
     and (every menu in menus { name_the_unfed(kitchen, menu, paragraphs.excuses) })
+    and name_the_exposed(kitchen, menus, paragraphs.warnings)
     and text
       == summary(kitchen, menus)
         + section("CANNOT FEED", paragraphs.excuses)
@@ -85,6 +89,62 @@ pub spec fn going_without(kitchen: Kitchen, menu: Menu, at: Int) -> [u8] {
     + ") has no "
     + menu.course.name
     + ".\n"
+}
+
+// True if the warnings end with a line for each diner who gets something that one of their
+// allergies is made of.
+pub spec fn name_the_exposed(kitchen: Kitchen, menus: [Menu], warnings: [Text]) -> Bool {
+  any exposures: List<Exposure> {
+    are_exposures(kitchen, menus, exposures)
+      and ends_with_questions(warnings, questions(kitchen, exposures, exposures.size))
+  }
+}
+
+pub spec fn are_exposures(kitchen: Kitchen, menus: [Menu], exposures: [Exposure]) -> Bool {
+  exposures.size == kitchen.diners.size
+    and every at, exposure in exposures { is_exposure(kitchen, menus, at, exposure) }
+}
+
+pub spec fn is_exposure(kitchen: Kitchen, menus: [Menu], at: Int, exposure: Exposure) -> Bool {
+  diner = kitchen.diners.get(at) else return false
+  (every food: FoodId {
+    exposure.foods.has(food)
+      == (gets(menus, at, food) and any whole in diner.allergies { is_made_of(kitchen, whole, food) })
+  })
+    and every whole: FoodId {
+      exposure.allergies.has(whole)
+        == (diner.allergies.has(whole)
+          and any food: FoodId { gets(menus, at, food) and is_made_of(kitchen, whole, food) })
+    }
+}
+
+pub spec fn ends_with_questions(warnings: [Text], lines: [u8]) -> Bool {
+  heading = "An allergy doesn't cover what the food is made of, so ask these diners:\n"
+  lines.size == 0 or (warnings.last() is some(last) and last == heading + lines)
+}
+
+// The lines for the first `count` diners.
+pub spec fn questions(kitchen: Kitchen, exposures: [Exposure], count: Int) -> [u8] {
+  exposure = exposures.get(count - 1) else return ""
+  questions(kitchen, exposures, count - 1) + question(kitchen, count - 1, exposure)
+}
+
+pub spec fn question(kitchen: Kitchen, at: Int, exposure: Exposure) -> [u8] {
+  diner = kitchen.diners.get(at) else return ""
+  if exposure.foods.size == 0 { return "" }
+  "  "
+    + diner.name
+    + " ("
+    + household_name(kitchen, diner.household)
+    + "): allergic to "
+    + food_names(kitchen, exposure.allergies)
+    + "; gets "
+    + food_names(kitchen, exposure.foods)
+    + "\n"
+}
+
+pub spec fn food_names(kitchen: Kitchen, foods: [FoodId]) -> [u8] {
+  foods.map(id => kitchen.foods.stored_name(id)).join(", ")
 }
 
 // True if there's one label for each dish and each household that gets it, and no other.
