@@ -1,7 +1,6 @@
 # Notes
 
 ## Open questions about the spec
-- **Does an allergy to a product cover what it's made of?** It doesn't. An exclusion covers the food and whatever contains it. So someone who's listed as allergic to peanut butter may be served peanuts, with no warning. The plan could warn of that, or the file could be refused.
 - **Should a misspelled ingredient in a recipe be an error?** It isn't, since it may be a food with no declared contents. It's listed under CHECK and kept from anyone with an allergy, but a recipe's "olive" is served to someone who only dislikes "olives". Requiring an `ingredient NAME` line for each such food would close that.
 
 ## Rules that must always hold
@@ -12,6 +11,8 @@
 5. When the plan says that no plan has fewer dishes, that's true.
 6. An allergy or a dislike is never ignored for being misspelled, or for lacking its colon. Whatever is before a colon is only a name, as README.md says.
 7. Nobody is taken to eat anything unless their line says so.
+8. If someone is served anything that one of their allergies is made of, CHECK names them and that food.
+9. A warning never changes the dishes, portions or labels.
 
 ## Other rules that a user would notice
 - The least cooking is the fewest dishes. Each variation of a recipe is a dish of its own, since it needs its own pot. Sauces, minutes and prices aren't counted.
@@ -27,6 +28,7 @@
 - A label says "NOT for" the members of its household who can't have what's in it.
 - An unfed diner's reasons are given for each recipe of the course, up to about 100 KB. Then the paragraph says how many recipes are left.
 - The plan warns of each undeclared ingredient that's used, and of each allergen that nothing is listed as containing.
+- CHECK's last paragraph has its diners in the file's order. Each of CHECK's lists names a food once, and is sorted by name, whatever its case. No warning changes the exit code.
 - Names match whatever their case, their spacing and any invisible characters, such as a soft hyphen. They can't have `,`, `:`, `;` or `#` in them, and a food's can't have the word "or" or be "nothing". A diner's or a household's can't contain "allergic", "allergy", "allergies" or "dislike", since that's a restriction with its colon forgotten.
 - A file is refused if it has no diners, a food that's declared twice or contains itself, a recipe inside a bought ingredient, a recipe whose every ingredient is optional, two households with one name, or two diners with one name in a household. Only the first mistake is reported.
 - A diner's line with no restriction and no `eats anything` is refused for that only if it has no other mistake, such as a repeated name. Stray semicolons are ignored, beside `eats anything` too.

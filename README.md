@@ -36,7 +36,14 @@ A diner's line has to give a restriction or say `eats anything`, so `diner Ben` 
 
 A food that's used but not declared, like the stock cube here, has no declared contents, so nobody with an allergy gets it. An allergy or a dislike has to name a declared food, so that a misspelling is an error. The command only knows what the file says: `plain: pasta` would hide the wheat.
 
-That file gives:
+An allergy covers the food and whatever contains it, but not what it's made of, since the file can't say which part is the danger. So someone who's allergic to peanut butter may be served peanuts, unless their line lists those too. CHECK then ends with:
+
+    An allergy doesn't cover what the food is made of, so ask these diners:
+      Ada (Okafor): allergic to peanut butter; gets peanuts, salt
+
+A food is made of all that its line lists, substitutes included, and of whatever those are made of. A dislike doesn't cover those either, and gives no warning.
+
+The file at the top gives:
 
     1 main and 1 side for 2 diners.
     No plan feeds as many with fewer dishes.
@@ -97,6 +104,7 @@ The proof starts from a line once its spaces are tidied, takes on trust which na
 - Unless the output couldn't be written, it's the report of that plan. The exit code is then 1 if someone goes without a course, and 0 if not. It's 3 only if a write failed, and a file that's refused gives 2.
 - Each dish's portions, in all and by household, count the diners who get it. Its instructions give what the plan chose for each slot of each recipe in it.
 - There's one label for each dish and each household that gets it, and no other. It counts and names just the members who get the dish, and says "NOT for" just those who refuse something in it. It gives each change, and everything in the dish but the recipes themselves.
+- If a diner's own dishes have anything in them that one of their allergies is made of, at any depth, the last paragraph of CHECK has a line for them, with just those allergies and just those foods. The dishes, portions and labels are those of the plan, whatever CHECK says.
 - Each diner who goes without a course is named. "No plan feeds as many" is printed only if both courses are known to have the fewest dishes.
 
 ## What's checked on every run
@@ -109,7 +117,8 @@ The command stops with no plan if a check fails. The proofs rely on these:
 - That the kitchen has nothing that the file doesn't, and that each diner is in it once, in the household above their line.
 - That a food which no line declares reaches the kitchen marked as undeclared.
 - Refusing a file, with the right message. That includes a restriction on a food that's used but not declared, one of the usual words for a restriction in a name, and `eats anything` beside a restriction.
-- The reasons under CANNOT FEED, the warnings under CHECK, and the order of the labels.
+- The reasons under CANNOT FEED, the other warnings under CHECK, and the order of the labels.
+- That CHECK's lists are sorted and name a food once, and that its last paragraph is left out when there's nobody to ask.
 - Which of several equally small plans is chosen, that a household gets the dish that suits most of it, that a substitute is only used where it's needed, and that a dish lists each of its parts once and nothing else.
 - That it prints the same plans and mistakes as the plain version in src/plain, wherever that one has the effort to finish its search, and no more dishes where it hasn't. The plain one never cuts its reasons short.
 - That a good file gets past the checks above without a panic, that the search ends within seconds, and that it usually finishes.

@@ -3,6 +3,7 @@
 import unicode
 import ./dishes { Container, Dish, Part }
 import ./explaining
+import ./exposing
 import ./folding
 import ./groups { Group }
 import ./kitchen { Kitchen, Slot }
@@ -38,7 +39,8 @@ pub fn write(kitchen: Kitchen, menus: [Menu]) -> Text {
   households = folding.households(kitchen)
   pots = pots_for(kitchen, households, menus)
   excuses = menus.flat_map(menu => explaining.unfed(kitchen, menu))
-  warnings = explaining.warnings(kitchen)
+  prove every menu in menus { wording.name_the_unfed(kitchen, menu, excuses) }
+  warnings = explaining.warnings(kitchen) + exposing.warning(kitchen, menus)
   cooking = pots.map(pot => instructions(kitchen, pot))
   labels = labels_for(kitchen, households, pots)
 

@@ -94,6 +94,7 @@ pub spec fn going_without(kitchen: Kitchen, menu: Menu, at: Int) -> [u8] {
 // True if the warnings end with a line for each diner who gets something that one of their
 // allergies is made of.
 pub spec fn name_the_exposed(kitchen: Kitchen, menus: [Menu], warnings: [Text]) -> Bool {
+  opaque
   any exposures: List<Exposure> {
     are_exposures(kitchen, menus, exposures)
       and ends_with_questions(warnings, questions(kitchen, exposures, exposures.size))
@@ -109,7 +110,8 @@ pub spec fn is_exposure(kitchen: Kitchen, menus: [Menu], at: Int, exposure: Expo
   diner = kitchen.diners.get(at) else return false
   (every food: FoodId {
     exposure.foods.has(food)
-      == (gets(menus, at, food) and any whole in diner.allergies { is_made_of(kitchen, whole, food) })
+      == (gets(menus, at, food)
+        and any whole in diner.allergies { is_made_of(kitchen, whole, food) })
   })
     and every whole: FoodId {
       exposure.allergies.has(whole)

@@ -101,6 +101,14 @@ sauces["sauce", "s0"] = [["f0", "f1"], ["f1", "f2"], ["f2", "f0"]]
 sauces["main", "stew"] = [["s100000"], ["f119"]]
 check("sauces 100,000 deep", sauces | rice, own_allergy, "3 mains and 1 side", is_fewest=True)
 
+# Two diners are allergic to a gravy that's made of all those sauces, and they're served the sauces.
+sauces["sauce", "gravy"] = [["f118", "s100000"]]
+allergies = [["gravy" if diner in (0, 63) else "f117"] for diner in DINERS]
+plan = check("an allergen 100,000 deep", sauces | rice, allergies, "1 main and 1 side")
+foods = ", ".join(sorted(["f0", "f1", "f2"] + [f"s{n}" for n in range(100_001)]))
+lines = [f"  {diner}: allergic to gravy; gets {foods}\n" for diner in ["0 (h0)", "63 (h15)"]]
+assert f"so ask these diners:\n{''.join(lines)}\nCOOK\n" in plan
+
 # Sixteen diners are hard to feed, which is few enough to try every combination of the recipes.
 for trial in range(25):
     suited = [rng.sample(range(16), rng.randint(2, 4)) for _ in range(35)]

@@ -96,5 +96,40 @@ pub fn warnings(kitchen: Kitchen) -> List<Text> {
 
 fn warning(heading: Str, names: [Text]) -> List<Text> {
   if names.is_empty() { return [] }
-  ["{heading}\n  {names.sorted_by(name => unicode.name_key(name)).join(", ")}\n"]
+  ["{heading}\n  {in_order(names)}\n"]
+}
+
+fn in_order(names: [Text]) -> Text { names.sorted_by(name => unicode.name_key(name)).join(", ") }
+
+// Returns a paragraph on the diners who get something that one of their allergies is made of.
+pub fn questions(kitchen: Kitchen, menus: [Menu]) -> List<Text> {
+  var lines = ""
+  for at, diner in kitchen.diners {
+    own = menus.flat_map(menu => menu.dishes.filter(dish => groups.has(dish.diners, at)))
+    plate = own.flat_map(dish => dish.parts.map(part => part.food))
+    var allergies = Set<Text>(), foods = Set<Text>()
+    for allergy in diner.allergies {
+      var contents = Set<FoodId>()
+      add_contents(kitchen, allergy, edit contents)
+      for food in plate.filter(id => contents.has(id)) {
+        allergies.add(kitchen.foods[allergy].name)
+        foods.add(kitchen.foods[food].name)
+      }
+    }
+
+    if foods.is_empty() { continue }
+    lines.add("  {diner.name} ({kitchen.households[diner.household]}): ")
+    lines.add("allergic to {in_order(allergies.keys())}; gets {in_order(foods.keys())}\n")
+  }
+
+  if lines.is_empty() { return [] }
+  ["An allergy doesn't cover what the food is made of, so ask these diners:\n{lines}"]
+}
+
+fn add_contents(kitchen: Kitchen, food: FoodId, edit contents: Set<FoodId>) {
+  for slot in kitchen.foods[food].slots {
+    for option in slot.options {
+      if contents.add(option) { add_contents(kitchen, option, edit contents) }
+    }
+  }
 }

@@ -23,7 +23,7 @@ pub fn write(kitchen: Kitchen, menus: [Menu]) -> Text {
 
   summary(kitchen, menus)
     + section("CANNOT FEED", menus.flat_map(menu => explaining.unfed(kitchen, menu)))
-    + section("CHECK", explaining.warnings(kitchen))
+    + section("CHECK", explaining.warnings(kitchen) + explaining.questions(kitchen, menus))
     + section("COOK", pots.map(pot => instructions(kitchen, pot)))
     + section("LABELS", labels(kitchen, households, pots))
 }
