@@ -202,6 +202,7 @@ test "she's told of just the allergies and foods that matter, and of no dislike"
 
     These have no declared contents, so nobody with an allergy gets them:
       stock cube
+    Check their spelling, since a misspelled food gets past a dislike.
 
     Someone is allergic to these, but nothing is listed as containing them:
       shrimp
@@ -295,4 +296,44 @@ test "she's told of a diner's own dishes and their sauces, even with half a meal
 
     """
   expect_plan(file, 1, stdout)
+}
+
+test "the chef is told that a misspelling gets past a dislike" with scenarios {
+  file = """
+    plain: olives, rice, kale
+    main pilaf: rice, olive or nothing
+    side greens: kale
+    household Okafor
+    diner Ada: dislikes olives
+    """
+  stdout = """
+    1 main and 1 side for 1 diner.
+    No plan feeds as many with fewer dishes.
+
+    CHECK
+
+    These have no declared contents, so nobody with an allergy gets them:
+      olive
+    Check their spelling, since a misspelled food gets past a dislike.
+
+    COOK
+
+    M1 pilaf: 1 portion (Okafor 1)
+      pilaf: rice, olive
+
+    S1 greens: 1 portion (Okafor 1)
+      greens: kale
+
+    LABELS
+
+    Okafor: M1 pilaf, 1 portion
+      For: Ada
+      Contains: olive (contents not declared), rice
+
+    Okafor: S1 greens, 1 portion
+      For: Ada
+      Contains: kale
+
+    """
+  expect_plan(file, 0, stdout)
 }
