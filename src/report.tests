@@ -206,3 +206,27 @@ fn plate_of(sample: Sample, report: Str, diner: Str) -> List<Text> {
 }
 
 fn in_order(foods: [Text]) -> Text { Set.of(foods).keys().sorted().join(", ") }
+
+test "wherever a misspelled food is served, CHECK lists it and says to check its spelling" (
+  seed: u64,
+) {
+  var sample = Sample(seed), rng = random.new(seed)
+  for edit food in sample.foods {
+    for edit slot in food.slots {
+      for edit name in slot {
+        if rng.below(8) == 0 { name.add("x") }
+      }
+    }
+  }
+
+  report = report_of(sample.file())
+  advice = "Check their spelling, since a misspelled food gets past a dislike."
+  flagged = paragraphs(report, "CHECK")
+    .filter(lines => lines.last() == advice)
+    .flat_map(lines => listed(lines[1..], ""))
+  for diner in sample.diners {
+    for name in plate_of(sample, report, diner.name) {
+      expect sample.foods.any(food => food.name == name) or flagged.has(name)
+    }
+  }
+}
