@@ -1,7 +1,7 @@
 # Notes
 
 ## Open questions about the spec
-- **Should a misspelled ingredient in a recipe be an error?** It isn't, since it may be a food with no declared contents. It's listed under CHECK and kept from anyone with an allergy, but a recipe's "olive" is served to someone who only dislikes "olives". Requiring an `ingredient NAME` line for each such food would close that.
+None.
 
 ## Rules that must always hold
 1. Nobody is served a food that they exclude, even inside a sauce, a bought ingredient or a substitute.

@@ -34,7 +34,7 @@ With no file, it reads standard input. It exits with 0 if everyone is fed, 1 if 
 
 A diner's line has to give a restriction or say `eats anything`, so `diner Ben` and `diner Ada no nuts` are refused. Whatever is before the colon is only a name: `diner Ada no nuts: dislikes kale` may be served nuts.
 
-A food that's used but not declared, like the stock cube here, has no declared contents, so nobody with an allergy gets it. An allergy or a dislike has to name a declared food, so that a misspelling is an error. The command only knows what the file says: `plain: pasta` would hide the wheat.
+A food that's used but not declared, like the stock cube here, has no declared contents, so nobody with an allergy gets it. An allergy or a dislike has to name a declared food, so that a misspelling is an error. But a misspelling in a recipe or a bought ingredient is just an undeclared food, and gets past a dislike: a recipe's "olive" may be served to someone who dislikes "olives". The command doesn't guess at spellings, so read the list under CHECK. It only knows what the file says: `plain: pasta` would hide the wheat.
 
 An allergy covers the food and whatever contains it, but not what it's made of, since the file can't say which part is the danger. So someone who's allergic to peanut butter may be served peanuts, unless their line lists those too. CHECK then ends with:
 
@@ -52,6 +52,7 @@ The file at the top gives:
 
     These have no declared contents, so nobody with an allergy gets them:
       stock cube
+    Check their spelling, since a misspelled food gets past a dislike.
 
     COOK
 

@@ -110,6 +110,7 @@ pub fn warnings(kitchen: Kitchen) -> List<Text> {
     kitchen,
     "These have no declared contents, so nobody with an allergy gets them:",
     undeclared,
+    ending: "Check their spelling, since a misspelled food gets past a dislike.\n",
   )
     + warning(
       kitchen,
@@ -140,8 +141,8 @@ simd fn has_option(options: [Option], food: FoodId) -> Bool {
   options.count(option => (option == a) | (option == b)) > 0
 }
 
-fn warning(kitchen: Kitchen, heading: Str, foods: [FoodId]) -> List<Text> {
+fn warning(kitchen: Kitchen, heading: Str, foods: [FoodId], ending: Str = "") -> List<Text> {
   if foods.is_empty() { return [] }
   names = foods.map(id => copy kitchen.foods.name(id))
-  ["{heading}\n  {names.sorted_by(name => unicode.name_key(name)).join(", ")}\n"]
+  ["{heading}\n  {names.sorted_by(name => unicode.name_key(name)).join(", ")}\n{ending}"]
 }

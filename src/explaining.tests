@@ -44,7 +44,8 @@ test "an explanation that would fill a book is cut short, and says so" {
 
 test "it warns of undeclared contents, and of an allergen that's in nothing" {
   expect warnings(kitchen_of(awkward)) == [
-    "These have no declared contents, so nobody with an allergy gets them:\n  stock cube\n",
+    "These have no declared contents, so nobody with an allergy gets them:\n  stock cube\n"
+      + "Check their spelling, since a misspelled food gets past a dislike.\n",
     "Someone is allergic to these, but nothing is listed as containing them:\n  shellfish\n",
   ]
 }

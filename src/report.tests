@@ -28,6 +28,7 @@ test "two variations of one recipe are told apart in the kitchen and on the labe
 
       These have no declared contents, so nobody with an allergy gets them:
         seasoning
+      Check their spelling, since a misspelled food gets past a dislike.
 
       COOK
 

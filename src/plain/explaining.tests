@@ -87,7 +87,9 @@ pub fn warnings(kitchen: Kitchen) -> List<Text> {
     }
   }
 
-  warning("These have no declared contents, so nobody with an allergy gets them:", undeclared)
+  warning("These have no declared contents, so nobody with an allergy gets them:", undeclared).map(
+    paragraph => paragraph + "Check their spelling, since a misspelled food gets past a dislike.\n"
+  )
     + warning(
       "Someone is allergic to these, but nothing is listed as containing them:",
       unused.keys(),
