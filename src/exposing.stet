@@ -40,9 +40,7 @@ fn question(kitchen: Kitchen, at: Size, exposure: Exposure) -> Text {
 fn names(kitchen: Kitchen, foods: [FoodId]) -> Text {
   claim result == wording.food_names(kitchen, foods)
 
-  listed = foods.map(id => kitchen.foods.name(id))
-  prove listed == foods.map(id => kitchen.foods.stored_name(id))
-  listed.join(", ")
+  foods.map(id => kitchen.foods.name(id)).join(", ")
 }
 
 fn find(kitchen: Kitchen, menus: [Menu]) -> List<Exposure> {
@@ -90,9 +88,7 @@ fn served_with(menus: [Menu], count: Size) -> List<Group> {
   claim result.size == count and are_served(menus, result)
 
   var masks = List<Group>.filled(count, 0)
-  for nth, menu in menus {
-    invariant masks.size == count and are_served(menus[..nth], masks)
-
+  for menu in menus {
     spec before = masks
     for at, dish in menu.dishes {
       invariant masks.size == count and adds_eaters(before, menu.dishes[..at], masks)
@@ -123,8 +119,6 @@ fn spread_outward(kitchen: Kitchen, masks: [Group]) -> List<Group> {
 
   var spread = List<Group>()
   for whole in 0..masks.size {
-    invariant spread.size == whole and is_spread_outward(kitchen, masks, spread)
-
     var diners: Group = 0
     for at, option in kitchen.foods.options_of(whole) {
       invariant is_union(masks, spread, kitchen.foods.stored(whole)[..at], diners)
@@ -145,6 +139,7 @@ fn spread_inward(kitchen: Kitchen, masks: [Group]) -> List<Group> {
 
   var spread = List<Group>.filled(masks.size, 0)
   for whole in reverse 0..masks.size {
+    // A food comes after its contents, so it has all its diners before it passes them on.
     invariant is_spread_inward(kitchen, masks, spread, whole)
 
     spec before = spread

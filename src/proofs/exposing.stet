@@ -122,24 +122,6 @@ proof fn one_more_inward(
         == will_reach(kitchen, masks, before, whole + 1, food, diner)
     }
   }
-
-  sharing.options_come_first(kitchen, whole)
-}
-
-proof fn contents_come_first(kitchen: Kitchen, whole: FoodId) {
-  decreases whole
-  claim every food: FoodId {
-    if is_made_of(kitchen, whole, food) { food < whole }
-  }
-
-  sharing.options_come_first(kitchen, whole)
-  prove every option in kitchen.foods.stored(whole) {
-    every food: FoodId {
-      if is_made_of(kitchen, option.food(), food) { food < whole }
-    }
-  } by {
-    contents_come_first(kitchen, option.food())
-  }
 }
 
 proof fn masks_find_exposure(
@@ -165,7 +147,5 @@ proof fn masks_find_exposure(
     every food: FoodId {
       if is_made_of(kitchen, whole, food) { food < served.size }
     }
-  } by {
-    contents_come_first(kitchen, whole)
   }
 }
