@@ -9,7 +9,7 @@ None.
 3. Portions match the diners exactly: everyone who can be fed gets one main and one side, in their own household's container, and nothing spare is cooked.
 4. Nobody is left out silently, or when some allowed variation would suit them.
 5. When the plan says that no plan has fewer dishes, that's true.
-6. An allergy or a dislike is never ignored for being misspelled, or for lacking its colon. Whatever is before a colon is only a name, as README.md says.
+6. An allergy or a dislike is never ignored for being misspelled, or for lacking its colon. One with both slips can be, but only on a line that is complete without it, as in `diner Ada no nuts: dislikes kale`.
 7. Nobody is taken to eat anything unless their line says so.
 8. If someone is served anything that one of their allergies is made of, CHECK names them and that food.
 9. A warning never changes the dishes, portions or labels.
