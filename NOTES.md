@@ -13,6 +13,9 @@ None.
 7. Nobody is taken to eat anything unless their line says so.
 8. If someone is served anything that one of their allergies is made of, CHECK names them and that food.
 9. A warning never changes the dishes, portions or labels.
+10. The amounts add up: each batch is just what its uses take, and stock and purchases cover each need, with no spare pack.
+11. Dishes share a batch only if it's the same all the way down.
+12. Amounts, stock and packs never change the plan above WEIGH.
 
 ## Other rules that a user would notice
 - The least cooking is the fewest dishes. Each variation of a recipe is a dish of its own, since it needs its own pot. Sauces, minutes and prices aren't counted.
@@ -32,4 +35,10 @@ None.
 - Names match whatever their case, their spacing and any invisible characters, such as a soft hyphen. They can't have `,`, `:`, `;` or `#` in them, and a food's can't have the word "or" or be "nothing". A diner's or a household's can't contain "allergic", "allergy", "allergies" or "dislike", since that's a restriction with its colon forgotten.
 - A file is refused if it has no diners, a food that's declared twice or contains itself, a recipe inside a bought ingredient, a recipe whose every ingredient is optional, two households with one name, or two diners with one name in a household. Only the first mistake is reported.
 - A diner's line with no restriction and no `eats anything` is refused for that only if it has no other mistake, such as a repeated name. Stray semicolons are ignored, beside `eats anything` too.
+- An amount's number has a digit on each side of any point, and no sign or commas, so `.5 kg` isn't an amount. Its unit is a whole word. Printed amounts have no commas either.
+- `makes` comes last in its line, after the only semicolon. A sauce may make any measure, and portions needn't be whole.
+- A recipe without amounts has no measure of its own, so another may take a side like that by weight.
+- A mistake in a food's measure, stock or pack size is reported after any other in the foods, and before one in the households or diners.
+- Only scaled amounts are rounded. Batch sizes, needs, stock and shortfalls are printed exactly.
+- If several amounts, batches or needs are over 1,000,000, only one food is named. A batch is named ahead of what goes into it.
 - The same file and effort always give the same plan, on any number of cores.
