@@ -128,6 +128,9 @@ const slips: List<Text> = [
   "\ningredient Mystery: Sauce no. 0\n",
   "\nsauce mystery: sauce no. 0\n",
   "\nplain: MYSTERY\n",
+  ", 5 g f0",
+  ", 5 grains",
+  "\nside 1.5L x: f0\n",
 ]
 
 // Returns the file with a few slips in it, most of which are mistakes.

@@ -1,6 +1,7 @@
 // Reads the usual kind of recipe line, 64 bytes at a time: it's spaced in the ordinary way, and all
 // its ingredients have been seen before. Any other line, and so any mistake, is left to `syntax`.
 import masks
+import ./amounts
 import ./grammar { Entry, Word, first_or, is_name, is_or_at, words_in }
 import ./groups
 import ./kitchen { Foods, Kind, Option, nothing }
@@ -117,7 +118,9 @@ inline fn name_at(text: [u8]) -> Str? {
   if size == 0 or size == block_size { return none }
 
   name = try text[..size].utf8()
-  is_usual = is_plain_name(text, size) and not name.equals_no_case_ascii("nothing")
+  is_usual = is_plain_name(text, size)
+    and not name.equals_no_case_ascii("nothing")
+    and not (text[0].is_digit() and amounts.cut(name) is not none)
   if is_usual or syntax.is_food_name(name) { name } else { none }
 }
 

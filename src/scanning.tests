@@ -26,7 +26,7 @@ fn scanned(line: Str) -> List<Option>? {
 }
 
 test "it takes the usual lines, wherever the blocks end" {
-  name = each("x".repeat(each(1..64)), "crème brûlée", "orzo for two")
+  name = each("x".repeat(each(1..64)), "crème brûlée", "orzo for two", "7 grain bread")
   body = "egg or olive oil or nothing,ore, crème, ".repeat(each(1, 20))
   line = "{each("main", "side", "sauce")} {name}: {body}extra virgin olive oil{each("", "\r")}"
   expect scanned(line) is not none
@@ -46,6 +46,8 @@ test "it leaves a mistake, a new food or a very long line to the parser" {
     "a\u{202e}",
     "a  b",
     "a ",
+    "5 g pie",
+    "5g pâté",
   )
   expect scanned("main {name}: egg") is none
   body = each(

@@ -1,5 +1,6 @@
 // Reads the lines of a kitchen file, one at a time. Names aren't looked up here.
 import unicode
+import ./amounts
 import ./grammar { Entry, Guest, Word }
 import ./names as food_names
 
@@ -264,7 +265,21 @@ fn food_name(name: Str) -> Str {
     fail BadLine { message: "'nothing' can only end a list of substitutes, as in 'egg or nothing'" }
   }
 
+  if begins_with_amount(name) {
+    fail BadLine {
+      message: "the name '{name}' can't begin with an amount. A recipe with amounts ends as in '; makes 4 portions'",
+    }
+  }
+
   name_of(name)
+}
+
+// As a name, "50g olives" would get past a dislike of olives. The test is on the name's key, so an
+// invisible character doesn't hide the amount.
+fn begins_with_amount(name: Str) -> Bool {
+  (first, _) = name.decode_char(0) else return false
+  (first.is_digit() or unicode.is_default_ignorable(first))
+    and amounts.cut(food_names.key_of(name)) is not none
 }
 
 // Returns true if the text is a food's name exactly as it stands.

@@ -11,6 +11,8 @@ test "foods" {
   line = tidied("plain: rice,  pine\tnuts")
   expect statement(line) == :plain(["rice", "pine nuts"])
   expect statement("ingredient butter: milk, salt") == :ingredient("butter", ["milk", "salt"])
+  expect statement("ingredient 7 grain bread: 00 flour")
+    == :ingredient("7 grain bread", ["00 flour"])
   expect statement("ingredient stock cube") == :ingredient("stock cube", [])
   expect statement("ingredient stock cube: ") == :ingredient("stock cube", [])
 }
@@ -28,6 +30,7 @@ test "a recipe has substitutes, and ingredients that may be left out" {
 
 test "households and diners" {
   expect statement("household De Luca:") == :household("De Luca")
+  expect statement("household 4 G") == :household("4 G")
   expect statement("household Vallerga") == :household("Vallerga")
   line = tidied(each("  diner Ada: eats anything", "Diner Ada :EATS \t Anything ;"))
   expect statement(line) == :diner("Ada", [], [])
@@ -55,6 +58,13 @@ test "a line that could be misread is refused" {
     ("main toast: bread; jam", "can't have ';'"),
     ("ingredient oil: peanut or sunflower", "only for a recipe's substitutes"),
     ("ingredient salt: nothing", "can only end a list"),
+    ("main pilaf: rice, 50g olives", "'50g olives' can't begin with an amount"),
+    ("main pilaf: rice or 0 KG orzo", "can't begin with an amount"),
+    ("main pilaf: rice, \u{200b}50\u{ad} g olives", "can't begin with an amount"),
+    ("main 2 portions pilaf: rice", "can't begin with an amount"),
+    ("plain: 1 l", "can't begin with an amount"),
+    ("ingredient jam: 9999999 kg plums", "can't begin with an amount"),
+    ("diner Ada: dislikes 1 each egg", "can't begin with an amount"),
     ("household Lind: Ada", "on a line below"),
     ("diner Ada, Ben", "can't have ','"),
     ("diner Ada allergic to milk, egg", "and a colon"),

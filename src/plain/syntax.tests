@@ -1,5 +1,6 @@
 // Reads the lines of a kitchen file, one at a time. Names aren't looked up here.
 import unicode
+import ./amounts
 
 // A mistake in a kitchen file. Lines count from 1.
 pub data Mistake { line: Int, message: Text }
@@ -144,12 +145,18 @@ fn food_name(words: [Str]) -> Text {
     fail BadLine { message: "'or' is only for a recipe's substitutes, so list each food by itself" }
   }
 
-  name = name_of(words)
+  name = words.join(" ")
   if is_word(name, "nothing") {
     fail BadLine { message: "'nothing' can only end a list of substitutes, as in 'egg or nothing'" }
   }
 
-  name
+  if amounts.cut(key_of(name)) is not none {
+    fail BadLine {
+      message: "the name '{name}' can't begin with an amount. A recipe with amounts ends as in '; makes 4 portions'",
+    }
+  }
+
+  name_of(words)
 }
 
 fn guest_name(words: [Str]) -> Text {

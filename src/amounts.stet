@@ -1,0 +1,67 @@
+// Amounts of food, as they're written in a file and as they're printed.
+
+pub table Measure | unit: Str  | manner: Str {
+  weight          | "g"        | "by weight"
+  volume          | "ml"       | "by volume"
+  count           | "each"     | "as each"
+  portions        | "portions" | "in portions"
+}
+
+// Amounts are counted in thousandths of their printed unit, so they add up exactly.
+const one = 1000
+
+pub type Quantity = Int where 0 <= it <= 1_000_000 * one
+
+pub data Amount { quantity: Quantity, measure: Measure }
+
+type Number = Decimal(3)
+
+pub fn Amount.text(self) -> Text {
+  unit = if @measure == :portions and @quantity == one { "portion" } else { @measure.unit }
+  "{Number.units(@quantity).text().without_trailing_zeros()} {unit}"
+}
+
+pub fn Measure.limit(self) -> Text { "1,000,000 {@unit}" }
+
+// A text that begins with an amount. `amount` is none if that's over the limit.
+pub data Cut { amount: Amount?, rest: Str }
+
+// Returns none unless the text begins with an amount.
+pub fn cut(text: Str) -> Cut? {
+  (first, after_first) = text.cut(' ')
+  size = first.bytes.find_where(byte => byte is not '0'..='9' | '.') else first.size
+  if not is_number(first[..size]) { return none }
+
+  (word, rest) = if size < first.size {
+    (first[size..], after_first)
+  } else {
+    (try after_first).cut(' ')
+  }
+
+  (measure, factor) = try unit_named(word.lower_ascii())
+  amount = quantity_of(first[..size], factor).map(quantity => Amount { quantity, measure })
+  Cut { amount, rest: rest else "" }
+}
+
+fn is_number(text: Str) -> Bool {
+  (whole, some(decimals)) = text.cut('.') else return are_digits(text)
+  are_digits(whole) and are_digits(decimals) and decimals.size <= 3
+}
+
+fn are_digits(text: [u8]) -> Bool { text.size > 0 and text.all(byte => byte.is_digit()) }
+
+// Returns a unit's measure, and how many of that measure's printed unit it is.
+table unit_named(word: Str) -> (Measure, Int)? {
+  "g"                     => (:weight, 1)
+  "kg"                    => (:weight, 1000)
+  "ml"                    => (:volume, 1)
+  "l"                     => (:volume, 1000)
+  "each"                  => (:count, 1)
+  "portion" or "portions" => (:portions, 1)
+  else                    => none
+}
+
+fn quantity_of(number: Str, factor: Int) -> Quantity? {
+  read = try Number.read(number)
+  Quantity.of(try read.units.checked_mul(factor))
+}
