@@ -1,4 +1,5 @@
 // Amounts of food, as they're written in a file and as they're printed.
+import ./grammar
 
 pub table Measure | unit: Str  | manner: Str {
   weight          | "g"        | "by weight"
@@ -21,13 +22,13 @@ pub fn Amount.text(self) -> Text {
   "{Number.units(@quantity).text().without_trailing_zeros()} {unit}"
 }
 
-pub fn Measure.limit(self) -> Text { "1,000,000 {@unit}" }
-
 // A text that begins with an amount. `amount` is none if that's over the limit.
 pub data Cut { amount: Amount?, rest: Str }
 
 // Returns none unless the text begins with an amount.
 pub fn cut(text: Str) -> Cut? {
+  claim if result is some(found) { found.rest == grammar.without_amount(text) }
+
   (first, after_first) = text.cut(' ')
   size = first.bytes.find_where(byte => byte is not '0'..='9' | '.') else first.size
   if not is_number(first[..size]) { return none }

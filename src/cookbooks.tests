@@ -58,6 +58,47 @@ fn random_slots(edit rng: Rng, names: [Text], count: Int) -> Text {
   slots.join(", ")
 }
 
+// Adds amounts to a tidy file's recipes. In a quarter of the files, it leaves some without.
+pub fn with_amounts(file: Str, seed: u64) -> Text {
+  var rng = random.new(seed), text = ""
+  has_gaps = rng.below(4) == 0
+  for line in file.lines() {
+    (head, body) = line.cut_text(": ")
+    (keyword, name) = head.cut(' ')
+    if keyword is not "sauce" | "main" | "side" or (has_gaps and rng.below(4) == 0) {
+      text.add("{line}\n")
+      continue
+    }
+
+    slots = (body else "").split_text(", ").map(slot => {
+      options = slot.split_text(" or ").map(food => {
+        if food == "nothing" { copy food } else { "{random_amount(edit rng, food)} {food}" }
+      })
+
+      options.join(" or ")
+    })
+
+    text.add("{head}: {slots.join(", ")}; makes {random_amount(edit rng, name else "")}\n")
+  }
+
+  text
+}
+
+// A food's name decides its measure.
+fn random_amount(edit rng: Rng, food: Str) -> Text {
+  is_dish = food.starts_with("main") or food.starts_with("side")
+  is_large_unit = rng.below(4) == 0
+  number = "{1 + rng.below(40)}{pick(edit rng, ["", "", ".5", ".25", ".001"])}"
+  fraction = "0.{(1 + rng.below(60)).zero_pad(3)}"
+  space = pick(edit rng, [" ", " ", ""])
+  match if is_dish { 3 } else { food.bytes.sum(byte => Int(byte)) % 4 } {
+    0 => if is_large_unit { "{fraction}{space}kg" } else { "{number}{space}g" }
+    1 => if is_large_unit { "{fraction}{space}L" } else { "{number}{space}ml" }
+    2 => "{number}{space}each"
+    else => "{number}{space}{pick(edit rng, ["portion", "Portions"])}"
+  }
+}
+
 const respellings: List<(Text, Text)> = [
   (", ", ","),
   (", ", " , "),
@@ -130,6 +171,10 @@ const slips: List<Text> = [
   "\nplain: MYSTERY\n",
   ", 5 g f0",
   ", 5 grains",
+  "0",
+  ".",
+  "999999",
+  "; makes 2 portions",
   "\nside 1.5L x: f0\n",
 ]
 

@@ -27,7 +27,7 @@ pub spec fn entries_in(line: [u8]) -> [Entry] {
   opaque
   if is_skipped(line) { return [] }
   (keyword, name, body) = (keyword_in(line), name_in(line), body_in(line))
-  if recipe_kind(keyword) is some(kind) { return [Entry { kind, name, words: words_in(body) }] }
+  if recipe_kind(keyword) is some(kind) { return [Entry { kind, name, words: recipe_words(body) }] }
   if keyword == "plain" {
     return listed_in(body).map(food => Entry { kind: :plain, name: food, words: [] })
   }
@@ -51,8 +51,32 @@ pub spec fn listed_in(text: [u8]) -> [[u8]] { text.parts(',').map(food => food.t
 
 pub spec fn keys(listed: [[u8]]) -> [[u8]] { listed.map(food => key(food)) }
 
-pub spec fn words_in(body: [u8]) -> [Word] {
-  body.parts(',').flat_map(slot => slot_of(options_in(slot)))
+// A recipe's foods have amounts if they're followed by `; makes`.
+pub spec fn recipe_words(body: [u8]) -> [Word] {
+  (list, clause) = body.cut(';')
+  has_amounts = first_word((clause else "").trim()).equals_no_case_ascii("makes")
+  if has_amounts { listed_words(list, true) } else { words_in(body) }
+}
+
+pub spec fn words_in(body: [u8]) -> [Word] { listed_words(body, false) }
+
+pub spec fn listed_words(list: [u8], has_amounts: Bool) -> [Word] {
+  list.parts(',').flat_map(slot => slot_of(foods_in(slot, has_amounts)))
+}
+
+pub spec fn foods_in(slot: [u8], has_amounts: Bool) -> [[u8]] {
+  if has_amounts {
+    options_in(slot).map(option => without_amount(option))
+  } else {
+    options_in(slot)
+  }
+}
+
+// An amount is two words, or one if its unit is joined to its number. `nothing` has none.
+pub spec fn without_amount(option: [u8]) -> [u8] {
+  if option.first() is not some('0'..='9') { return option }
+  is_spaced = every byte in first_word(option) { byte is '0'..='9' | '.' }
+  if is_spaced { later_words(later_words(option)) } else { later_words(option) }
 }
 
 pub spec fn slot_of(options: [[u8]]) -> [Word] {
@@ -149,7 +173,7 @@ pub spec fn is_name(text: [u8]) -> Bool {
   text.size > 0
     and text[0] > ' '
     and text[text.size - 1] > ' '
-    and (every byte in text { byte is not ',' | ':' | '\n' })
+    and (every byte in text { byte is not ',' | ':' | ';' | '\n' })
     and first_or(text, 0) is none
 }
 

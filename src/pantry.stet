@@ -62,9 +62,9 @@ pub fn Pantry.add(edit self, statement: Statement, line: Int) {
     :plain(listed) => @declare_plain(listed, line)
     :ingredient(name, []) => @declare(name, :undeclared, line, [])
     :ingredient(name, contents) => @declare(name, :bought, line, @contents_of(contents, line))
-    :recipe(name, some(course), choices) =>
+    :recipe(name, some(course), choices, _) =>
       @declare(name, :dish(course), line, @options_of(choices, line))
-    :recipe(name, none, choices) => @declare(name, :sauce, line, @options_of(choices, line))
+    :recipe(name, none, choices, _) => @declare(name, :sauce, line, @options_of(choices, line))
     :household(_) | :diner(_, _, _) => panic("the guests wait until all the foods are known")
   }
 }

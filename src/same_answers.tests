@@ -1,5 +1,5 @@
 // Compares all that the program prints with what the plain version does.
-import ./cookbooks { cookbook, damaged, untidied }
+import ./cookbooks { cookbook, damaged, untidied, with_amounts }
 import ./helpers
 import ./loading
 import ./model { Sample }
@@ -52,6 +52,19 @@ test "an untidy file gets the plain version's plan" (seed: u64) {
 test "a damaged file gets the plain version's complaint, or its plan" (seed: u64) {
   set_time_limit(120s)
   tidy = cookbook(seed, most_recipes: 6)
+  file = damaged(if seed % 4 == 0 { untidied(tidy, seed) } else { tidy }, seed)
+  expect output(file) == plain.output(file)
+}
+
+test "amounts never change the plan" (seed: u64) {
+  set_time_limit(120s)
+  file = if seed % 4 == 0 { cookbook(seed, most_recipes: 15) } else { Sample(seed).file() }
+  expect output(with_amounts(file, seed)) == output(file)
+}
+
+test "a damaged file with amounts gets the plain version's complaint, or its plan" (seed: u64) {
+  set_time_limit(120s)
+  tidy = with_amounts(cookbook(seed, most_recipes: 4), seed)
   file = damaged(if seed % 4 == 0 { untidied(tidy, seed) } else { tidy }, seed)
   expect output(file) == plain.output(file)
 }

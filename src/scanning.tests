@@ -12,7 +12,7 @@ fn scanned(line: Str) -> List<Option>? {
   expect recipe.size == line.size + 1
 
   tidied = syntax.tidied(line)
-  some(:recipe(name, course, choices)) = syntax.parse(tidied) else panic("it isn't a recipe")
+  some(:recipe(name, course, choices, none)) = syntax.parse(tidied) else panic("it isn't a recipe")
   expect name == recipe.name
   expect recipe.kind == if course is some(served) { Kind.dish(served) } else { Kind.sauce }
   options = choices.flat_map(choice => {
@@ -60,6 +60,9 @@ test "it leaves a mistake, a new food or a very long line to the parser" {
     "egg, nothing",
     "egg, ore or nothing or egg",
     "egg: ore",
+    "1 each egg",
+    "egg; makes 1 portion",
+    "1 each egg; makes 1 portion",
     "egg\r, ore",
     "egg, ".repeat(300) + "egg",
   )

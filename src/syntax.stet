@@ -1,6 +1,6 @@
 // Reads the lines of a kitchen file, one at a time. Names aren't looked up here.
 import unicode
-import ./amounts
+import ./amounts { Amount }
 import ./grammar { Entry, Guest, Word }
 import ./names as food_names
 
@@ -12,13 +12,18 @@ pub table Course | plural: Str | letter: Str {
   side           | "sides"     | "S"
 }
 
-// One place in a recipe, such as `butter or olive oil or nothing`.
-pub data Choice { names: List<Str>, is_optional: Bool }
+// One place in a recipe, such as `butter or olive oil or nothing`. If the recipe has `makes`,
+// there's an amount for each name.
+pub data Choice { names: List<Str>, is_optional: Bool, amounts: List<Amount> = [] }
+
+// A food with its amount, such as `60 g basil`.
+pub data Measured { amount: Amount, name: Str }
 
 pub type Statement =
   | plain(names: List<Str>)
   | ingredient(name: Str, contents: List<Str>)
-  | recipe(name: Str, course: Course?, choices: List<Choice>)  // A sauce has no course.
+  // A sauce has no course.
+  | recipe(name: Str, course: Course?, choices: List<Choice>, makes: Amount?)
   | household(name: Str)
   | diner(name: Str, allergies: List<Str>, dislikes: List<Str>)
 
@@ -30,7 +35,7 @@ pub spec fn Statement.entries(self) -> [Entry] {
   match self {
     :plain(listed) => listed.map(food => Entry { kind: :plain, name: food, words: [] })
     :ingredient(name, contents) => [grammar.ingredient(name, contents)]
-    :recipe(name, course, choices) => [
+    :recipe(name, course, choices, _) => [
       Entry {
         kind: if course is some(served) { :dish(served) } else { :sauce },
         name,
@@ -108,9 +113,9 @@ pub fn parse(line: Str) -> Statement? {
       contents = if body.trim().is_empty() { List<Str>() } else { parse_foods(body) }
       :ingredient(food_name(name), contents)
     }
-    "sauce" => :recipe(food_name(name), none, parse_choices(body))
-    "main" => :recipe(food_name(name), :main, parse_choices(body))
-    "side" => :recipe(food_name(name), :side, parse_choices(body))
+    "sauce" => parse_recipe(food_name(name), none, body)
+    "main" => parse_recipe(food_name(name), :main, body)
+    "side" => parse_recipe(food_name(name), :side, body)
     "household" if body.trim().is_empty() => :household(guest_name(name))
     "household" => fail BadLine { message: "put each diner on a line below the household" }
     "diner" => parse_diner(guest_name(name), body)
@@ -168,40 +173,88 @@ pub fn lacks_diet(line: Str) -> Bool {
   first_word(head.trim()).0.lower_ascii() == "diner" and clause_count(body else "") == 0
 }
 
-fn parse_choices(body: Str) -> List<Choice> {
+fn parse_recipe(name: Str, course: Course?, body: Str) -> Statement {
   claim if succeeds {
-    result.flat_map(choice => choice.words()) == grammar.words_in(body)
+    result is :recipe(named, served, choices, _)
+      and named == name
+      and served == course
+      and choices.flat_map(choice => choice.words()) == grammar.recipe_words(body)
+  }
+
+  (list, clause) = body.cut(';')
+  (keyword, written) = first_word((clause else "").trim())
+  if not is_word(keyword, "makes") {
+    return :recipe(name, course, parse_choices(body, has_amounts: false), none)
+  }
+
+  :recipe(name, course, parse_choices(list, has_amounts: true), parse_makes(written, course))
+}
+
+fn parse_makes(text: Str, course: Course?) -> Amount {
+  some(amounts.Cut { amount, rest: "" }) = amounts.cut(text)
+    else fail BadLine { message: "end the line with one amount, as in '; makes 4 portions'" }
+  makes = in_range(amount)
+  if course is not none and makes.measure != :portions {
+    fail BadLine { message: "a main or a side makes portions" }
+  }
+
+  makes
+}
+
+fn parse_measured(text: Str) -> Measured {
+  claim if succeeds { result.name == grammar.without_amount(text) }
+
+  found = amounts.cut(text)
+    else fail BadLine { message: "'{food_name(text)}' needs an amount, as in '0.125 kg rice'" }
+  Measured { amount: in_range(found.amount), name: food_name(found.rest) }
+}
+
+fn in_range(written: Amount?) -> Amount {
+  amount = written
+    else fail BadLine { message: "an amount can't be over 1,000,000 g, ml, each or portions" }
+  if amount.quantity == 0 {
+    fail BadLine { message: "only 'have' allows an amount of zero" }
+  }
+
+  amount
+}
+
+fn parse_choices(body: Str, has_amounts: Bool) -> List<Choice> {
+  claim if succeeds {
+    result.flat_map(choice => choice.words()) == grammar.listed_words(body, has_amounts)
   }
 
   if body.trim().is_empty() {
     fail BadLine { message: "list the recipe's ingredients after a colon" }
   }
 
-  choices = body.split(',').map(text => parse_choice(text))
+  choices = body.split(',').map(text => parse_choice(text, has_amounts))
   if choices.all(choice => choice.is_optional) {
     fail BadLine { message: "a recipe needs an ingredient that can't be left out" }
   }
 
-  proof choices_have_the_words(choices, body.parts(','))
+  proof choices_have_the_words(choices, body.parts(','), has_amounts)
   choices
 }
 
-proof fn choices_have_the_words(choices: [Choice], slots: [[u8]]) {
+proof fn choices_have_the_words(choices: [Choice], slots: [[u8]], has_amounts: Bool) {
   require choices.size == slots.size
   require every at, choice in choices {
-    choice.words() == grammar.slot_of(grammar.options_in(slots[at]))
+    choice.words() == grammar.slot_of(grammar.foods_in(slots[at], has_amounts))
   }
 
   claim choices.flat_map(choice => choice.words())
-    == slots.flat_map(slot => grammar.slot_of(grammar.options_in(slot)))
+    == slots.flat_map(slot => grammar.slot_of(grammar.foods_in(slot, has_amounts)))
 
   if slots.size > 0 {
-    choices_have_the_words(choices[..slots.size - 1], slots[..slots.size - 1])
+    choices_have_the_words(choices[..slots.size - 1], slots[..slots.size - 1], has_amounts)
   }
 }
 
-fn parse_choice(text: Str) -> Choice {
-  claim if succeeds { result.words() == grammar.slot_of(grammar.options_in(text)) }
+fn parse_choice(text: Str, has_amounts: Bool) -> Choice {
+  claim if succeeds {
+    result.words() == grammar.slot_of(grammar.foods_in(text, has_amounts))
+  }
 
   var names = split_at_ors(text)
   spec options = names
@@ -211,6 +264,15 @@ fn parse_choice(text: Str) -> Choice {
   }
 
   if is_optional { _ = names.pop() }
+  if has_amounts {
+    foods = names.map(option => parse_measured(option))
+    return Choice {
+      names: foods.map(food => food.name),
+      is_optional,
+      amounts: foods.map(food => food.amount),
+    }
+  }
+
   for name in names { _ = food_name(name) }
   Choice { names, is_optional }
 }
@@ -295,7 +357,7 @@ pub fn is_one_name(text: [u8]) -> Bool {
   text.size > 0
     and text[0] > ' '
     and text[text.size - 1] > ' '
-    and text.all(byte => byte is not ',' | ':' | '\n')
+    and text.all(byte => byte is not ',' | ':' | ';' | '\n')
     and find_or(text) is none
 }
 

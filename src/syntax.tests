@@ -23,9 +23,22 @@ test "a recipe has substitutes, and ingredients that may be left out" {
     Choice { names: ["butter", "olive oil"], is_optional: true },
   ]
   body = "orzo, butter OR olive oil or Nothing"
-  expect statement("Main warm orzo: {body}") == :recipe("warm orzo", :main, choices)
-  expect statement("side warm orzo: {body}") == :recipe("warm orzo", :side, choices)
-  expect statement("sauce warm orzo: {body}") == :recipe("warm orzo", none, choices)
+  expect statement("Main warm orzo: {body}") == :recipe("warm orzo", :main, choices, none)
+  expect statement("side warm orzo: {body}") == :recipe("warm orzo", :side, choices, none)
+  expect statement("sauce warm orzo: {body}") == :recipe("warm orzo", none, choices, none)
+}
+
+test "a recipe may have an amount for every food, and say what it makes" {
+  butter = Amount { quantity: 20_000, measure: :weight }
+  oil = Amount { quantity: 1500, measure: :volume }
+  bread = Amount { quantity: 2000, measure: :count }
+  choices: List<Choice> = [
+    Choice { names: ["7 grain bread"], is_optional: false, amounts: [bread] },
+    Choice { names: ["butter", "olive oil"], is_optional: true, amounts: [butter, oil] },
+  ]
+  foods = "2 each 7 grain bread, 20g butter or 1.5 ml olive oil or nothing"
+  line = "sauce crumbs: {foods}{each("; makes 20 g", " ;MAKES 0.02kg")}"
+  expect statement(line) == :recipe("crumbs", none, choices, butter)
 }
 
 test "households and diners" {
@@ -65,6 +78,25 @@ test "a line that could be misread is refused" {
     ("plain: 1 l", "can't begin with an amount"),
     ("ingredient jam: 9999999 kg plums", "can't begin with an amount"),
     ("diner Ada: dislikes 1 each egg", "can't begin with an amount"),
+    ("main toast: 1 g bread; 1 portion", "can't begin with an amount"),
+    ("main toast: 1 g 2 g bread; makes 1 portion", "can't begin with an amount"),
+    ("main toast: bread; makes 1 portion", "'bread' needs an amount"),
+    ("main toast: 1 g bread or bun; makes 1 portion", "'bun' needs an amount"),
+    ("main toast: 1,500 g bread; makes 1 portion", "'1' needs an amount"),
+    ("main toast: 0.0001 g bread; makes 1 portion", "needs an amount"),
+    ("main toast: 1 g; makes 1 portion", "a name is missing"),
+    ("main toast: 1 g bread,; makes 1 portion", "a name is missing"),
+    ("main toast: ; makes 1 portion", "after a colon"),
+    ("main toast: 1 g bread, 1 g jam or 1 g nothing; makes 1 portion", "can only end a list"),
+    ("main toast: 0 g bread; makes 1 portion", "zero"),
+    ("main toast: 1 g bread; makes 0.000 portions", "zero"),
+    ("main toast: 1000.001 kg bread; makes 1 portion", "over 1,000,000"),
+    ("main toast: 1 g bread; makes 1000001 portions", "over 1,000,000"),
+    ("main toast: 1 g bread; makes 1 g", "makes portions"),
+    ("side toast: 1 g bread; makes 1 each", "makes portions"),
+    ("main toast: 1 g bread; makes 4", "one amount"),
+    ("main toast: 1 g bread; makes 1 portion , 1 g nuts", "one amount"),
+    ("main toast: 1 g bread; makes 1 portion; makes 1 portion", "one amount"),
     ("household Lind: Ada", "on a line below"),
     ("diner Ada, Ben", "can't have ','"),
     ("diner Ada allergic to milk, egg", "and a colon"),

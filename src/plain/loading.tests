@@ -44,8 +44,8 @@ fn Pantry.declare_foods(edit self, line: Line) {
     :plain(names) => for name in names { @declare(name, :plain, line.number) }
     :ingredient(name, []) => @declare(name, :undeclared, line.number)
     :ingredient(name, _) => @declare(name, :bought, line.number)
-    :recipe(name, some(course), _) => @declare(name, :dish(course), line.number)
-    :recipe(name, none, _) => @declare(name, :sauce, line.number)
+    :recipe(name, some(course), _, _) => @declare(name, :dish(course), line.number)
+    :recipe(name, none, _, _) => @declare(name, :sauce, line.number)
     :household(_) | :diner(_, _, _) => {}
   }
 }
@@ -73,7 +73,7 @@ fn Pantry.find_or_add(edit self, name: Str, line: Int) -> FoodId {
 fn Pantry.fill_slots(edit self, line: Line) {
   (name, slots) = match line.statement {
     :ingredient(name, contents) => (name, contents.map(part => @content_slot(part, line.number)))
-    :recipe(name, _, choices) => (name, choices.map(choice => @recipe_slot(choice, line.number)))
+    :recipe(name, _, choices, _) => (name, choices.map(choice => @recipe_slot(choice, line.number)))
     :plain(_) | :household(_) | :diner(_, _, _) => return
   }
 
@@ -153,7 +153,7 @@ fn Guests.add(edit self, line: Line, pantry: Pantry) {
       allergies: pantry.restrictions(allergies, line.number),
       dislikes: pantry.restrictions(dislikes, line.number),
     })
-    :plain(_) | :ingredient(_, _) | :recipe(_, _, _) => {}
+    :plain(_) | :ingredient(_, _) | :recipe(_, _, _, _) => {}
   }
 }
 

@@ -1,6 +1,6 @@
 // Reads the lines of a kitchen file, one at a time. Names aren't looked up here.
 import unicode
-import ./amounts
+import ./amounts { Amount }
 
 // A mistake in a kitchen file. Lines count from 1.
 pub data Mistake { line: Int, message: Text }
@@ -11,12 +11,13 @@ pub table Course | plural: Str | letter: Str {
 }
 
 // One place in a recipe, such as `butter or olive oil or nothing`.
-pub data Choice { names: List<Text>, is_optional: Bool }
+pub data Choice { names: List<Text>, is_optional: Bool, amounts: List<Amount> }
 
 pub type Statement =
   | plain(names: List<Text>)
   | ingredient(name: Text, contents: List<Text>)
-  | recipe(name: Text, course: Course?, choices: List<Choice>)  // A sauce has no course.
+  // A sauce has no course.
+  | recipe(name: Text, course: Course?, choices: List<Choice>, makes: Amount?)
   | household(name: Text)
   | diner(name: Text, allergies: List<Text>, dislikes: List<Text>)
 
@@ -60,9 +61,9 @@ fn parse_line(bytes: [u8]) -> Statement? {
       contents = if unicode.trim(body).is_empty() { List<Text>() } else { parse_foods(body) }
       :ingredient(food_name(words[1..]), contents)
     }
-    "sauce" => :recipe(food_name(words[1..]), none, parse_choices(body))
-    "main" => :recipe(food_name(words[1..]), :main, parse_choices(body))
-    "side" => :recipe(food_name(words[1..]), :side, parse_choices(body))
+    "sauce" => parse_recipe(food_name(words[1..]), none, body)
+    "main" => parse_recipe(food_name(words[1..]), :main, body)
+    "side" => parse_recipe(food_name(words[1..]), :side, body)
     "household" if unicode.trim(body).is_empty() => :household(guest_name(words[1..]))
     "household" => fail BadLine { message: "put each diner on a line below the household" }
     "diner" => parse_diner(guest_name(words[1..]), body)
@@ -107,12 +108,47 @@ fn parse_diner(name: Str, body: Str) -> Statement {
   :diner(name, allergies, dislikes)
 }
 
-fn parse_choices(body: Str) -> List<Choice> {
+fn parse_recipe(name: Str, course: Course?, body: Str) -> Statement {
+  (list, clause) = body.cut(';')
+  words = unicode.words(clause else "").list()
+  if words.is_empty() or not is_word(words[0], "makes") {
+    return :recipe(name, course, parse_choices(body, false), none)
+  }
+
+  choices = parse_choices(list, true)
+  some((makes, "")) = amounts.cut(words[1..].join(" "))
+    else fail BadLine { message: "end the line with one amount, as in '; makes 4 portions'" }
+  check_range(makes)
+  if course is not none and makes.unit != "portions" {
+    fail BadLine { message: "a main or a side makes portions" }
+  }
+
+  :recipe(name, course, choices, makes)
+}
+
+fn parse_measured(words: [Str]) -> (Text, Amount) {
+  (amount, rest) = amounts.cut(words.join(" "))
+    else fail BadLine { message: "'{food_name(words)}' needs an amount, as in '0.125 kg rice'" }
+  check_range(amount)
+  (food_name(unicode.words(rest).list()), amount)
+}
+
+fn check_range(amount: Amount) {
+  if amount.thousandths > 1_000_000_000 {
+    fail BadLine { message: "an amount can't be over 1,000,000 g, ml, each or portions" }
+  }
+
+  if amount.thousandths == 0 {
+    fail BadLine { message: "only 'have' allows an amount of zero" }
+  }
+}
+
+fn parse_choices(body: Str, has_amounts: Bool) -> List<Choice> {
   if unicode.trim(body).is_empty() {
     fail BadLine { message: "list the recipe's ingredients after a colon" }
   }
 
-  choices = body.split(',').map(text => parse_choice(text))
+  choices = body.split(',').map(text => parse_choice(text, has_amounts))
   if choices.all(choice => choice.is_optional) {
     fail BadLine { message: "a recipe needs an ingredient that can't be left out" }
   }
@@ -120,19 +156,26 @@ fn parse_choices(body: Str) -> List<Choice> {
   choices
 }
 
-fn parse_choice(text: Str) -> Choice {
+fn parse_choice(text: Str, has_amounts: Bool) -> Choice {
   words = unicode.words(text).list()
   size = words.size
   is_optional = size > 2 and is_word(words[size - 2], "or") and is_word(words[size - 1], "nothing")
-  var names = List<Text>(), start = 0
+  var names = List<Text>(), written = List<Amount>(), start = 0
   end = if is_optional { size - 2 } else { size }
   for at in 0..=end {
     if at < end and not is_word(words[at], "or") { continue }
-    names.push(food_name(words[start..at]))
+    if has_amounts {
+      (name, amount) = parse_measured(words[start..at])
+      names.push(name)
+      written.push(amount)
+    } else {
+      names.push(food_name(words[start..at]))
+    }
+
     start = at + 1
   }
 
-  Choice { names, is_optional }
+  Choice { names, is_optional, amounts: written }
 }
 
 fn parse_foods(list: Str) -> List<Text> {
