@@ -1,9 +1,9 @@
 // Helpers that the tests of several modules share.
 import ./kitchen { FoodId, Kitchen }
-import ./loading { Loader }
+import ./loading { Loaded, Loader }
 
 // Half of the files are cut in two, and have their recipes scanned in shares however few they are.
-pub fn load(file: [u8]) -> Kitchen {
+pub fn load_all(file: [u8]) -> Loaded {
   var loader = Loader()
   if file.size % 2 == 0 {
     loader.add(file)
@@ -14,6 +14,8 @@ pub fn load(file: [u8]) -> Kitchen {
 
   loader.finish()
 }
+
+pub fn load(file: [u8]) -> Kitchen { load_all(file).kitchen }
 
 pub fn kitchen_of(text: Str) -> Kitchen { load(text) }
 

@@ -1,7 +1,8 @@
-// Turns a kitchen file into a Kitchen, a piece of the file at a time.
+// Turns a kitchen file into a Kitchen and a Ledger, a piece of the file at a time.
 import ./batches { Line, Reading, Share }
 import ./grammar
 import ./kitchen { Diner, Food, FoodId, Kind, Kitchen, Option, Page, max_diners }
+import ./ledger { Ledger }
 import ./lines as text_lines
 import ./names
 import ./pantry { Pantry }
@@ -14,12 +15,16 @@ part proofs/loading
 
 pub type NoDiners {}
 
-// `guest_lines` has the households and diners, which wait until all the foods are known.
+pub data Loaded { kitchen: Kitchen, ledger: Ledger }
+
+// `guest_lines` has the households and diners, which wait until all the foods are known. So do the
+// amounts in `measured_lines`, since a food's id may change until then.
 // `unreadable` is the first other line that couldn't be read. What follows it is ignored.
 pub type Loader {
   pantry: Pantry,
   line_count: Int = 0,
-  guest_lines: List<GuestLine> = [],
+  guest_lines: List<KeptLine> = [],
+  measured_lines: List<KeptLine> = [],
   unreadable: Mistake? = none,
   shares: List<Share> = [],
 }
@@ -37,7 +42,7 @@ pub spec fn Loader.follows(self, before: Loader) -> Bool {
     and (before.unreadable is none or @unreadable is not none)
 }
 
-type GuestLine { number: Int, text: Text }
+type KeptLine { number: Int, text: Text }
 
 // `file_size` is a hint, and may be 0 if it isn't known.
 pub fn Loader.new(file_size: Size = 0) -> Loader {
@@ -189,15 +194,16 @@ fn Loader.parse_line(edit self, line: [u8], number: Int) {
   prove is_tidied(line, text)
   if text.bytes.starts_with_no_case_ascii("diner")
       or text.bytes.starts_with_no_case_ascii("household") {
-    @guest_lines.push(GuestLine { number, text })
+    @guest_lines.push(KeptLine { number, text })
   } else if syntax.parse(text) is some(statement) {
     @pantry.add(statement, number)
+    if statement.has_amounts() { @measured_lines.push(KeptLine { number, text }) }
   }
 }
 
-pub fn Loader.finish(take self) -> Kitchen {
+pub fn Loader.finish(take self) -> Loaded {
   claim every file: List<u8> {
-    if succeeds and @has_read(file) { is_kitchen_of(result, file) }
+    if succeeds and @has_read(file) { is_kitchen_of(result.kitchen, file) }
   }
 
   line =
@@ -214,14 +220,14 @@ pub fn Loader.finish(take self) -> Kitchen {
   }
 }
 
-// Mistakes are looked for in this order: lines that can't be read, foods, and diners.
-fn Loader.assemble(take self) -> Kitchen {
+// Mistakes are looked for in this order: lines that can't be read, foods, amounts and diners.
+fn Loader.assemble(take self) -> Loaded {
   claim every file: List<u8> {
-    if succeeds and @has_read(file) and @has_diets() { is_kitchen_of(result, file) }
+    if succeeds and @has_read(file) and @has_diets() { is_kitchen_of(result.kitchen, file) }
   }
 
   spec loader = self
-  Loader { pantry: collected, guest_lines, unreadable, .. } = take self
+  Loader { pantry: collected, guest_lines, measured_lines, unreadable, .. } = take self
   statements = guest_lines.map(line => syntax.parse(line.text) catch e {
     fail Mistake { line: line.number, message: e.message }
   })
@@ -229,6 +235,7 @@ fn Loader.assemble(take self) -> Kitchen {
   if unreadable is some(mistake) { fail mistake }
   var pantry = collected, guests = Guests {}
   pantry.settle()
+  ledger = ledger_of(measured_lines, pantry)
   for at, line in guest_lines {
     invariant every done in 0..at { is_seated(pantry, guests.diners, guest_lines[done].text) }
 
@@ -240,7 +247,17 @@ fn Loader.assemble(take self) -> Kitchen {
   spec settled = pantry
   loaded = Kitchen(pantry.into_foods(), inner, guests.households, guests.diners)
   proof if loader.has_diets() { kitchen_has_the_lines(loader, settled, loaded) }
-  loaded
+  Loaded { kitchen: loaded, ledger }
+}
+
+fn ledger_of(lines: [KeptLine], pantry: Pantry) -> Ledger {
+  var ledger = Ledger()
+  for line in lines {
+    statement = (syntax.parse(line.text) catch _ { none }) else panic("the line was read before")
+    ledger.add(statement, line.number, pantry)
+  }
+
+  ledger
 }
 
 type Guests {

@@ -114,7 +114,7 @@ fn load_by(route: Route, file: Str) -> Kitchen {
   cut = text.find_bytes("\nmain ") else -1
   loader.add(text[..cut + 1])
   loader.add(text[cut + 1..], worth_sharing: if route == :shares { 0 } else { text.size + 1 })
-  loader.finish()
+  loader.finish().kitchen
 }
 
 fn named(loaded: Kitchen, ids: [FoodId]) -> List<Text> { ids.map(id => copy loaded.foods.name(id)) }

@@ -5,8 +5,7 @@
 import cli
 import io
 import system
-import ./kitchen { Kitchen }
-import ./loading { Loader }
+import ./loading { Loaded, Loader }
 import ./planning
 import ./reading
 import ./report
@@ -31,14 +30,14 @@ const output_lost: u8 = 3
 // The file is read a piece at a time, and only what the loader makes of it is kept.
 const piece_size = 1 << 17
 
-fn read_kitchen(file: cli.File?) -> Kitchen {
+fn read_kitchen(file: cli.File?) -> Loaded {
   claim never uses files except [files.read]
 
   // The kitchen has all that the file says, if nothing changes the file meanwhile.
   claim if succeeds {
     any io.reader_or_stdin(_) returned opened {
       every contents: List<u8> {
-        if io.holds(opened.name, contents) { reading.is_kitchen_of(result, contents) }
+        if io.holds(opened.name, contents) { reading.is_kitchen_of(result.kitchen, contents) }
       }
     }
   }
@@ -83,7 +82,10 @@ fn report_error(exit_code: u8, message: Str) -> u8 {
 fn main() -> u8 {
   // All that's printed is the report of the one plan, for the kitchen that was read.
   claim planning.plan.calls.size <= 1
-  claim before planning.plan(planned, _) { last read_kitchen returned loaded and loaded == planned }
+  claim before planning.plan(planned, _) {
+    last read_kitchen returned loaded and loaded.kitchen == planned
+  }
+
   claim every planning.plan(planned, _) returned menus {
     result == 3
       or (io.printed() is some(text)
@@ -97,7 +99,7 @@ fn main() -> u8 {
   claim if result == 3 { io.with_stdout failed _ }
 
   options = cli.read<Options>("fewest-dishes") catch e { return cli.report(e) }
-  kitchen = read_kitchen(options.file) catch e {
+  Loaded { kitchen, .. } = read_kitchen(options.file) catch e {
     return match e {
       io.Error(error) => report_error(bad_input, "{error}")
       syntax.Mistake(mistake) => report_error(bad_input, "line {mistake.line}: {mistake.message}")

@@ -277,10 +277,12 @@ fn Pantry.find_or_add(edit self, name: Str, line: Int) -> FoodId {
   id
 }
 
+pub fn Pantry.find(self, name: Str) -> FoodId? { @index.find(@foods, name, names.hash(name)) }
+
 pub fn Pantry.find_declared(self, name: Str) -> FoodId? {
   claim if result is some(id) { 0 < id < @foods.all.size and @foods.key(id) == key(name) }
 
-  id = try @index.find(@foods, name, names.hash(name))
+  id = try @find(name)
   if @foods.all[id].kind == :undeclared and @stand_ins.has(id) { none } else { id }
 }
 

@@ -27,6 +27,8 @@ pub type Statement =
   | household(name: Str)
   | diner(name: Str, allergies: List<Str>, dislikes: List<Str>)
 
+pub fn Statement.has_amounts(self) -> Bool { self is :recipe(_, _, _, some(_)) }
+
 pub spec fn Choice.words(self) -> [Word] {
   grammar.slot_of(if @is_optional { @names + ["nothing"] } else { @names })
 }

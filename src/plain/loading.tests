@@ -1,6 +1,7 @@
 // Turns a kitchen file into a Kitchen, by looking up its names and putting its foods in order.
 import graph { Graph }
 import ./kitchen { Diner, Food, FoodId, Kind, Kitchen, Slot, max_diners }
+import ./ledger
 import ./syntax { Choice, Line, Mistake, key_of }
 
 pub type NoDiners {}
@@ -23,6 +24,7 @@ fn assemble(bytes: [u8]) -> Kitchen {
   for line in lines { pantry.declare_foods(line) }
   for line in lines { pantry.fill_slots(line) }
   pantry.sort()
+  ledger.check(lines)
 
   var guests = Guests {}
   for line in lines { guests.add(line, pantry) }
