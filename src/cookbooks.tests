@@ -58,13 +58,23 @@ fn random_slots(edit rng: Rng, names: [Text], count: Int) -> Text {
   slots.join(", ")
 }
 
-// Adds amounts to a tidy file's recipes. In a quarter of the files, it leaves some without.
+// Adds amounts, stock and packs to a tidy file. In a quarter of the files, some recipes get none.
 pub fn with_amounts(file: Str, seed: u64) -> Text {
   var rng = random.new(seed), text = ""
   has_gaps = rng.below(4) == 0
   for line in file.lines() {
     (head, body) = line.cut_text(": ")
     (keyword, name) = head.cut(' ')
+    if keyword == "plain" {
+      for food in (body else "").split_text(", ") {
+        if rng.below(3) == 0 {
+          text.add("have: {random_amount(edit rng, food)} {food.upper_ascii()}\n")
+        }
+
+        if rng.below(3) == 0 { text.add("packs: {random_amount(edit rng, food)} {food}\n") }
+      }
+    }
+
     if keyword is not "sauce" | "main" | "side" or (has_gaps and rng.below(4) == 0) {
       text.add("{line}\n")
       continue
@@ -175,6 +185,9 @@ const slips: List<Text> = [
   ".",
   "999999",
   "; makes 2 portions",
+  "\nhave: 0 each f0, 1 g Mystery\n",
+  "\npacks: 2 each f0\n",
+  "\npacks: 1 portion side no. 0\n",
   "\nside 1.5L x: f0\n",
 ]
 

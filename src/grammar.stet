@@ -149,11 +149,14 @@ pub spec fn gives_diet(line: [u8]) -> Bool {
 
 pub spec fn is_eats_anything(clause: [u8]) -> Bool { clause.equals_no_case_ascii("eats anything") }
 
-// True if the line has no keyword or restriction that the functions above would pass over.
+// True if the line has a known keyword, and no restriction that the functions above would pass
+// over.
 pub spec fn is_understood(line: [u8]) -> Bool {
   opaque
   is_skipped(line)
     or entries_in(line).size > 0
+    or keyword_in(line) == "have"
+    or keyword_in(line) == "packs"
     or (keyword_in(line) == "household" and body_in(line).trim().size == 0)
     or (keyword_in(line) == "diner"
       and every clause in body_in(line).parts(';') { is_clause(clause.trim()) })

@@ -1,5 +1,5 @@
 // The file's amounts, by food. They're kept out of the Kitchen, so the planner can't see them.
-import ./amounts { Amount, Measure }
+import ./amounts { Amount, Measure, Quantity }
 import ./kitchen { FoodId }
 import ./pantry { Pantry }
 import ./syntax { Measured, Mistake, Statement }
@@ -10,6 +10,8 @@ pub data Formula { makes: Amount, slots: List<List<Amount>> }
 // `formulas` has just the recipes with amounts.
 pub type Ledger {
   pub readonly formulas: Map<FoodId, Formula> = Map(),
+  pub readonly stock: Map<FoodId, Quantity> = Map(),
+  pub readonly packs: Map<FoodId, Quantity> = Map(),
   first_uses: Map<FoodId, Use> = Map(),
 }
 
@@ -30,8 +32,34 @@ pub fn Ledger.add(edit self, statement: Statement, line: Int, pantry: Pantry) {
       recipe = @enter(Measured { amount: makes, name }, line, pantry)
       @formulas[recipe] = Formula { makes, slots: choices.map(choice => choice.amounts) }
     }
+    :have(foods) => for food in foods {
+      id = @enter_supply(food, line, pantry)
+      if @stock.has(id) {
+        fail Mistake { line, message: "'{food.name}' already has its stock" }
+      }
+
+      @stock[id] = food.amount.quantity
+    }
+    :packs(foods) => for food in foods {
+      id = @enter_supply(food, line, pantry)
+      if @packs.has(id) {
+        fail Mistake { line, message: "'{food.name}' already has its pack size" }
+      }
+
+      @packs[id] = food.amount.quantity
+    }
     else => panic("the line has amounts")
   }
+}
+
+fn Ledger.enter_supply(edit self, food: Measured, line: Int, pantry: Pantry) -> FoodId {
+  id = pantry.find(food.name)
+    else fail Mistake { line, message: "'{food.name}' isn't declared or used. Check its spelling" }
+  if pantry.foods.all[id].kind.is_recipe() {
+    fail Mistake { line, message: "'{food.name}' is a recipe, so it can't be stocked or bought" }
+  }
+
+  @enter(food, line, pantry)
 }
 
 // Returns the food's id, or fails if it has been measured another way.

@@ -33,3 +33,35 @@ test "the first line to measure a food another way is the mistake" {
 test "a recipe without amounts has no measure of its own" {
   expect complaint("side mash: potato\nmain pie: 1 kg mash; makes 4 portions") == "accepted"
 }
+
+test "stock and packs may stand anywhere, for any food that's declared or used" {
+  loaded = load_all("""
+    Have: 0 g SALT, 1 l milk
+    plain: salt
+    packs: 6 each egg{one_diner}
+    have:2each egg
+    ingredient butter: milk
+    main omelet: egg
+    """)
+  salt = id_of(loaded.kitchen, "salt")
+  milk = id_of(loaded.kitchen, "milk")
+  egg = id_of(loaded.kitchen, "egg")
+  expect loaded.ledger.stock == Map.of_pairs([(salt, 0), (milk, 1_000_000), (egg, 2000)])
+  expect loaded.ledger.packs == Map.of_pairs([(egg, 6000)])
+}
+
+test "stock and packs are of known foods that aren't recipes, once each" {
+  foods = "sauce pesto: 1 g basil; makes 1 g\nside leaves: basil"
+  keyword = each("have", "packs")
+  for (lines, mistake) in [
+    ("{keyword}: 1 g basel\nhave: 1 g basel", "1: 'basel' isn't declared or used"),
+    ("{keyword}: 1 g pesto", "1: 'pesto' is a recipe"),
+    ("{keyword}: 1 portion leaves", "1: 'leaves' is a recipe"),
+    ("{keyword}: 1 g basil, 1 g Basil", "1: 'Basil' already has"),
+    ("{keyword}: 1 g basil\n{keyword}: 2 g basil", "2: 'basil' already has"),
+    ("{keyword}: 1 each basil", "2: 'basil' is measured by weight here, but as each on line 1"),
+    ("have: 0 g basil\npacks: 1 l basil", "2: 'basil' is measured by volume"),
+  ] {
+    expect complaint("{lines}\n{foods}").starts_with(mistake)
+  }
+}

@@ -296,7 +296,8 @@ fn Guests.add(edit self, statement: Statement, line: Int, pantry: Pantry) {
       allergies: restrictions(allergies, line, pantry),
       dislikes: restrictions(dislikes, line, pantry),
     })
-    :plain(_) | :ingredient(_, _) | :recipe(_, _, _, _) => panic("only the guests wait")
+    :plain(_) | :ingredient(_, _) | :recipe(_, _, _, _) | :have(_) | :packs(_) =>
+      panic("only the guests wait")
   }
 }
 

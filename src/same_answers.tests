@@ -56,7 +56,7 @@ test "a damaged file gets the plain version's complaint, or its plan" (seed: u64
   expect output(file) == plain.output(file)
 }
 
-test "amounts never change the plan" (seed: u64) {
+test "amounts, stock and packs never change the plan" (seed: u64) {
   set_time_limit(120s)
   file = if seed % 4 == 0 { cookbook(seed, most_recipes: 15) } else { Sample(seed).file() }
   expect output(with_amounts(file, seed)) == output(file)

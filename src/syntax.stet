@@ -24,10 +24,14 @@ pub type Statement =
   | ingredient(name: Str, contents: List<Str>)
   // A sauce has no course.
   | recipe(name: Str, course: Course?, choices: List<Choice>, makes: Amount?)
+  | have(foods: List<Measured>)
+  | packs(foods: List<Measured>)
   | household(name: Str)
   | diner(name: Str, allergies: List<Str>, dislikes: List<Str>)
 
-pub fn Statement.has_amounts(self) -> Bool { self is :recipe(_, _, _, some(_)) }
+pub fn Statement.has_amounts(self) -> Bool {
+  self is :recipe(_, _, _, some(_)) | :have(_) | :packs(_)
+}
 
 pub spec fn Choice.words(self) -> [Word] {
   grammar.slot_of(if @is_optional { @names + ["nothing"] } else { @names })
@@ -44,7 +48,7 @@ pub spec fn Statement.entries(self) -> [Entry] {
         words: choices.flat_map(choice => choice.words()),
       },
     ]
-    :household(_) | :diner(_, _, _) => []
+    :have(_) | :packs(_) | :household(_) | :diner(_, _, _) => []
   }
 }
 
@@ -118,6 +122,12 @@ pub fn parse(line: Str) -> Statement? {
     "sauce" => parse_recipe(food_name(name), none, body)
     "main" => parse_recipe(food_name(name), :main, body)
     "side" => parse_recipe(food_name(name), :side, body)
+    "have" if name.is_empty() =>
+      :have(body.split(',').map(food => parse_measured(food.trim(), allows_zero: true)))
+    "packs" if name.is_empty() => :packs(body.split(',').map(food => parse_measured(food.trim())))
+    "have" | "packs" => fail BadLine {
+      message: "list the foods after a colon, as in '{keyword}: 500 g pasta'",
+    }
     "household" if body.trim().is_empty() => :household(guest_name(name))
     "household" => fail BadLine { message: "put each diner on a line below the household" }
     "diner" => parse_diner(guest_name(name), body)
@@ -131,7 +141,9 @@ fn first_word(text: Str) -> (Str, Str) {
 }
 
 fn unknown_keyword() -> BadLine {
-  BadLine { message: "a line starts with plain, ingredient, sauce, main, side, household or diner" }
+  BadLine {
+    message: "a line starts with plain, ingredient, sauce, main, side, have, packs, household or diner",
+  }
 }
 
 fn parse_diner(name: Str, body: Str) -> Statement {
@@ -203,18 +215,18 @@ fn parse_makes(text: Str, course: Course?) -> Amount {
   makes
 }
 
-fn parse_measured(text: Str) -> Measured {
+fn parse_measured(text: Str, allows_zero: Bool = false) -> Measured {
   claim if succeeds { result.name == grammar.without_amount(text) }
 
   found = amounts.cut(text)
     else fail BadLine { message: "'{food_name(text)}' needs an amount, as in '0.125 kg rice'" }
-  Measured { amount: in_range(found.amount), name: food_name(found.rest) }
+  Measured { amount: in_range(found.amount, allows_zero), name: food_name(found.rest) }
 }
 
-fn in_range(written: Amount?) -> Amount {
+fn in_range(written: Amount?, allows_zero: Bool = false) -> Amount {
   amount = written
     else fail BadLine { message: "an amount can't be over 1,000,000 g, ml, each or portions" }
-  if amount.quantity == 0 {
+  if amount.quantity == 0 and not allows_zero {
     fail BadLine { message: "only 'have' allows an amount of zero" }
   }
 

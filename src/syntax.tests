@@ -97,6 +97,13 @@ test "a line that could be misread is refused" {
     ("main toast: 1 g bread; makes 4", "one amount"),
     ("main toast: 1 g bread; makes 1 portion , 1 g nuts", "one amount"),
     ("main toast: 1 g bread; makes 1 portion; makes 1 portion", "one amount"),
+    ("have 1 g salt", "after a colon"),
+    ("packs of salt: 1 g", "after a colon"),
+    ("have:", "a name is missing"),
+    ("have: salt", "needs an amount"),
+    ("have: 1 g salt or 1 g soy", "only for a recipe's substitutes"),
+    ("have: 1001 l milk", "over 1,000,000"),
+    ("packs: 0 g salt", "zero"),
     ("household Lind: Ada", "on a line below"),
     ("diner Ada, Ben", "can't have ','"),
     ("diner Ada allergic to milk, egg", "and a colon"),

@@ -24,7 +24,7 @@ fn assemble(bytes: [u8]) -> Kitchen {
   for line in lines { pantry.declare_foods(line) }
   for line in lines { pantry.fill_slots(line) }
   pantry.sort()
-  ledger.check(lines)
+  ledger.check(lines, pantry.foods)
 
   var guests = Guests {}
   for line in lines { guests.add(line, pantry) }
@@ -48,7 +48,7 @@ fn Pantry.declare_foods(edit self, line: Line) {
     :ingredient(name, _) => @declare(name, :bought, line.number)
     :recipe(name, some(course), _, _) => @declare(name, :dish(course), line.number)
     :recipe(name, none, _, _) => @declare(name, :sauce, line.number)
-    :household(_) | :diner(_, _, _) => {}
+    :supplies(_, _) | :household(_) | :diner(_, _, _) => {}
   }
 }
 
@@ -76,7 +76,7 @@ fn Pantry.fill_slots(edit self, line: Line) {
   (name, slots) = match line.statement {
     :ingredient(name, contents) => (name, contents.map(part => @content_slot(part, line.number)))
     :recipe(name, _, choices, _) => (name, choices.map(choice => @recipe_slot(choice, line.number)))
-    :plain(_) | :household(_) | :diner(_, _, _) => return
+    :plain(_) | :supplies(_, _) | :household(_) | :diner(_, _, _) => return
   }
 
   id = @find(name) else panic("every food is declared before any is filled")
@@ -155,7 +155,7 @@ fn Guests.add(edit self, line: Line, pantry: Pantry) {
       allergies: pantry.restrictions(allergies, line.number),
       dislikes: pantry.restrictions(dislikes, line.number),
     })
-    :plain(_) | :ingredient(_, _) | :recipe(_, _, _, _) => {}
+    :plain(_) | :ingredient(_, _) | :recipe(_, _, _, _) | :supplies(_, _) => {}
   }
 }
 

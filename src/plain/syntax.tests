@@ -18,6 +18,7 @@ pub type Statement =
   | ingredient(name: Text, contents: List<Text>)
   // A sauce has no course.
   | recipe(name: Text, course: Course?, choices: List<Choice>, makes: Amount?)
+  | supplies(what: Text, foods: List<(Text, Amount)>)
   | household(name: Text)
   | diner(name: Text, allergies: List<Text>, dislikes: List<Text>)
 
@@ -64,6 +65,11 @@ fn parse_line(bytes: [u8]) -> Statement? {
     "sauce" => parse_recipe(food_name(words[1..]), none, body)
     "main" => parse_recipe(food_name(words[1..]), :main, body)
     "side" => parse_recipe(food_name(words[1..]), :side, body)
+    "have" if words.size == 1 => :supplies("stock", parse_supplies(body, true))
+    "packs" if words.size == 1 => :supplies("pack size", parse_supplies(body, false))
+    "have" | "packs" => fail BadLine {
+      message: "list the foods after a colon, as in '{keyword}: 500 g pasta'",
+    }
     "household" if unicode.trim(body).is_empty() => :household(guest_name(words[1..]))
     "household" => fail BadLine { message: "put each diner on a line below the household" }
     "diner" => parse_diner(guest_name(words[1..]), body)
@@ -72,7 +78,9 @@ fn parse_line(bytes: [u8]) -> Statement? {
 }
 
 fn unknown_keyword() -> BadLine {
-  BadLine { message: "a line starts with plain, ingredient, sauce, main, side, household or diner" }
+  BadLine {
+    message: "a line starts with plain, ingredient, sauce, main, side, have, packs, household or diner",
+  }
 }
 
 // Returns the number of the first diner's line that says nothing after a colon.
@@ -126,10 +134,14 @@ fn parse_recipe(name: Str, course: Course?, body: Str) -> Statement {
   :recipe(name, course, choices, makes)
 }
 
-fn parse_measured(words: [Str]) -> (Text, Amount) {
+fn parse_supplies(body: Str, allows_zero: Bool) -> List<(Text, Amount)> {
+  body.split(',').map(text => parse_measured(unicode.words(text).list(), allows_zero))
+}
+
+fn parse_measured(words: [Str], allows_zero: Bool = false) -> (Text, Amount) {
   (amount, rest) = amounts.cut(words.join(" "))
     else fail BadLine { message: "'{food_name(words)}' needs an amount, as in '0.125 kg rice'" }
-  check_range(amount)
+  if amount.thousandths > 0 or not allows_zero { check_range(amount) }
   (food_name(unicode.words(rest).list()), amount)
 }
 
