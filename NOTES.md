@@ -40,5 +40,5 @@ None.
 - A recipe without amounts has no measure of its own, so another may take a side like that by weight.
 - A mistake in a food's measure, stock or pack size is reported after any other in the foods, and before one in the households or diners.
 - Only scaled amounts are rounded. Batch sizes, needs, stock and shortfalls are printed exactly.
-- If several amounts, batches or needs are over 1,000,000, only one food is named. A batch is named ahead of what goes into it.
+- If several amounts, batches or needs are over 1,000,000, only one food is named.
 - The same file and effort always give the same plan, on any number of cores.

@@ -13,6 +13,8 @@ const one = 1000
 
 pub type Quantity = Int where 0 <= it <= 1_000_000 * one
 
+pub const limit = "1,000,000 g, ml, each or portions"
+
 pub data Amount { quantity: Quantity, measure: Measure }
 
 type Number = Decimal(3)
@@ -20,6 +22,32 @@ type Number = Decimal(3)
 pub fn Amount.text(self) -> Text {
   unit = if @measure == :portions and @quantity == one { "portion" } else { @measure.unit }
   "{Number.units(@quantity).text().without_trailing_zeros()} {unit}"
+}
+
+pub fn portions(count: Int) -> Quantity { count * one }
+
+// Scales an amount from what its recipe makes to another size, and rounds it up. Returns none if
+// that's over the limit.
+pub fn scaled(written: Quantity, makes: Quantity, size: Quantity) -> Quantity? {
+  require makes > 0
+
+  // It's the least tenth, or from 10 on the least whole number, that's no less than the exact
+  // amount.
+  claim if result is some(rounded) {
+    rounded * makes >= written * size
+      and if rounded <= 10_000 {
+        rounded % 100 == 0 and (rounded - 100) * makes < written * size
+      } else {
+        rounded % 1000 == 0 and (rounded - 1000) * makes < written * size
+      }
+  }
+
+  claim (result is none) == (written * size > 1_000_000_000 * makes)
+
+  thousandths = (written * size).ceil_div(makes)
+  Quantity.of(
+    if thousandths < 10 * one { thousandths.round_up(one / 10) } else { thousandths.round_up(one) }
+  )
 }
 
 // A text that begins with an amount. `amount` is none if that's over the limit.

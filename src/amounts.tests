@@ -36,3 +36,17 @@ test "nothing else is an amount" {
 test "what's printed is read back as the same amount" (amount: Amount) {
   expect cut(amount.text()) == Cut { amount, rest: "" }
 }
+
+test "a scaled amount is rounded up, to a tenth if it's under 10" {
+  for (written, rounded) in [
+    (1, 100),
+    (300, 100),
+    (301, 200),
+    (29_700, 9900),
+    (29_701, 10_000),
+    (30_000, 10_000),
+    (30_001, 11_000),
+  ] {
+    expect scaled(written, makes: 3000, size: 1000) == rounded
+  }
+}

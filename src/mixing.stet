@@ -13,6 +13,14 @@ pub data Mix { recipe: FoodId, fillings: List<Filling> }
 
 pub data Mixes { batches: List<Mix>, dishes: List<Mix> }
 
+pub fn Mixes.food_in(self, filling: Filling) -> FoodId? {
+  match filling {
+    :left_out => none
+    :food(id) => id
+    :batch(at) => @batches[at].recipe
+  }
+}
+
 // True if the mix is just what the plan chose for one of the dish's parts, all the way down.
 pub spec fn is_made_as(kitchen: Kitchen, batches: [Mix], mix: Mix, dish: Dish) -> Bool {
   decreases batches.size

@@ -224,8 +224,7 @@ fn parse_measured(text: Str, allows_zero: Bool = false) -> Measured {
 }
 
 fn in_range(written: Amount?, allows_zero: Bool = false) -> Amount {
-  amount = written
-    else fail BadLine { message: "an amount can't be over 1,000,000 g, ml, each or portions" }
+  amount = written else fail BadLine { message: "an amount can't be over {amounts.limit}" }
   if amount.quantity == 0 and not allows_zero {
     fail BadLine { message: "only 'have' allows an amount of zero" }
   }
