@@ -19,6 +19,10 @@ type Use { measure: Measure, line: Int }
 
 pub fn Ledger.new() -> Ledger { Ledger {} }
 
+pub fn Ledger.measure_of(self, food: FoodId) -> Measure {
+  @first_uses.get(food)?.measure else panic("the food has an amount")
+}
+
 // Takes the lines in the file's order, once the pantry is settled.
 pub fn Ledger.add(edit self, statement: Statement, line: Int, pantry: Pantry) {
   match statement {

@@ -1,4 +1,4 @@
-// fewest-dishes [--effort N] [FILE]
+// fewest-dishes [--effort N] [--shop] [FILE]
 //
 // Reads a kitchen file, or standard input if there's none, and prints what to cook and how to label
 // it.
@@ -9,6 +9,7 @@ import ./loading { Loaded, Loader }
 import ./planning
 import ./reading
 import ./report
+import ./shopping
 import ./syntax
 import ./wording
 
@@ -16,6 +17,7 @@ import ./wording
 data Options {
   file: cli.File?,
   effort: Effort = 1,  // search up to N times as long before settling for the best plan so far
+  shop: Bool,          // also print what to weigh and what to buy
 }
 
 // The top of the range is weeks of searching.
@@ -80,18 +82,37 @@ fn report_error(exit_code: u8, message: Str) -> u8 {
 }
 
 fn main() -> u8 {
-  // All that's printed is the report of the one plan, for the kitchen that was read.
+  // Without `--shop`, all that's printed is the report of the one plan, for the kitchen that was
+  // read.
   claim planning.plan.calls.size <= 1
   claim before planning.plan(planned, _) {
     last read_kitchen returned loaded and loaded.kitchen == planned
   }
 
-  claim every planning.plan(planned, _) returned menus {
+  claim shopping.write called or every planning.plan(planned, _) returned menus {
     result == 3
       or (io.printed() is some(text)
         and wording.is_report(planned, menus, text)
         and result == if menus.any(menu => menu.unfed != 0) { 1 } else { 0 })
   }
+
+  // `--shop` weighs that same plan, and only adds to its report. If it can't, nothing is printed.
+  claim before shopping.write(planned, ledger, cooked) {
+    (last cli.read<Options> returned given and given.shop)
+      and (last read_kitchen returned loaded
+        and loaded.kitchen == planned
+        and identical(loaded.ledger, ledger))
+      and (last planning.plan returned menus and menus == cooked)
+  }
+
+  claim every shopping.write(planned, _, menus) returned more {
+    result == 3
+      or ((any text: Text {
+        wording.is_report(planned, menus, text) and io.printed() == text + more
+      }) and result == if menus.any(menu => menu.unfed != 0) { 1 } else { 0 })
+  }
+
+  claim if shopping.write failed _ { result == 2 and io.printed() == "" }
 
   // A file that's read is planned, one that's refused ends with 2, and only a failed write with 3.
   claim after read_kitchen returned _ { planning.plan returned _ }
@@ -99,7 +120,7 @@ fn main() -> u8 {
   claim if result == 3 { io.with_stdout failed _ }
 
   options = cli.read<Options>("fewest-dishes") catch e { return cli.report(e) }
-  Loaded { kitchen, .. } = read_kitchen(options.file) catch e {
+  Loaded { kitchen, ledger } = read_kitchen(options.file) catch e {
     return match e {
       io.Error(error) => report_error(bad_input, "{error}")
       syntax.Mistake(mistake) => report_error(bad_input, "line {mistake.line}: {mistake.message}")
@@ -108,7 +129,11 @@ fn main() -> u8 {
   }
 
   menus = planning.plan(kitchen, options.effort * planning.usual_work)
-  io.with_stdout(add => add(report.write(kitchen, menus))) catch e {
+  appendix = (if options.shop { shopping.write(kitchen, ledger, menus) } else { "" }) catch e {
+    return report_error(bad_input, e.message)
+  }
+
+  io.with_stdout(add => add(report.write(kitchen, menus) + appendix)) catch e {
     return report_error(output_lost, "the output is incomplete: {e.text()}")
   }
 

@@ -67,15 +67,18 @@ fn pots_for(kitchen: Kitchen, households: [Group], menus: [Menu]) -> List<Pot> {
       invariant servings_in(pots) == earlier + wording.servings_of(kitchen, menu, at)
         and every pot in pots { pot.is_packed(kitchen) }
 
-      title = "{menu.course.letter}{at + 1} {kitchen.foods.name(dish.recipe)}"
-      pots.push(Pot(kitchen, households, title, dish))
+      pots.push(Pot(kitchen, households, title_of(kitchen, menu, at), dish))
     }
   }
 
   pots
 }
 
-fn add_section(edit text: Text, heading: Str, paragraphs: [Text]) {
+pub fn title_of(kitchen: Kitchen, menu: Menu, at: Size) -> Text {
+  "{menu.course.letter}{at + 1} {kitchen.foods.name(menu.dishes[at].recipe)}"
+}
+
+pub fn add_section(edit text: Text, heading: Str, paragraphs: [Text]) {
   claim text == old text + wording.section(heading, paragraphs)
 
   if paragraphs.is_empty() { return }
