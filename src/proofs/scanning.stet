@@ -255,11 +255,33 @@ proof fn body_has_the_words(
   }
 }
 
+// So the scanner never takes a line with amounts.
+proof fn body_has_no_semicolon(
+  text: [u8],
+  from: Int,
+  line_end: Int,
+  ends: [u32],
+  spellings: Spellings,
+  found: [Option],
+  nth: Int,
+) {
+  require 0 <= nth < ends.size, is_body(text, from, line_end, ends, spellings, found)
+  decreases ends.size - nth
+  claim every at in start_of(text, from, ends, nth)..line_end { text.get(at) != ';' }
+
+  (first, end) = (start_of_name(text, from, ends, nth), Int(ends[nth]))
+  prove every at in first..end { text[first..end][at - first] != ';' }
+  if nth < ends.size - 1 {
+    body_has_no_semicolon(text, from, line_end, ends, spellings, found, nth + 1)
+  }
+}
+
 proof fn head_is_read(line: [u8], kind: Kind, start: Int, colon: Int) {
   require has_keyword(line, kind, start),
     start <= colon < line.size,
     is_name(line[start..colon]),
-    line[colon] == ':'
+    line[colon] == ':',
+    not line[colon + 1..].has(';')
   claim grammar.declares_just(line, Entry {
     kind,
     name: line[start..colon],
@@ -290,6 +312,7 @@ proof fn line_is_scanned(
   require is_body(text, colon + 1, line_end, ends, spellings, found)
   claim is_scanned(text[..line_end], spellings, kind, text[start..colon], found)
 
+  body_has_no_semicolon(text, colon + 1, line_end, ends, spellings, found, 0)
   head_is_read(text[..line_end], kind, start, colon)
   prove every foods: Foods {
     if spellings.are_of(foods) {
