@@ -3,6 +3,9 @@
 import graph { Graph }
 import ./dishes { Dish, Part }
 import ./kitchen { FoodId, Kitchen }
+import ./safety
+
+part proofs/mixing
 
 // What goes into one slot of a recipe. A batch is given by its position in `Mixes.batches`.
 pub type Filling = left_out | food(FoodId) | batch(Size)
@@ -57,6 +60,35 @@ pub spec fn are_in_order(batches: [Mix]) -> Bool {
   every at, batch in batches { batch.uses_only_first(at) }
 }
 
+// True if the food is measured into the mix, or into a batch that goes into it.
+pub spec fn goes_into(batches: [Mix], mix: Mix, food: FoodId) -> Bool {
+  decreases batches.size
+
+  any filling in mix.fillings {
+    filling == :food(food)
+      or (filling is :batch(at)
+        and at < batches.size
+        and goes_into(batches[..at], batches[at], food))
+  }
+}
+
+// So sharing a batch never brings a diner a food that they refuse.
+pub proof fn batches_are_safe(
+  kitchen: Kitchen,
+  batches: [Mix],
+  mix: Mix,
+  dish: Dish,
+  food: FoodId,
+) {
+  require safety.is_whole(kitchen, dish.recipe, dish.parts), safety.is_safe(kitchen, dish)
+  require is_made_as(kitchen, batches, mix, dish), goes_into(batches, mix, food)
+  claim food < kitchen.foods.all.size and every at, diner in kitchen.diners {
+    if has_bit(dish.diners, at) { not safety.refuses(diner, food, kitchen.foods.all[food]) }
+  }
+
+  batches_add_no_food(kitchen, batches, mix, dish, food)
+}
+
 pub fn mixes_for(kitchen: Kitchen, cooked: [Dish]) -> Mixes {
   claim result.dishes.size == cooked.size and every at, dish in cooked {
     result.dishes[at].recipe == dish.recipe
@@ -65,15 +97,39 @@ pub fn mixes_for(kitchen: Kitchen, cooked: [Dish]) -> Mixes {
 
   claim are_in_order(result.batches)
 
+  // Whatever is made the same way is made just once.
+  claim every at, batch in result.batches { not result.batches[..at].has(batch) }
+
   var batches = Set<Mix>(), mixes = List<Mix>()
-  for dish in cooked { mixes.push(mix_for(kitchen, dish, edit batches)) }
-  Mixes { batches: batches.into_list(), dishes: mixes }
+  for at, dish in cooked {
+    invariant mixes.size == at and are_in_order(batches.keys())
+    invariant every done, mix in mixes {
+      mix.recipe == cooked[done].recipe and is_made_as(kitchen, batches.keys(), mix, cooked[done])
+    }
+
+    spec before = batches.keys()
+    mixes.push(mix_for(kitchen, dish, edit batches))
+    prove every done in 0..at {
+      is_made_as(kitchen, batches.keys(), mixes[done], cooked[done])
+    } by {
+      more_batches_change_nothing(kitchen, before, batches.keys(), mixes[done], cooked[done])
+    }
+  }
+
+  Mixes { batches: batches.keys(), dishes: mixes }
 }
 
 // Adds any batches that the dish is the first to need.
 fn mix_for(kitchen: Kitchen, dish: Dish, edit batches: Set<Mix>) -> Mix {
+  proved require are_in_order(batches.keys())
+  claim (old batches).keys().is_prefix_of(batches.keys()) and are_in_order(batches.keys())
+  claim result.recipe == dish.recipe and is_made_as(kitchen, batches.keys(), result, dish)
+
   var batch_of = Map<FoodId, Size>()
   for at in innermost_first(dish) {
+    invariant (old batches).keys().is_prefix_of(batches.keys()) and are_in_order(batches.keys())
+    invariant are_batches_of(kitchen, batches.keys(), batch_of, dish)
+
     part = dish.parts[at]
     if not kitchen.foods.all[part.food].kind.is_recipe() { continue }
     mix = Mix {
@@ -81,12 +137,24 @@ fn mix_for(kitchen: Kitchen, dish: Dish, edit batches: Set<Mix>) -> Mix {
       fillings: part.picks.map(pick => filling_for(kitchen, batch_of, pick)),
     }
 
+    prove has_picks(kitchen, batches.keys(), mix, part)
+    prove is_made_as(kitchen, batches.keys(), mix, dish)
     if part.food == dish.recipe { return mix }
-    batches.add(mix)
-    batch_of[part.food] = batches.position(mix) else panic("it was just added")
+    spec before = batches.keys()
+    batch = find_or_add(edit batches, mix)
+    proof one_more_batch(kitchen, before, batches.keys(), batch, batch_of, dish)
+    batch_of[part.food] = batch
   }
 
   panic("a dish's recipe is one of its parts")
+}
+
+fn find_or_add(edit batches: Set<Mix>, mix: Mix) -> Size {
+  claim batches.keys().get(result) == mix
+  claim batches.keys() == (old batches).keys() or batches.keys() == (old batches).keys() + [mix]
+
+  batches.add(mix)
+  batches.position(mix) else panic("it was just added")
 }
 
 fn filling_for(kitchen: Kitchen, batch_of: Map<FoodId, Size>, pick: FoodId?) -> Filling {
