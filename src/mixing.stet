@@ -24,6 +24,12 @@ pub fn Mixes.food_in(self, filling: Filling) -> FoodId? {
   }
 }
 
+pub spec fn Mixes.are_for(self, kitchen: Kitchen, cooked: [Dish]) -> Bool {
+  @dishes.size == cooked.size and every at, dish in cooked {
+    @dishes[at].recipe == dish.recipe and is_made_as(kitchen, @batches, @dishes[at], dish)
+  }
+}
+
 // True if the mix is just what the plan chose for one of the dish's parts, all the way down.
 pub spec fn is_made_as(kitchen: Kitchen, batches: [Mix], mix: Mix, dish: Dish) -> Bool {
   decreases batches.size
@@ -90,11 +96,7 @@ pub proof fn batches_are_safe(
 }
 
 pub fn mixes_for(kitchen: Kitchen, cooked: [Dish]) -> Mixes {
-  claim result.dishes.size == cooked.size and every at, dish in cooked {
-    result.dishes[at].recipe == dish.recipe
-      and is_made_as(kitchen, result.batches, result.dishes[at], dish)
-  }
-
+  claim result.are_for(kitchen, cooked)
   claim are_in_order(result.batches)
 
   // Whatever is made the same way is made just once.

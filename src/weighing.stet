@@ -17,8 +17,10 @@ pub data Sheet { batches: List<Pot>, dishes: List<Pot>, needs: Map<FoodId, Quant
 
 pub data CannotWeigh { message: Text }
 
-pub spec fn Pot.takes(self, filling: Filling) -> Int {
-  @helpings.sum(helping => if helping.filling == filling { helping.quantity } else { 0 })
+pub spec fn Pot.takes(self, filling: Filling) -> Int { quantity_in(@helpings, filling) }
+
+pub spec fn quantity_in(helpings: [Helping], filling: Filling) -> Int {
+  helpings.sum(helping => if helping.filling == filling { helping.quantity } else { 0 })
 }
 
 pub spec fn taken_by(pots: [Pot], filling: Filling) -> Int { pots.sum(pot => pot.takes(filling)) }
@@ -29,29 +31,85 @@ pub spec fn Sheet.adds_up(self) -> Bool {
     and every food: FoodId { (@needs.get(food) else 0) == taken_by(pots, :food(food)) }
 }
 
+pub spec fn Pot.holds(self, mix: Mix) -> Bool {
+  @recipe == mix.recipe and @helpings.map(helping => helping.filling) == mix.fillings
+}
+
+pub spec fn hold_each(pots: [Pot], mixes: [Mix]) -> Bool {
+  pots.size == mixes.size and every at, pot in pots { pot.holds(mixes[at]) }
+}
+
 pub fn weigh(kitchen: Kitchen, ledger: Ledger, cooked: [Dish]) -> Sheet {
   claim if succeeds { result.adds_up() }
+
+  // The pots are those dishes and their batches, and a dish has a portion for each of its diners.
+  claim if succeeds {
+    any made: Mixes {
+      made.are_for(kitchen, cooked)
+        and hold_each(result.batches, made.batches)
+        and hold_each(result.dishes, made.dishes)
+    }
+  }
+
+  claim if succeeds {
+    result.dishes.size == cooked.size
+      and every at, pot in result.dishes { pot.size == 1000 * cooked[at].diners.count_ones() }
+  }
 
   mixes = mixing.mixes_for(kitchen, cooked)
   check_formulas(kitchen, ledger, mixes)
 
   var totals = Totals { batches: List.filled(mixes.batches.size, 0), foods: Map() }
-  var served = List<Pot>(), batches = List<Pot>()
+  var served = List<Pot>()
   for at, mix in mixes.dishes {
+    invariant totals.are_of(served) and hold_each(served, mixes.dishes[..at])
+    invariant every done, other in served { other.size == 1000 * cooked[done].diners.count_ones() }
+
     pot = scale(kitchen, ledger, mixes, mix, amounts.portions(cooked[at].diners.count_ones()))
     totals.add(kitchen, mixes, pot)
     served.push(pot)
   }
 
-  // A batch is only used by dishes and later batches, so its total is complete when it's reached.
-  for at, mix in reverse mixes.batches {
-    pot = scale(kitchen, ledger, mixes, mix, totals.batches[at])
-    totals.add(kitchen, mixes, pot)
-    batches.push(pot)
+  with_batches(kitchen, ledger, mixes, served, totals)
+}
+
+// A batch is only used by dishes and later batches, so they're weighed from the last to the first.
+fn with_batches(
+  kitchen: Kitchen,
+  ledger: Ledger,
+  mixes: Mixes,
+  take served: List<Pot>,
+  take totals: Totals,
+) -> Sheet {
+  proved require mixing.are_in_order(mixes.batches), totals.are_of(served)
+  claim if succeeds {
+    result.adds_up() and result.dishes == served and hold_each(result.batches, mixes.batches)
   }
 
-  batches.reverse()
-  Sheet { batches, dishes: served, needs: totals.foods }
+  var backward = List<Pot>()
+  spec var done = List<Pot>()
+  for at, mix in reverse mixes.batches {
+    invariant done == backward.reversed() and hold_each(done, mixes.batches[at..])
+    invariant totals.are_of(done + served)
+    invariant every nth, batch in done { batch.size == totals.of(:batch(at + nth)) }
+
+    pot = scale(kitchen, ledger, mixes, mix, totals.batches[at])
+    proof takes_no_later_batch(pot, mix, at)
+    totals.add(kitchen, mixes, pot)
+    spec done = [pot] + done
+    backward.push(pot)
+  }
+
+  backward.reverse()
+  prove backward == done
+  Sheet { batches: backward, dishes: served, needs: totals.foods }
+}
+
+proof fn takes_no_later_batch(pot: Pot, mix: Mix, count: Int) {
+  require pot.holds(mix), mix.uses_only_first(count)
+  claim every later: Size {
+    if later >= count { pot.takes(:batch(later)) == 0 }
+  }
 }
 
 fn check_formulas(kitchen: Kitchen, ledger: Ledger, mixes: Mixes) {
@@ -64,6 +122,8 @@ fn check_formulas(kitchen: Kitchen, ledger: Ledger, mixes: Mixes) {
 }
 
 fn scale(kitchen: Kitchen, ledger: Ledger, mixes: Mixes, mix: Mix, size: Quantity) -> Pot {
+  claim if succeeds { result.holds(mix) and result.size == size }
+
   formula = ledger.formulas.get(mix.recipe) else panic("every recipe that's cooked has amounts")
   slots = kitchen.foods.slots(mix.recipe)
   helpings = List.filled_by(mix.fillings.size, at => {
@@ -81,8 +141,33 @@ fn scale(kitchen: Kitchen, ledger: Ledger, mixes: Mixes, mix: Mix, size: Quantit
 // How much of each batch and each other food has been taken so far.
 type Totals { batches: List<Quantity>, foods: Map<FoodId, Quantity> }
 
+spec fn Totals.of(self, filling: Filling) -> Int {
+  match filling {
+    :left_out => 0
+    :food(id) => @foods.get(id) else 0
+    :batch(at) => @batches.get(at) else 0
+  }
+}
+
+spec fn Totals.are_of(self, pots: [Pot]) -> Bool {
+  every filling: Filling {
+    filling == :left_out or @of(filling) == taken_by(pots, filling)
+  }
+}
+
 fn Totals.add(edit self, kitchen: Kitchen, mixes: Mixes, pot: Pot) {
-  for helping in pot.helpings {
+  claim if succeeds {
+    every filling: Filling {
+      filling == :left_out or @of(filling) == (old self).of(filling) + pot.takes(filling)
+    }
+  }
+
+  for slot, helping in pot.helpings {
+    invariant every filling: Filling {
+      filling == :left_out
+        or @of(filling) == (old self).of(filling) + quantity_in(pot.helpings[..slot], filling)
+    }
+
     match helping.filling {
       :left_out => {}
       :food(id) => @foods[id] =
