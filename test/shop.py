@@ -57,6 +57,11 @@ for keyword, count, size in [("sauce", 40, 4), ("main", 5000, 10), ("side", 5000
 picky = [f"diner {n}: allergic to {', '.join(rng.sample(FOODS, 15))}" for n in range(64)]
 check("10,000 recipes", lines + picky)
 
+# Those diners keep the search busy. For a few of them, nearly all the time goes on the amounts.
+before = os.times()
+assert run(lines + picky[:8], "--shop").returncode == 0
+assert os.times().children_user - before.children_user < 1
+
 # Each sauce uses the last one twice. The mains differ only at the bottom, so they share no batch.
 chain = [f"sauce s{n + 1}: 1 g s{n}, 1 g s{n}; makes 2 g" for n in range(100_000)]
 stew = ["main stew: 2 g s100000; makes 1 portion", "side rice: 1 g f119; makes 1 portion"]
