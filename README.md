@@ -1,11 +1,11 @@
 # Fewest Dishes for Everyone
 
-A command for a chef who cooks for several households in one session. She lists her recipes, sauces, substitutions and up to 64 diners. It finds the fewest dishes that give everyone a main and a side, prints the portions and a label for each container, and explains anyone it can't feed.
+A command for a chef who cooks for several households in one session. She lists her recipes, sauces, substitutions and up to 64 diners. It finds the fewest dishes that give everyone a main and a side, prints the portions and a label for each container, and explains anyone it can't feed. With `--shop`, it also weighs out the plan and writes her shopping list.
 
     stet build
     tmp/main examples/friday.txt
 
-With no file, it reads standard input. It exits with 0 if everyone is fed, 1 if someone goes without a course, 2 for a mistake in the file or the command, and 3 if the output couldn't be written. A closed pipe ends it with 141, as it does other commands.
+With no file, it reads standard input. It exits with 0 if everyone is fed, 1 if someone goes without a course, 2 for a mistake in the file or the command, or a plan that `--shop` can't weigh, and 3 if the output couldn't be written. A closed pipe ends it with 141, as it does other commands.
 
 ## The kitchen file
 
@@ -28,6 +28,9 @@ With no file, it reads standard input. It exits with 0 if everyone is fed, 1 if 
 | `plain: A, B` | Foods and allergens that contain only themselves. |
 | `ingredient NAME: A, B` | Something bought, and all that it contains. |
 | `sauce`, `main` or `side NAME: A, B or C, D or nothing` | A recipe. Substitutes follow `or`, in order of preference, and `or nothing` lets it be left out. A recipe can use other recipes, to any depth. |
+| `sauce`, `main` or `side NAME: 60 g A, 1 each B or 5 ml C; makes 4 portions` | A recipe with amounts, for `--shop`. |
+| `have: 150 g A, 1 l B` | What's in stock. |
+| `packs: 500 g A, 6 each B` | The sizes that foods are sold in. |
 | `household NAME` | The household of the diners below it. |
 | `diner NAME: allergic to A, B; dislikes C` | A diner. One of the lists may be left out. |
 | `diner NAME: eats anything` | A diner with no restrictions. |
@@ -76,8 +79,50 @@ The file at the top gives:
       Changed: NO stock cube
       Contains: kale
 
+## Weighing and shopping
+To use `--shop`, give that file's recipes their amounts:
+
+    sauce pesto: 60 g basil, 40 g pine nuts or 50 g seeds, 30 g parmesan or nothing; makes 130 g
+    main pesto bowl: 0.4 kg pasta or 300 g rice, 120g pesto; makes 4 portions
+    side greens: 500 g kale, 1 each stock cube or nothing; makes 6 portions
+    have: 150 g pasta, 1 kg kale
+    packs: 500 g pasta
+
+These rules hold even without `--shop`:
+- An amount is a number with up to three decimals, an optional space, and g, kg, ml, l, each, portion or portions, in any case. It's at most 1,000,000 g, ml, each or portions, and only `have` allows zero.
+- A recipe has no amounts, or else `makes` and an amount for every food. A main or a side makes portions.
+- No food's name may begin with an amount, though `7 grain bread` is a name.
+- Each food is measured one way throughout, `makes` included: by weight, by volume, as each or in portions.
+- `have` and `packs` lines can stand anywhere. A food there has to be declared or used elsewhere, can't be a recipe, and has at most one stock and one pack size.
+
+The plan is the same as before, and unless nothing is cooked, `--shop` adds:
+
+    WEIGH
+
+    B1 pesto: 60 g
+      28 g basil, 24 g seeds INSTEAD OF pine nuts, NO parmesan
+
+    M1 pesto bowl: 2 portions
+      200 g pasta, 60 g B1 pesto
+
+    S1 greens: 2 portions
+      167 g kale, NO stock cube
+
+    BUY
+
+    basil: 28 g
+    kale: none (need 167 g, have 1000 g)
+    pasta: 1 x 500 g (need 200 g, have 150 g)
+    seeds: 24 g
+
+Any recipe inside another, even a side, is made as a batch. Uses that make it the same way at every depth share one batch, which comes after those inside it. Each amount is scaled and then rounded up, to a tenth if it's under 10 and otherwise to a whole number. A batch's size and a food's need are the sums of those printed amounts. BUY gives what the stock leaves short, in the fewest whole packs if there's a pack size.
+
+Substituting or omitting a food doesn't change what a recipe makes. So the pesto here counts as 60 g, though only 52 g goes into it.
+
+If the plan cooks a recipe without amounts, or needs an amount, a batch or a total over 1,000,000, `--shop` prints no plan and says why.
+
 ## Speed
-Ten thousand recipes for 64 diners usually take a few milliseconds, and under 10 MB. A large file is read and planned on all the cores, and gets the same plan on any number of them. On a much more tangled file, the search stops after a few seconds at most with the best plan so far, and says that fewer dishes may be enough. That plan is just as safe. `--effort 10` lets it search ten times as long.
+Ten thousand recipes for 64 diners usually take a few milliseconds, and under 10 MB. Giving them all amounts adds about 0.15 s. A large file is read and planned on all the cores, and gets the same plan on any number of them. On a much more tangled file, the search stops after a few seconds at most with the best plan so far, and says that fewer dishes may be enough. That plan is just as safe. `--effort 10` lets it search ten times as long.
 
 bench/batch.sh says how to time a change, and slow/limits.py checks the time and memory that tangled files take.
 
@@ -102,11 +147,20 @@ The proof starts from a line once its spaces are tidied, takes on trust which na
 - Whichever diners the search puts together, a dish is found for them.
 
 **From the plan to the page** (`main`, with src/wording.stet for the text)
-- Unless the output couldn't be written, it's the report of that plan. The exit code is then 1 if someone goes without a course, and 0 if not. It's 3 only if a write failed, and a file that's refused gives 2.
+- Unless the output couldn't be written, or `--shop` refuses the plan, it's the report of that plan, followed only by what `--shop` adds. The exit code is then 1 if someone goes without a course, and 0 if not. It's 3 only if a write failed, and a file that's refused gives 2. So does a plan that `--shop` refuses, and then none of it is printed.
 - Each dish's portions, in all and by household, count the diners who get it. Its instructions give what the plan chose for each slot of each recipe in it.
 - There's one label for each dish and each household that gets it, and no other. It counts and names just the members who get the dish, and says "NOT for" just those who refuse something in it. It gives each change, and everything in the dish but the recipes themselves.
 - If a diner's own dishes have anything in them that one of their allergies is made of, at any depth, the last paragraph of CHECK has a line for them, with just those allergies and just those foods. The dishes, portions and labels are those of the plan, whatever CHECK says.
 - Each diner who goes without a course is named. "No plan feeds as many" is printed only if both courses are known to have the fewest dishes.
+
+**From the plan to the amounts** (`weigh` in src/weighing.stet, with src/mixing.stet, `scaled` in src/amounts.stet and `purchase` in src/shopping.stet)
+- Each dish is weighed for as many portions as it has diners.
+- Each dish, and each batch that goes into it at any depth, has just what the plan chose for that dish. So a shared batch never brings a diner a food that they refuse. No two batches are made the same way.
+- Each batch's size, and each food's need, is the sum of what the dishes and batches take.
+- Scaling an amount rounds the exact result up as above, and refuses just those that are over 1,000,000.
+- For any need, stock and pack size, the stock and the purchase cover the need, with no spare pack.
+
+Those are about the numbers. Reading them, looking up the right ones and printing them are only tested.
 
 ## What's checked on every run
 The command stops with no plan if a check fails. The proofs rely on these:
@@ -118,6 +172,9 @@ The command stops with no plan if a check fails. The proofs rely on these:
 - That the kitchen has nothing that the file doesn't, and that each diner is in it once, in the household above their line.
 - That a food which no line declares reaches the kitchen marked as undeclared.
 - Refusing a file, with the right message. That includes a restriction on a food that's used but not declared, one of the usual words for a restriction in a name, and `eats anything` beside a restriction.
+- That amounts, stock and pack sizes are read as they're written, and that the right ones are scaled and bought from.
+- The text and order of WEIGH and BUY, the batches' numbers, and when `--shop` refuses a plan.
+- That a file gets the same plan with its amounts, stock and packs as without. The planner is never given them.
 - The reasons under CANNOT FEED, the other warnings under CHECK, and the order of the labels.
 - That CHECK's lists are sorted and name a food once, and that its last paragraph is left out when there's nobody to ask.
 - Which of several equally small plans is chosen, that a household gets the dish that suits most of it, that a substitute is only used where it's needed, and that a dish lists each of its parts once and nothing else.
