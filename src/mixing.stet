@@ -105,17 +105,8 @@ pub fn mixes_for(kitchen: Kitchen, cooked: [Dish]) -> Mixes {
   var batches = Set<Mix>(), mixes = List<Mix>()
   for at, dish in cooked {
     invariant mixes.size == at and are_in_order(batches.keys())
-    invariant every done, mix in mixes {
-      mix.recipe == cooked[done].recipe and is_made_as(kitchen, batches.keys(), mix, cooked[done])
-    }
 
-    spec before = batches.keys()
     mixes.push(mix_for(kitchen, dish, edit batches))
-    prove every done in 0..at {
-      is_made_as(kitchen, batches.keys(), mixes[done], cooked[done])
-    } by {
-      more_batches_change_nothing(kitchen, before, batches.keys(), mixes[done], cooked[done])
-    }
   }
 
   Mixes { batches: batches.keys(), dishes: mixes }

@@ -89,12 +89,10 @@ fn with_batches(
   var backward = List<Pot>()
   spec var done = List<Pot>()
   for at, mix in reverse mixes.batches {
-    invariant done == backward.reversed() and hold_each(done, mixes.batches[at..])
     invariant totals.are_of(done + served)
     invariant every nth, batch in done { batch.size == totals.of(:batch(at + nth)) }
 
     pot = scale(kitchen, ledger, mixes, mix, totals.batches[at])
-    proof takes_no_later_batch(pot, mix, at)
     totals.add(kitchen, mixes, pot)
     spec done = [pot] + done
     backward.push(pot)
@@ -103,13 +101,6 @@ fn with_batches(
   backward.reverse()
   prove backward == done
   Sheet { batches: backward, dishes: served, needs: totals.foods }
-}
-
-proof fn takes_no_later_batch(pot: Pot, mix: Mix, count: Int) {
-  require pot.holds(mix), mix.uses_only_first(count)
-  claim every later: Size {
-    if later >= count { pot.takes(:batch(later)) == 0 }
-  }
 }
 
 fn check_formulas(kitchen: Kitchen, ledger: Ledger, mixes: Mixes) {

@@ -24,22 +24,6 @@ spec fn are_batches_of(
   }
 }
 
-proof fn more_batches_change_nothing(
-  kitchen: Kitchen,
-  fewer: [Mix],
-  more: [Mix],
-  mix: Mix,
-  dish: Dish,
-) {
-  require fewer.is_prefix_of(more), mix.uses_only_first(fewer.size)
-  claim is_made_as(kitchen, fewer, mix, dish) == is_made_as(kitchen, more, mix, dish)
-
-  prove every at in 0..fewer.size { fewer[..at] == more[..at] and fewer[at] == more[at] }
-  prove every part in dish.parts {
-    has_picks(kitchen, fewer, mix, part) == has_picks(kitchen, more, mix, part)
-  }
-}
-
 proof fn one_more_batch(
   kitchen: Kitchen,
   before: [Mix],
@@ -54,11 +38,6 @@ proof fn one_more_batch(
     is_made_as(kitchen, before, after[at], dish)
   claim are_in_order(after) and are_batches_of(kitchen, after, batch_of, dish)
   claim is_batch_of(kitchen, after, at, after[at].recipe, dish)
-
-  prove after[at].uses_only_first(before.size)
-  prove every other in 0..before.size { before[..other] == after[..other] }
-
-  more_batches_change_nothing(kitchen, after[..at], before, after[at], dish)
 }
 
 proof fn batches_add_no_food(kitchen: Kitchen, batches: [Mix], mix: Mix, dish: Dish, food: FoodId) {

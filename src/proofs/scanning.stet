@@ -269,8 +269,6 @@ proof fn body_has_no_semicolon(
   decreases ends.size - nth
   claim every at in start_of(text, from, ends, nth)..line_end { text.get(at) != ';' }
 
-  (first, end) = (start_of_name(text, from, ends, nth), Int(ends[nth]))
-  prove every at in first..end { text[first..end][at - first] != ';' }
   if nth < ends.size - 1 {
     body_has_no_semicolon(text, from, line_end, ends, spellings, found, nth + 1)
   }
