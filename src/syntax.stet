@@ -126,7 +126,7 @@ pub fn parse(line: Str) -> Statement? {
       :have(body.split(',').map(food => parse_measured(food.trim(), allows_zero: true)))
     "packs" if name.is_empty() => :packs(body.split(',').map(food => parse_measured(food.trim())))
     "have" | "packs" => fail BadLine {
-      message: "list the foods after a colon, as in '{keyword}: 500 g pasta'",
+      message: "list foods after a colon, as in '{keyword}: 500 g pasta'",
     }
     "household" if body.trim().is_empty() => :household(guest_name(name))
     "household" => fail BadLine { message: "put each diner on a line below the household" }
@@ -342,7 +342,8 @@ fn food_name(name: Str) -> Str {
 
   if begins_with_amount(name) {
     fail BadLine {
-      message: "the name '{name}' can't begin with an amount. A recipe with amounts ends as in '; makes 4 portions'",
+      message: "the name '{name}' can't begin with an amount. "
+        + "A recipe with amounts ends as in '; makes 4 portions'",
     }
   }
 

@@ -68,7 +68,7 @@ fn parse_line(bytes: [u8]) -> Statement? {
     "have" if words.size == 1 => :supplies("stock", parse_supplies(body, true))
     "packs" if words.size == 1 => :supplies("pack size", parse_supplies(body, false))
     "have" | "packs" => fail BadLine {
-      message: "list the foods after a colon, as in '{keyword}: 500 g pasta'",
+      message: "list foods after a colon, as in '{keyword}: 500 g pasta'",
     }
     "household" if unicode.trim(body).is_empty() => :household(guest_name(words[1..]))
     "household" => fail BadLine { message: "put each diner on a line below the household" }
@@ -207,7 +207,8 @@ fn food_name(words: [Str]) -> Text {
 
   if amounts.cut(key_of(name)) is not none {
     fail BadLine {
-      message: "the name '{name}' can't begin with an amount. A recipe with amounts ends as in '; makes 4 portions'",
+      message: "the name '{name}' can't begin with an amount. "
+        + "A recipe with amounts ends as in '; makes 4 portions'",
     }
   }
 
