@@ -4,7 +4,7 @@
 None.
 
 ## Rules that must always hold
-1. Nobody is served a food that they exclude, even inside a sauce, a bought ingredient or a substitute.
+1. Nobody is served a food that they exclude, even inside a sauce, made or from stock, a bought ingredient or a substitute.
 2. Nobody with an allergy is served an ingredient whose contents aren't declared, however deep it's nested.
 3. Portions match the diners exactly: everyone who can be fed gets one main and one side, in their own household's container, and nothing spare is cooked.
 4. Nobody is left out silently, or when some allowed variation would suit them.
@@ -13,9 +13,10 @@ None.
 7. Nobody is taken to eat anything unless their line says so.
 8. If someone is served anything that one of their allergies is made of, CHECK names them and that food.
 9. A warning never changes the dishes, portions or labels.
-10. The amounts add up: each batch is just what its uses take, and stock and purchases cover each need, with no spare pack.
+10. The amounts add up: what comes from stock and what's made are just what a batch's uses take, and stock and purchases cover each need, with no spare pack.
 11. Dishes share a batch only if it's the same all the way down.
 12. Amounts, stock and packs never change the plan above WEIGH.
+13. The chef is never told to take more of a sauce than she has.
 
 ## Other rules that a user would notice
 - The least cooking is the fewest dishes. Each variation of a recipe is a dish of its own, since it needs its own pot. Sauces, minutes and prices aren't counted.
@@ -39,6 +40,9 @@ None.
 - `makes` comes last in its line, after the only semicolon. A sauce may make any measure, and portions needn't be whole.
 - A recipe without amounts has no measure of its own, so another may take a side like that by weight.
 - A mistake in a food's measure, stock or pack size is reported after any other in the foods, and before one in the households or diners.
-- Only scaled amounts are rounded. Batch sizes, needs, stock and shortfalls are printed exactly.
+- A sauce in stock is as its recipe is written, with every first choice, all the way down. So a batch with a substitute or an omission at any depth is made in full, however much is in stock.
+- A recipe without amounts is refused by `--shop` even if it's only inside a sauce that's all from stock.
+- The limit of 1,000,000 is on a batch's whole size, stock included, but only on the ingredients of the part that's made.
+- Only scaled amounts are rounded. Batch sizes and their two parts, needs, stock and shortfalls are printed exactly.
 - If several amounts, batches or needs are over 1,000,000, only one food is named.
 - The same file and effort always give the same plan, on any number of cores.
