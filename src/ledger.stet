@@ -37,7 +37,12 @@ pub fn Ledger.add(edit self, statement: Statement, line: Int, pantry: Pantry) {
       @formulas[recipe] = Formula { makes, slots: choices.map(choice => choice.amounts) }
     }
     :have(foods) => for food in foods {
-      id = @enter_supply(food, line, pantry)
+      id = find_supply(food, line, pantry)
+      if pantry.foods.all[id].kind is :dish(course) {
+        fail Mistake { line, message: "'{food.name}' is a {course.name}, so it can't be stocked" }
+      }
+
+      _ = @enter(food, line, pantry)
       if @stock.has(id) {
         fail Mistake { line, message: "'{food.name}' already has its stock" }
       }
@@ -45,7 +50,12 @@ pub fn Ledger.add(edit self, statement: Statement, line: Int, pantry: Pantry) {
       @stock[id] = food.amount.quantity
     }
     :packs(foods) => for food in foods {
-      id = @enter_supply(food, line, pantry)
+      id = find_supply(food, line, pantry)
+      if pantry.foods.all[id].kind.is_recipe() {
+        fail Mistake { line, message: "'{food.name}' is a recipe, so it can't have a pack size" }
+      }
+
+      _ = @enter(food, line, pantry)
       if @packs.has(id) {
         fail Mistake { line, message: "'{food.name}' already has its pack size" }
       }
@@ -56,14 +66,9 @@ pub fn Ledger.add(edit self, statement: Statement, line: Int, pantry: Pantry) {
   }
 }
 
-fn Ledger.enter_supply(edit self, food: Measured, line: Int, pantry: Pantry) -> FoodId {
-  id = pantry.find(food.name)
+fn find_supply(food: Measured, line: Int, pantry: Pantry) -> FoodId {
+  pantry.find(food.name)
     else fail Mistake { line, message: "'{food.name}' isn't declared or used. Check its spelling" }
-  if pantry.foods.all[id].kind.is_recipe() {
-    fail Mistake { line, message: "'{food.name}' is a recipe, so it can't be stocked or bought" }
-  }
-
-  @enter(food, line, pantry)
 }
 
 // Returns the food's id, or fails if it has been measured another way.

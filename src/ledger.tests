@@ -50,18 +50,31 @@ test "stock and packs may stand anywhere, for any food that's declared or used" 
   expect loaded.ledger.packs == Map.of_pairs([(egg, 6000)])
 }
 
-test "stock and packs are of known foods that aren't recipes, once each" {
+test "stock and packs are of known foods, once each" {
   foods = "sauce pesto: 1 g basil; makes 1 g\nside leaves: basil"
   keyword = each("have", "packs")
   for (lines, mistake) in [
     ("{keyword}: 1 g basel\nhave: 1 g basel", "1: 'basel' isn't declared or used"),
-    ("{keyword}: 1 g pesto", "1: 'pesto' is a recipe"),
-    ("{keyword}: 1 portion leaves", "1: 'leaves' is a recipe"),
     ("{keyword}: 1 g basil, 1 g Basil", "1: 'Basil' already has"),
     ("{keyword}: 1 g basil\n{keyword}: 2 g basil", "2: 'basil' already has"),
     ("{keyword}: 1 each basil", "2: 'basil' is measured by weight here, but as each on line 1"),
     ("have: 0 g basil\npacks: 1 l basil", "2: 'basil' is measured by volume"),
   ] {
     expect complaint("{lines}\n{foods}").starts_with(mistake)
+  }
+}
+
+test "a sauce is stocked by the usual rules, but no dish is, and no recipe has a pack size" {
+  foods = "sauce pesto: 1 g basil; makes 1 g\nsauce dip: basil\nside leaves: basil\nmain stew: dip"
+  for (lines, mistake) in [
+    ("have: 0 g pesto, 1 l dip", "accepted"),
+    ("have: 1 g pesto\nhave: 1 kg Pesto", "2: 'Pesto' already has its stock"),
+    ("have: 1 ml pesto", "2: 'pesto' is measured by weight here, but by volume on line 1"),
+    ("have: 1 portion leaves", "1: 'leaves' is a side, so it can't be stocked"),
+    ("have: 1 portion stew", "1: 'stew' is a main, so it can't be stocked"),
+    ("packs: 1 g pesto", "1: 'pesto' is a recipe, so it can't have a pack size"),
+    ("packs: 1 portion leaves", "1: 'leaves' is a recipe, so it can't have a pack size"),
+  ] {
+    expect complaint("{lines}\n{foods}") == mistake
   }
 }

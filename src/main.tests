@@ -577,3 +577,21 @@ test "a food that's measured two ways is refused" with scenarios {
   message = "line 4: 'pesto' is measured by weight here, but by volume on line 2"
   expect_refusal(each("", "--shop"), file, message)
 }
+
+test "a side can't be stocked, and a sauce can't have a pack size" with scenarios {
+  (supply, message) = each(
+    ("have: 2 portions greens", "line 6: 'greens' is a side, so it can't be stocked"),
+    ("packs: 190 g pesto", "line 6: 'pesto' is a recipe, so it can't have a pack size"),
+  )
+  file = """
+    plain: basil, rice, kale
+    sauce pesto: 130 g basil; makes 130 g
+    main pesto bowl: 400 g rice, 120 g pesto; makes 4 portions
+    side greens: 500 g kale; makes 4 portions
+    have: 25 g pesto
+    {supply}
+    household Okafor
+    diner Ben: eats anything
+    """
+  expect_refusal("", file, message)
+}

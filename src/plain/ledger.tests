@@ -24,11 +24,15 @@ pub fn check(lines: [Line], foods: [Food]) {
   var firsts = Map<Text, (Text, Int)>(), supplied = Set<Text>()
   for line in lines {
     for (name, amount) in measured_in(line.statement) {
-      if line.statement is :supplies(_, _) {
+      if line.statement is :supplies(what, _) {
         food = foods.first_where(other => key_of(other.name) == key_of(name))
           else fail mistake(line, name, "isn't declared or used. Check its spelling")
-        if food.is_recipe() {
-          fail mistake(line, name, "is a recipe, so it can't be stocked or bought")
+        if what == "pack size" and food.is_recipe() {
+          fail mistake(line, name, "is a recipe, so it can't have a pack size")
+        }
+
+        if food.kind is :dish(course) {
+          fail mistake(line, name, "is a {course.name}, so it can't be stocked")
         }
       }
 
