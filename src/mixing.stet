@@ -24,6 +24,20 @@ pub fn Mixes.food_in(self, filling: Filling) -> FoodId? {
   }
 }
 
+// Returns whether each batch is just as its recipe is written, with no substitute or omission at
+// any depth.
+pub fn Mixes.which_are_as_written(self, kitchen: Kitchen) -> List<Bool> {
+  var as_written = List<Bool>()
+  for mix in @batches {
+    usual = kitchen.foods.slots(mix.recipe).map(slot => slot.options[0])
+    is_unchanged = mix.fillings.map(filling => @food_in(filling)) == usual.map(food => some(food))
+      and mix.fillings.all(filling => if filling is :batch(at) { as_written[at] } else { true })
+    as_written.push(is_unchanged)
+  }
+
+  as_written
+}
+
 pub spec fn Mixes.are_for(self, kitchen: Kitchen, cooked: [Dish]) -> Bool {
   @dishes.size == cooked.size and every at, dish in cooked {
     @dishes[at].recipe == dish.recipe and is_made_as(kitchen, @batches, @dishes[at], dish)

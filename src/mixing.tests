@@ -47,3 +47,19 @@ test "dishes share a batch just when it's the same all the way down" {
     "grill: beans 4 2",
   ]
 }
+
+test "a batch is as written only if nothing in it is changed, at any depth" {
+  loaded = kitchen_of("""
+    plain: egg, tofu, oil, herbs
+    sauce mayo: oil, egg or {each("tofu", "nothing", "rub")}
+    sauce rub: herbs or oil, oil or nothing
+    side slaw: mayo
+    sauce dip: rub, slaw
+    main grill: dip
+    household Lind
+    diner Eva: allergic to egg
+    """)
+  mixes = mixes_for(loaded, planning.plan(loaded).flat_map(menu => menu.dishes))
+  expect mixes.batches.map(mix => loaded.foods.name(mix.recipe)) == ["rub", "mayo", "slaw", "dip"]
+  expect mixes.which_are_as_written(loaded) == [true, false, false, false]
+}
