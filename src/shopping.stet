@@ -13,48 +13,74 @@ pub fn write(kitchen: Kitchen, ledger: Ledger, menus: [Menu]) -> Text {
   titles = menus.flat_map(
     menu => List.filled_by(menu.dishes.size, at => report.title_of(kitchen, menu, at))
   )
+  names = batch_names(kitchen, sheet)
   var paragraphs = List<Text>()
   for at, pot in sheet.batches {
-    paragraphs.push(instructions(kitchen, ledger, sheet, batch_title(kitchen, sheet, at), pot))
+    name = names[at] else continue
+    paragraphs.push(instructions(kitchen, ledger, sheet, names, name, pot))
   }
 
   for at, pot in sheet.dishes {
-    paragraphs.push(instructions(kitchen, ledger, sheet, titles[at], pot))
+    paragraphs.push(instructions(kitchen, ledger, sheet, names, titles[at], pot))
   }
 
   var text = ""
   report.add_section(edit text, "WEIGH", paragraphs)
-  if not paragraphs.is_empty() {
+  if not sheet.needs.is_empty() {
     report.add_section(edit text, "BUY", [shopping_list(kitchen, ledger, sheet)])
   }
 
   text
 }
 
-fn batch_title(kitchen: Kitchen, sheet: Sheet, at: Size) -> Text {
-  "B{at + 1} {kitchen.foods.name(sheet.batches[at].recipe)}"
+// Numbers the batches without gaps. One that nothing uses gets no name.
+fn batch_names(kitchen: Kitchen, sheet: Sheet) -> List<Text?> {
+  var count = 0
+  sheet.batches.map(batch => {
+    if batch.size() == 0 { return none }
+    count += 1
+    some("B{count} {kitchen.foods.name(batch.recipe)}")
+  })
 }
 
-fn instructions(kitchen: Kitchen, ledger: Ledger, sheet: Sheet, title: Str, pot: Pot) -> Text {
+fn instructions(
+  kitchen: Kitchen,
+  ledger: Ledger,
+  sheet: Sheet,
+  names: [Text?],
+  title: Str,
+  pot: Pot,
+) -> Text {
+  heading = "{title}: {amount(ledger, pot.recipe, pot.size())}{stock_note(ledger, pot)}\n"
+  if pot.made == 0 { return heading }
+
   slots = kitchen.foods.slots(pot.recipe)
   helpings = List.filled_by(
     slots.size,
-    at => helping_text(kitchen, ledger, sheet, pot.helpings[at], slots[at].options[0]),
+    at => helping_text(kitchen, ledger, sheet, names, pot.helpings[at], slots[at].options[0]),
   )
-  "{title}: {amount(ledger, pot.recipe, pot.size)}\n  {helpings.join(", ")}\n"
+  "{heading}  {helpings.join(", ")}\n"
+}
+
+fn stock_note(ledger: Ledger, pot: Pot) -> Text {
+  if pot.from_stock == 0 { return "" }
+  if pot.made == 0 { return " (all from stock)" }
+  taken = amount(ledger, pot.recipe, pot.from_stock)
+  " ({taken} from stock, make {amount(ledger, pot.recipe, pot.made)})"
 }
 
 fn helping_text(
   kitchen: Kitchen,
   ledger: Ledger,
   sheet: Sheet,
+  names: [Text?],
   helping: Helping,
   usual: FoodId,
 ) -> Text {
   (food, name) = match helping.filling {
     :left_out => return "NO {kitchen.foods.name(usual)}"
     :food(id) => (id, copy kitchen.foods.name(id))
-    :batch(at) => (sheet.batches[at].recipe, batch_title(kitchen, sheet, at))
+    :batch(at) => (sheet.batches[at].recipe, copy (names[at] else panic("the batch is used")))
   }
 
   change = if food == usual { "" } else { " INSTEAD OF {kitchen.foods.name(usual)}" }

@@ -1,4 +1,4 @@
-// Scales each dish to its portions, and each batch to what its uses take.
+// Scales each dish to its portions, and each batch to what its uses take, less any that's in stock.
 import unicode
 import ./amounts { Quantity }
 import ./dishes { Dish }
@@ -9,10 +9,13 @@ import ./mixing { Filling, Mix, Mixes }
 // What's left out has a quantity of 0.
 pub data Helping { filling: Filling, quantity: Quantity }
 
-// A dish or a batch, with a helping for each slot of its recipe.
-pub data Pot { recipe: FoodId, size: Quantity, helpings: List<Helping> }
+// A dish or a batch. It has a helping for each slot of its recipe, for the part that's made.
+pub data Pot { recipe: FoodId, from_stock: Quantity = 0, made: Quantity, helpings: List<Helping> }
 
-// `needs` has each food in the pots that isn't a recipe.
+pub fn Pot.size(self) -> Int { @from_stock + @made }
+
+// A batch has a size of 0 if stock leaves no use for it. `needs` has each food that the pots take
+// some of, and that isn't a recipe.
 pub data Sheet { batches: List<Pot>, dishes: List<Pot>, needs: Map<FoodId, Quantity> }
 
 pub data CannotWeigh { message: Text }
@@ -27,7 +30,7 @@ pub spec fn taken_by(pots: [Pot], filling: Filling) -> Int { pots.sum(pot => pot
 
 pub spec fn Sheet.adds_up(self) -> Bool {
   pots = @batches + @dishes
-  (every at, batch in @batches { batch.size == taken_by(pots, :batch(at)) })
+  (every at, batch in @batches { batch.size() == taken_by(pots, :batch(at)) })
     and every food: FoodId { (@needs.get(food) else 0) == taken_by(pots, :food(food)) }
 }
 
@@ -52,8 +55,9 @@ pub fn weigh(kitchen: Kitchen, ledger: Ledger, cooked: [Dish]) -> Sheet {
   }
 
   claim if succeeds {
-    result.dishes.size == cooked.size
-      and every at, pot in result.dishes { pot.size == 1000 * cooked[at].diners.count_ones() }
+    result.dishes.size == cooked.size and every at, pot in result.dishes {
+      pot.from_stock == 0 and pot.made == 1000 * cooked[at].diners.count_ones()
+    }
   }
 
   mixes = mixing.mixes_for(kitchen, cooked)
@@ -63,7 +67,9 @@ pub fn weigh(kitchen: Kitchen, ledger: Ledger, cooked: [Dish]) -> Sheet {
   var served = List<Pot>()
   for at, mix in mixes.dishes {
     invariant totals.are_of(served) and hold_each(served, mixes.dishes[..at])
-    invariant every done, other in served { other.size == 1000 * cooked[done].diners.count_ones() }
+    invariant every done, other in served {
+      other.from_stock == 0 and other.made == 1000 * cooked[done].diners.count_ones()
+    }
 
     pot = scale(kitchen, ledger, mixes, mix, amounts.portions(cooked[at].diners.count_ones()))
     totals.add(kitchen, mixes, pot)
@@ -86,13 +92,17 @@ fn with_batches(
     result.adds_up() and result.dishes == served and hold_each(result.batches, mixes.batches)
   }
 
+  as_written = mixes.which_are_as_written(kitchen)
   var backward = List<Pot>()
   spec var done = List<Pot>()
   for at, mix in reverse mixes.batches {
     invariant totals.are_of(done + served)
-    invariant every nth, batch in done { batch.size == totals.of(:batch(at + nth)) }
+    invariant every nth, batch in done { batch.size() == totals.of(:batch(at + nth)) }
 
-    pot = scale(kitchen, ledger, mixes, mix, totals.batches[at])
+    // What's in stock was made as written, so it may have the very food that a change keeps out.
+    stock = if as_written[at] { ledger.stock.get(mix.recipe) else 0 } else { 0 }
+    from_stock = min(stock, totals.batches[at])
+    pot = Pot { ..scale(kitchen, ledger, mixes, mix, totals.batches[at] - from_stock), from_stock }
     totals.add(kitchen, mixes, pot)
     spec done = [pot] + done
     backward.push(pot)
@@ -112,8 +122,10 @@ fn check_formulas(kitchen: Kitchen, ledger: Ledger, mixes: Mixes) {
   fail CannotWeigh { message: "no amounts for {names.join(", ")}" }
 }
 
-fn scale(kitchen: Kitchen, ledger: Ledger, mixes: Mixes, mix: Mix, size: Quantity) -> Pot {
-  claim if succeeds { result.holds(mix) and result.size == size }
+fn scale(kitchen: Kitchen, ledger: Ledger, mixes: Mixes, mix: Mix, made: Quantity) -> Pot {
+  claim if succeeds {
+    result.holds(mix) and result.from_stock == 0 and result.made == made
+  }
 
   formula = ledger.formulas.get(mix.recipe) else panic("every recipe that's cooked has amounts")
   slots = kitchen.foods.slots(mix.recipe)
@@ -121,12 +133,12 @@ fn scale(kitchen: Kitchen, ledger: Ledger, mixes: Mixes, mix: Mix, size: Quantit
     filling = mix.fillings[at]
     food = mixes.food_in(filling) else return Helping { filling, quantity: 0 }
     option = slots[at].options.find(food) else panic("a slot is filled by one of its options")
-    quantity = amounts.scaled(formula.slots[at][option].quantity, formula.makes.quantity, size)
+    quantity = amounts.scaled(formula.slots[at][option].quantity, formula.makes.quantity, made)
       else fail too_much(kitchen, food)
     Helping { filling, quantity }
   })
 
-  Pot { recipe: mix.recipe, size, helpings }
+  Pot { recipe: mix.recipe, made, helpings }
 }
 
 // How much of each batch and each other food has been taken so far.
@@ -159,6 +171,7 @@ fn Totals.add(edit self, kitchen: Kitchen, mixes: Mixes, pot: Pot) {
         or @of(filling) == (old self).of(filling) + quantity_in(pot.helpings[..slot], filling)
     }
 
+    if helping.quantity == 0 { continue }
     match helping.filling {
       :left_out => {}
       :food(id) => @foods[id] =

@@ -9,7 +9,7 @@ fn totals(file: Str) -> Text {
   cooked = planning.plan(loaded.kitchen).flat_map(menu => menu.dishes)
   sheet = weigh(loaded.kitchen, loaded.ledger, cooked) catch e { return e.message }
   sizes =
-    sheet.batches.map(pot => (pot.recipe, pot.size)) + sheet.needs.map((id, need) => (id, need))
+    sheet.batches.map(pot => (pot.recipe, pot.size())) + sheet.needs.map((id, need) => (id, need))
   sizes.map(((id, size)) => "{loaded.kitchen.foods.name(id)} {size}").join(", ")
 }
 
@@ -47,4 +47,38 @@ test "an amount, a batch or a need may reach 1,000,000, and no more" {
 test "the largest scaling is refused, and doesn't overflow" {
   expect totals("sauce dip: 1000 kg salt; makes 0.001 g\nmain bowl: 1000 kg dip; makes 2 portions")
     .contains("too much salt")
+}
+
+test "a changed sauce takes no stock, though an unchanged one inside it does" {
+  file = """
+    plain: nuts, herbs
+    sauce oil: 1 g herbs; makes 1 g
+    sauce pesto: 1 g oil, 1 g nuts or {each("nothing", "1 g oil")}; makes 1 g
+    main bowl: 1 g pesto; makes 1 portion
+    have: 1 kg pesto, 1 kg oil
+    household Okafor
+    diner Cy: allergic to nuts
+    """
+  loaded = helpers.load_all(file)
+  cooked = planning.plan(loaded.kitchen).flat_map(menu => menu.dishes)
+  sheet = weigh(loaded.kitchen, loaded.ledger, cooked)
+  expect sheet.batches.map(pot => (pot.from_stock > 0, pot.made)) == [(true, 0), (false, 1000)]
+}
+
+test "a recipe inside a stocked sauce still needs its amounts" {
+  file = """
+    sauce mayo: egg
+    sauce aioli: 1 ml mayo; makes 1 ml
+    main grill: 1 ml aioli; makes 1 portion
+    have: 1 l aioli
+    """
+  expect totals(file) == "no amounts for mayo"
+}
+
+test "the limit is on all of a batch, but on the ingredients of just the part that's made" {
+  dip = "sauce dip: 1000 kg salt; makes 1 g\nhave: 999.999 kg dip\n"
+  expect totals("{dip}main bowl: 1000 kg dip; makes 2 portions")
+    == "dip 1000000000, salt 1000000000"
+  expect totals("{dip}main bowl: 1000 kg dip, 0.001 g dip; makes 2 portions")
+    .contains("too much dip")
 }
