@@ -58,6 +58,30 @@ fn random_slots(edit rng: Rng, names: [Text], count: Int) -> Text {
   slots.join(", ")
 }
 
+// Returns a file whose dishes are mostly nested sauces, some of which have to be changed.
+pub fn saucy(seed: u64) -> Text {
+  var rng = random.new(seed)
+  plain = List.filled_by(8, n => "f{n}")
+  var names = copy plain, text = "plain: {plain.join(", ")}\n"
+  for n in 0..8 {
+    keyword = if n < 5 { "sauce" } else if n == 5 { "side" } else { "main" }
+    slots = List.filled_by(1 + rng.below(3), at => {
+      other = if at > 0 and rng.below(3) == 0 { "nothing" } else { pick(edit rng, names) }
+      "{pick(edit rng, names.last_items(5))} or {other}"
+    })
+
+    text.add("{keyword} {keyword}{n}: {slots.join(", ")}\n")
+    names.push("{keyword}{n}")
+  }
+
+  text.add("household Lind\n")
+  for n in 0..=rng.below(4) {
+    text.add("diner Guest {n}: dislikes {pick(edit rng, names)}\n")
+  }
+
+  text
+}
+
 // Adds amounts, stock and packs to a tidy file. In a quarter of the files, some recipes get none.
 pub fn with_amounts(file: Str, seed: u64) -> Text {
   var rng = random.new(seed), text = ""
@@ -73,6 +97,10 @@ pub fn with_amounts(file: Str, seed: u64) -> Text {
 
         if rng.below(3) == 0 { text.add("packs: {random_amount(edit rng, food)} {food}\n") }
       }
+    }
+
+    if keyword == "sauce" and name is some(sauce) and rng.below(2) == 0 {
+      text.add("have: {random_amount(edit rng, sauce)} {sauce}\n")
     }
 
     if keyword is not "sauce" | "main" | "side" or (has_gaps and rng.below(4) == 0) {
@@ -186,7 +214,9 @@ const slips: List<Text> = [
   "999999",
   "; makes 2 portions",
   "\nhave: 0 each f0, 1 g Mystery\n",
+  "\nhave: 1 portion main no. 0\n",
   "\npacks: 2 each f0\n",
+  "\npacks: 1 g sauce no. 0\n",
   "\npacks: 1 portion side no. 0\n",
   "\nside 1.5L x: f0\n",
 ]

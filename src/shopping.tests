@@ -1,4 +1,4 @@
-import ./cookbooks { cookbook, untidied, with_amounts }
+import ./cookbooks { cookbook, saucy, untidied, with_amounts }
 import ./helpers
 import ./model { Sample }
 import ./plain/loading as plain_loading
@@ -27,6 +27,10 @@ fn expect_same_as_plain(file: Str) {
 
 test "a small kitchen is weighed as the plain version does it" (seed: u64) {
   expect_same_as_plain(with_amounts(Sample(seed).file(), seed))
+}
+
+test "nested sauces come from stock as in the plain version" (seed: u64) {
+  expect_same_as_plain(with_amounts(saucy(seed), seed))
 }
 
 test "an untidy cookbook is weighed as the plain version does it" (seed: u64) {

@@ -32,10 +32,10 @@ def check(name, lines):
     assert plan == run(re.sub(r"; makes .*|[\d.]+ g ", "", line) for line in recipes).stdout, name
 
     taken = collections.Counter()
-    for amount, food in re.findall(r"([\d.]+) g ((?:B\d+ )?\w+)", weigh):
+    for amount, food in re.findall(r"([\d.]+) g ((?:B\d+ )?\w+)", re.sub(r" \(.*", "", weigh)):
         taken[food] += decimal.Decimal(amount)
-    batches = re.findall(r"^(B.*): (.*) g$", weigh, re.M)
-    totals = {batch: decimal.Decimal(size) for batch, size in batches}
+    batches = re.findall(r"^(B.*): ([\d.]+) g(.*)$", weigh, re.M)
+    totals = {batch: decimal.Decimal(size) for batch, size, _ in batches}
     for line in buy.splitlines():
         pattern = r"(\w+): (?:none|(\d+) x 40 g) \(need (.*) g, have 7.5 g\)"
         food, packs, need = re.fullmatch(pattern, line).groups("0")
@@ -67,6 +67,15 @@ chain = [f"sauce s{n + 1}: 1 g s{n}, 1 g s{n}; makes 2 g" for n in range(100_000
 stew = ["main stew: 2 g s100000; makes 1 portion", "side rice: 1 g f119; makes 1 portion"]
 quarrel = ["sauce s0: 1 g f0 or 2 g f1; makes 1 g", "diner A: dislikes f0", "diner B: dislikes f1"]
 assert len(check("sauces 100,000 deep", chain + stew + quarrel)) == 2 * 100_001
+
+# Just the unchanged chain takes from stock. Half of the top sauce is made, and none of the next.
+stock = ["have: 1 g s100000"] + [f"have: 5 g s{n}" for n in range(100_000)]
+batches = check("100,000 sauces in stock", chain + stew + quarrel + stock)
+assert len(batches) == 2 + 100_001
+assert [batch for batch in batches if batch[2]] == [
+    ("B100002 s99999", "1", " (all from stock)"),
+    ("B100003 s100000", "2", " (1 g from stock, make 1 g)"),
+]
 
 # Nobody can share a main, but all 64 mains share the batches.
 slots = ", ".join(f"1 g f{a} or 2 g f{b}" for a in range(64) for b in range(a))

@@ -27,13 +27,24 @@ fn way(dish: Dish, food: FoodId) -> Text {
   "{food}({picks(dish, food).map(pick => pick.map(id => way(dish, id)) else "-").join(",")})"
 }
 
+// The `way` of a food that has its first choice in every slot, all the way down.
+fn Shop.usual_way(self, food: FoodId) -> Text {
+  "{food}({@kitchen.foods[food].slots.map(slot => @usual_way(slot.options[0])).join(",")})"
+}
+
 fn Shop.add_batches(edit self, dish: Dish, whole: FoodId) {
   for pick in picks(dish, whole) {
     food = pick else continue
     if not @kitchen.foods[food].is_recipe() or @batches.has(way(dish, food)) { continue }
     @add_batches(dish, food)
-    title = "B{@batches.size + 1} {@kitchen.foods[food].name}"
-    @batches[way(dish, food)] = Item { title, food, dish }
+    @batches[way(dish, food)] = Item { title: "", food, dish }
+  }
+}
+
+fn Shop.number_batches(edit self) {
+  for at, key in @batches.keys() {
+    edit batch = @batches.get(key) else panic("it's a batch")
+    batch.title = "B{at + 1} {@kitchen.foods[batch.food].name}"
   }
 }
 
@@ -43,12 +54,22 @@ fn Shop.written(self, recipe: FoodId) -> (List<syntax.Choice>, Amount)? {
   (choices, makes)
 }
 
-// Returns the item's paragraph, and adds its amounts to the totals, which are by `way`.
+// Returns the item's paragraph, and adds its amounts to the totals, which are by `way`. A batch
+// that nothing uses has no paragraph.
 fn Shop.weigh(self, item: Item, edit totals: Map<Text, (FoodId, Amount)>) -> Text {
   (choices, makes) = @written(item.food) else panic("it has amounts")
   size = item.portions.map(count => 1000 * count)
     else totals.get(way(item.dish, item.food))?.1.thousandths
-    else panic("it's used")
+    else return ""
+  is_usual = way(item.dish, item.food) == @usual_way(item.food)
+  stock = if is_usual { @supply("stock", @kitchen.foods[item.food].name) else 0 } else { 0 }
+  var heading = "{item.title}: {shown(size, makes.unit)}"
+  if stock >= size { return "{heading} (all from stock)\n" }
+  rest = size - stock
+  if stock > 0 {
+    heading.add(" ({shown(stock, makes.unit)} from stock, make {shown(rest, makes.unit)})")
+  }
+
   var entries = List<Text>()
   for at, pick in picks(item.dish, item.food) {
     options = @kitchen.foods[item.food].slots[at].options
@@ -59,7 +80,7 @@ fn Shop.weigh(self, item: Item, edit totals: Map<Text, (FoodId, Amount)>) -> Tex
     }
 
     amount = choices[at].amounts[options.find(food) else panic("it's an option")]
-    product = amount.thousandths * size
+    product = amount.thousandths * rest
     step = if product < 10_000 * makes.thousandths { 100 } else { 1000 }
     scaled = product.ceil_div(step * makes.thousandths) * step
     key = way(item.dish, food)
@@ -69,7 +90,7 @@ fn Shop.weigh(self, item: Item, edit totals: Map<Text, (FoodId, Amount)>) -> Tex
     entries.push("{shown(scaled, amount.unit)} {name}{change}")
   }
 
-  "{item.title}: {shown(size, makes.unit)}\n  {entries.join(", ")}\n"
+  "{heading}\n  {entries.join(", ")}\n"
 }
 
 fn Shop.supply(self, what: Str, name: Str) -> Int? {
@@ -121,13 +142,20 @@ pub fn write(kitchen: Kitchen, lines: [Line], menus: [Menu]) -> Text {
     fail Refusal.no_amounts(Set.of(bare).keys().sorted_by(name => unicode.name_key(name)))
   }
 
+  // Everything is weighed once to find which batches are used, and again with those numbered.
   var totals = Map<Text, (FoodId, Amount)>()
-  paragraphs = items.reversed().map(item => shop.weigh(item, edit totals)).reversed()
+  for item in reverse items { _ = shop.weigh(item, edit totals) }
+  shop.batches.retain((key, _) => totals.has(key))
+  shop.number_batches()
+  totals.clear()
+  used = shop.batches.values() + shop.dishes
+  paragraphs = used.reversed().map(item => shop.weigh(item, edit totals)).reversed()
   uses = totals.values().map(((id, total)) => (copy kitchen.foods[id], total))
   over = uses.filter(use => use.1.thousandths > 1_000_000_000)
   if not over.is_empty() { fail Refusal.too_much(over.map(use => use.0.name)) }
 
   needs = uses.filter(use => not use.0.is_recipe()).sorted_by(use => unicode.name_key(use.0.name))
   list = needs.map(((food, need)) => shop.buy(food.name, need))
-  "\nWEIGH\n\n{paragraphs.join("\n")}\nBUY\n\n{list.join("")}"
+  buy = if list.is_empty() { "" } else { "\nBUY\n\n{list.join("")}" }
+  "\nWEIGH\n\n{paragraphs.join("\n")}{buy}"
 }
