@@ -2,7 +2,7 @@
 // once for each way that it's made.
 import graph { Graph }
 import ./dishes { Dish, Part }
-import ./kitchen { FoodId, Kitchen }
+import ./kitchen { FoodId, Kitchen, nothing }
 import ./safety
 
 part proofs/mixing
@@ -27,15 +27,46 @@ pub fn Mixes.food_in(self, filling: Filling) -> FoodId? {
 // Returns whether each batch is just as its recipe is written, with no substitute or omission at
 // any depth.
 pub fn Mixes.which_are_as_written(self, kitchen: Kitchen) -> List<Bool> {
+  proved require are_in_order(@batches)
+  claim result.size == @batches.size
+    and every at, answer in result { answer == is_as_written(kitchen, @batches, at) }
+
   var as_written = List<Bool>()
-  for mix in @batches {
+  for done, mix in @batches {
+    invariant as_written.size == done
+      and every at, answer in as_written { answer == is_as_written(kitchen, @batches, at) }
+
     usual = kitchen.foods.slots(mix.recipe).map(slot => slot.options[0])
     is_unchanged = mix.fillings.map(filling => @food_in(filling)) == usual.map(food => some(food))
       and mix.fillings.all(filling => if filling is :batch(at) { as_written[at] } else { true })
+    prove usual == first_choices(kitchen, mix.recipe)
+    prove is_unchanged == is_as_written(kitchen, @batches, done)
     as_written.push(is_unchanged)
   }
 
   as_written
+}
+
+pub spec fn first_choices(kitchen: Kitchen, recipe: FoodId) -> [FoodId] {
+  kitchen.foods.choices(recipe)
+    .map(slot => slot.filter(food => food != nothing).first() else nothing)
+}
+
+// True if each of the batch's slots has its first choice, all the way down.
+pub spec fn is_as_written(kitchen: Kitchen, batches: [Mix], at: Int) -> Bool {
+  decreases at
+
+  mix = batches.get(at) else return false
+  usual = first_choices(kitchen, mix.recipe)
+  mix.fillings.size == usual.size and every slot, filling in mix.fillings {
+    match filling {
+      :left_out => false
+      :food(id) => id == usual[slot]
+      :batch(inner) => inner < at
+        and batches[inner].recipe == usual[slot]
+        and is_as_written(kitchen, batches, inner)
+    }
+  }
 }
 
 pub spec fn Mixes.are_for(self, kitchen: Kitchen, cooked: [Dish]) -> Bool {
@@ -109,32 +140,85 @@ pub proof fn batches_are_safe(
   batches_add_no_food(kitchen, batches, mix, dish, food)
 }
 
+// True if a jar of the recipe, made as written, has the food or is that food.
+pub spec fn is_in_jar(kitchen: Kitchen, recipe: FoodId, food: FoodId) -> Bool {
+  decreases recipe
+
+  food == recipe
+    or (kitchen.foods.is_recipe(recipe) and any inner in first_choices(kitchen, recipe) {
+      inner < recipe and is_in_jar(kitchen, inner, food)
+    })
+}
+
+// So a jar from stock, in place of a batch that's as written, brings nobody a food that they
+// refuse.
+pub proof fn stock_is_safe(kitchen: Kitchen, batches: [Mix], at: Size, dish: Dish, food: FoodId) {
+  require safety.is_whole(kitchen, dish.recipe, dish.parts), safety.is_safe(kitchen, dish)
+  require at < batches.size, is_made_as(kitchen, batches[..at], batches[at], dish)
+  require is_as_written(kitchen, batches, at), is_in_jar(kitchen, batches[at].recipe, food)
+  claim food < kitchen.foods.all.size and every nth, diner in kitchen.diners {
+    if has_bit(dish.diners, nth) { not safety.refuses(diner, food, kitchen.foods.all[food]) }
+  }
+
+  jars_add_no_food(kitchen, batches, at, dish, food)
+}
+
+// True if each recipe that goes into the mix is given as a batch.
+pub spec fn Mix.has_no_loose_recipe(self, kitchen: Kitchen) -> Bool {
+  every filling in @fillings {
+    if filling is :food(id) { not kitchen.foods.is_recipe(id) }
+  }
+}
+
+pub spec fn are_of_recipes(kitchen: Kitchen, batches: [Mix]) -> Bool {
+  every batch in batches {
+    kitchen.foods.is_recipe(batch.recipe) and batch.has_no_loose_recipe(kitchen)
+  }
+}
+
+pub spec fn has_one_as_written(kitchen: Kitchen, batches: [Mix]) -> Bool {
+  every a, first in batches {
+    every b, second in batches {
+      if first.recipe == second.recipe
+          and is_as_written(kitchen, batches, a)
+          and is_as_written(kitchen, batches, b) {
+        a == b
+      }
+    }
+  }
+}
+
 pub fn mixes_for(kitchen: Kitchen, cooked: [Dish]) -> Mixes {
   claim result.are_for(kitchen, cooked)
   claim are_in_order(result.batches)
 
   // Whatever is made the same way is made just once.
   claim every at, batch in result.batches { not result.batches[..at].has(batch) }
+  claim has_one_as_written(kitchen, result.batches)
 
   var batches = Set<Mix>(), mixes = List<Mix>()
   for at, dish in cooked {
     invariant mixes.size == at and are_in_order(batches.keys())
+    invariant are_of_recipes(kitchen, batches.keys())
 
     mixes.push(mix_for(kitchen, dish, edit batches))
   }
 
+  proof written_one_way(kitchen, batches.keys(), batches.size)
   Mixes { batches: batches.keys(), dishes: mixes }
 }
 
 // Adds any batches that the dish is the first to need.
 fn mix_for(kitchen: Kitchen, dish: Dish, edit batches: Set<Mix>) -> Mix {
-  proved require are_in_order(batches.keys())
+  proved require are_in_order(batches.keys()), are_of_recipes(kitchen, batches.keys())
+  claim are_of_recipes(kitchen, batches.keys())
   claim (old batches).keys().is_prefix_of(batches.keys()) and are_in_order(batches.keys())
   claim result.recipe == dish.recipe and is_made_as(kitchen, batches.keys(), result, dish)
 
   var batch_of = Map<FoodId, Size>()
   for at in innermost_first(dish) {
     invariant (old batches).keys().is_prefix_of(batches.keys()) and are_in_order(batches.keys())
+    invariant are_of_recipes(kitchen, batches.keys())
     invariant are_batches_of(kitchen, batches.keys(), batch_of, dish)
 
     part = dish.parts[at]

@@ -6,6 +6,8 @@ import ./kitchen { FoodId, Kitchen }
 import ./ledger { Ledger }
 import ./mixing { Filling, Mix, Mixes }
 
+part proofs/weighing
+
 // What's left out has a quantity of 0.
 pub data Helping { filling: Filling, quantity: Quantity }
 
@@ -42,8 +44,31 @@ pub spec fn hold_each(pots: [Pot], mixes: [Mix]) -> Bool {
   pots.size == mixes.size and every at, pot in pots { pot.holds(mixes[at]) }
 }
 
+// True if each batch that's as written takes all the stock that it can use, and no other takes any.
+pub spec fn use_stock_first(kitchen: Kitchen, ledger: Ledger, pots: [Pot], mixes: [Mix]) -> Bool {
+  every at, pot in pots {
+    pot.from_stock
+      == if mixing.is_as_written(kitchen, mixes, at) {
+        min(pot.size(), ledger.stock.get(pot.recipe) else 0)
+      } else {
+        0
+      }
+  }
+}
+
+pub spec fn stock_taken(pots: [Pot], sauce: FoodId) -> Int {
+  pots.sum(pot => if pot.recipe == sauce { pot.from_stock } else { 0 })
+}
+
 pub fn weigh(kitchen: Kitchen, ledger: Ledger, cooked: [Dish]) -> Sheet {
   claim if succeeds { result.adds_up() }
+
+  // However many batches a sauce has, they take no more of it than the chef has.
+  claim if succeeds {
+    every sauce: FoodId {
+      stock_taken(result.batches, sauce) <= (ledger.stock.get(sauce) else 0)
+    }
+  }
 
   // The pots are those dishes and their batches, and a dish has a portion for each of its diners.
   claim if succeeds {
@@ -51,6 +76,7 @@ pub fn weigh(kitchen: Kitchen, ledger: Ledger, cooked: [Dish]) -> Sheet {
       made.are_for(kitchen, cooked)
         and hold_each(result.batches, made.batches)
         and hold_each(result.dishes, made.dishes)
+        and use_stock_first(kitchen, ledger, result.batches, made.batches)
     }
   }
 
@@ -76,7 +102,14 @@ pub fn weigh(kitchen: Kitchen, ledger: Ledger, cooked: [Dish]) -> Sheet {
     served.push(pot)
   }
 
-  with_batches(kitchen, ledger, mixes, served, totals)
+  sheet = with_batches(kitchen, ledger, mixes, served, totals)
+  prove every sauce: FoodId {
+    stock_taken(sheet.batches, sauce) <= (ledger.stock.get(sauce) else 0)
+  } by {
+    stock_is_taken_once(kitchen, ledger, sheet.batches, mixes.batches, sauce, sheet.batches.size)
+  }
+
+  sheet
 }
 
 // A batch is only used by dishes and later batches, so they're weighed from the last to the first.
@@ -92,12 +125,24 @@ fn with_batches(
     result.adds_up() and result.dishes == served and hold_each(result.batches, mixes.batches)
   }
 
+  claim if succeeds {
+    use_stock_first(kitchen, ledger, result.batches, mixes.batches)
+  }
+
   as_written = mixes.which_are_as_written(kitchen)
   var backward = List<Pot>()
   spec var done = List<Pot>()
   for at, mix in reverse mixes.batches {
     invariant totals.are_of(done + served)
     invariant every nth, batch in done { batch.size() == totals.of(:batch(at + nth)) }
+    invariant every nth, batch in done {
+      batch.from_stock
+        == if as_written[at + nth] {
+          min(batch.size(), ledger.stock.get(batch.recipe) else 0)
+        } else {
+          0
+        }
+    }
 
     // What's in stock was made as written, so it may have the very food that a change keeps out.
     stock = if as_written[at] { ledger.stock.get(mix.recipe) else 0 } else { 0 }

@@ -55,3 +55,50 @@ proof fn batches_add_no_food(kitchen: Kitchen, batches: [Mix], mix: Mix, dish: D
     batches_add_no_food(kitchen, batches[..at], batch, dish, food)
   }
 }
+
+proof fn jars_add_no_food(kitchen: Kitchen, batches: [Mix], at: Size, dish: Dish, food: FoodId) {
+  require safety.is_whole(kitchen, dish.recipe, dish.parts), at < batches.size
+  decreases at
+  claim if is_made_as(kitchen, batches[..at], batches[at], dish)
+      and is_as_written(kitchen, batches, at)
+      and is_in_jar(kitchen, batches[at].recipe, food) {
+    safety.has_part(dish.parts, food)
+  }
+
+  prove every inner in 0..at {
+    if is_made_as(kitchen, batches[..inner], batches[inner], dish)
+        and is_as_written(kitchen, batches, inner)
+        and is_in_jar(kitchen, batches[inner].recipe, food) {
+      safety.has_part(dish.parts, food)
+    }
+  } by {
+    jars_add_no_food(kitchen, batches, inner, dish, food)
+  }
+}
+
+// Two batches of a recipe that are both as written have the same fillings, so they're one batch.
+proof fn written_one_way(kitchen: Kitchen, batches: [Mix], count: Size) {
+  require count <= batches.size, are_of_recipes(kitchen, batches)
+  require every at, batch in batches { not batches[..at].has(batch) }
+  decreases count
+  claim every a in 0..count {
+    every b in 0..count {
+      if batches[a].recipe == batches[b].recipe
+          and is_as_written(kitchen, batches, a)
+          and is_as_written(kitchen, batches, b) {
+        a == b
+      }
+    }
+  }
+
+  if count == 0 { return }
+  last = count - 1
+  written_one_way(kitchen, batches, last)
+  prove every a in 0..last {
+    if batches[a].recipe == batches[last].recipe
+        and is_as_written(kitchen, batches, a)
+        and is_as_written(kitchen, batches, last) {
+      batches[a].fillings == batches[last].fillings
+    }
+  }
+}
