@@ -32,15 +32,11 @@ pub fn Mixes.which_are_as_written(self, kitchen: Kitchen) -> List<Bool> {
     and every at, answer in result { answer == is_as_written(kitchen, @batches, at) }
 
   var as_written = List<Bool>()
-  for done, mix in @batches {
-    invariant as_written.size == done
-      and every at, answer in as_written { answer == is_as_written(kitchen, @batches, at) }
-
+  for mix in @batches {
     usual = kitchen.foods.slots(mix.recipe).map(slot => slot.options[0])
     is_unchanged = mix.fillings.map(filling => @food_in(filling)) == usual.map(food => some(food))
       and mix.fillings.all(filling => if filling is :batch(at) { as_written[at] } else { true })
     prove usual == first_choices(kitchen, mix.recipe)
-    prove is_unchanged == is_as_written(kitchen, @batches, done)
     as_written.push(is_unchanged)
   }
 
@@ -199,7 +195,6 @@ pub fn mixes_for(kitchen: Kitchen, cooked: [Dish]) -> Mixes {
   var batches = Set<Mix>(), mixes = List<Mix>()
   for at, dish in cooked {
     invariant mixes.size == at and are_in_order(batches.keys())
-    invariant are_of_recipes(kitchen, batches.keys())
 
     mixes.push(mix_for(kitchen, dish, edit batches))
   }

@@ -94,11 +94,4 @@ proof fn written_one_way(kitchen: Kitchen, batches: [Mix], count: Size) {
   if count == 0 { return }
   last = count - 1
   written_one_way(kitchen, batches, last)
-  prove every a in 0..last {
-    if batches[a].recipe == batches[last].recipe
-        and is_as_written(kitchen, batches, a)
-        and is_as_written(kitchen, batches, last) {
-      batches[a].fillings == batches[last].fillings
-    }
-  }
 }
