@@ -29,7 +29,7 @@ With no file, it reads standard input. It exits with 0 if everyone is fed, 1 if 
 | `ingredient NAME: A, B` | Something bought, and all that it contains. |
 | `sauce`, `main` or `side NAME: A, B or C, D or nothing` | A recipe. Substitutes follow `or`, in order of preference, and `or nothing` lets it be left out. A recipe can use other recipes, to any depth. |
 | `sauce`, `main` or `side NAME: 60 g A, 1 each B or 5 ml C; makes 4 portions` | A recipe with amounts, for `--shop`. |
-| `have: 150 g A, 1 l B` | What's in stock. |
+| `have: 150 g A, 1 l B` | What's in stock, including sauces that were made ahead. |
 | `packs: 500 g A, 6 each B` | The sizes that foods are sold in. |
 | `household NAME` | The household of the diners below it. |
 | `diner NAME: allergic to A, B; dislikes C` | A diner. One of the lists may be left out. |
@@ -93,7 +93,7 @@ These rules hold even without `--shop`:
 - A recipe has no amounts, or else `makes` and an amount for every food. A main or a side makes portions.
 - No food's name may begin with an amount, though `7 grain bread` is a name.
 - Each food is measured one way throughout, `makes` included: by weight, by volume, as each or in portions.
-- `have` and `packs` lines can stand anywhere. A food there has to be declared or used elsewhere, can't be a recipe, and has at most one stock and one pack size.
+- `have` and `packs` lines can stand anywhere. A food there has to be declared or used elsewhere, and has at most one stock and one pack size. A main or a side can't be stocked, and no recipe has a pack size.
 
 The plan is the same as before, and unless nothing is cooked, `--shop` adds:
 
@@ -119,7 +119,16 @@ Any recipe inside another, even a side, is made as a batch. Uses that make it th
 
 Substituting or omitting a food doesn't change what a recipe makes. So the pesto here counts as 60 g, though only 52 g goes into it.
 
-If the plan cooks a recipe without amounts, or needs an amount, a batch or a total over 1,000,000, `--shop` prints no plan and says why.
+A sauce on a `have` line is taken from stock first, and only the rest is made. With `have: 25 g pesto`, and diners who need no change to it, the batch is:
+
+    B1 pesto: 60 g (25 g from stock, make 35 g)
+      17 g basil, 11 g pine nuts, 8.1 g parmesan
+
+If the stock is enough, there's only the heading, which ends with `(all from stock)`. The batches inside it and BUY shrink to match. A batch that nothing uses any longer is left out, and so is BUY if it has no food to list.
+
+Stock is taken to be made just as its recipe is written, with every first choice. So a batch with a substitute or an omission, even in a sauce inside it, takes nothing from stock: Ada's pesto is made in full, since the one in the fridge has pine nuts and parmesan.
+
+If the plan uses a recipe without amounts, however much is in stock, or needs an amount, a batch or a total over 1,000,000, `--shop` prints no plan and says why.
 
 ## Speed
 Ten thousand recipes for 64 diners usually take a few milliseconds, and under 10 MB. Giving them all amounts adds about 0.15 s. A large file is read and planned on all the cores, and gets the same plan on any number of them. On a much more tangled file, the search stops after a few seconds at most with the best plan so far, and says that fewer dishes may be enough. That plan is just as safe. `--effort 10` lets it search ten times as long.
@@ -156,7 +165,9 @@ The proof starts from a line once its spaces are tidied, takes on trust which na
 **From the plan to the amounts** (`weigh` in src/weighing.stet, with src/mixing.stet, `scaled` in src/amounts.stet and `purchase` in src/shopping.stet)
 - Each dish is weighed for as many portions as it has diners.
 - Each dish, and each batch that goes into it at any depth, has just what the plan chose for that dish. So a shared batch never brings a diner a food that they refuse. No two batches are made the same way.
-- Each batch's size, and each food's need, is the sum of what the dishes and batches take.
+- What a batch takes from stock and what's made of it add up to what the dishes and batches take. Each food's need is the sum of what they take too.
+- A batch that's as written all the way down takes as much of its stock as it can use, and no other batch or dish takes any. So a sauce in stock that was made as written never brings a diner a food that they refuse.
+- A sauce's batches together take no more of it than is in stock.
 - Scaling an amount rounds the exact result up as above, and refuses just those that are over 1,000,000.
 - For any need, stock and pack size, the stock and the purchase cover the need, with no spare pack.
 
@@ -172,8 +183,8 @@ The command stops with no plan if a check fails. The proofs rely on these:
 - That the kitchen has nothing that the file doesn't, and that each diner is in it once, in the household above their line.
 - That a food which no line declares reaches the kitchen marked as undeclared.
 - Refusing a file, with the right message. That includes a restriction on a food that's used but not declared, one of the usual words for a restriction in a name, and `eats anything` beside a restriction.
-- That amounts, stock and pack sizes are read as they're written, and that the right ones are scaled and bought from.
-- The text and order of WEIGH and BUY, the batches' numbers, and when `--shop` refuses a plan.
+- That amounts, stock and pack sizes are read as they're written, and that the right ones are scaled and bought from. That includes scaling a batch's line to just the part that's made.
+- The text and order of WEIGH and BUY, the batches' numbers, which batches are left out, and when `--shop` refuses a plan.
 - That a file gets the same plan with its amounts, stock and packs as without. The planner is never given them.
 - The reasons under CANNOT FEED, the other warnings under CHECK, and the order of the labels.
 - That CHECK's lists are sorted and name a food once, and that its last paragraph is left out when there's nobody to ask.
