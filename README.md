@@ -139,51 +139,53 @@ bench/batch.sh says how to time a change, and slow/limits.py checks the time and
 These hold whenever a plan is printed, however early the search stopped. They don't say that a good file gets a plan, which is only tested.
 
 **From the file to the kitchen** (`read_kitchen` in src/main.stet, with src/grammar.stet for what a line says)
-- Each food and recipe that a line declares is in the kitchen, with just the ingredients and substitutes that the line lists, in order. That's so whether the parser, the scanner or a shared batch read it, and after the foods are sorted.
-- For each diner's line, there's a diner of that name with just those allergies and dislikes.
+
+The kitchen is the command's own record of the file, and all the later rules are about that record.
+- Each food and recipe that a line declares is in the kitchen, with just the ingredients and substitutes that the line lists, in order.
+- For each diner's line, there's a diner of that name with just those allergies and dislikes. That they're there just once, and in the right household, is only tested.
 - Each diner's line has a restriction after its colon, or says `eats anything`.
 - No two foods have the same name, so a restriction is on the very food that the recipes use.
 - No line with an unknown keyword, or an unknown kind of restriction after its colon, is passed over.
 
-The proof starts from a line once its spaces are tidied, takes on trust which names match outside ASCII, and assumes that the file doesn't change while it's read. It says that nothing is lost, and not that nothing is added.
+So no ingredient or restriction that a line lists is lost, provided that the file doesn't change while it's read. It's only tested that nothing is added, that odd spacing is tidied rightly, and that names outside ASCII match when they should. Some Turkish names don't: "Ispanak" and "ıspanak" are taken for two foods.
 
 **From the kitchen to the plan** (`plan` in src/planning.stet, with src/safety.stet for the rules)
-- Each dish is an allowed variation of a recipe for its course. None of the recipe's stored ingredients is overlooked.
-- Nothing in a dish, at any depth of sauces, bought ingredients or substitutes, is excluded by a diner who gets it. If one of them has an allergy, none of it is marked as having undeclared contents.
+- Each dish follows a recipe for its course, with only the substitutes and omissions that the recipe allows.
+- Nobody gets a food that they exclude, at any depth of sauces, bought ingredients or substitutes.
+- Nobody with an allergy gets a food that's marked as having undeclared contents. An `ingredient` line with no list is proved to get that mark. For a food that no line declares, that's only tested.
 - For each course, every diner is on exactly one dish or is listed as unfed. No dish is for anyone else, or for nobody.
 - A diner is only listed as unfed if no variation of any of the course's recipes suits them.
-- If the plan says that it has the fewest dishes, then no safe, allowed dishes feed the same diners with fewer. That covers every shortcut of the search, at any size of cookbook.
-- Whichever diners the search puts together, a dish is found for them.
+- If the plan says that it has the fewest dishes, then no safe, allowed dishes feed the same diners with fewer, however large the cookbook.
+- The search never groups diners who can't share a dish.
 
 **From the plan to the page** (`main`, with src/wording.stet for the text)
-- Unless the output couldn't be written, or `--shop` refuses the plan, it's the report of that plan, followed only by what `--shop` adds. The exit code is then 1 if someone goes without a course, and 0 if not. It's 3 only if a write failed, and a file that's refused gives 2. So does a plan that `--shop` refuses, and then none of it is printed.
-- Each dish's portions, in all and by household, count the diners who get it. Its instructions give what the plan chose for each slot of each recipe in it.
+- Unless a write fails, what's printed is that plan, followed only by what `--shop` adds. The exit code is then 1 if someone goes without a course, and 0 if not.
+- The exit code is 3 only if a write failed. It's 2 if the file is refused. It's also 2 if `--shop` can't weigh the plan, and then no plan is printed.
+- Each dish's portions, in all and by household, count the diners who get it. Its lines under COOK give each ingredient, substitute and omission that the plan chose, in its sauces too.
 - There's one label for each dish and each household that gets it, and no other. It counts and names just the members who get the dish, and says "NOT for" just those who refuse something in it. It gives each change, and everything in the dish but the recipes themselves.
-- If a diner's own dishes have anything in them that one of their allergies is made of, at any depth, the last paragraph of CHECK has a line for them, with just those allergies and just those foods. The dishes, portions and labels are those of the plan, whatever CHECK says.
+- If a diner gets anything that one of their allergies is made of, at any depth, CHECK's last paragraph names them, with just those allergies and foods. A warning never changes the dishes, portions or labels.
 - Each diner who goes without a course is named. "No plan feeds as many" is printed only if both courses are known to have the fewest dishes.
 
 **From the plan to the amounts** (`weigh` in src/weighing.stet, with src/mixing.stet, `scaled` in src/amounts.stet and `purchase` in src/shopping.stet)
-- Each dish is weighed for as many portions as it has diners.
-- Each dish, and each batch that goes into it at any depth, has just what the plan chose for that dish. So a shared batch never brings a diner a food that they refuse. No two batches are made the same way.
-- What a batch takes from stock and what's made of it add up to what the dishes and batches take. Each food's need is the sum of what they take too.
-- A batch that's as written all the way down takes as much of its stock as it can use, and no other batch or dish takes any. So a sauce in stock that was made as written never brings a diner a food that they refuse.
-- A sauce's batches together take no more of it than is in stock.
-- Scaling an amount rounds the exact result up as above, and refuses just those that are over 1,000,000.
-- For any need, stock and pack size, the stock and the purchase cover the need, with no spare pack.
 
-Those are about the numbers. Reading them, looking up the right ones and printing them are only tested.
+It's proved that the amounts add up, but not that each one is right. These steps are only tested: reading the amounts, stock and packs, passing the plan's dishes on to be weighed, scaling each ingredient from the right amount to the right size, looking up the stock and pack for each line of BUY, and printing it all.
+- Each dish's size is one portion for each of its diners.
+- Each dish, and each batch that goes into it at any depth, has just the foods that the plan chose for that dish. So a shared batch never brings a diner a food that they refuse. No two batches are made the same way.
+- What a batch takes from stock and what's made of it add up to what's used of it, by the dishes and the other batches. Each food's need is the sum of its uses too.
+- A batch with no substitute or omission at any depth takes as much of its stock as it can use, and no other batch or dish takes any. So a sauce in stock that was made as written never brings a diner a food that they refuse.
+- A sauce's batches together take no more of it than is in stock.
+- Given an amount and a size, scaling rounds the exact result up as above, and refuses just the results that are over 1,000,000.
+- Given a need, a stock and a pack size, the stock and the purchase cover the need, with no spare pack.
 
 ## What's checked on every run
 The command stops with no plan if a check fails. The proofs rely on these:
-- `Kitchen.new` is the only way to make a kitchen. It checks that each food comes after all that can go into it, that those are all in `inner`, that each slot is ended, that nothing bought has a substitute or a recipe in it, and that each diner has a household and doesn't exclude "nothing". It's proved that a kitchen which passes has all that the folds need.
-- The loader checks that a name it takes to be new is new, that sorting leaves "nothing" first, and that no diner's line is handled as a food's, or the other way round.
+- The kitchen is well formed (`Kitchen.new`, the only way to make one). For example, each food is stored after all that can go into it, nothing bought has a substitute or a recipe in it, and each diner has a household.
+- While the file is read, a name that's taken to be new really is new, "nothing" stays first among the foods, and no diner's line is handled as a food's, or the other way round.
 
 ## What's only tested
-- Tidying a line's spaces, and which names match outside ASCII.
-- That the kitchen has nothing that the file doesn't, and that each diner is in it once, in the household above their line.
-- That a food which no line declares reaches the kitchen marked as undeclared.
+Besides the gaps that are named above:
 - Refusing a file, with the right message. That includes a restriction on a food that's used but not declared, one of the usual words for a restriction in a name, and `eats anything` beside a restriction.
-- That amounts, stock and pack sizes are read as they're written, and that the right ones are scaled and bought from. That includes scaling a batch's line to just the part that's made.
+- That a batch's ingredients are scaled to just the part that's made.
 - The text and order of WEIGH and BUY, the batches' numbers, which batches are left out, and when `--shop` refuses a plan.
 - That a file gets the same plan with its amounts, stock and packs as without. The planner is never given them.
 - The reasons under CANNOT FEED, the other warnings under CHECK, and the order of the labels.
