@@ -838,3 +838,173 @@ test "--shop refuses a sauce without amounts, however much is in stock" with sce
     """
   expect_refusal("--shop", file, "no amounts for pesto")
 }
+
+test "the chef is told when 'soy or fish sauce' may mean soy sauce" with scenarios {
+  file = """
+    plain: rice, soy, wheat, fish, kale
+    ingredient soy sauce: soy, wheat
+    ingredient fish sauce: fish
+    main stir fry: rice, soy or fish sauce
+    side greens: kale
+    household Lind
+    diner Ada: allergic to wheat
+    """
+  stdout = """
+    1 main and 1 side for 1 diner.
+    No plan feeds as many with fewer dishes.
+
+    CHECK
+
+    These are taken as written, so check that no longer name was meant:
+      stir fry: soy, not soy sauce
+
+    COOK
+
+    M1 stir fry: 1 portion (Lind 1)
+      stir fry: rice, soy
+
+    S1 greens: 1 portion (Lind 1)
+      greens: kale
+
+    LABELS
+
+    Lind: M1 stir fry, 1 portion
+      For: Ada
+      Contains: rice, soy
+
+    Lind: S1 greens, 1 portion
+      For: Ada
+      Contains: kale
+
+    """
+  expect_plan(file, 0, stdout)
+}
+
+test "she's told once, of just the choices that are cooked, and in CHECK's third paragraph"
+    with scenarios {
+  file = """
+    plain: chicken, beef, celery, rice, egg, wheat, kale, oats, almond, peanuts, salt
+    ingredient chicken stock: chicken, celery
+    ingredient Beef Stock: beef, celery
+    ingredient vegetable stock: celery
+    ingredient rice noodles: rice
+    ingredient egg noodles: egg, wheat
+    ingredient almond milk: almond
+    ingredient oat milk: oats
+    ingredient peanut butter: peanuts, salt
+    sauce gravy: chicken or beef or vegetable stock, salt
+    main noodle bowl: rice or egg noodles or rice noodles, gravy, peanuts
+    main porridge: oats, almond or oat milk, wheat
+    side braised kale: kale, gravy, chicken or vegetable stock or nothing, herbs or nothing
+    household Lind
+    diner Ada: allergic to peanut butter, wheat; dislikes chicken
+    diner Ben: dislikes oats
+    """
+  stdout = """
+    1 main and 1 side for 2 diners.
+    No plan feeds as many with fewer dishes.
+
+    CHECK
+
+    These have no declared contents, so nobody with an allergy gets them:
+      herbs
+    Check their spelling, since a misspelled food gets past a dislike.
+
+    Someone is allergic to these, but nothing is listed as containing them:
+      peanut butter
+
+    These are taken as written, so check that no longer name was meant:
+      gravy: beef, not Beef Stock
+
+    An allergy doesn't cover what the food is made of, so ask these diners:
+      Ada (Lind): allergic to peanut butter; gets peanuts, salt
+
+    COOK
+
+    M1 noodle bowl: 2 portions (Lind 2)
+      noodle bowl: rice, gravy, peanuts
+      gravy: beef INSTEAD OF chicken, salt
+
+    S1 braised kale: 2 portions (Lind 2)
+      braised kale: kale, gravy, vegetable stock INSTEAD OF chicken, NO herbs
+      gravy: beef INSTEAD OF chicken, salt
+
+    LABELS
+
+    Lind: M1 noodle bowl, 2 portions
+      For: Ada, Ben
+      Changed: beef INSTEAD OF chicken in gravy
+      Contains: beef, peanuts, rice, salt
+
+    Lind: S1 braised kale, 2 portions
+      For: Ada, Ben
+      Changed: vegetable stock INSTEAD OF chicken
+      Changed: NO herbs
+      Changed: beef INSTEAD OF chicken in gravy
+      Contains: beef, celery, kale, salt, vegetable stock
+
+    """
+  expect_plan(file, 0, stdout)
+}
+
+test "those lines are sorted whatever their case, and are the same with amounts" with scenarios {
+  file = """
+    plain: rice, soy, wheat, fish, kale, chicken, celery
+    ingredient soy sauce: soy, wheat
+    ingredient fish sauce: fish
+    ingredient chicken stock: chicken, celery
+    ingredient vegetable stock: celery
+    main Stir fry: 400 g rice, 40 g soy or 20 ml fish sauce, 200 g chicken or 200 ml vegetable stock; makes 4 portions
+    side greens: 400 g kale, 20 g soy or 10 ml fish sauce or nothing; makes 4 portions
+    household Lind
+    diner Ada: eats anything
+    """
+  stdout = """
+    1 main and 1 side for 1 diner.
+    No plan feeds as many with fewer dishes.
+
+    CHECK
+
+    These are taken as written, so check that no longer name was meant:
+      greens: soy, not soy sauce
+      Stir fry: chicken, not chicken stock
+      Stir fry: soy, not soy sauce
+
+    COOK
+
+    M1 Stir fry: 1 portion (Lind 1)
+      Stir fry: rice, soy, chicken
+
+    S1 greens: 1 portion (Lind 1)
+      greens: kale, soy
+
+    LABELS
+
+    Lind: M1 Stir fry, 1 portion
+      For: Ada
+      Contains: chicken, rice, soy
+
+    Lind: S1 greens, 1 portion
+      For: Ada
+      Contains: kale, soy
+
+    """
+  sections = """
+    WEIGH
+
+    M1 Stir fry: 1 portion
+      100 g rice, 10 g soy, 50 g chicken
+
+    S1 greens: 1 portion
+      100 g kale, 5 g soy
+
+    BUY
+
+    chicken: 50 g
+    kale: 100 g
+    rice: 100 g
+    soy: 15 g
+    """
+  expect_plan(file, 0, stdout)
+  expect_shopping(file, 0, sections)
+}
