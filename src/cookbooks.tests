@@ -82,6 +82,41 @@ pub fn saucy(seed: u64) -> Text {
   text
 }
 
+// Returns a file in which many names are others with a word added. Any of them may be a recipe,
+// have no declared contents, or not be declared at all.
+pub fn wordy(seed: u64) -> Text {
+  var rng = random.new(seed), text = "plain: salt\n"
+  var names: List<Text> = ["salt"], declared = copy names
+  for start in ["soy", "Fish", "crème", "soy bean"] {
+    for ending in ["", " sauce", " Stock"] {
+      name = start + ending
+      line = pick(edit rng, [
+        "",
+        "plain: {name}\n",
+        "ingredient {name}\n",
+        "ingredient {name}: salt\n",
+        "sauce {name}: {random_slots(edit rng, names, 2)}\n",
+      ])
+
+      text.add(line)
+      names.push(name)
+      if not line.is_empty() { declared.push(name) }
+    }
+  }
+
+  for dish in ["main main b", "main main C", "side side a", "side side D"] {
+    text.add("{dish}: {random_slots(edit rng, names, 4)}\n")
+  }
+
+  text.add("household Lind\n")
+  for n in 0..=rng.below(4) {
+    restriction = pick(edit rng, ["allergic to", "dislikes", "dislikes"])
+    text.add("diner Guest {n}: {restriction} {pick(edit rng, declared)}\n")
+  }
+
+  text
+}
+
 // Adds amounts, stock and packs to a tidy file. In a quarter of the files, some recipes get none.
 pub fn with_amounts(file: Str, seed: u64) -> Text {
   var rng = random.new(seed), text = ""

@@ -1,5 +1,5 @@
 // Compares all that the program prints with what the plain version does.
-import ./cookbooks { cookbook, damaged, untidied, with_amounts }
+import ./cookbooks { cookbook, damaged, untidied, with_amounts, wordy }
 import ./helpers
 import ./loading
 import ./model { Sample }
@@ -46,6 +46,14 @@ test "a cookbook that's large enough for the threads gets the plain version's pl
 test "an untidy file gets the plain version's plan" (seed: u64) {
   set_time_limit(120s)
   file = untidied(cookbook(seed, most_recipes: 15), seed)
+  expect output(file) == plain.output(file)
+}
+
+test "where names start with other names, the warnings are the plain version's" (seed: u64) {
+  set_time_limit(120s)
+  tidy = wordy(seed)
+  expect output(tidy) == plain.output(tidy)
+  file = untidied(with_amounts(tidy, seed), seed)
   expect output(file) == plain.output(file)
 }
 

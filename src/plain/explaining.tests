@@ -4,6 +4,7 @@ import ./folding
 import ./groups { Group }
 import ./kitchen { Diner, FoodId, Kitchen }
 import ./planning { Menu }
+import ./syntax { key_of }
 
 // Returns a paragraph for each diner who goes without the course, with a line for each recipe.
 pub fn unfed(kitchen: Kitchen, menu: Menu) -> List<Text> {
@@ -102,6 +103,34 @@ fn warning(heading: Str, names: [Text]) -> List<Text> {
 }
 
 fn in_order(names: [Text]) -> Text { names.sorted_by(name => unicode.name_key(name)).join(", ") }
+
+// Returns a paragraph on the cooked choices that may be short for a longer name.
+pub fn longer_names(kitchen: Kitchen, menus: [Menu]) -> List<Text> {
+  var found = Set<List<Text>>()
+  for part in menus.flat_map(menu => menu.dishes.flat_map(dish => dish.parts)) {
+    recipe = kitchen.foods[part.food]
+    for at, slot in recipe.slots {
+      cooked = kitchen.foods[part.picks[at] else continue].name
+      listed = slot.options.map(id => key_of(kitchen.foods[id].name))
+      for later in listed[(listed.find(key_of(cooked)) else panic("it's a choice")) + 1..] {
+        words = later.split(' ').list()
+        longer = key_of("{cooked} {words[words.size - 1]}")
+        if words.size < 2 or listed.has(longer) { continue }
+        for food in kitchen.foods {
+          if not food.is_only_named and key_of(food.name) == longer {
+            found.add([recipe.name, cooked, food.name])
+          }
+        }
+      }
+    }
+  }
+
+  if found.is_empty() { return [] }
+  lines = found.keys()
+    .sorted_by(names => names.map(name => key_of(name)))
+    .map(names => "  {names[0]}: {names[1]}, not {names[2]}\n")
+  ["These are taken as written, so check that no longer name was meant:\n{lines.join("")}"]
+}
 
 // Returns a paragraph on the diners who get something that one of their allergies is made of.
 pub fn questions(kitchen: Kitchen, menus: [Menu]) -> List<Text> {

@@ -17,7 +17,7 @@ pub type Kind =
 pub data Slot { options: List<FoodId>, is_optional: Bool } where options.size > 0
 
 // `line` is where the food is declared, or else where it's first named.
-pub data Food { name: Text, kind: Kind, line: Int, slots: List<Slot> }
+pub data Food { name: Text, kind: Kind, line: Int, slots: List<Slot>, is_only_named: Bool = false }
 
 // `household` is a position in `Kitchen.households`.
 pub data Diner { name: Text, household: Size, allergies: List<FoodId>, dislikes: List<FoodId> }

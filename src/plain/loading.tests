@@ -68,7 +68,7 @@ fn Pantry.find_or_add(edit self, name: Str, line: Int) -> FoodId {
   if (@declared.get(key) else @only_named.get(key)) is some(id) { return id }
   id = @foods.size
   @only_named[key] = id
-  @foods.push(Food { name, kind: :undeclared, line, slots: [] })
+  @foods.push(Food { name, kind: :undeclared, line, slots: [], is_only_named: true })
   id
 }
 

@@ -21,9 +21,12 @@ pub fn write(kitchen: Kitchen, menus: [Menu]) -> Text {
     }
   }
 
+  warnings = explaining.warnings(kitchen)
+    + explaining.longer_names(kitchen, menus)
+    + explaining.questions(kitchen, menus)
   summary(kitchen, menus)
     + section("CANNOT FEED", menus.flat_map(menu => explaining.unfed(kitchen, menu)))
-    + section("CHECK", explaining.warnings(kitchen) + explaining.questions(kitchen, menus))
+    + section("CHECK", warnings)
     + section("COOK", pots.map(pot => instructions(kitchen, pot)))
     + section("LABELS", labels(kitchen, households, pots))
 }
