@@ -32,6 +32,7 @@ None.
 - A label says "NOT for" the members of its household who can't have what's in it.
 - An unfed diner's reasons are given for each recipe of the course, up to about 100 KB. Then the paragraph says how many recipes are left.
 - The plan warns of each undeclared ingredient that's used, and of each allergen that nothing is listed as containing.
+- CHECK's paragraph on longer names is its third. Each line begins with the recipe that has the list of choices, and spells the longer name as it's declared, which `ingredient NAME` with no list is enough for. Each line is given once, sorted by its three names in turn, whatever their case.
 - CHECK's last paragraph has its diners in the file's order. Each of CHECK's lists names a food once, and is sorted by name, whatever its case. No warning changes the exit code.
 - Names match whatever their case, their spacing and any invisible characters, such as a soft hyphen. They can't have `,`, `:`, `;` or `#` in them, and a food's can't have the word "or" or be "nothing". A diner's or a household's can't contain "allergic", "allergy", "allergies" or "dislike", since that's a restriction with its colon forgotten.
 - A file is refused if it has no diners, a food that's declared twice or contains itself, a recipe inside a bought ingredient, a recipe whose every ingredient is optional, two households with one name, or two diners with one name in a household. Only the first mistake is reported.

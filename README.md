@@ -39,6 +39,13 @@ A diner's line has to give a restriction or say `eats anything`, so `diner Ben` 
 
 A food that's used but not declared, like the stock cube here, has no declared contents, so nobody with an allergy gets it. An allergy or a dislike has to name a declared food, so that a misspelling is an error. But a misspelling in a recipe or a bought ingredient is just an undeclared food, and gets past a dislike: a recipe's "olive" may be served to someone who dislikes "olives". The command doesn't guess at spellings, so read the list under CHECK. It only knows what the file says: `plain: pasta` would hide the wheat.
 
+Each choice has to be written in full. `soy or fish sauce` is plain soy or else fish sauce, so it's planned without the wheat that's in soy sauce. CHECK warns of that:
+
+    These are taken as written, so check that no longer name was meant:
+      stir fry: soy, not soy sauce
+
+It has one rule. Wherever a dish, or a recipe inside it, is cooked with a choice, it looks at each later choice in the same list that has two or more words, and puts that one's last word after the cooked choice's name. It warns if that names a declared food or recipe that isn't itself in the list. So it misses other short forms, such as `soy sauce or paste` or `red or white wine vinegar`, and a longer name that isn't declared. The plan never changes.
+
 An allergy covers the food and whatever contains it, but not what it's made of, since the file can't say which part is the danger. So someone who's allergic to peanut butter may be served peanuts, unless their line lists those too. CHECK then ends with:
 
     An allergy doesn't cover what the food is made of, so ask these diners:

@@ -1,6 +1,6 @@
 // Everything that the chef has listed, with each name replaced by a position in a list.
 import ./grammar { Entry, Word }
-import ./names
+import ./names { Index }
 import ./packing { ended_slots, open_slot, slots_in }
 import ./syntax { Course }
 
@@ -213,6 +213,9 @@ pub fn Foods.slots(self, id: FoodId) -> List<Slot> {
 // `household` is a position in `Kitchen.households`.
 pub data Diner { name: Text, household: Size, allergies: List<FoodId>, dislikes: List<FoodId> }
 
+// Finds a kitchen's foods by name. `only_named` has those that no line declares.
+pub data Directory { index: Index, only_named: Set<FoodId> }
+
 // Each food comes after all that can go into it, so one pass over the list sees through any depth
 // of nesting. `inner` lists, in that order, every food but the mains and sides that are in no
 // other.
@@ -221,6 +224,7 @@ pub type Kitchen {
   pub readonly inner: List<FoodId>,
   pub readonly households: List<Text>,
   pub readonly diners: List<Diner>,
+  directory: Directory,
 } where diners.size <= max_diners
   claim @foods.all.size > 0 and @foods.all[nothing].kind == :plain
   claim is_rising(@inner) and every id in @inner { id < @foods.all.size }
@@ -254,6 +258,7 @@ pub spec fn Foods.is_recipe(self, id: Int) -> Bool {
 // The only way to make a kitchen. It panics if the loader has broken one of the rules above.
 pub fn Kitchen.new(
   take foods: Foods,
+  take directory: Directory,
   take inner: List<FoodId>,
   take households: List<Text>,
   take diners: List<Diner>,
@@ -270,7 +275,7 @@ pub fn Kitchen.new(
   claim result.foods == foods and result.households == households and result.diners == diners
 
   if not are_in_order(foods, inner) { panic("each food comes after all that can go into it") }
-  Kitchen { foods, inner, households, diners }
+  Kitchen { foods, inner, households, diners, directory }
 }
 
 fn are_in_order(foods: Foods, inner: [FoodId]) -> Bool {
@@ -315,6 +320,11 @@ simd fn latest_food(options: [Option]) -> FoodId {
   var bits: u32 = 0
   for option in options { bits = max(bits, option.bits) }
   Option { bits }.food()
+}
+
+pub fn Kitchen.find_declared(self, name: Str) -> FoodId? {
+  id = try @directory.index.find(@foods, name, names.hash(name))
+  if @directory.only_named.has(id) { none } else { id }
 }
 
 // True if planning is likely to take long enough to pay for starting threads.

@@ -245,7 +245,8 @@ fn Loader.assemble(take self) -> Loaded {
   if guests.diners.is_empty() { fail NoDiners {} }
   inner = pantry.inner()
   spec settled = pantry
-  loaded = Kitchen(pantry.into_foods(), inner, guests.households, guests.diners)
+  (foods, directory) = pantry.into_foods()
+  loaded = Kitchen(foods, directory, inner, guests.households, guests.diners)
   proof if loader.has_diets() { kitchen_has_the_lines(loader, settled, loaded) }
   Loaded { kitchen: loaded, ledger }
 }

@@ -1,7 +1,7 @@
 // Collects a file's foods as its lines are read, and looks up the names in them.
 import graph { Graph }
 import ./grammar { Entry, Word }
-import ./kitchen { Food, FoodId, Foods, Kind, Option, Page, nothing }
+import ./kitchen { Directory, Food, FoodId, Foods, Kind, Option, Page, nothing }
 import ./names { Index, key }
 import ./spellings { Spellings }
 import ./syntax { Choice, Mistake, Statement }
@@ -405,4 +405,8 @@ pub fn Pantry.inner(self) -> List<FoodId> {
   inner
 }
 
-pub fn Pantry.into_foods(take self) -> Foods { take @foods }
+// The pantry has to be settled, so that the only stand-ins left are for foods that no line
+// declares.
+pub fn Pantry.into_foods(take self) -> (Foods, Directory) {
+  (take @foods, Directory { index: take @index, only_named: Set.of(@stand_ins.keys()) })
+}

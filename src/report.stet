@@ -7,6 +7,7 @@ import ./exposing
 import ./folding
 import ./groups { Group }
 import ./kitchen { Kitchen, Slot }
+import ./longer_names
 import ./planning { Menu }
 import ./wording { Label, Paragraphs, Serving }
 
@@ -40,7 +41,9 @@ pub fn write(kitchen: Kitchen, menus: [Menu]) -> Text {
   pots = pots_for(kitchen, households, menus)
   excuses = menus.flat_map(menu => explaining.unfed(kitchen, menu))
   prove every menu in menus { wording.name_the_unfed(kitchen, menu, excuses) }
-  warnings = explaining.warnings(kitchen) + exposing.warning(kitchen, menus)
+  warnings = explaining.warnings(kitchen)
+    + longer_names.warning(kitchen, menus)
+    + exposing.warning(kitchen, menus)
   cooking = pots.map(pot => instructions(kitchen, pot))
   labels = labels_for(kitchen, households, pots)
 
