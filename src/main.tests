@@ -1008,3 +1008,56 @@ test "those lines are sorted whatever their case, and are the same with amounts"
   expect_plan(file, 0, stdout)
   expect_shopping(file, 0, sections)
 }
+
+test "a dislike doesn't hide an allergy under CANNOT FEED" with scenarios {
+  file = """
+    plain: rice, basil, nuts, seeds, olives, kale
+    ingredient tapenade: olives, nuts
+    ingredient stock cube
+    sauce pesto: basil, nuts
+    sauce green sauce: basil, nuts or seeds
+    main bowl: rice, pesto
+    main toast: tapenade
+    main pilaf: rice, stock cube
+    main nut roast: nuts, rice
+    main green rice: rice, green sauce
+    main salad: pesto, nuts
+    side greens: kale
+    household Lind
+    diner Ada: allergic to nuts; dislikes pesto, tapenade, stock cube, nut roast, green sauce
+    """
+  stdout = """
+    0 mains and 1 side for 1 diner.
+    No plan feeds as many with fewer dishes.
+    No main for 1 diner.
+
+    CANNOT FEED
+
+    Ada (Lind) has no main.
+      bowl: pesto (dislike); pesto > nuts (allergy)
+      toast: tapenade (dislike); tapenade > nuts (allergy)
+      pilaf: stock cube (dislike); stock cube (contents not declared)
+      nut roast: nut roast (dislike); nuts (allergy)
+      green rice: green sauce (dislike)
+      salad: pesto (dislike); nuts (allergy)
+
+    CHECK
+
+    These have no declared contents, so nobody with an allergy gets them:
+      stock cube
+    Check their spelling, since a misspelled food gets past a dislike.
+
+    COOK
+
+    S1 greens: 1 portion (Lind 1)
+      greens: kale
+
+    LABELS
+
+    Lind: S1 greens, 1 portion
+      For: Ada
+      Contains: kale
+
+    """
+  expect_plan(file, 1, stdout)
+}
