@@ -1,5 +1,5 @@
 import ./helpers { kitchen_of }
-import ./model { Sample }
+import ./model { Sample, SampleDiner }
 
 const awkward = """
   plain: milk, nuts, seeds, pasta, rice, fish, shellfish
@@ -79,4 +79,52 @@ test "each obstacle is real, and every variation has one of them" (seed: u64) {
       }
     }
   }
+}
+
+// Returns the foods that a line gives for any reason but a dislike.
+fn dangers_in(line: Str) -> List<Str> {
+  reasons = line.cut_text(": ").1 else panic("a line has reasons")
+  reasons.split_text("; ")
+    .filter(reason => not reason.ends_with("(dislike)"))
+    .map(reason => reason.cut('(').0.trim().words().last() else panic("a reason has a food"))
+}
+
+test "if allergies alone rule a recipe out, its line names enough of them to show it" (seed: u64) {
+  sample = model.picky_sample(seed)
+  loaded = kitchen_of(sample.file())
+  for menu in planning.plan(loaded) {
+    recipes = sample.foods.filter(food => food.keyword == menu.course.name)
+    paragraphs = unfed(loaded, menu)
+    for nth, at in groups.members(menu.unfed) {
+      overruled = SampleDiner { ..sample.diners[at], dislikes: [] }
+      for row, recipe in recipes {
+        variations = sample.variations(recipe.name)
+        dangers = dangers_in(paragraphs[nth].lines()[row + 1])
+        expect dangers.all(food => not sample.suits(overruled, [food]))
+        expect Set.of(dangers).size == dangers.size
+        expect variations.any(foods => sample.suits(overruled, foods))
+          or variations.all(foods => dangers.any(food => foods.has(food)))
+      }
+    }
+  }
+}
+
+test "wherever the room runs out, a line shows the allergy or says that it's cut short" {
+  // The first dish's name takes up all but the last few bytes of the room.
+  long = "x".repeat(paragraph_room - each(0..80))
+  loaded = kitchen_of("""
+    plain: nuts, kale
+    sauce pesto: nuts
+    main {long}: kale
+    main bowl: pesto, kale
+    household Lind
+    diner Ada: allergic to nuts; dislikes pesto, kale
+    """)
+  last = unfed(loaded, planning.plan(loaded)[0])[0].lines().last() else ""
+  expect [
+    "  bowl: pesto (dislike); kale (dislike); pesto > nuts (allergy)",
+    "  bowl: pesto (dislike); kale (dislike); and more",
+    "  bowl: pesto (dislike); and more",
+    "  And so on, for 1 more main.",
+  ].has(last)
 }

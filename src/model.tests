@@ -32,6 +32,18 @@ pub fn Sample.new(seed: u64) -> Sample {
   Sample { foods, diners }
 }
 
+// Returns a sample whose diners have more restrictions, some of them on dishes.
+pub fn picky_sample(seed: u64) -> Sample {
+  var sample = Sample(seed), rng = random.new(seed)
+  foods = sample.foods.map(food => food.name)
+  for edit diner in sample.diners {
+    for _ in 0..rng.below(3) { diner.allergies.push(foods[rng.below(foods.size)]) }
+    for _ in 0..rng.below(6) { diner.dislikes.push(foods[rng.below(foods.size)]) }
+  }
+
+  sample
+}
+
 fn pick(edit rng: Rng, names: [Text]) -> Text { names[rng.below(names.size)] }
 
 fn random_slots(edit rng: Rng, keyword: Str, names: [Text]) -> List<List<Text>> {

@@ -30,6 +30,11 @@ test "a small kitchen gets the plain version's plan" (seed: u64) {
   expect output(file) == plain.output(file)
 }
 
+test "diners who are hard to feed get the plain version's reasons" (seed: u64) {
+  file = model.picky_sample(seed).file()
+  expect output(file) == plain.output(file)
+}
+
 test "a cookbook gets the plain version's plan" (seed: u64) {
   set_time_limit(120s)
   file = cookbook(seed)

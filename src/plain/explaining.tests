@@ -9,13 +9,20 @@ import ./syntax { key_of }
 // Returns a paragraph for each diner who goes without the course, with a line for each recipe.
 pub fn unfed(kitchen: Kitchen, menu: Menu) -> List<Text> {
   suited = folding.sharers(kitchen, folding.refusers(kitchen), 0)
+  var lenient = copy kitchen
+  for edit diner in lenient.diners { diner.dislikes.clear() }
+  suited_leniently = folding.sharers(lenient, folding.refusers(lenient), 0)
   recipes = kitchen.recipes(menu.course)
   groups.members(menu.unfed).map(at => {
     diner = kitchen.diners[at]
     var text = "{diner.name} ({kitchen.households[diner.household]}) has no {menu.course.name}.\n"
     if recipes.is_empty() { text.add("  No {menu.course.plural} are listed.\n") }
     for recipe in recipes {
-      reasons = obstacles(kitchen, suited, at, recipe)
+      found = obstacles(kitchen, suited, at, recipe)
+      hidden = obstacles(lenient, suited_leniently, at, recipe).filter(
+        later => not found.any(given => given.food == later.food and given.reason == later.reason)
+      )
+      reasons = (found + hidden).map(obstacle => "{obstacle.path} ({obstacle.reason})")
       text.add("  {kitchen.foods[recipe].name}: {reasons.join("; ")}\n")
     }
 
@@ -23,14 +30,16 @@ pub fn unfed(kitchen: Kitchen, menu: Menu) -> List<Text> {
   })
 }
 
+type Obstacle { food: FoodId, path: Text, reason: Text }
+
 // Returns each food that the diner refuses and no substitution avoids, with the shortest way that
 // it gets into the recipe. A refused food that could be swapped or left out isn't an obstacle.
-fn obstacles(kitchen: Kitchen, suited: [Group], diner: Int, recipe: FoodId) -> List<Text> {
-  var found = List<Text>(), queue = Deque<FoodId>(), parents = Map<FoodId, FoodId>()
+fn obstacles(kitchen: Kitchen, suited: [Group], diner: Int, recipe: FoodId) -> List<Obstacle> {
+  var found = List<Obstacle>(), queue = Deque<FoodId>(), parents = Map<FoodId, FoodId>()
   queue.push_back(recipe)
   while queue.pop_front() is some(food) {
     if objection(kitchen, kitchen.diners[diner], food) is some(reason) {
-      found.push("{path_to(kitchen, parents, food)} ({reason})")
+      found.push(Obstacle { food, path: path_to(kitchen, parents, food), reason })
       continue
     }
 
