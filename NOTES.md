@@ -17,6 +17,7 @@ None.
 11. Dishes share a batch only if it's the same all the way down.
 12. Amounts, stock and packs never change the plan above WEIGH.
 13. The chef is never told to take more of a sauce than she has.
+14. If allergies alone would rule a recipe out, its line under CANNOT FEED shows that, unless the line says that it's cut short.
 
 ## Other rules that a user would notice
 - The least cooking is the fewest dishes. Each variation of a recipe is a dish of its own, since it needs its own pot. Sauces, minutes and prices aren't counted.
@@ -30,7 +31,8 @@ None.
 - Where several recipes suit a dish's diners, it's the first in the file that needs no change, or else the first in the file.
 - Once the dishes are chosen, a household gets the one that suits most of its members, and then likewise for the rest. That keeps containers few, though not always fewest.
 - A label says "NOT for" the members of its household who can't have what's in it.
-- An unfed diner's reasons are given for each recipe of the course, up to about 100 KB. Then the paragraph says how many recipes are left.
+- An unfed diner's reasons are given for each recipe of the course, up to about 100 KB. Then the paragraph says how many recipes are left, and a line that's cut short ends with "and more".
+- A recipe's line gives the diner's reasons, and then those that they'd get with no dislikes, in the order that those would have. It never gives a food twice for the same reason.
 - The plan warns of each undeclared ingredient that's used, and of each allergen that nothing is listed as containing.
 - CHECK's paragraph on longer names is its third. Each line begins with the recipe that has the list of choices, and spells the longer name as it's declared, which `ingredient NAME` with no list is enough for. Each line is given once, sorted by its three names in turn, whatever their case.
 - CHECK's last paragraph has its diners in the file's order. Each of CHECK's lists names a food once, and is sorted by name, whatever its case. No warning changes the exit code.

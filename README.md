@@ -53,6 +53,12 @@ An allergy covers the food and whatever contains it, but not what it's made of, 
 
 A food is made of all that its line lists, substitutes included, and of whatever those are made of. A dislike doesn't cover those either, and gives no warning.
 
+Under CANNOT FEED, each recipe has a line with what keeps the diner from it. That ends with any other reasons that they'd have without their dislikes:
+
+    bowl: pesto (dislike); pesto > nuts (allergy)
+
+An allergen that could be swapped or left out isn't a reason, so a line with only a dislike doesn't mean that the recipe is safe as it's written. To overrule a dislike, remove it from the diner's line and plan again.
+
 The file at the top gives:
 
     1 main and 1 side for 2 diners.

@@ -10,17 +10,38 @@ import ./wording
 // file. A paragraph stops after about 30 pages. Each option that's looked at counts as a byte too.
 const paragraph_room = 100_000
 
+table Reason | words: Str {
+  allergy    | "allergy"
+  dislike    | "dislike"
+  undeclared | "contents not declared"
+}
+
+// A kitchen's diners, and whom some variation of each inner food suits.
+type Diets { diners: List<Diner>, suited: List<Group> }
+
+fn Diets.new(kitchen: Kitchen) -> Diets {
+  Diets { diners: kitchen.diners, suited: folding.fold(kitchen).suited }
+}
+
 // Returns a paragraph for each diner who goes without the course, with a line for each recipe.
 pub fn unfed(kitchen: Kitchen, menu: Menu) -> List<Text> {
   claim wording.name_the_unfed(kitchen, menu, result)
 
   if menu.unfed == 0 { return [] }
-  suited = folding.fold(kitchen).suited
+  (diets, allergies) = (Diets(kitchen), Diets(kitchen.without_dislikes()))
   recipes = kitchen.recipes(menu.course)
-  groups.members(menu.unfed).map(at => excuse(kitchen, menu, suited, recipes, at))
+  groups.members(menu.unfed).map(at => excuse(kitchen, menu, diets, allergies, recipes, at))
 }
 
-fn excuse(kitchen: Kitchen, menu: Menu, suited: [Group], recipes: [FoodId], at: Int) -> Text {
+// `allergies` is the diets as they'd be if nobody had dislikes.
+fn excuse(
+  kitchen: Kitchen,
+  menu: Menu,
+  diets: Diets,
+  allergies: Diets,
+  recipes: [FoodId],
+  at: Int,
+) -> Text {
   claim wording.going_without(kitchen, menu, at).is_prefix_of(result)
 
   diner = kitchen.diners[at]
@@ -33,38 +54,61 @@ fn excuse(kitchen: Kitchen, menu: Menu, suited: [Group], recipes: [FoodId], at: 
       break
     }
 
-    reasons = obstacles(kitchen, suited, at, recipe, edit room)
+    var line = Line {}
+    line.add_obstacles(kitchen, diets, at, recipe, edit room)
+
+    // The chef may overrule a dislike, so she has to see what's behind it.
+    if not line.is_cut_short and not diner.allergies.is_empty() and line.has_dislike() {
+      line.add_obstacles(kitchen, allergies, at, recipe, edit room)
+    }
+
     room -= kitchen.foods.name(recipe).size
-    text.add("  {kitchen.foods.name(recipe)}: {reasons.join("; ")}\n")
+    ending = if line.is_cut_short { "; and more" } else { "" }
+    text.add("  {kitchen.foods.name(recipe)}: {line.obstacles.join("; ")}{ending}\n")
   }
 
   text
 }
 
-// Returns each food that the diner refuses and no substitution avoids, with the shortest way that
-// it gets into the recipe. A refused food that could be swapped or left out isn't an obstacle.
-// The first is given even if there's no room.
-fn obstacles(
+// What stands in the way of one recipe. `given` has the food and the reason of each obstacle.
+type Line {
+  obstacles: List<Text> = [],
+  given: Set<(FoodId, Reason)> = Set(),
+  is_cut_short: Bool = false,
+}
+
+fn Line.has_dislike(self) -> Bool { @given.any(((_, reason)) => reason == :dislike) }
+
+// Adds each food that the diner refuses and no substitution avoids, with the shortest way that it
+// gets into the recipe, unless the line gives it for that reason already. A refused food that could
+// be swapped or left out isn't an obstacle. The first is given even if there's no room.
+fn Line.add_obstacles(
+  edit self,
   kitchen: Kitchen,
-  suited: [Group],
+  diets: Diets,
   diner: Int,
   recipe: FoodId,
   edit room: Int,
-) -> List<Text> {
-  var found = List<Text>(), queue = Deque<FoodId>(), parents = Map<FoodId, FoodId>()
+) {
+  var queue = Deque<FoodId>(), parents = Map<FoodId, FoodId>()
   queue.push_back(recipe)
   while queue.pop_front() is some(food) {
-    if objection(kitchen, kitchen.diners[diner], food) is some(reason) {
-      if room <= 0 and not found.is_empty() { return found + ["and more"] }
-      obstacle = "{path_to(kitchen, parents, food)} ({reason})"
+    if objection(kitchen, diets.diners[diner], food) is some(reason) {
+      if not @given.add((food, reason)) { continue }
+      @is_cut_short = room <= 0 and not @obstacles.is_empty()
+      if @is_cut_short { return }
+      obstacle = "{path_to(kitchen, parents, food)} ({reason.words})"
       room -= obstacle.size
-      found.push(obstacle)
+      @obstacles.push(obstacle)
       continue
     }
 
     room -= kitchen.foods.options_of(food).size
     for slot in kitchen.foods.slots(food) {
-      if slot.is_optional or slot.options.any(id => groups.has(suited[id], diner)) { continue }
+      if slot.is_optional or slot.options.any(id => groups.has(diets.suited[id], diner)) {
+        continue
+      }
+
       for option in slot.options {
         if parents.has(option) { continue }
         parents[option] = food
@@ -72,15 +116,13 @@ fn obstacles(
       }
     }
   }
-
-  found
 }
 
-fn objection(kitchen: Kitchen, diner: Diner, food: FoodId) -> Text? {
-  if diner.allergies.has(food) { return "allergy" }
-  if diner.dislikes.has(food) { return "dislike" }
+fn objection(kitchen: Kitchen, diner: Diner, food: FoodId) -> Reason? {
+  if diner.allergies.has(food) { return :allergy }
+  if diner.dislikes.has(food) { return :dislike }
   if kitchen.foods.all[food].kind == :undeclared and not diner.allergies.is_empty() {
-    return "contents not declared"
+    return :undeclared
   }
 
   none

@@ -322,6 +322,10 @@ simd fn latest_food(options: [Option]) -> FoodId {
   Option { bits }.food()
 }
 
+pub fn Kitchen.without_dislikes(self) -> Kitchen {
+  Kitchen { ..self, diners: @diners.map(diner => Diner { ..diner, dislikes: [] }) }
+}
+
 pub fn Kitchen.find_declared(self, name: Str) -> FoodId? {
   id = try @directory.index.find(@foods, name, names.hash(name))
   if @directory.only_named.has(id) { none } else { id }
