@@ -1061,3 +1061,50 @@ test "a dislike doesn't hide an allergy under CANNOT FEED" with scenarios {
     """
   expect_plan(file, 1, stdout)
 }
+
+test "a Turkish name matches its own capital" with scenarios {
+  file = """
+    plain: rice, kale, ıspanak, incir
+    main börek: rice, Ispanak or nothing
+    side greens: kale, İncir or nothing
+    household Lind
+    diner Ada: allergic to İNCİR; dislikes ıspanak
+    """
+  stdout = """
+    1 main and 1 side for 1 diner.
+    No plan feeds as many with fewer dishes.
+
+    COOK
+
+    M1 börek: 1 portion (Lind 1)
+      börek: rice, NO ıspanak
+
+    S1 greens: 1 portion (Lind 1)
+      greens: kale, NO incir
+
+    LABELS
+
+    Lind: M1 börek, 1 portion
+      For: Ada
+      Changed: NO ıspanak
+      Contains: rice
+
+    Lind: S1 greens, 1 portion
+      For: Ada
+      Changed: NO incir
+      Contains: kale
+
+    """
+  expect_plan(file, 0, stdout)
+}
+
+test "declaring both figs is declaring a food twice" with scenarios {
+  file = """
+    plain: rice, kale, incir, İncir
+    main tart: rice, İncir or nothing
+    side greens: kale, incir or nothing
+    household Lind
+    diner Ada: allergic to incir
+    """
+  expect_refusal("", file, "line 1: 'İncir' is already declared on line 1")
+}
