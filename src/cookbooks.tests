@@ -181,6 +181,7 @@ const respellings: List<(Text, Text)> = [
   ("food", "FOOD"),
   ("è", "e\u{300}"),
   ("ss", "ß"),
+  ("virgin", "vırgİn"),
   ("main m", " Main M"),
   ("diner", "Diner"),
   ("\n", "\r\n"),

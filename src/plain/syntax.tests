@@ -248,5 +248,7 @@ pub fn key_of(name: Str) -> Text {
     if not unicode.is_default_ignorable(character) { visible.push_char(character) }
   }
 
-  unicode.name_key(unicode.words(visible).join(" "))
+  var key = unicode.nfd(unicode.name_key(unicode.words(visible).join(" "))).replace("ı", "i")
+  while key.contains("i\u{307}") { key = key.replace("i\u{307}", "i") }
+  unicode.nfc(key)
 }
