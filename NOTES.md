@@ -1,7 +1,7 @@
 # Notes
 
 ## Open questions about the spec
-None.
+- Should the lists sort ı and İ with i? The ticket only asks that they match. So the lists that were there before keep their order, with `ıspanak` after z and `Ispanak` under i. CHECK's paragraph on longer names sorts all four as i.
 
 ## Rules that must always hold
 1. Nobody is served a food that they exclude, even inside a sauce, made or from stock, a bought ingredient or a substitute.
@@ -36,7 +36,7 @@ None.
 - The plan warns of each undeclared ingredient that's used, and of each allergen that nothing is listed as containing.
 - CHECK's paragraph on longer names is its third. Each line begins with the recipe that has the list of choices, and spells the longer name as it's declared, which `ingredient NAME` with no list is enough for. Each line is given once, sorted by its three names in turn, whatever their case.
 - CHECK's last paragraph has its diners in the file's order. Each of CHECK's lists names a food once, and is sorted by name, whatever its case. No warning changes the exit code.
-- Names match whatever their case, their spacing and any invisible characters, such as a soft hyphen. They can't have `,`, `:`, `;` or `#` in them, and a food's can't have the word "or" or be "nothing". A diner's or a household's can't contain "allergic", "allergy", "allergies" or "dislike", since that's a restriction with its colon forgotten.
+- Diners' and households' names match just as foods' do. Names can't have `,`, `:`, `;` or `#` in them, and a food's can't have the word "or" or be "nothing". A diner's or a household's can't contain "allergic", "allergy", "allergies" or "dislike", since that's a restriction with its colon forgotten.
 - A file is refused if it has no diners, a food that's declared twice or contains itself, a recipe inside a bought ingredient, a recipe whose every ingredient is optional, two households with one name, or two diners with one name in a household. Only the first mistake is reported.
 - A diner's line with no restriction and no `eats anything` is refused for that only if it has no other mistake, such as a repeated name. Stray semicolons are ignored, beside `eats anything` too.
 - An amount's number has a digit on each side of any point, and no sign or commas, so `.5 kg` isn't an amount. Its unit is a whole word. Printed amounts have no commas either.

@@ -39,6 +39,8 @@ A diner's line has to give a restriction or say `eats anything`, so `diner Ben` 
 
 A food that's used but not declared, like the stock cube here, has no declared contents, so nobody with an allergy gets it. An allergy or a dislike has to name a declared food, so that a misspelling is an error. But a misspelling in a recipe or a bought ingredient is just an undeclared food, and gets past a dislike: a recipe's "olive" may be served to someone who dislikes "olives". The command doesn't guess at spellings, so read the list under CHECK. It only knows what the file says: `plain: pasta` would hide the wheat.
 
+Matching overlooks a name's case, how many spaces are between its words and of what kind, whether an accent was typed with its letter or after it, and invisible characters such as a soft hyphen. It also takes i, I, ı and İ for one letter, so `ıspanak` is `Ispanak` and `incir` is `İncir`. These still make a different name: a missing space (`pinenuts`), another kind of apostrophe (`goat’s` for `goat's`), and a dropped accent (`creme` for `crème`).
+
 Each choice has to be written in full. `soy or fish sauce` is plain soy or else fish sauce, so it's planned without the wheat that's in soy sauce. CHECK warns of that:
 
     These are taken as written, so check that no longer name was meant:
@@ -160,7 +162,7 @@ The kitchen is the command's own record of the file, and all the later rules are
 - No two foods have the same name, so a restriction is on the very food that the recipes use.
 - No line with an unknown keyword, or an unknown kind of restriction after its colon, is passed over.
 
-So no ingredient or restriction that a line lists is lost, provided that the file doesn't change while it's read. It's only tested that nothing is added, that odd spacing is tidied rightly, and that names outside ASCII match when they should. Some Turkish names don't: "Ispanak" and "ıspanak" are taken for two foods.
+So no ingredient or restriction that a line lists is lost, provided that the file doesn't change while it's read. It's only tested that nothing is added, that odd spacing is tidied rightly, and that names outside ASCII match when they should.
 
 **From the kitchen to the plan** (`plan` in src/planning.stet, with src/safety.stet for the rules)
 - Each dish follows a recipe for its course, with only the substitutes and omissions that the recipe allows.

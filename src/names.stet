@@ -14,9 +14,25 @@ pub spec fn key(name: [u8]) -> [u8] {
 
 // It's optional so that a claim can call it without showing that it returns.
 fn unicode_key(name: Str) -> Text? {
-  if not name.chars.any(unicode.is_default_ignorable) { return unicode.name_key(name) }
+  if not name.chars.any(unicode.is_default_ignorable) { return with_one_i(unicode.name_key(name)) }
   visible = unicode.split_where(name, unicode.is_default_ignorable).join("")
-  unicode.name_key(unicode.words(visible).join(" "))
+  with_one_i(unicode.name_key(unicode.words(visible).join(" ")))
+}
+
+const dot_above: Char = '\u{307}'
+
+// In Turkish, I is the capital of ı, and İ of i, so all four have to match. Unicode's folding
+// leaves ı as it is, and makes İ an i with a dot added, which may come after another accent.
+fn with_one_i(take folded: Text) -> Text {
+  if not folded.chars.any(character => character == 'ı' or character == dot_above) { return folded }
+  var merged = "", is_on_i = false
+  for character in unicode.nfd(folded).chars {
+    if unicode.category(character) != :nonspacing_mark { is_on_i = character is 'i' | 'ı' }
+    if is_on_i and character == dot_above { continue }
+    merged.push_char(if character == 'ı' { 'i' } else { character })
+  }
+
+  unicode.nfc(merged)
 }
 
 pub fn key_of(name: Str) -> Text {
