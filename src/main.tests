@@ -1108,3 +1108,56 @@ test "declaring both figs is declaring a food twice" with scenarios {
     """
   expect_refusal("", file, "line 1: 'İncir' is already declared on line 1")
 }
+
+test "an invisible character doesn't turn 'or' or 'nothing' into a food" with scenarios {
+  file = """
+    plain: rice, egg, olives, kale, feta
+    main fried rice: rice, egg or nothing\u{200b}
+    side greens: olives \u{200b}or kale, feta o\u{ad}r no\u{ad}thing
+    household Lind
+    diner Ada: allergic to egg; dislikes olives, feta
+    """
+  stdout = """
+    1 main and 1 side for 1 diner.
+    No plan feeds as many with fewer dishes.
+
+    COOK
+
+    M1 fried rice: 1 portion (Lind 1)
+      fried rice: rice, NO egg
+
+    S1 greens: 1 portion (Lind 1)
+      greens: kale INSTEAD OF olives, NO feta
+
+    LABELS
+
+    Lind: M1 fried rice, 1 portion
+      For: Ada
+      Changed: NO egg
+      Contains: rice
+
+    Lind: S1 greens, 1 portion
+      For: Ada
+      Changed: kale INSTEAD OF olives
+      Changed: NO feta
+      Contains: kale
+
+    """
+  expect_plan(file, 0, stdout)
+}
+
+test "nor does it get an 'or' into a bought ingredient" with scenarios {
+  file = """
+    plain: rice, kale, milk, egg
+    ingredient batter: milk \u{200b}or egg
+    main fritters: rice, batter
+    side greens: kale
+    household Lind
+    diner Ada: dislikes egg
+    """
+  expect_refusal(
+    "",
+    file,
+    "line 2: 'or' is only for a recipe's substitutes, so list each food by itself",
+  )
+}
