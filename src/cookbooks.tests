@@ -202,6 +202,32 @@ pub fn untidied(file: Str, seed: u64) -> Text {
   if rng.below(2) == 0 { "\u{feff}{text.trim()}" } else { text }
 }
 
+// A soft hyphen, a grapheme joiner, a zero-width space, two more joiners, a variation selector, a
+// byte order mark and a tag.
+pub const invisibles: List<Text> = [
+  "\u{ad}",
+  "\u{34f}",
+  "\u{200b}",
+  "\u{200d}",
+  "\u{2060}",
+  "\u{fe0f}",
+  "\u{feff}",
+  "\u{e0061}",
+]
+
+// Returns the file with a few invisible characters, most of them near an "or", a "nothing" or a
+// comma.
+pub fn with_invisibles(file: Str, seed: u64) -> Text {
+  var rng = random.new(seed), text = copy file
+  for _ in 0..=rng.below(8) {
+    from = text.first_bytes(rng.below(text.size)).size
+    start = from + (text[from..].find_bytes(pick(edit rng, [" or", "nothing", ", ", ""])) else 0)
+    text.insert(text.first_bytes(start + rng.below(8)).size, pick(edit rng, invisibles))
+  }
+
+  text
+}
+
 const slips: List<Text> = [
   "",
   ",",

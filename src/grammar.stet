@@ -1,7 +1,7 @@
 // What a line of a kitchen file says. The parser and the scanner are both proved to read this. Only
 // claims use it.
 import ./kitchen { Kind }
-import ./names { key }
+import ./names { key, reads_as }
 
 // A food that a line names, and whether it's the last of its slot's options.
 pub spec data Word { key: List<u8>, is_last: Bool }
@@ -90,7 +90,7 @@ pub spec fn options_in(slot: [u8]) -> [[u8]] {
   claim result.size > 0
 
   at = first_or(slot, 0) else return [slot.trim()]
-  [slot[..at].trim()] + options_in(slot[at + 2..])
+  [slot[..at].trim()] + options_in(slot[word_end(slot, at)..])
 }
 
 pub spec fn first_or(text: [u8], from: Int) -> Int? {
@@ -103,11 +103,20 @@ pub spec fn first_or(text: [u8], from: Int) -> Int? {
 }
 
 pub spec fn is_or_at(text: [u8], at: Int) -> Bool {
-  0 <= at <= text.size - 2
-    and (text[at] is 'o' | 'O')
-    and (text[at + 1] is 'r' | 'R')
-    and (at == 0 or text[at - 1] == ' ')
-    and (at + 2 == text.size or text[at + 2] == ' ')
+  0 <= at < text.size
+    and (at == 0 or text[at - 1] <= ' ')
+    and reads_as(text[at..word_end(text, at)], "or")
+}
+
+pub spec fn word_end(text: [u8], from: Int) -> Int {
+  decreases max(text.size - from, 0)
+  claim if 0 <= from <= text.size {
+    from <= result <= text.size
+      and (result == text.size or text[result] <= ' ')
+      and every at in from..result { text[at] > ' ' }
+  }
+
+  if text.get(from) is some(byte) and byte > ' ' { word_end(text, from + 1) } else { from }
 }
 
 pub spec fn guest_in(line: [u8]) -> Guest? {

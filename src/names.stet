@@ -55,6 +55,17 @@ pub fn are_same(a: Str, b: Str) -> Bool {
   }
 }
 
+// True if the text is one of the file's own words, such as "or", when it's matched as a name is.
+pub spec fn reads_as(text: [u8], word: [u8]) -> Bool {
+  is_utf8(text) and has_initial(text, word) and key(text) == key(word)
+}
+
+// Only an invisible character, which isn't ASCII, can come before the word's first letter.
+spec fn has_initial(text: [u8], word: [u8]) -> Bool {
+  (some(first), some(initial)) = (text.first(), word.first()) else return false
+  first | 0x20 == initial or (first >= 0x80 and any byte in text { byte | 0x20 == initial })
+}
+
 pub fn hash(name: Str) -> u32 {
   claim result == hash_of(key(name))
 

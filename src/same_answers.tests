@@ -1,8 +1,9 @@
 // Compares all that the program prints with what the plain version does.
-import ./cookbooks { cookbook, damaged, untidied, with_amounts, wordy }
+import ./cookbooks { cookbook, damaged, untidied, with_amounts, with_invisibles, wordy }
 import ./helpers
 import ./loading
 import ./model { Sample }
+import ./names
 import ./plain/command as plain
 import ./plain/loading as plain_loading
 import ./plain/planning as plain_planning
@@ -73,6 +74,23 @@ test "amounts, stock and packs never change the plan" (seed: u64) {
   set_time_limit(120s)
   file = if seed % 4 == 0 { cookbook(seed, most_recipes: 15) } else { Sample(seed).file() }
   expect output(with_amounts(file, seed)) == output(file)
+}
+
+// Returns each dish's diners and the keys of all that's in it, or none if the file is refused.
+fn servings(file: Str) -> List<(u64, List<Text>)>? {
+  kitchen = helpers.load(file) catch _ { return none }
+  planning.plan(kitchen).flat_map(menu => menu.dishes).map(dish => {
+    (dish.diners, dish.parts.map(part => names.key_of(kitchen.foods.name(part.food))))
+  })
+}
+
+test "an invisible character may be refused, but never changes who's served what" (seed: u64) {
+  set_time_limit(120s)
+  tidy = if seed % 2 == 0 { wordy(seed) } else { with_amounts(wordy(seed), seed) }
+  clean = if seed % 3 == 0 { damaged(tidy, seed).utf8_lossy() } else { tidy }
+  file = with_invisibles(clean, seed)
+  expect servings(file) is none or servings(file) == servings(clean)
+  expect output(file) == plain.output(file)
 }
 
 test "a damaged file with amounts gets the plain version's complaint, or its plan" (seed: u64) {

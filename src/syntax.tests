@@ -1,3 +1,4 @@
+import ./cookbooks
 import ./helpers { kitchen_of }
 
 fn statement(line: Str) -> Statement { parse(line) else panic("the line is blank") }
@@ -145,4 +146,66 @@ test "tidying keeps each word, and puts one space between them" (chosen: List<u8
   line = chosen.map(at => pieces[at % pieces.size]).join("")
   spaced = line.replace("\t", " ").replace("\u{a0}", " ").replace("\u{3000}", " ")
   expect tidied(line) == spaced.split(' ').filter(word => not word.is_empty()).join(" ")
+}
+
+// Returns the names in each of a recipe's lists, or else what's wrong with the line.
+fn reading(line: Str) -> Text {
+  parsed = parse(tidied(line)) catch e { return e.message }
+  some(:recipe(_, _, choices, _)) = parsed else return "accepted"
+  "{choices.map(choice => (choice.names, choice.is_optional))}"
+}
+
+test "'or' and 'nothing' are read the same wherever an invisible character is in them" {
+  hidden = each(cookbooks.invisibles)
+  for (before, word, after) in [
+    ("main pie: egg ", "or", " kale"),
+    ("main pie: rice, egg ", "OR", " nothing"),
+    ("main pie: rice, egg or ", "Nothing", ""),
+    ("main pie: 1 g egg ", "or", " 1 g kale; makes 1 portion"),
+    ("main pie: 1 g rice, 1 g egg or ", "nothing", "; makes 1 portion"),
+    ("main pie: egg or ", "nothing", ""),
+    ("main pie: rice,", "or", " egg"),
+    ("main pie: rice, egg ", "or", ",kale"),
+    ("main pie: rice, ", "nothing", " or egg"),
+    ("main pie: 1 g rice, 1 g egg or 1 g ", "nothing", "; makes 1 portion"),
+    ("main this ", "or", " that: egg"),
+    ("main ", "nothing", ": egg"),
+    ("plain: ", "nothing", ""),
+    ("plain: egg ", "or", " kale"),
+    ("ingredient jam: ", "nothing", ", egg"),
+    ("have: 1 g egg ", "or", " kale"),
+    ("packs: 1 g ", "nothing", ""),
+    ("diner Ada: dislikes egg ", "or", " kale"),
+    ("diner Ada: allergic to ", "nothing", ""),
+  ] {
+    for at in 0..=word.size {
+      expect reading("{before}{word[..at]}{hidden}{word[at..]}{after}")
+        == reading("{before}{word}{after}")
+    }
+  }
+}
+
+test "'nothing' is matched as a name is, so no food can share its name" {
+  word = each("\u{200b} nothing", "nothing \u{200b}", "NOTHİNG", "nothıng")
+  expect reading("main pie: rice, egg or {word}") == reading("main pie: rice, egg or nothing")
+  expect reading("plain: {word}") == reading("plain: nothing")
+}
+
+test "invisible characters aren't a name by themselves" {
+  line = each(
+    "main pie: egg or _",
+    "main pie: _, egg",
+    "plain: _",
+    "household _",
+    "diner _: eats anything",
+  )
+  expect reading(line.replace("_", each("\u{200b}", "\u{ad} \u{2060}"))) == "a name is missing"
+}
+
+test "a name keeps its invisible characters, and a mark of direction is still refused" {
+  expect statement(tidied("plain: or\u{ad}zo, nothing\u{200b} fancy"))
+    == :plain(["or\u{ad}zo", "nothing\u{200b} fancy"])
+  expect statement(tidied("household O\u{ad}r")) == :household("O\u{ad}r")
+  expect reading("main pie: rice, egg {each("\u{200e}or nothing", "or nothing\u{202c}")}")
+    == "the line has a control character"
 }

@@ -170,12 +170,12 @@ fn parse_choices(body: Str, has_amounts: Bool) -> List<Choice> {
 
 fn parse_choice(text: Str, has_amounts: Bool) -> Choice {
   words = unicode.words(text).list()
-  size = words.size
-  is_optional = size > 2 and is_word(words[size - 2], "or") and is_word(words[size - 1], "nothing")
+  last_or = words.find_last_where(word => key_of(word) == "or")
+  is_optional = last_or is some(at) and key_of(words[at + 1..].join(" ")) == "nothing"
   var names = List<Text>(), written = List<Amount>(), start = 0
-  end = if is_optional { size - 2 } else { size }
+  end = if is_optional and last_or is some(at) { at } else { words.size }
   for at in 0..=end {
-    if at < end and not is_word(words[at], "or") { continue }
+    if at < end and key_of(words[at]) != "or" { continue }
     if has_amounts {
       (name, amount) = parse_measured(words[start..at])
       names.push(name)
@@ -196,12 +196,12 @@ fn parse_foods(list: Str) -> List<Text> {
 
 // A label's "peanut or sunflower oil" isn't the chef's choice to make, so only a recipe has `or`.
 fn food_name(words: [Str]) -> Text {
-  if words.any(word => is_word(word, "or")) {
+  if words.any(word => key_of(word) == "or") {
     fail BadLine { message: "'or' is only for a recipe's substitutes, so list each food by itself" }
   }
 
   name = words.join(" ")
-  if is_word(name, "nothing") {
+  if key_of(name) == "nothing" {
     fail BadLine { message: "'nothing' can only end a list of substitutes, as in 'egg or nothing'" }
   }
 
@@ -229,7 +229,7 @@ fn guest_name(words: [Str]) -> Text {
 // Punctuation in a name is most likely a list or a comment that would otherwise be misread.
 fn name_of(words: [Str]) -> Text {
   name = words.join(" ")
-  if name.is_empty() { fail BadLine { message: "a name is missing" } }
+  if key_of(name).is_empty() { fail BadLine { message: "a name is missing" } }
   if name.find_in(punctuation) is some(at) {
     fail BadLine { message: "the name '{name}' can't have '{Char(name[at])}' in it" }
   }
@@ -243,6 +243,7 @@ fn is_word(word: Str, keyword: Str) -> Bool { word.equals_no_case_ascii(keyword)
 
 // Two names are the same if they have the same key.
 pub fn key_of(name: Str) -> Text {
+  if name.is_ascii() { return unicode.name_key(unicode.words(name).join(" ")) }
   var visible = ""
   for character in name.chars {
     if not unicode.is_default_ignorable(character) { visible.push_char(character) }
