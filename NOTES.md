@@ -18,6 +18,7 @@
 12. Amounts, stock and packs never change the plan above WEIGH.
 13. The chef is never told to take more of a sauce than she has.
 14. If allergies alone would rule a recipe out, its line under CANNOT FEED shows that, unless the line says that it's cut short.
+15. An invisible character may be refused, but never changes who's served what.
 
 ## Other rules that a user would notice
 - The least cooking is the fewest dishes. Each variation of a recipe is a dish of its own, since it needs its own pot. Sauces, minutes and prices aren't counted.
@@ -36,7 +37,7 @@
 - The plan warns of each undeclared ingredient that's used, and of each allergen that nothing is listed as containing.
 - CHECK's paragraph on longer names is its third. Each line begins with the recipe that has the list of choices, and spells the longer name as it's declared, which `ingredient NAME` with no list is enough for. Each line is given once, sorted by its three names in turn, whatever their case.
 - CHECK's last paragraph has its diners in the file's order. Each of CHECK's lists names a food once, and is sorted by name, whatever its case. No warning changes the exit code.
-- Diners' and households' names match just as foods' do. Names can't have `,`, `:`, `;` or `#` in them, and a food's can't have the word "or" or be "nothing". A diner's or a household's can't contain "allergic", "allergy", "allergies" or "dislike", since that's a restriction with its colon forgotten.
+- Diners' and households' names match just as foods' do. Names can't be only invisible characters or have `,`, `:`, `;` or `#` in them, and a food's can't have the word "or" or be "nothing". A diner's or a household's can't contain "allergic", "allergy", "allergies" or "dislike", since that's a restriction with its colon forgotten.
 - A file is refused if it has no diners, a food that's declared twice or contains itself, a recipe inside a bought ingredient, a recipe whose every ingredient is optional, two households with one name, or two diners with one name in a household. Only the first mistake is reported.
 - A diner's line with no restriction and no `eats anything` is refused for that only if it has no other mistake, such as a repeated name. Stray semicolons are ignored, beside `eats anything` too.
 - An amount's number has a digit on each side of any point, and no sign or commas, so `.5 kg` isn't an amount. Its unit is a whole word. Printed amounts have no commas either.

@@ -41,6 +41,8 @@ A food that's used but not declared, like the stock cube here, has no declared c
 
 Matching overlooks a name's case, how many spaces are between its words and of what kind, whether an accent was typed with its letter or after it, and invisible characters such as a soft hyphen. It also takes i, I, ı and İ for one letter, so `ıspanak` is `Ispanak` and `incir` is `İncir`. These still make a different name: a missing space (`pinenuts`), another kind of apostrophe (`goat’s` for `goat's`), and a dropped accent (`creme` for `crème`).
 
+The words `or` and `nothing` are matched as names are, so an invisible character doesn't turn them into foods. In any other word of the format, or in an amount, it gets the line refused. So does a mark of text direction, even in a name or a comment.
+
 Each choice has to be written in full. `soy or fish sauce` is plain soy or else fish sauce, so it's planned without the wheat that's in soy sauce. CHECK warns of that:
 
     These are taken as written, so check that no longer name was meant:

@@ -66,6 +66,21 @@ spec fn has_initial(text: [u8], word: [u8]) -> Bool {
   first | 0x20 == initial or (first >= 0x80 and any byte in text { byte | 0x20 == initial })
 }
 
+// Making a key is slow, and the first letter rules out nearly every text without one.
+pub inline fn is_read_as(text: [u8], word: Str) -> Bool {
+  claim result == reads_as(text, word)
+
+  (some(first), some(initial)) = (text.first(), word.bytes.first()) else return false
+  (first | 0x20 == initial or (first >= 0x80 and text.any(byte => byte | 0x20 == initial)))
+    and text.utf8() is some(name)
+    and are_same(name, word)
+}
+
+// True if the name is empty, or has only spaces and invisible characters.
+pub fn is_blank(name: Str) -> Bool {
+  name.chars.all(character => character == ' ' or unicode.is_default_ignorable(character))
+}
+
 pub fn hash(name: Str) -> u32 {
   claim result == hash_of(key(name))
 

@@ -271,7 +271,7 @@ fn parse_choice(text: Str, has_amounts: Bool) -> Choice {
 
   var names = split_at_ors(text)
   spec options = names
-  is_optional = names.size > 1 and is_word(names[names.size - 1], "nothing")
+  is_optional = names.size > 1 and food_names.is_read_as(names[names.size - 1], "nothing")
   prove if is_optional {
     food_names.key(options[options.size - 1]) == food_names.key("nothing")
   }
@@ -298,7 +298,7 @@ fn split_at_ors(text: Str) -> List<Str> {
     invariant names + grammar.options_in(rest) == grammar.options_in(text)
 
     names.push(rest[..at].trim())
-    rest = rest[at + 2..]
+    rest = rest[word_end(rest, at)..]
   }
 
   names.push(rest.trim())
@@ -311,15 +311,21 @@ fn find_or(text: [u8]) -> Size? {
 
   var at = 0
   while at < text.size {
-    invariant at == 0 or at > text.size or text[at - 1] == ' '
+    invariant at == 0 or at > text.size or text[at - 1] <= ' '
     invariant every earlier in 0..at { not grammar.is_or_at(text, earlier) }
 
-    size = text[at..].find_or_end(' ')
-    if size == 2 and text[at] | 0x20 == 'o' and text[at + 1] | 0x20 == 'r' { return at }
-    at += size + 1
+    end = word_end(text, at)
+    if food_names.is_read_as(text[at..end], "or") { return at }
+    at = end + 1
   }
 
   none
+}
+
+inline fn word_end(text: [u8], from: Size) -> Size {
+  claim result == grammar.word_end(text, from)
+
+  from + (text[from..].find_where(byte => byte <= ' ') else (text.size - from))
 }
 
 fn parse_foods(list: Str) -> List<Str> {
@@ -336,7 +342,7 @@ fn food_name(name: Str) -> Str {
     fail BadLine { message: "'or' is only for a recipe's substitutes, so list each food by itself" }
   }
 
-  if is_word(name, "nothing") {
+  if food_names.is_read_as(name, "nothing") {
     fail BadLine { message: "'nothing' can only end a list of substitutes, as in 'egg or nothing'" }
   }
 
@@ -391,7 +397,7 @@ const restriction_words: List<Text> = ["allergic", "allergy", "allergies", "disl
 
 // Punctuation in a name is most likely a list or a comment that would otherwise be misread.
 fn name_of(name: Str) -> Str {
-  if name.is_empty() { fail BadLine { message: "a name is missing" } }
+  if food_names.is_blank(name) { fail BadLine { message: "a name is missing" } }
   if name.find_in(punctuation) is some(at) {
     fail BadLine { message: "the name '{name}' can't have '{Char(name[at])}' in it" }
   }
