@@ -32,3 +32,10 @@ test "it never drops a group of a cover that fits the room" (seed: u64) {
   kept = pruned(decoys + planted, planted.size)
   expect planted.all(group => kept.has(group))
 }
+
+// Four million candidates of 27 diners give numbers like these, as in slow/effort.py.
+test "a diner who's in millions of dear groups gets cheaper" {
+  var prices = Prices { by_diner: [one; 64] }
+  prices.adjust(groups.first(37), [3_000_000; 64], 4_000_000 * 26 * one)
+  expect prices.by_diner[0] < one and prices.by_diner[37] == one
+}
