@@ -48,6 +48,8 @@ pub fn Prices.prune(
   rounds: Int,
   edit budget: Budget,
 ) {
+  // A high effort can list any number of candidates, and the sums here grow with that.
+  claim never panics
   claim every group in candidates { (old candidates).has(group) }
   claim if can_cover(old candidates, left, room) { can_cover(candidates, left, room) }
 
