@@ -44,7 +44,7 @@ pub fn Prices.prune(
   edit self,
   edit candidates: List<Group>,
   left: Group,
-  room: Int,
+  room: Size,
   rounds: Int,
   edit budget: Budget,
 ) {
@@ -53,22 +53,27 @@ pub fn Prices.prune(
   claim every group in candidates { (old candidates).has(group) }
   claim if can_cover(old candidates, left, room) { can_cover(candidates, left, room) }
 
-  var trial = self, best = Int.min_value(), stalls = 0, halvings = 0
+  var trial = self, best = i128.min_value(), stalls = 0, halvings = 0
   for _ in 0..rounds {
     budget.spend(700 + 7 * candidates.size)
     values = trial.values()
-    var bound = values.of(left), uses = [0; 64]
+    var bound = i128(values.of(left)), uses = [0; 64]
     for at, group in candidates {
       // This is the bound that the top of the file describes.
       invariant bound == value_of(trial, left) - excess_of(trial, candidates[..at])
+      invariant bound >= -at * 64 * one and every count in uses { 0 <= count <= at }
 
       excess = values.of(group) - one
       if excess <= 0 { continue }
       bound -= excess
-      groups.each_member(group, diner => { uses[diner] += 1 })
+      groups.each_member(group, diner => {
+        invariant every other, count in uses { 0 <= count <= at + Int(other < diner) }
+
+        uses[diner] += 1
+      })
     }
 
-    slack = room * one - bound
+    slack = i128(room) * one - bound
     proof bounds_every_cover(trial, candidates, left, room)
     if slack < 0 {
       candidates.clear()
@@ -77,7 +82,11 @@ pub fn Prices.prune(
 
     // Using a group that's worth less than one raises the bound by the difference.
     spec before = candidates
-    if slack < one { candidates.retain(group => one - values.of(group) <= slack) }
+    if slack < one {
+      least = one - Int(slack)
+      candidates.retain(group => values.of(group) >= least)
+    }
+
     proof cheap_groups_are_hopeless(trial, before, left, room, slack)
     proof covering.drop_hopeless(before, candidates, left, room)
     if bound > best {
@@ -96,15 +105,24 @@ pub fn Prices.prune(
 
 // Takes a subgradient step, sized to raise the bound by about `gain`. A diner in none of the groups
 // that are worth more than one gets dearer, and a diner in several gets cheaper.
-fn Prices.adjust(edit self, left: Group, uses: [Int; 64], gain: Int) {
-  var length = 0
+//
+// `gain` and `uses` both grow with the candidates, so a few million take their product past an Int.
+fn Prices.adjust(edit self, left: Group, uses: [Int; 64], gain: i128) {
+  proved require 0 <= gain < 1 << 74, every count in uses { 0 <= count <= 1 << 48 }
+  claim never panics
+
+  var length: i128 = 0
   groups.each_member(left, diner => {
-    if uses[diner] == 0 or @by_diner[diner] > 0 { length += (1 - uses[diner]) * (1 - uses[diner]) }
+    invariant 0 <= length <= diner * (1 << 96)
+
+    pull = 1 - uses[diner]
+    if uses[diner] == 0 or @by_diner[diner] > 0 { length += i128(pull) * pull }
   })
 
   if length == 0 { return }
   groups.each_member(left, diner => {
-    @by_diner[diner] = (@by_diner[diner] + gain * (1 - uses[diner]) / length).clamp(0, one)
+    step = gain * (1 - uses[diner]) / length
+    @by_diner[diner] = Int((@by_diner[diner] + step).clamp(0, one))
   })
 }
 

@@ -41,11 +41,11 @@ pub fn Prices.prune(
   rounds: Int,
   edit budget: Budget,
 ) {
-  var trial = self, best = Int.min_value(), stalls = 0, halvings = 0
+  var trial = self, best = i128.min_value(), stalls = 0, halvings = 0
   for _ in 0..rounds {
     budget.spend(700 + 7 * candidates.size)
     values = trial.values()
-    var bound = values.of(left), uses = [0; 64]
+    var bound = i128(values.of(left)), uses = [0; 64]
     for group in candidates {
       excess = values.of(group) - one
       if excess <= 0 { continue }
@@ -53,7 +53,7 @@ pub fn Prices.prune(
       groups.each_member(group, diner => { uses[diner] += 1 })
     }
 
-    slack = room * one - bound
+    slack = i128(room) * one - bound
     if slack < 0 {
       candidates.clear()
       return
@@ -77,15 +77,17 @@ pub fn Prices.prune(
 
 // Takes a subgradient step, sized to raise the bound by about `gain`. A diner in none of the groups
 // that are worth more than one gets dearer, and a diner in several gets cheaper.
-fn Prices.adjust(edit self, left: Group, uses: [Int; 64], gain: Int) {
-  var length = 0
+fn Prices.adjust(edit self, left: Group, uses: [Int; 64], gain: i128) {
+  var length: i128 = 0
   groups.each_member(left, diner => {
-    if uses[diner] == 0 or @by_diner[diner] > 0 { length += (1 - uses[diner]) * (1 - uses[diner]) }
+    pull = 1 - i128(uses[diner])
+    if uses[diner] == 0 or @by_diner[diner] > 0 { length += pull * pull }
   })
 
   if length == 0 { return }
   groups.each_member(left, diner => {
-    @by_diner[diner] = (@by_diner[diner] + gain * (1 - uses[diner]) / length).clamp(0, one)
+    step = gain * (1 - i128(uses[diner])) / length
+    @by_diner[diner] = Int((@by_diner[diner] + step).clamp(0, one))
   })
 }
 
