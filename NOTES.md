@@ -19,11 +19,13 @@
 13. The chef is never told to take more of a sauce than she has.
 14. If allergies alone would rule a recipe out, its line under CANNOT FEED shows that, unless the line says that it's cut short.
 15. An invisible character may be refused, but never changes who's served what.
+16. No allowed effort crashes.
 
 ## Other rules that a user would notice
 - The least cooking is the fewest dishes. Each variation of a recipe is a dish of its own, since it needs its own pot. Sauces, minutes and prices aren't counted.
 - Someone who can have only one course gets it.
 - The search stops after a fixed amount of work, and the plan then says so.
+- At any effort, it stops listing variations once it holds about 33 million, so as not to fill the memory. It searches among those of its last whole pass, and the plan says if fewer dishes may be enough.
 - A quicker search may change a plan that was cut short, but prints the best that it found. That has no more dishes than the plan of the plain version in src/plain.
 - Each diner gets one portion of each course. Each household gets one container of each dish that it's served.
 - A dislike is as strict as an allergy, except that it doesn't rule out undeclared contents.

@@ -3,7 +3,7 @@
 //
 // Only the mask matters to the search, and only if no other variation feeds the same diners and
 // more. So the variations are multiplied out a slot at a time, and the rest are dropped as it goes.
-import ./budget { Budget }
+import ./budget { Budget, Spent, max_held_masks }
 import ./folding { Folded }
 import ./group_index { GroupIndex }
 import ./groups { Group, has_all, is_inside, is_thinned }
@@ -46,7 +46,14 @@ pub fn list(
 }
 
 // Masks are thinned out a batch at a time, so that a large budget doesn't need as much memory.
-type Pass { quota: Int, budget: Budget, is_complete: Bool = true, batch_size: Size = 1 << 18 }
+// `room` is how many it may hold besides those of the foods that are done.
+type Pass {
+  quota: Int,
+  budget: Budget,
+  is_complete: Bool = true,
+  batch_size: Size = 1 << 18,
+  room: Int = max_held_masks,
+}
   claim every method { old @is_complete or not @is_complete }
 
 fn Pass.run(edit self, kitchen: Kitchen, folded: Folded, recipes: [FoodId]) -> Variations {
@@ -60,6 +67,7 @@ fn Pass.run(edit self, kitchen: Kitchen, folded: Folded, recipes: [FoodId]) -> V
 
     proof sharing.options_come_first(kitchen, id)
     by_food.push(if is_needed { @masks_of(kitchen, folded, by_food, id) } else { [] })
+    @room -= by_food[id].size
   }
 
   var masks = recipes.flat_map(recipe => by_food[recipe])
@@ -201,6 +209,7 @@ const sorting_cost = 25
 fn Pass.keep_widest(edit self, edit masks: List<Group>) {
   claim if succeeds { are_kept(old masks, masks, @is_complete) }
 
+  if masks.size > @room { fail Spent {} }
   masks.sort_by_int(mask => 64 - mask.count_ones())
   var kept = GroupIndex(), counts = [0; 64], wanting = u64.max_value()
   for at, mask in masks {

@@ -40,3 +40,12 @@ test "with too many variations to list, it keeps some for every diner" {
   for diner in 0..64 { expect found.groups.any(group => groups.has(group, diner)) }
   expect mains_of(quarreling_pairs(32), 0) == Variations { groups: [], is_complete: false }
 }
+
+test "whatever its budget, a pass gives up if one food's masks or all together outgrow its room" {
+  loaded = quarreling_pairs(8)
+  (folded, mains) = (folding.fold(loaded), loaded.recipes(:main))
+  ample = Pass { quota: 999, budget: Budget { left: 1_000_000_000 } }
+  var tight = Pass { ..ample, room: each(100, 400) }, roomy = Pass { ..ample, room: 600 }
+  expect tight.run(loaded, folded, mains) fails Spent {}
+  expect roomy.run(loaded, folded, mains).groups.size == 256
+}

@@ -5,7 +5,7 @@
 // Most variations can't be in that list, and most of those are seen early: a partly made recipe is
 // dropped as soon as a wider group from any other recipe, a seed, contains its diners.
 import ./antichain
-import ./budget { Budget, Spent }
+import ./budget { Budget, Spent, max_held_masks }
 import ./folding { Folded, Recipes, are_eaters, is_folded }
 import ./groups { Group, has_all, is_inside, is_thinned }
 import ./jobs
@@ -30,7 +30,12 @@ pub spec fn Stock.is_ready_for(self, kitchen: Kitchen, end: Int) -> Bool {
   }
 }
 
-pub fn Stock.new(kitchen: Kitchen, folded: Folded, take budget: Budget) -> Stock {
+pub fn Stock.new(
+  kitchen: Kitchen,
+  folded: Folded,
+  take budget: Budget,
+  room: Size = max_held_masks,
+) -> Stock {
   proved require is_folded(kitchen, folded)
   claim if succeeds { result.is_ready_for(kitchen, kitchen.foods.all.size) }
 
@@ -38,6 +43,7 @@ pub fn Stock.new(kitchen: Kitchen, folded: Folded, take budget: Budget) -> Stock
   seeds = Seeds([])
   for id in kitchen.inner {
     count = mixer.mix(kitchen, stock, seeds, id, folded.suited[id])
+    if stock.masks.size + count > room { fail Spent {} }
     spec before = stock
     stock.add(id, mixer.masks[..count])
     proof one_more_food(kitchen, before, stock, id, mixer.masks[..count])

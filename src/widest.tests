@@ -32,3 +32,11 @@ test "it does so for more groups than a sieve holds" {
 test "it gives up on billions of variations" {
   expect mains_of(quarreling_pairs(32), Budget { left: 100_000 }) fails Spent {}
 }
+
+test "whatever its budget, the stock gives up if its masks outgrow its room" {
+  loaded = quarreling_pairs(8)
+  folded = folding.fold(loaded)
+  size = Stock(loaded, folded, ample).masks.size
+  expect Stock(loaded, folded, ample, room: size).masks.size == size
+  expect Stock(loaded, folded, ample, room: size - 1) fails Spent {}
+}
