@@ -9,10 +9,12 @@ type Doubt { recipe: FoodId, written: FoodId, longer: FoodId }
 
 // Returns a paragraph for CHECK, if there's anything to put in it.
 pub fn warning(kitchen: Kitchen, menus: [Menu]) -> List<Text> {
-  var doubts = Set<Doubt>()
+  var doubts = Set<Doubt>(), seen = Set<Part>()
   for menu in menus {
     for dish in menu.dishes {
-      for part in dish.parts { doubts.extend(doubts_in(kitchen, part)) }
+      for part in dish.parts {
+        if seen.add(part) { doubts.extend(doubts_in(kitchen, part)) }
+      }
     }
   }
 

@@ -109,6 +109,15 @@ foods = ", ".join(sorted(["f0", "f1", "f2"] + [f"s{n}" for n in range(100_001)])
 lines = [f"  {diner}: allergic to gravy; gets {foods}\n" for diner in ["0 (h0)", "63 (h15)"]]
 assert f"so ask these diners:\n{''.join(lines)}\nCOOK\n" in plan
 
+# All 64 mains have a sauce whose first choice may be short for any of 100,000 longer names.
+words = sorted(f"w{n}" for n in range(100_000))
+longer = {("sauce", f"f118 {word}"): [["f117"]] for word in words}
+longer["sauce", "gravy"] = [["f118"] + [f"x {word}" for word in words]]
+longer["main", "stew"] = [["gravy"]] + [[FOODS[a], FOODS[b]] for a in DINERS for b in range(a)]
+plan = check("100,000 longer names", longer | rice, own_allergy, "64 mains and 1 side")
+lines = [f"  gravy: f118, not f118 {word}\n" for word in words]
+assert f"no longer name was meant:\n{''.join(lines)}\nCOOK\n" in plan
+
 # Sixteen diners are hard to feed, which is few enough to try every combination of the recipes.
 for trial in range(25):
     suited = [rng.sample(range(16), rng.randint(2, 4)) for _ in range(35)]
