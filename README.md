@@ -148,9 +148,9 @@ Stock is taken to be made just as its recipe is written, with every first choice
 If the plan uses a recipe without amounts, however much is in stock, or needs an amount, a batch or a total over 1,000,000, `--shop` prints no plan and says why.
 
 ## Speed
-Ten thousand recipes for 64 diners usually take a few milliseconds, and under 10 MB. Giving them all amounts adds about 0.15 s. A large file is read and planned on all the cores, and gets the same plan on any number of them. On a much more tangled file, the search stops after a few seconds at most with the best plan so far, and says that fewer dishes may be enough. That plan is just as safe. `--effort 10` lets it search ten times as long.
+Ten thousand recipes for 64 diners usually take a few milliseconds, and under 10 MB. Giving them all amounts adds about 0.15 s. A large file is read and planned on all the cores, and gets the same plan on any number of them. On a much more tangled file, the search stops after a few seconds at most with the best plan so far, and says that fewer dishes may be enough. That plan is just as safe. `--effort 10` lets it search ten times as long, though at any effort it stops listing variations once they take 256 MB.
 
-bench/batch.sh says how to time a change, and slow/limits.py checks the time and memory that tangled files take.
+bench/batch.sh says how to time a change, slow/limits.py checks the time and memory that tangled files take, and slow/effort.py tries a high effort.
 
 ## What's proved
 These hold whenever a plan is printed, however early the search stopped. They don't say that a good file gets a plan, which is only tested.
@@ -164,7 +164,7 @@ The kitchen is the command's own record of the file, and all the later rules are
 - No two foods have the same name, so a restriction is on the very food that the recipes use.
 - No line with an unknown keyword, or an unknown kind of restriction after its colon, is passed over.
 
-So no ingredient or restriction that a line lists is lost, provided that the file doesn't change while it's read. It's only tested that nothing is added, that odd spacing is tidied rightly, and that names outside ASCII match when they should.
+So no ingredient or restriction that a line lists is lost, provided that the file doesn't change while it's read. It's only tested that nothing is added, that odd spacing is tidied rightly, that names outside ASCII match when they should, and that an invisible character never changes who's served what.
 
 **From the kitchen to the plan** (`plan` in src/planning.stet, with src/safety.stet for the rules)
 - Each dish follows a recipe for its course, with only the substitutes and omissions that the recipe allows.
@@ -205,8 +205,10 @@ Besides the gaps that are named above:
 - That a batch's ingredients are scaled to just the part that's made.
 - The text and order of WEIGH and BUY, the batches' numbers, which batches are left out, and when `--shop` refuses a plan.
 - That a file gets the same plan with its amounts, stock and packs as without. The planner is never given them.
-- The reasons under CANNOT FEED, the other warnings under CHECK, and the order of the labels.
+- The reasons under CANNOT FEED, and that they show an allergy behind a dislike.
+- The other warnings under CHECK, including the one on longer names, and the order of the labels.
 - That CHECK's lists are sorted and name a food once, and that its last paragraph is left out when there's nobody to ask.
 - Which of several equally small plans is chosen, that a household gets the dish that suits most of it, that a substitute is only used where it's needed, and that a dish lists each of its parts once and nothing else.
 - That it prints the same plans and mistakes as the plain version in src/plain, wherever that one has the effort to finish its search, and no more dishes where it hasn't. The plain one never cuts its reasons short.
 - That a good file gets past the checks above without a panic, that the search ends within seconds, and that it usually finishes.
+- That a high effort doesn't crash or fill the memory. Of the search, only the tuning of its lower bound (`Prices.prune` in src/prices.stet) is proved never to panic, however many variations there are.
