@@ -323,7 +323,8 @@ simd fn latest_food(options: [Option]) -> FoodId {
 }
 
 pub fn Kitchen.without_dislikes(self) -> Kitchen {
-  Kitchen { ..self, diners: @diners.map(diner => Diner { ..diner, dislikes: [] }) }
+  diners = @diners.map(diner => Diner { ..diner, dislikes: [] })
+  Kitchen(@foods, @directory, @inner, @households, diners)
 }
 
 pub fn Kitchen.find_declared(self, name: Str) -> FoodId? {
