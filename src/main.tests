@@ -1161,3 +1161,241 @@ test "nor does it get an 'or' into a bought ingredient" with scenarios {
     "line 2: 'or' is only for a recipe's substitutes, so list each food by itself",
   )
 }
+
+test "a recipe is cooked two ways if it has to be, and more effort gives the same plan"
+    with scenarios {
+  file = """
+    plain: rice, egg, tofu, peas, kale, nuts, seeds
+    main fried rice: rice, egg or tofu, peas
+    side slaw: kale, nuts or seeds
+    side greens: kale
+    household Okafor
+    diner Ada: allergic to egg
+    diner Ben: dislikes tofu
+    household Lind
+    diner Dag: dislikes tofu; allergic to nuts
+    diner Eva: eats anything
+    """
+  stdout = """
+    2 mains and 1 side for 4 diners.
+    No plan feeds as many with fewer dishes.
+
+    COOK
+
+    M1 fried rice: 3 portions (Okafor 1, Lind 2)
+      fried rice: rice, egg, peas
+
+    M2 fried rice: 1 portion (Okafor 1)
+      fried rice: rice, tofu INSTEAD OF egg, peas
+
+    S1 greens: 4 portions (Okafor 2, Lind 2)
+      greens: kale
+
+    LABELS
+
+    Okafor: M1 fried rice, 1 portion
+      For: Ben
+      NOT for: Ada
+      Contains: egg, peas, rice
+
+    Okafor: M2 fried rice, 1 portion
+      For: Ada
+      NOT for: Ben
+      Changed: tofu INSTEAD OF egg
+      Contains: peas, rice, tofu
+
+    Okafor: S1 greens, 2 portions
+      For: Ada, Ben
+      Contains: kale
+
+    Lind: M1 fried rice, 2 portions
+      For: Dag, Eva
+      Contains: egg, peas, rice
+
+    Lind: S1 greens, 2 portions
+      For: Dag, Eva
+      Contains: kale
+
+    """
+  with_tool(() => {
+    expect run_command(each("", "--effort 10"), input: file)
+      == CommandResult { exit_code: 0, stdout }
+  })
+}
+
+test "ı is sorted after z, except in the paragraph on longer names" with scenarios {
+  file = """
+    plain: ıspanak, zucchini, rice, kale, soy, fish
+    ingredient soy sauce: soy
+    ingredient fish sauce: fish
+    main ıslama: 100 g rice, 50 g ıspanak, 60 g zucchini, 10 g soy or 10 ml fish sauce; makes 1 portion
+    side kale bowl: 80 g kale, 5 g soy or 5 ml fish sauce; makes 1 portion
+    household Lind
+    diner Ada: eats anything
+    """
+  stdout = """
+    1 main and 1 side for 1 diner.
+    No plan feeds as many with fewer dishes.
+
+    CHECK
+
+    These are taken as written, so check that no longer name was meant:
+      ıslama: soy, not soy sauce
+      kale bowl: soy, not soy sauce
+
+    COOK
+
+    M1 ıslama: 1 portion (Lind 1)
+      ıslama: rice, ıspanak, zucchini, soy
+
+    S1 kale bowl: 1 portion (Lind 1)
+      kale bowl: kale, soy
+
+    LABELS
+
+    Lind: M1 ıslama, 1 portion
+      For: Ada
+      Contains: rice, soy, zucchini, ıspanak
+
+    Lind: S1 kale bowl, 1 portion
+      For: Ada
+      Contains: kale, soy
+
+    """
+  sections = """
+    WEIGH
+
+    M1 ıslama: 1 portion
+      100 g rice, 50 g ıspanak, 60 g zucchini, 10 g soy
+
+    S1 kale bowl: 1 portion
+      80 g kale, 5 g soy
+
+    BUY
+
+    kale: 80 g
+    rice: 100 g
+    soy: 15 g
+    zucchini: 60 g
+    ıspanak: 50 g
+    """
+  expect_plan(file, 0, stdout)
+  expect_shopping(file, 0, sections)
+}
+
+// A line declares chicken stock, though not its contents. No line declares soy sauce.
+const stir_fry = """
+  main stir fry: rice, soy or fish sauce, chicken or vegetable stock
+  side greens: kale, soy sauce or nothing, chicken stock or nothing
+  plain: rice, kale, soy, fish, chicken
+  ingredient fish sauce: fish
+  ingredient vegetable stock: kale
+  ingredient chicken stock
+  household Lind
+  """
+
+test "only a food that a line declares is offered as a longer name" with scenarios {
+  stdout = """
+    1 main and 1 side for 1 diner.
+    No plan feeds as many with fewer dishes.
+
+    CHECK
+
+    These have no declared contents, so nobody with an allergy gets them:
+      chicken stock, soy sauce
+    Check their spelling, since a misspelled food gets past a dislike.
+
+    These are taken as written, so check that no longer name was meant:
+      stir fry: chicken, not chicken stock
+
+    COOK
+
+    M1 stir fry: 1 portion (Lind 1)
+      stir fry: rice, soy, chicken
+
+    S1 greens: 1 portion (Lind 1)
+      greens: kale, soy sauce, NO chicken stock
+
+    LABELS
+
+    Lind: M1 stir fry, 1 portion
+      For: Ada
+      Contains: chicken, rice, soy
+
+    Lind: S1 greens, 1 portion
+      For: Ada
+      Changed: NO chicken stock
+      Contains: kale, soy sauce (contents not declared)
+
+    """
+  expect_plan("{stir_fry}\ndiner Ada: dislikes chicken stock\n", 0, stdout)
+}
+
+test "a diner can't exclude a food that's used but not declared" with scenarios {
+  message = "line 8: 'soy sauce' isn't declared. Check its spelling, or add it to a 'plain:' line"
+  expect_refusal("", "{stir_fry}\ndiner Ada: dislikes soy sauce\n", message)
+}
+
+test "a diner with no diet is reported before the mistakes on later lines" with scenarios {
+  file = """
+    plain: rice, kale
+    main pilaf: rice
+    side greens: kale
+    household Lind
+    diner Ben
+    diner Cy: dislikes olives
+    soup broth: kale
+    """
+  advice = "write a diner as in 'diner Ada: allergic to milk' or 'diner Ben: eats anything'"
+  expect_refusal("", file, "line 5: {advice}")
+}
+
+test "a diner's repeated name is reported before their missing diet" with scenarios {
+  message = "line 6: this household already has a diner called 'ADA'"
+  expect_refusal("", "{small_kitchen}diner ADA\n", message)
+}
+
+test "sauces can't contain each other, even as a substitute or an option" with scenarios {
+  file = """
+    plain: rice, kale, oil
+    sauce aioli: mayo or oil
+    sauce mayo: oil, aioli or nothing
+    main pilaf: rice
+    side greens: kale
+    household Lind
+    diner Ada: eats anything
+    """
+  expect_refusal("", file, "line 2: a food contains itself: aioli > mayo > aioli")
+}
+
+test "a file with no sides gets its mains, and says that none are listed" with scenarios {
+  file = """
+    plain: rice
+    main pilaf: rice
+    household Lind
+    diner Ada: eats anything
+    """
+  stdout = """
+    1 main and 0 sides for 1 diner.
+    No plan feeds as many with fewer dishes.
+    No side for 1 diner.
+
+    CANNOT FEED
+
+    Ada (Lind) has no side.
+      No sides are listed.
+
+    COOK
+
+    M1 pilaf: 1 portion (Lind 1)
+      pilaf: rice
+
+    LABELS
+
+    Lind: M1 pilaf, 1 portion
+      For: Ada
+      Contains: rice
+
+    """
+  expect_plan(file, 1, stdout)
+}
