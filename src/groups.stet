@@ -274,14 +274,14 @@ proof fn positions_give_filter(candidates: [Group], is_wanted: fn(Group) -> Bool
 // Returns how many of the groups each diner is in.
 pub simd fn tally(all: [Group]) -> [Int; 64] {
   var counts = [0; 64]
-  for batch in all[..all.size / 8 * 8].chunks(8 * 255) {
+  for chunk in all[..all.size / 8 * 8].chunks(8 * 255) {
     // Byte b of a lane of `sums[bit]` counts diner 8 * b + bit, and can't pass 255.
     var sums = [[u64(0); 8]; 8]
-    for row in 0..batch.size / 8 {
+    for row in 0..chunk.size / 8 {
       for bit in 0..8 {
         for lane in 0..8 {
           sums[bit][lane] =
-            sums[bit][lane] +% ((batch[8 * row + lane] >> bit) & 0x0101_0101_0101_0101)
+            sums[bit][lane] +% ((chunk[8 * row + lane] >> bit) & 0x0101_0101_0101_0101)
         }
       }
     }

@@ -1,5 +1,5 @@
 // Turns a kitchen file into a Kitchen and a Ledger, a piece of the file at a time.
-import ./batches { Line, Reading, Share }
+import ./parallel_scan { Line, Reading, Share }
 import ./grammar
 import ./kitchen { Diner, Food, FoodId, Kind, Kitchen, Option, Page, max_diners }
 import ./ledger { Ledger }
@@ -114,7 +114,7 @@ fn Loader.add_shared(edit self, text: [u8]) {
 
   var shares = @shares.take()
   shares.grow_to(share_count, Share {})
-  batches.scan(text, @pantry.spellings, edit shares)
+  parallel_scan.scan(text, @pantry.spellings, edit shares)
   spec scanned = shares
   spec start = self
   for nth in 0..shares.size {
@@ -141,7 +141,7 @@ fn Loader.add_share(
   readings: ProofOnly<List<Reading>>,
   start: ProofOnly<Pantry>,
 ) {
-  proved require batches.are_read(lines, readings, text, start.spellings, page),
+  proved require parallel_scan.are_read(lines, readings, text, start.spellings, page),
     start.is_valid(),
     @pantry.extends(start)
   claim @follows(old self) and every found in readings { @has_line(found.text) }

@@ -10,7 +10,7 @@ import ./safety { can_share, can_share_any }
 import ./sharing
 import ./tailor { Fit, Tailor, can_each_join }
 import ./variations
-import ./widest { Stock }
+import ./widest { FoodMasks }
 
 // True if each group can share a dish, and together they have everyone who can be fed.
 pub spec fn is_division(kitchen: Kitchen, recipes: Recipes, parties: [Group]) -> Bool {
@@ -69,7 +69,7 @@ fn search_quickly(
   }
 
   brief = Budget { left: work / 16 }
-  listed = widest.list(kitchen, Stock(kitchen, folded, brief), recipes, brief) catch _ {
+  listed = widest.list(kitchen, FoodMasks(kitchen, folded, brief), recipes, brief) catch _ {
     return none
   }
 

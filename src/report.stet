@@ -14,38 +14,43 @@ import ./wording { Label, Paragraphs, Serving }
 part proofs/report
 
 // A dish with a title such as "M2 pesto pasta". The code tells two variations of a recipe apart.
-type Pot { title: Text, dish: Dish, containers: List<Container> }
+type TitledDish { title: Text, dish: Dish, containers: List<Container> }
 
 // True if there's one container for each household with someone who gets the dish, and it's for
 // just those members.
-spec fn Pot.is_packed(self, kitchen: Kitchen) -> Bool {
+spec fn TitledDish.is_packed(self, kitchen: Kitchen) -> Bool {
   @containers.map(box => Int(box.household)) == wording.households_served(kitchen, @dish)
     and every box in @containers {
       has_members(box.diners, wording.eaters(kitchen, @dish, box.household))
     }
 }
 
-fn Pot.new(kitchen: Kitchen, households: [Group], take title: Text, dish: Dish) -> Pot {
+fn TitledDish.new(
+  kitchen: Kitchen,
+  households: [Group],
+  take title: Text,
+  dish: Dish,
+) -> TitledDish {
   proved require folding.are_households(kitchen, households)
   claim result.title == title and result.dish == dish and result.is_packed(kitchen)
 
   proof masks_have_eaters(kitchen, households, dish)
   proof masks_find_households(kitchen, households, dish, households.size)
-  Pot { title, dish, containers: dish.containers(households) }
+  TitledDish { title, dish, containers: dish.containers(households) }
 }
 
 pub fn write(kitchen: Kitchen, menus: [Menu]) -> Text {
   claim wording.is_report(kitchen, menus, result)
 
   households = folding.households(kitchen)
-  pots = pots_for(kitchen, households, menus)
+  cooked = titled_dishes(kitchen, households, menus)
   excuses = menus.flat_map(menu => explaining.unfed(kitchen, menu))
   prove every menu in menus { wording.name_the_unfed(kitchen, menu, excuses) }
   warnings = explaining.warnings(kitchen)
     + longer_names.warning(kitchen, menus)
     + exposing.warning(kitchen, menus)
-  cooking = pots.map(pot => instructions(kitchen, pot))
-  labels = labels_for(kitchen, households, pots)
+  cooking = cooked.map(titled => instructions(kitchen, titled))
+  labels = labels_for(kitchen, households, cooked)
 
   var text = summary(kitchen, menus)
   add_section(edit text, "CANNOT FEED", excuses)
@@ -58,23 +63,23 @@ pub fn write(kitchen: Kitchen, menus: [Menu]) -> Text {
   text
 }
 
-fn pots_for(kitchen: Kitchen, households: [Group], menus: [Menu]) -> List<Pot> {
+fn titled_dishes(kitchen: Kitchen, households: [Group], menus: [Menu]) -> List<TitledDish> {
   proved require folding.are_households(kitchen, households)
   claim servings_in(result) == wording.servings(kitchen, menus)
-    and every pot in result { pot.is_packed(kitchen) }
+    and every titled in result { titled.is_packed(kitchen) }
 
-  var pots = List<Pot>()
+  var cooked = List<TitledDish>()
   for menu in menus {
-    spec earlier = servings_in(pots)
+    spec earlier = servings_in(cooked)
     for at, dish in menu.dishes {
-      invariant servings_in(pots) == earlier + wording.servings_of(kitchen, menu, at)
-        and every pot in pots { pot.is_packed(kitchen) }
+      invariant servings_in(cooked) == earlier + wording.servings_of(kitchen, menu, at)
+        and every titled in cooked { titled.is_packed(kitchen) }
 
-      pots.push(Pot(kitchen, households, title_of(kitchen, menu, at), dish))
+      cooked.push(TitledDish(kitchen, households, title_of(kitchen, menu, at), dish))
     }
   }
 
-  pots
+  cooked
 }
 
 pub fn title_of(kitchen: Kitchen, menu: Menu, at: Size) -> Text {
@@ -122,29 +127,34 @@ fn caveats(menu: Menu) -> Text {
   text
 }
 
-fn amount(kitchen: Kitchen, pot: Pot) -> Text {
-  claim if pot.is_packed(kitchen) { result == wording.amount(kitchen, pot.title, pot.dish) }
-
-  shares =
-    pot.containers.map(box => "{kitchen.households[box.household]} {box.diners.count_ones()}")
-  prove if pot.is_packed(kitchen) {
-    shares == wording.households_served(kitchen, pot.dish)
-      .map(household => wording.share(kitchen, pot.dish, household))
+fn amount(kitchen: Kitchen, titled: TitledDish) -> Text {
+  claim if titled.is_packed(kitchen) {
+    result == wording.amount(kitchen, titled.title, titled.dish)
   }
 
-  prove pot.dish.diners.count_ones() == range_list(0, 64).count(at => has_bit(pot.dish.diners, at))
-  proof unfold wording.amount(kitchen, pot.title, pot.dish)
-  "{pot.title}: {portions(pot.dish.diners)} ({shares.join(", ")})\n"
+  shares =
+    titled.containers.map(box => "{kitchen.households[box.household]} {box.diners.count_ones()}")
+  prove if titled.is_packed(kitchen) {
+    shares == wording.households_served(kitchen, titled.dish)
+      .map(household => wording.share(kitchen, titled.dish, household))
+  }
+
+  prove titled.dish.diners.count_ones()
+    == range_list(0, 64).count(at => has_bit(titled.dish.diners, at))
+  proof unfold wording.amount(kitchen, titled.title, titled.dish)
+  "{titled.title}: {portions(titled.dish.diners)} ({shares.join(", ")})\n"
 }
 
-fn instructions(kitchen: Kitchen, pot: Pot) -> Text {
-  claim if pot.is_packed(kitchen) { result == wording.instructions(kitchen, pot.title, pot.dish) }
+fn instructions(kitchen: Kitchen, titled: TitledDish) -> Text {
+  claim if titled.is_packed(kitchen) {
+    result == wording.instructions(kitchen, titled.title, titled.dish)
+  }
 
-  var text = amount(kitchen, pot)
+  var text = amount(kitchen, titled)
   spec headline = text
-  for at, part in pot.dish.parts {
+  for at, part in titled.dish.parts {
     invariant text
-      == headline + pot.dish.parts[..at].flat_map(done => wording.method(kitchen, done))
+      == headline + titled.dish.parts[..at].flat_map(done => wording.method(kitchen, done))
 
     text.add(method(kitchen, part))
   }
@@ -176,16 +186,16 @@ fn filling(kitchen: Kitchen, part: Part, at: Int, slot: Slot) -> Text {
 }
 
 // The labels are in order of household, as the bags are packed.
-fn labels_for(kitchen: Kitchen, households: [Group], pots: [Pot]) -> List<Label> {
+fn labels_for(kitchen: Kitchen, households: [Group], cooked: [TitledDish]) -> List<Label> {
   proved require folding.are_households(kitchen, households),
-    every pot in pots { pot.is_packed(kitchen) }
-  claim wording.are_labels(kitchen, servings_in(pots), result)
+    every titled in cooked { titled.is_packed(kitchen) }
+  claim wording.are_labels(kitchen, servings_in(cooked), result)
 
   refusers = folding.refusers(kitchen)
   var labels = List<Label>()
-  for at, pot in pots {
-    more = pot.labels(kitchen, households, refusers, at)
-    proof one_more_serving(kitchen, servings_in(pots[..at]), pot.serving(), labels, more)
+  for at, titled in cooked {
+    more = titled.labels(kitchen, households, refusers, at)
+    proof one_more_serving(kitchen, servings_in(cooked[..at]), titled.serving(), labels, more)
     labels.append(more)
   }
 
@@ -193,7 +203,7 @@ fn labels_for(kitchen: Kitchen, households: [Group], pots: [Pot]) -> List<Label>
   labels
 }
 
-fn Pot.labels(
+fn TitledDish.labels(
   self,
   kitchen: Kitchen,
   households: [Group],
@@ -218,14 +228,14 @@ fn Pot.labels(
   labels
 }
 
-fn address(kitchen: Kitchen, pot: Pot, box: Container, at_risk: Group) -> Text {
-  claim if has_members(box.diners, wording.eaters(kitchen, pot.dish, box.household))
-      and has_members(at_risk, wording.at_risk(kitchen, pot.dish, box.household)) {
-    result == wording.address(kitchen, pot.title, pot.dish, box.household)
+fn address(kitchen: Kitchen, titled: TitledDish, box: Container, at_risk: Group) -> Text {
+  claim if has_members(box.diners, wording.eaters(kitchen, titled.dish, box.household))
+      and has_members(at_risk, wording.at_risk(kitchen, titled.dish, box.household)) {
+    result == wording.address(kitchen, titled.title, titled.dish, box.household)
   }
 
-  proof unfold wording.address(kitchen, pot.title, pot.dish, box.household)
-  var text = "{kitchen.households[box.household]}: {pot.title}, {portions(box.diners)}\n"
+  proof unfold wording.address(kitchen, titled.title, titled.dish, box.household)
+  var text = "{kitchen.households[box.household]}: {titled.title}, {portions(box.diners)}\n"
   text.add("  For: {names(kitchen, box.diners)}\n")
   if at_risk != 0 { text.add("  NOT for: {names(kitchen, at_risk)}\n") }
   text

@@ -45,13 +45,13 @@ pub fn list(
   found
 }
 
-// Masks are thinned out a batch at a time, so that a large budget doesn't need as much memory.
+// Masks are thinned out a chunk at a time, so that a large budget doesn't need as much memory.
 // `room` is how many it may hold besides those of the foods that are done.
 type Pass {
   quota: Int,
   budget: Budget,
   is_complete: Bool = true,
-  batch_size: Size = 1 << 18,
+  chunk_size: Size = 1 << 18,
   room: Int = max_held_masks,
 }
   claim every method { old @is_complete or not @is_complete }
@@ -63,7 +63,7 @@ fn Pass.run(edit self, kitchen: Kitchen, folded: Folded, recipes: [FoodId]) -> V
   needed = needed_foods(kitchen, recipes)
   var by_food = List<List<Group>>()
   for id, is_needed in needed {
-    invariant by_food.size == id and are_stocked(kitchen, needed, by_food, @is_complete)
+    invariant by_food.size == id and are_listed(kitchen, needed, by_food, @is_complete)
 
     proof sharing.options_come_first(kitchen, id)
     by_food.push(if is_needed { @masks_of(kitchen, folded, by_food, id) } else { [] })
@@ -88,7 +88,7 @@ fn Pass.masks_of(
 ) -> List<Group> {
   proved require folding.is_folded(kitchen, folded)
   proved require every slot in kitchen.foods.choices(id) {
-    is_stocked(kitchen, slot, by_food, @is_complete)
+    is_listed(kitchen, slot, by_food, @is_complete)
   }
 
   claim if succeeds { are_masks_of(kitchen, id, result, @is_complete) }
@@ -177,16 +177,16 @@ fn Pass.fill(edit self, edit masks: List<Group>, fillings: [Group]) {
   if masks.all(mask => groups.find_superset(fillings, mask) is not none) { return }
 
   @budget.spend(sorting_cost * fillings.size * masks.size)
-  var narrowed = List<Group>(), limit = @batch_size
+  var narrowed = List<Group>(), limit = @chunk_size
   for at, mask in masks {
     spec before = narrowed
     add_products(mask, fillings, edit narrowed)
     proof one_more_mask(masks[..at], mask, fillings, before, narrowed, @is_complete)
     if narrowed.size > limit {
-      spec batch = narrowed
+      spec chunk = narrowed
       @keep_widest(edit narrowed)
-      proof still_narrowed(masks[..at + 1], fillings, batch, narrowed, @is_complete)
-      limit = 2 * narrowed.size + @batch_size
+      proof still_narrowed(masks[..at + 1], fillings, chunk, narrowed, @is_complete)
+      limit = 2 * narrowed.size + @chunk_size
     }
   }
 

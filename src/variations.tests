@@ -16,12 +16,12 @@ test "it finds exactly the masks that no other variation improves on" (seed: u64
   expect found.is_complete and found.groups.sorted() == widest.sorted()
 }
 
-test "a pass that drops a mask says so" (seed: u64, is_tight: Bool, has_batches: Bool) {
+test "a pass that drops a mask says so" (seed: u64, is_tight: Bool, has_chunks: Bool) {
   sample = Sample(seed)
   loaded = kitchen_of(sample.file())
   offers = sample.offers("main")
   var pass = Pass { quota: if is_tight { 1 } else { 99 }, budget: Budget { left: 1_000_000_000 } }
-  if has_batches { pass.batch_size = 1 }
+  if has_chunks { pass.chunk_size = 1 }
   found = pass.run(loaded, folding.fold(loaded), loaded.recipes(:main))
   expect found.groups.all(group => offers.any(offer => offer & group == group))
   if found.is_complete {

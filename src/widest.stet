@@ -21,38 +21,38 @@ part proofs/widest
 
 // The widest groups of each inner food, widest first. They're in `masks`, from `starts[id]` up to
 // `starts[id + 1]`. `best` has the first of them.
-pub type Stock { masks: List<Group>, starts: List<Size>, best: List<Group> }
+pub type FoodMasks { masks: List<Group>, starts: List<Size>, best: List<Group> }
 
-// True if the stock is right for each inner food before `end`.
-pub spec fn Stock.is_ready_for(self, kitchen: Kitchen, end: Int) -> Bool {
+// True if the masks are right for each inner food before `end`.
+pub spec fn FoodMasks.is_ready_for(self, kitchen: Kitchen, end: Int) -> Bool {
   every id in kitchen.inner {
     if id < end { @has(kitchen, id) }
   }
 }
 
-pub fn Stock.new(
+pub fn FoodMasks.new(
   kitchen: Kitchen,
   folded: Folded,
   take budget: Budget,
   room: Size = max_held_masks,
-) -> Stock {
+) -> FoodMasks {
   proved require is_folded(kitchen, folded)
   claim if succeeds { result.is_ready_for(kitchen, kitchen.foods.all.size) }
 
-  var stock = Stock { masks: [], starts: [0], best: [] }, mixer = Mixer { budget }
+  var by_food = FoodMasks { masks: [], starts: [0], best: [] }, multiplier = Multiplier { budget }
   seeds = Seeds([])
   for id in kitchen.inner {
-    count = mixer.mix(kitchen, stock, seeds, id, folded.suited[id])
-    if stock.masks.size + count > room { fail Spent {} }
-    spec before = stock
-    stock.add(id, mixer.masks[..count])
-    proof one_more_food(kitchen, before, stock, id, mixer.masks[..count])
+    count = multiplier.multiply_out(kitchen, by_food, seeds, id, folded.suited[id])
+    if by_food.masks.size + count > room { fail Spent {} }
+    spec before = by_food
+    by_food.add(id, multiplier.masks[..count])
+    proof one_more_food(kitchen, before, by_food, id, multiplier.masks[..count])
   }
 
-  stock
+  by_food
 }
 
-fn Stock.add(edit self, id: FoodId, masks: [Group]) {
+fn FoodMasks.add(edit self, id: FoodId, masks: [Group]) {
   proved require @best.size <= id, @ends_at(@best.size)
   claim @ends_at(id + 1) and @extends(old self, id, masks)
 
@@ -63,36 +63,36 @@ fn Stock.add(edit self, id: FoodId, masks: [Group]) {
   @best.push(masks.first() else 0)
 }
 
-inline fn Stock.masks_of(self, food: FoodId) -> [Group] {
+inline fn FoodMasks.masks_of(self, food: FoodId) -> [Group] {
   claim result == @stored(food)
 
   @masks[@starts[food]..@starts[food + 1]]
 }
 
-pub fn list(kitchen: Kitchen, stock: Stock, recipes: Recipes, budget: Budget) -> List<Group> {
-  proved require stock.is_ready_for(kitchen, kitchen.foods.all.size), recipes.are_right(kitchen)
+pub fn list(kitchen: Kitchen, by_food: FoodMasks, recipes: Recipes, budget: Budget) -> List<Group> {
+  proved require by_food.is_ready_for(kitchen, kitchen.foods.all.size), recipes.are_right(kitchen)
   claim if succeeds {
     are_parties(kitchen, recipes.ids, result)
       and listing.miss_no_party(kitchen, recipes.ids, result)
   }
 
-  var mixer = Mixer { budget }
-  seeds = find_seeds(kitchen, stock, recipes, edit mixer)
-  shares = list_shares(kitchen, stock, recipes, seeds, Budget { left: budget.left / 4 })
+  var multiplier = Multiplier { budget }
+  seeds = find_seeds(kitchen, by_food, recipes, edit multiplier)
+  shares = list_shares(kitchen, by_food, recipes, seeds, Budget { left: budget.left / 4 })
   spec lists = shares
-  found = widest_of(shares, edit mixer.budget)
+  found = widest_of(shares, edit multiplier.budget)
   proof shares_miss_no_party(kitchen, recipes.ids, seeds.all.held, lists, found)
   found
 }
 
 fn list_shares(
   kitchen: Kitchen,
-  stock: Stock,
+  by_food: FoodMasks,
   recipes: Recipes,
   seeds: Seeds,
   budget: Budget,
 ) -> List<List<Group>> {
-  proved require stock.is_ready_for(kitchen, kitchen.foods.all.size), recipes.are_right(kitchen)
+  proved require by_food.is_ready_for(kitchen, kitchen.foods.all.size), recipes.are_right(kitchen)
   claim if succeeds {
     result.size == share_count and every share, listed in result {
       lists_share(kitchen, recipes.ids, seeds.all.held, share, listed)
@@ -102,32 +102,32 @@ fn list_shares(
   jobs.run(
     share_count,
     kitchen.is_large(),
-    share => list_share(kitchen, stock, recipes, seeds, share, budget),
+    share => list_share(kitchen, by_food, recipes, seeds, share, budget),
   )
 }
 
 fn list_share(
   kitchen: Kitchen,
-  stock: Stock,
+  by_food: FoodMasks,
   recipes: Recipes,
   seeds: Seeds,
   share: Int,
   take budget: Budget,
 ) -> List<Group> {
   require 0 <= share < share_count
-  proved require stock.is_ready_for(kitchen, kitchen.foods.all.size), recipes.are_right(kitchen)
+  proved require by_food.is_ready_for(kitchen, kitchen.foods.all.size), recipes.are_right(kitchen)
   claim if succeeds {
     lists_share(kitchen, recipes.ids, seeds.all.held, share, result)
   }
 
-  var mixer = Mixer { budget }, found = List<Group>()
+  var multiplier = Multiplier { budget }, found = List<Group>()
   start = share * recipes.ids.size / share_count
   for at in start..(share + 1) * recipes.ids.size / share_count {
     invariant every done in start..at {
       has_unbeaten(kitchen, recipes.ids[done], seeds.all.held, found)
     }
 
-    mixer.add_recipe(kitchen, stock, recipes, seeds, at, edit found)
+    multiplier.add_recipe(kitchen, by_food, recipes, seeds, at, edit found)
     if found.size > max_groups { fail Spent {} }
   }
 
@@ -147,24 +147,29 @@ fn widest_of(take lists: List<List<Group>>, edit budget: Budget) -> List<Group> 
 }
 
 // The widest groups of all come from a few recipes, and those do well when they're made greedily.
-fn find_seeds(kitchen: Kitchen, stock: Stock, recipes: Recipes, edit mixer: Mixer) -> Seeds {
-  proved require stock.is_ready_for(kitchen, kitchen.foods.all.size), recipes.are_right(kitchen)
+fn find_seeds(
+  kitchen: Kitchen,
+  by_food: FoodMasks,
+  recipes: Recipes,
+  edit multiplier: Multiplier,
+) -> Seeds {
+  proved require by_food.is_ready_for(kitchen, kitchen.foods.all.size), recipes.are_right(kitchen)
   claim if succeeds { are_parties(kitchen, recipes.ids, result.all.held) }
 
-  var trials = greedy_trials(kitchen, stock, recipes)
+  var trials = greedy_trials(kitchen, by_food, recipes)
   trials.sort_by_int(trial => 64 - trial.suits.count_ones())
   var found = trials.map(trial => trial.suits), seeds = Seeds(found)
   for trial in trials.first_items(min(32, recipes.ids.size / 12)) {
-    mixer.add_recipe(kitchen, stock, recipes, seeds, trial.at, edit found)
+    multiplier.add_recipe(kitchen, by_food, recipes, seeds, trial.at, edit found)
   }
 
-  seeds.load(widest_of([found], edit mixer.budget))
+  seeds.load(widest_of([found], edit multiplier.budget))
   seeds
 }
 
 // Makes each of the most promising recipes one way, with the option in each slot that loses fewest.
-simd fn greedy_trials(kitchen: Kitchen, stock: Stock, recipes: Recipes) -> List<Fit> {
-  proved require stock.is_ready_for(kitchen, kitchen.foods.all.size), recipes.are_right(kitchen)
+simd fn greedy_trials(kitchen: Kitchen, by_food: FoodMasks, recipes: Recipes) -> List<Fit> {
+  proved require by_food.is_ready_for(kitchen, kitchen.foods.all.size), recipes.are_right(kitchen)
   claim every trial in result {
     trial.suits == 0 or can_share_any(kitchen, trial.suits, recipes.ids)
   }
@@ -179,10 +184,10 @@ simd fn greedy_trials(kitchen: Kitchen, stock: Stock, recipes: Recipes) -> List<
   var found = List<Fit>()
   for at, suited in recipes.suited {
     if suited.count_ones() < narrowest { continue }
-    suits = made_greedily(kitchen.foods.options_of(recipes.ids[at]), stock.best, suited)
+    suits = made_greedily(kitchen.foods.options_of(recipes.ids[at]), by_food.best, suited)
     proof if suits != 0 {
       sharing.eaters_accept(kitchen, suits, recipes.ids[at], suited)
-      sharing.shares_by_masks(kitchen, stock.best, suits, recipes.ids[at])
+      sharing.shares_by_masks(kitchen, by_food.best, suits, recipes.ids[at])
     }
 
     found.push(Fit { at, suits })
@@ -271,7 +276,7 @@ simd fn Seeds.sift(self, edit listed: [Group]) -> Int {
 }
 
 // Space for multiplying out one food's slots. The lists only grow, and counts say what's in use.
-type Mixer {
+type Multiplier {
   budget: Budget,
   masks: List<Group> = List.filled(256, 0),
   fillings: List<Group> = List.filled(256, 0),
@@ -281,37 +286,37 @@ type Mixer {
 // A longer list is left to `variations.list`, which keeps its memory small.
 const max_groups = 1 << 18
 
-inline fn Mixer.add_recipe(
+inline fn Multiplier.add_recipe(
   edit self,
   kitchen: Kitchen,
-  stock: Stock,
+  by_food: FoodMasks,
   recipes: Recipes,
   seeds: Seeds,
   at: Size,
   edit found: List<Group>,
 ) {
-  proved require stock.is_ready_for(kitchen, kitchen.foods.all.size), recipes.are_right(kitchen)
+  proved require by_food.is_ready_for(kitchen, kitchen.foods.all.size), recipes.are_right(kitchen)
   proved require are_parties(kitchen, recipes.ids, found)
   claim are_parties(kitchen, recipes.ids, found) and (old found).is_prefix_of(found)
   claim if succeeds {
     has_unbeaten(kitchen, recipes.ids[at], seeds.all.held, found)
   }
 
-  count = @mix(kitchen, stock, seeds, recipes.ids[at], recipes.suited[at])
+  count = @multiply_out(kitchen, by_food, seeds, recipes.ids[at], recipes.suited[at])
   found.extend(@masks[..count])
 }
 
 // Leaves a food's widest groups at the front of `masks`, and returns how many there are.
-simd fn Mixer.mix(
+simd fn Multiplier.multiply_out(
   edit self,
   kitchen: Kitchen,
-  stock: Stock,
+  by_food: FoodMasks,
   seeds: Seeds,
   id: FoodId,
   suited: Group,
 ) -> Int {
   spec held = seeds.all.held
-  proved require stock.is_ready_for(kitchen, id), are_eaters(kitchen, id, suited)
+  proved require by_food.is_ready_for(kitchen, id), are_eaters(kitchen, id, suited)
   claim if succeeds {
     0 <= result <= @masks.size and lists_food(kitchen, id, held, @masks[..result])
   }
@@ -332,14 +337,14 @@ simd fn Mixer.mix(
     spec slots = ended_slots(options, at)
     spec slot = open_slot(options, at) + [option.food()]
     spec masks = @masks[..count]
-    prove slot == foods_of(options[start..at + 1]) and stock.has(kitchen, option.food())
-    proof sharing.fewer_can_share(kitchen, stock.best[option.food()], suited, option.food())
-    loses_nobody |= groups.has_all(stock.best[option.food()], suited)
+    prove slot == foods_of(options[start..at + 1]) and by_food.has(kitchen, option.food())
+    proof sharing.fewer_can_share(kitchen, by_food.best[option.food()], suited, option.food())
+    loses_nobody |= groups.has_all(by_food.best[option.food()], suited)
     if not option.is_last() { continue }
     if not loses_nobody {
-      filling_count = @gather(stock, seeds, options[start..at + 1], suited)
+      filling_count = @gather(by_food, seeds, options[start..at + 1], suited)
       spec fillings = @fillings[..filling_count]
-      proof gathered_list_the_slot(kitchen, stock, options[start..at + 1], suited, held, fillings)
+      proof gathered_list_the_slot(kitchen, by_food, options[start..at + 1], suited, held, fillings)
       count = @multiply(seeds, count, filling_count)
       proof listing.products_fill_a_slot(
         kitchen,
@@ -385,9 +390,9 @@ simd fn Mixer.mix(
 }
 
 // Leaves the ways to fill a slot at the front of `fillings`, and returns how many there are.
-inline fn Mixer.gather(
+inline fn Multiplier.gather(
   edit self,
-  stock: Stock,
+  by_food: FoodMasks,
   seeds: Seeds,
   slot: [Option],
   suited: Group,
@@ -395,12 +400,12 @@ inline fn Mixer.gather(
   claim @masks == old @masks
   claim if succeeds {
     0 <= result <= @fillings.size
-      and are_gathered(stock, slot, suited, seeds.all.held, @fillings[..result])
+      and are_gathered(by_food, slot, suited, seeds.all.held, @fillings[..result])
   }
 
-  count = copy_fillings(stock, slot, suited, edit @fillings)
+  count = copy_fillings(by_food, slot, suited, edit @fillings)
   spec all = @fillings[..count]
-  proof copies_are_gathered(stock, slot, suited, seeds.all.held, all, all)
+  proof copies_are_gathered(by_food, slot, suited, seeds.all.held, all, all)
   if count <= 3 { return count }
   @budget.spend(5 * count)
   sifted_count = seeds.sift(edit @fillings[..count])
@@ -411,25 +416,26 @@ inline fn Mixer.gather(
 }
 
 inline fn copy_fillings(
-  stock: Stock,
+  by_food: FoodMasks,
   slot: [Option],
   suited: Group,
   edit fillings: List<Group>,
 ) -> Int {
   claim if succeeds {
-    0 <= result <= fillings.size and fillings[..result] == copies(stock, slot, suited, slot.size)
+    0 <= result <= fillings.size and fillings[..result] == copies(by_food, slot, suited, slot.size)
   }
 
   var count = 0
   for nth, option in slot {
-    invariant 0 <= count <= fillings.size and fillings[..count] == copies(stock, slot, suited, nth)
+    invariant 0 <= count <= fillings.size
+      and fillings[..count] == copies(by_food, slot, suited, nth)
 
-    masks = stock.masks_of(option.food())
+    masks = by_food.masks_of(option.food())
     if count + masks.size > max_groups { fail Spent {} }
     fillings.grow_to(count + masks.size + antichain.spare, 0)
     for at, mask in masks {
       invariant fillings[..count]
-        == copies(stock, slot, suited, nth) + masks[..at].map(other => other & suited)
+        == copies(by_food, slot, suited, nth) + masks[..at].map(other => other & suited)
 
       fillings[count] = mask & suited
       count += 1
@@ -440,7 +446,7 @@ inline fn copy_fillings(
 }
 
 // Replaces each mask with what's left of it after each filling, and returns the new count.
-inline fn Mixer.multiply(edit self, seeds: Seeds, count: Int, filling_count: Int) -> Int {
+inline fn Multiplier.multiply(edit self, seeds: Seeds, count: Int, filling_count: Int) -> Int {
   claim if succeeds {
     0 <= result <= @masks.size
       and are_products(

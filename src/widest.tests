@@ -7,7 +7,7 @@ const ample = Budget { left: 1_000_000_000 }
 
 fn mains_of(kitchen: Kitchen, budget: Budget) -> List<Group> {
   folded = folding.fold(kitchen)
-  list(kitchen, Stock(kitchen, folded, budget), folded.recipes(kitchen, :main), budget)
+  list(kitchen, FoodMasks(kitchen, folded, budget), folded.recipes(kitchen, :main), budget)
 }
 
 fn check_against_passes(kitchen: Kitchen) {
@@ -33,10 +33,10 @@ test "it gives up on billions of variations" {
   expect mains_of(quarreling_pairs(32), Budget { left: 100_000 }) fails Spent {}
 }
 
-test "whatever its budget, the stock gives up if its masks outgrow its room" {
+test "whatever its budget, it gives up if the foods' masks outgrow their room" {
   loaded = quarreling_pairs(8)
   folded = folding.fold(loaded)
-  size = Stock(loaded, folded, ample).masks.size
-  expect Stock(loaded, folded, ample, room: size).masks.size == size
-  expect Stock(loaded, folded, ample, room: size - 1) fails Spent {}
+  size = FoodMasks(loaded, folded, ample).masks.size
+  expect FoodMasks(loaded, folded, ample, room: size).masks.size == size
+  expect FoodMasks(loaded, folded, ample, room: size - 1) fails Spent {}
 }

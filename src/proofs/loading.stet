@@ -18,17 +18,17 @@ spec fn Loader.has_diets(self) -> Bool {
   }
 }
 
-spec fn is_declared(stocked: Pantry, text: [u8]) -> Bool {
+spec fn is_declared(collected: Pantry, text: [u8]) -> Bool {
   grammar.is_understood(text)
     and grammar.guest_in(text) is none
-    and every entry in grammar.entries_in(text) { stocked.declares(entry) }
+    and every entry in grammar.entries_in(text) { collected.declares(entry) }
 }
 
-spec fn is_seated(stocked: Pantry, diners: [Diner], text: [u8]) -> Bool {
+spec fn is_seated(collected: Pantry, diners: [Diner], text: [u8]) -> Bool {
   grammar.is_understood(text)
     and grammar.entries_in(text).size == 0
     and match grammar.guest_in(text) {
-      some(guest) => any diner in diners { reading.is_guest(stocked.foods, diner, guest) }
+      some(guest) => any diner in diners { reading.is_guest(collected.foods, diner, guest) }
       none => true
     }
 }

@@ -44,9 +44,9 @@ proof fn masks_have_those_at_risk(
   }
 }
 
-spec fn Pot.serving(self) -> Serving { Serving { title: @title, dish: @dish } }
+spec fn TitledDish.serving(self) -> Serving { Serving { title: @title, dish: @dish } }
 
-spec fn servings_in(pots: [Pot]) -> [Serving] { pots.map(pot => pot.serving()) }
+spec fn servings_in(cooked: [TitledDish]) -> [Serving] { cooked.map(titled => titled.serving()) }
 
 spec fn are_labels_of(kitchen: Kitchen, serving: Serving, at: Int, labels: [Label]) -> Bool {
   labels.map(label => Int(label.household)) == wording.households_served(kitchen, serving.dish)

@@ -6,7 +6,7 @@ spec fn are_masks_of(kitchen: Kitchen, id: FoodId, masks: [Group], is_complete: 
     and (not is_complete or lists_food(kitchen, id, [], masks))
 }
 
-spec fn are_stocked(
+spec fn are_listed(
   kitchen: Kitchen,
   needed: [Bool],
   by_food: [List<Group>],
@@ -17,7 +17,7 @@ spec fn are_stocked(
   }
 }
 
-spec fn is_stocked(
+spec fn is_listed(
   kitchen: Kitchen,
   slot: [FoodId],
   by_food: [List<Group>],
@@ -113,7 +113,7 @@ proof fn options_make_the_slot(
   is_complete: Bool,
   fillings: [Group],
 ) {
-  require slot.offers(foods), not slot.is_optional, is_stocked(kitchen, foods, by_food, is_complete)
+  require slot.offers(foods), not slot.is_optional, is_listed(kitchen, foods, by_food, is_complete)
   require fillings == Set.of(slot.options).keys().flat_map(option => by_food[option])
   claim every group in fillings { can_share_any(kitchen, group, foods) }
   claim not is_complete or lists_slot(kitchen, foods, suited, [], fillings)

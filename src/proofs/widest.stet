@@ -1,26 +1,26 @@
 // The seeds only cut off parties that a larger party contains, so the list misses none.
 part of widest
 
-spec fn Stock.stored(self, id: FoodId) -> [Group] {
+spec fn FoodMasks.stored(self, id: FoodId) -> [Group] {
   if @has_place(id) { @masks[@starts[id]..@starts[id + 1]] } else { [] }
 }
 
-spec fn Stock.has_place(self, id: FoodId) -> Bool {
+spec fn FoodMasks.has_place(self, id: FoodId) -> Bool {
   id + 1 < @starts.size and @starts[id] <= @starts[id + 1] <= @masks.size
 }
 
-spec fn Stock.has(self, kitchen: Kitchen, id: FoodId) -> Bool {
+spec fn FoodMasks.has(self, kitchen: Kitchen, id: FoodId) -> Bool {
   @has_place(id)
     and lists_food(kitchen, id, [], @stored(id))
     and id < @best.size
     and can_share(kitchen, @best[id], id)
 }
 
-spec fn Stock.ends_at(self, end: Int) -> Bool {
+spec fn FoodMasks.ends_at(self, end: Int) -> Bool {
   @best.size == end and @starts.size == end + 1 and @starts[end] == @masks.size
 }
 
-spec fn Stock.extends(self, before: Stock, id: FoodId, masks: [Group]) -> Bool {
+spec fn FoodMasks.extends(self, before: FoodMasks, id: FoodId, masks: [Group]) -> Bool {
   before.masks.is_prefix_of(@masks)
     and before.starts.is_prefix_of(@starts)
     and before.best.is_prefix_of(@best)
@@ -29,7 +29,13 @@ spec fn Stock.extends(self, before: Stock, id: FoodId, masks: [Group]) -> Bool {
     and @best.get(id) == (masks.first() else 0)
 }
 
-proof fn one_more_food(kitchen: Kitchen, before: Stock, after: Stock, id: FoodId, masks: [Group]) {
+proof fn one_more_food(
+  kitchen: Kitchen,
+  before: FoodMasks,
+  after: FoodMasks,
+  id: FoodId,
+  masks: [Group],
+) {
   require id < kitchen.foods.all.size,
     after.extends(before, id, masks),
     lists_food(kitchen, id, [], masks)
@@ -80,72 +86,72 @@ proof fn sorting_is_thinning(before: [Group], after: [Group]) {
 
 spec fn foods_of(options: [Option]) -> [FoodId] { options.map(option => option.food()) }
 
-// The stock's masks for a slot's first `count` options, trimmed to those who are `suited`.
-spec fn copies(stock: Stock, slot: [Option], suited: Group, count: Int) -> [Group] {
+// The masks of a slot's first `count` options, trimmed to those who are `suited`.
+spec fn copies(by_food: FoodMasks, slot: [Option], suited: Group, count: Int) -> [Group] {
   if count <= 0 or count > slot.size { return [] }
-  copies(stock, slot, suited, count - 1)
-    + stock.stored(slot[count - 1].food()).map(mask => mask & suited)
+  copies(by_food, slot, suited, count - 1)
+    + by_food.stored(slot[count - 1].food()).map(mask => mask & suited)
 }
 
-proof fn copies_have_each_mask(stock: Stock, slot: [Option], suited: Group, count: Int) {
+proof fn copies_have_each_mask(by_food: FoodMasks, slot: [Option], suited: Group, count: Int) {
   require 0 <= count <= slot.size
 
-  all = copies(stock, slot, suited, count)
-  claim every group in all { is_in_stock(stock, slot, group) }
+  all = copies(by_food, slot, suited, count)
+  claim every group in all { is_in_stock(by_food, slot, group) }
   claim every nth in 0..count {
-    every mask in stock.stored(slot[nth].food()) { all.has(mask & suited) }
+    every mask in by_food.stored(slot[nth].food()) { all.has(mask & suited) }
   }
 
-  if count > 0 { copies_have_each_mask(stock, slot, suited, count - 1) }
+  if count > 0 { copies_have_each_mask(by_food, slot, suited, count - 1) }
 }
 
-spec fn is_in_stock(stock: Stock, slot: [Option], group: Group) -> Bool {
-  any option in slot { is_inside(stock.stored(option.food()), group) }
+spec fn is_in_stock(by_food: FoodMasks, slot: [Option], group: Group) -> Bool {
+  any option in slot { is_inside(by_food.stored(option.food()), group) }
 }
 
 spec fn are_gathered(
-  stock: Stock,
+  by_food: FoodMasks,
   slot: [Option],
   suited: Group,
   seeds: [Group],
   fillings: [Group],
 ) -> Bool {
-  (every group in fillings { is_in_stock(stock, slot, group) }) and every party: Group {
-    if is_unbeaten(seeds, party) and has_all(suited, party) and is_in_stock(stock, slot, party) {
+  (every group in fillings { is_in_stock(by_food, slot, group) }) and every party: Group {
+    if is_unbeaten(seeds, party) and has_all(suited, party) and is_in_stock(by_food, slot, party) {
       is_inside(fillings, party)
     }
   }
 }
 
 proof fn copies_are_gathered(
-  stock: Stock,
+  by_food: FoodMasks,
   slot: [Option],
   suited: Group,
   seeds: [Group],
   all: [Group],
   kept: [Group],
 ) {
-  require all == copies(stock, slot, suited, slot.size), keeps_unbeaten(seeds, all, kept)
-  claim are_gathered(stock, slot, suited, seeds, kept)
+  require all == copies(by_food, slot, suited, slot.size), keeps_unbeaten(seeds, all, kept)
+  claim are_gathered(by_food, slot, suited, seeds, kept)
 
-  copies_have_each_mask(stock, slot, suited, slot.size)
+  copies_have_each_mask(by_food, slot, suited, slot.size)
 }
 
 proof fn gathered_list_the_slot(
   kitchen: Kitchen,
-  stock: Stock,
+  by_food: FoodMasks,
   slot: [Option],
   suited: Group,
   seeds: [Group],
   fillings: [Group],
 ) {
-  require are_gathered(stock, slot, suited, seeds, fillings),
-    every option in slot { stock.has(kitchen, option.food()) }
+  require are_gathered(by_food, slot, suited, seeds, fillings),
+    every option in slot { by_food.has(kitchen, option.food()) }
   claim lists_slot(kitchen, foods_of(slot), suited, seeds, fillings)
 
   prove every group in fillings {
     every option in slot {
-      every mask in stock.stored(option.food()) {
+      every mask in by_food.stored(option.food()) {
         if has_all(mask, group) { can_share(kitchen, group, option.food()) }
       }
     }

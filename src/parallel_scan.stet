@@ -7,7 +7,7 @@ import ./scanning { Scanner }
 import ./spellings { Spellings }
 
 // A line that was scanned has its name and options in the share's page. Any other is given by where
-// it is in the batch.
+// it is in the text.
 pub type Line =
   | recipe(kind: Kind, name: Span, name_hash: u32, options: Span)
   | other(start: Size, end: Size)
