@@ -1,5 +1,6 @@
 #!/usr/bin/env python3
-# Writes the batch of kitchen files that TICKET.md describes.
+# Writes the kitchen files that the program is tuned on. Each has 64 diners in 16 households, 300
+# foods, 60 sauces nested up to three deep, and 300, 1,000 or 5,000 mains with as many sides.
 #
 #     bench/kitchens.py FOLDER [COUNT [FIRST_SEED]]
 import itertools

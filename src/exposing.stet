@@ -8,9 +8,12 @@ import ./packing
 import ./planning { Menu }
 import ./safety { gets, is_made_of }
 import ./sharing
-import ./wording { Exposure }
+import ./wording
 
 part proofs/exposing
+
+// What a diner gets that their allergies are made of, and which allergies those are.
+pub data Exposure { allergies: List<FoodId>, foods: List<FoodId> }
 
 // Returns the last paragraph of CHECK, if there's anyone to name in it.
 pub fn warning(kitchen: Kitchen, menus: [Menu]) -> List<Text> {

@@ -6,7 +6,7 @@ import ./ledger { Ledger }
 import ./lines as text_lines
 import ./names
 import ./pantry { Pantry }
-import ./reading { byte_order_mark, is_kitchen_of, is_tidied, without_mark }
+import ./reading { is_kitchen_of, is_tidied, without_mark }
 import ./scanning { Scanner }
 import ./spellings { Spellings }
 import ./syntax { Mistake, Statement }
@@ -50,6 +50,8 @@ pub fn Loader.new(file_size: Size = 0) -> Loader {
   pantry.reserve(min(file_size / 128, 1 << 15))
   Loader { pantry }
 }
+
+const byte_order_mark = "\u{feff}"
 
 // Takes whole lines. Only the file's last may lack a line ending. Once the dishes have begun, it
 // shares them among the cores if there are at least `worth_sharing` bytes.

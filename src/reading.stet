@@ -14,7 +14,7 @@ pub spec fn is_kitchen_of(kitchen: Kitchen, file: [u8]) -> Bool {
   }
 }
 
-pub const byte_order_mark = "\u{feff}"
+const byte_order_mark = "\u{feff}"
 
 pub spec fn without_mark(line: [u8]) -> [u8] {
   if byte_order_mark.is_prefix_of(line) { line[byte_order_mark.size..] } else { line }

@@ -9,12 +9,15 @@ import ./groups { Group }
 import ./kitchen { Kitchen, Slot }
 import ./longer_names
 import ./planning { Menu }
-import ./wording { Label, Paragraphs, Serving }
+import ./wording { Paragraphs, Serving }
 
 part proofs/report
 
 // A dish with a title such as "M2 pesto pasta". The code tells two variations of a recipe apart.
 type TitledDish { title: Text, dish: Dish, containers: List<Container> }
+
+// `serving` is a position among all the menus' dishes.
+pub data Label { serving: Size, household: Size, text: Text }
 
 // True if there's one container for each household with someone who gets the dish, and it's for
 // just those members.

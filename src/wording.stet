@@ -1,15 +1,11 @@
 // What the printed plan has to say, in terms of diners and slots, with no masks to fold. Only
 // claims use this.
 import ./dishes { Dish, Part }
+import ./exposing { Exposure }
 import ./kitchen { FoodId, Kitchen, nothing }
 import ./planning { Menu }
+import ./report { Label }
 import ./safety { gets, is_made_of, refuses }
-
-// `serving` is a position among all the menus' dishes.
-pub data Label { serving: Size, household: Size, text: Text }
-
-// What a diner gets that their allergies are made of, and which allergies those are.
-pub data Exposure { allergies: List<FoodId>, foods: List<FoodId> }
 
 pub spec data Serving { title: List<u8>, dish: Dish }
 

@@ -1,6 +1,6 @@
-// This folder is the program as it was before it was tuned, less its claims. It defines which of
-// the equally small plans is printed, and the tests compare the real program with it. To change
-// what's printed, change both.
+// This folder is a slow, plain version of the whole program, with all its features and none of its
+// tuning or claims. It defines which of the equally small plans is printed, and the tests compare
+// the real program with it. So it shares no code with that. To change what's printed, change both.
 import ./loading
 import ./planning
 import ./report
