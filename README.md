@@ -155,7 +155,7 @@ bench/batch.sh says how to time a change, slow/limits.py checks the time and mem
 ## What's proved
 These hold whenever a plan is printed, however early the search stopped. They don't say that a good file gets a plan, which is only tested.
 
-**From the file to the kitchen** (`read_kitchen` in src/main.stet, with src/grammar.stet for what a line says)
+**From the file to the kitchen** (`read_kitchen` in src/main.stet, with src/rules/grammar.stet for what a line says)
 
 The kitchen is the command's own record of the file, and all the later rules are about that record.
 - Each food and recipe that a line declares is in the kitchen, with just the ingredients and substitutes that the line lists, in order.
@@ -166,7 +166,7 @@ The kitchen is the command's own record of the file, and all the later rules are
 
 So no ingredient or restriction that a line lists is lost, provided that the file doesn't change while it's read. It's only tested that nothing is added, that odd spacing is tidied rightly, that names outside ASCII match when they should, and that an invisible character never changes who's served what.
 
-**From the kitchen to the plan** (`plan` in src/planning.stet, with src/safety.stet for the rules)
+**From the kitchen to the plan** (`plan` in src/planning.stet, with src/rules/safety.stet for the rules)
 - Each dish follows a recipe for its course, with only the substitutes and omissions that the recipe allows.
 - Nobody gets a food that they exclude, at any depth of sauces, bought ingredients or substitutes.
 - Nobody with an allergy gets a food that's marked as having undeclared contents. An `ingredient` line with no list is proved to get that mark. For a food that no line declares, that's only tested.
@@ -175,7 +175,7 @@ So no ingredient or restriction that a line lists is lost, provided that the fil
 - If the plan says that it has the fewest dishes, then no safe, allowed dishes feed the same diners with fewer, however large the cookbook.
 - The search never groups diners who can't share a dish.
 
-**From the plan to the page** (`main`, with src/wording.stet for the text)
+**From the plan to the page** (`main`, with src/rules/wording.stet for the text)
 - Unless a write fails, what's printed is that plan, followed only by what `--shop` adds. The exit code is then 1 if someone goes without a course, and 0 if not.
 - The exit code is 3 only if a write failed. It's 2 if the file is refused. It's also 2 if `--shop` can't weigh the plan, and then no plan is printed.
 - Each dish's portions, in all and by household, count the diners who get it. Its lines under COOK give each ingredient, substitute and omission that the plan chose, in its sauces too.

@@ -1,5 +1,5 @@
 // Amounts of food, as they're written in a file and as they're printed.
-import ./grammar
+import ./rules/grammar
 
 pub table Measure | unit: Str  | manner: Str {
   weight          | "g"        | "by weight"

@@ -1,10 +1,10 @@
 // A branch-and-bound search for the fewest groups that hold everyone.
 import ./antichain
 import ./budget { Budget }
-import ./covering { can_cover, is_hopeless }
 import ./groups { Group, are_seated, has_all, is_inside }
 import ./pairs
 import ./prices { Prices, Values }
+import ./proofs/cover_lemmas { can_cover, is_hopeless }
 
 part proofs/cover
 
@@ -132,7 +132,7 @@ fn Search.try_branches(
   diner = rarest_diner(useful, left)
   if room == 2 { return @best_pair(useful, left, diner, prices) }
   branches = line_up_branches(edit useful, diner, prices)
-  proof covering.easier_cover(given, useful, left, left, room, room)
+  proof cover_lemmas.easier_cover(given, useful, left, left, room, room)
   var tried = List<Group>()
   for branch in branches {
     // Only hopeless branches are dropped, so a cover is never lost.
@@ -153,7 +153,7 @@ fn Search.try_branches(
     tried.push(branch)
   }
 
-  proof covering.someone_has(useful, left, room, diner)
+  proof cover_lemmas.someone_has(useful, left, room, diner)
   none
 }
 
@@ -201,14 +201,14 @@ simd fn keep_wide_enough(edit candidates: List<Group>, left: Group, room: Int) {
   widest = groups.widest_within(candidates, left)
   needed = max(left.count_ones() - (room - 1) * widest, 1)
   candidates.truncate(trim(edit candidates, left, needed))
-  proof covering.narrow_groups_are_hopeless(given, left, room, widest)
+  proof cover_lemmas.narrow_groups_are_hopeless(given, left, room, widest)
   prove every group in given {
-    covering.is_matched(candidates, left, group) or is_hopeless(given, left, room, group)
+    cover_lemmas.is_matched(candidates, left, group) or is_hopeless(given, left, room, group)
   } by {
     prove (group & left).count_ones() >= 1 or group & left == 0
   }
 
-  proof covering.drop_hopeless(given, candidates, left, room)
+  proof cover_lemmas.drop_hopeless(given, candidates, left, room)
 }
 
 spec fn is_trimmed(before: [Group], after: [Group], left: Group, needed: Int) -> Bool {

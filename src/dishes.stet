@@ -2,9 +2,9 @@
 import ./folding { Folded, Recipes }
 import ./groups { Group }
 import ./kitchen { FoodId, Kitchen }
-import ./safety { can_share, can_share_any, has_part, is_allowed, is_safe, is_whole }
-import ./sharing
 import ./tailor { Tailor }
+import ./proofs/sharing_lemmas
+import ./rules/safety { can_share, can_share_any, has_part, is_allowed, is_safe, is_whole }
 
 // A food that's in a dish, and what fills each of its slots. A pick is none if it's left out.
 pub data Part { food: FoodId, picks: List<FoodId?> }
@@ -27,7 +27,7 @@ pub fn cook_for(kitchen: Kitchen, folded: Folded, recipes: Recipes, party: Group
   var tailor = Tailor(kitchen, folded)
   first = try tailor.find(kitchen, folded, recipes, party)
   recipe = first_unchanged(kitchen, folded, recipes, party, first.at) else recipes.ids[first.at]
-  proof sharing.fewer_can_share(kitchen, first.suits, party, recipes.ids[first.at])
+  proof sharing_lemmas.fewer_can_share(kitchen, first.suits, party, recipes.ids[first.at])
   parts = parts_of(kitchen, tailor, recipe, party)
   prove every part in parts { safety.accepts(kitchen, party, part.food) }
 
@@ -49,7 +49,7 @@ fn first_unchanged(
     at += try groups.find_superset(recipes.suited[at..], party)
     id = recipes.ids[at]
     unchanged = folded.suited_unchanged(kitchen, id)
-    proof sharing.fewer_can_share(kitchen, unchanged, party, id)
+    proof sharing_lemmas.fewer_can_share(kitchen, unchanged, party, id)
     if groups.has_all(unchanged, party) { return id }
     at += 1
   }
@@ -100,8 +100,8 @@ fn fill(kitchen: Kitchen, tailor: Tailor, food: FoodId, party: Group) -> Part {
     if pick is some(id) { id < food and can_share(kitchen, party, id) }
   }
 
-  proof sharing.options_come_first(kitchen, food)
-  proof sharing.shares_by_slots(kitchen, party, food)
+  proof sharing_lemmas.options_come_first(kitchen, food)
+  proof sharing_lemmas.shares_by_slots(kitchen, party, food)
   slots = kitchen.foods.slots(food)
   Part { food, picks: slots.map(slot => slot.options.first_where(id => tailor.suits(id, party))) }
 }

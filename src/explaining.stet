@@ -4,7 +4,7 @@ import ./folding
 import ./groups { Group }
 import ./kitchen { Diner, FoodId, Kitchen, Option }
 import ./planning { Menu }
-import ./wording
+import ./rules/wording
 
 // Every recipe may repeat every obstacle of a sauce, so the reasons can be far larger than the
 // file. A paragraph stops after about 30 pages. Each option that's looked at counts as a byte too.

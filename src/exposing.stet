@@ -4,11 +4,11 @@ import unicode
 import ./dishes { Dish }
 import ./groups { Group }
 import ./kitchen { FoodId, Kitchen, Option, nothing }
-import ./packing
 import ./planning { Menu }
-import ./safety { gets, is_made_of }
-import ./sharing
-import ./wording
+import ./proofs/sharing_lemmas
+import ./proofs/slot_lemmas
+import ./rules/safety { gets, is_made_of }
+import ./rules/wording
 
 part proofs/exposing
 

@@ -2,10 +2,10 @@
 // however many foods the kitchen has.
 import ./groups { Group }
 import ./kitchen { FoodId, Kitchen, Option, is_in_order, nothing }
-import ./packing { ended_slots, open_slot }
-import ./safety { can_eat, can_share, refuses }
-import ./sharing { can_fill, can_fill_all }
 import ./syntax { Course }
+import ./proofs/sharing_lemmas { can_fill, can_fill_all }
+import ./proofs/slot_lemmas { ended_slots, open_slot }
+import ./rules/safety { can_eat, can_share, refuses }
 
 // Each list is indexed by a food's id. `suited` is whom some variation suits, and `unchanged` is
 // whom the food suits with no substitution at any depth. Those two only cover the inner foods.
@@ -186,11 +186,11 @@ proof fn offers_find_eaters(
 
   claim are_eaters(kitchen, food, mask)
 
-  sharing.options_come_first(kitchen, food)
+  sharing_lemmas.options_come_first(kitchen, food)
   prove every at, diner in kitchen.diners {
     has_bit(mask, at) == can_eat(kitchen, diner, food)
   } by {
-    sharing.eats_by_slots(kitchen, at, food)
+    sharing_lemmas.eats_by_slots(kitchen, at, food)
     prove has_bit(willing, at) != refuses(diner, food, kitchen.foods.all[food])
     prove every foods in kitchen.foods.choices(food) {
       every id in foods {
@@ -209,14 +209,14 @@ pub fn Folded.suited_unchanged(self, kitchen: Kitchen, food: FoodId) -> Group {
   willing = groups.first(kitchen.diners.size) & ~@refusers[food]
   mask = narrowed_by_first_options(willing, kitchen.foods.options_of(food), @unchanged)
   proof {
-    sharing.shares_by_masks(kitchen, @unchanged, mask, food)
+    sharing_lemmas.shares_by_masks(kitchen, @unchanged, mask, food)
     if not kitchen.foods.is_recipe(food) {
       prove is_in_order(kitchen.foods, kitchen.inner, food)
 
       prove every at, diner in kitchen.diners {
         if can_eat(kitchen, diner, food) { has_bit(mask, at) }
       } by {
-        sharing.eats_all_contents(kitchen, at, food)
+        sharing_lemmas.eats_all_contents(kitchen, at, food)
       }
     }
   }
@@ -225,7 +225,8 @@ pub fn Folded.suited_unchanged(self, kitchen: Kitchen, food: FoodId) -> Group {
 }
 
 inline fn narrowed_by_first_options(diners: Group, options: [Option], masks: [Group]) -> Group {
-  claim groups.has_all(diners, result) and can_fill_all(masks, packing.slots_in(options), result)
+  claim groups.has_all(diners, result)
+    and can_fill_all(masks, slot_lemmas.slots_in(options), result)
   claim every diner in 0..64 {
     if has_bit(diners, diner) and every option in options {
       option.food() < masks.size and has_bit(masks[option.food()], diner)

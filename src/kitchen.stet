@@ -1,8 +1,8 @@
 // Everything that the chef has listed, with each name replaced by a position in a list.
-import ./grammar { Entry, Word }
 import ./names { Index }
-import ./packing { ended_slots, open_slot, slots_in }
 import ./syntax { Course }
+import ./proofs/slot_lemmas { ended_slots, open_slot, slots_in }
+import ./rules/grammar { Entry, Word }
 
 pub const max_diners = 64
 

@@ -1,15 +1,15 @@
 // Turns a kitchen file into a Kitchen and a Ledger, a piece of the file at a time.
-import ./parallel_scan { Line, Reading, Share }
-import ./grammar
 import ./kitchen { Diner, Food, FoodId, Kind, Kitchen, Option, Page, max_diners }
 import ./ledger { Ledger }
-import ./lines as text_lines
 import ./names
 import ./pantry { Pantry }
-import ./reading { is_kitchen_of, is_tidied, without_mark }
+import ./parallel_scan { Line, Reading, Share }
 import ./scanning { Scanner }
 import ./spellings { Spellings }
 import ./syntax { Mistake, Statement }
+import ./proofs/line_lemmas
+import ./rules/file_rules { is_kitchen_of, is_tidied, without_mark }
+import ./rules/grammar
 
 part proofs/loading
 
@@ -60,7 +60,7 @@ pub fn Loader.add(edit self, lines: [u8], worth_sharing: Size = 50_000) {
 
   text = if @line_count == 0 { lines.strip_prefix(byte_order_mark) else lines } else { lines }
   @add_lines(text, worth_sharing)
-  proof if text != lines { text_lines.longer_first_part(byte_order_mark, text, '\n') }
+  proof if text != lines { line_lemmas.longer_first_part(byte_order_mark, text, '\n') }
 }
 
 fn Loader.add_lines(edit self, text: [u8], worth_sharing: Size) {
@@ -282,7 +282,7 @@ fn Guests.add(edit self, statement: Statement, line: Int, pantry: Pantry) {
   }
 
   claim if succeeds and statement.guest() is some(guest) {
-    any diner in @diners { reading.is_guest(pantry.foods, diner, guest) }
+    any diner in @diners { file_rules.is_guest(pantry.foods, diner, guest) }
   }
 
   match statement {
@@ -322,7 +322,7 @@ fn Guests.household_for(self, name: Str, line: Int) -> Size {
 // A misspelled restriction would protect nobody, so it has to name a declared food.
 fn restrictions(listed: [Str], line: Int, pantry: Pantry) -> List<FoodId> {
   claim if succeeds {
-    reading.are_foods(pantry.foods, result, grammar.keys(listed))
+    file_rules.are_foods(pantry.foods, result, grammar.keys(listed))
   }
 
   listed.map(name => pantry.find_declared(name) else fail Mistake {

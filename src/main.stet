@@ -7,11 +7,11 @@ import io
 import system
 import ./loading { Loaded, Loader }
 import ./planning
-import ./reading
 import ./report
 import ./shopping
 import ./syntax
-import ./wording
+import ./rules/file_rules
+import ./rules/wording
 
 // Finds the fewest dishes that give every diner a main and a side.
 data Options {
@@ -39,7 +39,7 @@ fn read_kitchen(file: cli.File?) -> Loaded {
   claim if succeeds {
     any io.reader_or_stdin(_) returned opened {
       every contents: List<u8> {
-        if io.holds(opened.name, contents) { reading.is_kitchen_of(result.kitchen, contents) }
+        if io.holds(opened.name, contents) { file_rules.is_kitchen_of(result.kitchen, contents) }
       }
     }
   }

@@ -3,7 +3,7 @@
 import graph { Graph }
 import ./dishes { Dish, Part }
 import ./kitchen { FoodId, Kitchen, nothing }
-import ./safety
+import ./rules/safety
 
 part proofs/mixing
 

@@ -1,10 +1,10 @@
 // Collects a file's foods as its lines are read, and looks up the names in them.
 import graph { Graph }
-import ./grammar { Entry, Word }
 import ./kitchen { Directory, Food, FoodId, Foods, Kind, Option, Page, nothing }
 import ./names { Index, key }
 import ./spellings { Spellings }
 import ./syntax { Choice, Mistake, Statement }
+import ./rules/grammar { Entry, Word }
 
 part proofs/pantry
 

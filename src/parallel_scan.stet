@@ -1,10 +1,10 @@
 // Scans a stretch of the file on several cores. A share of it only reads what's known so far, and
 // the loader then goes through the shares' lines in order.
 import ./kitchen { Kind, Option, Page, Span }
-import ./lines as text_lines { is_line_start, line_at }
 import ./names
 import ./scanning { Scanner }
 import ./spellings { Spellings }
+import ./proofs/line_lemmas { is_line_start, line_at }
 
 // A line that was scanned has its name and options in the share's page. Any other is given by where
 // it is in the text.
@@ -73,7 +73,7 @@ pub fn scan(text: [u8], spellings: Spellings, edit shares: [Share]) {
   prove cuts[0] == 0 and cuts[count] == text.size
   prove every nth, share in shares { has_lines(share.readings, text, cuts[nth], cuts[nth + 1]) }
   proof cuts_leave_no_gap(cuts, count)
-  proof text_lines.each_line_has_a_start(text, 0)
+  proof line_lemmas.each_line_has_a_start(text, 0)
 }
 
 proof fn cuts_leave_no_gap(cuts: [Size], count: Int) {

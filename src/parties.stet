@@ -5,12 +5,12 @@ import ./cover { Cover }
 import ./folding { Folded, Recipes }
 import ./groups { Group, are_apart, are_seated, has_all, is_inside }
 import ./kitchen { Kitchen, nothing }
-import ./listing { are_parties, miss_no_party, takes_at_least }
-import ./safety { can_share, can_share_any }
-import ./sharing
 import ./tailor { Fit, Tailor, can_each_join }
 import ./variations
 import ./widest { FoodMasks }
+import ./proofs/listing_lemmas { are_parties, miss_no_party, takes_at_least }
+import ./proofs/sharing_lemmas
+import ./rules/safety { can_share, can_share_any }
 
 // True if each group can share a dish, and together they have everyone who can be fed.
 pub spec fn is_division(kitchen: Kitchen, recipes: Recipes, parties: [Group]) -> Bool {
@@ -36,7 +36,7 @@ pub fn divide(kitchen: Kitchen, folded: Folded, recipes: Recipes, work: Size) ->
   var fitted = first_fit(kitchen, folded, recipes, feedable, groups.members(feedable))
 
   // If one dish could feed everyone, the first party would have taken them all.
-  proof listing.takes_two(kitchen, recipes.ids, feedable)
+  proof listing_lemmas.takes_two(kitchen, recipes.ids, feedable)
   if fitted.size <= 2 { return Cover { groups: fitted, is_fewest: true } }
 
   quick = search_quickly(kitchen, folded, recipes, fitted, work)
@@ -95,11 +95,11 @@ fn search(
   found = cover.smallest(listed, fitted, Budget { left: 3 * work / 8 })
   proof {
     feedable = groups.union(recipes.suited)
-    listing.parties_are_feedable(kitchen, recipes, fitted)
+    listing_lemmas.parties_are_feedable(kitchen, recipes, fitted)
     prove groups.union(fitted) == feedable
-    listing.nobody_takes_none(kitchen, recipes.ids)
+    listing_lemmas.nobody_takes_none(kitchen, recipes.ids)
     if is_complete and found.is_fewest {
-      listing.takes_a_cover(kitchen, recipes.ids, listed, feedable, found.groups.size)
+      listing_lemmas.takes_a_cover(kitchen, recipes.ids, listed, feedable, found.groups.size)
     }
   }
 
@@ -181,7 +181,7 @@ fn fill_party(
     prove every id in recipes.ids {
       if can_share(kitchen, left, id) { can_share(kitchen, larger, id) }
     } by {
-      sharing.fewer_can_share(kitchen, left, larger, id)
+      sharing_lemmas.fewer_can_share(kitchen, left, larger, id)
     }
 
     if is_tight or groups.has(fit.suits, diner) {
@@ -192,7 +192,7 @@ fn fill_party(
       is_tight = true
     }
 
-    proof sharing.fewer_can_share_any(kitchen, fit.suits, party, recipes.ids)
+    proof sharing_lemmas.fewer_can_share_any(kitchen, fit.suits, party, recipes.ids)
     if is_tight {
       can_join &= tailor.sharers(kitchen, folded, recipes, party, from: fit.at)
     }

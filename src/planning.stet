@@ -4,11 +4,11 @@ import ./folding { Folded, Recipes }
 import ./groups { Group }
 import ./jobs
 import ./kitchen { Kitchen }
-import ./listing
 import ./parties
-import ./safety { can_eat, is_safe, is_whole }
-import ./sharing
 import ./syntax { Course }
+import ./proofs/listing_lemmas
+import ./proofs/sharing_lemmas
+import ./rules/safety { can_eat, is_safe, is_whole }
 
 part proofs/planning
 
@@ -186,7 +186,7 @@ fn suited_by(kitchen: Kitchen, folded: Folded, dish: Dish) -> Group {
   claim groups.has_all(result, dish.diners & groups.first(kitchen.diners.size))
 
   suited = groups.first(kitchen.diners.size) & ~dish.refusers(folded.refusers)
-  proof sharing.dish_is_shared(kitchen, Dish { ..dish, diners: suited }, dish.recipe)
+  proof sharing_lemmas.dish_is_shared(kitchen, Dish { ..dish, diners: suited }, dish.recipe)
   suited
 }
 

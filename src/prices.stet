@@ -5,8 +5,8 @@
 // whatever each candidate is worth above one. That holds for any prices that aren't negative, so
 // tuning them only affects speed. They're integers, so that rounding can't cut off a real cover.
 import ./budget { Budget }
-import ./covering { can_cover, is_hopeless }
 import ./groups { Group }
+import ./proofs/cover_lemmas { can_cover, is_hopeless }
 
 part proofs/prices
 
@@ -88,7 +88,7 @@ pub fn Prices.prune(
     }
 
     proof cheap_groups_are_hopeless(trial, before, left, room, slack)
-    proof covering.drop_hopeless(before, candidates, left, room)
+    proof cover_lemmas.drop_hopeless(before, candidates, left, room)
     if bound > best {
       best = bound
       self = trial

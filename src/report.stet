@@ -9,7 +9,7 @@ import ./groups { Group }
 import ./kitchen { Kitchen, Slot }
 import ./longer_names
 import ./planning { Menu }
-import ./wording { Paragraphs, Serving }
+import ./rules/wording { Paragraphs, Serving }
 
 part proofs/report
 

@@ -2,13 +2,13 @@
 // its ingredients have been seen before. Any other line, and so any mistake, is left to `syntax`.
 import masks
 import ./amounts
-import ./grammar { Entry, Word, first_or, is_name, is_or_at, words_in }
 import ./groups
 import ./kitchen { Foods, Kind, Option, nothing }
-import ./lines
 import ./names
 import ./spellings { Spellings }
 import ./syntax
+import ./proofs/line_lemmas
+import ./rules/grammar { Entry, Word, first_or, is_name, is_or_at, words_in }
 
 part proofs/scanning
 

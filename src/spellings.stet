@@ -1,9 +1,9 @@
 // A cache from the exact bytes of a name to its food. Only names that the parser has accepted go
 // in, so finding one here shows that it's a valid name too.
-import ./grammar { is_name }
 import ./kitchen { FoodId, Foods, nothing }
 import ./names
 import ./syntax
+import ./rules/grammar { is_name }
 
 // A name of up to 16 bytes is held in `low` and `high`. Its bytes are XORed with commas, which no
 // name has, so they can't be taken for the zeros after them. For a longer name, `low` is 0, and

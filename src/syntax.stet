@@ -1,8 +1,8 @@
 // Reads the lines of a kitchen file, one at a time. Names aren't looked up here.
 import unicode
 import ./amounts { Amount }
-import ./grammar { Entry, Guest, Word }
 import ./names as food_names
+import ./rules/grammar { Entry, Guest, Word }
 
 // A mistake in a kitchen file. Lines count from 1.
 pub data Mistake { line: Int, message: Text }

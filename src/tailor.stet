@@ -2,9 +2,9 @@
 import ./folding { Folded, Recipes, are_eaters, has_eaters, is_folded }
 import ./groups { Group, joined }
 import ./kitchen { FoodId, Kitchen, Option, is_rising }
-import ./packing { ended_slots, open_slot, slots_in }
-import ./safety { can_share, can_share_any }
-import ./sharing { can_fill, can_fill_all }
+import ./proofs/sharing_lemmas { can_fill, can_fill_all }
+import ./proofs/slot_lemmas { ended_slots, open_slot, slots_in }
+import ./rules/safety { can_share, can_share_any }
 
 part proofs/tailor
 
@@ -90,8 +90,8 @@ inline fn fit_sauces(
 
   for nth, id in sauces {
     proof earlier_foods_are_fitted(kitchen, sauces, masks, party, nth, id)
-    proof sharing.sharers_are_eaters(kitchen, party, id, folded.suited[id])
-    proof sharing.fewer_can_share(kitchen, masks[id], party, id)
+    proof sharing_lemmas.sharers_are_eaters(kitchen, party, id, folded.suited[id])
+    proof sharing_lemmas.fewer_can_share(kitchen, masks[id], party, id)
     if groups.has_all(folded.suited[id], party) & (not groups.has_all(masks[id], party)) {
       masks[id] = variation(kitchen, id, masks, folded.suited[id], party)
     }
@@ -169,7 +169,7 @@ fn variation(kitchen: Kitchen, id: FoodId, masks: [Group], suited: Group, party:
   mask = fill_slots(kitchen.foods.options_of(id), masks, suited, party, :one)
   proof filled_is_variation(kitchen, id, masks, suited, mask)
   proof sharers_can_fill(kitchen, id, masks, suited, party)
-  proof sharing.fewer_can_share(kitchen, mask, party, id)
+  proof sharing_lemmas.fewer_can_share(kitchen, mask, party, id)
   mask
 }
 

@@ -8,9 +8,11 @@ import ./folding { Folded }
 import ./group_index { GroupIndex }
 import ./groups { Group, has_all, is_inside, is_thinned }
 import ./kitchen { FoodId, Kitchen, Slot, nothing }
-import ./listing { are_parties, are_products, lists_food, lists_slot, lists_slots, miss_no_party }
-import ./safety { can_share, can_share_any }
-import ./sharing
+import ./proofs/listing_lemmas {
+  are_parties, are_products, lists_food, lists_slot, lists_slots, miss_no_party,
+}
+import ./proofs/sharing_lemmas
+import ./rules/safety { can_share, can_share_any }
 
 part proofs/variations
 
@@ -65,7 +67,7 @@ fn Pass.run(edit self, kitchen: Kitchen, folded: Folded, recipes: [FoodId]) -> V
   for id, is_needed in needed {
     invariant by_food.size == id and are_listed(kitchen, needed, by_food, @is_complete)
 
-    proof sharing.options_come_first(kitchen, id)
+    proof sharing_lemmas.options_come_first(kitchen, id)
     by_food.push(if is_needed { @masks_of(kitchen, folded, by_food, id) } else { [] })
     @room -= by_food[id].size
   }
@@ -74,7 +76,7 @@ fn Pass.run(edit self, kitchen: Kitchen, folded: Folded, recipes: [FoodId]) -> V
   proof recipes_make_the_course(kitchen, recipes, by_food, @is_complete, masks)
   spec all = masks
   @keep_widest(edit masks)
-  proof if @is_complete { listing.thinning_keeps_parties(all, masks) }
+  proof if @is_complete { listing_lemmas.thinning_keeps_parties(all, masks) }
   Variations { groups: masks, is_complete: @is_complete }
 }
 
@@ -96,7 +98,7 @@ fn Pass.masks_of(
   // Starting without the diners whom no variation suits makes more of the masks coincide.
   suited = folded.suited_by(kitchen, id)
   if suited == 0 {
-    proof listing.slots_make_the_food(kitchen, id, [], suited, [], [])
+    proof listing_lemmas.slots_make_the_food(kitchen, id, [], suited, [], [])
     return []
   }
 
@@ -162,7 +164,7 @@ fn needed_foods(kitchen: Kitchen, recipes: [FoodId]) -> List<Bool> {
 fn add_needs(kitchen: Kitchen, id: FoodId, edit is_needed: [Bool]) {
   claim has_needs(kitchen.foods.choices(id), is_needed) and only_adds(old is_needed, is_needed, id)
 
-  proof sharing.options_come_first(kitchen, id)
+  proof sharing_lemmas.options_come_first(kitchen, id)
   for slot in kitchen.foods.slots(id) {
     if slot.is_optional { continue }
     for option in slot.options { is_needed[option] = true }

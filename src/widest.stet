@@ -10,12 +10,14 @@ import ./folding { Folded, Recipes, are_eaters, is_folded }
 import ./groups { Group, has_all, is_inside, is_thinned }
 import ./jobs
 import ./kitchen { FoodId, Kitchen, Option }
-import ./listing { are_parties, are_products, is_unbeaten, lists_food, lists_slot, lists_slots }
-import ./packing { ended_slots, open_slot }
-import ./safety { can_share, can_share_any }
-import ./sharing { can_fill, can_fill_all }
 import ./sieve { Row, Sieve }
 import ./tailor { Fit }
+import ./proofs/listing_lemmas {
+  are_parties, are_products, is_unbeaten, lists_food, lists_slot, lists_slots,
+}
+import ./proofs/sharing_lemmas { can_fill, can_fill_all }
+import ./proofs/slot_lemmas { ended_slots, open_slot }
+import ./rules/safety { can_share, can_share_any }
 
 part proofs/widest
 
@@ -73,7 +75,7 @@ pub fn list(kitchen: Kitchen, by_food: FoodMasks, recipes: Recipes, budget: Budg
   proved require by_food.is_ready_for(kitchen, kitchen.foods.all.size), recipes.are_right(kitchen)
   claim if succeeds {
     are_parties(kitchen, recipes.ids, result)
-      and listing.miss_no_party(kitchen, recipes.ids, result)
+      and listing_lemmas.miss_no_party(kitchen, recipes.ids, result)
   }
 
   var multiplier = Multiplier { budget }
@@ -186,8 +188,8 @@ simd fn greedy_trials(kitchen: Kitchen, by_food: FoodMasks, recipes: Recipes) ->
     if suited.count_ones() < narrowest { continue }
     suits = made_greedily(kitchen.foods.options_of(recipes.ids[at]), by_food.best, suited)
     proof if suits != 0 {
-      sharing.eaters_accept(kitchen, suits, recipes.ids[at], suited)
-      sharing.shares_by_masks(kitchen, by_food.best, suits, recipes.ids[at])
+      sharing_lemmas.eaters_accept(kitchen, suits, recipes.ids[at], suited)
+      sharing_lemmas.shares_by_masks(kitchen, by_food.best, suits, recipes.ids[at])
     }
 
     found.push(Fit { at, suits })
@@ -198,7 +200,7 @@ simd fn greedy_trials(kitchen: Kitchen, by_food: FoodMasks, recipes: Recipes) ->
 
 inline fn made_greedily(options: [Option], best: [Group], suited: Group) -> Group {
   claim has_all(suited, result)
-    and (result == 0 or can_fill_all(best, packing.slots_in(options), result))
+    and (result == 0 or can_fill_all(best, slot_lemmas.slots_in(options), result))
 
   var mask = suited, slot: Group = 0
   for at, option in options {
@@ -212,8 +214,13 @@ inline fn made_greedily(options: [Option], best: [Group], suited: Group) -> Grou
     prove slot == 0 or can_fill(best, open_slot(options, at) + [option.food()], slot)
     unfinished = groups.all_if(not option.is_last())
     mask &= slot | unfinished
-    proof sharing.fewer_can_fill(best, ended_slots(options, at), was_mask, mask)
-    proof sharing.fewer_can_fill(best, [open_slot(options, at) + [option.food()]], slot, mask)
+    proof sharing_lemmas.fewer_can_fill(best, ended_slots(options, at), was_mask, mask)
+    proof sharing_lemmas.fewer_can_fill(
+      best,
+      [open_slot(options, at) + [option.food()]],
+      slot,
+      mask,
+    )
     slot &= unfinished
   }
 
@@ -324,7 +331,7 @@ simd fn Multiplier.multiply_out(
   options = kitchen.foods.options_of(id)
   @masks[0] = suited
   if suited == 0 or seeds.sift(edit @masks[..1]) == 0 {
-    proof listing.slots_make_the_food(kitchen, id, [], suited, held, [])
+    proof listing_lemmas.slots_make_the_food(kitchen, id, [], suited, held, [])
     return 0
   }
 
@@ -338,7 +345,12 @@ simd fn Multiplier.multiply_out(
     spec slot = open_slot(options, at) + [option.food()]
     spec masks = @masks[..count]
     prove slot == foods_of(options[start..at + 1]) and by_food.has(kitchen, option.food())
-    proof sharing.fewer_can_share(kitchen, by_food.best[option.food()], suited, option.food())
+    proof sharing_lemmas.fewer_can_share(
+      kitchen,
+      by_food.best[option.food()],
+      suited,
+      option.food(),
+    )
     loses_nobody |= groups.has_all(by_food.best[option.food()], suited)
     if not option.is_last() { continue }
     if not loses_nobody {
@@ -346,7 +358,7 @@ simd fn Multiplier.multiply_out(
       spec fillings = @fillings[..filling_count]
       proof gathered_list_the_slot(kitchen, by_food, options[start..at + 1], suited, held, fillings)
       count = @multiply(seeds, count, filling_count)
-      proof listing.products_fill_a_slot(
+      proof listing_lemmas.products_fill_a_slot(
         kitchen,
         slots,
         slot,
@@ -357,8 +369,8 @@ simd fn Multiplier.multiply_out(
         @masks[..count],
       )
       if count == 0 {
-        proof packing.slots_only_grow(options, at + 1, options.size)
-        proof listing.slots_make_the_food(
+        proof slot_lemmas.slots_only_grow(options, at + 1, options.size)
+        proof listing_lemmas.slots_make_the_food(
           kitchen,
           id,
           slots + [slot],
@@ -371,14 +383,14 @@ simd fn Multiplier.multiply_out(
     }
 
     proof if loses_nobody {
-      listing.slot_loses_nobody(kitchen, slots, slot, suited, held, masks)
+      listing_lemmas.slot_loses_nobody(kitchen, slots, slot, suited, held, masks)
     }
 
     start = at + 1
     loses_nobody = false
   }
 
-  proof listing.slots_make_the_food(
+  proof listing_lemmas.slots_make_the_food(
     kitchen,
     id,
     kitchen.foods.choices(id),

@@ -24,7 +24,7 @@ proof fn cover_reaches_everyone(useful: [Group], left: Group, room: Int, reached
   prove every diner in 0..64 {
     if has_bit(left, diner) { has_bit(reached, diner) }
   } by {
-    covering.someone_has(useful, left, room, diner)
+    cover_lemmas.someone_has(useful, left, room, diner)
   }
 }
 
@@ -46,13 +46,13 @@ proof fn without_branch(
     is_hopeless(after, left, room, group)
       and (not has_all(group, branch) or is_hopeless(after, left, room, branch))
   } by {
-    covering.easier_cover(after, before, left & ~group, left & ~group, room - 1, room - 1)
+    cover_lemmas.easier_cover(after, before, left & ~group, left & ~group, room - 1, room - 1)
     if has_all(group, branch) {
-      covering.easier_cover(after, after, left & ~branch, left & ~group, room - 1, room - 1)
+      cover_lemmas.easier_cover(after, after, left & ~branch, left & ~group, room - 1, room - 1)
     }
   }
 
-  covering.with_or_without(after, branch, left, room)
+  cover_lemmas.with_or_without(after, branch, left, room)
 }
 
 proof fn branch_completes_answer(
@@ -74,5 +74,5 @@ proof fn pair_has_a_branch(useful: [Group], left: Group, diner: Int) {
     any group in useful { has_bit(group, diner) and is_inside(useful, left & ~group) }
   }
 
-  covering.someone_has(useful, left, 2, diner)
+  cover_lemmas.someone_has(useful, left, 2, diner)
 }

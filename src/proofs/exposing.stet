@@ -66,7 +66,7 @@ proof fn one_more_outward(kitchen: Kitchen, masks: [Group], spread: [Group], din
     has_bit(diners, diner) == has_marked_contents(kitchen, masks, spread.size, diner)
   }
 
-  sharing.options_come_first(kitchen, spread.size)
+  sharing_lemmas.options_come_first(kitchen, spread.size)
 }
 
 // True if the diners of all that's made of a food have reached it, or are on their way, at one of
@@ -112,7 +112,7 @@ proof fn one_more_inward(
       is_marked(after, id, diner)
         == (is_marked(before, id, diner)
           or (is_in_either(masks, before, whole, diner)
-            and packing.has_food(kitchen.foods.stored(whole), id)))
+            and slot_lemmas.has_food(kitchen.foods.stored(whole), id)))
     }
   }
 

@@ -28,7 +28,7 @@ spec fn is_seated(collected: Pantry, diners: [Diner], text: [u8]) -> Bool {
   grammar.is_understood(text)
     and grammar.entries_in(text).size == 0
     and match grammar.guest_in(text) {
-      some(guest) => any diner in diners { reading.is_guest(collected.foods, diner, guest) }
+      some(guest) => any diner in diners { file_rules.is_guest(collected.foods, diner, guest) }
       none => true
     }
 }
@@ -76,7 +76,7 @@ proof fn kitchen_has_the_lines(loader: Loader, settled: Pantry, loaded: Kitchen)
     if loader.has_read(file) { is_kitchen_of(loaded, file) }
   } by {
     prove every line in file.parts('\n') {
-      reading.has_line(loaded, line) or reading.has_line(loaded, without_mark(line))
+      file_rules.has_line(loaded, line) or file_rules.has_line(loaded, without_mark(line))
     } by {
       kitchen_has_the_line(loader, settled, loaded, line)
     }
@@ -89,9 +89,9 @@ proof fn kitchen_has_the_line(loader: Loader, settled: Pantry, loaded: Kitchen, 
     settled.has_entries_of(loader.pantry),
     loaded.foods == settled.foods
   require every other in loader.guest_lines { is_seated(settled, loaded.diners, other.text) }
-  claim if loader.has_line(line) { reading.has_line(loaded, line) }
+  claim if loader.has_line(line) { file_rules.has_line(loaded, line) }
 
   prove every text: Text {
-    if loader.has_text(text) { reading.has_all_that_is_said(loaded, text) }
+    if loader.has_text(text) { file_rules.has_all_that_is_said(loaded, text) }
   }
 }

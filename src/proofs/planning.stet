@@ -35,7 +35,7 @@ proof fn parts_divide_too(
       if groups.has_all(group, party) { safety.can_share_any(kitchen, party, recipes.ids) }
     }
   } by {
-    sharing.fewer_can_share_any(kitchen, group, party, recipes.ids)
+    sharing_lemmas.fewer_can_share_any(kitchen, group, party, recipes.ids)
   }
 
   prove every party in seated { groups.has_all(groups.first(kitchen.diners.size), party) } by {
@@ -63,8 +63,8 @@ proof fn unsuited_cannot_be_fed(kitchen: Kitchen, course: Course, recipes: Recip
       }
     }
   } by {
-    sharing.dish_is_shared(kitchen, dish, dish.recipe)
-    sharing.sharer_can_eat(
+    sharing_lemmas.dish_is_shared(kitchen, dish, dish.recipe)
+    sharing_lemmas.sharer_can_eat(
       kitchen,
       dish.diners & groups.first(kitchen.diners.size),
       at,
@@ -89,7 +89,7 @@ proof fn dishes_are_parties(kitchen: Kitchen, recipes: Recipes, menu: Menu) {
     prove every at, dish in rival {
       safety.can_share(kitchen, seated[at], dish.recipe) and recipes.ids.has(dish.recipe)
     } by {
-      sharing.dish_is_shared(kitchen, dish, dish.recipe)
+      sharing_lemmas.dish_is_shared(kitchen, dish, dish.recipe)
     }
   }
 }

@@ -72,7 +72,7 @@ proof fn bounds_every_cover(prices: Prices, candidates: [Group], left: Group, ro
   parts_weigh_as_much(prices, left, candidates.last() else 0, 64)
   if candidates.last() is some(group) {
     others = candidates[..candidates.size - 1]
-    covering.with_or_without(others, group, left, room)
+    cover_lemmas.with_or_without(others, group, left, room)
     bounds_every_cover(prices, others, left, room)
     bounds_every_cover(prices, others, left & ~group, room - 1)
   }

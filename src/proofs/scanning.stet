@@ -208,7 +208,7 @@ proof fn option_and_or(lead: [u8], name: [u8], rest: [u8]) {
   padded = lead + name + " "
   others = rest[..rest.find_or_end(',')]
   slot = padded + "or" + others
-  lines.longer_first_part(padded + "or", rest, ',')
+  line_lemmas.longer_first_part(padded + "or", rest, ',')
   prove every at in 0..padded.size { not is_or_at(slot, at) } by { prove not is_or_at(padded, at) }
   prove first_or(slot, 0) == padded.size
     and slot[..padded.size] == padded

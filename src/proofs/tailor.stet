@@ -57,7 +57,7 @@ proof fn folded_masks_are_a_start(kitchen: Kitchen, folded: Folded) {
   prove every id in kitchen.inner {
     if not kitchen.foods.is_recipe(id) { can_share(kitchen, folded.suited[id], id) }
   } by {
-    sharing.fewer_can_share(kitchen, folded.unchanged[id], folded.suited[id], id)
+    sharing_lemmas.fewer_can_share(kitchen, folded.unchanged[id], folded.suited[id], id)
   }
 }
 
@@ -66,7 +66,7 @@ proof fn suited_have_sharers(kitchen: Kitchen, recipes: Recipes, party: Group) {
   claim every at, id in recipes.ids {
     if can_share(kitchen, party, id) { groups.has_all(recipes.suited[at], party) }
   } by {
-    sharing.sharers_are_eaters(kitchen, party, id, recipes.suited[at])
+    sharing_lemmas.sharers_are_eaters(kitchen, party, id, recipes.suited[at])
   }
 }
 
@@ -86,8 +86,8 @@ proof fn earlier_foods_are_fitted(
   prove every id in kitchen.inner {
     if not kitchen.foods.is_recipe(id) { is_fitted(kitchen, masks, party, id) }
   } by {
-    sharing.sharers_are_eaters(kitchen, party, id, masks[id])
-    sharing.fewer_can_share(kitchen, masks[id], party, id)
+    sharing_lemmas.sharers_are_eaters(kitchen, party, id, masks[id])
+    sharing_lemmas.fewer_can_share(kitchen, masks[id], party, id)
   }
 }
 
@@ -112,7 +112,7 @@ proof fn earlier_foods_have_joiners(
     prove every diner in 0..64 {
       if has_bit(masks[id], diner) { can_share(kitchen, joined(party, diner), id) }
     } by {
-      sharing.fewer_can_share(kitchen, masks[id], joined(party, diner), id)
+      sharing_lemmas.fewer_can_share(kitchen, masks[id], joined(party, diner), id)
     }
   }
 }
@@ -203,9 +203,9 @@ proof fn filled_is_variation(
   claim can_share(kitchen, mask, id)
 
   if mask == 0 {
-    sharing.empty_party_can_share(kitchen, id)
+    sharing_lemmas.empty_party_can_share(kitchen, id)
   } else {
-    sharing.shares_by_masks(kitchen, masks, mask, id)
+    sharing_lemmas.shares_by_masks(kitchen, masks, mask, id)
   }
 }
 
@@ -221,9 +221,9 @@ proof fn sharers_can_fill(
     groups.has_all(suited, party) and can_fill_all(masks, kitchen.foods.choices(id), party)
   }
 
-  sharing.sharers_are_eaters(kitchen, party, id, suited)
-  sharing.options_come_first(kitchen, id)
-  sharing.shares_by_slots(kitchen, party, id)
+  sharing_lemmas.sharers_are_eaters(kitchen, party, id, suited)
+  sharing_lemmas.options_come_first(kitchen, id)
+  sharing_lemmas.shares_by_slots(kitchen, party, id)
 }
 
 proof fn filled_are_joiners(
@@ -241,13 +241,13 @@ proof fn filled_are_joiners(
   require is_filled(kitchen.foods.choices(id), masks, suited, party, :all, mask)
   claim are_joiners(kitchen, mask, party, id)
 
-  sharing.options_come_first(kitchen, id)
+  sharing_lemmas.options_come_first(kitchen, id)
   prove every diner in 0..64 {
     if has_bit(mask, diner) { can_share(kitchen, joined(party, diner), id) }
   } by {
     larger = joined(party, diner)
-    sharing.eaters_accept(kitchen, larger, id, suited)
-    sharing.shares_by_slots(kitchen, larger, id)
+    sharing_lemmas.eaters_accept(kitchen, larger, id, suited)
+    sharing_lemmas.shares_by_slots(kitchen, larger, id)
     prove every other in kitchen.inner {
       if other < id and groups.has_all(masks[other], larger) { can_share(kitchen, larger, other) }
     }

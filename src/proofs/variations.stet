@@ -46,7 +46,7 @@ spec fn are_masks_so_far(
   masks: [Group],
   is_complete: Bool,
 ) -> Bool {
-  (every mask in masks { listing.fits_slots(kitchen, slots, suited, mask) })
+  (every mask in masks { listing_lemmas.fits_slots(kitchen, slots, suited, mask) })
     and (not is_complete or lists_slots(kitchen, slots, suited, [], masks))
 }
 
@@ -101,7 +101,7 @@ proof fn still_narrowed(
   require are_narrowed(masks, fillings, before, is_complete), are_kept(before, after, is_complete)
   claim are_narrowed(masks, fillings, after, is_complete)
 
-  if is_complete { listing.thinning_keeps_parties(before, after) }
+  if is_complete { listing_lemmas.thinning_keeps_parties(before, after) }
 }
 
 proof fn options_make_the_slot(
@@ -157,7 +157,7 @@ proof fn slot_is_filled(
   require not is_complete or lists_slot(kitchen, slot, suited, [], fillings)
   claim are_masks_so_far(kitchen, slots + [slot], suited, products, is_complete)
 
-  listing.products_fit(kitchen, slots, slot, suited, masks, fillings, products)
+  listing_lemmas.products_fit(kitchen, slots, slot, suited, masks, fillings, products)
 }
 
 proof fn slot_is_skipped(
@@ -188,5 +188,5 @@ proof fn masks_are_done(
   require are_masks_so_far(kitchen, kitchen.foods.choices(id), suited, masks, is_complete)
   claim are_masks_of(kitchen, id, masks, is_complete)
 
-  listing.sharers_fit_slots(kitchen, id, suited)
+  listing_lemmas.sharers_fit_slots(kitchen, id, suited)
 }

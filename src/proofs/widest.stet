@@ -44,7 +44,7 @@ proof fn one_more_food(
     if before.has(kitchen, other) { after.has(kitchen, other) }
   }
 
-  sharing.empty_party_can_share(kitchen, id)
+  sharing_lemmas.empty_party_can_share(kitchen, id)
 }
 
 spec fn are_wider(seeds: [Group], row: Row, width: Int) -> Bool {
@@ -156,7 +156,7 @@ proof fn gathered_list_the_slot(
       }
     }
   } by {
-    sharing.fewer_can_share(kitchen, mask, group, option.food())
+    sharing_lemmas.fewer_can_share(kitchen, mask, group, option.food())
   }
 }
 
@@ -221,7 +221,8 @@ proof fn shares_miss_no_party(
 ) {
   require lists.size == share_count, is_merged(lists, merged), are_parties(kitchen, recipes, seeds)
   require every share, listed in lists { lists_share(kitchen, recipes, seeds, share, listed) }
-  claim are_parties(kitchen, recipes, merged) and listing.miss_no_party(kitchen, recipes, merged)
+  claim are_parties(kitchen, recipes, merged)
+    and listing_lemmas.miss_no_party(kitchen, recipes, merged)
 
   prove every listed in lists {
     every party: Group {

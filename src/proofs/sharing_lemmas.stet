@@ -1,10 +1,10 @@
 // Lemmas about who can eat and share a food, for the proofs about masks.
-import ./dishes { Dish }
-import ./folding { are_eaters }
-import ./groups { Group, has_all }
-import ./kitchen { FoodId, Kitchen, is_in_order, nothing }
-import ./packing
-import ./safety { accepts, can_eat, can_share, can_share_any }
+import ../dishes { Dish }
+import ../folding { are_eaters }
+import ../groups { Group, has_all }
+import ../kitchen { FoodId, Kitchen, is_in_order, nothing }
+import ./slot_lemmas
+import ../rules/safety { accepts, can_eat, can_share, can_share_any }
 
 // True if one of the foods has a mask with the whole group in it.
 pub spec fn can_fill(masks: [Group], slot: [FoodId], group: Group) -> Bool {
@@ -30,7 +30,7 @@ pub proof fn options_come_first(kitchen: Kitchen, id: FoodId) {
     slot.size > 0 and every option in slot { option < id and kitchen.inner.has(option) }
   }
 
-  packing.slots_have_options(kitchen.foods.stored(id), kitchen.foods.stored(id).size)
+  slot_lemmas.slots_have_options(kitchen.foods.stored(id), kitchen.foods.stored(id).size)
 }
 
 // Anyone can eat `nothing`, so it needs no special case.
@@ -147,7 +147,7 @@ pub proof fn eats_all_contents(kitchen: Kitchen, at: Size, id: FoodId) {
   options = kitchen.foods.stored(id)
   claim every option in options { can_eat(kitchen, kitchen.diners[at], option.food()) }
 
-  packing.each_is_a_slot(options, options.size)
+  slot_lemmas.each_is_a_slot(options, options.size)
 }
 
 // So `can_share` leaves out no dish that could really be served.

@@ -1,11 +1,11 @@
 // What lists of parties promise, from those of one slot up to a whole course's. Only claims use
 // this.
-import ./covering { can_cover }
-import ./folding { Recipes, are_eaters }
-import ./groups { Group, are_seated, has_all, is_inside, is_thinned }
-import ./kitchen { FoodId, Kitchen }
-import ./safety { can_share, can_share_any }
-import ./sharing
+import ../folding { Recipes, are_eaters }
+import ../groups { Group, are_seated, has_all, is_inside, is_thinned }
+import ../kitchen { FoodId, Kitchen }
+import ./cover_lemmas { can_cover }
+import ./sharing_lemmas
+import ../rules/safety { can_share, can_share_any }
 
 // True if each of the groups can share a variation of one of the recipes.
 pub spec fn are_parties(kitchen: Kitchen, recipes: [FoodId], listed: [Group]) -> Bool {
@@ -42,7 +42,7 @@ pub proof fn takes_two(kitchen: Kitchen, recipes: [FoodId], diners: Group) {
       can_share_any(kitchen, diners, recipes)
     }
   } by {
-    sharing.fewer_can_share_any(kitchen, rival[0], diners, recipes)
+    sharing_lemmas.fewer_can_share_any(kitchen, rival[0], diners, recipes)
   }
 }
 
@@ -59,7 +59,7 @@ pub proof fn takes_a_cover(
   prove every rival: List<Group> {
     if are_parties(kitchen, recipes, rival) and are_seated(rival, diners) { rival.size >= count }
   } by {
-    covering.parts_give_a_cover(listed, rival, diners, count - 1)
+    cover_lemmas.parts_give_a_cover(listed, rival, diners, count - 1)
   }
 }
 
@@ -72,7 +72,7 @@ pub proof fn parties_are_feedable(kitchen: Kitchen, recipes: Recipes, parties: [
       if can_share(kitchen, party, id) { has_all(recipes.suited[at], party) }
     }
   } by {
-    sharing.sharers_are_eaters(kitchen, party, id, recipes.suited[at])
+    sharing_lemmas.sharers_are_eaters(kitchen, party, id, recipes.suited[at])
   }
 }
 
@@ -177,7 +177,7 @@ pub proof fn products_fit(
       if has_all(filling, group) { can_share_any(kitchen, group, slot) }
     }
   } by {
-    sharing.fewer_can_share_any(kitchen, filling, group, slot)
+    sharing_lemmas.fewer_can_share_any(kitchen, filling, group, slot)
   }
 }
 
@@ -193,7 +193,7 @@ pub proof fn slot_loses_nobody(
   claim lists_slots(kitchen, slots + [slot], suited, seeds, masks)
 
   prove every mask in masks { can_share_any(kitchen, mask, slot) } by {
-    sharing.fewer_can_share_any(kitchen, suited, mask, slot)
+    sharing_lemmas.fewer_can_share_any(kitchen, suited, mask, slot)
   }
 }
 
@@ -221,8 +221,8 @@ pub proof fn sharers_fit_slots(kitchen: Kitchen, id: FoodId, suited: Group) {
   claim every party: Group {
     can_share(kitchen, party, id) == fits_slots(kitchen, kitchen.foods.choices(id), suited, party)
   } by {
-    sharing.shares_by_slots(kitchen, party, id)
-    sharing.sharers_are_eaters(kitchen, party, id, suited)
+    sharing_lemmas.shares_by_slots(kitchen, party, id)
+    sharing_lemmas.sharers_are_eaters(kitchen, party, id, suited)
   }
 }
 

@@ -1,10 +1,10 @@
 // What a kitchen has to have from its file. Only claims use this.
-import ./dishes { Dish }
+import ../dishes { Dish }
+import ../kitchen { Diner, FoodId, Foods, Kitchen, nothing }
+import ../pantry
+import ../syntax
 import ./grammar { Guest }
-import ./kitchen { Diner, FoodId, Foods, Kitchen, nothing }
-import ./pantry
 import ./safety
-import ./syntax
 
 // True if the kitchen has all that each line says. Since no two foods have one name, a restriction
 // is on the very food that the recipes name.
