@@ -166,7 +166,7 @@ The kitchen is the command's own record of the file, and all the later rules are
 
 So no ingredient or restriction that a line lists is lost, provided that the file doesn't change while it's read. It's only tested that nothing is added, that odd spacing is tidied rightly, that names outside ASCII match when they should, and that an invisible character never changes who's served what.
 
-**From the kitchen to the plan** (`plan` in src/planning.stet, with src/rules/safety.stet for the rules)
+**From the kitchen to the plan** (`plan` in src/search/planning.stet, with src/rules/safety.stet for the rules)
 - Each dish follows a recipe for its course, with only the substitutes and omissions that the recipe allows.
 - Nobody gets a food that they exclude, at any depth of sauces, bought ingredients or substitutes.
 - Nobody with an allergy gets a food that's marked as having undeclared contents. An `ingredient` line with no list is proved to get that mark. For a food that no line declares, that's only tested.
@@ -183,7 +183,7 @@ So no ingredient or restriction that a line lists is lost, provided that the fil
 - If a diner gets anything that one of their allergies is made of, at any depth, CHECK's last paragraph names them, with just those allergies and foods. A warning never changes the dishes, portions or labels.
 - Each diner who goes without a course is named. "No plan feeds as many" is printed only if both courses are known to have the fewest dishes.
 
-**From the plan to the amounts** (`weigh` in src/weighing.stet, with src/mixing.stet, `scaled` in src/amounts.stet and `purchase` in src/shopping.stet)
+**From the plan to the amounts** (`weigh` in src/weigh/weighing.stet, with src/weigh/mixing.stet, `scaled` in src/core/amounts.stet and `purchase` in src/print/shopping.stet)
 
 It's proved that the amounts add up, but not that each one is right. These steps are only tested: reading the amounts, stock and packs, passing the plan's dishes on to be weighed, scaling each ingredient from the right amount to the right size, looking up the stock and pack for each line of BUY, and printing it all.
 - Each dish's size is one portion for each of its diners.
@@ -211,4 +211,4 @@ Besides the gaps that are named above:
 - Which of several equally small plans is chosen, that a household gets the dish that suits most of it, that a substitute is only used where it's needed, and that a dish lists each of its parts once and nothing else.
 - That it prints the same plans and mistakes as the plain version in src/plain, wherever that one has the effort to finish its search, and no more dishes where it hasn't. The plain one never cuts its reasons short.
 - That a good file gets past the checks above without a panic, that the search ends within seconds, and that it usually finishes.
-- That a high effort doesn't crash or fill the memory. Of the search, only the tuning of its lower bound (`Prices.prune` in src/prices.stet) is proved never to panic, however many variations there are.
+- That a high effort doesn't crash or fill the memory. Of the search, only the tuning of its lower bound (`Prices.prune` in src/search/prices.stet) is proved never to panic, however many variations there are.

@@ -1,6 +1,6 @@
 // Helpers that the tests of several modules share.
-import ./kitchen { FoodId, Kitchen }
-import ./loading { Loaded, Loader }
+import ./core/kitchen { FoodId, Kitchen }
+import ./load/loading { Loaded, Loader }
 
 // Half of the files are cut in two, and have their recipes scanned in shares however few they are.
 pub fn load_all(file: [u8]) -> Loaded {

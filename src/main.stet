@@ -1,15 +1,16 @@
 // fewest-dishes [--effort N] [--shop] [FILE]
 //
 // Reads a kitchen file, or standard input if there's none, and prints what to cook and how to label
-// it.
+// it. The steps are in load/, search/, weigh/ and print/, and AGENTS.md says where to start in
+// each.
 import cli
 import io
 import system
-import ./loading { Loaded, Loader }
-import ./planning
-import ./report
-import ./shopping
-import ./syntax
+import ./load/loading { Loaded, Loader }
+import ./load/syntax
+import ./print/report
+import ./print/shopping
+import ./search/planning
 import ./rules/file_rules
 import ./rules/wording
 

@@ -1,15 +1,15 @@
 // Compares all that the program prints with what the plain version does.
 import ./cookbooks { cookbook, damaged, untidied, with_amounts, with_invisibles, wordy }
+import ./core/names
 import ./helpers
-import ./loading
+import ./load/loading
+import ./load/syntax
 import ./model { Sample }
-import ./names
 import ./plain/command as plain
 import ./plain/loading as plain_loading
 import ./plain/planning as plain_planning
-import ./planning
-import ./report
-import ./syntax
+import ./print/report
+import ./search/planning
 
 const friday: [u8] = embed "../examples/friday.txt"
 

@@ -1,6 +1,6 @@
 // What it means for some groups to cover the diners, and the lemmas that the search's pruning rests
 // on. Only claims use this.
-import ../groups { Group, has_all, is_inside }
+import ../core/groups { Group, has_all, is_inside }
 
 // True if at most `room` of the candidates hold everyone who's left.
 pub spec fn can_cover(candidates: [Group], left: Group, room: Int) -> Bool {

@@ -1,8 +1,8 @@
 // What lists of parties promise, from those of one slot up to a whole course's. Only claims use
 // this.
-import ../folding { Recipes, are_eaters }
-import ../groups { Group, are_seated, has_all, is_inside, is_thinned }
-import ../kitchen { FoodId, Kitchen }
+import ../core/groups { Group, are_seated, has_all, is_inside, is_thinned }
+import ../core/kitchen { FoodId, Kitchen }
+import ../search/folding { Recipes, are_eaters }
 import ./cover_lemmas { can_cover }
 import ./sharing_lemmas
 import ../rules/safety { can_share, can_share_any }

@@ -1,8 +1,8 @@
 // Lemmas about who can eat and share a food, for the proofs about masks.
-import ../dishes { Dish }
-import ../folding { are_eaters }
-import ../groups { Group, has_all }
-import ../kitchen { FoodId, Kitchen, is_in_order, nothing }
+import ../core/groups { Group, has_all }
+import ../core/kitchen { FoodId, Kitchen, is_in_order, nothing }
+import ../search/dishes { Dish }
+import ../search/folding { are_eaters }
 import ./slot_lemmas
 import ../rules/safety { accepts, can_eat, can_share, can_share_any }
 

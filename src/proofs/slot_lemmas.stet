@@ -1,6 +1,6 @@
 // What a flat list of options means. Only claims use this, so they don't rely on the code that
 // unpacks one.
-import ../kitchen { FoodId, Option }
+import ../core/kitchen { FoodId, Option }
 
 // The slots that end among the first `count` options. Each is a list of foods, which ends with
 // `nothing` if the slot may be left out.

@@ -1,8 +1,8 @@
 // What a kitchen has to have from its file. Only claims use this.
-import ../dishes { Dish }
-import ../kitchen { Diner, FoodId, Foods, Kitchen, nothing }
-import ../pantry
-import ../syntax
+import ../core/kitchen { Diner, FoodId, Foods, Kitchen, nothing }
+import ../load/pantry
+import ../load/syntax
+import ../search/dishes { Dish }
 import ./grammar { Guest }
 import ./safety
 

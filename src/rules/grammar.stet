@@ -1,7 +1,7 @@
 // What a line of a kitchen file says. The parser and the scanner are both proved to read this. Only
 // claims use it.
-import ../kitchen { Kind }
-import ../names { key, reads_as }
+import ../core/kitchen { Kind }
+import ../core/names { key, reads_as }
 
 // A food that a line names, and whether it's the last of its slot's options.
 pub spec data Word { key: List<u8>, is_last: Bool }

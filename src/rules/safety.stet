@@ -1,9 +1,9 @@
 // The spec's rules about who may be served what, in its own terms and with no folding. Only claims
 // use them.
-import ../dishes { Dish, Part }
-import ../groups { Group }
-import ../kitchen { Diner, Food, FoodId, Kitchen, nothing }
-import ../planning { Menu }
+import ../core/groups { Group }
+import ../core/kitchen { Diner, Food, FoodId, Kitchen, nothing }
+import ../search/dishes { Dish, Part }
+import ../search/planning { Menu }
 
 // True if the diner excludes this very food, or has an allergy and can't know what's in it.
 pub spec fn refuses(diner: Diner, id: FoodId, food: Food) -> Bool {

@@ -1,10 +1,10 @@
 // What the printed plan has to say, in terms of diners and slots, with no masks to fold. Only
 // claims use this.
-import ../dishes { Dish, Part }
-import ../exposing { Exposure }
-import ../kitchen { FoodId, Kitchen, nothing }
-import ../planning { Menu }
-import ../report { Label }
+import ../core/kitchen { FoodId, Kitchen, nothing }
+import ../print/exposing { Exposure }
+import ../print/report { Label }
+import ../search/dishes { Dish, Part }
+import ../search/planning { Menu }
 import ./safety { gets, is_made_of, refuses }
 
 pub spec data Serving { title: List<u8>, dish: Dish }
