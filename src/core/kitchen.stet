@@ -1,5 +1,4 @@
 // Everything that the chef has listed, with each name replaced by a position in a list.
-import ../load/syntax { Course }
 import ./names { Index }
 import ../proofs/slot_lemmas { ended_slots, open_slot, slots_in }
 import ../rules/grammar { Entry, Word }
@@ -12,6 +11,11 @@ pub type FoodId = Size
 // A slot that may be left out has this as its last option. Nobody refuses it, so a fold over a
 // food's options needs no special case.
 pub const nothing: FoodId = 0
+
+pub table Course | plural: Str | letter: Str {
+  main           | "mains"     | "M"
+  side           | "sides"     | "S"
+}
 
 pub type Kind =
   | plain       // It contains only itself.

@@ -1,16 +1,12 @@
 // Reads the lines of a kitchen file, one at a time. Names aren't looked up here.
 import unicode
 import ../core/amounts { Amount }
+import ../core/kitchen { Course }
 import ../core/names as food_names
 import ../rules/grammar { Entry, Guest, Word }
 
 // A mistake in a kitchen file. Lines count from 1.
 pub data Mistake { line: Int, message: Text }
-
-pub table Course | plural: Str | letter: Str {
-  main           | "mains"     | "M"
-  side           | "sides"     | "S"
-}
 
 // One place in a recipe, such as `butter or olive oil or nothing`. If the recipe has `makes`,
 // there's an amount for each name.

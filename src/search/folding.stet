@@ -1,8 +1,7 @@
 // Folds restrictions and ingredients into masks. Every mask is a set of diners, so it's one word
 // however many foods the kitchen has.
 import ../core/groups { Group }
-import ../core/kitchen { FoodId, Kitchen, Option, is_in_order, nothing }
-import ../load/syntax { Course }
+import ../core/kitchen { Course, FoodId, Kitchen, Option, is_in_order, nothing }
 import ../proofs/sharing_lemmas { can_fill, can_fill_all }
 import ../proofs/slot_lemmas { ended_slots, open_slot }
 import ../rules/safety { can_eat, can_share, refuses }

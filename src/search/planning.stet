@@ -1,7 +1,6 @@
 // Decides what to cook for each course, and who gets it.
 import ../core/groups { Group }
-import ../core/kitchen { Kitchen }
-import ../load/syntax { Course }
+import ../core/kitchen { Course, Kitchen }
 import ./dishes { Dish }
 import ./folding { Folded, Recipes }
 import ./jobs
