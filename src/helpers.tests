@@ -2,6 +2,20 @@
 import ./core/kitchen { FoodId, Kitchen }
 import ./load/loading { Loaded, Loader }
 
+// Ada can have none of the mains, each for another kind of reason, and nothing has shellfish in it.
+pub const awkward = """
+  plain: milk, nuts, seeds, pasta, rice, fish, shellfish
+  ingredient parmesan: milk
+  ingredient pecorino: milk
+  sauce pesto: nuts or seeds, parmesan or pecorino
+  main bowl: pasta, pesto
+  main risotto: rice, stock cube or fish, milk or nothing
+  main congee: rice
+  household Lind
+  diner Ada: allergic to milk, nuts, shellfish; dislikes fish, congee
+  diner Ben: eats anything
+  """
+
 // Half of the files are cut in two, and have their recipes scanned in shares however few they are.
 pub fn load_all(file: [u8]) -> Loaded {
   var loader = Loader()

@@ -1,8 +1,7 @@
 // fewest-dishes [--effort N] [--shop] [FILE]
 //
 // Reads a kitchen file, or standard input if there's none, and prints what to cook and how to label
-// it. The steps are in load/, search/, weigh/ and print/, and AGENTS.md says where to start in
-// each.
+// it. AGENTS.md says where to start in load/, search/, weigh/ and print/.
 import cli
 import io
 import system

@@ -6,9 +6,8 @@ import ../core/kitchen { Kitchen, Slot }
 import ../search/dishes { Container, Dish, Part }
 import ../search/folding
 import ../search/planning { Menu }
-import ./explaining
-import ./exposing
-import ./longer_names
+import ./cannot_feed
+import ./check/check
 import ../rules/wording { Paragraphs, Serving }
 
 part proofs/report
@@ -47,11 +46,9 @@ pub fn write(kitchen: Kitchen, menus: [Menu]) -> Text {
 
   households = folding.households(kitchen)
   cooked = titled_dishes(kitchen, households, menus)
-  excuses = menus.flat_map(menu => explaining.unfed(kitchen, menu))
+  excuses = menus.flat_map(menu => cannot_feed.paragraphs(kitchen, menu))
   prove every menu in menus { wording.name_the_unfed(kitchen, menu, excuses) }
-  warnings = explaining.warnings(kitchen)
-    + longer_names.warning(kitchen, menus)
-    + exposing.warning(kitchen, menus)
+  warnings = check.paragraphs(kitchen, menus)
   cooking = cooked.map(titled => instructions(kitchen, titled))
   labels = labels_for(kitchen, households, cooked)
 

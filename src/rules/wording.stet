@@ -1,7 +1,7 @@
 // What the printed plan has to say, in terms of diners and slots, with no masks to fold. Only
 // claims use this.
 import ../core/kitchen { FoodId, Kitchen, nothing }
-import ../print/exposing { Exposure }
+import ../print/check/exposing { Exposure }
 import ../print/report { Label }
 import ../search/dishes { Dish, Part }
 import ../search/planning { Menu }

@@ -1,4 +1,4 @@
-import ../helpers { kitchen_of }
+import ../../helpers { kitchen_of }
 
 // Returns the paragraph's lines for a stew, when its one diner dislikes egg.
 fn lines_for(foods: Str, stew: Str) -> List<Text> {

@@ -1,14 +1,14 @@
 // Warns of diners who get something that one of their allergies is made of. Each list of masks is
 // indexed by a food's id.
 import unicode
-import ../core/groups { Group }
-import ../core/kitchen { FoodId, Kitchen, Option, nothing }
-import ../search/dishes { Dish }
-import ../search/planning { Menu }
-import ../proofs/sharing_lemmas
-import ../proofs/slot_lemmas
-import ../rules/safety { gets, is_made_of }
-import ../rules/wording
+import ../../core/groups { Group }
+import ../../core/kitchen { FoodId, Kitchen, Option, nothing }
+import ../../search/dishes { Dish }
+import ../../search/planning { Menu }
+import ../../proofs/sharing_lemmas
+import ../../proofs/slot_lemmas
+import ../../rules/safety { gets, is_made_of }
+import ../../rules/wording
 
 part proofs/exposing
 

@@ -1,8 +1,8 @@
 // Warns of a choice that may be short for a longer name, as "soy" is in "soy or fish sauce".
-import ../core/kitchen { FoodId, Kitchen }
-import ../core/names
-import ../search/dishes { Part }
-import ../search/planning { Menu }
+import ../../core/kitchen { FoodId, Kitchen }
+import ../../core/names
+import ../../search/dishes { Part }
+import ../../search/planning { Menu }
 
 // The recipe is cooked with `written`, but the chef may have meant `longer`.
 type Doubt { recipe: FoodId, written: FoodId, longer: FoodId }

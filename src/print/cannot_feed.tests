@@ -1,30 +1,17 @@
-import ../helpers { kitchen_of }
+import ../helpers { awkward, kitchen_of }
 import ../model { Sample, SampleDiner }
-
-const awkward = """
-  plain: milk, nuts, seeds, pasta, rice, fish, shellfish
-  ingredient parmesan: milk
-  ingredient pecorino: milk
-  sauce pesto: nuts or seeds, parmesan or pecorino
-  main bowl: pasta, pesto
-  main risotto: rice, stock cube or fish, milk or nothing
-  main congee: rice
-  household Lind
-  diner Ada: allergic to milk, nuts, shellfish; dislikes fish, congee
-  diner Ben: eats anything
-  """
 
 test "it names what stands in the way of each recipe, and not what could be swapped" {
   loaded = kitchen_of(awkward)
   menus = planning.plan(loaded)
-  expect unfed(loaded, menus[0]).join("") == """
+  expect paragraphs(loaded, menus[0]).join("") == """
     Ada (Lind) has no main.
       bowl: pesto > parmesan > milk (allergy)
       risotto: stock cube (contents not declared); fish (dislike)
       congee: congee (dislike)
 
     """
-  expect unfed(loaded, menus[1]) == [
+  expect paragraphs(loaded, menus[1]) == [
     "Ada (Lind) has no side.\n  No sides are listed.\n",
     "Ben (Lind) has no side.\n  No sides are listed.\n",
   ]
@@ -34,7 +21,7 @@ test "an explanation that would fill a book is cut short, and says so" {
   sauces = List.filled_by(300, n => "sauce s{n + 1}: s{n}, spice {n}\n").join("")
   mains = List.filled_by(3, n => "main m{n}: s300\n").join("")
   loaded = kitchen_of("plain: egg\n{sauces}{mains}household Lind\ndiner Ada: allergic to egg")
-  text = unfed(loaded, planning.plan(loaded)[0])[0]
+  text = paragraphs(loaded, planning.plan(loaded)[0])[0]
   expect text.size < 110_000
   expect text.starts_with(
     "Ada (Lind) has no main.\n  m0: s300 > spice 299 (contents not declared);"
@@ -42,24 +29,16 @@ test "an explanation that would fill a book is cut short, and says so" {
   expect text.ends_with("(contents not declared); and more\n  And so on, for 2 more mains.\n")
 }
 
-test "it warns of undeclared contents, and of an allergen that's in nothing" {
-  expect warnings(kitchen_of(awkward)) == [
-    "These have no declared contents, so nobody with an allergy gets them:\n  stock cube\n"
-      + "Check their spelling, since a misspelled food gets past a dislike.\n",
-    "Someone is allergic to these, but nothing is listed as containing them:\n  shellfish\n",
-  ]
-}
-
 test "each obstacle is real, and every variation has one of them" (seed: u64) {
   sample = Sample(seed)
   loaded = kitchen_of(sample.file())
   for menu in planning.plan(loaded) {
     recipes = sample.foods.filter(food => food.keyword == menu.course.name)
-    paragraphs = unfed(loaded, menu)
-    expect paragraphs.size == menu.unfed.count_ones()
+    excuses = paragraphs(loaded, menu)
+    expect excuses.size == menu.unfed.count_ones()
     for nth, at in groups.members(menu.unfed) {
       diner = sample.diners[at]
-      lines = paragraphs[nth].lines()
+      lines = excuses[nth].lines()
       expect lines[0].starts_with("{diner.name} ") and lines.size == 1 + recipes.size
       for row, recipe in recipes {
         reasons = lines[row + 1].strip_prefix("  {recipe.name}: ") else panic("not in order")
@@ -94,12 +73,12 @@ test "if allergies alone rule a recipe out, its line names enough of them to sho
   loaded = kitchen_of(sample.file())
   for menu in planning.plan(loaded) {
     recipes = sample.foods.filter(food => food.keyword == menu.course.name)
-    paragraphs = unfed(loaded, menu)
+    excuses = paragraphs(loaded, menu)
     for nth, at in groups.members(menu.unfed) {
       overruled = SampleDiner { ..sample.diners[at], dislikes: [] }
       for row, recipe in recipes {
         variations = sample.variations(recipe.name)
-        dangers = dangers_in(paragraphs[nth].lines()[row + 1])
+        dangers = dangers_in(excuses[nth].lines()[row + 1])
         expect dangers.all(food => not sample.suits(overruled, [food]))
         expect Set.of(dangers).size == dangers.size
         expect variations.any(foods => sample.suits(overruled, foods))
@@ -120,7 +99,7 @@ test "wherever the room runs out, a line shows the allergy or says that it's cut
     household Lind
     diner Ada: allergic to nuts; dislikes pesto, kale
     """)
-  last = unfed(loaded, planning.plan(loaded)[0])[0].lines().last() else ""
+  last = paragraphs(loaded, planning.plan(loaded)[0])[0].lines().last() else ""
   expect [
     "  bowl: pesto (dislike); kale (dislike); pesto > nuts (allergy)",
     "  bowl: pesto (dislike); kale (dislike); and more",
