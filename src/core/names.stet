@@ -55,6 +55,12 @@ pub fn are_same(a: Str, b: Str) -> Bool {
   }
 }
 
+// Sorts a list that's to be printed by its names, whatever their case. It doesn't go by `key_of`,
+// which takes ı for i: the owner has chosen that these lists have "ıspanak" after z.
+pub inline fn sort<T: Any>(edit items: [T], name_of: fn(T) -> Str) {
+  items.sort_by(item => unicode.name_key(name_of(item)))
+}
+
 // True if the text is one of the file's own words, such as "or", when it's matched as a name is.
 pub spec fn reads_as(text: [u8], word: [u8]) -> Bool {
   is_utf8(text) and has_initial(text, word) and key(text) == key(word)

@@ -77,3 +77,9 @@ test "the index finds every food as it grows, even if the hashes collide" {
 
   expect index.find(foods, "food", hash("food") & hash_bits) is none
 }
+
+test "a printed list is sorted whatever its case, with ı after z" {
+  var listed: List<Text> = ["ıspanak", "Zucchini", "Ispanak", "kale", "apple"]
+  sort(edit listed, name => name)
+  expect listed == ["apple", "Ispanak", "kale", "Zucchini", "ıspanak"]
+}

@@ -1,8 +1,8 @@
 // Writes a plan out for the chef: a summary, any problems, what to cook, and a label for each
 // container.
-import unicode
 import ../core/groups { Group }
 import ../core/kitchen { Kitchen, Slot }
+import ../core/names
 import ../search/dishes { Container, Dish, Part }
 import ../search/folding
 import ../search/planning { Menu }
@@ -236,8 +236,8 @@ fn address(kitchen: Kitchen, titled: TitledDish, box: Container, at_risk: Group)
 
   proof unfold wording.address(kitchen, titled.title, titled.dish, box.household)
   var text = "{kitchen.households[box.household]}: {titled.title}, {portions(box.diners)}\n"
-  text.add("  For: {names(kitchen, box.diners)}\n")
-  if at_risk != 0 { text.add("  NOT for: {names(kitchen, at_risk)}\n") }
+  text.add("  For: {diner_names(kitchen, box.diners)}\n")
+  if at_risk != 0 { text.add("  NOT for: {diner_names(kitchen, at_risk)}\n") }
   text
 }
 
@@ -284,7 +284,7 @@ fn contents(kitchen: Kitchen, dish: Dish) -> List<Text> {
     }
   }
 
-  listed.sort_by(name => unicode.name_key(name))
+  names.sort(edit listed, entry => entry)
   listed
 }
 
@@ -294,7 +294,7 @@ fn portions(diners: Group) -> Text {
   diners.count_ones().with_noun("portion")
 }
 
-fn names(kitchen: Kitchen, diners: Group) -> Text {
+fn diner_names(kitchen: Kitchen, diners: Group) -> Text {
   claim result == wording.names(kitchen, groups.members_below(diners, 64))
 
   listed = groups.members(diners).map(at => kitchen.diners[at].name)

@@ -1,7 +1,7 @@
 // Writes the two sections that `--shop` adds to the plan: what to weigh, and what to buy.
-import unicode
 import ../core/amounts { Amount, Quantity }
 import ../core/kitchen { FoodId, Kitchen }
+import ../core/names
 import ../load/ledger { Ledger }
 import ../search/planning { Menu }
 import ../weigh/weighing { Helping, Pot, Sheet }
@@ -13,15 +13,15 @@ pub fn write(kitchen: Kitchen, ledger: Ledger, menus: [Menu]) -> Text {
   titles = menus.flat_map(
     menu => List.filled_by(menu.dishes.size, at => report.title_of(kitchen, menu, at))
   )
-  names = batch_names(kitchen, sheet)
+  batch_titles = title_batches(kitchen, sheet)
   var paragraphs = List<Text>()
   for at, pot in sheet.batches {
-    name = names[at] else continue
-    paragraphs.push(instructions(kitchen, ledger, sheet, names, name, pot))
+    title = batch_titles[at] else continue
+    paragraphs.push(instructions(kitchen, ledger, sheet, batch_titles, title, pot))
   }
 
   for at, pot in sheet.dishes {
-    paragraphs.push(instructions(kitchen, ledger, sheet, names, titles[at], pot))
+    paragraphs.push(instructions(kitchen, ledger, sheet, batch_titles, titles[at], pot))
   }
 
   var text = ""
@@ -33,8 +33,8 @@ pub fn write(kitchen: Kitchen, ledger: Ledger, menus: [Menu]) -> Text {
   text
 }
 
-// Numbers the batches without gaps. One that nothing uses gets no name.
-fn batch_names(kitchen: Kitchen, sheet: Sheet) -> List<Text?> {
+// Numbers the batches without gaps. One that nothing uses gets no title.
+fn title_batches(kitchen: Kitchen, sheet: Sheet) -> List<Text?> {
   var count = 0
   sheet.batches.map(batch => {
     if batch.size() == 0 { return none }
@@ -47,7 +47,7 @@ fn instructions(
   kitchen: Kitchen,
   ledger: Ledger,
   sheet: Sheet,
-  names: [Text?],
+  batch_titles: [Text?],
   title: Str,
   pot: Pot,
 ) -> Text {
@@ -57,7 +57,14 @@ fn instructions(
   slots = kitchen.foods.slots(pot.recipe)
   helpings = List.filled_by(
     slots.size,
-    at => helping_text(kitchen, ledger, sheet, names, pot.helpings[at], slots[at].options[0]),
+    at => helping_text(
+      kitchen,
+      ledger,
+      sheet,
+      batch_titles,
+      pot.helpings[at],
+      slots[at].options[0],
+    ),
   )
   "{heading}  {helpings.join(", ")}\n"
 }
@@ -73,14 +80,15 @@ fn helping_text(
   kitchen: Kitchen,
   ledger: Ledger,
   sheet: Sheet,
-  names: [Text?],
+  batch_titles: [Text?],
   helping: Helping,
   usual: FoodId,
 ) -> Text {
   (food, name) = match helping.filling {
     :left_out => return "NO {kitchen.foods.name(usual)}"
     :food(id) => (id, copy kitchen.foods.name(id))
-    :batch(at) => (sheet.batches[at].recipe, copy (names[at] else panic("the batch is used")))
+    :batch(at) =>
+      (sheet.batches[at].recipe, copy (batch_titles[at] else panic("the batch is used")))
   }
 
   change = if food == usual { "" } else { " INSTEAD OF {kitchen.foods.name(usual)}" }
@@ -89,7 +97,7 @@ fn helping_text(
 
 fn shopping_list(kitchen: Kitchen, ledger: Ledger, sheet: Sheet) -> Text {
   var needs = sheet.needs.entry_list()
-  needs.sort_by(need => unicode.name_key(kitchen.foods.name(need.key)))
+  names.sort(edit needs, need => kitchen.foods.name(need.key))
   needs
     .map(need => "{kitchen.foods.name(need.key)}: {to_buy(ledger, need.key, need.value)}\n")
     .join("")

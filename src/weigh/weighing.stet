@@ -1,7 +1,7 @@
 // Scales each dish to its portions, and each batch to what its uses take, less any that's in stock.
-import unicode
 import ../core/amounts { Quantity }
 import ../core/kitchen { FoodId, Kitchen }
+import ../core/names
 import ../load/ledger { Ledger }
 import ../search/dishes { Dish }
 import ./mixing { Filling, Mix, Mixes }
@@ -160,11 +160,11 @@ fn with_batches(
 
 fn check_formulas(kitchen: Kitchen, ledger: Ledger, mixes: Mixes) {
   recipes = mixes.batches.map(mix => mix.recipe) + mixes.dishes.map(mix => mix.recipe)
-  var names =
+  var lacking =
     Set.of(recipes.filter(id => not ledger.formulas.has(id))).map(id => kitchen.foods.name(id))
-  if names.is_empty() { return }
-  names.sort_by(name => unicode.name_key(name))
-  fail CannotWeigh { message: "no amounts for {names.join(", ")}" }
+  if lacking.is_empty() { return }
+  names.sort(edit lacking, name => name)
+  fail CannotWeigh { message: "no amounts for {lacking.join(", ")}" }
 }
 
 fn scale(kitchen: Kitchen, ledger: Ledger, mixes: Mixes, mix: Mix, made: Quantity) -> Pot {

@@ -1,6 +1,6 @@
 // Writes CHECK, which points out what's allowed but may be a slip that leaves a diner unprotected.
-import unicode
 import ../../core/kitchen { FoodId, Kitchen, Option }
+import ../../core/names
 import ../../search/planning { Menu }
 import ./exposing
 import ./longer_names
@@ -59,6 +59,7 @@ simd fn has_option(options: [Option], food: FoodId) -> Bool {
 
 fn warning(kitchen: Kitchen, heading: Str, foods: [FoodId], ending: Str = "") -> List<Text> {
   if foods.is_empty() { return [] }
-  names = foods.map(id => copy kitchen.foods.name(id))
-  ["{heading}\n  {names.sorted_by(name => unicode.name_key(name)).join(", ")}\n{ending}"]
+  var listed = foods.map(id => kitchen.foods.name(id))
+  names.sort(edit listed, name => name)
+  ["{heading}\n  {listed.join(", ")}\n{ending}"]
 }

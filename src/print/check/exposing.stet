@@ -1,8 +1,8 @@
 // Warns of diners who get something that one of their allergies is made of. Each list of masks is
 // indexed by a food's id.
-import unicode
 import ../../core/groups { Group }
 import ../../core/kitchen { FoodId, Kitchen, Option, nothing }
+import ../../core/names
 import ../../search/dishes { Dish }
 import ../../search/planning { Menu }
 import ../../proofs/sharing_lemmas
@@ -36,11 +36,12 @@ fn question(kitchen: Kitchen, at: Size, exposure: Exposure) -> Text {
 
   if exposure.foods.is_empty() { return "" }
   diner = kitchen.diners[at]
-  (allergies, foods) = (names(kitchen, exposure.allergies), names(kitchen, exposure.foods))
+  allergies = food_names(kitchen, exposure.allergies)
+  foods = food_names(kitchen, exposure.foods)
   "  {diner.name} ({kitchen.households[diner.household]}): allergic to {allergies}; gets {foods}\n"
 }
 
-fn names(kitchen: Kitchen, foods: [FoodId]) -> Text {
+fn food_names(kitchen: Kitchen, foods: [FoodId]) -> Text {
   claim result == wording.food_names(kitchen, foods)
 
   foods.map(id => kitchen.foods.name(id)).join(", ")
@@ -171,7 +172,7 @@ fn in_both(kitchen: Kitchen, first: [Group], second: [Group]) -> List<List<FoodI
     if first[id] & second[id] != 0 { ids.push(id) }
   }
 
-  ids.sort_by(id => unicode.name_key(kitchen.foods.name(id)))
+  names.sort(edit ids, id => kitchen.foods.name(id))
   List.filled_by(
     kitchen.diners.size,
     at => ids.filter(id => groups.has(first[id] & second[id], at)),

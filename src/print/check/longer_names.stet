@@ -23,6 +23,8 @@ pub fn warning(kitchen: Kitchen, menus: [Menu]) -> List<Text> {
     [doubt.recipe, doubt.written, doubt.longer].map(id => kitchen.foods.name(id))
   })
 
+  // The owner has chosen that this paragraph sorts names as they're matched, with ı as i. So it's
+  // the one list that doesn't use `names.sort`.
   rows.sort_by(row => row.map(name => names.key_of(name)))
   lines = rows.map(row => "  {row[0]}: {row[1]}, not {row[2]}\n")
   ["These are taken as written, so check that no longer name was meant:\n{lines.join("")}"]
