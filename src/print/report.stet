@@ -8,6 +8,7 @@ import ../search/folding
 import ../search/planning { Menu }
 import ./cannot_feed
 import ./check/check
+import ./phrases
 import ../rules/wording { Paragraphs, Serving }
 
 part proofs/report
@@ -53,10 +54,10 @@ pub fn write(kitchen: Kitchen, menus: [Menu]) -> Text {
   labels = labels_for(kitchen, households, cooked)
 
   var text = summary(kitchen, menus)
-  add_section(edit text, "CANNOT FEED", excuses)
-  add_section(edit text, "CHECK", warnings)
-  add_section(edit text, "COOK", cooking)
-  add_section(edit text, "LABELS", labels.map(label => label.text))
+  phrases.add_section(edit text, "CANNOT FEED", excuses)
+  phrases.add_section(edit text, "CHECK", warnings)
+  phrases.add_section(edit text, "COOK", cooking)
+  phrases.add_section(edit text, "LABELS", labels.map(label => label.text))
   prove cooking == wording.servings(kitchen, menus)
     .map(serving => wording.instructions(kitchen, serving.title, serving.dish))
   prove wording.is_report_with(kitchen, menus, Paragraphs { excuses, warnings, labels }, text)
@@ -75,24 +76,11 @@ fn titled_dishes(kitchen: Kitchen, households: [Group], menus: [Menu]) -> List<T
       invariant servings_in(cooked) == earlier + wording.servings_of(kitchen, menu, at)
         and every titled in cooked { titled.is_packed(kitchen) }
 
-      cooked.push(TitledDish(kitchen, households, title_of(kitchen, menu, at), dish))
+      cooked.push(TitledDish(kitchen, households, phrases.title_of(kitchen, menu, at), dish))
     }
   }
 
   cooked
-}
-
-pub fn title_of(kitchen: Kitchen, menu: Menu, at: Size) -> Text {
-  "{menu.course.letter}{at + 1} {kitchen.foods.name(menu.dishes[at].recipe)}"
-}
-
-pub fn add_section(edit text: Text, heading: Str, paragraphs: [Text]) {
-  claim text == old text + wording.section(heading, paragraphs)
-
-  if paragraphs.is_empty() { return }
-  text.reserve(paragraphs.sum(paragraph => paragraph.size + 1))
-  text.add("\n{heading}\n")
-  for paragraph in paragraphs { text.add("\n{paragraph}") }
 }
 
 fn summary(kitchen: Kitchen, menus: [Menu]) -> Text {
@@ -177,12 +165,9 @@ fn filling(kitchen: Kitchen, part: Part, at: Int, slot: Slot) -> Text {
     result == wording.filling(kitchen, part, at)
   }
 
-  usual = kitchen.foods.name(slot.options[0])
-  match part.picks[at] {
-    none => "NO {usual}"
-    some(id) if id == slot.options[0] => usual
-    some(id) => "{kitchen.foods.name(id)} INSTEAD OF {usual}"
-  }
+  usual = slot.options[0]
+  food = part.picks[at] else return phrases.left_out(kitchen, usual)
+  phrases.picked(kitchen, usual, food, kitchen.foods.name(food))
 }
 
 // The labels are in order of household, as the bags are packed.

@@ -5,13 +5,13 @@ import ../core/names
 import ../load/ledger { Ledger }
 import ../search/planning { Menu }
 import ../weigh/weighing { Helping, Pot, Sheet }
-import ./report
+import ./phrases
 
 // Returns no text if nothing is cooked.
 pub fn write(kitchen: Kitchen, ledger: Ledger, menus: [Menu]) -> Text {
   sheet = weighing.weigh(kitchen, ledger, menus.flat_map(menu => menu.dishes))
   titles = menus.flat_map(
-    menu => List.filled_by(menu.dishes.size, at => report.title_of(kitchen, menu, at))
+    menu => List.filled_by(menu.dishes.size, at => phrases.title_of(kitchen, menu, at))
   )
   batch_titles = title_batches(kitchen, sheet)
   var paragraphs = List<Text>()
@@ -25,9 +25,9 @@ pub fn write(kitchen: Kitchen, ledger: Ledger, menus: [Menu]) -> Text {
   }
 
   var text = ""
-  report.add_section(edit text, "WEIGH", paragraphs)
+  phrases.add_section(edit text, "WEIGH", paragraphs)
   if not sheet.needs.is_empty() {
-    report.add_section(edit text, "BUY", [shopping_list(kitchen, ledger, sheet)])
+    phrases.add_section(edit text, "BUY", [shopping_list(kitchen, ledger, sheet)])
   }
 
   text
@@ -85,14 +85,13 @@ fn helping_text(
   usual: FoodId,
 ) -> Text {
   (food, name) = match helping.filling {
-    :left_out => return "NO {kitchen.foods.name(usual)}"
+    :left_out => return phrases.left_out(kitchen, usual)
     :food(id) => (id, copy kitchen.foods.name(id))
     :batch(at) =>
       (sheet.batches[at].recipe, copy (batch_titles[at] else panic("the batch is used")))
   }
 
-  change = if food == usual { "" } else { " INSTEAD OF {kitchen.foods.name(usual)}" }
-  "{amount(ledger, food, helping.quantity)} {name}{change}"
+  phrases.picked(kitchen, usual, food, "{amount(ledger, food, helping.quantity)} {name}")
 }
 
 fn shopping_list(kitchen: Kitchen, ledger: Ledger, sheet: Sheet) -> Text {
