@@ -18,9 +18,9 @@ pub table Course | plural: Str | letter: Str {
 }
 
 pub type Kind =
-  | plain       // It contains only itself.
-  | bought      // Its contents are declared, and can't be changed.
-  | undeclared  // Nobody has said what's in it.
+  | plain             // It contains only itself.
+  | bought            // Its contents are declared, and can't be changed.
+  | unknown_contents  // Nobody has said what's in it, though a line may declare its name.
   | sauce
   | dish(Course)
 
@@ -71,8 +71,9 @@ pub inline fn Page.add(edit self, name: Str, options: [Option]) -> (Span, Span) 
   (name_span, options_span)
 }
 
-// `line` is where the food is declared, or else where it's first named.
-pub data Food { kind: Kind, line: Int, page: u32, name: Span, options: Span }
+// `is_declared` is false for a food that only appears in others' lists. `line` is where the food is
+// declared, or else where it's first named.
+pub data Food { kind: Kind, is_declared: Bool, line: Int, page: u32, name: Span, options: Span }
 
 // `open_page` is the page that `add` writes to.
 pub data Foods { all: List<Food>, pages: List<Page>, open_page: Size }
@@ -128,9 +129,17 @@ pub fn Foods.new() -> Foods {
 
 const page_size = 4000
 
-pub fn Foods.add(edit self, name: Str, kind: Kind, line: Int, options: [Option]) {
+pub fn Foods.add(
+  edit self,
+  name: Str,
+  kind: Kind,
+  line: Int,
+  options: [Option],
+  is_declared: Bool = true,
+) {
   claim @extends(old self) and @all.size == old @all.size + 1
   claim @all[@all.size - 1].kind == kind and @has(@all.size - 1, name, options)
+  claim @all[@all.size - 1].is_declared == is_declared
 
   if @pages[@open_page].options.size + @pages[@open_page].names.size > page_size {
     @open_page = @pages.size
@@ -138,7 +147,14 @@ pub fn Foods.add(edit self, name: Str, kind: Kind, line: Int, options: [Option])
   }
 
   spans = @pages[@open_page].add(name, options)
-  @all.push(Food { kind, line, page: u32(@open_page), name: spans.0, options: spans.1 })
+  @all.push(Food {
+    kind,
+    is_declared,
+    line,
+    page: u32(@open_page),
+    name: spans.0,
+    options: spans.1,
+  })
 }
 
 pub spec fn Foods.stored_name(self, id: Int) -> [u8] {
@@ -217,9 +233,6 @@ pub fn Foods.slots(self, id: FoodId) -> List<Slot> {
 // `household` is a position in `Kitchen.households`.
 pub data Diner { name: Text, household: Size, allergies: List<FoodId>, dislikes: List<FoodId> }
 
-// Finds a kitchen's foods by name. `only_named` has those that no line declares.
-pub data Directory { index: Index, only_named: Set<FoodId> }
-
 // Each food comes after all that can go into it, so one pass over the list sees through any depth
 // of nesting. `inner` lists, in that order, every food but the mains and sides that are in no
 // other.
@@ -228,7 +241,7 @@ pub type Kitchen {
   pub readonly inner: List<FoodId>,
   pub readonly households: List<Text>,
   pub readonly diners: List<Diner>,
-  directory: Directory,
+  index: Index,
 } where diners.size <= max_diners
   claim @foods.all.size > 0 and @foods.all[nothing].kind == :plain
   claim is_rising(@inner) and every id in @inner { id < @foods.all.size }
@@ -262,7 +275,7 @@ pub spec fn Foods.is_recipe(self, id: Int) -> Bool {
 // The only way to make a kitchen. It panics if the loader has broken one of the rules above.
 pub fn Kitchen.new(
   take foods: Foods,
-  take directory: Directory,
+  take index: Index,
   take inner: List<FoodId>,
   take households: List<Text>,
   take diners: List<Diner>,
@@ -279,7 +292,7 @@ pub fn Kitchen.new(
   claim result.foods == foods and result.households == households and result.diners == diners
 
   if not are_in_order(foods, inner) { panic("each food comes after all that can go into it") }
-  Kitchen { foods, inner, households, diners, directory }
+  Kitchen { foods, inner, households, diners, index }
 }
 
 fn are_in_order(foods: Foods, inner: [FoodId]) -> Bool {
@@ -328,13 +341,10 @@ simd fn latest_food(options: [Option]) -> FoodId {
 
 pub fn Kitchen.without_dislikes(self) -> Kitchen {
   diners = @diners.map(diner => Diner { ..diner, dislikes: [] })
-  Kitchen(@foods, @directory, @inner, @households, diners)
+  Kitchen(@foods, @index, @inner, @households, diners)
 }
 
-pub fn Kitchen.find_declared(self, name: Str) -> FoodId? {
-  id = try @directory.index.find(@foods, name, names.hash(name))
-  if @directory.only_named.has(id) { none } else { id }
-}
+pub fn Kitchen.find_declared(self, name: Str) -> FoodId? { @index.find_declared(@foods, name) }
 
 // True if planning is likely to take long enough to pay for starting threads.
 pub fn Kitchen.is_large(self) -> Bool { @foods.pages.sum(page => page.options.size) > 8000 }

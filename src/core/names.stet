@@ -166,6 +166,13 @@ pub fn Index.find(self, foods: Foods, name: Str, name_hash: u32) -> FoodId? {
   if food == 0 { none } else { food }
 }
 
+pub fn Index.find_declared(self, foods: Foods, name: Str) -> FoodId? {
+  claim if result is some(id) { 0 < id < foods.all.size and foods.key(id) == key(name) }
+
+  id = try @find(foods, name, hash(name))
+  if foods.all[id].is_declared { id } else { none }
+}
+
 // Files a food under its name, and returns the one that it replaces.
 pub inline fn Index.put(edit self, foods: Foods, id: FoodId, name_hash: u32) -> FoodId? {
   require id != 0

@@ -163,7 +163,7 @@ fn Loader.add_share(
           found.text, start.spellings, kind, found.name, found.options,
         )
         @line_count += 1
-        food = Food { kind, line: @line_count, page: number, name, options }
+        food = Food { kind, is_declared: true, line: @line_count, page: number, name, options }
         @pantry.declare_in_page(food, name_hash, proof_only(found.name), proof_only(found.options))
       }
       :other(from, to) => {
@@ -247,8 +247,8 @@ fn Loader.assemble(take self) -> Loaded {
   if guests.diners.is_empty() { fail NoDiners {} }
   inner = pantry.inner()
   spec settled = pantry
-  (foods, directory) = pantry.into_foods()
-  loaded = Kitchen(foods, directory, inner, guests.households, guests.diners)
+  (foods, index) = pantry.into_foods()
+  loaded = Kitchen(foods, index, inner, guests.households, guests.diners)
   proof if loader.has_diets() { kitchen_has_the_lines(loader, settled, loaded) }
   Loaded { kitchen: loaded, ledger }
 }

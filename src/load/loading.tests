@@ -28,11 +28,19 @@ test "a food can be used above its declaration, in any case" {
     == [Diner { name: "Ada", household: 0, allergies: [cream], dislikes: [gravy] }]
 }
 
-test "a food with no declaration, or an empty one, is undeclared" {
+test "a food with no declaration, or an empty one, has unknown contents" {
   loaded = load("ingredient cube\ningredient jam: fruit\nmain pie: jam, Fruit, lard" + one_diner)
-  undeclared = helpers.names_of(loaded)
-    .filter(name => loaded.foods.all[id_of(loaded, name)].kind == :undeclared)
-  expect undeclared.sorted() == ["cube", "fruit", "lard"]
+  unknown = helpers.names_of(loaded)
+    .filter(name => loaded.foods.all[id_of(loaded, name)].kind == :unknown_contents)
+  expect unknown.sorted() == ["cube", "fruit", "lard"]
+}
+
+test "a food is declared if it has a line of its own, above or below its uses" {
+  (cube, pie) = ("ingredient cube\n", "main pie: cube, lard\n")
+  foods = each("{cube}{pie}", "{pie}{cube}")
+  loaded = load(foods + one_diner)
+  expect loaded.find_declared("Cube") == id_of(loaded, "cube")
+  expect loaded.find_declared(each("lard", "suet")) is none
 }
 
 test "a course's recipes keep the file's order" {
@@ -142,7 +150,7 @@ test "by each route, the kitchen has just the file's foods, households and diner
     has_contents = sample.foods.any(
       food => food.name == name and (food.keyword == "plain" or food.slots.size > 0)
     )
-    expect (loaded.foods.all[id].kind != :undeclared) == (has_contents or name == "nothing")
+    expect (loaded.foods.all[id].kind != :unknown_contents) == (has_contents or name == "nothing")
   }
 
   expect loaded.households == Set.of(sample.diners.map(diner => diner.household)).keys()

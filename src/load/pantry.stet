@@ -1,6 +1,6 @@
 // Collects a file's foods as its lines are read, and looks up the names in them.
 import graph { Graph }
-import ../core/kitchen { Directory, Food, FoodId, Foods, Kind, Option, Page, nothing }
+import ../core/kitchen { Food, FoodId, Foods, Kind, Option, Page, nothing }
 import ../core/names { Index, key }
 import ./spellings { Spellings }
 import ./syntax { Choice, Mistake, Statement }
@@ -8,8 +8,8 @@ import ../rules/grammar { Entry, Word }
 
 part proofs/pantry
 
-// A food that's named before it's declared gets a stand-in, with no declared contents. `stand_ins`
-// maps each to the food that was declared later, or to itself while there's none.
+// A food that's named before it's declared gets a stand-in, which isn't declared and has unknown
+// contents. If a later line declares that name, `replacements` maps the stand-in to the new food.
 //
 // `clash` is the first food that's declared twice. It's kept until the end of the file, since a
 // line that can't be read is reported first.
@@ -17,7 +17,7 @@ pub type Pantry {
   pub readonly foods: Foods,
   index: Index,
   pub readonly spellings: Spellings,
-  stand_ins: Map<FoodId, FoodId> = Map(),
+  replacements: Map<FoodId, FoodId> = Map(),
   nested_dishes: Set<FoodId> = Set(),
   contents: List<Content> = [],
   clash: Mistake? = none,
@@ -26,9 +26,9 @@ pub type Pantry {
 // Something in a bought ingredient that is a recipe, or may turn out to be one.
 type Content { food: FoodId, name: Text, line: Int }
 
-// True if a food that's no stand-in is just as the entry says.
+// True if a declared food is just as the entry says.
 pub spec fn Pantry.declares(self, entry: Entry) -> Bool {
-  any id in 1..@foods.all.size { not @stand_ins.has(id) and @foods.records(id, entry) }
+  any id in 1..@foods.all.size { @foods.all[id].is_declared and @foods.records(id, entry) }
 }
 
 pub spec fn have_own_names(foods: Foods) -> Bool {
@@ -41,7 +41,7 @@ pub fn Pantry.new() -> Pantry {
   claim result.is_valid()
     and result.foods.all.size == 1
     and result.is_settled()
-    and result.stand_ins.is_empty()
+    and result.replacements.is_empty()
 
   Pantry { foods: Foods(), index: Index(), spellings: Spellings() }
 }
@@ -60,7 +60,7 @@ pub fn Pantry.add(edit self, statement: Statement, line: Int) {
 
   match statement {
     :plain(listed) => @declare_plain(listed, line)
-    :ingredient(name, []) => @declare(name, :undeclared, line, [])
+    :ingredient(name, []) => @declare(name, :unknown_contents, line, [])
     :ingredient(name, contents) => @declare(name, :bought, line, @contents_of(contents, line))
     :recipe(name, some(course), choices, _) =>
       @declare(name, :dish(course), line, @options_of(choices, line))
@@ -117,7 +117,7 @@ pub inline fn Pantry.declare_in_page(
   proved require @foods.pages.get(food.page) is some(page)
     and page.has((food.name, food.options), name, options)
   proved require name_hash == names.hash_of(key(name)), @foods.has_all(options)
-  proved require @is_valid()
+  proved require @is_valid(), food.is_declared
   claim @is_valid() and @extends(old self)
   claim @declares(Entry { kind: food.kind, name, words: (old @foods).words(options) })
 
@@ -132,8 +132,8 @@ pub inline fn Pantry.declare_in_page(
 inline fn Pantry.file_last(edit self, kind: Kind, name_hash: u32) {
   proved require @has_filed(@foods.all.size - 1),
     name_hash == names.hash_of(@foods.key(@foods.all.size - 1))
+  proved require @foods.all[@foods.all.size - 1].is_declared
   claim @is_valid() and @foods == old @foods
-  claim every id: FoodId { @stand_ins.has(id) == (old @stand_ins).has(id) }
 
   spec before = self
   id = @foods.all.size - 1
@@ -153,7 +153,7 @@ fn Pantry.add_new(
   kind: Kind,
   line: Int,
   options: [Option],
-  is_stand_in: Bool,
+  is_declared: Bool,
 ) -> FoodId {
   proved require @is_valid()
   claim @is_valid() and @extends(old self)
@@ -161,20 +161,20 @@ fn Pantry.add_new(
   claim @foods.all[result].kind == kind
     and @foods.stored_name(result) == name
     and @foods.stored(result) == options
-  claim @stand_ins.has(result) == is_stand_in and (@is_settled() or not (old self).is_settled())
+  claim @foods.all[result].is_declared == is_declared
+    and (@is_settled() or not (old self).is_settled())
 
   spec before = self
   id = @foods.all.size
-  @foods.add(name, kind, line, options)
+  @foods.add(name, kind, line, options, is_declared)
   proof one_more_food(before, self, name, options)
   if @index.put(@foods, id, names.hash(name)) is not none { panic("the name is new") }
-  if is_stand_in { @stand_ins[id] = id }
   id
 }
 
 fn Pantry.redeclare(edit self, earlier: FoodId, id: FoodId) {
-  if @stand_ins.has(earlier) {
-    @stand_ins[earlier] = id
+  if not @foods.all[earlier].is_declared {
+    @replacements[earlier] = id
     if @foods.all[id].kind is :dish(_) { @nested_dishes.add(id) }
   } else if @clash is none {
     @clash = Mistake {
@@ -268,11 +268,11 @@ fn Pantry.find_or_add(edit self, name: Str, line: Int) -> FoodId {
   claim @is_valid() and @extends(old self)
   claim result < @foods.all.size and @foods.key(result) == key(name)
   claim every id in old @foods.all.size..@foods.all.size {
-    @foods.all[id].kind == :undeclared and @stand_ins.has(id)
+    @foods.all[id].kind == :unknown_contents and not @foods.all[id].is_declared
   }
 
   id = @index.find(@foods, name, names.hash(name))
-    else @add_new(name, :undeclared, line, [], is_stand_in: true)
+    else @add_new(name, :unknown_contents, line, [], is_declared: false)
   if @foods.all[id].kind is :dish(_) { @nested_dishes.add(id) }
   @spellings.add(name, id)
   id
@@ -283,11 +283,10 @@ pub fn Pantry.find(self, name: Str) -> FoodId? { @index.find(@foods, name, names
 pub fn Pantry.find_declared(self, name: Str) -> FoodId? {
   claim if result is some(id) { 0 < id < @foods.all.size and @foods.key(id) == key(name) }
 
-  id = try @find(name)
-  if @foods.all[id].kind == :undeclared and @stand_ins.has(id) { none } else { id }
+  @index.find_declared(@foods, name)
 }
 
-fn Pantry.resolved(self, id: FoodId) -> FoodId { @stand_ins.get(id) else id }
+fn Pantry.resolved(self, id: FoodId) -> FoodId { @replacements.get(id) else id }
 
 // Once every line is in, this fails if the foods contradict each other, and otherwise moves each
 // after all that can go into it.
@@ -308,7 +307,7 @@ pub fn Pantry.settle(edit self) {
   }
 
   // Most files declare each food before they use it, and `sort` would leave those as they are.
-  if @stand_ins.any((id, declared) => id != declared) { @sort() }
+  if not @replacements.is_empty() { @sort() }
 }
 
 fn Pantry.sort(edit self) {
@@ -336,16 +335,13 @@ fn Pantry.sort(edit self) {
   @renumber(sorted)
 }
 
-// Returns all the foods but replaced stand-ins.
+// Returns the declared foods, and then the stand-ins that none has replaced.
 fn Pantry.lasting_foods(self) -> List<FoodId> {
   claim @are_all_lasting(result)
 
-  var ids = List.filled_by(@foods.all.size, id => FoodId(id)).filter(id => not @stand_ins.has(id))
-  for id, declared in @stand_ins {
-    if id == declared { ids.push(id) }
-  }
-
-  ids
+  ids = List.filled_by(@foods.all.size, id => FoodId(id))
+  ids.filter(id => @foods.all[id].is_declared)
+    + ids.filter(id => not @foods.all[id].is_declared and @resolved(id) == id)
 }
 
 // Returns each food's position in a list that has them all, apart from replaced stand-ins.
@@ -383,7 +379,7 @@ fn Pantry.renumber(edit self, order: [FoodId]) {
       @foods.all[id].kind,
       @foods.all[id].line,
       options,
-      @stand_ins.has(id),
+      @foods.all[id].is_declared,
     )
     proof kitchen.adding_changes_no_food(before.foods, sorted.foods)
     prove is_copy(self, id, sorted, at, new_ids)
@@ -405,8 +401,5 @@ pub fn Pantry.inner(self) -> List<FoodId> {
   inner
 }
 
-// The pantry has to be settled, so that the only stand-ins left are for foods that no line
-// declares.
-pub fn Pantry.into_foods(take self) -> (Foods, Directory) {
-  (take @foods, Directory { index: take @index, only_named: Set.of(@stand_ins.keys()) })
-}
+// The pantry has to be settled, so that no replaced stand-in is left.
+pub fn Pantry.into_foods(take self) -> (Foods, Index) { (take @foods, take @index) }

@@ -9,10 +9,10 @@ import ../rules/wording
 // file. A paragraph stops after about 30 pages. Each option that's looked at counts as a byte too.
 const paragraph_room = 100_000
 
-table Reason | words: Str {
-  allergy    | "allergy"
-  dislike    | "dislike"
-  undeclared | "contents not declared"
+table Reason       | words: Str {
+  allergy          | "allergy"
+  dislike          | "dislike"
+  unknown_contents | "contents not declared"
 }
 
 // A kitchen's diners, and whom some variation of each inner food suits.
@@ -120,8 +120,8 @@ fn Line.add_obstacles(
 fn objection(kitchen: Kitchen, diner: Diner, food: FoodId) -> Reason? {
   if diner.allergies.has(food) { return :allergy }
   if diner.dislikes.has(food) { return :dislike }
-  if kitchen.foods.all[food].kind == :undeclared and not diner.allergies.is_empty() {
-    return :undeclared
+  if kitchen.foods.all[food].kind == :unknown_contents and not diner.allergies.is_empty() {
+    return :unknown_contents
   }
 
   none

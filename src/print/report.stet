@@ -264,7 +264,7 @@ fn contents(kitchen: Kitchen, dish: Dish) -> List<Text> {
     name = kitchen.foods.name(part.food)
     match kitchen.foods.all[part.food].kind {
       :plain | :bought => listed.push(name)
-      :undeclared => listed.push("{name} (contents not declared)")
+      :unknown_contents => listed.push("{name} (contents not declared)")
       :sauce | :dish(_) => {}
     }
   }

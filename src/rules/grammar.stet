@@ -44,7 +44,7 @@ pub spec fn recipe_kind(keyword: [u8]) -> Kind? {
 
 pub spec fn ingredient(name: [u8], contents: [[u8]]) -> Entry {
   words = contents.map(food => Word { key: key(food), is_last: true })
-  Entry { kind: if contents.size == 0 { :undeclared } else { :bought }, name, words }
+  Entry { kind: if contents.size == 0 { :unknown_contents } else { :bought }, name, words }
 }
 
 pub spec fn listed_in(text: [u8]) -> [[u8]] { text.parts(',').map(food => food.trim()) }

@@ -9,7 +9,7 @@ import ../search/planning { Menu }
 pub spec fn refuses(diner: Diner, id: FoodId, food: Food) -> Bool {
   diner.allergies.has(id)
     or diner.dislikes.has(id)
-    or (food.kind == :undeclared and diner.allergies.size > 0)
+    or (food.kind == :unknown_contents and diner.allergies.size > 0)
 }
 
 // True if none of the dish's diners refuses any of its parts.

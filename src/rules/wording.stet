@@ -292,8 +292,8 @@ pub spec fn are_contents(kitchen: Kitchen, dish: Dish, listed: [Text]) -> Bool {
 }
 
 pub spec fn content(kitchen: Kitchen, id: FoodId) -> [u8] {
-  is_undeclared = kitchen.foods.all.get(id) is some(food) and food.kind == :undeclared
-  kitchen.foods.stored_name(id) + if is_undeclared { " (contents not declared)" } else { "" }
+  is_unknown = kitchen.foods.all.get(id) is some(food) and food.kind == :unknown_contents
+  kitchen.foods.stored_name(id) + if is_unknown { " (contents not declared)" } else { "" }
 }
 
 // Whoever gets a safe dish is named on their own household's label and no other, and isn't warned

@@ -78,7 +78,7 @@ pub fn refusers(kitchen: Kitchen) -> List<Group> {
   }
 
   for id, food in kitchen.foods.all {
-    if food.kind == :undeclared { masks[id] |= allergic }
+    if food.kind == :unknown_contents { masks[id] |= allergic }
   }
 
   masks

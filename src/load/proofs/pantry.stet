@@ -15,8 +15,11 @@ spec fn Pantry.has_filed(self, count: Int) -> Bool {
       if @index.has(id) { id < count }
     })
     and (every id: FoodId {
-      if @stand_ins.get(id) is some(declared) {
-        0 < id < count and declared < count and (declared == id or not @stand_ins.has(declared))
+      if @replacements.get(id) is some(later) {
+        0 < id < count
+          and later < count
+          and not @foods.all[id].is_declared
+          and @foods.all[later].is_declared
       }
     })
     and (@clash is not none or every id in 1..count {
@@ -24,10 +27,7 @@ spec fn Pantry.has_filed(self, count: Int) -> Bool {
     })
 }
 
-pub spec fn Pantry.extends(self, before: Pantry) -> Bool {
-  @foods.extends(before.foods)
-    and every id in 0..before.foods.all.size { @stand_ins.has(id) == before.stand_ins.has(id) }
-}
+pub spec fn Pantry.extends(self, before: Pantry) -> Bool { @foods.extends(before.foods) }
 
 pub spec fn Pantry.has_entries_of(self, before: Pantry) -> Bool {
   every entry: Entry {
@@ -96,7 +96,7 @@ proof fn last_is_declared(before: Pantry, after: Pantry, name: [u8], options: [O
   require before.is_valid(),
     after.foods.extends(before.foods),
     after.foods.has(id, name, options),
-    not after.stand_ins.has(id)
+    after.foods.all[id].is_declared
 
   claim if before.foods.has_all(options) {
     after.declares(Entry {
@@ -112,7 +112,7 @@ proof fn last_is_declared(before: Pantry, after: Pantry, name: [u8], options: [O
 
 proof fn only_itself_resolves_to(pantry: Pantry, stand_in: FoodId) {
   require pantry.has_filed(pantry.foods.all.size - 1)
-  claim if pantry.stand_ins.has(stand_in) {
+  claim if pantry.foods.all.get(stand_in) is some(food) and not food.is_declared {
     every id: FoodId { id == stand_in or pantry.resolved(id) != stand_in }
   }
 }
@@ -137,7 +137,7 @@ spec fn is_copy(
     and new_id < after.foods.all.size
     and after.foods.all[new_id].kind == before.foods.all[id].kind
     and after.foods.stored_name(new_id) == before.foods.stored_name(id)
-    and after.stand_ins.has(new_id) == before.stand_ins.has(id)
+    and after.foods.all[new_id].is_declared == before.foods.all[id].is_declared
     and copies.size == options.size
     and every at, option in options {
       new_ids.get(option.food()) == copies[at].food() and copies[at].is_last() == option.is_last()
@@ -156,7 +156,9 @@ proof fn copies_keep_entries(before: Pantry, after: Pantry, order: [FoodId], new
 
   prove every entry: Entry {
     every id in 1..before.foods.all.size {
-      if not before.stand_ins.has(id) and before.foods.records(id, entry) { after.declares(entry) }
+      if before.foods.all[id].is_declared and before.foods.records(id, entry) {
+        after.declares(entry)
+      }
     }
   } by {
     prove order[new_ids[id]] == id and is_copy(before, id, after, new_ids[id], new_ids)

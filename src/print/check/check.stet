@@ -15,17 +15,17 @@ pub fn paragraphs(kitchen: Kitchen, menus: [Menu]) -> List<Text> {
 
 // Warns of foods that are used though their contents are unknown, and then of unused allergens.
 fn food_warnings(kitchen: Kitchen) -> List<Text> {
-  var undeclared = kitchen.inner.filter(id => kitchen.foods.all[id].kind == :undeclared)
+  var unknown = kitchen.inner.filter(id => kitchen.foods.all[id].kind == :unknown_contents)
   var allergens = Set.of(kitchen.diners.flat_map(diner => diner.allergies)).keys()
   allergens.retain(id => kitchen.foods.all[id].kind is not :dish(_))
-  is_unused = find_unused(kitchen, undeclared + allergens)
-  undeclared.retain(id => not is_unused[id])
+  is_unused = find_unused(kitchen, unknown + allergens)
+  unknown.retain(id => not is_unused[id])
   allergens.retain(id => is_unused[id])
 
   warning(
     kitchen,
     "These have no declared contents, so nobody with an allergy gets them:",
-    undeclared,
+    unknown,
     ending: "Check their spelling, since a misspelled food gets past a dislike.\n",
   )
     + warning(
