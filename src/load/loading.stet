@@ -203,45 +203,37 @@ fn Loader.parse_line(edit self, line: [u8], number: Int) {
   }
 }
 
+// Only one mistake is reported, and they're looked for in this order:
+// 1. The first line that can't be read.
+// 2. Foods that contradict each other.
+// 3. Amounts, stock and packs, line by line.
+// 4. Households and diners, line by line.
+//
+// A diner with no diet belongs to the last step, but also takes the place of any mistake that an
+// earlier step finds on a later line.
 pub fn Loader.finish(take self) -> Loaded {
   claim every file: List<u8> {
     if succeeds and @has_read(file) { is_kitchen_of(result.kitchen, file) }
   }
 
-  line =
-    @guest_lines.first_where(guest => syntax.lacks_diet(guest.text))?.number else return @assemble()
-
-  // Another mistake on that line, or above it, is reported instead.
-  _ = @assemble() catch Mistake(other) {
-    if other.line <= line { fail other }
-  }
-
-  fail Mistake {
-    line,
-    message: "write a diner as in 'diner Ada: allergic to milk' or 'diner Ben: eats anything'",
-  }
-}
-
-// Mistakes are looked for in this order: lines that can't be read, foods, amounts and diners.
-fn Loader.assemble(take self) -> Loaded {
-  claim every file: List<u8> {
-    if succeeds and @has_read(file) and @has_diets() { is_kitchen_of(result.kitchen, file) }
-  }
-
   spec loader = self
   Loader { pantry: collected, guest_lines, measured_lines, unreadable, .. } = take self
-  statements = guest_lines.map(line => syntax.parse(line.text) catch e {
-    fail Mistake { line: line.number, message: e.message }
-  })
-
-  if unreadable is some(mistake) { fail mistake }
+  (parsed, unreadable_guest) = parse_guests(guest_lines)
   var pantry = collected, guests = Guests {}
-  pantry.settle()
-  ledger = ledger_of(measured_lines, pantry)
-  for at, line in guest_lines {
+  ledger = {
+    // Any guest's line is above `unreadable`, since nothing after that is kept.
+    if (unreadable_guest else unreadable) is some(mistake) { fail mistake }
+    pantry.settle()
+    ledger_of(measured_lines, pantry)
+  } catch Mistake(found) {
+    diner = parsed.first_where(line => line.statement is :diner(_, none))
+    fail if diner is some(line) and line.number < found.line { no_diet(line.number) } else { found }
+  }
+
+  for at, line in parsed {
     invariant every done in 0..at { is_seated(pantry, guests.diners, guest_lines[done].text) }
 
-    if statements[at] is some(statement) { guests.add(statement, line.number, pantry) }
+    guests.add(line.statement, line.number, pantry)
   }
 
   if guests.diners.is_empty() { fail NoDiners {} }
@@ -249,8 +241,37 @@ fn Loader.assemble(take self) -> Loaded {
   spec settled = pantry
   (foods, index) = pantry.into_foods()
   loaded = Kitchen(foods, index, inner, guests.households, guests.diners)
-  proof if loader.has_diets() { kitchen_has_the_lines(loader, settled, loaded) }
+  proof kitchen_has_the_lines(loader, settled, loaded)
   Loaded { kitchen: loaded, ledger }
+}
+
+type ParsedLine { number: Int, statement: Statement }
+
+// Stops at the first line that can't be read, and returns its mistake too.
+fn parse_guests(lines: [KeptLine]) -> (List<ParsedLine>, Mistake?) {
+  claim if result.1 is none { are_parsed(lines, result.0) }
+
+  var parsed = List<ParsedLine>()
+  for at, line in lines {
+    invariant are_parsed(lines[..at], parsed)
+
+    found = syntax.parse(line.text) catch e {
+      return (parsed, Mistake { line: line.number, message: e.message })
+    }
+
+    statement = found else panic("a guest's line isn't blank or a comment")
+    parsed.push(ParsedLine { number: line.number, statement })
+  }
+
+  (parsed, none)
+}
+
+// Whatever is before a colon is only a name, so "diner Ada no nuts" would protect nobody.
+fn no_diet(line: Int) -> Mistake {
+  Mistake {
+    line,
+    message: "write a diner as in 'diner Ada: allergic to milk' or 'diner Ben: eats anything'",
+  }
 }
 
 fn ledger_of(lines: [KeptLine], pantry: Pantry) -> Ledger {
@@ -275,8 +296,9 @@ fn Guests.add(edit self, statement: Statement, line: Int, pantry: Pantry) {
     @households == old @households + [name] and @diners == old @diners
   }
 
-  claim if succeeds and statement is :diner(_, _, _) {
-    @households == old @households
+  claim if succeeds and statement is :diner(_, diet) {
+    diet is not none
+      and @households == old @households
       and @diners.size == old @diners.size + 1
       and @diners[@diners.size - 1].household == @households.size - 1
   }
@@ -293,12 +315,16 @@ fn Guests.add(edit self, statement: Statement, line: Int, pantry: Pantry) {
 
       @households.push(name)
     }
-    :diner(name, allergies, dislikes) => @diners.push(Diner {
-      name,
-      household: @household_for(name, line),
-      allergies: restrictions(allergies, line, pantry),
-      dislikes: restrictions(dislikes, line, pantry),
-    })
+    :diner(name, given) => {
+      household = @household_for(name, line)
+      diet = given else fail no_diet(line)
+      @diners.push(Diner {
+        name,
+        household,
+        allergies: restrictions(diet.allergies, line, pantry),
+        dislikes: restrictions(diet.dislikes, line, pantry),
+      })
+    }
     :plain(_) | :ingredient(_, _) | :recipe(_, _, _, _) | :have(_) | :packs(_) =>
       panic("only the guests wait")
   }

@@ -78,6 +78,13 @@ test "a diner with no diet is reported in the order of the lines" {
   expect complaint("{one_diner}\ndiner Ben\n{other}").starts_with("4: write a diner as in")
 }
 
+test "a later line's mistake gives way to a missing diet, even if that diner's name is repeated" {
+  twin = "{one_diner}\ndiner ada"
+  expect complaint(twin).starts_with("4: this household already has")
+  expect complaint("{twin}\n{each("egg", "plain: egg, egg", "have: 1 g egg", "household")}")
+    .starts_with("4: write a diner as in")
+}
+
 test "names that look the same are the same, wherever they stand" (seed: u64) {
   // A soft hyphen, a zero-width space, two joiners, a variation selector and a byte order mark.
   hidden = sim.one_of(["\u{ad}", "\u{200b}", "\u{200d}", "\u{2060}", "\u{fe0f}", "\u{feff}"])

@@ -66,7 +66,7 @@ pub fn Pantry.add(edit self, statement: Statement, line: Int) {
       @declare(name, :dish(course), line, @options_of(choices, line))
     :recipe(name, none, choices, _) => @declare(name, :sauce, line, @options_of(choices, line))
     :have(_) | :packs(_) => {}  // They add no food, so they can't change the plan.
-    :household(_) | :diner(_, _, _) => panic("the guests wait until all the foods are known")
+    :household(_) | :diner(_, _) => panic("the guests wait until all the foods are known")
   }
 }
 

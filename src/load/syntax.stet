@@ -15,6 +15,9 @@ pub data Choice { names: List<Str>, is_optional: Bool, amounts: List<Amount> = [
 // A food with its amount, such as `60 g basil`.
 pub data Measured { amount: Amount, name: Str }
 
+// Both lists are empty for a diner who eats anything.
+pub data Diet { allergies: List<Str>, dislikes: List<Str> }
+
 pub type Statement =
   | plain(names: List<Str>)
   | ingredient(name: Str, contents: List<Str>)
@@ -23,7 +26,8 @@ pub type Statement =
   | have(foods: List<Measured>)
   | packs(foods: List<Measured>)
   | household(name: Str)
-  | diner(name: Str, allergies: List<Str>, dislikes: List<Str>)
+  // The diet is none if the line has neither a restriction nor "eats anything".
+  | diner(name: Str, diet: Diet?)
 
 pub fn Statement.has_amounts(self) -> Bool {
   self is :recipe(_, _, _, some(_)) | :have(_) | :packs(_)
@@ -44,12 +48,13 @@ pub spec fn Statement.entries(self) -> [Entry] {
         words: choices.flat_map(choice => choice.words()),
       },
     ]
-    :have(_) | :packs(_) | :household(_) | :diner(_, _, _) => []
+    :have(_) | :packs(_) | :household(_) | :diner(_, _) => []
   }
 }
 
 pub spec fn Statement.guest(self) -> Guest? {
-  :diner(name, allergies, dislikes) = self else return none
+  :diner(name, diet) = self else return none
+  some(Diet { allergies, dislikes }) = diet else return Guest { name, allergies: [], dislikes: [] }
   Guest { name, allergies: grammar.keys(allergies), dislikes: grammar.keys(dislikes) }
 }
 
@@ -58,6 +63,7 @@ pub spec fn is_read_as(line: [u8], parsed: Statement?) -> Bool {
   grammar.is_understood(line) and match parsed {
     some(statement) => grammar.entries_in(line) == statement.entries()
       and grammar.guest_in(line) == statement.guest()
+      and (statement is :diner(_, none) or grammar.gives_diet(line))
     none => grammar.entries_in(line).size == 0 and grammar.guest_in(line) is none
   }
 }
@@ -101,6 +107,7 @@ pub fn parse(line: Str) -> Statement? {
     unfold grammar.entries_in(line)
     unfold grammar.guest_in(line)
     unfold grammar.is_understood(line)
+    unfold grammar.gives_diet(line)
   }
 
   if line.is_empty() or line.starts_with("#") { return none }
@@ -149,15 +156,24 @@ fn parse_diner(name: Str, body: Str) -> Statement {
       and every clause in clauses { grammar.is_clause(clause.trim()) }
   }
 
-  var allergies = List<Str>(), dislikes = List<Str>()
+  claim if succeeds and result is :diner(_, some(diet)) {
+    diet.allergies.size + diet.dislikes.size > 0
+      or any clause in clauses { grammar.is_eats_anything(clause.trim()) }
+  }
+
+  var allergies = List<Str>(), dislikes = List<Str>(), has_diet = false
   for at, clause in body.split(';').list() {
     invariant allergies == clauses[..at].flat_map(done => grammar.allergies_in(done.trim()))
     invariant dislikes == clauses[..at].flat_map(done => grammar.dislikes_in(done.trim()))
     invariant every done in 0..at { grammar.is_clause(clauses[done].trim()) }
+    invariant has_diet
+      == (allergies.size + dislikes.size > 0
+        or any done in 0..at { grammar.is_eats_anything(clauses[done].trim()) })
 
     (first, after_first) = first_word(clause.trim())
     (second, after_second) = first_word(after_first)
     if first.is_empty() { continue }
+    has_diet = true
     if is_word(first, "allergic") and is_word(second, "to") {
       allergies.append(parse_foods(after_second))
     } else if is_word(first, "dislikes") {
@@ -167,20 +183,11 @@ fn parse_diner(name: Str, body: Str) -> Statement {
     }
   }
 
-  :diner(name, allergies, dislikes)
+  :diner(name, if has_diet { Diet { allergies, dislikes } } else { none })
 }
 
 fn clause_count(body: Str) -> Size {
   body.split(';').list().count(clause => not clause.trim().is_empty())
-}
-
-// Returns true for a diner's line with no restriction and no "eats anything". Whatever is before a
-// colon is only a name, so "diner Ada no nuts" would protect nobody.
-pub fn lacks_diet(line: Str) -> Bool {
-  claim if grammar.is_understood(line) and not result { grammar.gives_diet(line) }
-
-  (head, body) = line.cut(':')
-  first_word(head.trim()).0.lower_ascii() == "diner" and clause_count(body else "") == 0
 }
 
 fn parse_recipe(name: Str, course: Course?, body: Str) -> Statement {

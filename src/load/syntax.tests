@@ -47,9 +47,10 @@ test "households and diners" {
   expect statement("household 4 G") == :household("4 G")
   expect statement("household Vallerga") == :household("Vallerga")
   line = tidied(each("  diner Ada: eats anything", "Diner Ada :EATS \t Anything ;"))
-  expect statement(line) == :diner("Ada", [], [])
+  expect statement(line) == :diner("Ada", Diet { allergies: [], dislikes: [] })
+  expect statement(each("diner Ada", "diner Ada:", "diner Ada: ;")) == :diner("Ada", none)
   expect statement("diner Ada: dislikes kale; allergic to milk, egg; allergic to soy")
-    == :diner("Ada", ["milk", "egg", "soy"], ["kale"])
+    == :diner("Ada", Diet { allergies: ["milk", "egg", "soy"], dislikes: ["kale"] })
 }
 
 test "comments, blank lines, CR LF and a byte order mark are skipped" {

@@ -12,10 +12,9 @@ spec fn Loader.has_text(self, text: [u8]) -> Bool {
   is_declared(@pantry, text) or any line in @guest_lines { line.text == text }
 }
 
-spec fn Loader.has_diets(self) -> Bool {
-  every line in @guest_lines {
-    if grammar.is_understood(line.text) { grammar.gives_diet(line.text) }
-  }
+spec fn are_parsed(lines: [KeptLine], parsed: [ParsedLine]) -> Bool {
+  parsed.size == lines.size
+    and every at, line in lines { syntax.is_read_as(line.text, parsed[at].statement) }
 }
 
 spec fn is_declared(collected: Pantry, text: [u8]) -> Bool {
@@ -26,6 +25,7 @@ spec fn is_declared(collected: Pantry, text: [u8]) -> Bool {
 
 spec fn is_seated(collected: Pantry, diners: [Diner], text: [u8]) -> Bool {
   grammar.is_understood(text)
+    and grammar.gives_diet(text)
     and grammar.entries_in(text).size == 0
     and match grammar.guest_in(text) {
       some(guest) => any diner in diners { file_rules.is_guest(collected.foods, diner, guest) }
@@ -69,7 +69,7 @@ pub proof fn pieces_add_up(before: Loader, after: Loader, earlier: [u8], piece: 
 }
 
 proof fn kitchen_has_the_lines(loader: Loader, settled: Pantry, loaded: Kitchen) {
-  require loader.unreadable is none, loader.has_diets(), settled.has_entries_of(loader.pantry)
+  require loader.unreadable is none, settled.has_entries_of(loader.pantry)
   require loaded.foods == settled.foods, pantry.have_own_names(loaded.foods)
   require every line in loader.guest_lines { is_seated(settled, loaded.diners, line.text) }
   claim every file: List<u8> {
@@ -85,7 +85,6 @@ proof fn kitchen_has_the_lines(loader: Loader, settled: Pantry, loaded: Kitchen)
 
 proof fn kitchen_has_the_line(loader: Loader, settled: Pantry, loaded: Kitchen, line: [u8]) {
   require loader.unreadable is none,
-    loader.has_diets(),
     settled.has_entries_of(loader.pantry),
     loaded.foods == settled.foods
   require every other in loader.guest_lines { is_seated(settled, loaded.diners, other.text) }
