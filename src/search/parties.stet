@@ -1,4 +1,10 @@
 // Divides the diners into as few parties as it can, where each party can share one dish.
+//
+// It tries three ways, from the cheapest, and stops at one whose parties are known to be fewest:
+// 1. `first_fit` fills one party at a time. That always gives a division, for the others to beat.
+// 2. `search_quickly` lists whom each variation can feed in one pass, and searches that list for
+//    the smallest cover. It gives up if there are too many variations.
+// 3. `search_in_passes` lists as many as it can afford, and searches those.
 import random
 import ../core/groups { Group, are_apart, are_seated, has_all, is_inside }
 import ../core/kitchen { Kitchen, nothing }
@@ -6,9 +12,9 @@ import ./budget { Budget }
 import ./cover { Cover }
 import ./folding { Folded, Recipes }
 import ./tailor { Fit, Tailor, can_each_join }
-import ./variations
+import ./variations { Variations }
 import ./widest { FoodMasks }
-import ../proofs/listing_lemmas { are_parties, miss_no_party, takes_at_least }
+import ../proofs/listing_lemmas { are_parties, takes_at_least }
 import ../proofs/sharing_lemmas
 import ../rules/safety { can_share, can_share_any }
 
@@ -22,8 +28,29 @@ pub spec fn is_least(kitchen: Kitchen, recipes: Recipes, count: Int) -> Bool {
   takes_at_least(kitchen, recipes.ids, groups.union(recipes.suited), count)
 }
 
-// The groups may overlap. Together they hold everyone whom any variation suits. `work` is the
-// budget for the whole search.
+// True if it's a division, and only says that it's the fewest if it is.
+spec fn is_sound(kitchen: Kitchen, recipes: Recipes, found: Cover) -> Bool {
+  is_division(kitchen, recipes, found.groups)
+    and (not found.is_fewest or is_least(kitchen, recipes, found.groups.size))
+}
+
+// Each step's budget, in sixteenths of the work. The last three make up the whole. They're the
+// plain version's too, so a search that's cut short does at least as well as that one. What a step
+// doesn't use isn't passed on.
+table Step  | sixteenths: Int {
+  one_pass  | 1  // It nearly always works, so it gets a little extra time to find out.
+  passes    | 8  // Listing is the slowest step, and the search needs a whole list to be sure.
+  refitting | 2  // It's only a fallback, for a list that isn't whole.
+  covering  | 6  // Each search for a cover gets all that the two above leave.
+}
+
+fn Step.budget(self, work: Size) -> Budget { Budget { left: work * @sixteenths / 16 } }
+
+// If one dish could feed everyone, `first_fit` would have put them all in its first party. So once
+// that has run, a division into two can't be beaten, however it was found.
+fn is_too_few_to_beat(parties: [Group]) -> Bool { parties.size <= 2 }
+
+// The groups may overlap. Together they hold everyone whom any variation suits.
 pub fn divide(kitchen: Kitchen, folded: Folded, recipes: Recipes, work: Size) -> Cover {
   proved require folding.is_folded(kitchen, folded), recipes.are_right(kitchen)
   claim is_division(kitchen, recipes, result.groups)
@@ -33,27 +60,17 @@ pub fn divide(kitchen: Kitchen, folded: Folded, recipes: Recipes, work: Size) ->
   claim every cover.smallest returned seen { result.groups.size <= seen.groups.size }
 
   feedable = groups.union(recipes.suited)
-  var fitted = first_fit(kitchen, folded, recipes, feedable, groups.members(feedable))
-
-  // If one dish could feed everyone, the first party would have taken them all.
+  fitted = first_fit(kitchen, folded, recipes, feedable, groups.members(feedable))
   proof listing_lemmas.takes_two(kitchen, recipes.ids, feedable)
-  if fitted.size <= 2 { return Cover { groups: fitted, is_fewest: true } }
+  if is_too_few_to_beat(fitted) { return Cover { groups: fitted, is_fewest: true } }
 
   quick = search_quickly(kitchen, folded, recipes, fitted, work)
   if quick is some(found) and found.is_fewest { return found }
 
-  listed = variations.list(kitchen, folded, recipes.ids, Budget { left: work / 2 })
-  if listed.is_complete {
-    return quick else search(kitchen, recipes, listed.groups, fitted, work)
-  }
-
-  refit(kitchen, folded, recipes, edit fitted, work / 8)
-  found = search(kitchen, recipes, listed.groups, fitted, work)
-  if quick is some(earlier) and earlier.groups.size < found.groups.size { return earlier }
-  Cover { groups: found.groups, is_fewest: found.groups.size == 2 }
+  search_in_passes(kitchen, folded, recipes, fitted, quick, work)
 }
 
-// Listing in one pass nearly always works, and it gets a small part of the time to find out.
+// Returns none if it can't list all the variations.
 fn search_quickly(
   kitchen: Kitchen,
   folded: Folded,
@@ -63,47 +80,68 @@ fn search_quickly(
 ) -> Cover? {
   proved require folding.is_folded(kitchen, folded), recipes.are_right(kitchen)
   proved require is_division(kitchen, recipes, fitted), is_least(kitchen, recipes, 2)
-  claim if result is some(found) {
-    is_division(kitchen, recipes, found.groups)
-      and (not found.is_fewest or is_least(kitchen, recipes, found.groups.size))
-  }
+  claim if result is some(found) { is_sound(kitchen, recipes, found) }
 
-  brief = Budget { left: work / 16 }
+  // The inner foods and the recipes each get this, and `widest.job_budget` is cut from it.
+  brief = Step.one_pass.budget(work)
   listed = widest.list(kitchen, FoodMasks(kitchen, folded, brief), recipes, brief) catch _ {
     return none
   }
 
-  search(kitchen, recipes, listed, fitted, work)
+  search(kitchen, recipes, Variations { groups: listed, is_complete: true }, fitted, work)
 }
 
+// `quick` is what `search_quickly` found before it ran out of work, and is kept if it's better.
+fn search_in_passes(
+  kitchen: Kitchen,
+  folded: Folded,
+  recipes: Recipes,
+  take fitted: List<Group>,
+  quick: Cover?,
+  work: Size,
+) -> Cover {
+  proved require folding.is_folded(kitchen, folded), recipes.are_right(kitchen)
+  proved require is_division(kitchen, recipes, fitted), is_least(kitchen, recipes, 2)
+  proved require if quick is some(earlier) { is_sound(kitchen, recipes, earlier) }
+  claim is_sound(kitchen, recipes, result)
+
+  listed = variations.list(kitchen, folded, recipes.ids, Step.passes.budget(work))
+
+  // A whole list is the same as the one pass gave, so searching it again would find nothing new.
+  if listed.is_complete and quick is some(earlier) { return earlier }
+
+  if not listed.is_complete { refit(kitchen, folded, recipes, edit fitted, work) }
+  found = search(kitchen, recipes, listed, fitted, work)
+  if quick is some(earlier) and earlier.groups.size < found.groups.size { earlier } else { found }
+}
+
+// Looks for a smaller division than `fitted`, among its parties and those that are listed.
 fn search(
   kitchen: Kitchen,
   recipes: Recipes,
-  take listed: List<Group>,
+  take listed: Variations,
   fitted: [Group],
   work: Size,
 ) -> Cover {
-  proved require recipes.are_right(kitchen), are_parties(kitchen, recipes.ids, listed)
+  proved require recipes.are_right(kitchen), listed.are_of(kitchen, recipes.ids)
   proved require is_division(kitchen, recipes, fitted), is_least(kitchen, recipes, 2)
-  claim is_division(kitchen, recipes, result.groups)
-  claim if result.is_fewest and miss_no_party(kitchen, recipes.ids, listed) {
-    is_least(kitchen, recipes, result.groups.size)
-  }
+  claim is_sound(kitchen, recipes, result)
 
-  spec is_complete = miss_no_party(kitchen, recipes.ids, listed)
-  listed.extend(fitted)
-  found = cover.smallest(listed, fitted, Budget { left: 3 * work / 8 })
+  listed.groups.extend(fitted)
+  found = cover.smallest(listed.groups, fitted, Step.covering.budget(work))
   proof {
     feedable = groups.union(recipes.suited)
     listing_lemmas.parties_are_feedable(kitchen, recipes, fitted)
     prove groups.union(fitted) == feedable
     listing_lemmas.nobody_takes_none(kitchen, recipes.ids)
-    if is_complete and found.is_fewest {
-      listing_lemmas.takes_a_cover(kitchen, recipes.ids, listed, feedable, found.groups.size)
+    if listed.is_complete and found.is_fewest {
+      listing_lemmas.takes_a_cover(kitchen, recipes.ids, listed.groups, feedable, found.groups.size)
     }
   }
 
-  Cover { groups: found.groups, is_fewest: found.groups.size == 2 or found.is_fewest }
+  // A partial list may lack the very groups that a smaller cover needs.
+  is_fewest = is_too_few_to_beat(found.groups) or (found.is_fewest and listed.is_complete)
+  Cover { groups: found.groups, is_fewest }
 }
 
 // Fills one party at a time, with each diner in `order` who still fits. It never has to list the
@@ -217,8 +255,8 @@ fn refit(
 
   cost = fold_cost(kitchen)
   feedable = groups.union(recipes.suited)
-  var rng = random.new(0), budget = Budget { left: work }
-  while parties.size > 2 {
+  var rng = random.new(0), budget = Step.refitting.budget(work)
+  while not is_too_few_to_beat(parties) {
     rng.shuffle(edit parties)
     order = parties.flat_map(party => groups.members(party))
     budget.spend(order.size * (200 + cost)) catch _ { return }

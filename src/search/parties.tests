@@ -31,7 +31,7 @@ test "fitting the diners again in other orders can save parties" {
   expect fitted == [0x03, 0x0c, 0x30, 0xc0]
 
   fitted = [0x03, 0x0c, 0x50, 0xa0]
-  refit(loaded, folded, recipes, edit fitted, 100_000)
+  refit(loaded, folded, recipes, edit fitted, 800_000)
   expect fitted.sorted() == [0x55, 0xaa]
 }
 
@@ -47,6 +47,11 @@ fn tangled() -> Kitchen {
   }
 
   kitchen_of(text)
+}
+
+test "listing in passes, refitting and covering share all the work" {
+  steps: List<Step> = [:passes, :refitting, :covering]
+  expect steps.sum(step => step.budget(1600).left) == 1600
 }
 
 test "a search that's cut short keeps the best plan that it has seen" {

@@ -80,7 +80,7 @@ pub fn list(kitchen: Kitchen, by_food: FoodMasks, recipes: Recipes, budget: Budg
 
   var multiplier = Multiplier { budget }
   seeds = find_seeds(kitchen, by_food, recipes, edit multiplier)
-  shares = list_shares(kitchen, by_food, recipes, seeds, Budget { left: budget.left / 4 })
+  shares = list_shares(kitchen, by_food, recipes, seeds, job_budget(budget))
   spec lists = shares
   found = widest_of(shares, edit multiplier.budget)
   proof shares_miss_no_party(kitchen, recipes.ids, seeds.all.held, lists, found)
@@ -139,6 +139,10 @@ fn list_share(
 // The recipes are split into this many jobs, whatever the machine, and each has a budget of its
 // own.
 const share_count = 16
+
+// Some recipes have far more variations than others, and the whole pass fails if one job runs out.
+// So each may use four times an even share.
+fn job_budget(whole: Budget) -> Budget { Budget { left: 4 * whole.left / share_count } }
 
 fn widest_of(take lists: List<List<Group>>, edit budget: Budget) -> List<Group> {
   claim if succeeds { is_merged(lists, result) }
