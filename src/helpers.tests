@@ -1,6 +1,7 @@
 // Helpers that the tests of several modules share.
 import ./core/kitchen { FoodId, Kitchen }
 import ./load/loading { Loaded, Loader }
+import ./load/syntax { Mistake }
 
 // Ada can have none of the mains, each for another kind of reason, and nothing has shellfish in it.
 pub const awkward = """
@@ -31,7 +32,11 @@ pub fn load_all(file: [u8]) -> Loaded {
 
 pub fn load(file: [u8]) -> Kitchen { load_all(file).kitchen }
 
-pub fn kitchen_of(text: Str) -> Kitchen { load(text) }
+// Returns the file's mistake, after the number of its line.
+pub fn complaint(file: [u8]) -> Text {
+  _ = load_all(file) catch Mistake(e) { return "{e.line}: {e.message}" }
+  "accepted"
+}
 
 pub fn names_of(kitchen: Kitchen) -> List<Text> {
   List.filled_by(kitchen.foods.all.size, id => copy kitchen.foods.name(id))
@@ -49,5 +54,5 @@ pub fn quarreling_pairs(pairs: Size) -> Kitchen {
     text.add("plain: a{n}, b{n}\ndiner A{n}: dislikes a{n}\ndiner B{n}: dislikes b{n}\n")
   }
 
-  kitchen_of(text)
+  load(text)
 }

@@ -1,11 +1,6 @@
-import ../helpers { id_of, load_all }
+import ../helpers { complaint, id_of, load_all }
 
 const one_diner = "\nhousehold Lind\ndiner Ada: eats anything"
-
-fn complaint(text: Str) -> Text {
-  _ = load_all(text + one_diner) catch Mistake(e) { return "{e.line}: {e.message}" }
-  "accepted"
-}
 
 test "a recipe's amounts stay with it when the foods are sorted" {
   loaded = load_all("""
@@ -21,17 +16,19 @@ test "a recipe's amounts stay with it when the foods are sorted" {
 test "the first line to measure a food another way is the mistake" {
   bowl = "main bowl: 120 ml pesto; makes 4 portions\n"
   pesto = "sauce Pesto: 130 g basil; makes 130 g\n"
-  expect complaint("{bowl}\n{pesto}")
+  expect complaint("{bowl}\n{pesto}{one_diner}")
     == "3: 'Pesto' is measured by weight here, but by volume on line 1"
-  expect complaint("{pesto}{bowl}side leaves: 1 each basil; makes 1 portion")
+  expect complaint("{pesto}{bowl}side leaves: 1 each basil; makes 1 portion{one_diner}")
     == "2: 'pesto' is measured by volume here, but by weight on line 1"
-  expect complaint("sauce mayo: 1 each egg or 1 portion egg; makes 1 l")
+  expect complaint("sauce mayo: 1 each egg or 1 portion egg; makes 1 l{one_diner}")
     == "1: 'egg' is measured in portions here, but as each on line 1"
-  expect complaint("{pesto}side leaves: 1 kg basil, 1 kg pesto; makes 1 portion") == "accepted"
+  expect complaint("{pesto}side leaves: 1 kg basil, 1 kg pesto; makes 1 portion{one_diner}")
+    == "accepted"
 }
 
 test "a recipe without amounts has no measure of its own" {
-  expect complaint("side mash: potato\nmain pie: 1 kg mash; makes 4 portions") == "accepted"
+  expect complaint("side mash: potato\nmain pie: 1 kg mash; makes 4 portions{one_diner}")
+    == "accepted"
 }
 
 test "stock and packs may stand anywhere, for any food that's declared or used" {
@@ -60,7 +57,7 @@ test "stock and packs are of known foods, once each" {
     ("{keyword}: 1 each basil", "2: 'basil' is measured by weight here, but as each on line 1"),
     ("have: 0 g basil\npacks: 1 l basil", "2: 'basil' is measured by volume"),
   ] {
-    expect complaint("{lines}\n{foods}").starts_with(mistake)
+    expect complaint("{lines}\n{foods}{one_diner}").starts_with(mistake)
   }
 }
 
@@ -75,6 +72,6 @@ test "a sauce is stocked by the usual rules, but no dish is, and no recipe has a
     ("packs: 1 g pesto", "1: 'pesto' is a recipe, so it can't have a pack size"),
     ("packs: 1 portion leaves", "1: 'leaves' is a recipe, so it can't have a pack size"),
   ] {
-    expect complaint("{lines}\n{foods}") == mistake
+    expect complaint("{lines}\n{foods}{one_diner}") == mistake
   }
 }

@@ -1,16 +1,11 @@
 import sim
 import ../cookbooks { cookbook, untidied }
 import ../core/kitchen { Slot }
-import ../helpers { id_of, load }
+import ../helpers { complaint, id_of, load }
 import ../model { Sample, SampleDiner }
 
 const ada = "\nhousehold Lind\ndiner Ada"
 const one_diner = "{ada}: eats anything"
-
-fn complaint(text: Str) -> Text {
-  _ = load(text) catch Mistake(e) { return "{e.line}: {e.message}" }
-  "accepted"
-}
 
 test "a food can be used above its declaration, in any case" {
   loaded = load("""

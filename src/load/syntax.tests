@@ -1,12 +1,7 @@
 import ../cookbooks
-import ../helpers { kitchen_of }
+import ../helpers { complaint, load }
 
 fn statement(line: Str) -> Statement { parse(line) else panic("the line is blank") }
-
-fn complaint(text: [u8]) -> Text {
-  _ = helpers.load(text) catch Mistake(e) { return "{e.line}: {e.message}" }
-  "accepted"
-}
 
 test "foods" {
   line = tidied("plain: rice,  pine\tnuts")
@@ -56,7 +51,7 @@ test "households and diners" {
 test "comments, blank lines, CR LF and a byte order mark are skipped" {
   file = "\u{feff}# Friday\r\n\r\n"
   expect complaint("{file}diner Ada\r\n") == "3: put a household line above the first diner"
-  expect kitchen_of("{file}household Lind\r\ndiner Ada: eats anything\r\n").diners[0].name == "Ada"
+  expect load("{file}household Lind\r\ndiner Ada: eats anything\r\n").diners[0].name == "Ada"
 }
 
 test "a line that could be misread is refused" {
@@ -135,7 +130,7 @@ test "however a restriction is punctuated, it's kept or the file is refused" {
   words = "{each(marks)}{restriction}{ending}"
   guests =
     each("household Lind\ndiner Ada{words}", "household Lind{words}\ndiner Ada: eats anything")
-  loaded = kitchen_of("plain: egg, kale\n{guests}") catch Mistake(_) { return }
+  loaded = load("plain: egg, kale\n{guests}") catch Mistake(_) { return }
   diner = loaded.diners[0]
   expect (diner.allergies + diner.dislikes).has(helpers.id_of(loaded, "egg"))
 }

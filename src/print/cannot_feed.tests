@@ -1,8 +1,8 @@
-import ../helpers { awkward, kitchen_of }
+import ../helpers { awkward, load }
 import ../model { Sample, SampleDiner }
 
 test "it names what stands in the way of each recipe, and not what could be swapped" {
-  loaded = kitchen_of(awkward)
+  loaded = load(awkward)
   menus = planning.plan(loaded)
   expect paragraphs(loaded, menus[0]).join("") == """
     Ada (Lind) has no main.
@@ -20,7 +20,7 @@ test "it names what stands in the way of each recipe, and not what could be swap
 test "an explanation that would fill a book is cut short, and says so" {
   sauces = List.filled_by(300, n => "sauce s{n + 1}: s{n}, spice {n}\n").join("")
   mains = List.filled_by(3, n => "main m{n}: s300\n").join("")
-  loaded = kitchen_of("plain: egg\n{sauces}{mains}household Lind\ndiner Ada: allergic to egg")
+  loaded = load("plain: egg\n{sauces}{mains}household Lind\ndiner Ada: allergic to egg")
   text = paragraphs(loaded, planning.plan(loaded)[0])[0]
   expect text.size < 110_000
   expect text.starts_with(
@@ -31,7 +31,7 @@ test "an explanation that would fill a book is cut short, and says so" {
 
 test "each obstacle is real, and every variation has one of them" (seed: u64) {
   sample = Sample(seed)
-  loaded = kitchen_of(sample.file())
+  loaded = load(sample.file())
   for menu in planning.plan(loaded) {
     recipes = sample.foods.filter(food => food.keyword == menu.course.name)
     excuses = paragraphs(loaded, menu)
@@ -70,7 +70,7 @@ fn dangers_in(line: Str) -> List<Str> {
 
 test "if allergies alone rule a recipe out, its line names enough of them to show it" (seed: u64) {
   sample = model.picky_sample(seed)
-  loaded = kitchen_of(sample.file())
+  loaded = load(sample.file())
   for menu in planning.plan(loaded) {
     recipes = sample.foods.filter(food => food.keyword == menu.course.name)
     excuses = paragraphs(loaded, menu)
@@ -91,7 +91,7 @@ test "if allergies alone rule a recipe out, its line names enough of them to sho
 test "wherever the room runs out, a line shows the allergy or says that it's cut short" {
   // The first dish's name takes up all but the last few bytes of the room.
   long = "x".repeat(paragraph_room - each(0..80))
-  loaded = kitchen_of("""
+  loaded = load("""
     plain: nuts, kale
     sauce pesto: nuts
     main {long}: kale

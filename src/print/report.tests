@@ -1,9 +1,9 @@
 import random
-import ../helpers { kitchen_of }
+import ../helpers { load }
 import ../model { Sample }
 
 fn report_of(file: Str) -> Text {
-  loaded = kitchen_of(file)
+  loaded = load(file)
   write(loaded, planning.plan(loaded))
 }
 
@@ -77,7 +77,7 @@ test "two variations of one recipe are told apart in the kitchen and on the labe
 }
 
 test "a search that stopped early doesn't say that its plan is the smallest" {
-  loaded = kitchen_of("""
+  loaded = load("""
     plain: egg, milk, nut
     main pie: egg or milk or nut
     household Lind

@@ -1,4 +1,4 @@
-import ../helpers { kitchen_of }
+import ../helpers { load }
 import ../model { Sample }
 
 fn contents(kitchen: Kitchen, party: Group) -> List<Text>? {
@@ -8,7 +8,7 @@ fn contents(kitchen: Kitchen, party: Group) -> List<Text>? {
 }
 
 test "it changes only what the party needs, and prefers a recipe that needs no change" {
-  loaded = kitchen_of("""
+  loaded = load("""
     plain: cheese, nut, seed, pasta, rice
     sauce pesto: nut or seed, cheese or nothing
     main bowl: pasta, pesto
@@ -28,7 +28,7 @@ test "it changes only what the party needs, and prefers a recipe that needs no c
 
 test "a party gets an allowed variation that suits them all, whenever there is one" (seed: u64) {
   sample = Sample(seed)
-  loaded = kitchen_of(sample.file())
+  loaded = load(sample.file())
   allowed = sample.foods
     .filter(food => food.keyword == "main")
     .flat_map(food => sample.variations(food.name))

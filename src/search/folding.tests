@@ -1,4 +1,4 @@
-import ../helpers { id_of, kitchen_of }
+import ../helpers { id_of, load }
 import ../model { Sample }
 import ./tailor { Tailor }
 
@@ -17,7 +17,7 @@ const nested = """
 // Returns who can share a variation of the food with the party. For no party, that's anyone it
 // suits.
 fn sharers_of(name: Str, party: Group) -> Group {
-  loaded = kitchen_of(nested)
+  loaded = load(nested)
   folded = fold(loaded)
   id = id_of(loaded, name)
   suited = folded.suited_by(loaded, id)
@@ -42,7 +42,7 @@ test "two diners who need different substitutes can't share" {
 
 test "the masks agree with a list of every variation" (seed: u64) {
   sample = Sample(seed)
-  loaded = kitchen_of(sample.file())
+  loaded = load(sample.file())
   folded = fold(loaded)
   var tailor = Tailor(loaded, folded)
   for id, name in helpers.names_of(loaded) {

@@ -1,4 +1,4 @@
-import ../helpers { kitchen_of }
+import ../helpers { load }
 
 test "a household stays together where it can, and an unneeded group is dropped" {
   expect separate([0b00111, 0b11110, 0b00010], [0, 0, 0], [0b00011, 0b11100]) == [0b00011, 0b11100]
@@ -20,7 +20,7 @@ fn crown(pairs: Size) -> Kitchen {
     }
   }
 
-  kitchen_of("main stew: {choices.join(", ")}\n{rest}")
+  load("main stew: {choices.join(", ")}\n{rest}")
 }
 
 test "fitting the diners again in other orders can save parties" {
@@ -46,7 +46,7 @@ fn tangled() -> Kitchen {
     text.add("main m{n}: {(foods[..45] + choices).join(", ")}\n")
   }
 
-  kitchen_of(text)
+  load(text)
 }
 
 test "listing in passes, refitting and covering share all the work" {

@@ -1,4 +1,4 @@
-import ../helpers { kitchen_of }
+import ../helpers { load }
 import ../model { Sample }
 
 fn check_menu(sample: Sample, kitchen: Kitchen, menu: Menu) {
@@ -44,7 +44,7 @@ fn check_containers(sample: Sample, kitchen: Kitchen, menu: Menu, household: Str
 
 test "everyone who can be fed gets one dish of each course that suits them" (seed: u64) {
   sample = Sample(seed)
-  loaded = kitchen_of(sample.file())
+  loaded = load(sample.file())
   menus = plan(loaded)
   expect menus.map(menu => menu.course) == [:main, :side]
   for menu in menus {
@@ -55,7 +55,7 @@ test "everyone who can be fed gets one dish of each course that suits them" (see
 
 test "a search that runs out of work still feeds everyone safely" (seed: u64, work: u16) {
   sample = Sample(seed)
-  loaded = kitchen_of(sample.file())
+  loaded = load(sample.file())
   for menu in plan(loaded, work / 8) { check_menu(sample, loaded, menu) }
 }
 
@@ -73,14 +73,14 @@ const misleading = """
   """
 
 test "it improves on filling the parties in order, or says that it may not have" {
-  searched = plan(kitchen_of(misleading))[0]
+  searched = plan(load(misleading))[0]
   expect searched.dishes.map(dish => dish.diners) == [0b0101, 0b1010] and searched.is_fewest
-  hurried = plan(kitchen_of(misleading), work: 0)[0]
+  hurried = plan(load(misleading), work: 0)[0]
   expect hurried.dishes.size == 3 and not hurried.is_fewest
 }
 
 test "a household isn't split when one of the dishes suits all of it" {
-  loaded = kitchen_of("""
+  loaded = load("""
     plain: egg, nut
     main omelet: egg
     main roast: nut
@@ -101,7 +101,7 @@ test "a recipe with four billion variations is made two ways" {
 test "the 64th diner counts like any other" {
   others = List.filled_by(63, n => "diner {n}: dislikes kale\n").join("")
   menus = plan(
-    kitchen_of(
+    load(
       "plain: egg, kale\nmain pie: egg or kale\nhousehold Lind\n{others}diner Ada: allergic to egg"
     )
   )
@@ -110,7 +110,7 @@ test "the 64th diner counts like any other" {
 }
 
 test "two parties that come to the same dish share one pot" {
-  loaded = kitchen_of(misleading)
+  loaded = load(misleading)
   folded = folding.fold(loaded)
   var served = List<Dish>()
   for party in [0b0001, 0b1000, 0b0010] {

@@ -1,10 +1,10 @@
 import random
-import ../helpers { kitchen_of }
+import ../helpers { load }
 import ../model { Sample }
 
 test "it finds the first recipe that suits a party, whatever it was asked before" (seed: u64) {
   sample = Sample(seed)
-  loaded = kitchen_of(sample.file())
+  loaded = load(sample.file())
   folded = folding.fold(loaded)
   recipes = folded.recipes(loaded, :main)
   offers = recipes.ids.map(id => sample.suited(loaded.foods.name(id)))

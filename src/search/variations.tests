@@ -1,4 +1,4 @@
-import ../helpers { kitchen_of, quarreling_pairs }
+import ../helpers { load, quarreling_pairs }
 import ../model { Sample }
 
 fn mains_of(kitchen: Kitchen, units: Int) -> Variations {
@@ -12,13 +12,13 @@ test "it finds exactly the masks that no other variation improves on" (seed: u64
     offer != 0 and not offers.any(other => other != offer and other & offer == offer)
   })
 
-  found = mains_of(kitchen_of(sample.file()), 1_000_000_000)
+  found = mains_of(load(sample.file()), 1_000_000_000)
   expect found.is_complete and found.groups.sorted() == widest.sorted()
 }
 
 test "a pass that drops a mask says so" (seed: u64, is_tight: Bool, has_chunks: Bool) {
   sample = Sample(seed)
-  loaded = kitchen_of(sample.file())
+  loaded = load(sample.file())
   offers = sample.offers("main")
   var pass = Pass { quota: if is_tight { 1 } else { 99 }, budget: Budget { left: 1_000_000_000 } }
   if has_chunks { pass.chunk_size = 1 }

@@ -1,5 +1,5 @@
 import ../cookbooks { cookbook }
-import ../helpers { kitchen_of, quarreling_pairs }
+import ../helpers { load, quarreling_pairs }
 import ../model { Sample }
 import ./variations
 
@@ -17,14 +17,14 @@ fn check_against_passes(kitchen: Kitchen) {
 
 test "it lists what the passes do, in their order" (seed: u64) {
   set_time_limit(120s)
-  check_against_passes(kitchen_of(Sample(seed).file()))
-  check_against_passes(kitchen_of(cookbook(seed)))
+  check_against_passes(load(Sample(seed).file()))
+  check_against_passes(load(cookbook(seed)))
 }
 
 test "it does so for more groups than a sieve holds" {
   set_time_limit(120s)
   check_against_passes(quarreling_pairs(10))
-  large = kitchen_of(cookbook(5, most_recipes: 500, least_slots: 9))
+  large = load(cookbook(5, most_recipes: 500, least_slots: 9))
   check_against_passes(large)
   expect mains_of(large, ample).size > 5000
 }

@@ -1,9 +1,9 @@
-import ../helpers { kitchen_of }
+import ../helpers { load }
 import ../search/planning
 
 // Returns the batches and then the dishes, with each batch that's used given by its position.
 fn mixed(file: Str) -> List<Text> {
-  loaded = kitchen_of(file)
+  loaded = load(file)
   mixes = mixes_for(loaded, planning.plan(loaded).flat_map(menu => menu.dishes))
   (mixes.batches + mixes.dishes).map(mix => {
     fillings = mix.fillings.map(filling => match filling {
@@ -49,7 +49,7 @@ test "dishes share a batch just when it's the same all the way down" {
 }
 
 test "a batch is as written only if nothing in it is changed, at any depth" {
-  loaded = kitchen_of("""
+  loaded = load("""
     plain: egg, tofu, oil, herbs
     sauce mayo: oil, egg or {each("tofu", "nothing", "rub")}
     sauce rub: herbs or oil, oil or nothing

@@ -1,7 +1,7 @@
-import ../../helpers { awkward, kitchen_of }
+import ../../helpers { awkward, load }
 
 test "it warns of undeclared contents, and of an allergen that's in nothing" {
-  loaded = kitchen_of(awkward)
+  loaded = load(awkward)
   expect paragraphs(loaded, planning.plan(loaded)) == [
     "These have no declared contents, so nobody with an allergy gets them:\n  stock cube\n"
       + "Check their spelling, since a misspelled food gets past a dislike.\n",

@@ -1,10 +1,9 @@
-import ../../helpers { kitchen_of }
+import ../../helpers { load }
 
 // Returns the paragraph's lines for a stew, when its one diner dislikes egg.
 fn lines_for(foods: Str, stew: Str) -> List<Text> {
-  loaded = kitchen_of(
-    "plain: egg, soy\n{foods}\nmain stew: {stew}\nhousehold Lind\ndiner Ada: dislikes egg"
-  )
+  loaded =
+    load("plain: egg, soy\n{foods}\nmain stew: {stew}\nhousehold Lind\ndiner Ada: dislikes egg")
   paragraphs = warning(loaded, planning.plan(loaded))
   paragraphs.flat_map(paragraph => paragraph.lines()[1..].map(line => copy line.trim()))
 }
