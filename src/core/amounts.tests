@@ -27,7 +27,7 @@ test "an amount is read in any unit, and printed with no needless decimals" {
   }
 }
 
-test "nothing else is an amount" {
+test "a malformed number or an unknown unit isn't an amount" {
   number = each("", ".", ".5", "5.", "1.2345", "1.2.3", "-1", "+1", "1e3", "1/2", "½")
   expect cut("{number}{each("", " ")}g rice") is none
   expect cut(each("", "7", "7 grain bread", "7grain", "2 lemons", "5 g. salt", "5é")) is none

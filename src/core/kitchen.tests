@@ -19,10 +19,10 @@ test "the check of the order accepts what the folds can read" {
   expect accepts(:bought, [(egg, true)])
 }
 
-test "it refuses a food that's too late or isn't inner, and a slot with no end" {
+test "the check of the order refuses a food that's too late or isn't inner, and a slot with no end" {
   expect not accepts(:sauce, [(egg, true), each((4, true), (5, true), (pie, true), (egg, false))])
 }
 
-test "it refuses a substitute or a recipe in something bought" {
+test "the check of the order refuses a substitute or a recipe in something bought" {
   expect not accepts(:bought, [each((egg, false), (mayo, true)), (egg, true)])
 }

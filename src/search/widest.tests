@@ -21,7 +21,7 @@ test "it lists what the passes do, in their order" (seed: u64) {
   check_against_passes(load(cookbook(seed)))
 }
 
-test "it does so for more groups than a sieve holds" {
+test "it lists what the passes do, even for more groups than a sieve holds" {
   set_time_limit(120s)
   check_against_passes(quarreling_pairs(10))
   large = load(cookbook(5, most_recipes: 500, least_slots: 9))
