@@ -9,19 +9,18 @@ import resource
 import subprocess
 import time
 
+from kitchen import FOODS, file_with
+
 MOST_MEGABYTES = 1500
-FOODS = [f"f{n}" for n in range(64)]
 
 
 def check(name, lines, effort, summary, seconds=None):
-    """The lines declare the sauces and mains. Each diner is allergic to one of the foods. If
-    `seconds` is given, a search that's still going then is stopped, and only its memory counts."""
-    lines = [f"plain: rice, {', '.join(FOODS)}", *lines, "side pilaf: rice", "household Lind"]
-    lines += [f"diner {food}: allergic to {food}" for food in FOODS]
+    """If `seconds` is given, a search that's still going then is stopped, and only its memory
+    counts."""
     start = time.monotonic()
     command = [os.environ["PROGRAM"], "--effort", str(effort)]
     try:
-        file = "\n".join(lines)
+        file = file_with(lines)
         run = subprocess.run(command, input=file, capture_output=True, text=True, timeout=seconds)
         assert run.returncode == 0, (name, run.returncode, run.stderr)
         assert run.stdout.startswith(f"{summary} for 64 diners.\n"), (name, run.stdout[:200])

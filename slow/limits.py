@@ -9,18 +9,16 @@ import subprocess
 import sys
 import tempfile
 
+from kitchen import FOODS, file_with
+
 MOST_SECONDS = 6
 MOST_MEGABYTES = 250
-FOODS = [f"f{n}" for n in range(64)]
 failures = []
 
 
 def check(name, lines, expected_code=0):
-    """The lines declare the sauces and mains. Each diner is allergic to one of the foods."""
-    lines = [f"plain: rice, {', '.join(FOODS)}", *lines, "side pilaf: rice", "household Lind"]
-    lines += [f"diner {food}: allergic to {food}" for food in FOODS]
     with tempfile.TemporaryFile() as file:
-        file.write("\n".join(lines).encode())
+        file.write(file_with(lines).encode())
         file.seek(0)
         run = subprocess.Popen([os.environ["PROGRAM"]], stdin=file, stdout=subprocess.DEVNULL)
         _, status, usage = os.wait4(run.pid, 0)
