@@ -18,7 +18,6 @@
 
 ### The file
 - Diners' and households' names match just as foods' do. Names can't be only invisible characters or have `,`, `:`, `;` or `#` in them, and a food's can't have the word "or" or be "nothing". A diner's or a household's can't contain "allergic", "allergy", "allergies" or "dislike", since that's a restriction with its colon forgotten.
-- `ingredient NAME` with no list declares the name, so that a diner can exclude it and CHECK can offer it as a longer name, but not its contents.
 - `eats anything` can't stand beside a restriction. Stray semicolons on a diner's line are ignored.
 - An amount's number has a digit on each side of any point, and no sign or commas, so `.5 kg` isn't an amount. Its unit is a whole word.
 - `makes` comes last in its line, after the only semicolon. A sauce may make any measure, and portions needn't be whole. A recipe without amounts has no measure of its own, so another may take a side like that by weight.
@@ -34,7 +33,7 @@
 - Once the dishes are chosen, a household gets the one that suits most of its members, and then likewise for the rest. That keeps containers few, though not always fewest.
 
 ### What's printed
-- Each list of foods names a food once, and is sorted by name, whatever its case. `ıspanak` comes after z, except in CHECK's paragraph on longer names, which sorts i, I, ı and İ as one letter.
+- The lists of foods under CHECK and BUY, on a label and in `--shop`'s refusal name each food once, and are sorted by name, whatever its case. `ıspanak` comes after z, except in CHECK's paragraph on longer names, which sorts i, I, ı and İ as one letter.
 - CHECK has up to four paragraphs, in this order: the foods with no declared contents that are used, the allergens that nothing is listed as containing, the longer names, and the diners to ask, in the file's order.
 - A line on a longer name begins with the recipe that has the list of choices, and spells that name as it's declared. Each line is given once, sorted by its three names in turn.
 - Under CANNOT FEED, a recipe's line never gives a food twice for the same reason, and the reasons behind a dislike are in the order that they'd have without it. A diner's paragraph stops at about 100 KB and says how many recipes are left, and a line that's cut short ends with "and more".

@@ -3,6 +3,14 @@ import server/scenarios { CommandResult, run_command, start_command }
 import ./end_to_end/running { small_kitchen, with_tool }
 
 const friday: [u8] = embed "../examples/friday.txt"
+const lunch: [u8] = embed "../examples/lunch.txt"
+const readme: [u8] = embed "../README.md"
+
+// Returns true if README.md has the text as an indented block.
+fn is_shown(text: Str) -> Bool {
+  lines = text.trim().lines().map(line => if line.is_empty() { "" } else { "    {line}" })
+  readme.contains("\n\n{lines.join("\n")}\n\n")
+}
 
 test "it reads a file or standard input" with scenarios {
   with_tool(() => {
@@ -55,10 +63,20 @@ test "a reader that goes away ends the tool with 141" with scenarios {
   })
 }
 
-test "the example that README.md runs" with scenarios {
+test "the larger example leaves someone unfed, and says why" with scenarios {
   with_tool(() => {
     run = run_command("", input: friday)
     expect run.exit_code == 1 and run.stdout.starts_with("2 mains and 1 side for 5 diners.\n")
     expect run.stdout.contains("caesar salad: caesar dressing > mayonnaise > egg (allergy)\n")
+  })
+}
+
+test "README.md's example runs as shown, with and without --shop" with scenarios {
+  with_tool(() => {
+    (plan, with_shop) = (run_command("", input: lunch), run_command("--shop", input: lunch))
+    expect plan.exit_code == 0 and with_shop.exit_code == 0
+    expect with_shop.stdout.starts_with("{plan.stdout}\nWEIGH\n")
+    expect is_shown(lunch.utf8_lossy()) and is_shown(plan.stdout)
+    expect is_shown(with_shop.stdout[plan.stdout.size..])
   })
 }
