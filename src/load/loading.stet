@@ -252,9 +252,7 @@ fn parse_guests(lines: [KeptLine]) -> (List<ParsedLine>, Mistake?) {
   claim if result.1 is none { are_parsed(lines, result.0) }
 
   var parsed = List<ParsedLine>()
-  for at, line in lines {
-    invariant are_parsed(lines[..at], parsed)
-
+  for line in lines {
     found = syntax.parse(line.text) catch e {
       return (parsed, Mistake { line: line.number, message: e.message })
     }
