@@ -97,7 +97,7 @@ proof fn copies_have_each_mask(by_food: FoodMasks, slot: [Option], suited: Group
   require 0 <= count <= slot.size
 
   all = copies(by_food, slot, suited, count)
-  claim every group in all { is_in_stock(by_food, slot, group) }
+  claim every group in all { is_inside_an_option(by_food, slot, group) }
   claim every nth in 0..count {
     every mask in by_food.stored(slot[nth].food()) { all.has(mask & suited) }
   }
@@ -105,7 +105,7 @@ proof fn copies_have_each_mask(by_food: FoodMasks, slot: [Option], suited: Group
   if count > 0 { copies_have_each_mask(by_food, slot, suited, count - 1) }
 }
 
-spec fn is_in_stock(by_food: FoodMasks, slot: [Option], group: Group) -> Bool {
+spec fn is_inside_an_option(by_food: FoodMasks, slot: [Option], group: Group) -> Bool {
   any option in slot { is_inside(by_food.stored(option.food()), group) }
 }
 
@@ -116,8 +116,10 @@ spec fn are_gathered(
   seeds: [Group],
   fillings: [Group],
 ) -> Bool {
-  (every group in fillings { is_in_stock(by_food, slot, group) }) and every party: Group {
-    if is_unbeaten(seeds, party) and has_all(suited, party) and is_in_stock(by_food, slot, party) {
+  (every group in fillings { is_inside_an_option(by_food, slot, group) }) and every party: Group {
+    if is_unbeaten(seeds, party)
+        and has_all(suited, party)
+        and is_inside_an_option(by_food, slot, party) {
       is_inside(fillings, party)
     }
   }
